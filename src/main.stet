@@ -1,0 +1,38 @@
+// broker --listen HOST:PORT
+//
+// Copies a live show to its listeners, and fills each break with clips that suit each of them.
+// STUDIO_TOKENS holds the studio's `name:token` pairs, and DATA names the folder for saved data.
+import cli
+import net
+import system
+import tasks
+import server/config
+import server/listener
+import server/saved_state
+import ./state { database }
+import ./talk
+
+data Options is cli.Cli {
+  listen: net.Address,  // where the studio and the listeners connect
+}
+
+fn serve(address: net.Address, tokens: config.Tokens) {
+  has_listened = listener.serve(
+    address.host,
+    address.port,
+    talk.options,
+    port => Console.line("listening on {address.line_with_port(port)}"),
+    connection => talk.handle_connection(edit connection, tokens),
+    talk.send_goodbye,
+  )
+  if not has_listened { tasks.quit(1) }
+}
+
+fn main() {
+  system.private_file_modes()  // so that this machine's other users can't read what it saves
+  options = cli.read<Options>("broker")
+  tokens = config.tokens_from_env("STUDIO_TOKENS")
+  with saved_state.Store = database.open() {
+    database.upkeep().run(() => serve(options.listen, tokens))
+  }
+}

@@ -1,0 +1,64 @@
+// These tests run the real main on a simulated network, disk and clock.
+import server/scenarios { set_disk_fault, write_bytes }
+
+with scenarios
+
+const token = "0123456789abcdef0123"
+
+// Starts the broker, with a studio that has signed in on the connection "studio".
+fn with_broker(scenario: fn()) {
+  scenarios.run(
+    main,
+    settings: ["--listen", "127.0.0.1:8090", "STUDIO_TOKENS=host:{token}"],
+    () => {
+      sign_in("studio")
+      scenario()
+    },
+  )
+}
+
+// Sends text on the named connection, which stays open, and returns what comes back soon after.
+fn send(connection: Str, text: Str) -> Text {
+  write_bytes(connection, text, 500ms).bytes().utf8_lossy()
+}
+
+// Sends text that the broker should close the connection for, and returns its last words.
+fn send_last(connection: Str, text: Str) -> Text {
+  reply = write_bytes(connection, text, 500ms)
+  expect reply.is_closed()
+  reply.bytes().utf8_lossy()
+}
+
+fn sign_in(connection: Str) { expect send(connection, "STUDIO {token}\n") == "OK\n" }
+
+// ## Clips
+
+test "only the studio can store a clip" {
+  with_broker(() => {
+    upload = "CLIP tea 2 3 1 * -\nt1\nt2\n"
+    expect send_last("guesser", "STUDIO wrong\n{upload}") == "ERR denied\n"
+    expect send_last("stranger", upload) == "ERR syntax\n"
+    expect send("studio", upload) == "OK\n"
+  })
+}
+
+test "a clip with a bad label closes the connection" {
+  with_broker(() => {
+    label =
+      each("Tea 1 3 1 * -", "tea 0 3 1 * -", "tea 1 0 1 * -", "tea 1 3 0 * -", "tea 1 3 1 a,,b -")
+    expect send_last("studio", "CLIP {label}\nt1\n") == "ERR syntax\n"
+  })
+}
+
+test "a clip that's too large is refused before its audio is read" {
+  with_broker(() => {
+    expect send_last("studio", "CLIP tea 1025 16384 1 * -\n") == "ERR too_large\n"
+  })
+}
+
+test "the studio is told if a clip wasn't saved" {
+  with_broker(() => {
+    set_disk_fault(:full)
+    expect send("studio", "CLIP tea 1 3 1 * -\nt1\n") == "ERR not_saved\n"
+  })
+}
