@@ -1,5 +1,5 @@
 // These tests run the real main on a simulated network, disk and clock.
-import server/scenarios { set_disk_fault, write_bytes }
+import server/scenarios { power_loss, set_disk_fault, start, write_bytes }
 
 with scenarios
 
@@ -60,5 +60,19 @@ test "the studio is told if a clip wasn't saved" {
   with_broker(() => {
     set_disk_fault(:full)
     expect send("studio", "CLIP tea 1 3 1 * -\nt1\n") == "ERR not_saved\n"
+  })
+}
+
+test "clips can be listed, replaced and removed, and survive a power failure" {
+  with_broker(() => {
+    expect send("studio", "CLIP tea 1 3 1 * -\nt1\nCLIP van 1 3 1 * -\nv1\n") == "OK\nOK\n"
+    expect send("studio", "CLIP tea 2 3 5 uk,ie drinks\nt1\nt2\n") == "OK\n"
+    expect send("studio", "CLIP bank 1 3 1 * -\nb1\n") == "OK\n"
+    expect send("studio", "REMOVE van\nREMOVE van\n") == "OK\nERR missing\n"
+
+    power_loss()
+    start([])
+    sign_in("later")
+    expect send("later", "CLIPS\n") == "OK 2\nbank 1 3 1 * -\ntea 2 3 5 uk,ie drinks\n"
   })
 }

@@ -1,4 +1,4 @@
-// Parses the lines that clients send. README.md describes the protocol.
+// The lines that clients and the broker send. README.md describes the protocol.
 import ./clips { Label }
 import ./units { FrameSize, Length, Limit, Name, Names }
 
@@ -8,7 +8,7 @@ pub const max_line_size = 8 << 10
 pub type Greeting = studio(token: Text)
 
 // What the studio may send once it has signed in.
-pub type Command = put_clip(Label)
+pub type Command = put_clip(Label) | remove_clip(Name) | list_clips
 
 pub fn parse_greeting(line: [u8]) -> Greeting? {
   match (try line.utf8()).words().list() {
@@ -27,6 +27,8 @@ pub fn parse_command(line: [u8]) -> Command? {
       regions: try parse_names(regions, empty: "*"),
       groups: try parse_names(groups, empty: "-"),
     })
+    ["REMOVE", name] => :remove_clip(try Name.of(name))
+    ["CLIPS"] => :list_clips
     else => none
   }
 }
@@ -39,4 +41,15 @@ fn parse_names(text: Str, empty: Str) -> Names? {
   }
 
   Names.of(names)
+}
+
+// Writes a label as the CLIP command takes it.
+pub fn format_label(label: Label) -> Text {
+  regions = format_names(label.regions, empty: "*")
+  groups = format_names(label.groups, empty: "-")
+  "{label.name} {label.frames} {label.frame_size} {label.limit} {regions} {groups}"
+}
+
+fn format_names(names: Names, empty: Str) -> Text {
+  if names.is_empty() { empty } else { names.join(",") }
 }

@@ -22,3 +22,13 @@ pub fn State.put_clip(edit self, clip: Clip) -> Bool {
   @clips.put(clip.label.name, clip)
   true
 }
+
+// Returns false if there's no such clip.
+pub fn State.remove_clip(edit self, name: Name) -> Bool {
+  if not @clips.has(name) { return false }
+  @clips.remove(name)
+  true
+}
+
+// In the order of their names.
+pub fn State.all_clips(self) -> List<Clip> { @clips.all().values() }

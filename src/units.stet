@@ -13,5 +13,7 @@ pub type Length = Int where 1 <= it <= max_frames         // Of a clip or a brea
 pub type Limit = Int where 1 <= it <= 1_000_000_000       // How often one listener may hear a clip.
 
 fn is_name(text: Str) -> Bool {
-  1 <= text.size <= 64 and text.bytes.all(c => c is 'a'..='z' | '0'..='9' | '-' | '_')
+  1 <= text.size <= 64
+    and text[0] != '-'
+    and text.bytes.all(c => c is 'a'..='z' | '0'..='9' | '-' | '_')
 }
