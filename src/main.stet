@@ -9,6 +9,7 @@ import tasks
 import server/config
 import server/listener
 import server/saved_state
+import ./feed { Feed }
 import ./state { database }
 import ./talk
 
@@ -32,7 +33,7 @@ fn main() {
   system.private_file_modes()  // so that this machine's other users can't read what it saves
   options = cli.read<Options>("broker")
   tokens = config.tokens_from_env("STUDIO_TOKENS")
-  with saved_state.Store = database.open() {
+  with saved_state.Store = database.open(), Feed = feed.new() {
     database.upkeep().run(() => serve(options.listen, tokens))
   }
 }

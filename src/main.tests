@@ -1,5 +1,8 @@
 // These tests run the real main on a simulated network, disk and clock.
-import server/scenarios { power_loss, set_disk_fault, start, write_bytes }
+import tasks
+import server/scenarios {
+  checkpoint, close, power_loss, send_sigterm, set_disk_fault, start, wait, write_bytes,
+}
 
 with scenarios
 
@@ -30,6 +33,23 @@ fn send_last(connection: Str, text: Str) -> Text {
 }
 
 fn sign_in(connection: Str) { expect send(connection, "STUDIO {token}\n") == "OK\n" }
+
+fn receive(connection: Str) -> Text { send(connection, "") }
+
+// Connects a listener, on a connection that has its name.
+fn listen(name: Str, region: Str = "uk") { expect send(name, "LISTEN {name} {region}\n") == "OK\n" }
+
+// Every frame in these tests is three bytes, and ends with a newline so that it's easy to read.
+fn start_show(studio: Str = "studio") { expect send(studio, "START 3\n") == "OK\n" }
+
+fn entry(number: Int) -> Text { "ENTRY {number}\ns{number % 10}\n" }
+
+fn frames(first: Int, last: Int) -> Text {
+  List.filled_by(last - first + 1, i => "FRAME {first + i}\ns{(first + i) % 10}\n").join("")
+}
+
+// Sends frames, which get no reply.
+fn publish(text: Str) { expect send("studio", text) == "" }
 
 // ## Clips
 
@@ -74,5 +94,96 @@ test "clips can be listed, replaced and removed, and survive a power failure" {
     start([])
     sign_in("later")
     expect send("later", "CLIPS\n") == "OK 2\nbank 1 3 1 * -\ntea 2 3 5 uk,ie drinks\n"
+  })
+}
+
+// ## The show
+
+test "every listener gets a copy of the show" {
+  with_broker(() => {
+    listen("ann")
+    start_show()
+    listen("bo")
+    expect send("studio", entry(7) + frames(8, 8) + "END\n") == "OK\n"
+    expect receive(each("ann", "bo")) == "ENTRY 7 3\ns7\nFRAME 8 3\ns8\nEND\n"
+  })
+}
+
+test "a newcomer starts at the next entry point" {
+  with_broker(() => {
+    start_show()
+    publish(entry(1) + frames(2, 2))
+    listen("ann")
+    publish(frames(3, 4) + entry(5) + frames(6, 6))
+    expect receive("ann") == "ENTRY 5 3\ns5\nFRAME 6 3\ns6\n"
+  })
+}
+
+test "a listener stays for the next show, and starts at its first entry point" {
+  with_broker(() => {
+    listen("ann")
+    start_show()
+    publish(entry(5) + "FRAME 6\ns")
+    close("studio")
+    expect receive("ann") == "ENTRY 5 3\ns5\nEND\n"
+
+    sign_in("studio")
+    start_show()
+    publish(frames(1, 1) + entry(2))
+    expect receive("ann") == "ENTRY 2 3\ns2\n"
+  })
+}
+
+test "a frame that's out of order ends the show" {
+  with_broker(() => {
+    listen("ann")
+    start_show()
+    expect send_last("studio", entry(5) + entry(each(4, 5, 7))) == "ERR out_of_order\n"
+    expect receive("ann") == "ENTRY 5 3\ns5\nEND\n"
+  })
+}
+
+test "a listener can't publish" {
+  with_broker(() => {
+    for name in ["ann", "bo"] { listen(name) }
+    expect send_last("bo", "START 3\n" + entry(1)) == "ERR syntax\n"
+    expect receive("ann") == ""
+  })
+}
+
+test "when two studios start at once, only one goes on the air" {
+  with_broker(() => {
+    sign_in("other")
+    replies =
+      simulate(only: [], () => tasks.map(["studio", "other"], name => send(name, "START 3\n")))
+    expect replies.sorted() == ["ERR on_air\n", "OK\n"]
+  })
+}
+
+test "a silent studio loses the air, but a listener may wait for as long as it likes" {
+  with_broker(() => {
+    listen("ann")
+    start_show()
+    wait(16s)
+    expect send_last("studio", "") == "ERR idle\n"
+    wait(5m)
+
+    sign_in("other")
+    start_show("other")
+    expect send("other", entry(1)) == ""
+    expect receive("ann") == "END\nENTRY 1 3\ns1\n"
+  })
+}
+
+test "a shutdown doesn't wait for the studio or the listeners" {
+  with_broker(() => {
+    listen("ann")
+    start_show()
+    since = checkpoint()
+    send_sigterm()
+    expect since.exit_codes() == [0]
+    elapsed_ms = checkpoint().at - since.at
+    expect elapsed_ms < 1000
+    expect send_last("studio", "") == "ERR stopping\n"
   })
 }

@@ -1,18 +1,23 @@
 // The lines that clients and the broker send. README.md describes the protocol.
 import ./clips { Label }
-import ./units { FrameSize, Length, Limit, Name, Names }
+import ./player { Output }
+import ./units { FrameNumber, FrameSize, Length, Limit, Name, Names }
 
 pub const max_line_size = 8 << 10
 
 // A connection's first line, which says who is calling.
-pub type Greeting = studio(token: Text)
+pub type Greeting = studio(token: Text) | listen(name: Name, region: Name)
 
 // What the studio may send once it has signed in.
-pub type Command = put_clip(Label) | remove_clip(Name) | list_clips
+pub type Command = put_clip(Label) | remove_clip(Name) | list_clips | start_show(FrameSize)
+
+// What the studio may send while it's on the air.
+pub type Cue = frame(number: FrameNumber, is_entry: Bool) | end_show
 
 pub fn parse_greeting(line: [u8]) -> Greeting? {
   match (try line.utf8()).words().list() {
     ["STUDIO", token] => :studio(token)
+    ["LISTEN", name, region] => :listen(try Name.of(name), try Name.of(region))
     else => none
   }
 }
@@ -29,6 +34,16 @@ pub fn parse_command(line: [u8]) -> Command? {
     })
     ["REMOVE", name] => :remove_clip(try Name.of(name))
     ["CLIPS"] => :list_clips
+    ["START", frame_size] => :start_show(try FrameSize.of(try frame_size.parse_digits(10)))
+    else => none
+  }
+}
+
+pub fn parse_cue(line: [u8]) -> Cue? {
+  match (try line.utf8()).words().list() {
+    ["FRAME", number] => :frame(try FrameNumber.of(try number.parse_digits(10)), false)
+    ["ENTRY", number] => :frame(try FrameNumber.of(try number.parse_digits(10)), true)
+    ["END"] => :end_show
     else => none
   }
 }
@@ -52,4 +67,17 @@ pub fn format_label(label: Label) -> Text {
 
 fn format_names(names: Names, empty: Str) -> Text {
   if names.is_empty() { empty } else { names.join(",") }
+}
+
+// Adds a message for a listener to `out`.
+pub fn write_output(edit out: List<u8>, output: Output) {
+  match output {
+    :show_frame(frame) => {
+      out.extend(
+        "{if frame.is_entry { "ENTRY" } else { "FRAME" }} {frame.number} {frame.audio.size}\n"
+      )
+      out.extend(frame.audio)
+    }
+    :end => out.extend("END\n")
+  }
 }

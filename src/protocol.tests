@@ -7,5 +7,5 @@ test "a group can't be named as the empty list is written" {
 }
 
 test "no line makes the parsers panic" (line: List<u8>) {
-  expect parse_greeting(line) is none or parse_command(line) is none
+  expect parse_greeting(line) is none or parse_command(line) is none or parse_cue(line) is none
 }

@@ -1,46 +1,79 @@
 // Serves a studio that has signed in.
-import error
+import tasks
 import server/listener { Connection }
 import server/rules
-import ./clips { Recording }
-import ./protocol { Command }
-import ./state { database }
+import ./clips { Label, Recording }
+import ./feed { Feed }
+import ./protocol
+import ./show { Frame, Show }
+import ./state { database, State }
+import ./units { FrameSize }
+
+// A studio that goes silent loses the air after this long, so that it can connect again.
+const on_air_timeout = 15s
+
+// A studio that sends a burst lets the listeners read the feed after this many frames.
+const frames_per_turn = 64
+
+// A mistake that closes the connection. Audio may follow it, which mustn't be read as commands.
+type Mistake = syntax | too_large | out_of_order
 
 pub fn serve(edit connection: Connection) {
   loop {
     connection.mark_idle()
-    line = connection.read_line(protocol.max_line_size)
-
-    // Audio may follow a bad line, and it mustn't be read as commands.
-    command = protocol.parse_command(line) else return connection.send("ERR syntax\n")
-    if command is :put_clip(label) and label.size() > clips.max_clip_size {
-      return connection.send("ERR too_large\n")
-    }
-
-    reply = run(edit connection, command) catch error.Error(e) {
-      Log.line("can't save a change to the clips: {e}")
-      if e.had_no_effect() { "ERR not_saved" } else { "ERR maybe_saved" }
+    reply = run_command(edit connection) catch Mistake(mistake) {
+      return connection.send("ERR {mistake.name}\n")
     }
 
     connection.send("{reply}\n")
   }
 }
 
-// Returns the reply.
-fn run(edit connection: Connection, command: Command) -> Text {
-  match command {
+// Reads a command, carries it out and returns the reply.
+fn run_command(edit connection: Connection) -> Text {
+  line = connection.read_line(protocol.max_line_size)
+  match protocol.parse_command(line) else fail Mistake.syntax {
     :put_clip(label) => {
+      if label.size() > clips.max_clip_size { fail Mistake.too_large }
       clip = Frozen.of(Recording { label, audio: connection.read_exact(label.size()) })
-      had_room = database.change(rules.no_caller(), (state, _) => state.put_clip(clip))
-      if had_room { "OK" } else { "ERR full" }
+      save(state => if state.put_clip(clip) { "OK" } else { "ERR full" })
     }
-    :remove_clip(name) => {
-      was_there = database.change(rules.no_caller(), (state, _) => state.remove_clip(name))
-      if was_there { "OK" } else { "ERR missing" }
-    }
+    :remove_clip(name) => save(state => if state.remove_clip(name) { "OK" } else { "ERR missing" })
     :list_clips => {
       lines = database.state().all_clips().map(clip => "\n{protocol.format_label(clip.label)}")
       "OK {lines.size}{lines.join("")}"
+    }
+    :start_show(frame_size) => run_show(edit connection, frame_size)
+  }
+}
+
+// Returns the reply that `make_change` gave, once its edits are on disk.
+fn save(make_change: pure fn(edit State) -> Text uses nothing) -> Text {
+  database.change(rules.no_caller(), (state, _) => make_change(edit state)) catch e {
+    Log.line("can't save a change to the clips: {e}")
+    if e.had_no_effect() { "ERR not_saved" } else { "ERR maybe_saved" }
+  }
+}
+
+// Publishes a show until it ends, and returns the last reply.
+fn run_show(edit connection: Connection, frame_size: FrameSize) -> Text {
+  on_air = Feed.go_on_air() else return "ERR on_air"
+  var show = Show(frame_size)
+  off_air_timeout = replace(edit connection.idle_timeout, on_air_timeout)
+  connection.send("OK\n")
+  loop {
+    connection.mark_idle()
+    line = connection.read_line(protocol.max_line_size)
+    match protocol.parse_cue(line) else fail Mistake.syntax {
+      :frame(number, is_entry) => {
+        frame = Frame { number, is_entry, audio: connection.read_exact(show.frame_size) }
+        on_air.publish(show.add_frame(frame) catch _ { fail Mistake.out_of_order })
+        if number % frames_per_turn == 0 { _ = tasks.yield_now() }
+      }
+      :end_show => {
+        connection.idle_timeout = off_air_timeout
+        return "OK"
+      }
     }
   }
 }

@@ -4,6 +4,7 @@ import tasks
 import server/auth_throttle
 import server/config
 import server/listener { Connection }
+import ./audience
 import ./clips
 import ./protocol
 import ./studio
@@ -27,6 +28,7 @@ pub fn handle_connection(edit connection: Connection, tokens: config.Tokens) {
       :invalid => connection.send("ERR denied\n")
       :try_later => connection.send("ERR try_later\n")
     }
+    :listen(_, _) => audience.serve(edit connection)
   }
 }
 

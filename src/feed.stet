@@ -1,0 +1,63 @@
+// The latest events, which the studio adds and all listeners read. Each listener keeps its own
+// position, so a slow one delays nobody else.
+
+// A panic in a shared type's method would end the whole process.
+must only panic explicitly
+
+import tasks
+import ./show { Event }
+
+pub const max_events = 1_000  // That's 20 seconds of 20 ms frames.
+pub const event_added = tasks.Notify.new()
+
+pub shared port Feed = Events { go_on_air, go_off_air, add, start_position, end_position, get }
+
+pub type Events {
+  events: Deque<Frozen<Event>> = Deque(),
+  dropped: Size = 0,  // How many events came before those.
+  shows_started: Size = 0,
+  is_on_air: Bool = false,
+}
+
+// The right to publish. However its connection ends, the listeners are told that the show is over.
+pub unique type OnAir { show_id: Size } cleanup Feed.go_off_air(show_id)
+
+pub fn new() -> Events { Events {} }
+
+pub fn OnAir.publish(self, take event: Event) { Feed.add(Frozen.of(event)) }
+
+// Returns none if another show is on the air.
+pub fn Events.go_on_air(edit self) -> OnAir? {
+  if @is_on_air { return none }
+  @is_on_air = true
+  @shows_started += 1
+  OnAir { show_id: @shows_started }
+}
+
+// A cleanup may run twice, and the second run mustn't end someone else's show.
+pub fn Events.go_off_air(edit self, show_id: Size) {
+  if not @is_on_air or show_id != @shows_started { return }
+  @is_on_air = false
+  @add(Frozen.of(Event.end))
+}
+
+pub fn Events.add(edit self, take event: Frozen<Event>) {
+  if @events.size >= max_events {
+    _ = @events.pop_front()
+    @dropped += 1
+  }
+
+  @events.push_back(event)
+  event_added.wake_all()
+}
+
+// The position of the oldest event that's still here.
+pub fn Events.start_position(self) -> Int { @dropped }
+
+// The position that the next event will have.
+pub fn Events.end_position(self) -> Int { @dropped + @events.size }
+
+pub fn Events.get(self, position: Int) -> Frozen<Event>? {
+  if position < @dropped { return none }
+  try @events.get(position - @dropped)
+}
