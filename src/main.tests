@@ -40,7 +40,7 @@ fn receive(connection: Str) -> Text { send(connection, "") }
 fn listen(name: Str, region: Str = "uk") { expect send(name, "LISTEN {name} {region}\n") == "OK\n" }
 
 // Every frame in these tests is three bytes, and ends with a newline so that it's easy to read.
-fn start_show(studio: Str = "studio") { expect send(studio, "START 3\n") == "OK\n" }
+fn start_show(studio: Str = "studio") { expect send(studio, "START 3\n..\n") == "OK\n" }
 
 fn entry(number: Int) -> Text { "ENTRY {number}\ns{number % 10}\n" }
 
@@ -50,6 +50,14 @@ fn frames(first: Int, last: Int) -> Text {
 
 // Sends frames, which get no reply.
 fn publish(text: Str) { expect send("studio", text) == "" }
+
+// Sends frames and one marker, which the broker should accept.
+fn cue(text: Str) { expect send("studio", text) == "OK\n" }
+
+// What a listener has been sent since it last looked, without the frames' headers.
+fn hear(connection: Str) -> Text {
+  receive(connection).lines().filter(line => not line.contains(" ")).join(" ")
+}
 
 // ## Clips
 
@@ -146,7 +154,7 @@ test "a frame that's out of order ends the show" {
 test "a listener can't publish" {
   with_broker(() => {
     for name in ["ann", "bo"] { listen(name) }
-    expect send_last("bo", "START 3\n" + entry(1)) == "ERR syntax\n"
+    expect send_last("bo", "START 3\n..\n" + entry(1)) == "ERR syntax\n"
     expect receive("ann") == ""
   })
 }
@@ -155,7 +163,7 @@ test "when two studios start at once, only one goes on the air" {
   with_broker(() => {
     sign_in("other")
     replies =
-      simulate(only: [], () => tasks.map(["studio", "other"], name => send(name, "START 3\n")))
+      simulate(only: [], () => tasks.map(["studio", "other"], name => send(name, "START 3\n..\n")))
     expect replies.sorted() == ["ERR on_air\n", "OK\n"]
   })
 }
@@ -185,5 +193,50 @@ test "a shutdown doesn't wait for the studio or the listeners" {
     elapsed_ms = checkpoint().at - since.at
     expect elapsed_ms < 1000
     expect send_last("studio", "") == "ERR stopping\n"
+  })
+}
+
+// ## Breaks
+
+test "a break with no clips is padded, frame for frame" {
+  with_broker(() => {
+    listen("ann")
+    start_show()
+    cue(entry(1) + "BREAK 2\n" + frames(2, 3) + entry(4))
+    expect receive("ann") == "ENTRY 1 3\ns1\nPAD 2 3\n..\nPAD 3 3\n..\nENTRY 4 3\ns4\n"
+  })
+}
+
+test "the studio can end a break early, and it does no harm to ask too late" {
+  with_broker(() => {
+    listen("ann")
+    start_show()
+    cue(entry(1) + "BREAK 9\n" + frames(2, 2))
+    cue("RESUME\n" + entry(3))
+    cue("RESUME\n" + frames(4, 4))
+    expect hear("ann") == "s1 .. s3 s4"
+  })
+}
+
+test "a newcomer in a break starts at the first entry point after it" {
+  with_broker(() => {
+    start_show()
+    cue(entry(1) + "BREAK 3\n" + frames(2, 2))
+    listen("ann")
+    publish(entry(3) + frames(4, 5) + entry(6))
+    expect hear("ann") == "s6"
+  })
+}
+
+test "a break has to follow a frame of the show" {
+  with_broker(() => {
+    listen("ann")
+    start_show()
+    expect send("studio", "BREAK 5\n") == "ERR too_soon\n"
+    cue(entry(1) + "BREAK 2\n")
+    expect send("studio", frames(2, 2) + "BREAK 5\n") == "ERR too_soon\n"
+    expect send("studio", frames(3, 3) + "BREAK 5\n") == "ERR too_soon\n"
+    cue(entry(4) + "BREAK 1\n" + frames(5, 6))
+    expect hear("ann") == "s1 .. .. s4 .. s6"
   })
 }

@@ -12,7 +12,7 @@ pub type Greeting = studio(token: Text) | listen(name: Name, region: Name)
 pub type Command = put_clip(Label) | remove_clip(Name) | list_clips | start_show(FrameSize)
 
 // What the studio may send while it's on the air.
-pub type Cue = frame(number: FrameNumber, is_entry: Bool) | end_show
+pub type Cue = frame(number: FrameNumber, is_entry: Bool) | start_break(Length) | resume | end_show
 
 pub fn parse_greeting(line: [u8]) -> Greeting? {
   match (try line.utf8()).words().list() {
@@ -43,6 +43,8 @@ pub fn parse_cue(line: [u8]) -> Cue? {
   match (try line.utf8()).words().list() {
     ["FRAME", number] => :frame(try FrameNumber.of(try number.parse_digits(10)), false)
     ["ENTRY", number] => :frame(try FrameNumber.of(try number.parse_digits(10)), true)
+    ["BREAK", length] => :start_break(try Length.of(try length.parse_digits(10)))
+    ["RESUME"] => :resume
     ["END"] => :end_show
     else => none
   }
@@ -73,11 +75,19 @@ fn format_names(names: Names, empty: Str) -> Text {
 pub fn write_output(edit out: List<u8>, output: Output) {
   match output {
     :show_frame(frame) => {
-      out.extend(
-        "{if frame.is_entry { "ENTRY" } else { "FRAME" }} {frame.number} {frame.audio.size}\n"
+      write_frame(
+        edit out,
+        if frame.is_entry { "ENTRY" } else { "FRAME" },
+        frame.number,
+        frame.audio,
       )
-      out.extend(frame.audio)
     }
+    :padding(number, audio) => write_frame(edit out, "PAD", number, audio)
     :end => out.extend("END\n")
   }
+}
+
+fn write_frame(edit out: List<u8>, kind: Str, number: FrameNumber, audio: [u8]) {
+  out.extend("{kind} {number} {audio.size}\n")
+  out.extend(audio)
 }

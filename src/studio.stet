@@ -57,8 +57,8 @@ fn save(make_change: pure fn(edit State) -> Text uses nothing) -> Text {
 
 // Publishes a show until it ends, and returns the last reply.
 fn run_show(edit connection: Connection, frame_size: FrameSize) -> Text {
+  var show = Show(frame_size, padding: connection.read_exact(frame_size))
   on_air = Feed.go_on_air() else return "ERR on_air"
-  var show = Show(frame_size)
   off_air_timeout = replace(edit connection.idle_timeout, on_air_timeout)
   connection.send("OK\n")
   loop {
@@ -69,6 +69,16 @@ fn run_show(edit connection: Connection, frame_size: FrameSize) -> Text {
         frame = Frame { number, is_entry, audio: connection.read_exact(show.frame_size) }
         on_air.publish(show.add_frame(frame) catch _ { fail Mistake.out_of_order })
         if number % frames_per_turn == 0 { _ = tasks.yield_now() }
+      }
+      :start_break(length) => if show.start_break(length) is some(event) {
+        on_air.publish(event)
+        connection.send("OK\n")
+      } else {
+        connection.send("ERR too_soon\n")
+      }
+      :resume => {
+        show.resume()
+        connection.send("OK\n")
       }
       :end_show => {
         connection.idle_timeout = off_air_timeout
