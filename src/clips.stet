@@ -16,6 +16,12 @@ pub data Label {
 // The audio's size in bytes.
 pub fn Label.size(self) -> Size { @frames * @frame_size }
 
+pub fn Label.plays_in(self, region: Name) -> Bool { @regions.is_empty() or @regions.has(region) }
+
+pub fn Label.is_rival_of(self, other: Label) -> Bool {
+  @groups.any(group => other.groups.has(group))
+}
+
 pub data Recording { label: Label, audio: List<u8> }
   where audio.size == label.frames * label.frame_size
 

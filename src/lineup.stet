@@ -1,0 +1,61 @@
+// The clips that one listener gets in one break. No Lineup can break the rules below, whatever code
+// chooses its clips.
+import ./clips { Clip, Label }
+import ./units { FrameSize, Length, Name }
+
+// A break, as one listener has it.
+pub data Slot { length: Length, frame_size: FrameSize, region: Name }
+
+pub type Lineup {
+  pub readonly slot: Slot,
+  pub readonly clips: List<Clip> = [],
+  pub readonly filled: Size = 0,  // In frames. The rest of the break is padding.
+}
+  // The clips fit in the break.
+  claim @filled == @clips.sum(clip => clip.label.frames) and @filled <= @slot.length
+
+  // Each is meant for the listener's region, and has frames like the show's.
+  claim every clip in @clips {
+    (clip.label.regions.size == 0 or clip.label.regions.has(@slot.region))
+      and clip.label.frame_size == @slot.frame_size
+  }
+
+  // Clips that share a group aren't adjacent.
+  claim every i in 1..@clips.size {
+    every group in @clips[i - 1].label.groups { not @clips[i].label.groups.has(group) }
+  }
+
+  // No clip comes twice.
+  claim every i in 0..@clips.size {
+    every j in 0..i { @clips[j].label.name != @clips[i].label.name }
+  }
+
+pub fn Slot.suits(self, label: Label) -> Bool {
+  label.frames <= @length and label.frame_size == @frame_size and label.plays_in(@region)
+}
+
+pub fn Lineup.new(slot: Slot) -> Lineup { Lineup { slot } }
+
+// Adds a clip at the end. Returns false, and changes nothing, if it may not go there.
+pub fn Lineup.add(edit self, clip: Clip) -> Bool {
+  claim @slot == old @slot
+  claim @clips == if result { old @clips + [clip] } else { old @clips }
+
+  if @filled + clip.label.frames > @slot.length { return false }
+  if @clips.last() is some(last) and last.label.is_rival_of(clip.label) { return false }
+  if not @slot.suits(clip.label) { return false }
+  if @clips.any(earlier => earlier.label.name == clip.label.name) { return false }
+
+  @clips.push(clip)
+  @filled += clip.label.frames
+  true
+}
+
+pub fn Lineup.remove_last(edit self) {
+  require @clips.size > 0
+  claim @slot == old @slot
+  claim @clips == (old @clips)[..old @clips.size - 1]
+
+  last = @clips.remove(@clips.size - 1)
+  @filled -= last.label.frames
+}
