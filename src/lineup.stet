@@ -36,14 +36,19 @@ pub fn Slot.suits(self, label: Label) -> Bool {
 
 pub fn Lineup.new(slot: Slot) -> Lineup { Lineup { slot } }
 
+// Whether a clip may be adjacent to the last one.
+pub fn Lineup.can_follow(self, clip: Clip) -> Bool {
+  last = @clips.last() else return true
+  not last.label.is_rival_of(clip.label)
+}
+
 // Adds a clip at the end. Returns false, and changes nothing, if it may not go there.
 pub fn Lineup.add(edit self, clip: Clip) -> Bool {
   claim @slot == old @slot
   claim @clips == if result { old @clips + [clip] } else { old @clips }
 
   if @filled + clip.label.frames > @slot.length { return false }
-  if @clips.last() is some(last) and last.label.is_rival_of(clip.label) { return false }
-  if not @slot.suits(clip.label) { return false }
+  if not @can_follow(clip) or not @slot.suits(clip.label) { return false }
   if @clips.any(earlier => earlier.label.name == clip.label.name) { return false }
 
   @clips.push(clip)
