@@ -2,19 +2,45 @@
 import server/saved_state
 import server/store
 import ./clips { Clip }
+import ./tally { HoldId, Tally }
 import ./units { Name }
 
 const max_clips = 1_000
 
-pub type State { clips: store.Table<Name, Clip> = store.Table(max_rows: max_clips) }
+data Total { played: Size }
+
+// Tallies go by the clip's name, and stay when it's replaced or removed. Otherwise, storing a clip
+// again would let everyone hear it again.
+pub type State {
+  clips: store.Table<Name, Clip> = store.Table(max_rows: max_clips),
+  tallies: store.Table<(Name, Name), Tally> = store.Table(),  // By listener, and then by clip.
+  totals: store.Table<Name, Total> = store.Table(),           // By clip, for all listeners.
+}
 
 pub State is store.Tables
 
 pub const database = saved_state.Database<State>.new()
 
 pub State is saved_state.Stored {
-  fn rules(_before: State, _after: State, edit _tx: saved_state.Tx) {}
+  // This runs after every change, and nothing is saved if a rule is broken.
+  fn rules(before: State, after: State, edit tx: saved_state.Tx) {
+    within_limits = after.tallies.all_changes(before.tallies, ((_, name), earlier, later) => {
+      used = later?.used() else 0
+      used <= (earlier?.used() else 0)
+        or (after.clips.get(name) is some(clip) and used <= clip.label.limit)
+    })
+
+    tx.guard_rule("nobody is given a clip more often than its limit", within_limits)
+
+    plays_stay = after.tallies.all_changes(
+      before.tallies,
+      (_, earlier, later) => (later?.played else 0) >= (earlier?.played else 0),
+    )
+    tx.guard_rule("a play is never forgotten", plays_stay)
+  }
 }
+
+// ## Clips
 
 // Adds a clip, or replaces the one that has its name. Returns false if there's no room for it.
 pub fn State.put_clip(edit self, clip: Clip) -> Bool {
@@ -32,3 +58,47 @@ pub fn State.remove_clip(edit self, name: Name) -> Bool {
 
 // In the order of their names.
 pub fn State.all_clips(self) -> List<Clip> { @clips.all().values() }
+
+// ## Plays
+
+// One play of a clip that's set aside for a listener.
+pub data Booking { listener: Name, clip: Name, id: HoldId }
+
+pub fn State.tally(self, listener: Name, clip: Name) -> Tally {
+  @tallies.get((listener, clip)) else Tally()
+}
+
+pub fn State.total_played(self, clip: Name) -> Size { @totals.get(clip)?.played else 0 }
+
+// Returns the clips that a listener may still hear. Those that it has heard least come first, so
+// that one break differs from the next.
+pub fn State.clips_left_for(self, listener: Name) -> List<Clip> {
+  var used = Map<Name, Int>()
+  for row in @tallies.all().under(listener) { used[row.key().1] = row.value().used() }
+
+  var left = @all_clips()
+  left.retain(clip => (used.get(clip.label.name) else 0) < clip.label.limit)
+  left.sort_by_int(clip => used.get(clip.label.name) else 0)
+  left
+}
+
+// A clip has been removed, or its limit is used up.
+pub data Unavailable {}
+
+pub fn State.hold(edit self, booking: Booking) fails Unavailable {
+  clip = @clips.get(booking.clip) else fail Unavailable {}
+  var tally = @tally(booking.listener, booking.clip)
+  if not tally.hold(booking.id, clip.label.limit) { fail Unavailable {} }
+  @tallies.put((booking.listener, booking.clip), tally)
+}
+
+// Does nothing if the booking isn't held, so it's safe to repeat.
+pub fn State.settle(edit self, booking: Booking, was_played: Bool) {
+  key = (booking.listener, booking.clip)
+  var tally = @tallies.get(key) else return
+  if not tally.settle(booking.id, was_played) { return }
+  if tally.used() == 0 { @tallies.remove(key) } else { @tallies.put(key, tally) }
+  if was_played {
+    @totals.put(booking.clip, Total { played: @total_played(booking.clip) + 1 })
+  }
+}

@@ -1,0 +1,73 @@
+import ./samples { clip }
+
+fn with_clips() -> State {
+  var state = State {}
+  expect state.put_clip(clip("tea", 1, limit: 2)) and state.put_clip(clip("van", 1, limit: 1))
+  state
+}
+
+fn booking(listener: Name, name: Name, id: Int) -> Booking {
+  Booking { listener, clip: name, id: HoldId(id) }
+}
+
+fn left_for(state: State, listener: Name) -> Text {
+  state.clips_left_for(listener).map(each => "{each.label.name}").join(" ")
+}
+
+test "holds use up a listener's limit, and nobody else's" {
+  var state = with_clips()
+  state.hold(booking("ann", "tea", 1))
+  expect left_for(state, "ann") == "van tea"
+  state.hold(booking("ann", "tea", 2))
+  expect left_for(state, "ann") == "van"
+  expect state.hold(booking("ann", "tea", 3)) fails Unavailable {}
+  expect state.hold(booking("ann", "gone", 4)) fails Unavailable {}
+  expect left_for(state, "an") == "tea van" and left_for(state, "anna") == "tea van"
+  expect state.total_played("tea") == 0
+}
+
+test "a hold is counted or given back just once" {
+  var state = with_clips()
+  for id in [1, 2] { state.hold(booking("ann", "tea", id)) }
+  for _ in 0..2 { state.settle(booking("ann", "tea", 1), was_played: true) }
+  expect state.tally("ann", "tea").played == 1 and state.tally("ann", "tea").used() == 2
+
+  for _ in 0..2 { state.settle(booking("ann", "tea", 2), was_played: false) }
+  expect state.tally("ann", "tea").used() == 1 and state.total_played("tea") == 1
+}
+
+test "storing a clip again doesn't reset its limit" {
+  var state = with_clips()
+  state.hold(booking("ann", "van", 1))
+  expect state.remove_clip("van")
+  state.settle(booking("ann", "van", 1), was_played: true)
+  expect state.put_clip(clip("van", 5, limit: 1))
+  expect left_for(state, "ann") == "tea"
+}
+
+test "a full store can still replace a clip" {
+  var state = State {}
+  for i in 0..max_clips { expect state.put_clip(clip("clip-{i}", 1)) }
+  expect not state.put_clip(clip("another", 1))
+  expect state.put_clip(clip("clip-0", 2))
+}
+
+// Returns whether the rules allow this edit, once Ann has heard the van's clip.
+fn is_allowed(make_edit: fn(edit State) fails Unavailable) -> Bool {
+  var before = with_clips()
+  before.hold(booking("ann", "van", 1))
+  before.settle(booking("ann", "van", 1), was_played: true)
+
+  var after = copy before, tx = saved_state.fake_tx("", Moment.epoch())
+  make_edit(edit after)
+  saved_state.run_rules(before, after, edit tx)
+  tx.broken_rule is none
+}
+
+test "the store refuses a hold that's over the limit, and the loss of a play" {
+  expect is_allowed(state => state.hold(booking("bo", "van", 2)))
+  expect not is_allowed(state => state.tallies.remove(("ann", "van")))
+  expect not is_allowed(state => {
+    _ = state.tallies.update(("ann", "van"), tally => { _ = tally.hold(HoldId(2), 9) })
+  })
+}
