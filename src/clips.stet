@@ -25,5 +25,13 @@ pub fn Label.is_rival_of(self, other: Label) -> Bool {
 pub data Recording { label: Label, audio: List<u8> }
   where audio.size == label.frames * label.frame_size
 
+pub fn Recording.frame(self, index: Size) -> [u8] {
+  require index < @label.frames
+  claim result.size == @label.frame_size
+
+  start = index * @label.frame_size
+  @audio[start..start + @label.frame_size]
+}
+
 // The store and every listener share one copy of a clip.
 pub type Clip = Frozen<Recording>

@@ -1,28 +1,130 @@
 // Decides what one listener is sent for each event. Nothing here waits.
+import ./clips { Clip }
+import ./lineup { Lineup }
 import ./show { Event, Frame }
-import ./units { FrameNumber }
+import ./units { FrameNumber, Name }
 
-pub type Output = show_frame(read Frame) | padding(number: FrameNumber, audio: [u8]) | end
+pub type Output =
+  | show_frame(read Frame)
+  | clip_frame(number: FrameNumber, clip: Clip, index: Size)
+  | padding(number: FrameNumber, audio: [u8])
+  | end
 
-pub type Player { pub readonly has_entered: Bool = false }
+// What proofs remember of an output.
+pub type Sent = of_clip(name: Name, index: Int) | other
 
-pub fn Player.new() -> Player { Player {} }
+pub type Player {
+  pub readonly has_entered: Bool = false,
+  upcoming: List<Clip> = [],  // The clip that's playing, and the rest of the break's.
+  offset: Size = 0,           // How many frames of the first of those have been sent.
+  history: ProofOnly<List<Sent>> = proof_only([]),
+}
+  claim if @upcoming.size == 0 { @offset == 0 } else { @offset < @upcoming[0].label.frames }
+  claim if @offset > 0 { ends_with_frames(@history, @upcoming[0].label.name, @offset) }
+
+// Whether the latest outputs were a clip's first `count` frames, in order.
+spec fn ends_with_frames(history: [Sent], name: Name, count: Int) -> Bool {
+  count <= history.size and every i in 0..count {
+    history[history.size - count + i] is :of_clip(sent, index) and sent == name and index == i
+  }
+}
+
+spec fn Player.clip_frames_left(self) -> Int { @upcoming.sum(clip => clip.label.frames) - @offset }
+
+pub fn Player.new() -> Player {
+  claim not result.has_entered
+
+  Player {}
+}
+
+// Gives the player its clips for the break that's starting.
+pub fn Player.start_break(edit self, lineup: Lineup) {
+  claim @upcoming == lineup.clips and @clip_frames_left() <= lineup.slot.length
+  claim @has_entered == old @has_entered
+
+  @upcoming = lineup.clips
+  @offset = 0
+}
 
 pub fn Player.play(edit self, event: Event) -> Output? {
+  // **Entry.** A listener is sent no audio until an entry point, and then stays until the show
+  // ends.
+  claim @has_entered == match event {
+    :show_frame(frame) => old @has_entered or frame.is_entry
+    :break_start(_, _) | :break_frame(_, _) => old @has_entered
+    :end => false
+  }
+
+  claim if not @has_entered { result is none or result is some(:end) }
+
+  // **No drift.** From then on, it's sent one frame for each of the studio's, with the same number.
+  claim match event {
+    :show_frame(frame) => if @has_entered { result is some(:show_frame(sent)) and sent == frame }
+    :break_frame(number, _) => if @has_entered {
+      if old @clip_frames_left() > 0 {
+        result is some(:clip_frame(sent, clip, _))
+          and sent == number
+          and clip == (old @upcoming)[0]
+          and @clip_frames_left() == old @clip_frames_left() - 1
+      } else {
+        result is some(:padding(sent, _)) and sent == number and @clip_frames_left() == 0
+      }
+    }
+    :break_start(_, _) => result is none
+    :end => result is some(:end)
+  }
+
+  // **Whole clips.** A clip's frame only comes right after all of that clip's earlier ones.
+  claim @history == match result {
+    some(:clip_frame(_, clip, index)) => old @history + [:of_clip(clip.label.name, index)]
+    some(_) => old @history + [:other]
+    none => old @history
+  }
+
+  claim if result is some(:clip_frame(_, clip, index)) {
+    index < clip.label.frames and ends_with_frames(@history, clip.label.name, index + 1)
+  }
+
   match event {
     :show_frame(frame) => {
-      if frame.is_entry { @has_entered = true }
-      if @has_entered { :show_frame(frame) } else { none }
+      if not @has_entered and not frame.is_entry { return none }
+      @has_entered = true
+      @leave_clips()
+      :show_frame(frame)
     }
     :break_start(_, _) => none
-    :break_frame(number, padding) => if @has_entered {
+    :break_frame(number, padding) => {
+      if not @has_entered { return none }
+      if not @upcoming.is_empty() { return @next_clip_frame(number) }
+      @leave_clips()
       :padding(number, padding.value)
-    } else {
-      none
     }
     :end => {
       @has_entered = false
+      @leave_clips()
       :end
     }
   }
+}
+
+fn Player.next_clip_frame(edit self, number: FrameNumber) -> Output {
+  require @upcoming.size > 0
+
+  clip = copy @upcoming[0]
+  index = @offset
+  @history = proof_only(@history + [:of_clip(clip.label.name, index)])
+  @offset += 1
+  if @offset == clip.label.frames {
+    _ = @upcoming.remove(0)
+    @offset = 0
+  }
+
+  :clip_frame(number, clip, index)
+}
+
+// Something other than a clip is being sent, so any clips that are left have been cut.
+fn Player.leave_clips(edit self) {
+  @upcoming.clear()
+  @offset = 0
+  @history = proof_only(@history + [:other])
 }

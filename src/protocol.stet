@@ -82,12 +82,16 @@ pub fn write_output(edit out: List<u8>, output: Output) {
         frame.audio,
       )
     }
+    :clip_frame(number, clip, index) => {
+      place = " {clip.label.name} {index + 1}/{clip.label.frames}"
+      write_frame(edit out, "CLIP", number, clip.frame(index), place)
+    }
     :padding(number, audio) => write_frame(edit out, "PAD", number, audio)
     :end => out.extend("END\n")
   }
 }
 
-fn write_frame(edit out: List<u8>, kind: Str, number: FrameNumber, audio: [u8]) {
-  out.extend("{kind} {number} {audio.size}\n")
+fn write_frame(edit out: List<u8>, kind: Str, number: FrameNumber, audio: [u8], detail: Str = "") {
+  out.extend("{kind} {number} {audio.size}{detail}\n")
   out.extend(audio)
 }
