@@ -1,28 +1,74 @@
 // Serves one listener.
 import server/listener { Connection }
+import ./bookkeeper { Hold }
 import ./feed { Feed }
+import ./lineup { Slot }
 import ./player { Player }
 import ./protocol
+import ./show { Event }
+import ./units { Name }
 
 // A listener that has several frames to catch up on gets about this many bytes in each write.
 const batch_size = 32 << 10
 
-pub fn serve(edit connection: Connection) {
-  var player = Player.new(), position = Feed.end_position()
+type Session {
+  name: Name,
+  region: Name,
+  position: Int,  // In the feed.
+  player: Player = Player(),
+  holds: List<Hold> = [],  // One for each clip that the player has yet to finish, in order.
+  unsent: List<u8> = [],
+}
+
+pub fn serve(edit connection: Connection, name: Name, region: Name) {
+  var session = Session { name, region, position: Feed.end_position() }
   connection.send("OK\n")
   loop {
     connection.mark_idle()
-    woken_by =
-      connection.wait_for_input_or(feed.event_added, forever, () => Feed.end_position() > position)
+    woken_by = connection.wait_for_input_or(
+      feed.event_added,
+      forever,
+      () => Feed.end_position() > session.position,
+    )
     if woken_by is :input { return connection.send("ERR syntax\n") }
-    if position < Feed.start_position() { return connection.send("ERR behind\n") }
+    if session.position < Feed.start_position() { return connection.send("ERR behind\n") }
 
-    var batch = List<u8>()
-    while batch.size < batch_size and Feed.get(position) is some(event) {
-      position += 1
-      if player.play(event.value) is some(output) { protocol.write_output(edit batch, output) }
+    while session.unsent.size < batch_size and Feed.get(session.position) is some(event) {
+      session.position += 1
+      session.handle(edit connection, event.value)
     }
 
-    connection.send(batch)
+    session.flush(edit connection)
   }
+}
+
+fn Session.handle(edit self, edit connection: Connection, event: Event) {
+  if event is :break_start(length, frame_size) and @player.has_entered {
+    @flush(edit connection)
+    (lineup, holds) = bookkeeper.book_break(@name, Slot { length, frame_size, region: @region })
+    @player.start_break(lineup)
+    @holds = holds
+  }
+
+  output = @player.play(event) else return
+  protocol.write_output(edit @unsent, output)
+  match output {
+    :clip_frame(_, clip, index) => if index + 1 == clip.label.frames {
+      @finish_clip(edit connection)
+    }
+    :show_frame(_) | :padding(_, _) | :end => @holds.clear()
+  }
+}
+
+// Sends the output that ends with a clip's last frame, and then counts the clip.
+fn Session.finish_clip(edit self, edit connection: Connection) {
+  booking = @holds.remove(0).keep()
+  @flush(edit connection)
+  bookkeeper.count_as_played(booking)
+}
+
+fn Session.flush(edit self, edit connection: Connection) {
+  connection.send(@unsent)
+  connection.flush()
+  @unsent.clear()
 }

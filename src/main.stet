@@ -9,6 +9,8 @@ import tasks
 import server/config
 import server/listener
 import server/saved_state
+import ./backlog { Backlog }
+import ./bookkeeper
 import ./feed { Feed }
 import ./state { database }
 import ./talk
@@ -25,15 +27,17 @@ fn serve(address: net.Address, tokens: config.Tokens) {
     port => Console.line("listening on {address.line_with_port(port)}"),
     connection => talk.handle_connection(edit connection, tokens),
     talk.send_goodbye,
+    background: bookkeeper.keep_saving,
   )
   if not has_listened { tasks.quit(1) }
+  bookkeeper.finish_saving()
 }
 
 fn main() {
   system.private_file_modes()  // so that this machine's other users can't read what it saves
   options = cli.read<Options>("broker")
   tokens = config.tokens_from_env("STUDIO_TOKENS")
-  with saved_state.Store = database.open(), Feed = feed.new() {
+  with saved_state.Store = database.open(), Feed = feed.new(), Backlog = backlog.new() {
     database.upkeep().run(() => serve(options.listen, tokens))
   }
 }

@@ -59,6 +59,17 @@ fn hear(connection: Str) -> Text {
   receive(connection).lines().filter(line => not line.contains(" ")).join(" ")
 }
 
+// Stores a clip whose frames are its name's first letter and a number, as in "t1" and "t2".
+fn store(name: Str, length: Int, limit: Int = 1, regions: Str = "*", groups: Str = "-") {
+  audio = List.filled_by(length, i => "{name[..1]}{i + 1}\n").join("")
+  cue("CLIP {name} {length} 3 {limit} {regions} {groups}\n{audio}")
+}
+
+// Publishes an entry point with this number, and then a whole break.
+fn run_break(number: Int, length: Int) {
+  cue(entry(number) + "BREAK {length}\n" + frames(number + 1, number + length))
+}
+
 // ## Clips
 
 test "only the studio can store a clip" {
@@ -238,5 +249,85 @@ test "a break has to follow a frame of the show" {
     expect send("studio", frames(3, 3) + "BREAK 5\n") == "ERR too_soon\n"
     cue(entry(4) + "BREAK 1\n" + frames(5, 6))
     expect hear("ann") == "s1 .. .. s4 .. s6"
+  })
+}
+
+// ## Clips in breaks
+
+test "each listener gets its own region's clips, and they all rejoin the show together" {
+  with_broker(() => {
+    store("tea", 2, regions: "uk,ie")
+    store("van", 1)
+    store("wine", 3, regions: "fr")
+    cue("CLIP other-format 1 4 1 * -\nxxx\n")
+    listen("ann", "uk")
+    listen("bo", "fr")
+    start_show()
+    run_break(1, 4)
+    publish(entry(6))
+    expect hear("bo") == "s1 v1 w1 w2 w3 s6"
+    expect receive("ann")
+      == "ENTRY 1 3\ns1\nCLIP 2 3 tea 1/2\nt1\nCLIP 3 3 tea 2/2\nt2\nCLIP 4 3 van 1/1\nv1\n"
+        + "PAD 5 3\n..\nENTRY 6 3\ns6\n"
+  })
+}
+
+test "clips take turns, until their limits are used up" {
+  with_broker(() => {
+    store("tea", 1, limit: 3)
+    store("van", 1, limit: 2)
+    listen("ann")
+    start_show()
+    for round in 0..6 { run_break(2 * round, 1) }
+    expect hear("ann") == "s0 t1 s2 v1 s4 t1 s6 v1 s8 t1 s0 .."
+  })
+}
+
+test "rivals aren't adjacent, even with padding to spare" {
+  with_broker(() => {
+    for name in ["taxi", "van"] { store(name, 1, groups: "cars") }
+    listen("ann")
+    start_show()
+    run_break(1, 3)
+    expect hear("ann") == "s1 t1 .. .."
+  })
+}
+
+test "a clip that's cut off doesn't use up its limit" {
+  with_broker(() => {
+    store("bank", 1)
+    store("tea", 2)
+    store("van", 1)
+    listen("ann")
+    start_show()
+    cue(entry(0) + "BREAK 4\n" + frames(1, 2))
+    cue("RESUME\n")
+    publish(entry(3))
+    run_break(4, 4)
+    expect hear("ann") == "s0 b1 t1 s3 s4 t1 t2 v1 .."
+  })
+}
+
+test "connections that share a name share its limits" {
+  with_broker(() => {
+    store("tea", 1, limit: 2)
+    devices = ["phone", "radio", "car"]
+    for device in devices { expect send(device, "LISTEN ann uk\n") == "OK\n" }
+    start_show()
+    simulate(only: [], () => run_break(1, 1))
+    expect devices.map(hear).sorted() == ["s1 ..", "s1 t1", "s1 t1"]
+  })
+}
+
+test "a clip that's removed or replaced during a break plays to its end" {
+  with_broker(() => {
+    store("tea", 2)
+    listen("ann")
+    sign_in("desk")
+    start_show()
+    cue(entry(1) + "BREAK 2\n" + frames(2, 2))
+    expect send("desk", each("REMOVE tea\n", "CLIP tea 1 3 1 * -\nxx\n")) == "OK\n"
+    publish(frames(3, 3))
+    expect hear("ann") == "s1 t1 t2"
   })
 }

@@ -2,7 +2,7 @@
 import server/saved_state
 import server/store
 import ./clips { Clip }
-import ./tally { HoldId, Tally }
+import ./tally { Booking, Tally }
 import ./units { Name }
 
 const max_clips = 1_000
@@ -60,9 +60,6 @@ pub fn State.remove_clip(edit self, name: Name) -> Bool {
 pub fn State.all_clips(self) -> List<Clip> { @clips.all().values() }
 
 // ## Plays
-
-// One play of a clip that's set aside for a listener.
-pub data Booking { listener: Name, clip: Name, id: HoldId }
 
 pub fn State.tally(self, listener: Name, clip: Name) -> Tally {
   @tallies.get((listener, clip)) else Tally()

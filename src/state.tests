@@ -1,4 +1,5 @@
 import ./samples { clip }
+import ./tally { HoldId }
 
 fn with_clips() -> State {
   var state = State {}

@@ -28,7 +28,7 @@ pub fn handle_connection(edit connection: Connection, tokens: config.Tokens) {
       :invalid => connection.send("ERR denied\n")
       :try_later => connection.send("ERR try_later\n")
     }
-    :listen(_, _) => audience.serve(edit connection)
+    :listen(name, region) => audience.serve(edit connection, name, region)
   }
 }
 

@@ -5,10 +5,13 @@
 // but isn't a play, and so one that's never settled can neither let the listener hear too much nor
 // count something that wasn't sent.
 import server/store
-import ./units { Limit }
+import ./units { Limit, Name }
 
 // Each hold has a random id, so that settling it twice does no harm.
 pub type HoldId = distinct Int
+
+// One play of a clip that's set aside for a listener.
+pub data Booking { listener: Name, clip: Name, id: HoldId }
 
 pub type Tally { pub readonly played: Size = 0, pub readonly holds: List<HoldId> = [] }
 
