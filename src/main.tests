@@ -1,7 +1,7 @@
 // These tests run the real main on a simulated network, disk and clock.
 import tasks
 import server/scenarios {
-  checkpoint, close, power_loss, send_sigterm, set_disk_fault, start, wait, write_bytes,
+  checkpoint, close, kill, power_loss, send_sigterm, set_disk_fault, start, wait, write_bytes,
 }
 
 with scenarios
@@ -329,5 +329,139 @@ test "a clip that's removed or replaced during a break plays to its end" {
     expect send("desk", each("REMOVE tea\n", "CLIP tea 1 3 1 * -\nxx\n")) == "OK\n"
     publish(frames(3, 3))
     expect hear("ann") == "s1 t1 t2"
+  })
+}
+
+// ## Counting plays
+
+// Asks on a connection of its own, since the studio's may be on the air.
+fn plays(words: Str) -> Text {
+  reply = send("report", "STUDIO {token}\nPLAYS {words}\n")
+  close("report")
+  reply.trim_prefix("OK\nOK ").trim_end()
+}
+
+// Connects the studio and Ann afresh, and starts a show.
+fn reconnect() {
+  for name in ["studio", "ann"] {
+    _ = receive(name)  // This opens the connection if the test has closed it.
+    close(name)
+  }
+
+  wait(1s)
+  sign_in("studio")
+  listen("ann")
+  start_show()
+}
+
+// Ann has heard all of the bank's clip and half of the tea's, with the van's still to come.
+fn with_break_half_done(scenario: fn()) {
+  with_broker(() => {
+    store("bank", 1)
+    store("tea", 2)
+    store("van", 1)
+    listen("ann")
+    start_show()
+    cue(entry(0) + "BREAK 4\n" + frames(1, 2))
+    expect hear("ann") == "s0 b1 t1"
+    scenario()
+  })
+}
+
+test "a clip counts once its last frame is sent" {
+  with_break_half_done(() => {
+    expect plays("bank ann") == "1 0" and plays("tea ann") == "0 1" and plays("tea") == "0"
+    publish(frames(3, 3))
+    expect plays("tea ann") == "1 0" and plays("tea") == "1" and plays("tea bo") == "0 0"
+  })
+}
+
+type Interruption = resume | end | studio_leaves | listener_leaves | shutdown
+
+test "however a break is cut short, only its finished clips count" {
+  with_break_half_done(() => {
+    match each(Interruption.all) {
+      :resume => cue("RESUME\n" + entry(3))
+      :end => cue("END\n")
+      :studio_leaves => close("studio")
+      :listener_leaves => {
+        close("ann")
+        wait(100ms)
+        publish(frames(3, 4))
+      }
+      :shutdown => {
+        send_sigterm()
+        start([])
+      }
+    }
+
+    wait(100ms)
+    expect ["bank", "tea", "van"].map(name => plays("{name} ann")) == ["1 0", "0 0", "0 0"]
+    reconnect()
+    run_break(1, 4)
+    expect hear("ann") == "s1 t1 t2 v1 .."
+  })
+}
+
+test "after a crash, a break's unsettled clips use up their limits but aren't plays" {
+  with_break_half_done(() => {
+    if each(true, false) { kill() } else { power_loss() }
+    start([])
+    expect ["bank", "tea", "van"].map(name => plays("{name} ann")) == ["1 0", "0 1", "0 1"]
+    reconnect()
+    run_break(1, 2)
+    expect hear("ann") == "s1 .. .."
+  })
+}
+
+test "a play that can't be saved yet is saved later" {
+  with_break_half_done(() => {
+    set_disk_fault(:full)
+    publish(frames(3, 4))
+    expect hear("ann") == "t2 v1"
+    wait(3s)
+    set_disk_fault(:ok)
+    wait(3s)
+    expect plays("tea ann") == "1 0" and plays("van") == "1"
+  })
+}
+
+test "if the disk is full, the break is padded and the show goes on" {
+  with_broker(() => {
+    store("tea", 1)
+    listen("ann")
+    start_show()
+    set_disk_fault(:full)
+    cue(entry(1) + "BREAK 1\n" + frames(2, 3))
+    wait(2s)
+    expect hear("ann") == "s1 .. s3"
+
+    set_disk_fault(:ok)
+    wait(10s)
+    run_break(4, 1)
+    expect hear("ann") == "s4 t1"
+  })
+}
+
+// This runs many times, each with a crash, a power loss or a disk fault at a different point.
+test "whatever fails, the limit holds and only whole clips count" {
+  with_broker(() => {
+    store("tea", 2)
+    listen("ann")
+    start_show()
+
+    // Ann reads each frame as it comes, since a reset would discard what she was sent but hadn't
+    // read.
+    steps = [entry(1) + "BREAK 2\n", frames(2, 2), frames(3, 3), frames(4, 4)]
+    var heard = simulate(() => {
+      steps.map(text => tasks.all(() => send("studio", text), () => receive("ann")).1).join("")
+    })
+
+    reconnect()
+    run_break(1, 2)
+    heard += receive("ann")
+    times_heard = heard.count("tea 2/2")
+    expect times_heard <= 1
+    expect plays("tea") == "0" or (plays("tea") == "1" and times_heard == 1)
   })
 }

@@ -9,7 +9,13 @@ pub const max_line_size = 8 << 10
 pub type Greeting = studio(token: Text) | listen(name: Name, region: Name)
 
 // What the studio may send once it has signed in.
-pub type Command = put_clip(Label) | remove_clip(Name) | list_clips | start_show(FrameSize)
+pub type Command =
+  | put_clip(Label)
+  | remove_clip(Name)
+  | list_clips
+  | total_plays(clip: Name)
+  | listener_plays(clip: Name, listener: Name)
+  | start_show(FrameSize)
 
 // What the studio may send while it's on the air.
 pub type Cue = frame(number: FrameNumber, is_entry: Bool) | start_break(Length) | resume | end_show
@@ -34,6 +40,8 @@ pub fn parse_command(line: [u8]) -> Command? {
     })
     ["REMOVE", name] => :remove_clip(try Name.of(name))
     ["CLIPS"] => :list_clips
+    ["PLAYS", clip] => :total_plays(try Name.of(clip))
+    ["PLAYS", clip, listener] => :listener_plays(try Name.of(clip), try Name.of(listener))
     ["START", frame_size] => :start_show(try FrameSize.of(try frame_size.parse_digits(10)))
     else => none
   }

@@ -43,6 +43,11 @@ fn run_command(edit connection: Connection) -> Text {
       lines = database.state().all_clips().map(clip => "\n{protocol.format_label(clip.label)}")
       "OK {lines.size}{lines.join("")}"
     }
+    :total_plays(clip) => "OK {database.state().total_played(clip)}"
+    :listener_plays(clip, listener) => {
+      tally = database.state().tally(listener, clip)
+      "OK {tally.played} {tally.holds.size}"
+    }
     :start_show(frame_size) => run_show(edit connection, frame_size)
   }
 }
