@@ -1,11 +1,11 @@
 // Holds a listener's clips on disk before they're sent, and saves how each one ended.
-import error
 import tasks
+import server/config
 import server/rules
 import ./backlog { Backlog }
 import ./lineup { Lineup, Slot }
 import ./planner
-import ./state { database, Unavailable }
+import ./state { database }
 import ./tally { Booking, HoldId }
 import ./units { Name }
 
@@ -15,11 +15,13 @@ const max_save_time = 2s
 // A plan is made again if another connection with the listener's name took one of its clips first.
 const max_plans = 4
 
-const max_batch_size = 5_000
+const max_batch_size = 1_000
 const retry_delay = 1s
 
 // A play that's held on disk. However this is dropped, the play is given back.
-pub unique type Hold { booking: Booking } cleanup Backlog.add(booking, false)
+pub unique type Hold { booking: Booking } cleanup give_back(booking)
+
+fn give_back(booking: Booking) { _ = Backlog.add(:give_back(booking)) }
 
 // Call this before sending the clip's last frame. The listener may then have heard all of it, so
 // the play is never given back.
@@ -29,11 +31,13 @@ pub fn Hold.keep(take self) -> Booking {
   booking
 }
 
-pub fn count_as_played(take booking: Booking) { Backlog.add(booking, true) }
+pub fn count_as_played(take booking: Booking) { _ = Backlog.add(:count(booking)) }
 
-// Plans a listener's break. Returns the lineup, and a hold for each of its clips, in order.
+// Plans a listener's break. Returns the lineup, and a hold for each of its clips, in order. If
+// holds can't be saved, the lineup is empty.
 pub fn book_break(listener: Name, slot: Slot) -> (Lineup, List<Hold>) {
   for _ in 0..max_plans {
+    if Backlog.is_stalled() or not config.has_memory_for_growth() { break }
     lineup = planner.plan(slot, database.state().clips_left_for(listener))
     if lineup.clips.is_empty() { break }
 
@@ -43,42 +47,33 @@ pub fn book_break(listener: Name, slot: Slot) -> (Lineup, List<Hold>) {
       id: HoldId(Random.below(1 << 62)),
     })
 
-    holds = hold_all(bookings) catch e {
-      match e {
-        Unavailable(_) => continue
-        error.Error(failure) => {
-          Log.line("padding a break, because its clips can't be held: {failure}")
-          break
-        }
-      }
-    }
-
-    return (lineup, holds)
+    // These come first, so that whatever is saved after this task gives up is given back.
+    holds = bookings.map(booking => Hold { booking })
+    if save_holds(bookings) { return (lineup, holds) }
   }
 
   (Lineup(slot), [])
 }
 
-fn hold_all(bookings: [Booking]) -> List<Hold> {
-  // These come first, since a change that fails or is stopped may still have been saved.
-  holds = bookings.map(booking => Hold { booking })
-  tasks.limit_waits(max_save_time, () => database.change(rules.no_caller(), (state, _) => {
-    for booking in bookings { state.hold(booking) }
-  })) catch error.Error(failure) {
-    // Otherwise the backlog would keep growing for as long as the disk is broken.
-    if failure.had_no_effect() {
-      for hold in take holds { hold.cancel_cleanup() }
-    }
-
-    fail failure
+// Returns whether all of them are held on disk.
+fn save_holds(bookings: List<Booking>) -> Bool {
+  ticket = Backlog.add(:hold(bookings))
+  has_ended = backlog.save_ended.wait_until(
+    max_save_time,
+    () => Backlog.has_saved(ticket) or Backlog.is_stalled(),
+  )
+  if not has_ended and not tasks.is_canceled() {
+    Log.line("saving is slow, so breaks are padded until it catches up")
+    Backlog.mark_stalled()
   }
 
-  holds
+  // While the job is in the backlog it may be run again, which could hold a clip that's settled.
+  Backlog.has_saved(ticket) and database.state().is_holding(bookings)
 }
 
-// Saves settlements as they come, until it's canceled.
+// Saves jobs as they come, until it's canceled.
 pub fn keep_saving() {
-  while backlog.settlement_added.wait_until(forever, () => not Backlog.is_empty()) {
+  while backlog.job_added.wait_until(forever, () => not Backlog.is_empty()) {
     if not save_batch() and tasks.sleep(retry_delay) is not :woke { return }
   }
 }
@@ -94,13 +89,20 @@ pub fn finish_saving() {
 fn save_batch() -> Bool {
   batch = Backlog.oldest(max_batch_size)
   database.change(rules.no_caller(), (state, tx) => {
-    tx.allow_when_full()
-    for settlement in batch { state.settle(settlement.booking, settlement.was_played) }
+    tx.allow_when_full()  // `book_break` stops adding to the tallies before memory runs short.
+    for job in batch {
+      match job {
+        :hold(bookings) => state.hold(bookings)
+        :give_back(booking) => state.settle(booking, was_played: false)
+        :count(booking) => state.settle(booking, was_played: true)
+      }
+    }
   }) catch e {
-    if not tasks.is_canceled() { Log.line("can't save which clips were played: {e}") }
+    if not tasks.is_canceled() { Log.line("can't save plays, so breaks are padded: {e}") }
+    Backlog.mark_stalled()
     return false
   }
 
-  Backlog.remove_oldest(batch.size)
+  Backlog.mark_saved(batch.size)
   true
 }

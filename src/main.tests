@@ -426,20 +426,24 @@ test "a play that can't be saved yet is saved later" {
   })
 }
 
-test "if the disk is full, the break is padded and the show goes on" {
+test "if the disk is full or slow, the break is padded and the show goes on" {
   with_broker(() => {
     store("tea", 1)
     listen("ann")
     start_show()
-    set_disk_fault(:full)
-    cue(entry(1) + "BREAK 1\n" + frames(2, 3))
+    set_disk_fault(if each(true, false) { :full } else { :slow(5s) })
+    cue(entry(1) + "BREAK 1\n" + frames(2, 2))
     wait(2s)
-    expect hear("ann") == "s1 .. s3"
+    expect hear("ann") == "s1 .."
+
+    // The next break doesn't wait at all.
+    run_break(3, 1)
+    expect hear("ann") == "s3 .."
 
     set_disk_fault(:ok)
     wait(10s)
-    run_break(4, 1)
-    expect hear("ann") == "s4 t1"
+    run_break(5, 1)
+    expect hear("ann") == "s5 t1"
   })
 }
 

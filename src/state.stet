@@ -79,14 +79,24 @@ pub fn State.clips_left_for(self, listener: Name) -> List<Clip> {
   left
 }
 
-// A clip has been removed, or its limit is used up.
-pub data Unavailable {}
+// Holds all of one break's bookings. It holds none if a clip has been removed or its limit is used
+// up, or if they're already held, so it's safe to repeat.
+pub fn State.hold(edit self, bookings: [Booking]) {
+  if @is_holding(bookings) { return }
 
-pub fn State.hold(edit self, booking: Booking) fails Unavailable {
-  clip = @clips.get(booking.clip) else fail Unavailable {}
-  var tally = @tally(booking.listener, booking.clip)
-  if not tally.hold(booking.id, clip.label.limit) { fail Unavailable {} }
-  @tallies.put((booking.listener, booking.clip), tally)
+  var rows = List<((Name, Name), Tally)>()
+  for booking in bookings {
+    clip = @clips.get(booking.clip) else return
+    var tally = @tally(booking.listener, booking.clip)
+    if not tally.hold(booking.id, clip.label.limit) { return }
+    rows.push(((booking.listener, booking.clip), tally))
+  }
+
+  for (key, tally) in rows { @tallies.put(key, tally) }
+}
+
+pub fn State.is_holding(self, bookings: [Booking]) -> Bool {
+  bookings.all(booking => @tally(booking.listener, booking.clip).holds.has(booking.id))
 }
 
 // Does nothing if the booking isn't held, so it's safe to repeat.

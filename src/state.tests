@@ -17,19 +17,34 @@ fn left_for(state: State, listener: Name) -> Text {
 
 test "holds use up a listener's limit, and nobody else's" {
   var state = with_clips()
-  state.hold(booking("ann", "tea", 1))
+  state.hold([booking("ann", "tea", 1)])
   expect left_for(state, "ann") == "van tea"
-  state.hold(booking("ann", "tea", 2))
+  state.hold([booking("ann", "tea", 2)])
   expect left_for(state, "ann") == "van"
-  expect state.hold(booking("ann", "tea", 3)) fails Unavailable {}
-  expect state.hold(booking("ann", "gone", 4)) fails Unavailable {}
   expect left_for(state, "an") == "tea van" and left_for(state, "anna") == "tea van"
   expect state.total_played("tea") == 0
 }
 
+test "a break's clips are all held, once, or none are" {
+  var state = with_clips()
+  first = [booking("ann", "van", 1)]
+  second = [booking("ann", "tea", 2)]
+  for _ in 0..2 {
+    state.hold(first)
+    state.hold(second)
+  }
+
+  expect state.is_holding(first) and state.is_holding(second)
+
+  refused = [booking("ann", "tea", 3), booking("ann", each("van", "gone"), 4)]
+  state.hold(refused)
+  expect not state.is_holding(refused)
+  expect state.tally("ann", "tea").used() == 1 and state.tally("ann", "van").used() == 1
+}
+
 test "a hold is counted or given back just once" {
   var state = with_clips()
-  for id in [1, 2] { state.hold(booking("ann", "tea", id)) }
+  for id in [1, 2] { state.hold([booking("ann", "tea", id)]) }
   for _ in 0..2 { state.settle(booking("ann", "tea", 1), was_played: true) }
   expect state.tally("ann", "tea").played == 1 and state.tally("ann", "tea").used() == 2
 
@@ -39,7 +54,7 @@ test "a hold is counted or given back just once" {
 
 test "storing a clip again doesn't reset its limit" {
   var state = with_clips()
-  state.hold(booking("ann", "van", 1))
+  state.hold([booking("ann", "van", 1)])
   expect state.remove_clip("van")
   state.settle(booking("ann", "van", 1), was_played: true)
   expect state.put_clip(clip("van", 5, limit: 1))
@@ -54,9 +69,9 @@ test "a full store can still replace a clip" {
 }
 
 // Returns whether the rules allow this edit, once Ann has heard the van's clip.
-fn is_allowed(make_edit: fn(edit State) fails Unavailable) -> Bool {
+fn is_allowed(make_edit: fn(edit State)) -> Bool {
   var before = with_clips()
-  before.hold(booking("ann", "van", 1))
+  before.hold([booking("ann", "van", 1)])
   before.settle(booking("ann", "van", 1), was_played: true)
 
   var after = copy before, tx = saved_state.fake_tx("", Moment.epoch())
@@ -66,7 +81,7 @@ fn is_allowed(make_edit: fn(edit State) fails Unavailable) -> Bool {
 }
 
 test "the store refuses a hold that's over the limit, and the loss of a play" {
-  expect is_allowed(state => state.hold(booking("bo", "van", 2)))
+  expect is_allowed(state => state.hold([booking("bo", "van", 2)]))
   expect not is_allowed(state => state.tallies.remove(("ann", "van")))
   expect not is_allowed(state => {
     _ = state.tallies.update(("ann", "van"), tally => { _ = tally.hold(HoldId(2), 9) })
