@@ -31,7 +31,7 @@ pub fn serve(edit connection: Connection, name: Name, region: Name) {
       () => Feed.end_position() > session.position,
     )
     if woken_by is :input { return connection.send("ERR syntax\n") }
-    if session.position < Feed.start_position() { return connection.send("ERR behind\n") }
+    if session.position < Feed.start_position() { session.skip_ahead() }
 
     while session.unsent.size < batch_size and Feed.get(session.position) is some(event) {
       session.position += 1
@@ -40,6 +40,14 @@ pub fn serve(edit connection: Connection, name: Name, region: Name) {
 
     session.flush(edit connection)
   }
+}
+
+// The feed has dropped events that this listener never got, so it starts again as a newcomer.
+fn Session.skip_ahead(edit self) {
+  @position = Feed.end_position()
+  @player = Player()
+  @holds.clear()
+  @unsent.extend(protocol.skip_message)
 }
 
 fn Session.handle(edit self, edit connection: Connection, event: Event) {

@@ -469,3 +469,57 @@ test "whatever fails, the limit holds and only whole clips count" {
     expect plays("tea") == "0" or (plays("tea") == "1" and times_heard == 1)
   })
 }
+
+// ## Slow listeners
+
+// Publishes frames of 1 KB, and returns how many of them Bo gets, reading as they come.
+fn publish_large(first: Int, count: Int) -> Int {
+  audio = "x".repeat(1023)
+  text = List.filled_by(count, i => "FRAME {first + i}\n{audio}\n").join("")
+  tasks.all(() => publish(text), () => receive("bo")).1.count("{audio}\n")
+}
+
+test "a listener that stops reading delays nobody, and skips ahead to an entry point" {
+  with_broker(() => {
+    audio = "x".repeat(1023) + "\n"
+    cue("CLIP tea 200 1024 1 * -\n{audio.repeat(200)}")
+    for name in ["ann", "bo"] { listen(name) }
+    cue("START 1024\n{audio}")
+    cue("ENTRY 0\n{audio}BREAK 200\n")
+    expect receive("bo") == "ENTRY 0 1024\n{audio}"
+    for round in 0..12 { expect publish_large(1 + 100 * round, 100) == 100 }
+
+    caught_up = receive("ann")
+    expect caught_up.contains("tea 1/200\n") and not caught_up.contains("tea 200/200\n")
+    expect caught_up.ends_with("{audio}SKIP\n")
+    expect plays("tea ann") == "0 0" and plays("tea bo") == "1 0"
+
+    publish("FRAME 1201\n{audio}ENTRY 1202\n{audio}")
+    expect receive("ann") == "ENTRY 1202 1024\n{audio}"
+  })
+}
+
+test "a clip doesn't count if the write of its last frame fails" {
+  with_broker(() => {
+    audio = "x".repeat(16_384)
+    cue("CLIP tea 4 16384 1 * -\n{audio.repeat(4)}")
+    listen("ann")
+    cue("START 16384\n{audio}")
+    cue("ENTRY 0\n{audio}BREAK 4\n")
+    expect receive("ann") == "ENTRY 0 16384\n{audio}"
+
+    // The simulated network takes 64 KB that Ann hasn't read, which is just short of the clip.
+    for number in 1..=4 { publish("FRAME {number}\n{audio}") }
+    wait(2m)
+    expect plays("tea ann") == "0 1"
+  })
+}
+
+test "a burst from the studio doesn't make a listener skip" {
+  with_broker(() => {
+    listen("ann")
+    start_show()
+    publish(entry(0) + frames(1, 3 * feed.max_events))
+    expect receive("ann").count("FRAME") == 3 * feed.max_events
+  })
+}

@@ -4,6 +4,7 @@ import ./player { Output }
 import ./units { FrameNumber, FrameSize, Length, Limit, Name, Names }
 
 pub const max_line_size = 8 << 10
+pub const skip_message = "SKIP\n"
 
 // A connection's first line, which says who is calling.
 pub type Greeting = studio(token: Text) | listen(name: Name, region: Name)
