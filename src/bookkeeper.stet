@@ -17,6 +17,7 @@ const max_plans = 4
 
 const max_batch_size = 1_000
 const retry_delay = 1s
+const max_finish_time = 10s
 
 // A play that's held on disk. However this is dropped, the play is given back.
 pub unique type Hold { booking: Booking } cleanup give_back(booking)
@@ -74,15 +75,18 @@ fn save_holds(bookings: List<Booking>) -> Bool {
 // Saves jobs as they come, until it's canceled.
 pub fn keep_saving() {
   while backlog.job_added.wait_until(forever, () => not Backlog.is_empty()) {
+    if tasks.is_canceled() { return }
     if not save_batch() and tasks.sleep(retry_delay) is not :woke { return }
   }
 }
 
 // Saves what the last connections left behind.
 pub fn finish_saving() {
-  while not Backlog.is_empty() {
-    if not save_batch() { return }
-  }
+  tasks.uncanceled(max_finish_time, () => {
+    while not Backlog.is_empty() {
+      if not save_batch() { return }
+    }
+  })
 }
 
 // Returns false if the batch may not have been saved. It's safe to try again.

@@ -426,6 +426,18 @@ test "a play that can't be saved yet is saved later" {
   })
 }
 
+test "a shutdown saves the plays that are still waiting for a slow disk" {
+  with_break_half_done(() => {
+    set_disk_fault(:slow(each(2s, 6s)))
+    publish(frames(3, 3))
+    publish(frames(4, 4))
+    send_sigterm()
+    set_disk_fault(:ok)
+    start([])
+    expect plays("tea ann") == "1 0" and plays("van ann") == "1 0"
+  })
+}
+
 test "if the disk is full or slow, the break is padded and the show goes on" {
   with_broker(() => {
     store("tea", 1)
