@@ -8,6 +8,10 @@ must only panic explicitly
 import tasks
 import ./tally { Booking }
 
+// The backlog is stalled once a job has waited this long, whether for the disk or for the
+// processor.
+pub const max_wait = 2s
+
 pub const job_added = tasks.Notify.new()
 pub const save_ended = tasks.Notify.new()
 
@@ -16,33 +20,40 @@ pub shared port Backlog = Jobs {
   is_empty,
   oldest,
   mark_saved,
+  mark_failed,
   has_saved,
-  mark_stalled,
   is_stalled,
 }
 
 pub type Job = hold(List<Booking>) | give_back(Booking) | count(Booking)
 
+type Waiting { job: Job, since: MonotonicTime }
+
 pub type Jobs {
-  waiting: Deque<Job> = Deque(),
-  saved: Size = 0,        // How many jobs came before those.
-  stalled: Bool = false,  // Whether a save has failed or run late since the last one succeeded.
+  waiting: Deque<Waiting> = Deque(),
+  saved: Size = 0,  // How many jobs came before those.
+  has_last_save_failed: Bool = false,
 }
 
 pub fn new() -> Jobs { Jobs {} }
 
 // Returns a ticket for `has_saved`.
 pub fn Jobs.add(edit self, take job: Job) -> Int {
-  @waiting.push_back(job)
+  @waiting.push_back(Waiting { job, since: Clock.monotonic() })
   job_added.wake_all()
   @saved + @waiting.size
 }
 
 pub fn Jobs.is_empty(self) -> Bool { @waiting.is_empty() }
 
-pub fn Jobs.oldest(self, max_count: Size) -> List<Job> {
-  var oldest = List<Job>()
-  for index in 0..min(max_count, @waiting.size) { oldest.push(@waiting[index]) }
+// Returns the oldest jobs, and stops once they have `max_bookings` bookings between them.
+pub fn Jobs.oldest(self, max_bookings: Size) -> List<Job> {
+  var oldest = List<Job>(), room = Int(max_bookings)
+  for waiting in @waiting {
+    if room <= 0 { break }
+    room -= if waiting.job is :hold(bookings) { bookings.size } else { 1 }
+    oldest.push(waiting.job)
+  }
 
   oldest
 }
@@ -53,16 +64,18 @@ pub fn Jobs.mark_saved(edit self, count: Size) {
     if @waiting.pop_front() is not none { @saved += 1 }
   }
 
-  @stalled = false
+  @has_last_save_failed = false
+  save_ended.wake_all()
+}
+
+pub fn Jobs.mark_failed(edit self) {
+  @has_last_save_failed = true
   save_ended.wake_all()
 }
 
 pub fn Jobs.has_saved(self, ticket: Int) -> Bool { @saved >= ticket }
 
-pub fn Jobs.mark_stalled(edit self) {
-  // With nothing left to save, nothing would clear it.
-  @stalled = not @waiting.is_empty()
-  save_ended.wake_all()
+pub fn Jobs.is_stalled(self) -> Bool {
+  oldest = @waiting.first() else return false
+  @has_last_save_failed or Clock.monotonic() - oldest.since >= max_wait
 }
-
-pub fn Jobs.is_stalled(self) -> Bool { @stalled }

@@ -9,13 +9,10 @@ import ./state { database }
 import ./tally { Booking, HoldId }
 import ./units { Name }
 
-// A listener's audio waits while its holds are saved. After this long, it gets padding instead.
-const max_save_time = 2s
-
 // A plan is made again if another connection with the listener's name took one of its clips first.
 const max_plans = 4
 
-const max_batch_size = 1_000
+const max_batch_size = 5_000  // In bookings, each of which edits a row.
 const retry_delay = 1s
 const max_finish_time = 10s
 
@@ -35,7 +32,7 @@ pub fn Hold.keep(take self) -> Booking {
 pub fn count_as_played(take booking: Booking) { _ = Backlog.add(:count(booking)) }
 
 // Plans a listener's break. Returns the lineup, and a hold for each of its clips, in order. If
-// holds can't be saved, the lineup is empty.
+// holds can't be saved in time, the lineup is empty, since the listener's audio waits meanwhile.
 pub fn book_break(listener: Name, slot: Slot) -> (Lineup, List<Hold>) {
   for _ in 0..max_plans {
     if Backlog.is_stalled() or not config.has_memory_for_growth() { break }
@@ -59,14 +56,10 @@ pub fn book_break(listener: Name, slot: Slot) -> (Lineup, List<Hold>) {
 // Returns whether all of them are held on disk.
 fn save_holds(bookings: List<Booking>) -> Bool {
   ticket = Backlog.add(:hold(bookings))
-  has_ended = backlog.save_ended.wait_until(
-    max_save_time,
+  _ = backlog.save_ended.wait_until(
+    backlog.max_wait,
     () => Backlog.has_saved(ticket) or Backlog.is_stalled(),
   )
-  if not has_ended and not tasks.is_canceled() {
-    Log.line("saving is slow, so breaks are padded until it catches up")
-    Backlog.mark_stalled()
-  }
 
   // While the job is in the backlog it may be run again, which could hold a clip that's settled.
   Backlog.has_saved(ticket) and database.state().is_holding(bookings)
@@ -103,8 +96,12 @@ fn save_batch() -> Bool {
     }
   }) catch e {
     if not tasks.is_canceled() { Log.line("can't save plays, so breaks are padded: {e}") }
-    Backlog.mark_stalled()
+    Backlog.mark_failed()
     return false
+  }
+
+  if Backlog.is_stalled() {
+    Log.line("plays were saved late, so breaks may have been padded")
   }
 
   Backlog.mark_saved(batch.size)

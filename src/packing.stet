@@ -39,6 +39,9 @@ pub fn pack(lengths: [Length], room: Length) -> List<Size> {
   chosen.reversed()
 }
 
+// Roughly the most steps that `pack` takes for `count` lengths.
+pub fn work(count: Size, room: Length) -> Int { room + count * (room / 64 + 1) }
+
 // Returns one word of what `bits` would be if it were shifted up by `shift`.
 fn shifted_word(bits: [u64], shift: Length, word: Int) -> u64 {
   source = word - shift / 64

@@ -7,8 +7,8 @@ import ./lineup { Lineup, Slot }
 import ./packing
 
 // Every listener is planned for as the break starts, so planning has to be quick.
-const max_guesses = 16
-const max_steps = 20_000  // This is enough to try every order of six clips.
+const max_guessing_work = 200_000  // There's always one guess, however much work it takes.
+const max_steps = 20_000           // This is enough to try every order of six clips.
 
 // Returns the fullest lineup that it can find. Clips that come earlier in `offered` are preferred.
 pub fn plan(slot: Slot, offered: [Clip]) -> Lineup {
@@ -32,21 +32,20 @@ fn pack(slot: Slot, clips: [Clip]) -> List<Clip> {
 fn guess(slot: Slot, candidates: [Clip], take packed: List<Clip>) -> Lineup {
   claim result.slot == slot
 
-  var pool = copy candidates, best = Lineup(slot)
-  for _ in 0..max_guesses {
+  var pool = copy candidates, best = Lineup(slot), work = 0
+  loop {
     var lineup = arrange(slot, packed)
     has_all = lineup.clips.size == packed.size
     for clip in candidates { _ = lineup.add(clip) }
     if lineup.filled > best.filled { best = lineup }
-    if has_all or best.filled == slot.length { break }
+    work += packing.work(pool.size, slot.length) + packed.size * packed.size
+    if has_all or best.filled == slot.length or work > max_guessing_work { return best }
 
     worst = packed.max_by(clip => (count_rivals(clip, packed), -clip.label.frames))
       else panic("a clip was left out, so there is one")
     pool.retain(clip => clip.label.name != worst.label.name)
     packed = pack(slot, pool)
   }
-
-  best
 }
 
 type Unplaced { clip: Clip, rivals: Int }

@@ -11,6 +11,7 @@ import ./studio
 
 pub const options: listener.Options = listener.Options {
   files_per_connection: 0,
+  memory_per_connection: 64 << 10,
   shutdown_timeout: 4s,
   limits: tasks.Limits { cpu: :per_slice(10s), memory: 8 * clips.max_clip_size },
 }
