@@ -5,6 +5,7 @@ import ./feed { Feed }
 import ./lineup { Slot }
 import ./player { Player }
 import ./protocol
+import ./seats { Seats }
 import ./show { Event }
 import ./units { Name }
 
@@ -21,6 +22,7 @@ type Session {
 }
 
 pub fn serve(edit connection: Connection, name: Name, region: Name) {
+  _seat = Seats.take_seat() else return connection.send("ERR busy\n")
   var session = Session { name, region, position: Feed.end_position() }
   connection.send("OK\n")
   loop {

@@ -1,4 +1,4 @@
-// broker --listen HOST:PORT
+// broker --listen HOST:PORT [--max-listeners N]
 //
 // Copies a live show to its listeners, and fills each break with clips that suit each of them.
 // STUDIO_TOKENS holds the studio's `name:token` pairs, and DATA names the folder for saved data.
@@ -12,11 +12,16 @@ import server/saved_state
 import ./backlog { Backlog }
 import ./bookkeeper
 import ./feed { Feed }
+import ./seats { Seats }
 import ./state { database }
 import ./talk
 
+// Listeners leave this many connections free for the studio.
+const studio_connections = 16
+
 data Options is cli.Cli {
-  listen: net.Address,  // where the studio and the listeners connect
+  listen: net.Address,   // where the studio and the listeners connect
+  max_listeners: Size?,  // by default, as many as fit
 }
 
 fn serve(address: net.Address, tokens: config.Tokens) {
@@ -37,7 +42,11 @@ fn main() {
   system.private_file_modes()  // so that this machine's other users can't read what it saves
   options = cli.read<Options>("broker")
   tokens = config.tokens_from_env("STUDIO_TOKENS")
-  with saved_state.Store = database.open(), Feed = feed.new(), Backlog = backlog.new() {
+  room = talk.options.effective_max_connections() - studio_connections
+  with saved_state.Store = database.open(),
+      Feed = feed.new(),
+      Backlog = backlog.new(),
+      Seats = seats.new(min(room, options.max_listeners else room)) {
     database.upkeep().run(() => serve(options.listen, tokens))
   }
 }

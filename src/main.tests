@@ -12,7 +12,7 @@ const token = "0123456789abcdef0123"
 fn with_broker(scenario: fn()) {
   scenarios.run(
     main,
-    settings: ["--listen", "127.0.0.1:8090", "STUDIO_TOKENS=host:{token}"],
+    settings: ["--listen", "127.0.0.1:8090", "--max-listeners", "3", "STUDIO_TOKENS=host:{token}"],
     () => {
       sign_in("studio")
       scenario()
@@ -167,6 +167,29 @@ test "a listener can't publish" {
     for name in ["ann", "bo"] { listen(name) }
     expect send_last("bo", "START 3\n..\n" + entry(1)) == "ERR syntax\n"
     expect receive("ann") == ""
+  })
+}
+
+test "a full audience turns listeners away, but not the studio" {
+  with_broker(() => {
+    for name in ["ann", "bo"] { listen(name) }
+    replies =
+      simulate(only: [], () => tasks.map(["cy", "di"], name => send(name, "LISTEN {name} uk\n")))
+    expect replies.sorted() == ["ERR busy\n", "OK\n"]
+    sign_in("other")
+
+    close("ann")
+    listen("eve")
+  })
+}
+
+test "a line that's too long or isn't understood closes the connection" {
+  with_broker(() => {
+    expect send_last("long", "x".repeat(10_000)) == "ERR syntax\n"
+    expect send_last("nameless", "LISTEN uk\n") == "ERR syntax\n"
+    start_show()
+    expect send_last("studio", each("CLIPS\n", "BREAK 0\n", "BREAK 100001\n", "FRAME -1\n"))
+      == "ERR syntax\n"
   })
 }
 
