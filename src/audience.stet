@@ -72,6 +72,10 @@ fn Session.handle(edit self, edit connection: Connection, event: Event) {
 
 // Sends the output that ends with a clip's last frame, and then counts the clip.
 fn Session.finish_clip(edit self, edit connection: Connection) {
+  claim before bookkeeper.count_as_played(_) {
+    Connection.send returned _ and Connection.flush returned _
+  }
+
   booking = @holds.remove(0).keep()
   @flush(edit connection)
   bookkeeper.count_as_played(booking)

@@ -6,7 +6,7 @@
 must only panic explicitly
 
 import tasks
-import ./tally { Booking }
+import ./tally { Job }
 
 // The backlog is stalled once a job has waited this long, whether for the disk or for the
 // processor.
@@ -24,8 +24,6 @@ pub shared port Backlog = Jobs {
   has_saved,
   is_stalled,
 }
-
-pub type Job = hold(List<Booking>) | give_back(Booking) | count(Booking)
 
 type Waiting { job: Job, since: MonotonicTime }
 

@@ -1,4 +1,4 @@
-import ./tally { HoldId }
+import ./tally { Booking, HoldId }
 
 fn booking() -> Booking { Booking { listener: "ann", clip: "tea", id: HoldId(1) } }
 

@@ -34,6 +34,9 @@ pub fn count_as_played(take booking: Booking) { _ = Backlog.add(:count(booking))
 // Plans a listener's break. Returns the lineup, and a hold for each of its clips, in order. If
 // holds can't be saved in time, the lineup is empty, since the listener's audio waits meanwhile.
 pub fn book_break(listener: Name, slot: Slot) -> (Lineup, List<Hold>) {
+  claim result.0.slot == slot and result.1.size == result.0.clips.size
+  claim if result.0.clips.size > 0 { last save_holds returned true }
+
   for _ in 0..max_plans {
     if Backlog.is_stalled() or not config.has_memory_for_growth() { break }
     lineup = planner.plan(slot, database.state().clips_left_for(listener))
@@ -87,13 +90,7 @@ fn save_batch() -> Bool {
   batch = Backlog.oldest(max_batch_size)
   database.change(rules.no_caller(), (state, tx) => {
     tx.allow_when_full()  // `book_break` stops adding to the tallies before memory runs short.
-    for job in batch {
-      match job {
-        :hold(bookings) => state.hold(bookings)
-        :give_back(booking) => state.settle(booking, was_played: false)
-        :count(booking) => state.settle(booking, was_played: true)
-      }
-    }
+    state.run_jobs(batch)
   }) catch e {
     if not tasks.is_canceled() { Log.line("can't save plays, so breaks are padded: {e}") }
     Backlog.mark_failed()

@@ -6,15 +6,32 @@ import cli
 import net
 import system
 import tasks
+import server/auth_throttle
 import server/config
 import server/listener
 import server/saved_state
+import ./audience
 import ./backlog { Backlog }
 import ./bookkeeper
 import ./feed { Feed }
 import ./seats { Seats }
-import ./state { database }
+import ./state { database, State }
+import ./studio
 import ./talk
+
+// The studio's commands are only read on a connection that has given a valid token, and nothing
+// else can go on the air or change the clips.
+claim before studio.serve(_) inside talk.handle_connection {
+  auth_throttle.verify_token_text returned :valid(_)
+}
+
+claim never uses Feed.go_on_air except [studio.serve]
+claim never uses Feed.add except [studio.serve]
+claim never uses State.put_clip except [studio.serve]
+claim never uses State.remove_clip except [studio.serve]
+
+// There's one way for a clip to be counted, which is after it has been sent.
+claim never uses bookkeeper.count_as_played except [audience.Session.finish_clip]
 
 // Listeners leave this many connections free for the studio.
 const studio_connections = 16

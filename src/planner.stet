@@ -80,6 +80,7 @@ type Search {
 }
 
 // Tries each way to go on from the current lineup, depth first.
+// allow(may-not-terminate): each call uses up a step, and adds a clip that isn't in the lineup.
 fn Search.extend(edit self, candidates: [Clip]) {
   claim @current.slot == old @current.slot
   claim @best.slot == old @best.slot or @best.slot == @current.slot

@@ -2,7 +2,7 @@
 import server/saved_state
 import server/store
 import ./clips { Clip }
-import ./tally { Booking, Tally }
+import ./tally { Booking, Job, Tally }
 import ./units { Name }
 
 const max_clips = 1_000
@@ -30,13 +30,16 @@ pub State is saved_state.Stored {
         or (after.clips.get(name) is some(clip) and used <= clip.label.limit)
     })
 
-    tx.guard_rule("nobody is given a clip more often than its limit", within_limits)
+    kept_within_limits =
+      tx.keeps_rule("nobody is given a clip more often than its limit", within_limits)
+    proved require kept_within_limits
 
     plays_stay = after.tallies.all_changes(
       before.tallies,
       (_, earlier, later) => (later?.played else 0) >= (earlier?.played else 0),
     )
-    tx.guard_rule("a play is never forgotten", plays_stay)
+    kept_plays_stay = tx.keeps_rule("a play is never forgotten", plays_stay)
+    proved require kept_plays_stay
   }
 }
 
@@ -79,20 +82,56 @@ pub fn State.clips_left_for(self, listener: Name) -> List<Clip> {
   left
 }
 
+// The rules above, in the form that a loop's proof needs.
+spec fn follows_rules(before: State, after: State) -> Bool {
+  identical(after.clips, before.clips) and every key: (Name, Name) {
+    spec earlier = before.tallies.row(key)
+    spec later = after.tallies.row(key)
+    (later?.played else 0) >= (earlier?.played else 0)
+      and (used_in(later) <= used_in(earlier)
+        or (after.clips.row(key.1) is some(clip) and used_in(later) <= clip.label.limit))
+  }
+}
+
+spec fn used_in(row: Tally?) -> Int {
+  if row is some(tally) { tally.played + tally.holds.size } else { 0 }
+}
+
+pub fn State.run_jobs(edit self, jobs: [Job]) {
+  claim follows_rules(old self, self)
+
+  for job in jobs {
+    invariant follows_rules(old self, self)
+
+    match job {
+      :hold(bookings) => @hold(bookings)
+      :give_back(booking) => @settle(booking, was_played: false)
+      :count(booking) => @settle(booking, was_played: true)
+    }
+  }
+}
+
 // Holds all of one break's bookings. It holds none if a clip has been removed or its limit is used
 // up, or if they're already held, so it's safe to repeat.
-pub fn State.hold(edit self, bookings: [Booking]) {
-  if @is_holding(bookings) { return }
+fn State.hold(edit self, bookings: [Booking]) {
+  claim follows_rules(old self, self)
 
-  var rows = List<((Name, Name), Tally)>()
-  for booking in bookings {
-    clip = @clips.get(booking.clip) else return
-    var tally = @tally(booking.listener, booking.clip)
-    if not tally.hold(booking.id, clip.label.limit) { return }
-    rows.push(((booking.listener, booking.clip), tally))
+  if @is_holding(bookings) or not bookings.all(booking => @held_tally(booking) is not none) {
+    return
   }
 
-  for (key, tally) in rows { @tallies.put(key, tally) }
+  for booking in bookings {
+    invariant follows_rules(old self, self)
+
+    if @held_tally(booking) is some(tally) { @tallies.put((booking.listener, booking.clip), tally) }
+  }
+}
+
+// Returns what the tally would be with this booking held, or none if it can't be.
+fn State.held_tally(self, booking: Booking) -> Tally? {
+  clip = try @clips.get(booking.clip)
+  var tally = @tally(booking.listener, booking.clip)
+  if tally.hold(booking.id, clip.label.limit) { tally } else { none }
 }
 
 pub fn State.is_holding(self, bookings: [Booking]) -> Bool {
@@ -100,7 +139,9 @@ pub fn State.is_holding(self, bookings: [Booking]) -> Bool {
 }
 
 // Does nothing if the booking isn't held, so it's safe to repeat.
-pub fn State.settle(edit self, booking: Booking, was_played: Bool) {
+fn State.settle(edit self, booking: Booking, was_played: Bool) {
+  claim follows_rules(old self, self)
+
   key = (booking.listener, booking.clip)
   var tally = @tallies.get(key) else return
   if not tally.settle(booking.id, was_played) { return }

@@ -13,6 +13,9 @@ pub type HoldId = distinct Int
 // One play of a clip that's set aside for a listener.
 pub data Booking { listener: Name, clip: Name, id: HoldId }
 
+// A change to the tallies. A break's bookings are held together, and settled one by one.
+pub type Job = hold(List<Booking>) | give_back(Booking) | count(Booking)
+
 pub type Tally { pub readonly played: Size = 0, pub readonly holds: List<HoldId> = [] }
 
 pub Tally is store.Row
@@ -20,11 +23,7 @@ pub Tally is store.Row
 pub fn Tally.new() -> Tally { Tally {} }
 
 // The most times that the listener may have heard the whole clip.
-pub fn Tally.used(self) -> Int {
-  claim result == @played + @holds.size
-
-  @played + @holds.size
-}
+pub fn Tally.used(self) -> Int { @played + @holds.size }
 
 // Returns false if the limit is used up.
 pub fn Tally.hold(edit self, id: HoldId, limit: Limit) -> Bool {
