@@ -101,8 +101,6 @@ pub fn State.run_jobs(edit self, jobs: [Job]) {
   claim follows_rules(old self, self)
 
   for job in jobs {
-    invariant follows_rules(old self, self)
-
     match job {
       :hold(bookings) => @hold(bookings)
       :give_back(booking) => @settle(booking, was_played: false)
@@ -121,8 +119,6 @@ fn State.hold(edit self, bookings: [Booking]) {
   }
 
   for booking in bookings {
-    invariant follows_rules(old self, self)
-
     if @held_tally(booking) is some(tally) { @tallies.put((booking.listener, booking.clip), tally) }
   }
 }
