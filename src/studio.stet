@@ -1,5 +1,6 @@
 // Serves a studio that has signed in.
 import tasks
+import server/config
 import server/listener { Connection }
 import server/rules
 import ./clips { Label, Recording }
@@ -14,6 +15,9 @@ const on_air_timeout = 15s
 
 // A studio that sends a burst lets the listeners read the feed after this many frames.
 const frames_per_turn = 64
+
+// Breaks are padded once memory is too short for new tallies, so clips have to leave some for them.
+const memory_for_tallies = 32 << 20
 
 // A mistake that closes the connection. Audio may follow it, which mustn't be read as commands.
 type Mistake = syntax | too_large | out_of_order
@@ -36,6 +40,7 @@ fn run_command(edit connection: Connection) -> Text {
     :put_clip(label) => {
       if label.size() > clips.max_clip_size { fail Mistake.too_large }
       clip = Frozen.of(Recording { label, audio: connection.read_exact(label.size()) })
+      if not config.has_memory_for_growth(memory_for_tallies) { return "ERR full" }
       save(state => if state.put_clip(clip) { "OK" } else { "ERR full" })
     }
     :remove_clip(name) => save(state => if state.remove_clip(name) { "OK" } else { "ERR missing" })
@@ -76,6 +81,10 @@ fn run_show(edit connection: Connection, frame_size: FrameSize) -> Text {
         if number % frames_per_turn == 0 { _ = tasks.yield_now() }
       }
       :start_break(length) => if show.start_break(length) is some(event) {
+        if not config.has_memory_for_growth() {
+          Log.line("memory is short, so this break is padded")
+        }
+
         on_air.publish(event)
         connection.send("OK\n")
       } else {

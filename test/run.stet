@@ -99,13 +99,33 @@ fn most_clips_and_longest_break(port: net.Port, edit studio: Connection) {
   broadcast(port, edit studio, episode, "2s 100000c")
 }
 
+// Replaces small clips with large ones until one is refused. Breaks should still get their clips.
+fn clips_fill_memory(port: net.Port, edit studio: Connection) {
+  audio = "m".repeat(4 << 20)
+  for index in 0..100 {
+    studio.send("CLIP c{index} 256 16384 1 it -\n{audio}")
+    reply = read_line(edit studio)
+    if reply == "ERR full" {
+      episode = Episode { region: "it", frame_size: 16_384, break_length: 256, listeners: 3 }
+      return broadcast(port, edit studio, episode, "2s 256m")
+    }
+
+    check("a large clip", reply, "OK")
+  }
+
+  panic("400 MB of clips were stored in 256 MB")
+}
+
 fn start_broker(port: net.Port) -> exec.Child {
   program = Env.get("PROGRAM") else panic("PROGRAM isn't set")
   command = exec.any_program(program, ["--listen", "127.0.0.1:{port}"])
   options = exec.Start {
     output: :pipe,
     error: :inherit,
-    settings: [exec.EnvVar { name: "STUDIO_TOKENS", value: "host:0123456789abcdef0123" }],
+    settings: [
+      exec.EnvVar { name: "STUDIO_TOKENS", value: "host:0123456789abcdef0123" },
+      exec.EnvVar { name: "STET_MEMORY", value: "256M" },
+    ],
   }
 
   :started(broker) = exec.start(command, options) else panic("the broker didn't start")
@@ -133,5 +153,6 @@ fn main() {
   with_studio(port, studio => {
     request(edit studio, "PLAYS van\n", "OK 400")
     request(edit studio, "PLAYS large listener-2\n", "OK 1 0")
+    clips_fill_memory(port, edit studio)
   })
 }
