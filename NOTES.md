@@ -14,3 +14,17 @@
 5. I never hear two clips in a row that mustn't be adjacent.
 6. My audio starts at a clean entry point.
 7. Only the studio can publish, or change the clips.
+
+## Other rules
+- A newcomer waits for the next entry point of the show itself. One that arrives in a break hears none of that break.
+- A break is filled as fully as the planner can manage. Between lineups that are equally full, it prefers the clips that the listener has heard least.
+- Padding comes after the clips, and is never used to separate two that share a group.
+- A break that ends early cuts its clip off at once. `RESUME` outside a break does nothing.
+- A break's clips are held on disk as it starts. Those that aren't finished are given back.
+- After a crash, the clips that were on hold stay held for good. So does a clip if the write of its last frame fails. A held clip uses up the limit, but doesn't count as played.
+- If a listener's holds can't be saved within two seconds, or memory is short, its break is all padding. Its audio waits for that time, and then catches up.
+- Plays go by the clip's name, and are kept for good. Removing or replacing a clip doesn't reset them, so use a new name to start again.
+- A clip that's removed or replaced during a break still plays in that break.
+- One show is on the air at a time. It ends if the studio is silent for 15 seconds, sends a frame out of order or sends a line that isn't understood. Off the air, a connection may be silent for a minute.
+- A listener is disconnected if it sends anything after its first line, closes its sending side, or reads nothing for a minute.
+- Listeners leave 16 connections free for the studio.

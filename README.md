@@ -1,2 +1,84 @@
 # Live show with local breaks
-A live audio broker that copies one show to all its listeners, and fills each break with clips that suit each of them.
+A live audio broker. A studio publishes a show over TCP, and the broker copies it to every listener. In a break, each listener gets its own stored clips, chosen by its region, by how often it has heard them and by which mustn't be adjacent. Padding fills what's left.
+
+The studio goes on sending frames during a break, and the broker replaces each with one frame of a clip or of padding. So every listener comes back to the show on the same frame.
+
+## Run it
+    stet build
+    STUDIO_TOKENS=host:change-this-secret tmp/main --listen 127.0.0.1:9000
+
+`STUDIO_TOKENS` is a list of `name:token` pairs, with commas between them. Clips and plays are saved in the folder that `DATA` names, or in ./data. `--max-listeners N` limits the audience. Nothing is encrypted, so a studio on another machine should use a tunnel.
+
+Audio is opaque to the broker, so you can try it in bash with frames that are three bytes of text:
+
+    exec 3<>/dev/tcp/127.0.0.1/9000 4<>/dev/tcp/127.0.0.1/9000
+    printf 'LISTEN ann uk\n' >&3; head -1 <&3
+    printf 'STUDIO change-this-secret\nCLIP tea 2 3 1 uk drinks\nt1\nt2\n' >&4
+    printf 'START 3\n..\nENTRY 1\ns1\nBREAK 3\n' >&4
+    printf 'FRAME 2\ns2\nFRAME 3\ns3\nFRAME 4\ns4\nENTRY 5\ns5\nEND\n' >&4
+    sed '/^END/q' <&3
+
+Ann gets `s1`, the clip's `t1` and `t2`, the padding `..`, and `s5`. If you paste it again, she gets only padding in the break, because the clip's limit is 1.
+
+## The protocol
+A message is a line of words, and some are followed directly by raw audio. A name is up to 64 of `a-z`, `0-9`, `_` and `-`, and doesn't begin with `-`.
+
+### A listener
+It sends `LISTEN name region`, gets `OK`, and then only reads. It stays connected from one show to the next.
+
+| It's sent | Meaning |
+|-|-|
+| `ENTRY number size` + audio | A frame of the show that a decoder can start at. A listener's first frame is always one of these. |
+| `FRAME number size` + audio | Any other frame of the show |
+| `CLIP number size name 2/50` + audio | A frame of a clip, here the second of 50 |
+| `PAD number size` + audio | A frame of padding |
+| `SKIP` | It fell about 1,000 frames behind, and goes on from the next entry point. |
+| `END` | The show is over. |
+
+### The studio
+It sends `STUDIO token`, and gets `OK`. Every command but a frame gets `OK …` or `ERR word`. To change clips or count plays during a show, use a second connection.
+
+| Off the air | Meaning |
+|-|-|
+| `CLIP name frames size limit regions groups` + audio | Stores or replaces a clip of `frames` frames, each of `size` bytes. One listener may hear it `limit` times. `regions` is like `uk,ie`, or `*` for all. `groups` is like `cars,loud`, or `-` for none. Clips that share a group are never adjacent. |
+| `REMOVE name` | Removes a clip. |
+| `CLIPS` | Replies `OK n`, and a line for each clip. |
+| `PLAYS clip` | Replies `OK played`, for all listeners together. |
+| `PLAYS clip listener` | Replies `OK played held`. Held plays are in a break now, or were never confirmed (NOTES.md). |
+| `START size` + one frame of padding | Goes on the air, with frames of `size` bytes. Only clips with that size will play. |
+
+| On the air | Meaning |
+|-|-|
+| `ENTRY number` + audio, `FRAME number` + audio | The next frame. Numbers start anywhere, and go up by one. |
+| `BREAK frames` | The next `frames` frames are a break. Listeners won't hear them, so the frame after them should be an `ENTRY`. |
+| `RESUME` | Ends the break now. |
+| `END` | Ends the show, as closing the connection does. |
+
+### Errors
+| `ERR` | Meaning |
+|-|-|
+| `missing`, `full` | There's no such clip, or no room for another. |
+| `not_saved`, `maybe_saved` | The disk failed. It's safe to try again. |
+| `on_air` | Another show is on the air. |
+| `too_soon` | A break has to come right after a frame of the show. This one is ignored. |
+| `syntax`, `too_large`, `out_of_order`, `denied`, `try_later`, `busy`, `idle`, `stopping` | These also close the connection. |
+
+A frame is at most 16 KiB, a clip or a break 100,000 frames, and a clip 16 MiB. There may be 1,000 clips, each with up to 32 regions and 32 groups. On one core, with 320-byte frames every 20 ms, 1,000 listeners stayed within about 50 ms of the studio, and 5,000 within a second.
+
+## What's proved, and what's tested
+Proved:
+- **A break's clips** fit in it, suit the region and the frame size that they were planned for, never put two of a group side by side, and have no clip twice (lineup.stet).
+- **No drift.** For each frame that a listener's player is given, from its first entry point on, it puts out one with the same number. It puts out no audio before that. In a break, the clips come first and can't need more frames than the break has, and the rest is padding (player.stet, show.stet).
+- **Whole clips.** The player only puts out a clip's last frame right after all its others, in order. A clip is only counted after a write to the listener has succeeded (player.stet, audience.stet).
+- **Limits.** No change to the store takes a listener's plays and holds of a clip above its limit, or forgets a play. The store also checks that on every change (state.stet).
+- **Only the studio publishes.** Going on the air, adding frames and changing clips all need a token that was accepted (main.stet).
+
+Only tested:
+- The code that joins those parts: that a listener's player gets every frame and the right lineup, that the clips it plays are the ones held on disk, that the write which counts a clip has its last frame, and the bytes on the wire. Generated runs of the whole broker are judged by the rules, and simulations add crashes and disk faults.
+- That little is padded. The planner finds the fullest lineup if no clips share a group, or if there are at most six to choose from. Otherwise its search is limited, and it sometimes pads a few frames that it could have filled.
+- Slow listeners, shutdowns, and the largest sizes (test/run.stet).
+
+"Sent" means that the operating system accepted the bytes. Listeners don't acknowledge what they've heard.
+
+## The code
+A frame goes from studio.stet through show.stet to feed.stet, and each listener's audience.stet takes it through player.stet. At a break, bookkeeper.stet asks planner.stet for a lineup, and saves its holds through backlog.stet. tally.stet explains why plays are held.
