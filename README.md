@@ -69,12 +69,12 @@ A frame is at most 16 KiB, a clip or a break 100,000 frames, and a clip 16 MiB. 
 Proved:
 - **A break's clips** fit in it, suit the region and the frame size that they were planned for, never put two of a group side by side, and have no clip twice (lineup.stet).
 - **No drift.** For each frame that a listener's player is given, from its first entry point on, it puts out one with the same number. It puts out no audio before that. In a break, the clips come first and can't need more frames than the break has, and the rest is padding (player.stet, show.stet).
-- **Whole clips.** The player only puts out a clip's last frame right after all its others, in order. A clip is only counted after a write to the listener has succeeded (player.stet, audience.stet).
+- **Whole clips.** The player only puts out a clip's last frame right after all its others, in order. `count_as_played` is only called after a write to the listener has succeeded (player.stet, audience.stet).
 - **Limits.** No change to the store takes a listener's plays and holds of a clip above its limit, or forgets a play. The store also checks that on every change (state.stet).
 - **Only the studio publishes.** Going on the air, adding frames and changing clips all need a token that was accepted (main.stet).
 
 Only tested:
-- The code that joins those parts: that a listener's player gets every frame and the right lineup, that the clips it plays are the ones held on disk, that the write which counts a clip has its last frame, and the bytes on the wire. Generated runs of the whole broker are judged by the rules, and simulations add crashes and disk faults.
+- The code that joins those parts: that a listener's player gets every frame and the right lineup, that the clips it plays are the ones held on disk, that the write which counts a clip has its last frame, that nothing else adds to the count, and the bytes on the wire. Generated runs of the whole broker are judged by the rules, and simulations add crashes and disk faults.
 - That little is padded. The planner finds the fullest lineup if no clips share a group, or if there are at most six to choose from. Otherwise its search is limited, and it sometimes pads a few frames that it could have filled.
 - Slow listeners, shutdowns, and the largest sizes (test/run.stet).
 
