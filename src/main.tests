@@ -2,6 +2,7 @@
 import tasks
 import server/scenarios {
   checkpoint, close, kill, power_loss, send_sigterm, set_disk_fault, start, wait, write_bytes,
+  write_bytes_until,
 }
 
 with scenarios
@@ -482,19 +483,23 @@ test "if the disk is full or slow, the break is padded and the show goes on" {
   })
 }
 
-// This runs many times, each with a crash, a power loss or a disk fault at a different point.
-test "whatever fails, the limit holds and only whole clips count" {
+// Publishes a break that the tea's clip fills, and returns what Ann gets meanwhile. She reads each
+// frame as it comes, since a reset would discard what she was sent but hadn't read.
+fn publish_tea_break() -> Text {
+  steps = [entry(1) + "BREAK 2\n", frames(2, 2), frames(3, 3), frames(4, 4)]
+  steps.map(text => tasks.all(() => send("studio", text), () => receive("ann")).1).join("")
+}
+
+// Checks the rules around a break that `first_break` publishes with faults.
+fn check_limit_and_count(first_break: fn() -> Text) {
   with_broker(() => {
     store("tea", 2)
     listen("ann")
     start_show()
+    var heard = first_break()
 
-    // Ann reads each frame as it comes, since a reset would discard what she was sent but hadn't
-    // read.
-    steps = [entry(1) + "BREAK 2\n", frames(2, 2), frames(3, 3), frames(4, 4)]
-    var heard = simulate(() => {
-      steps.map(text => tasks.all(() => send("studio", text), () => receive("ann")).1).join("")
-    })
+    // A broker that was paused sends its frames late.
+    heard += write_bytes_until("ann", "", 10s, _ => false).bytes().utf8_lossy()
 
     reconnect()
     run_break(1, 2)
@@ -503,6 +508,16 @@ test "whatever fails, the limit holds and only whole clips count" {
     expect times_heard <= 1
     expect plays("tea") == "0" or (plays("tea") == "1" and times_heard == 1)
   })
+}
+
+// This runs many times, each with a crash, a power loss or a disk fault at a different point.
+test "whatever fails, the limit holds and only whole clips count" {
+  check_limit_and_count(() => simulate(() => publish_tea_break()))
+}
+
+test "a clip that's sent late, after the broker was paused, counts once" {
+  pause = "random_fault(step, 1), random_fault(step, 6), order(3225557824), dice(537954)"
+  check_limit_and_count(() => simulate(replay: pause, () => publish_tea_break()))
 }
 
 // ## Slow listeners
