@@ -356,6 +356,115 @@ test "a clip that's removed or replaced during a break plays to its end" {
   })
 }
 
+// ## Sparing listeners a repeat
+
+// Ann listens to a show that has just started.
+fn with_ann_listening(scenario: fn()) {
+  with_broker(() => {
+    listen("ann")
+    sign_in("desk")
+    start_show()
+    scenario()
+  })
+}
+
+// Stores a clip during the show, with a limit that these tests don't reach.
+fn add_spot(name: Str, length: Int, regions: Str = "*", groups: Str = "-") {
+  expect send("desk", "CLIP {name} {length} 3 9 {regions} {groups}\n{"xx\n".repeat(length)}")
+    == "OK\n"
+}
+
+fn add_cab_and_van() {
+  for name in ["cab", "van"] { add_spot(name, 2, groups: "cars") }
+}
+
+// The clips that a listener has been sent since it last looked, sorted, with "pad" for each frame
+// of padding.
+fn spots_heard(connection: Str) -> Text {
+  var spots = List<Text>()
+  for line in receive(connection).lines() {
+    match line.words().list() {
+      ["CLIP", _, _, name, place] if place.starts_with("1/") => spots.push(name)
+      ["PAD", ..] => spots.push("pad")
+      else => {}
+    }
+  }
+
+  spots.sorted().join(" ")
+}
+
+// Ann has heard the tea's clip once, and the next frame's number is 3.
+fn with_tea_heard(scenario: fn()) {
+  with_ann_listening(() => {
+    add_spot("tea", 2)
+    run_break(0, 2)
+    expect spots_heard("ann") == "tea"
+    scenario()
+  })
+}
+
+test "a clip isn't repeated if one that's never been heard fits as well" {
+  with_tea_heard(() => {
+    add_cab_and_van()
+    add_spot("wine", 4)
+    run_break(3, 4)
+    expect spots_heard("ann") == "wine"
+  })
+}
+
+test "a clip is repeated if the new one would leave padding, or is for another region" {
+  with_tea_heard(() => {
+    add_cab_and_van()
+    if each(true, false) { add_spot("wine", 3) } else { add_spot("wine", 4, regions: "fr") }
+    run_break(3, 4)
+    expect spots_heard("ann") is "cab tea" | "tea van"
+  })
+}
+
+test "a clip that's been heard once goes before one that's been heard twice" {
+  with_tea_heard(() => {
+    run_break(3, 2)
+    expect spots_heard("ann") == "tea"
+    expect send("desk", "REMOVE tea\n") == "OK\n"
+    add_cab_and_van()
+    add_spot("wine", 4)
+    run_break(6, 8)
+    expect spots_heard("ann") == "cab van wine"
+
+    add_spot("tea", 2)
+    run_break(15, 4)
+    expect spots_heard("ann") == "wine"
+  })
+}
+
+test "each listener is spared its own repeats" {
+  with_ann_listening(() => {
+    listen("bo", "fr")
+    add_spot("tea", 2, regions: "uk")
+    add_spot("wine", 4, regions: "fr")
+    run_break(0, 4)
+    expect spots_heard("ann") == "pad pad tea" and spots_heard("bo") == "wine"
+
+    add_spot("tea", 2)
+    add_spot("wine", 4)
+    add_cab_and_van()
+    run_break(5, 4)
+    expect spots_heard("ann") == "wine"
+    expect spots_heard("bo") is "cab tea" | "tea van"
+  })
+}
+
+test "a repeat is spared among more than six clips" {
+  with_tea_heard(() => {
+    for number in 1..=8 { add_spot("car{number}", 2, groups: "cars") }
+    for name in ["wine", "yarn"] { add_spot(name, 4) }
+    run_break(3, 8)
+    spots = spots_heard("ann")
+    expect not spots.contains("tea") and not spots.contains("pad")
+    expect 2 * spots.count("car") + 4 * (spots.count("wine") + spots.count("yarn")) == 8
+  })
+}
+
 // ## Counting plays
 
 // Asks on a connection of its own, since the studio's may be on the air.
