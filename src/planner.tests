@@ -1,4 +1,7 @@
+import random
 import ./samples { clip, names, slot }
+import ./state { State }
+import ./tally { Booking, HoldId }
 import ./units { Names }
 
 test "it finds an exact fit where the first clip would leave a gap" {
@@ -61,10 +64,94 @@ fn to_clip(index: Int, sketch: Sketch) -> Clip {
   if sketch.is_car { groups.push("cars") }
   if sketch.is_bank { groups.push("banks") }
   if sketch.is_loud { groups.push("loud") }
-  clip("{index}", sketch.frames, groups, regions: if sketch.is_abroad { ["fr"] } else { [] })
+  regions: Names = if sketch.is_abroad { ["fr"] } else { [] }
+  clip("{index}", sketch.frames, groups, regions, limit: 9)
 }
 
 test "with up to six clips, no lineup leaves less padding" (sketches: Sketches, room: Room) {
   offered = List.filled_by(sketches.size, i => to_clip(i, sketches[i]))
   expect plan(slot(room), offered).filled == most_frames(sketches, room, none)
+}
+
+// ## Repeats, from the tallies to the lineup
+
+// A clip, and how often Ann has had it.
+data Spot { sketch: Sketch, played: Int, held: Int }
+
+data Outcome { frames: Int, most_heard: Int }
+
+// Tries every order of every choice of clips. The most frames win, and then the least repetition.
+fn best_outcome(left: [Spot], room: Int, previous: Sketch?) -> Outcome {
+  var best = Outcome { frames: 0, most_heard: 0 }
+  for index, next in left {
+    if next.sketch.is_abroad or next.sketch.frames > room { continue }
+    if previous is some(last) and clashes(last, next.sketch) { continue }
+    rest = best_outcome(left[..index] + left[index + 1..], room - next.sketch.frames, next.sketch)
+    frames = next.sketch.frames + rest.frames
+    most_heard = max(next.played + next.held, rest.most_heard)
+    if frames > best.frames or (frames == best.frames and most_heard < best.most_heard) {
+      best = Outcome { frames, most_heard }
+    }
+  }
+
+  best
+}
+
+// Stores the clips and Ann's tallies, and plans her break from what's stored.
+fn planned_outcome(spots: [Spot], room: Room) -> Outcome {
+  var stored = State()
+  for index, spot in spots {
+    expect stored.put_clip(to_clip(index, spot.sketch))
+    for time in 0..(spot.played + spot.held) {
+      booking = Booking { listener: "ann", clip: "{index}", id: HoldId(time) }
+      stored.run_jobs([:hold([booking])])
+      if time < spot.played { stored.run_jobs([:count(booking)]) }
+    }
+  }
+
+  planned = plan(slot(room), stored.clips_left_for("ann"))
+  times = planned.clips.map(each => stored.tally("ann", each.label.name).used())
+  Outcome { frames: planned.filled, most_heard: times.max() else 0 }
+}
+
+// `rival_percent` is the chance of being in each of the three groups.
+fn draw_spots(edit rng: random.Rng, count: Size, rival_percent: Int) -> List<Spot> {
+  List.filled_by(count, _ => Spot {
+    sketch: Sketch {
+      frames: 1 + rng.below(6),
+      is_car: rng.below(100) < rival_percent,
+      is_bank: rng.below(100) < rival_percent,
+      is_loud: rng.below(100) < rival_percent,
+      is_abroad: rng.below(10) == 0,
+    },
+    played: rng.below(6),
+    held: rng.below(2),
+  })
+}
+
+// Few breaks can go wrong in this way, so each run of these tests draws many.
+test "with up to six clips, no lineup is fuller, or as full and less heard" (seed: u64) {
+  var rng = random.new(seed)
+  for _ in 0..20 {
+    spots = draw_spots(edit rng, count: 4 + rng.below(3), rival_percent: 40)
+    room: Room = 1 + rng.below(16)
+    expect planned_outcome(spots, room) == best_outcome(spots, room, none)
+  }
+}
+
+test "with no rivals, no lineup is fuller, or as full and less heard" (seed: u64) {
+  var rng = random.new(seed)
+  spots = draw_spots(edit rng, count: rng.below(13), rival_percent: 0)
+  room: Room = 1 + rng.below(10)
+  expect planned_outcome(spots, room) == best_outcome(spots, room, none)
+}
+
+// The search is limited here, so this is a fixed sample and not a promise.
+test "500 catalogs of twelve ordinary spots have no needless padding or repeats" {
+  var rng = random.new(1)
+  for _ in 0..500 {
+    spots = draw_spots(edit rng, count: 12, rival_percent: 25)
+    room: Room = 4 + rng.below(7)
+    expect planned_outcome(spots, room) == best_outcome(spots, room, none)
+  }
 }
