@@ -14,10 +14,13 @@
 5. I never hear two clips in a row that mustn't be adjacent.
 6. My audio starts at a clean entry point.
 7. Only the studio can publish, or change the clips.
+8. Within the planner's limit (README.md), I never get a lineup when an equally full one has only clips that I've heard less often than its most-heard clip.
+9. I'm never given more padding to spare me a repeat.
 
 ## Other rules
 - A newcomer waits for the next entry point of the show itself. One that arrives in a break hears none of that break.
-- A break is filled as fully as the planner can manage. Between lineups that are equally full, it prefers the clips that the listener has heard least.
+- A break is filled as fully as the planner can manage. Among the fullest lineups, the listener gets one whose most-heard clip has been heard the fewest times. Held plays count as heard, and a tie that remains may go either way.
+- Two connections with one name that start a break together are planned from the same counts, so they may get the same clips.
 - Padding comes after the clips, and is never used to separate two that share a group.
 - A break that ends early cuts its clip off at once. `RESUME` outside a break does nothing.
 - A break's clips are held on disk as it starts. Those that aren't finished are given back.

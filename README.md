@@ -63,11 +63,18 @@ It sends `STUDIO token`, and gets `OK`. Every command but a frame gets `OK …` 
 | `too_soon` | A break has to come right after a frame of the show. This one is ignored. |
 | `syntax`, `too_large`, `out_of_order`, `denied`, `try_later`, `busy`, `idle`, `stopping` | These also close the connection. |
 
-A frame is at most 16 KiB, a clip or a break 100,000 frames, and a clip 16 MiB. There may be 1,000 clips, each with up to 32 regions and 32 groups. On one core, with 320-byte frames every 20 ms, 1,000 listeners stayed within about 50 ms of the studio, and 5,000 within a second.
+A frame is at most 16 KiB, a clip or a break 100,000 frames, and a clip 16 MiB. There may be 1,000 clips, each with up to 32 regions and 32 groups. On one core, with 320-byte frames every 20 ms, 1,000 listeners stayed within about 50 ms of the studio, and 5,000 within a second. At a break where all 1,000 ran out of retries (see below), it was about 60 ms.
+
+## How a break's clips are chosen
+Fullness comes first. Among the fullest lineups, a listener gets one whose most-heard clip it has heard the fewest times. Both are exact if no clips share a group, or if there are at most six to choose from. Beyond that, the search is limited, so it sometimes pads a few frames that it could have filled, or repeats a clip that it could have spared:
+- The planner makes a few guesses, and then tries adding a clip to a lineup up to 20,000 times.
+- It then retries up to five times, each with only the clips that have been heard less than its lineup's most-heard one, and stops at the first retry that's less full. Each makes its own guesses, and they share 2,000 more tries.
+- It doesn't retry if even one guess is slow, as with 1,000 clips and a break of over 12,000 frames, 64 clips and the longest break, or a lineup of 450 clips. Its first lineup still starts from the least-heard clips.
 
 ## What's proved, and what's tested
 Proved:
 - **A break's clips** fit in it, suit the region and the frame size that they were planned for, never put two of a group side by side, and have no clip twice (lineup.stet).
+- **Retries add no padding.** Retrying to spare a repeat never gives a lineup that's less full than the one that it began with (planner.stet).
 - **No drift.** For each frame that a listener's player is given, from its first entry point on, it puts out one with the same number. It puts out no audio before that. In a break, the clips come first and can't need more frames than the break has, and the rest is padding (player.stet, show.stet).
 - **Whole clips.** The player only puts out a clip's last frame right after all its others, in order. `count_as_played` is only called after a write to the listener has succeeded (player.stet, audience.stet).
 - **Limits.** No change to the store takes a listener's plays and holds of a clip above its limit, or forgets a play. The store also checks that on every change (state.stet).
@@ -75,7 +82,7 @@ Proved:
 
 Only tested:
 - The code that joins those parts: that a listener's player gets every frame and the right lineup, that the clips it plays are the ones held on disk, that the write which counts a clip has its last frame, that nothing else adds to the count, and the bytes on the wire. Generated runs of the whole broker are judged by the rules, and simulations add crashes and disk faults.
-- That little is padded. The planner finds the fullest lineup if no clips share a group, or if there are at most six to choose from. Otherwise its search is limited, and it sometimes pads a few frames that it could have filled.
+- That the lineup is the fullest, and then the least heard. Drawn catalogs and tallies are compared with a model that tries every lineup.
 - Slow listeners, shutdowns, and the largest sizes (test/run.stet).
 
 "Sent" means that the operating system accepted the bytes. Listeners don't acknowledge what they've heard.

@@ -35,3 +35,6 @@ pub fn Recording.frame(self, index: Size) -> [u8] {
 
 // The store and every listener share one copy of a clip.
 pub type Clip = Frozen<Recording>
+
+// A clip that one listener may still hear, and how often it has heard it. Held plays count.
+pub data Offer { clip: Clip, heard: Int }

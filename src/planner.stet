@@ -1,8 +1,9 @@
 // Chooses and orders the clips for one listener's break.
 //
 // If no clips are rivals, `packing` has the answer. With rivals the problem is much harder, so the
-// planner makes a few good guesses, and then searches for a while if those leave a gap.
-import ./clips { Clip }
+// planner makes a few good guesses, and then searches for a while if those leave a gap. That may
+// pass over clips that the listener has heard less, so it then retries without the most-heard ones.
+import ./clips { Clip, Offer }
 import ./lineup { Lineup, Slot }
 import ./packing
 
@@ -10,15 +11,70 @@ import ./packing
 const max_guessing_work = 200_000  // There's always one guess, however much work it takes.
 const max_steps = 20_000           // This is enough to try every order of six clips.
 
-// Returns the fullest lineup that it can find. Clips that come earlier in `offered` are preferred.
-pub fn plan(slot: Slot, offered: [Clip]) -> Lineup {
+// Each retry has at least one clip fewer, so these are enough to finish the job for six clips.
+const max_retries = 5
+const max_retry_steps = 2_000  // For all the retries together.
+
+// Returns the fullest lineup that it can find, and of those, one whose most-heard clip has been
+// heard least. Between clips that have been heard equally, it tries the earlier ones first.
+pub fn plan(slot: Slot, offers: [Offer]) -> Lineup {
   claim result.slot == slot
 
-  candidates = offered.filter(clip => slot.suits(clip.label))
+  var pool = offers.filter(offer => slot.suits(offer.clip.label))
+  pool.sort_by_int(offer => offer.heard)
+  candidates = pool.map(offer => offer.clip)
   packed = pack(slot, candidates)
-  goal = packed.sum(clip => Int(clip.label.frames))
-  var search = Search { goal, current: Lineup(slot), best: guess(slot, candidates, packed) }
+  var steps_left = max_steps
+  first = fill(slot, candidates, packed, edit steps_left)
+
+  // Planning that's this slow is close to making breaks late, and those are all padding.
+  if work_to_guess(slot, candidates, packed) > max_guessing_work { return first }
+
+  // Packing ignores rivals and goes least far down the pool, so no lineup can do better than it.
+  is_best = first.filled == count_frames(packed)
+    and most_heard(first.clips, pool) == most_heard(packed, pool)
+  if is_best { first } else { spare_repeats(first, pool) }
+}
+
+// Fills the break again with only the clips that have been heard less than the lineup's most-heard
+// one, for as long as they fill it as well. `pool` has the least-heard clips first.
+fn spare_repeats(first: Lineup, pool: [Offer]) -> Lineup {
+  claim result.slot == first.slot
+
+  // A listener is never given more padding to spare it a repeat.
+  claim result.filled >= first.filled
+
+  var best = copy first, steps_left = max_retry_steps
+  for _ in 0..max_retries {
+    most = most_heard(best.clips, pool) else break
+    less_heard = pool.filter(offer => offer.heard < most).map(offer => offer.clip)
+    packed = pack(first.slot, less_heard)
+    if count_frames(packed) < best.filled { break }
+
+    retry = fill(first.slot, less_heard, packed, edit steps_left)
+    if retry.filled < best.filled { break }
+    best = retry
+  }
+
+  best
+}
+
+// How often the listener has heard the most-heard of these clips, or none if there are none.
+fn most_heard(chosen: [Clip], pool: [Offer]) -> Int? {
+  names = Set.of(chosen.map(clip => clip.label.name))
+  pool.filter_map(offer => if names.has(offer.clip.label.name) { offer.heard } else { none }).max()
+}
+
+fn count_frames(chosen: [Clip]) -> Int { chosen.sum(clip => Int(clip.label.frames)) }
+
+// Returns the fullest lineup that it can find. `packed` is what `pack` chose from the candidates.
+fn fill(slot: Slot, candidates: [Clip], packed: [Clip], edit steps_left: Int) -> Lineup {
+  claim result.slot == slot
+
+  best = guess(slot, candidates, packed)
+  var search = Search { goal: count_frames(packed), current: Lineup(slot), best, steps_left }
   search.extend(candidates)
+  steps_left = search.steps_left
   search.best
 }
 
@@ -38,7 +94,7 @@ fn guess(slot: Slot, candidates: [Clip], take packed: List<Clip>) -> Lineup {
     has_all = lineup.clips.size == packed.size
     for clip in candidates { _ = lineup.add(clip) }
     if lineup.filled > best.filled { best = lineup }
-    work += packing.work(pool.size, slot.length) + packed.size * packed.size
+    work += work_to_guess(slot, pool, packed)
     if has_all or best.filled == slot.length or work > max_guessing_work { return best }
 
     worst = packed.max_by(clip => (count_rivals(clip, packed), -clip.label.frames))
@@ -46,6 +102,11 @@ fn guess(slot: Slot, candidates: [Clip], take packed: List<Clip>) -> Lineup {
     pool.retain(clip => clip.label.name != worst.label.name)
     packed = pack(slot, pool)
   }
+}
+
+// Roughly the steps that it takes to pack the candidates, and to arrange those that were packed.
+fn work_to_guess(slot: Slot, candidates: [Clip], packed: [Clip]) -> Int {
+  packing.work(candidates.size, slot.length) + packed.size * packed.size
 }
 
 type Unplaced { clip: Clip, rivals: Int }
@@ -76,7 +137,7 @@ type Search {
   goal: Int,  // No lineup can fill more frames than this.
   current: Lineup,
   best: Lineup,
-  steps: Int = 0,
+  steps_left: Int,
 }
 
 // Tries each way to go on from the current lineup, depth first.
@@ -87,8 +148,8 @@ fn Search.extend(edit self, candidates: [Clip]) {
 
   if @current.filled > @best.filled { @best = @current }
   for clip in candidates {
-    if @best.filled == @goal or @steps >= max_steps { return }
-    @steps += 1
+    if @best.filled == @goal or @steps_left == 0 { return }
+    @steps_left -= 1
     if @current.add(clip) {
       @extend(candidates)
       @current.remove_last()

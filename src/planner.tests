@@ -4,35 +4,74 @@ import ./state { State }
 import ./tally { Booking, HoldId }
 import ./units { Names }
 
+fn plan_unheard(room: Slot, offered: [Clip]) -> Lineup {
+  plan(room, offered.map(each => Offer { clip: each, heard: 0 }))
+}
+
 test "it finds an exact fit where the first clip would leave a gap" {
-  expect names(plan(slot(5), [clip("a", 4), clip("b", 3), clip("c", 2)])) == "b c"
+  expect names(plan_unheard(slot(5), [clip("a", 4), clip("b", 3), clip("c", 2)])) == "b c"
 }
 
 test "earlier clips win a tie" {
-  expect names(plan(slot(4), [clip("c", 2), clip("a", 2), clip("b", 2)])) == "c a"
+  expect names(plan_unheard(slot(4), [clip("c", 2), clip("a", 2), clip("b", 2)])) == "c a"
 }
 
 test "a break that nothing fits has no clips" {
-  expect plan(slot(3), []).filled == 0
-  expect plan(slot(3), [clip("long", 4), clip("away", 3, regions: ["fr"])]).filled == 0
+  expect plan_unheard(slot(3), []).filled == 0
+  expect plan_unheard(slot(3), [clip("long", 4), clip("away", 3, regions: ["fr"])]).filled == 0
 }
 
 test "another clip goes between two rivals" {
   offered = [clip("tea", 1), clip("van", 2, groups: ["cars"]), clip("taxi", 2, groups: ["cars"])]
-  expect names(plan(slot(5), offered)) == "van tea taxi"
-  expect names(plan(slot(4), offered)) == "van tea"
+  expect names(plan_unheard(slot(5), offered)) == "van tea taxi"
+  expect names(plan_unheard(slot(4), offered)) == "van tea"
 }
 
 test "a few other clips are found behind a crowd of rivals" {
   cars = List.filled_by(60, i => clip("car-{i}", 10, groups: ["cars"]))
   others = List.filled_by(4, i => clip("other-{i}", 10))
-  expect plan(slot(90), cars + others).filled == 90
-  expect plan(slot(200), cars + others).filled == 90
+  expect plan_unheard(slot(90), cars + others).filled == 90
+  expect plan_unheard(slot(200), cars + others).filled == 90
 }
 
 test "a break can have every clip that the store holds" {
   offered = List.filled_by(1_000, i => clip("clip-{i}", 2, groups: ["group-{i % 3}"]))
-  expect plan(slot(2_000), offered).filled == 2_000
+  expect plan_unheard(slot(2_000), offered).filled == 2_000
+}
+
+test "it goes on retrying while that spares a repeat, even in the longest break" {
+  scale = each(1, 8_333)
+  least_heard_first = [
+    clip("a", 3 * scale),
+    clip("b", 6 * scale, groups: ["cars"]),
+    clip("c", 5 * scale),
+    clip("d", 6 * scale, groups: ["cars"]),
+    clip("e", 6 * scale, groups: ["cars"]),
+    clip("f", 2 * scale),
+  ]
+
+  offers = List.filled_by(6, i => Offer { clip: least_heard_first[i], heard: i })
+  expect names(plan(slot(12 * scale), offers)) is "b c" | "c b"
+}
+
+test "with no rivals, the least-heard clips are found in the largest catalog and break" {
+  offers = List.filled_by(1_000, i => Offer { clip: clip("{i}", 200), heard: 1_000 - i })
+  planned = plan(slot(100_000), offers)
+  expect planned.filled == 100_000
+  expect planned.clips.all(each => each.label.name.to_int() is some(i) and i >= 500)
+}
+
+test "a repeat is spared behind a crowd of rivals, but never by padding" {
+  cars = List.filled_by(60, i => clip("car-{i}", 10, groups: ["cars"]))
+  others = List.filled_by(4, i => clip("other-{i}", 10))
+  unheard = (cars + others).map(each => Offer { clip: each, heard: 0 })
+  offers = [Offer { clip: clip("tea", 10), heard: 1 }] + unheard
+
+  spared = plan(slot(60), offers)
+  expect spared.filled == 60 and not names(spared).contains("tea")
+
+  // The others can only keep five of the cars' clips apart, so the retry runs out of steps.
+  expect plan(slot(110), offers).filled == 110
 }
 
 // ## Against a plain model
@@ -70,7 +109,7 @@ fn to_clip(index: Int, sketch: Sketch) -> Clip {
 
 test "with up to six clips, no lineup leaves less padding" (sketches: Sketches, room: Room) {
   offered = List.filled_by(sketches.size, i => to_clip(i, sketches[i]))
-  expect plan(slot(room), offered).filled == most_frames(sketches, room, none)
+  expect plan_unheard(slot(room), offered).filled == most_frames(sketches, room, none)
 }
 
 // ## Repeats, from the tallies to the lineup

@@ -1,7 +1,7 @@
 // The stored data, and the rules that every change to it has to follow.
 import server/saved_state
 import server/store
-import ./clips { Clip }
+import ./clips { Clip, Offer }
 import ./tally { Booking, Job, Tally }
 import ./units { Name }
 
@@ -72,15 +72,13 @@ pub fn State.tally(self, listener: Name, clip: Name) -> Tally {
 
 pub fn State.total_played(self, clip: Name) -> Size { @totals.get(clip)?.played else 0 }
 
-// Returns the clips that a listener may still hear. Those that it has heard least come first, so
-// that one break differs from the next.
-pub fn State.clips_left_for(self, listener: Name) -> List<Clip> {
+// Returns the clips that a listener may still hear, in the order of their names.
+pub fn State.clips_left_for(self, listener: Name) -> List<Offer> {
   var used = Map<Name, Int>()
   for row in @tallies.all().under(listener) { used[row.key().1] = row.value().used() }
 
-  var left = @all_clips()
-  left.retain(clip => (used.get(clip.label.name) else 0) < clip.label.limit)
-  left.sort_by_int(clip => used.get(clip.label.name) else 0)
+  var left = @all_clips().map(clip => Offer { clip, heard: used.get(clip.label.name) else 0 })
+  left.retain(offer => offer.heard < offer.clip.label.limit)
   left
 }
 

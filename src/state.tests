@@ -12,16 +12,16 @@ fn booking(listener: Name, name: Name, id: Int) -> Booking {
 }
 
 fn left_for(state: State, listener: Name) -> Text {
-  state.clips_left_for(listener).map(each => "{each.label.name}").join(" ")
+  state.clips_left_for(listener).map(each => "{each.clip.label.name}:{each.heard}").join(" ")
 }
 
 test "holds use up a listener's limit, and nobody else's" {
   var state = with_clips()
   state.hold([booking("ann", "tea", 1)])
-  expect left_for(state, "ann") == "van tea"
+  expect left_for(state, "ann") == "tea:1 van:0"
   state.hold([booking("ann", "tea", 2)])
-  expect left_for(state, "ann") == "van"
-  expect left_for(state, "an") == "tea van" and left_for(state, "anna") == "tea van"
+  expect left_for(state, "ann") == "van:0"
+  expect left_for(state, "an") == "tea:0 van:0" and left_for(state, "anna") == "tea:0 van:0"
   expect state.total_played("tea") == 0
 }
 
@@ -58,7 +58,7 @@ test "storing a clip again doesn't reset its limit" {
   expect state.remove_clip("van")
   state.settle(booking("ann", "van", 1), was_played: true)
   expect state.put_clip(clip("van", 5, limit: 1))
-  expect left_for(state, "ann") == "tea"
+  expect left_for(state, "ann") == "tea:0"
 }
 
 test "a full store can still replace a clip" {
