@@ -1,10 +1,7 @@
 # Notes
 
 ## Open questions
-- **Over what time does a repeat limit run?** The spec gives none, so it never resets. It spans breaks, shows, connections and restarts.
-- **Does a clip that was cut off use up the limit?** The spec says that it isn't played, so it doesn't. A listener may hear the start of a clip more often than its limit.
-- **Who is a listener?** Whoever gives that name. Listeners don't sign in, so the limit is for each name, and they state their own region.
-- **Does "equal-length" mean bytes?** It's taken to. Every frame of a show has the same size, so a codec with a variable rate has to pad its frames.
+None.
 
 ## Rules that must always hold
 1. I never drift behind the show: a break's clips and padding take exactly as many frames as the break.
@@ -18,6 +15,10 @@
 9. I'm never given more padding to spare me a repeat.
 
 ## Other rules
+- A repeat limit never resets. It spans breaks, shows, connections and restarts.
+- A clip that's cut off doesn't use up the limit, so a listener may hear the start of a clip more often than that.
+- A listener is whoever gives that name. Listeners don't sign in, so the limit is for each name, and they state their own region.
+- Equal length means equal bytes. Every frame of a show has the same size, so a codec with a variable rate has to pad its frames.
 - A newcomer waits for the next entry point of the show itself. One that arrives in a break hears none of that break.
 - A break is filled as fully as the planner can manage. Among the fullest lineups, the listener gets one whose most-heard clip has been heard the fewest times. Held plays count as heard, and a tie that remains may go either way.
 - Two connections with one name that start a break together are planned from the same counts, so they may get the same clips.
