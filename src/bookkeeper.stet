@@ -2,10 +2,11 @@
 import tasks
 import server/config
 import server/rules
+import server/saved_state
 import ./backlog { Backlog }
 import ./lineup { Lineup, Slot }
 import ./planner
-import ./state { database }
+import ./state { database, State }
 import ./tally { Booking, HoldId }
 import ./units { Name }
 
@@ -17,13 +18,16 @@ const retry_delay = 1s
 const max_finish_time = 10s
 
 // A play that's held on disk. However this is dropped, the play is given back.
-pub unique type Hold { booking: Booking } cleanup give_back(booking)
+pub unique type Hold { pub readonly booking: Booking } cleanup give_back(booking)
 
 fn give_back(booking: Booking) { _ = Backlog.add(:give_back(booking)) }
 
 // Call this before sending the clip's last frame. The listener may then have heard all of it, so
 // the play is never given back.
 pub fn Hold.keep(take self) -> Booking {
+  claim result == @booking
+  claim if succeeds { give_back never returned _ }
+
   booking = copy @booking
   @cancel_cleanup()
   booking
@@ -36,6 +40,14 @@ pub fn count_as_played(take booking: Booking) { _ = Backlog.add(:count(booking))
 pub fn book_break(listener: Name, slot: Slot) -> (Lineup, List<Hold>) {
   claim result.0.slot == slot and result.1.size == result.0.clips.size
   claim if result.0.clips.size > 0 { last save_holds returned true }
+
+  // Each clip has a hold in this listener's name, and that hold was seen on disk.
+  claim every i in 0..result.1.size {
+    spec booking = result.1[i].booking
+    booking.listener == listener
+      and booking.clip == result.0.clips[i].label.name
+      and was_seen_on_disk(booking)
+  }
 
   for _ in 0..max_plans {
     if Backlog.is_stalled() or not config.has_memory_for_growth() { break }
@@ -50,14 +62,26 @@ pub fn book_break(listener: Name, slot: Slot) -> (Lineup, List<Hold>) {
 
     // These come first, so that whatever is saved after this task gives up is given back.
     holds = bookings.map(booking => Hold { booking })
+    prove every i in 0..bookings.size { bookings[i].listener == listener }
+    prove every i in 0..bookings.size { bookings[i].clip == lineup.clips[i].label.name }
+    prove every i in 0..holds.size { holds[i].booking == bookings[i] }
     if save_holds(bookings) { return (lineup, holds) }
   }
 
   (Lineup(slot), [])
 }
 
+// Whether the store has given out a State that holds this booking. It only gives out what's synced.
+pub spec fn was_seen_on_disk(booking: Booking) -> Bool {
+  any saved_state.Database<State>.state(_) returned synced { synced.has_hold(booking) }
+}
+
 // Returns whether all of them are held on disk.
 fn save_holds(bookings: List<Booking>) -> Bool {
+  claim if result {
+    every booking in bookings { was_seen_on_disk(booking) }
+  }
+
   ticket = Backlog.add(:hold(bookings))
   _ = backlog.save_ended.wait_until(
     backlog.max_wait,

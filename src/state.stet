@@ -130,7 +130,13 @@ fn State.held_tally(self, booking: Booking) -> Tally? {
   if tally.hold(booking.id, clip.label.limit) { tally } else { none }
 }
 
+pub spec fn State.has_hold(self, booking: Booking) -> Bool {
+  @tallies.row((booking.listener, booking.clip)) is some(tally) and tally.holds.has(booking.id)
+}
+
 pub fn State.is_holding(self, bookings: [Booking]) -> Bool {
+  claim result == every booking in bookings { @has_hold(booking) }
+
   bookings.all(booking => @tally(booking.listener, booking.clip).holds.has(booking.id))
 }
 
