@@ -1,12 +1,14 @@
 // Serves one listener.
 import server/listener { Connection }
 import ./bookkeeper { Hold }
+import ./clips { Clip }
 import ./feed { Feed }
 import ./lineup { Slot }
 import ./player { Player }
 import ./protocol
 import ./seats { Seats }
 import ./show { Event }
+import ./tally { Booking }
 import ./units { Name }
 
 // A listener that has several frames to catch up on gets about this many bytes in each write.
@@ -21,11 +23,46 @@ type Session {
   unsent: List<u8> = [],
 }
 
+// Each clip that the player has yet to finish is for this listener's region, and has its own hold.
+spec fn Session.is_booked(self) -> Bool {
+  @holds.size == @player.upcoming.size and every i in 0..@holds.size {
+    spec clip = @player.upcoming[i]
+    is_play_of(@holds[i].booking, @name, clip) and is_meant_for(@region, clip)
+  }
+}
+
+spec fn is_play_of(booking: Booking, name: Name, clip: Clip) -> Bool {
+  booking.listener == name and booking.clip == clip.label.name
+}
+
+spec fn is_meant_for(region: Name, clip: Clip) -> Bool {
+  clip.label.regions.size == 0 or clip.label.regions.has(region)
+}
+
 pub fn serve(edit connection: Connection, name: Name, region: Name) {
+  // Its breaks are planned for its own name and region, and it gets no other region's clips.
+  claim before bookkeeper.book_break(listener, slot) { listener == name and slot.region == region }
+  claim before protocol.write_output(_, output) {
+    if output is :clip_frame(_, clip, _) { is_meant_for(region, clip) }
+  }
+
+  // It gets no frame of a clip until a play of that clip is held on disk in its name.
+  claim before protocol.write_output(_, output) {
+    if output is :clip_frame(_, clip, _) {
+      any bookkeeper.book_break(_, _) returned booked {
+        any hold in booked.1 {
+          is_play_of(hold.booking, name, clip) and bookkeeper.was_seen_on_disk(hold.booking)
+        }
+      }
+    }
+  }
+
   _seat = Seats.take_seat() else return connection.send("ERR busy\n")
   var session = Session { name, region, position: Feed.end_position() }
   connection.send("OK\n")
   loop {
+    invariant session.name == name and session.region == region and session.is_booked()
+
     connection.mark_idle()
     woken_by = connection.wait_for_input_or(
       feed.event_added,

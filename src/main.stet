@@ -14,6 +14,7 @@ import ./audience
 import ./backlog { Backlog }
 import ./bookkeeper
 import ./feed { Feed }
+import ./protocol
 import ./seats { Seats }
 import ./state { database, State }
 import ./studio
@@ -29,6 +30,16 @@ claim never uses Feed.go_on_air except [studio.serve]
 claim never uses Feed.add except [studio.serve]
 claim never uses State.put_clip except [studio.serve]
 claim never uses State.remove_clip except [studio.serve]
+
+// Only `audience.serve` writes audio, and it's given the name and the region that the listener
+// gave.
+claim never uses protocol.write_output except [audience.serve]
+
+claim before audience.serve(_, name, region) inside talk.handle_connection {
+  last protocol.parse_greeting returned some(:listen(given_name, given_region))
+    and name == given_name
+    and region == given_region
+}
 
 // There's one way for a clip to be counted, which is after it has been sent.
 claim never uses bookkeeper.count_as_played except [audience.Session.finish_clip]

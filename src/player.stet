@@ -15,8 +15,8 @@ pub type Sent = of_clip(name: Name, index: Int) | other
 
 pub type Player {
   pub readonly has_entered: Bool = false,
-  upcoming: List<Clip> = [],  // The clip that's playing, and the rest of the break's.
-  offset: Size = 0,           // How many frames of the first of those have been sent.
+  pub readonly upcoming: List<Clip> = [],  // The clip that's playing, and the rest of the break's.
+  offset: Size = 0,                        // How many frames of the first of those have been sent.
   history: ProofOnly<List<Sent>> = proof_only([]),
 }
   claim if @upcoming.size == 0 { @offset == 0 } else { @offset < @upcoming[0].label.frames }
@@ -32,7 +32,7 @@ spec fn ends_with_frames(history: [Sent], name: Name, count: Int) -> Bool {
 spec fn Player.clip_frames_left(self) -> Int { @upcoming.sum(clip => clip.label.frames) - @offset }
 
 pub fn Player.new() -> Player {
-  claim not result.has_entered
+  claim not result.has_entered and result.upcoming.size == 0
 
   Player {}
 }
@@ -83,6 +83,15 @@ pub fn Player.play(edit self, event: Event) -> Output? {
 
   claim if result is some(:clip_frame(_, clip, index)) {
     index < clip.label.frames and ends_with_frames(@history, clip.label.name, index + 1)
+  }
+
+  // Its clips play in order, and each is used up by its last frame. Any other output cuts them off.
+  claim match result {
+    some(:clip_frame(_, clip, index)) => (old @upcoming).first() == clip
+      and @upcoming
+        == if index + 1 == clip.label.frames { (old @upcoming)[1..] } else { old @upcoming }
+    some(_) => @upcoming.size == 0
+    none => @upcoming == old @upcoming
   }
 
   match event {
