@@ -4,7 +4,7 @@ import ./bookkeeper { Hold }
 import ./clips { Clip }
 import ./feed { Feed }
 import ./lineup { Slot }
-import ./player { Player }
+import ./player { Output, Player }
 import ./protocol
 import ./seats { Seats }
 import ./show { Event }
@@ -35,6 +35,14 @@ spec fn is_play_of(booking: Booking, name: Name, clip: Clip) -> Bool {
   booking.listener == name and booking.clip == clip.label.name
 }
 
+spec fn is_last_frame(output: Output) -> Bool {
+  output is :clip_frame(_, clip, index) and index == clip.label.frames - 1
+}
+
+spec fn finishes(output: Output, booking: Booking, name: Name) -> Bool {
+  is_last_frame(output) and output is :clip_frame(_, clip, _) and is_play_of(booking, name, clip)
+}
+
 spec fn is_meant_for(region: Name, clip: Clip) -> Bool {
   clip.label.regions.size == 0 or clip.label.regions.has(region)
 }
@@ -56,6 +64,8 @@ pub fn serve(edit connection: Connection, name: Name, region: Name) {
       }
     }
   }
+
+  claim before Hold.keep(hold) { bookkeeper.was_seen_on_disk(hold.booking) }
 
   _seat = Seats.take_seat() else return connection.send("ERR busy\n")
   var session = Session { name, region, position: Feed.end_position() }
@@ -90,6 +100,43 @@ fn Session.skip_ahead(edit self) {
 }
 
 fn Session.handle(edit self, edit connection: Connection, event: Event) {
+  proved require @is_booked()
+
+  // Each output is written once, so the claims below are about one frame.
+  claim protocol.write_output.calls.size <= 1
+
+  // A clip's last frame isn't sent until a hold for that clip is kept for good. So each time that
+  // the listener may have heard a whole clip takes a hold of its own.
+  claim before Connection.send(_, _) {
+    after protocol.write_output(_, output) returned _ {
+      if is_last_frame(output) {
+        any Hold.keep(_) returned booking { finishes(output, booking, old @name) }
+      }
+    }
+  }
+
+  // A clip is counted for the listener that was just sent its last frame, and only then.
+  claim before bookkeeper.count_as_played(booking) {
+    last protocol.write_output(out, output) returned _
+      and finishes(output, booking, old @name)
+      and last Connection.send(_, bytes) returned _
+      and bytes == out
+  }
+
+  claim before bookkeeper.count_as_played(_) {
+    after Connection.send(_, _) returned _ { Connection.flush returned _ }
+  }
+
+  // It's counted once, unless the write fails.
+  claim if succeeds {
+    bookkeeper.count_as_played.calls.size
+      == if any protocol.write_output(_, output) returned _ { is_last_frame(output) } {
+        1
+      } else {
+        0
+      }
+  }
+
   if event is :break_start(length, frame_size) and @player.has_entered {
     @flush(edit connection)
     (lineup, holds) = bookkeeper.book_break(@name, Slot { length, frame_size, region: @region })

@@ -33,7 +33,8 @@ claim never uses State.remove_clip except [studio.serve]
 
 // Only `audience.serve` writes audio, and it's given the name and the region that the listener
 // gave.
-claim never uses protocol.write_output except [audience.serve]
+claim never uses protocol.write_output except [audience.Session.handle]
+claim never uses audience.Session.handle except [audience.serve]
 
 claim before audience.serve(_, name, region) inside talk.handle_connection {
   last protocol.parse_greeting returned some(:listen(given_name, given_region))
@@ -43,6 +44,7 @@ claim before audience.serve(_, name, region) inside talk.handle_connection {
 
 // There's one way for a clip to be counted, which is after it has been sent.
 claim never uses bookkeeper.count_as_played except [audience.Session.finish_clip]
+claim never uses audience.Session.finish_clip except [audience.Session.handle]
 
 // Listeners leave this many connections free for the studio.
 const studio_connections = 16
