@@ -20,7 +20,11 @@ const max_finish_time = 10s
 // A play that's held on disk. However this is dropped, the play is given back.
 pub unique type Hold { pub readonly booking: Booking } cleanup give_back(booking)
 
-fn give_back(booking: Booking) { _ = Backlog.add(:give_back(booking)) }
+fn give_back(booking: Booking) {
+  claim before Backlog.add(job) { job == :give_back(booking) }
+
+  _ = Backlog.add(:give_back(booking))
+}
 
 // Call this before sending the clip's last frame. The listener may then have heard all of it, so
 // the play is never given back.
@@ -33,7 +37,12 @@ pub fn Hold.keep(take self) -> Booking {
   booking
 }
 
-pub fn count_as_played(take booking: Booking) { _ = Backlog.add(:count(booking)) }
+pub fn count_as_played(take booking: Booking) {
+  claim before Backlog.add(job) { job == :count(old booking) }
+  claim Backlog.add.calls.size == 1
+
+  _ = Backlog.add(:count(booking))
+}
 
 // Plans a listener's break. Returns the lineup, and a hold for each of its clips, in order. If
 // holds can't be saved in time, the lineup is empty, since the listener's audio waits meanwhile.
@@ -78,6 +87,7 @@ pub spec fn was_seen_on_disk(booking: Booking) -> Bool {
 
 // Returns whether all of them are held on disk.
 fn save_holds(bookings: List<Booking>) -> Bool {
+  claim before Backlog.add(job) { job == :hold(bookings) }
   claim if result {
     every booking in bookings { was_seen_on_disk(booking) }
   }

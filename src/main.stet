@@ -46,6 +46,16 @@ claim before audience.serve(_, name, region) inside talk.handle_connection {
 claim never uses bookkeeper.count_as_played except [audience.Session.finish_clip]
 claim never uses audience.Session.finish_clip except [audience.Session.handle]
 
+// The tallies only change by the jobs that these three add to the backlog.
+claim never uses Backlog.add except [
+  bookkeeper.save_holds,
+  bookkeeper.give_back,
+  bookkeeper.count_as_played,
+]
+
+claim never uses State.run_jobs except [bookkeeper.save_batch]
+claim never uses State.settle except [State.run_jobs]
+
 // Listeners leave this many connections free for the studio.
 const studio_connections = 16
 

@@ -97,8 +97,33 @@ spec fn used_in(row: Tally?) -> Int {
   if row is some(tally) { tally.played + tally.holds.size } else { 0 }
 }
 
+spec fn State.played(self, key: (Name, Name)) -> Int { @tallies.row(key)?.played else 0 }
+
+spec fn State.total(self, clip: Name) -> Int { @totals.row(clip)?.played else 0 }
+
 pub fn State.run_jobs(edit self, jobs: [Job]) {
   claim follows_rules(old self, self)
+
+  // Only a job that counts a clip adds to its plays, for that listener and for all.
+  claim every key: (Name, Name) {
+    @played(key)
+      <= (old self).played(key)
+        + jobs.count(job => job is :count(booking) and (booking.listener, booking.clip) == key)
+  }
+
+  claim every name: Name {
+    @total(name)
+      <= (old self).total(name) + jobs.count(job => job is :count(booking) and booking.clip == name)
+  }
+
+  // A hold stays until a job settles that very booking.
+  claim every booking: Booking {
+    if (old self).has_hold(booking)
+        and not jobs.has(:give_back(booking))
+        and not jobs.has(:count(booking)) {
+      @has_hold(booking)
+    }
+  }
 
   for job in jobs {
     match job {
@@ -113,6 +138,11 @@ pub fn State.run_jobs(edit self, jobs: [Job]) {
 // up, or if they're already held, so it's safe to repeat.
 fn State.hold(edit self, bookings: [Booking]) {
   claim follows_rules(old self, self)
+  claim every key: (Name, Name) { @played(key) == (old self).played(key) }
+  claim identical(@totals, old @totals)
+  claim every booking: Booking {
+    if (old self).has_hold(booking) { @has_hold(booking) }
+  }
 
   if @is_holding(bookings) or not bookings.all(booking => @held_tally(booking) is not none) {
     return
@@ -143,6 +173,22 @@ pub fn State.is_holding(self, bookings: [Booking]) -> Bool {
 // Does nothing if the booking isn't held, so it's safe to repeat.
 fn State.settle(edit self, booking: Booking, was_played: Bool) {
   claim follows_rules(old self, self)
+
+  // A held play that's counted adds one to its listener's plays and to its clip's, and to no
+  // others.
+  spec added = if was_played and (old self).has_hold(booking) { 1 } else { 0 }
+  claim every key: (Name, Name) {
+    @played(key)
+      == (old self).played(key) + if key == (booking.listener, booking.clip) { added } else { 0 }
+  }
+
+  claim every name: Name {
+    @total(name) == (old self).total(name) + if name == booking.clip { added } else { 0 }
+  }
+
+  claim every other: Booking {
+    if other != booking and (old self).has_hold(other) { @has_hold(other) }
+  }
 
   key = (booking.listener, booking.clip)
   var tally = @tallies.get(key) else return

@@ -41,6 +41,7 @@ pub fn Tally.settle(edit self, id: HoldId, was_played: Bool) -> Bool {
   claim result == (old @holds).has(id)
   claim @played == old @played + if result and was_played { 1 } else { 0 }
   claim @holds.size == old @holds.size - if result { 1 } else { 0 }
+  claim every other in old @holds { other == id or @holds.has(other) }
 
   index = @holds.find(id) else return false
   _ = @holds.remove(index)
