@@ -80,8 +80,39 @@ fn format_names(names: Names, empty: Str) -> Text {
   if names.is_empty() { empty } else { names.join(",") }
 }
 
+// The bytes that README.md promises a listener.
+spec fn message(output: Output) -> [u8] {
+  match output {
+    :show_frame(frame) => if frame.is_entry {
+      header("ENTRY ", frame.number, frame.audio.size) + "\n".bytes + frame.audio
+    } else {
+      header("FRAME ", frame.number, frame.audio.size) + "\n".bytes + frame.audio
+    }
+    :clip_frame(number, clip, index) => {
+      size = clip.label.frame_size
+      header("CLIP ", number, size)
+        + " ".bytes
+        + clip.label.name.bytes
+        + " ".bytes
+        + signed_decimal(index + 1)
+        + "/".bytes
+        + signed_decimal(clip.label.frames)
+        + "\n".bytes
+        + (clip.audio.slice(index * size, (index + 1) * size) else [])
+    }
+    :padding(number, audio) => header("PAD ", number, audio.size) + "\n".bytes + audio
+    :end => "END\n".bytes
+  }
+}
+
+spec fn header(kind: [u8], number: Int, size: Int) -> [u8] {
+  kind + signed_decimal(number) + " ".bytes + signed_decimal(size)
+}
+
 // Adds a message for a listener to `out`.
 pub fn write_output(edit out: List<u8>, output: Output) {
+  claim out == old out + message(output)
+
   match output {
     :show_frame(frame) => {
       write_frame(
