@@ -82,13 +82,31 @@ pub fn serve(edit connection: Connection, name: Name, region: Name) {
     if woken_by is :input { return connection.send("ERR syntax\n") }
     if session.position < Feed.start_position() { session.skip_ahead() }
 
-    while session.unsent.size < batch_size and Feed.get(session.position) is some(event) {
-      session.position += 1
-      session.handle(edit connection, event.value)
-    }
-
-    session.flush(edit connection)
+    session.catch_up(edit connection)
   }
+}
+
+// Sends the listener the events that it hasn't had yet, or a batch of them.
+fn Session.catch_up(edit self, edit connection: Connection) {
+  proved require @is_booked()
+
+  // It takes the feed's events in order, and leaves none out.
+  claim before Session.handle(_, _, event) {
+    last Feed.get(position) returned some(next)
+      and next.value == event
+      and position == old @position + Session.handle.calls.size
+  }
+
+  claim if succeeds { @position == old @position + Session.handle.calls.size }
+
+  while @unsent.size < batch_size and Feed.get(@position) is some(event) {
+    invariant @is_booked()
+
+    @position += 1
+    @handle(edit connection, event.value)
+  }
+
+  @flush(edit connection)
 }
 
 // The feed has dropped events that this listener never got, so it starts again as a newcomer.
@@ -102,8 +120,27 @@ fn Session.skip_ahead(edit self) {
 fn Session.handle(edit self, edit connection: Connection, event: Event) {
   proved require @is_booked()
 
-  // Each output is written once, so the claims below are about one frame.
-  claim protocol.write_output.calls.size <= 1
+  // The player gets the event once, and what it puts out is written once.
+  claim before Player.play(_, played) { played == event }
+  claim before protocol.write_output(_, output) {
+    last Player.play returned some(made) and made == output
+  }
+
+  claim Player.play.calls.size <= 1 and protocol.write_output.calls.size <= 1
+  claim if succeeds {
+    Player.play returned none or protocol.write_output returned _
+  }
+
+  // The player's clips are booked for this very break, whenever the listener will hear it.
+  claim before Player.start_break(_, lineup) {
+    event is :break_start(length, frame_size)
+      and lineup.slot.length == length
+      and lineup.slot.frame_size == frame_size
+  }
+
+  claim if succeeds and event is :break_start(_, _) and old @player.has_entered {
+    Player.start_break called
+  }
 
   // A clip's last frame isn't sent until a hold for that clip is kept for good. So each time that
   // the listener may have heard a whole clip takes a hold of its own.

@@ -42,6 +42,12 @@ pub fn Events.go_off_air(edit self, show_id: Size) {
 }
 
 pub fn Events.add(edit self, take event: Frozen<Event>) {
+  // An event gets the next position, and keeps it for as long as it's here.
+  claim @end_position() == old @end_position() + 1 and @get(old @end_position()) == event
+  claim every position in @start_position()..old @end_position() {
+    @get(position) == (old self).get(position)
+  }
+
   if @events.size >= max_events {
     _ = @events.pop_front()
     @dropped += 1
@@ -58,6 +64,8 @@ pub fn Events.start_position(self) -> Int { @dropped }
 pub fn Events.end_position(self) -> Int { @dropped + @events.size }
 
 pub fn Events.get(self, position: Int) -> Frozen<Event>? {
+  claim (result is not none) == (@dropped <= position < @dropped + @events.size)
+
   if position < @dropped { return none }
   try @events.get(position - @dropped)
 }

@@ -34,7 +34,8 @@ claim never uses State.remove_clip except [studio.serve]
 // Only `audience.serve` writes audio, and it's given the name and the region that the listener
 // gave.
 claim never uses protocol.write_output except [audience.Session.handle]
-claim never uses audience.Session.handle except [audience.serve]
+claim never uses audience.Session.handle except [audience.Session.catch_up]
+claim never uses audience.Session.catch_up except [audience.serve]
 
 claim before audience.serve(_, name, region) inside talk.handle_connection {
   last protocol.parse_greeting returned some(:listen(given_name, given_region))

@@ -70,7 +70,7 @@ pub fn Show.add_frame(edit self, take frame: Frame) -> Event fails OutOfOrder {
 pub fn Show.start_break(edit self, length: Length) -> Event? {
   claim (result is not none) == old @is_after_show_frame
   claim if result is some(event) {
-    event is :break_start(announced, _) and announced == length and @break_frames_left == length
+    event == :break_start(length, @frame_size) and @break_frames_left == length
   }
 
   claim if result is none { identical(self, old self) }
