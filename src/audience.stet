@@ -203,6 +203,10 @@ fn Session.finish_clip(edit self, edit connection: Connection) {
 }
 
 fn Session.flush(edit self, edit connection: Connection) {
+  // What's waiting is sent once, so no clip is heard again from the buffer.
+  claim before Connection.send(_, bytes) { bytes == old @unsent and Connection.send never called }
+  claim if succeeds { Connection.send returned _ and @unsent.size == 0 }
+
   connection.send(@unsent)
   connection.flush()
   @unsent.clear()
