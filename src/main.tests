@@ -4,6 +4,7 @@ import server/scenarios {
   checkpoint, close, kill, power_loss, send_sigterm, set_disk_fault, start, wait, write_bytes,
   write_bytes_until,
 }
+import ./judge { Advert, Beat, Judge }
 
 with scenarios
 
@@ -687,135 +688,137 @@ test "a burst from the studio doesn't make a listener skip" {
 
 // Runs of frames are short, so that breaks are often cut, joined and left partway.
 type Few = Int where 1 <= it <= 6
+type FewOrNone = Int where 0 <= it <= 6
 type Who = ann | bo
-type Action = show_frames(Few) | entry_point | start_break(Few) | resume | rejoin(Who) | restart
+
+type Action =
+  | show_frames(Few)
+  | entry_point
+  | start_break(length: Few, frames: FewOrNone)
+  | whole_break(Few)
+  | resume
+  | rejoin(Who)
+  | restart
+
 type Actions = List<Action> where it.size <= 40
 
-data Advert { name: Str, length: Int, limit: Int, region: Str, group: Str }
-
-const adverts: [Advert] = [
+const adverts: List<Advert> = [
   Advert { name: "bank", length: 1, limit: 4, region: "*", group: "-" },
   Advert { name: "cab", length: 1, limit: 3, region: "uk", group: "cars" },
   Advert { name: "van", length: 2, limit: 2, region: "*", group: "cars" },
   Advert { name: "wine", length: 3, limit: 2, region: "fr", group: "-" },
 ]
 
-// Judges what one listener is sent, by the rules in NOTES.md.
-type Judge {
-  name: Str,
-  region: Str,
-  has_entered: Bool = false,
-  previous: (Advert, Int)? = none,  // The last frame, if it was a clip's, and its place from 1.
-  finished: List<Text> = [],
+// Drives the broker, and shows the judges all that it sends.
+type Run {
+  judges: List<Judge> = [Judge("ann", "uk"), Judge("bo", "fr")],
+  number: Int = 0,
+  break_left: Int = 0,
+  may_break: Bool = false,
 }
 
-// `break_left` counts this frame, and is 0 outside a break.
-fn Judge.check_frame(edit self, number: Int, is_entry: Bool, break_left: Int) {
-  received = receive(@name)
-  previous = @previous.take()
-  if break_left == 0 and is_entry { @has_entered = true }
-  if not @has_entered {
-    expect received == ""
-    return
-  }
+fn Run.connect(edit self) {
+  sign_in("desk")
+  for judge in @judges { listen(judge.name, judge.region) }
 
-  if break_left == 0 {
-    expect received == "{if is_entry { "ENTRY" } else { "FRAME" }} {number} 3\ns{number % 10}\n"
-    return
-  }
+  start_show()
+  @break_left = 0
+  @may_break = false
+}
 
-  if previous is some((advert, place)) and place < advert.length {
-    @check_clip_frame(received, number, advert, place + 1)
-  } else if adverts.first_where(advert => received.contains(advert.name)) is some(advert) {
-    expect advert.length <= break_left
-    expect advert.region == "*" or advert.region == @region
-    expect advert.group == "-" or previous?.0.group != advert.group
-    @check_clip_frame(received, number, advert, 1)
-  } else {
-    expect received == "PAD {number} 3\n..\n"
+fn Run.publish(edit self, count: Int, is_entry: Bool = false) {
+  for _ in 0..count {
+    publish(if is_entry { entry(@number) } else { frames(@number, @number) })
+    beat = Beat { number: @number, is_entry, break_left: @break_left }
+    for edit judge in @judges { judge.check_frame(receive(judge.name), beat) }
+
+    @number += 1
+    @may_break = @break_left == 0
+    if @break_left > 0 { @break_left -= 1 }
   }
 }
 
-fn Judge.check_clip_frame(edit self, received: Str, number: Int, advert: Advert, place: Int) {
-  from advert
+fn Run.start_break(edit self, length: Int) {
+  expect send("studio", "BREAK {length}\n") == if @may_break { "OK\n" } else { "ERR too_soon\n" }
+  if not @may_break { return }
 
-  expect received
-    == "CLIP {number} 3 {advert.name} {place}/{advert.length}\n{advert.name[..1]}{place}\n"
-  @previous = (advert, place)
-  if place == advert.length { @finished.push(advert.name) }
-  expect @finished.count(name => name == advert.name) <= advert.limit
+  @break_left = length
+  @may_break = false
+  for edit judge in @judges { judge.start_break(adverts, length) }
 }
 
-fn Judge.join(edit self) {
-  listen(@name, @region)
-  @has_entered = false
-  @previous = none
+fn Run.act(edit self, action: Action) {
+  match action {
+    :show_frames(count) => @publish(count)
+    :entry_point => @publish(1, is_entry: true)
+    :start_break(length, count) => {
+      @start_break(length)
+      @publish(count)
+    }
+    :whole_break(length) => {
+      @act(:resume)
+      @publish(1, is_entry: true)
+      @start_break(length)
+      @publish(length)
+    }
+    :resume => {
+      cue("RESUME\n")
+      @break_left = 0
+    }
+    :rejoin(who) => {
+      edit judge = @judges[Int(who)]
+      close(judge.name)
+      judge.leave()
+      listen(judge.name, judge.region)
+    }
+    :restart => {
+      send_sigterm()
+      start([])
+      for name in ["studio", "desk", "ann", "bo"] { close(name) }
+      for edit judge in @judges { judge.leave() }
+
+      sign_in("studio")
+      @connect()
+    }
+  }
 }
 
-test "whatever the studio and the listeners do, the rules hold" (actions: Actions) {
+// The broker's plays are the clips that were heard whole, and its holds are those still to come.
+fn Run.check_books(edit self) {
+  var questions = ""
+  for advert in adverts {
+    for judge in @judges { questions += "PLAYS {advert.name} {judge.name}\n" }
+    questions += "PLAYS {advert.name}\n"
+  }
+
+  text = send("desk", questions)
+  var replies = text.lines()
+  for advert in adverts {
+    for edit judge in @judges { judge.check_books(advert.name, replies.remove(0)) }
+    expect replies.remove(0) == "OK {@judges.sum(judge => judge.times_played(advert.name))}"
+  }
+}
+
+fn judge_run(actions: [Action]) {
   with_broker(() => {
     for advert in adverts {
       store(advert.name, advert.length, advert.limit, advert.region, advert.group)
     }
 
-    var judges = [Judge { name: "ann", region: "uk" }, Judge { name: "bo", region: "fr" }]
-    for edit judge in judges { judge.join() }
-
-    start_show()
-    var number = 0, break_left = 0, may_break = false
+    var run = Run {}
+    run.connect()
     for action in [Action.entry_point] + actions {
-      var frame_count = 0
-      match action {
-        :show_frames(count) => frame_count = count
-        :entry_point => frame_count = 1
-        :start_break(length) => {
-          expect send("studio", "BREAK {length}\n")
-            == if may_break { "OK\n" } else { "ERR too_soon\n" }
-          if may_break { break_left = length }
-          may_break = false
-          frame_count = if break_left > 0 { 1 } else { 0 }
-        }
-        :resume => {
-          cue("RESUME\n")
-          break_left = 0
-        }
-        :rejoin(who) => {
-          close(who.name)
-          judges[Int(who)].join()
-        }
-        :restart => {
-          send_sigterm()
-          start([])
-          for name in ["studio", "ann", "bo"] { close(name) }
-          for edit judge in judges { judge.join() }
-
-          sign_in("studio")
-          start_show()
-          break_left = 0
-          may_break = false
-        }
-      }
-
-      for _ in 0..frame_count {
-        is_entry = action is :entry_point
-        publish(if is_entry { entry(number) } else { frames(number, number) })
-        for edit judge in judges { judge.check_frame(number, is_entry, break_left) }
-
-        number += 1
-        may_break = break_left == 0
-        if break_left > 0 { break_left -= 1 }
-      }
+      run.act(action)
+      run.check_books()
     }
 
-    // The books agree with what was heard, and nothing is left on hold.
+    // The end of the show leaves nothing on hold.
     cue("END\n")
-    for advert in adverts {
-      counts = judges.map(judge => judge.finished.count(name => name == advert.name))
-      for i, judge in judges {
-        expect plays("{advert.name} {judge.name}") == "{counts[i]} 0"
-      }
-
-      expect plays(advert.name) == "{counts.sum()}"
-    }
+    for edit judge in run.judges { judge.leave() }
+    run.check_books()
   })
+}
+
+test "whatever the studio and the listeners do, the rules hold" (actions: Actions) {
+  judge_run(actions)
 }
