@@ -3,10 +3,11 @@
 // Several lineups may be equally good, and a break may be cut before it shows which one was chosen.
 // So the judge lists all that are fair, and strikes out those that don't fit what it then sees.
 
-pub data Advert { name: Text, length: Int, limit: Int, region: Text, group: Text }
+// `mark` begins each of its frames, and tells it from an advert that it replaced.
+pub data Advert { name: Text, length: Int, limit: Int, region: Text, group: Text, mark: Char = 'a' }
 
 // The advert's frame at this place, counting from 1.
-pub fn Advert.frame(self, place: Int) -> Text { "{@name[..1]}{place}\n" }
+pub fn Advert.frame(self, place: Int) -> Text { "{@mark}{place}\n" }
 
 fn Advert.plays_in(self, region: Str) -> Bool { @region == "*" or @region == region }
 

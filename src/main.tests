@@ -1,4 +1,5 @@
 // These tests run the real main on a simulated network, disk and clock.
+import random
 import tasks
 import server/scenarios {
   checkpoint, close, kill, power_loss, send_sigterm, set_disk_fault, start, wait, write_bytes,
@@ -691,27 +692,48 @@ type Few = Int where 1 <= it <= 6
 type FewOrNone = Int where 0 <= it <= 6
 type Who = ann | bo
 
+// The planner is exact for up to six clips.
+type Spot = bank | cab | van | wine | tea | yarn
+
+table Area | word: Str {
+  anywhere | "*"
+  uk       | "uk"
+  fr       | "fr"
+}
+
+table Group | word: Str {
+  ungrouped | "-"
+  cars      | "cars"
+  drinks    | "drinks"
+}
+
+data Upload { spot: Spot, length: Few, limit: Few, area: Area, group: Group }
+
 type Action =
   | show_frames(Few)
   | entry_point
   | start_break(length: Few, frames: FewOrNone)
   | whole_break(Few)
   | resume
+  | store(Upload)
+  | remove(Spot)
   | rejoin(Who)
   | restart
 
 type Actions = List<Action> where it.size <= 40
 
-const adverts: List<Advert> = [
-  Advert { name: "bank", length: 1, limit: 4, region: "*", group: "-" },
-  Advert { name: "cab", length: 1, limit: 3, region: "uk", group: "cars" },
-  Advert { name: "van", length: 2, limit: 2, region: "*", group: "cars" },
-  Advert { name: "wine", length: 3, limit: 2, region: "fr", group: "-" },
+const first_uploads: List<Action> = [
+  :store(Upload { spot: :bank, length: 1, limit: 4, area: :anywhere, group: :ungrouped }),
+  :store(Upload { spot: :cab, length: 1, limit: 3, area: :uk, group: :cars }),
+  :store(Upload { spot: :van, length: 2, limit: 2, area: :anywhere, group: :cars }),
+  :store(Upload { spot: :wine, length: 3, limit: 2, area: :fr, group: :ungrouped }),
 ]
 
 // Drives the broker, and shows the judges all that it sends.
 type Run {
   judges: List<Judge> = [Judge("ann", "uk"), Judge("bo", "fr")],
+  catalog: List<Advert> = [],
+  uploads: Int = 0,
   number: Int = 0,
   break_left: Int = 0,
   may_break: Bool = false,
@@ -744,7 +766,25 @@ fn Run.start_break(edit self, length: Int) {
 
   @break_left = length
   @may_break = false
-  for edit judge in @judges { judge.start_break(adverts, length) }
+  for edit judge in @judges { judge.start_break(@catalog, length) }
+}
+
+fn Run.store(edit self, upload: Upload) {
+  advert = Advert {
+    name: upload.spot.name,
+    length: upload.length,
+    limit: upload.limit,
+    region: upload.area.word,
+    group: upload.group.word,
+    mark: Char(u8('a' + @uploads % 26)),
+  }
+
+  label = "{advert.name} {advert.length} 3 {advert.limit} {advert.region} {advert.group}"
+  audio = List.filled_by(upload.length, i => advert.frame(i + 1)).join("")
+  expect send("desk", "CLIP {label}\n{audio}") == "OK\n"
+  @uploads += 1
+  @catalog.retain(other => other.name != advert.name)
+  @catalog.push(advert)
 }
 
 fn Run.act(edit self, action: Action) {
@@ -764,6 +804,13 @@ fn Run.act(edit self, action: Action) {
     :resume => {
       cue("RESUME\n")
       @break_left = 0
+    }
+    :store(upload) => @store(upload)
+    :remove(spot) => {
+      is_stored = @catalog.any(advert => advert.name == spot.name)
+      expect send("desk", "REMOVE {spot.name}\n")
+        == if is_stored { "OK\n" } else { "ERR missing\n" }
+      @catalog.retain(advert => advert.name != spot.name)
     }
     :rejoin(who) => {
       edit judge = @judges[Int(who)]
@@ -786,28 +833,24 @@ fn Run.act(edit self, action: Action) {
 // The broker's plays are the clips that were heard whole, and its holds are those still to come.
 fn Run.check_books(edit self) {
   var questions = ""
-  for advert in adverts {
-    for judge in @judges { questions += "PLAYS {advert.name} {judge.name}\n" }
-    questions += "PLAYS {advert.name}\n"
+  for spot in Spot.all {
+    for judge in @judges { questions += "PLAYS {spot.name} {judge.name}\n" }
+    questions += "PLAYS {spot.name}\n"
   }
 
   text = send("desk", questions)
   var replies = text.lines()
-  for advert in adverts {
-    for edit judge in @judges { judge.check_books(advert.name, replies.remove(0)) }
-    expect replies.remove(0) == "OK {@judges.sum(judge => judge.times_played(advert.name))}"
+  for spot in Spot.all {
+    for edit judge in @judges { judge.check_books(spot.name, replies.remove(0)) }
+    expect replies.remove(0) == "OK {@judges.sum(judge => judge.times_played(spot.name))}"
   }
 }
 
 fn judge_run(actions: [Action]) {
   with_broker(() => {
-    for advert in adverts {
-      store(advert.name, advert.length, advert.limit, advert.region, advert.group)
-    }
-
     var run = Run {}
     run.connect()
-    for action in [Action.entry_point] + actions {
+    for action in actions {
       run.act(action)
       run.check_books()
     }
@@ -820,5 +863,33 @@ fn judge_run(actions: [Action]) {
 }
 
 test "whatever the studio and the listeners do, the rules hold" (actions: Actions) {
-  judge_run(actions)
+  judge_run(first_uploads + [Action.entry_point] + actions)
+}
+
+// Short clips, mostly for everyone and often rivals, so that a break has many lineups.
+fn draw_upload(edit rng: random.Rng, spot: Spot) -> Action {
+  area: Area = if rng.below(4) > 0 { :anywhere } else { Area.all[rng.below(3)] }
+  group: Group = if rng.below(2) > 0 { :cars } else { Group.all[rng.below(3)] }
+  :store(Upload { spot, length: 1 + rng.below(4), limit: 1 + rng.below(6), area, group })
+}
+
+fn draw_action(edit rng: random.Rng) -> Action {
+  spot = Spot.all[rng.below(6)]
+  match rng.below(20) {
+    0..=7 => :whole_break(3 + rng.below(4))
+    8..=10 => :start_break(1 + rng.below(6), rng.below(3))
+    11..=13 => :entry_point
+    14..=16 => draw_upload(edit rng, spot)
+    17 => :remove(spot)
+    18 => :rejoin(Who.all[rng.below(Who.all.size)])
+    else => :restart
+  }
+}
+
+// Generated lists seldom have enough breaks for the repeats to matter, so these runs are mostly
+// breaks.
+test "the rules hold through many breaks, from any catalog" (seed: u64) {
+  var rng = random.new(seed)
+  uploads = Spot.all.map(spot => draw_upload(edit rng, spot))
+  judge_run(uploads + List.filled_by(30, _ => draw_action(edit rng)))
 }
