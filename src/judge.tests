@@ -53,74 +53,118 @@ fn fair_choices(catalog: [Advert], region: Str, length: Int, used: [Text]) -> Li
 // One of the studio's frames. `break_left` counts this frame, and is 0 outside a break.
 pub data Beat { number: Int, is_entry: Bool, break_left: Int }
 
-pub type Judge {
-  pub readonly name: Text,
-  pub readonly region: Text,
+// One of a listener's connections.
+type Device {
+  region: Text = "",
   has_entered: Bool = false,
   previous: (Advert, Int)? = none,  // The last frame, if it was a clip's, and its place from 1.
+}
+
+// What each device may have on hold.
+type Guess = List<Choice>
+
+// Judges all that's sent to one name, on up to two devices.
+pub type Judge {
+  pub readonly name: Text,
+  devices: List<Device> = [Device {}, Device {}],
   played: List<Text> = [],
-  guesses: List<Choice> = [[]],  // What may be on hold. One of these has to be right.
+  guesses: List<Guess> = [[[], []]],  // One of these has to be right.
 }
 
-pub fn Judge.new(name: Str, region: Str) -> Judge { Judge { name, region } }
+pub fn Judge.new(name: Str) -> Judge { Judge { name } }
 
-// The show has ended, or the connection has.
-pub fn Judge.leave(edit self) {
-  @has_entered = false
-  @previous = none
-  @guesses = [[]]
+// The device starts afresh, on a new connection or in a new show.
+pub fn Judge.join(edit self, device: Size, region: Str) {
+  @devices[device] = Device { region }
+  @give_back(device)
 }
 
+pub fn Judge.give_back(edit self, device: Size) {
+  for edit guess in @guesses { guess[device].clear() }
+}
+
+// Both devices may be planned from the same counts, or either may be planned after the other's
+// clips are held. Together they have to keep within the limits.
 pub fn Judge.start_break(edit self, catalog: [Advert], length: Int) {
-  if @has_entered { @guesses = fair_choices(catalog, @region, length, @played) }
+  var guesses = List<Guess>()
+  for first in 0..2 {
+    second = 1 - first
+    for early in @choices(first, catalog, length, held: []) {
+      for late in @choices(second, catalog, length, held: [])
+          + @choices(second, catalog, length, held: early) {
+        used = @used(held: early + late)
+        if late.all(advert => used.count(name => name == advert.name) <= advert.limit) {
+          guesses.push_unique(if first == 0 { [early, late] } else { [late, early] })
+        }
+      }
+    }
+  }
+
+  @guesses = guesses
 }
 
-pub fn Judge.check_frame(edit self, received: Str, beat: Beat) {
-  previous = @previous.take()
-  if beat.break_left == 0 and beat.is_entry { @has_entered = true }
-  if not @has_entered {
+fn Judge.choices(self, device: Int, catalog: [Advert], length: Int, held: Choice) -> List<Choice> {
+  if not @devices[device].has_entered { return [[]] }
+  fair_choices(catalog, @devices[device].region, length, @used(held))
+}
+
+fn Judge.used(self, held: Choice) -> List<Text> { @played + held.map(advert => advert.name) }
+
+pub fn Judge.check_frame(edit self, device: Size, received: Str, beat: Beat) {
+  previous = @devices[device].previous.take()
+  if beat.break_left == 0 and beat.is_entry { @devices[device].has_entered = true }
+  if not @devices[device].has_entered {
     expect received == ""
   } else if beat.break_left == 0 {
     kind = if beat.is_entry { "ENTRY" } else { "FRAME" }
     expect received == "{kind} {beat.number} 3\ns{beat.number % 10}\n"
-    @guesses = [[]]
+    @give_back(device)
   } else if previous is some((advert, place)) and place < advert.length {
-    @check_clip_frame(received, beat, advert, place + 1)
+    @check_clip_frame(device, received, beat, advert, place + 1)
   } else if received.words().list() is ["CLIP", _, _, name, ..] {
-    @guesses.retain(guess => guess.any(advert => advert.name == name))
-    advert = @guesses.first()?.first_where(advert => advert.name == name)
-      else panic("no fair lineup goes on with {received}")
+    @guesses.retain(guess => guess[device].any(advert => advert.name == name))
+    fitting = @guesses.first() else panic("no fair lineup goes on with {received}")
+    advert = copy fitting[device].filter(advert => advert.name == name)[0]
     expect advert.length <= beat.break_left
-    expect advert.plays_in(@region) and advert.may_follow(previous?.0)
-    @check_clip_frame(received, beat, copy advert, 1)
+    expect advert.plays_in(@devices[device].region) and advert.may_follow(previous?.0)
+    @check_clip_frame(device, received, beat, advert, 1)
   } else {
     expect received == "PAD {beat.number} 3\n..\n"
 
     // Padding only comes after all the clips of a fair lineup.
-    @guesses.retain(guess => guess.is_empty())
+    @guesses.retain(guess => guess[device].is_empty())
     expect not @guesses.is_empty()
   }
 }
 
-fn Judge.check_clip_frame(edit self, received: Str, beat: Beat, advert: Advert, place: Int) {
+fn Judge.check_clip_frame(
+  edit self,
+  device: Size,
+  received: Str,
+  beat: Beat,
+  advert: Advert,
+  place: Int,
+) {
   expect received
     == "CLIP {beat.number} 3 {advert.name} {place}/{advert.length}\n{advert.frame(place)}"
-  @previous = (advert, place)
+  @devices[device].previous = (advert, place)
   if place < advert.length { return }
 
   @played.push(advert.name)
   expect @times_played(advert.name) <= advert.limit
-  for edit guess in @guesses { guess.retain(held => held.name != advert.name) }
+  for edit guess in @guesses { guess[device].retain(held => held.name != advert.name) }
 }
 
 pub fn Judge.times_played(self, clip: Str) -> Int { @played.count(name => name == clip) }
 
 // Checks the broker's reply to `PLAYS clip listener`.
 pub fn Judge.check_books(edit self, clip: Str, reply: Str) {
-  played = @times_played(clip)
-  replies = @guesses.map(guess => "OK {played} {guess.count(held => held.name == clip)}")
-  expect replies.has(reply)
-  @guesses.retain(guess => reply == "OK {played} {guess.count(held => held.name == clip)}")
+  expect @guesses.map(guess => @books(clip, guess)).has(reply)
+  @guesses = @guesses.filter(guess => @books(clip, guess) == reply)
+}
+
+fn Judge.books(self, clip: Str, guess: Guess) -> Text {
+  "OK {@times_played(clip)} {(guess[0] + guess[1]).count(held => held.name == clip)}"
 }
 
 // ## The judge itself

@@ -690,7 +690,14 @@ test "a burst from the studio doesn't make a listener skip" {
 // Runs of frames are short, so that breaks are often cut, joined and left partway.
 type Few = Int where 1 <= it <= 6
 type FewOrNone = Int where 0 <= it <= 6
-type Who = ann | bo
+type Region = uk | fr
+
+// Each is a connection. Ann has two, and the first judge is hers.
+table Who   | judge: Size | device: Size {
+  ann_phone | 0           | 0
+  ann_radio | 0           | 1
+  bo        | 1           | 0
+}
 
 // The planner is exact for up to six clips.
 type Spot = bank | cab | van | wine | tea | yarn
@@ -717,7 +724,7 @@ type Action =
   | resume
   | store(Upload)
   | remove(Spot)
-  | rejoin(Who)
+  | rejoin(Who, Region)
   | restart
 
 type Actions = List<Action> where it.size <= 40
@@ -731,7 +738,7 @@ const first_uploads: List<Action> = [
 
 // Drives the broker, and shows the judges all that it sends.
 type Run {
-  judges: List<Judge> = [Judge("ann", "uk"), Judge("bo", "fr")],
+  judges: List<Judge> = [Judge("ann"), Judge("bo")],
   catalog: List<Advert> = [],
   uploads: Int = 0,
   number: Int = 0,
@@ -739,9 +746,17 @@ type Run {
   may_break: Bool = false,
 }
 
+fn Run.join(edit self, who: Who, region: Region) {
+  edit judge = @judges[who.judge]
+  expect send(who.name, "LISTEN {judge.name} {region.name}\n") == "OK\n"
+  judge.join(who.device, region.name)
+}
+
 fn Run.connect(edit self) {
   sign_in("desk")
-  for judge in @judges { listen(judge.name, judge.region) }
+  for who in Who.all {
+    @join(who, if who is :bo { :fr } else { :uk })
+  }
 
   start_show()
   @break_left = 0
@@ -752,7 +767,9 @@ fn Run.publish(edit self, count: Int, is_entry: Bool = false) {
   for _ in 0..count {
     publish(if is_entry { entry(@number) } else { frames(@number, @number) })
     beat = Beat { number: @number, is_entry, break_left: @break_left }
-    for edit judge in @judges { judge.check_frame(receive(judge.name), beat) }
+    for who in Who.all {
+      @judges[who.judge].check_frame(who.device, receive(who.name), beat)
+    }
 
     @number += 1
     @may_break = @break_left == 0
@@ -812,17 +829,15 @@ fn Run.act(edit self, action: Action) {
         == if is_stored { "OK\n" } else { "ERR missing\n" }
       @catalog.retain(advert => advert.name != spot.name)
     }
-    :rejoin(who) => {
-      edit judge = @judges[Int(who)]
-      close(judge.name)
-      judge.leave()
-      listen(judge.name, judge.region)
+    :rejoin(who, region) => {
+      close(who.name)
+      @join(who, region)
     }
     :restart => {
       send_sigterm()
       start([])
-      for name in ["studio", "desk", "ann", "bo"] { close(name) }
-      for edit judge in @judges { judge.leave() }
+      for name in ["studio", "desk"] { close(name) }
+      for who in Who.all { close(who.name) }
 
       sign_in("studio")
       @connect()
@@ -857,7 +872,7 @@ fn judge_run(actions: [Action]) {
 
     // The end of the show leaves nothing on hold.
     cue("END\n")
-    for edit judge in run.judges { judge.leave() }
+    for who in Who.all { run.judges[who.judge].give_back(who.device) }
     run.check_books()
   })
 }
@@ -881,7 +896,7 @@ fn draw_action(edit rng: random.Rng) -> Action {
     11..=13 => :entry_point
     14..=16 => draw_upload(edit rng, spot)
     17 => :remove(spot)
-    18 => :rejoin(Who.all[rng.below(Who.all.size)])
+    18 => :rejoin(Who.all[rng.below(Who.all.size)], Region.all[rng.below(2)])
     else => :restart
   }
 }
