@@ -68,6 +68,7 @@ pub type Judge {
   pub readonly name: Text,
   devices: List<Device> = [Device {}, Device {}],
   played: List<Text> = [],
+  stranded: List<Text> = [],          // Held for good, by a crash.
   guesses: List<Guess> = [[[], []]],  // One of these has to be right.
 }
 
@@ -81,6 +82,12 @@ pub fn Judge.join(edit self, device: Size, region: Str) {
 
 pub fn Judge.give_back(edit self, device: Size) {
   for edit guess in @guesses { guess[device].clear() }
+}
+
+// Call this after `check_books`, when the guesses agree about what's on hold.
+pub fn Judge.crash(edit self) {
+  @stranded += (@guesses[0][0] + @guesses[0][1]).map(advert => advert.name)
+  @guesses = [[[], []]]
 }
 
 // Both devices may be planned from the same counts, or either may be planned after the other's
@@ -108,7 +115,9 @@ fn Judge.choices(self, device: Int, catalog: [Advert], length: Int, held: Choice
   fair_choices(catalog, @devices[device].region, length, @used(held))
 }
 
-fn Judge.used(self, held: Choice) -> List<Text> { @played + held.map(advert => advert.name) }
+fn Judge.used(self, held: Choice) -> List<Text> {
+  @played + @stranded + held.map(advert => advert.name)
+}
 
 pub fn Judge.check_frame(edit self, device: Size, received: Str, beat: Beat) {
   previous = @devices[device].previous.take()
@@ -164,7 +173,8 @@ pub fn Judge.check_books(edit self, clip: Str, reply: Str) {
 }
 
 fn Judge.books(self, clip: Str, guess: Guess) -> Text {
-  "OK {@times_played(clip)} {(guess[0] + guess[1]).count(held => held.name == clip)}"
+  used = @used(held: guess[0] + guess[1]).count(name => name == clip)
+  "OK {@times_played(clip)} {used - @times_played(clip)}"
 }
 
 // ## The judge itself

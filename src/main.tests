@@ -691,6 +691,7 @@ test "a burst from the studio doesn't make a listener skip" {
 type Few = Int where 1 <= it <= 6
 type FewOrNone = Int where 0 <= it <= 6
 type Region = uk | fr
+type Stop = shutdown | crash | power_cut
 
 // Each is a connection. Ann has two, and the first judge is hers.
 table Who   | judge: Size | device: Size {
@@ -725,7 +726,7 @@ type Action =
   | store(Upload)
   | remove(Spot)
   | rejoin(Who, Region)
-  | restart
+  | restart(Stop)
 
 type Actions = List<Action> where it.size <= 40
 
@@ -833,8 +834,17 @@ fn Run.act(edit self, action: Action) {
       close(who.name)
       @join(who, region)
     }
-    :restart => {
-      send_sigterm()
+    :restart(stop) => {
+      match stop {
+        :shutdown => send_sigterm()
+        :crash => kill()
+        :power_cut => power_loss()
+      }
+
+      if stop is not :shutdown {
+        for edit judge in @judges { judge.crash() }
+      }
+
       start([])
       for name in ["studio", "desk"] { close(name) }
       for who in Who.all { close(who.name) }
@@ -870,7 +880,7 @@ fn judge_run(actions: [Action]) {
       run.check_books()
     }
 
-    // The end of the show leaves nothing on hold.
+    // The end of the show leaves nothing on hold, but for what a crash left.
     cue("END\n")
     for who in Who.all { run.judges[who.judge].give_back(who.device) }
     run.check_books()
@@ -897,7 +907,7 @@ fn draw_action(edit rng: random.Rng) -> Action {
     14..=16 => draw_upload(edit rng, spot)
     17 => :remove(spot)
     18 => :rejoin(Who.all[rng.below(Who.all.size)], Region.all[rng.below(2)])
-    else => :restart
+    else => :restart(Stop.all[rng.below(3)])
   }
 }
 
