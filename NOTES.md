@@ -22,9 +22,10 @@ None.
 - A newcomer waits for the next entry point of the show itself. One that arrives in a break hears none of that break.
 - A break is filled as fully as the planner can manage. Among the fullest lineups, the listener gets one whose most-heard clip has been heard the fewest times. Held plays count as heard, and a tie that remains may go either way.
 - Two connections with one name that start a break together are planned from the same counts, so they may get the same clips.
+- A break is planned again if one of its clips is used up or removed before it can be held. After four plans it's all padding, as may happen to a fifth connection with one name.
 - Padding comes after the clips, and is never used to separate two that share a group.
 - A break that ends early cuts its clip off at once. `RESUME` outside a break does nothing.
-- A break's clips are held on disk as it starts. Those that aren't finished are given back.
+- A break's clips are held on disk as it starts. Those that aren't finished are given back, at the show's next frame or when the show or the connection ends. They count as held until that's saved, so a break that follows at once may go without them.
 - After a crash, the clips that were on hold stay held for good. So does a clip if the write of its last frame fails. A held clip uses up the limit, but doesn't count as played.
 - If a listener's holds can't be saved within two seconds, or memory is short, its break is all padding. Its audio waits for that time, and then catches up.
 - Plays go by the clip's name, and are kept for good. Removing or replacing a clip doesn't reset them, so use a new name to start again.

@@ -12,10 +12,18 @@ with scenarios
 const token = "0123456789abcdef0123"
 
 // Starts the broker, with a studio that has signed in on the connection "studio".
-fn with_broker(scenario: fn()) {
+fn with_broker(scenario: fn()) { with_seats(3, scenario) }
+
+fn with_seats(seats: Int, scenario: fn()) {
   scenarios.run(
     main,
-    settings: ["--listen", "127.0.0.1:8090", "--max-listeners", "3", "STUDIO_TOKENS=host:{token}"],
+    settings: [
+      "--listen",
+      "127.0.0.1:8090",
+      "--max-listeners",
+      "{seats}",
+      "STUDIO_TOKENS=host:{token}",
+    ],
     () => {
       sign_in("studio")
       scenario()
@@ -345,6 +353,48 @@ test "connections that share a name share its limits" {
   })
 }
 
+test "a connection that loses its clips to its own name four times gets padding" {
+  with_seats(5, () => {
+    for name in ["bank", "cab", "tea", "van", "wine"] { store(name, 1) }
+    devices = List.filled_by(5, i => "device-{i}")
+    for device in devices { expect send(device, "LISTEN ann uk\n") == "OK\n" }
+    start_show()
+    set_disk_fault(:slow(100ms))
+    run_break(1, 1)
+    wait(2s)
+    expect devices.map(hear).sorted() == ["s1 ..", "s1 b1", "s1 c1", "s1 t1", "s1 v1"]
+  })
+}
+
+test "a break is planned again if its clip is withdrawn before its hold is saved" {
+  with_ann_listening(() => {
+    add_spot("tea", 2)
+    run_break(0, 2)
+    expect spots_heard("ann") == "tea"
+    add_spot("van", 1)
+
+    // The change is still on its way to the disk as the break is planned.
+    set_disk_fault(:slow(800ms))
+    expect send("desk", each("REMOVE tea\n", "CLIP tea 2 3 1 * -\nxx\nxx\n")) == ""
+    run_break(3, 2)
+    wait(5s)
+    expect spots_heard("ann") == "pad van"
+    expect plays("tea ann") == "1 0" and plays("van ann") == "1 0"
+  })
+}
+
+test "a clip that's just been cut off is held until its return is saved" {
+  with_broker(() => {
+    store("tea", 2)
+    listen("ann")
+    start_show()
+    cue(entry(0) + "BREAK 2\n" + frames(1, 1))
+    expect send("studio", "RESUME\n" + entry(2) + "BREAK 2\n" + frames(3, 4)) == "OK\nOK\n"
+    run_break(5, 2)
+    expect hear("ann") == "s0 t1 s2 .. .. s5 t1 t2"
+  })
+}
+
 test "a clip that's removed or replaced during a break plays to its end" {
   with_broker(() => {
     store("tea", 2)
@@ -629,6 +679,45 @@ test "whatever fails, the limit holds and only whole clips count" {
 test "a clip that's sent late, after the broker was paused, counts once" {
   pause = "random_fault(step, 1), random_fault(step, 6), order(3225557824), dice(537954)"
   check_limit_and_count(() => simulate(replay: pause, () => publish_tea_break()))
+}
+
+// Publishes a break of three frames, and returns what Ann's two devices get, as it comes.
+fn publish_to_devices(devices: [Str]) -> List<Text> {
+  var heard: List<Text> = ["", ""]
+  for text in [entry(1) + "BREAK 3\n", frames(2, 2), frames(3, 3), frames(4, 4)] {
+    (_, received) = tasks.all(() => send("studio", text), () => tasks.map(devices, receive))
+    for index, part in received { heard[index] += part }
+  }
+
+  heard
+}
+
+test "whatever fails, two connections with one name keep to its limits between them" {
+  with_broker(() => {
+    store("bank", 1, limit: 2)
+    store("tea", 2)
+    devices: List<Str> = ["ann", "radio"]
+    for device in devices { expect send(device, "LISTEN ann uk\n") == "OK\n" }
+    start_show()
+    var heard = simulate(() => publish_to_devices(devices))
+    for index, device in devices {
+      heard[index] += write_bytes_until(device, "", 10s, _ => false).bytes().utf8_lossy()
+    }
+
+    close("radio")
+    reconnect()
+    run_break(1, 3)
+    heard.push(receive("ann"))
+    for (clip, last_frame, limit) in [("bank", "bank 1/1", 2), ("tea", "tea 2/2", 1)] {
+      times_heard = heard.sum(text => text.count(last_frame))
+      [played, held] = plays("{clip} ann").words().filter_map(word => word.to_int())
+        else panic("PLAYS has two numbers")
+
+      // Only whole clips count, and every whole clip uses up the limit.
+      expect played <= times_heard <= played + held <= limit
+      expect plays(clip) == "{played}"
+    }
+  })
 }
 
 // ## Slow listeners
