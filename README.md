@@ -63,7 +63,18 @@ It sends `STUDIO token`, and gets `OK`. Every command but a frame gets `OK …` 
 | `too_soon` | A break has to come right after a frame of the show. This one is ignored. |
 | `syntax`, `too_large`, `out_of_order`, `denied`, `try_later`, `busy`, `idle`, `stopping` | These also close the connection. |
 
-A frame is at most 16 KiB, a clip or a break 100,000 frames, and a clip 16 MiB. There may be 1,000 clips, each with up to 32 regions and 32 groups. On one core, with 320-byte frames every 20 ms, 1,000 listeners stayed within about 50 ms of the studio, and 5,000 within a second. At a break where all 1,000 ran out of retries (see below), it was about 60 ms.
+A frame is at most 16 KiB, a clip or a break 100,000 frames, and a clip 16 MiB. There may be 1,000 clips, each with up to 32 regions and 32 groups.
+
+## How far listeners fall behind
+On one core, with 320-byte frames every 20 ms, 1,000 listeners stayed within about 50 ms of the studio, and 5,000 within a second. The start of a break can take longer, since every listener is planned for then, and they catch up afterward. These figures are for 1,000 listeners, a break of 6,000 frames, and twelve clips of about 750, 1,500 or 3,000 frames:
+
+| The clips | Delay as the break starts |
+|-|-|
+| No groups, or two groups and exactly those lengths | Up to about 50 ms |
+| Each in one of two groups, and up to 40 frames off | Allow 200 ms. 56 such catalogs took 20 to 140 ms in one test, and another test measured 100 to 180 ms. |
+| The same, but each of the two groups is replaced by 32 | Up to 2 seconds, and at that point some listeners get only padding |
+
+These are measurements and not bounds. Planning is slowest when rivals keep the clips from filling the break, since the search then uses all its tries. slow/delay.stet repeats the measurement.
 
 ## How a break's clips are chosen
 Fullness comes first. Among the fullest lineups, a listener gets one whose most-heard clip it has heard the fewest times. Both are exact if no clips share a group, or if there are at most six to choose from. Beyond that, the search is limited, so it sometimes pads a few frames that it could have filled, or repeats a clip that it could have spared:
