@@ -86,14 +86,19 @@ Fullness comes first. Among the fullest lineups, a listener gets one whose most-
 Proved:
 - **A break's clips** fit in it, suit the region and the frame size that they were planned for, never put two of a group side by side, and have no clip twice (lineup.stet).
 - **Retries add no padding.** Retrying to spare a repeat never gives a lineup that's less full than the one that it began with (planner.stet).
-- **No drift.** For each frame that a listener's player is given, from its first entry point on, it puts out one with the same number. It puts out no audio before that. In a break, the clips come first and can't need more frames than the break has, and the rest is padding (player.stet, show.stet).
-- **Whole clips.** The player only puts out a clip's last frame right after all its others, in order. `count_as_played` is only called after a write to the listener has succeeded (player.stet, audience.stet).
-- **Limits.** No change to the store takes a listener's plays and holds of a clip above its limit, or forgets a play. The store also checks that on every change (state.stet).
+- **No drift.** For each frame that a listener's player is given, from its first entry point on, it puts out one with the same number. It puts out no audio before that. In a break, the clips come first, in order, and can't need more frames than the break has, and the rest is padding (player.stet, show.stet). Within each batch that a listener takes from the feed, its player gets every event once and in order, with a lineup that was planned for that break's length and frame size (audience.stet).
+- **Your own region.** A listener's breaks are planned for the name and the region that were read from its first line, and it's sent no frame of a clip that's only for other regions (main.stet, audience.stet).
+- **Limits.** A listener is sent no frame of a clip until a play of that clip has been seen on hold on disk, in its name. Before a clip's last frame is sent, one such hold is kept, so that it won't be given back (audience.stet, bookkeeper.stet). A hold stays in the store until that very hold is counted or given back. No change to the store takes a listener's plays and holds of a clip above its limit, or forgets a play, and the store also checks those two on every change (state.stet).
+- **Whole clips.** The player only puts out a clip's last frame right after all its others, in order (player.stet). A count is only sent to the store once a write that ends with that frame has succeeded. It's sent once, for that clip and that listener (audience.stet). In the store, it adds one to that listener's plays and one to the clip's total if its hold is there, and no other job adds to either (state.stet).
+- **The bytes** of each `ENTRY`, `FRAME`, `CLIP`, `PAD` and `END` are as in the table above, and a clip's frame has that part of the clip's audio (protocol.stet).
 - **Only the studio publishes.** Going on the air, adding frames and changing clips all need a token that was accepted (main.stet).
 
+The proofs take the server library's word for its store and its connections. They also assume that two holds never draw the same 62-bit id, and they don't cover a task that's canceled, as in a shutdown.
+
 Only tested:
-- The code that joins those parts: that a listener's player gets every frame and the right lineup, that the clips it plays are the ones held on disk, that the write which counts a clip has its last frame, that nothing else adds to the count, and the bytes on the wire. Generated runs of the whole broker are judged by the rules, and simulations add crashes and disk faults.
-- That the lineup is the fullest, and then the least heard. Drawn catalogs and tallies are compared with a model that tries every lineup.
+- The joins that are left: reading the lines that clients send, that each of the studio's frames reaches the feed, that a listener starts each batch where its last one ended, and that the backlog takes each hold, count and return to the store, in order.
+- That a break gets clips at all, and that the lineup is the fullest, and then the least heard. Drawn catalogs and tallies are compared with a model that tries every lineup.
+- The whole broker. Generated runs store, replace and remove clips, cut breaks short, give one name two connections, and shut down, crash and lose power between steps. A judge checks every frame and every count, and refuses needless padding and needless repeats (judge.tests). Simulations add crashes and disk faults in the middle of a step, and there only the limits and the counts are checked.
 - Slow listeners, shutdowns, and the largest sizes (test/run.stet).
 
 "Sent" means that the operating system accepted the bytes. Listeners don't acknowledge what they've heard.
