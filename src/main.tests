@@ -644,30 +644,55 @@ test "if the disk is full or slow, the break is padded and the show goes on" {
   })
 }
 
-// Publishes a break that the tea's clip fills, and returns what Ann gets meanwhile. She reads each
-// frame as it comes, since a reset would discard what she was sent but hadn't read.
-fn publish_tea_break() -> Text {
-  steps = [entry(1) + "BREAK 2\n", frames(2, 2), frames(3, 3), frames(4, 4)]
-  steps.map(text => tasks.all(() => send("studio", text), () => receive("ann")).1).join("")
+// What a connection got. If it was reset, `reset_after` is how many of the break's frames the
+// studio had published by then.
+data Reception { text: Text = "", reset_after: Int? = none }
+
+// A power cut can reset a connection between the sending of a frame and its reading.
+fn Reception.may_have_lost_end(self, clip: Str, length: Int) -> Bool {
+  @reset_after is some(published)
+    and published >= length
+    and not @text.contains("{clip} {length}/{length}")
 }
 
+// Publishes a break of up to three frames, and returns what each device gets meanwhile. They read
+// each frame as it comes, since a reset discards what was sent but hasn't been read.
+fn publish_break(length: Int, devices: [Text]) -> List<Reception> {
+  var heard = devices.map(_ => Reception {})
+  for published, text in [entry(1) + "BREAK {length}\n", frames(2, 2), frames(3, 3), frames(4, 4)] {
+    (_, replies) = tasks.all(
+      () => send("studio", text),
+      () => tasks.map(devices, device => write_bytes(device, "", 500ms)),
+    )
+    for index, reply in replies {
+      edit got = heard[index]
+      got.text += reply.bytes().utf8_lossy()
+      if reply.end is :truncated and got.reset_after is none { got.reset_after = published }
+    }
+  }
+
+  heard
+}
+
+fn publish_tea_break() -> Reception { publish_break(2, ["ann"])[0] }
+
 // Checks the rules around a break that `first_break` publishes with faults.
-fn check_limit_and_count(first_break: fn() -> Text) {
+fn check_limit_and_count(first_break: fn() -> Reception) {
   with_broker(() => {
     store("tea", 2)
     listen("ann")
     start_show()
-    var heard = first_break()
+    var first = first_break()
 
     // A broker that was paused sends its frames late.
-    heard += write_bytes_until("ann", "", 10s, _ => false).bytes().utf8_lossy()
+    first.text += write_bytes_until("ann", "", 10s, _ => false).bytes().utf8_lossy()
 
     reconnect()
     run_break(1, 2)
-    heard += receive("ann")
-    times_heard = heard.count("tea 2/2")
+    times_heard = (first.text + receive("ann")).count("tea 2/2")
     expect times_heard <= 1
-    expect plays("tea") == "0" or (plays("tea") == "1" and times_heard == 1)
+    may_have_been_sent = times_heard == 1 or first.may_have_lost_end("tea", 2)
+    expect plays("tea") == "0" or (plays("tea") == "1" and may_have_been_sent)
   })
 }
 
@@ -681,43 +706,52 @@ test "a clip that's sent late, after the broker was paused, counts once" {
   check_limit_and_count(() => simulate(replay: pause, () => publish_tea_break()))
 }
 
-// Publishes a break of three frames, and returns what Ann's two devices get, as it comes.
-fn publish_to_devices(devices: [Str]) -> List<Text> {
-  var heard: List<Text> = ["", ""]
-  for text in [entry(1) + "BREAK 3\n", frames(2, 2), frames(3, 3), frames(4, 4)] {
-    (_, received) = tasks.all(() => send("studio", text), () => tasks.map(devices, receive))
-    for index, part in received { heard[index] += part }
-  }
-
-  heard
+test "a clip that's sent just before a power cut counts once, though it's never read" {
+  cut = "random_fault(step, 1), random_fault(step, 3), random_fault(step, 4), random_fault(step, 5), order(3889689824), dice(703987)"
+  check_limit_and_count(() => simulate(replay: cut, () => publish_tea_break()))
 }
 
-test "whatever fails, two connections with one name keep to its limits between them" {
+const ann_devices: List<Text> = ["ann", "radio"]
+
+fn publish_to_devices() -> List<Reception> { publish_break(3, ann_devices) }
+
+// Checks the rules around a break that `first_break` publishes with faults.
+fn check_shared_limits(first_break: fn() -> List<Reception>) {
   with_broker(() => {
     store("bank", 1, limit: 2)
     store("tea", 2)
-    devices: List<Str> = ["ann", "radio"]
-    for device in devices { expect send(device, "LISTEN ann uk\n") == "OK\n" }
+    for device in ann_devices { expect send(device, "LISTEN ann uk\n") == "OK\n" }
     start_show()
-    var heard = simulate(() => publish_to_devices(devices))
-    for index, device in devices {
-      heard[index] += write_bytes_until(device, "", 10s, _ => false).bytes().utf8_lossy()
+    var heard = first_break()
+    for index, device in ann_devices {
+      heard[index].text += write_bytes_until(device, "", 10s, _ => false).bytes().utf8_lossy()
     }
 
     close("radio")
     reconnect()
     run_break(1, 3)
-    heard.push(receive("ann"))
-    for (clip, last_frame, limit) in [("bank", "bank 1/1", 2), ("tea", "tea 2/2", 1)] {
-      times_heard = heard.sum(text => text.count(last_frame))
+    heard.push(Reception { text: receive("ann") })
+    for (clip, length, limit) in [("bank", 1, 2), ("tea", 2, 1)] {
+      times_heard = heard.sum(got => got.text.count("{clip} {length}/{length}"))
+      maybe_unread = heard.count(got => got.may_have_lost_end(clip, length))
       [played, held] = plays("{clip} ann").words().filter_map(word => word.to_int())
         else panic("PLAYS has two numbers")
 
-      // Only whole clips count, and every whole clip uses up the limit.
-      expect played <= times_heard <= played + held <= limit
+      // Every whole clip uses up the limit, and only whole clips count.
+      expect times_heard <= played + held <= limit
+      expect played <= times_heard + maybe_unread
       expect plays(clip) == "{played}"
     }
   })
+}
+
+test "whatever fails, two connections with one name keep to its limits between them" {
+  check_shared_limits(() => simulate(() => publish_to_devices()))
+}
+
+test "a power cut may stop one of a name's connections from reading a clip that counts" {
+  cut = "random_fault(step, 1), random_fault(step, 2), random_fault(step, 3), order(4256277824), dice(795634)"
+  check_shared_limits(() => simulate(replay: cut, () => publish_to_devices()))
 }
 
 // ## Slow listeners
