@@ -783,6 +783,19 @@ test "a listener that stops reading delays nobody, and skips ahead to an entry p
   })
 }
 
+test "a listener that skips past the end of the show is still told that it's over" {
+  with_broker(() => {
+    audio = "x".repeat(1023) + "\n"
+    for name in ["ann", "bo"] { listen(name) }
+    cue("START 1024\n{audio}")
+    publish("ENTRY 0\n{audio}")
+    expect receive("bo") == "ENTRY 0 1024\n{audio}"
+    for round in 0..12 { expect publish_large(1 + 100 * round, 100) == 100 }
+    cue("END\n")
+    expect receive("ann").last_bytes(11) == "x\nSKIP\nEND\n"
+  })
+}
+
 test "a clip doesn't count if the write of its last frame fails" {
   with_broker(() => {
     audio = "x".repeat(16_384)
