@@ -821,6 +821,60 @@ test "a burst from the studio doesn't make a listener skip" {
   })
 }
 
+// A flood is more than the network and the feed hold together.
+type Turn = frame | flood | next_show | catch_up
+type Turns = List<Turn> where it.size <= 8
+
+// Each show's audio is its own number, so that a listener's stream tells them apart.
+type Series { show: Int = 0, number: Int = 0, received: Text = "" }
+
+fn Series.audio(self) -> Text { "{@show.zero_pad(99)}\n" }
+
+fn Series.publish(edit self, count: Int) {
+  publish(List.filled_by(count, i => "ENTRY {@number + i}\n{@audio()}").join(""))
+  @number += count
+}
+
+// Checks all that Ann has been sent, once she has caught up. An END comes between any two shows
+// and after the last, and never inside one.
+fn Series.check_ends(edit self, is_on_air: Bool) {
+  @received += receive("ann")
+  var last_show = -1, is_playing = false
+  for line in @received.lines() {
+    if line == "END" { is_playing = false }
+    if line.to_int() is some(show) {
+      expect is_playing == (show == last_show)
+      last_show = show
+      is_playing = true
+    }
+  }
+
+  expect is_playing == (is_on_air and last_show == @show)
+}
+
+test "however far behind a listener falls, it's told when its show ends" (turns: Turns) {
+  with_broker(() => {
+    listen("ann")
+    var series = Series {}
+    cue("START 100\n{series.audio()}")
+    for turn in turns {
+      match turn {
+        :frame => series.publish(1)
+        :flood => series.publish(2 * feed.max_events)
+        :next_show => {
+          cue("END\n")
+          series.show += 1
+          cue("START 100\n{series.audio()}")
+        }
+        :catch_up => series.check_ends(is_on_air: true)
+      }
+    }
+
+    cue("END\n")
+    series.check_ends(is_on_air: false)
+  })
+}
+
 // ## The rules, under any order of events
 
 // Runs of frames are short, so that breaks are often cut, joined and left partway.
