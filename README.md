@@ -32,7 +32,7 @@ It sends `LISTEN name region`, gets `OK`, and then only reads. It stays connecte
 | `FRAME number size` + audio | Any other frame of the show |
 | `CLIP number size name 2/50` + audio | A frame of a clip, here the second of 50 |
 | `PAD number size` + audio | A frame of padding |
-| `SKIP` | It fell about 1,000 frames behind, and goes on from the next entry point. |
+| `SKIP` | It fell about 1,000 frames behind, and goes on from the next entry point. If it missed the end of a show, `END` comes next. |
 | `END` | The show is over. |
 
 ### The studio
@@ -99,7 +99,8 @@ Only tested:
 - The joins that are left: reading the lines that clients send, that each of the studio's frames reaches the feed, that a listener starts each batch where its last one ended, and that each hold, count and return gets through the backlog in order, and takes effect.
 - That a break gets clips at all, and that the lineup is the fullest, and then the least heard. Drawn catalogs and tallies are compared with a model that tries every lineup.
 - The whole broker. Generated runs store, replace and remove clips, cut breaks short, give one name two connections, and shut down, crash and lose power between steps. A judge checks every frame and every count, and refuses needless padding and needless repeats (judge.tests). Simulations add crashes and disk faults in the middle of a step, and there only the limits and the counts are checked.
-- Slow listeners, shutdowns, and the largest sizes (test/run.stet).
+- Slow listeners. One that skips ahead starts again at an entry point, and is told if its show has ended.
+- Shutdowns, and the largest sizes (test/run.stet).
 
 "Sent" means that the operating system accepted the bytes. Listeners don't acknowledge what they've heard.
 

@@ -111,10 +111,12 @@ fn Session.catch_up(edit self, edit connection: Connection) {
 
 // The feed has dropped events that this listener never got, so it starts again as a newcomer.
 fn Session.skip_ahead(edit self) {
+  @unsent.extend(protocol.skip_message)
+  if Feed.has_show_ended_since(@position) { @unsent.extend(protocol.end_message) }
+
   @position = Feed.end_position()
   @player = Player()
   @holds.clear()
-  @unsent.extend(protocol.skip_message)
 }
 
 fn Session.handle(edit self, edit connection: Connection, event: Event) {

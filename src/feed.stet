@@ -10,13 +10,22 @@ import ./show { Event }
 pub const max_events = 1_000  // That's 20 seconds of 20 ms frames.
 pub const event_added = tasks.Notify.new()
 
-pub shared port Feed = Events { go_on_air, go_off_air, add, start_position, end_position, get }
+pub shared port Feed = Events {
+  go_on_air,
+  go_off_air,
+  add,
+  start_position,
+  end_position,
+  get,
+  has_show_ended_since,
+}
 
 pub type Events {
   events: Deque<Frozen<Event>> = Deque(),
   dropped: Size = 0,  // How many events came before those.
   shows_started: Size = 0,
   is_on_air: Bool = false,
+  last_show_end: Int? = none,  // Its position, which is remembered after the event is dropped.
 }
 
 // The right to publish. However its connection ends, the listeners are told that the show is over.
@@ -38,6 +47,7 @@ pub fn Events.go_on_air(edit self) -> OnAir? {
 pub fn Events.go_off_air(edit self, show_id: Size) {
   if not @is_on_air or show_id != @shows_started { return }
   @is_on_air = false
+  @last_show_end = @end_position()
   @add(Frozen.of(Event.end))
 }
 
@@ -62,6 +72,11 @@ pub fn Events.start_position(self) -> Int { @dropped }
 
 // The position that the next event will have.
 pub fn Events.end_position(self) -> Int { @dropped + @events.size }
+
+// Whether a show ended at this position or a later one.
+pub fn Events.has_show_ended_since(self, position: Int) -> Bool {
+  @last_show_end is some(end) and end >= position
+}
 
 pub fn Events.get(self, position: Int) -> Frozen<Event>? {
   claim (result is not none) == (@dropped <= position < @dropped + @events.size)

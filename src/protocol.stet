@@ -5,6 +5,7 @@ import ./units { FrameNumber, FrameSize, Length, Limit, Name, Names }
 
 pub const max_line_size = 8 << 10
 pub const skip_message = "SKIP\n"
+pub const end_message = "END\n"
 
 // A connection's first line, which says who is calling.
 pub type Greeting = studio(token: Text) | listen(name: Name, region: Name)
@@ -127,7 +128,7 @@ pub fn write_output(edit out: List<u8>, output: Output) {
       write_frame(edit out, "CLIP", number, clip.frame(index), place)
     }
     :padding(number, audio) => write_frame(edit out, "PAD", number, audio)
-    :end => out.extend("END\n")
+    :end => out.extend(end_message)
   }
 }
 
