@@ -116,7 +116,22 @@ fn clips_fill_memory(port: net.Port, edit studio: Connection) {
   panic("400 MB of clips were stored in 256 MB")
 }
 
-fn start_broker(port: net.Port) -> exec.Child {
+fn upload(edit studio: Connection, name: Str, frames: Size) -> Text {
+  studio.send("CLIP {name} {frames} 16384 1 * -\n{"m".repeat(frames << 14)}")
+  read_line(edit studio)
+}
+
+// Stores clips until one is refused.
+fn fill_memory(edit studio: Connection, frames: Size) {
+  for index in 0..256 {
+    reply = upload(edit studio, "filler-{index}", frames)
+    if reply != "OK" { return check("a clip that doesn't fit", reply, "ERR full") }
+  }
+
+  panic("256 clips of {frames} frames were stored in 256 MB")
+}
+
+fn start_broker(port: net.Port, folder: Setting) -> exec.Child {
   program = Env.get("PROGRAM") else panic("PROGRAM isn't set")
   command = exec.any_program(program, ["--listen", "127.0.0.1:{port}"])
   options = exec.Start {
@@ -124,6 +139,7 @@ fn start_broker(port: net.Port) -> exec.Child {
     error: :inherit,
     settings: [
       exec.EnvVar { name: "STUDIO_TOKENS", value: "host:0123456789abcdef0123" },
+      exec.EnvVar { name: "DATA", value: folder },
       exec.EnvVar { name: "STET_MEMORY", value: "256M" },
     ],
   }
@@ -133,9 +149,13 @@ fn start_broker(port: net.Port) -> exec.Child {
   broker
 }
 
-// Runs a broker on this folder's data for as long as `work` takes.
-fn with_studio(port: net.Port, work: fn(edit Connection) fails listener.EndReason | error.Error) {
-  broker = start_broker(port)
+// Runs a broker on a folder's data for as long as `work` takes.
+fn with_studio(
+  port: net.Port,
+  folder: Setting,
+  work: fn(edit Connection) fails listener.EndReason | error.Error,
+) {
+  broker = start_broker(port, folder)
   socket = net.connect("127.0.0.1", port)
   var studio = greet(socket, "STUDIO {token}")
   work(edit studio)
@@ -144,15 +164,17 @@ fn with_studio(port: net.Port, work: fn(edit Connection) fails listener.EndReaso
 
 fn main() {
   port = settings.port("PORT") else panic("PORT isn't set")
-  with_studio(port, studio => {
+  with_studio(port, "data", studio => {
     many_listeners(port, edit studio)
     largest_clip(port, edit studio)
     most_clips_and_longest_break(port, edit studio)
   })
 
-  with_studio(port, studio => {
+  with_studio(port, "data", studio => {
     request(edit studio, "PLAYS van\n", "OK 400")
     request(edit studio, "PLAYS large listener-2\n", "OK 1 0")
     clips_fill_memory(port, edit studio)
   })
+
+  with_studio(port, "largest", studio => fill_memory(edit studio, 1024))
 }
