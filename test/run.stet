@@ -2,11 +2,13 @@
 // largest sizes. It starts in an empty folder, with the program in PROGRAM and a free port in PORT.
 import error
 import exec
+import io
 import net
 import settings
 import server/listener { Connection }
 
 const token = "0123456789abcdef0123"
+const log_path: Path = "broker.log"
 
 // The studio lets the listeners catch up after this many frames, so none of them has to skip.
 const frames_per_round = 500
@@ -121,11 +123,14 @@ fn upload(edit studio: Connection, name: Str, frames: Size) -> Text {
   read_line(edit studio)
 }
 
-// Stores clips until one is refused.
-fn fill_memory(edit studio: Connection, frames: Size) {
+// Stores one clip, and then clips of another size until one is refused. The store has to be able to
+// write the first one again, to compact its log, however the rest of the memory is filled.
+fn fill_memory(edit studio: Connection, first_frames: Size, frames: Size) {
+  check("the first clip", upload(edit studio, "first", first_frames), "OK")
   for index in 0..256 {
     reply = upload(edit studio, "filler-{index}", frames)
-    if reply != "OK" { return check("a clip that doesn't fit", reply, "ERR full") }
+    if reply == "ERR full" and index > 0 { return }
+    check("a clip of {frames} frames", reply, "OK")
   }
 
   panic("256 clips of {frames} frames were stored in 256 MB")
@@ -136,7 +141,7 @@ fn start_broker(port: net.Port, folder: Setting) -> exec.Child {
   command = exec.any_program(program, ["--listen", "127.0.0.1:{port}"])
   options = exec.Start {
     output: :pipe,
-    error: :inherit,
+    error: :file(log_path, :truncate),
     settings: [
       exec.EnvVar { name: "STUDIO_TOKENS", value: "host:0123456789abcdef0123" },
       exec.EnvVar { name: "DATA", value: folder },
@@ -160,6 +165,11 @@ fn with_studio(
   var studio = greet(socket, "STUDIO {token}")
   work(edit studio)
   if exec.stop(broker, :term, 30s) is not :exited(0) { panic("the broker didn't stop cleanly") }
+
+  // A task that runs out of memory or time is only logged, and it may be one that no client sees.
+  for line in io.read(log_path).utf8_lossy().lines() {
+    if line.starts_with("task stopped") { panic("the broker logged: {line}") }
+  }
 }
 
 fn main() {
@@ -176,5 +186,8 @@ fn main() {
     clips_fill_memory(port, edit studio)
   })
 
-  with_studio(port, "largest", studio => fill_memory(edit studio, 1024))
+  with_studio(port, "large-then-small", studio => fill_memory(edit studio, 1024, 64))
+  with_studio(port, "small-then-middling", studio => fill_memory(edit studio, 64, 700))
+  with_studio(port, "all-large", studio => fill_memory(edit studio, 1024, 1024))
+  with_studio(port, "all-small", studio => fill_memory(edit studio, 64, 64))
 }
