@@ -30,6 +30,7 @@ None.
 - If a listener's holds can't be saved within two seconds, or memory is short, its break is all padding. Its audio waits for that time, and then catches up.
 - Plays go by the clip's name, and are kept for good. Removing or replacing a clip doesn't reset them, so use a new name to start again.
 - A clip that's removed or replaced during a break still plays in that break.
+- A clip gets `ERR full` unless it leaves memory for the tallies, and for the store to write out the largest clip. So a 16 MiB clip needs a limit of about 170 MB. A removed clip's memory isn't free until the store has finished any compaction that it's in.
 - One show is on the air at a time. It ends if the studio is silent for 15 seconds, sends a frame out of order or sends a line that isn't understood. Off the air, a connection may be silent for a minute.
 - A listener is disconnected if it sends anything after its first line, closes its sending side, or reads nothing for a minute.
 - Listeners leave 16 connections free for the studio.

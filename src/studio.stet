@@ -19,6 +19,10 @@ const frames_per_turn = 64
 // Breaks are padded once memory is too short for new tallies, so clips have to leave some for them.
 const memory_for_tallies = 32 << 20
 
+// The store needs about this many times a clip's size to write it out, which it does when the clip
+// is saved and again whenever the log is compacted.
+const copies_to_write = 4
+
 // A mistake that closes the connection. Audio may follow it, which mustn't be read as commands.
 type Mistake = syntax | too_large | out_of_order
 
@@ -39,8 +43,9 @@ fn run_command(edit connection: Connection) -> Text {
   match protocol.parse_command(line) else fail Mistake.syntax {
     :put_clip(label) => {
       if label.size() > clips.max_clip_size { fail Mistake.too_large }
-      clip = Frozen.of(Recording { label, audio: connection.read_exact(label.size()) })
-      if not config.has_memory_for_growth(memory_for_tallies) { return "ERR full" }
+      audio = connection.read_exact(label.size())
+      if not has_memory_for(label) { return "ERR full" }
+      clip = Frozen.of(Recording { label, audio })
       save(state => if state.put_clip(clip) { "OK" } else { "ERR full" })
     }
     :remove_clip(name) => save(state => if state.remove_clip(name) { "OK" } else { "ERR missing" })
@@ -55,6 +60,12 @@ fn run_command(edit connection: Connection) -> Text {
     }
     :start_show(frame_size) => run_show(edit connection, frame_size)
   }
+}
+
+fn has_memory_for(label: Label) -> Bool {
+  largest_stored = database.state().all_clips().map(clip => clip.label.size()).max() else 0
+  memory_to_write = copies_to_write * max(label.size(), largest_stored)
+  config.has_memory_for_growth(label.size() + memory_to_write + memory_for_tallies)
 }
 
 // Returns the reply that `make_change` gave, once its edits are on disk.
