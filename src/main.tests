@@ -644,6 +644,30 @@ test "if the disk is full or slow, the break is padded and the show goes on" {
   })
 }
 
+// Starts a break for several connections with one name, and returns the longest that any of them
+// waits for its first frame. They all want the same clip, so all but one are planned again.
+fn longest_wait(connections: Size, sync_time: Duration) -> Duration {
+  for name in ["bank", "cab", "tea", "van", "wine"] { store(name, 1) }
+  devices = List.filled_by(connections, i => "device-{i}")
+  for device in devices { expect send(device, "LISTEN ann uk\n") == "OK\n" }
+  start_show()
+  set_disk_fault(:slow(sync_time))
+  started = checkpoint().at
+  run_break(1, 1)
+  replies = tasks.map(devices, device => write_bytes_until(device, "", 20s, has_second_frame))
+  expect replies.all(has_second_frame)
+  Duration.from_ms(checkpoint().at - started)
+}
+
+fn has_second_frame(reply: scenarios.Reply) -> Bool { reply.bytes().contains(" 2 3") }
+
+// The broker's two seconds, and the time that the test takes to read a reply.
+const max_break_wait = 2200ms
+
+test "a break that's planned again on a slow disk still starts within two seconds" {
+  with_seats(5, () => { expect longest_wait(4, 900ms) <= max_break_wait })
+}
+
 // What a connection got. If it was reset, `reset_after` is how many of the break's frames the
 // studio had published by then.
 data Reception { text: Text = "", reset_after: Int? = none }
