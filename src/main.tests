@@ -664,8 +664,12 @@ fn has_second_frame(reply: scenarios.Reply) -> Bool { reply.bytes().contains(" 2
 // The broker's two seconds, and the time that the test takes to read a reply.
 const max_break_wait = 2200ms
 
-test "a break that's planned again on a slow disk still starts within two seconds" {
-  with_seats(5, () => { expect longest_wait(4, 900ms) <= max_break_wait })
+test "however slow the disk and however often it's planned, a break starts within two seconds" {
+  connections = each(1..=5)
+  sync_time = each(10ms, 450ms, 600ms, 900ms, 1300ms, 1900ms, 2100ms, 9s)
+  with_seats(5, () => {
+    expect longest_wait(connections, sync_time) <= max_break_wait
+  })
 }
 
 // What a connection got. If it was reset, `reset_after` is how many of the break's frames the
