@@ -58,8 +58,9 @@ pub fn book_break(listener: Name, slot: Slot) -> (Lineup, List<Hold>) {
       and was_seen_on_disk(booking)
   }
 
+  var wait_left = backlog.max_wait  // For all the plans together.
   for _ in 0..max_plans {
-    if Backlog.is_stalled() or not config.has_memory_for_growth() { break }
+    if wait_left <= 0s or Backlog.is_stalled() or not config.has_memory_for_growth() { break }
     lineup = planner.plan(slot, database.state().clips_left_for(listener))
     if lineup.clips.is_empty() { break }
 
@@ -74,7 +75,9 @@ pub fn book_break(listener: Name, slot: Slot) -> (Lineup, List<Hold>) {
     prove every i in 0..bookings.size { bookings[i].listener == listener }
     prove every i in 0..bookings.size { bookings[i].clip == lineup.clips[i].label.name }
     prove every i in 0..holds.size { holds[i].booking == bookings[i] }
-    if save_holds(bookings) { return (lineup, holds) }
+    started = Clock.monotonic()
+    if save_holds(bookings, wait_left) { return (lineup, holds) }
+    wait_left -= Clock.monotonic() - started
   }
 
   (Lineup(slot), [])
@@ -86,7 +89,7 @@ pub spec fn was_seen_on_disk(booking: Booking) -> Bool {
 }
 
 // Returns whether all of them are held on disk.
-fn save_holds(bookings: List<Booking>) -> Bool {
+fn save_holds(bookings: List<Booking>, timeout: Duration) -> Bool {
   claim before Backlog.add(job) { job == :hold(bookings) }
   claim if result {
     every booking in bookings { was_seen_on_disk(booking) }
@@ -94,7 +97,7 @@ fn save_holds(bookings: List<Booking>) -> Bool {
 
   ticket = Backlog.add(:hold(bookings))
   _ = backlog.save_ended.wait_until(
-    backlog.max_wait,
+    timeout,
     () => Backlog.has_saved(ticket) or Backlog.is_stalled(),
   )
 
