@@ -34,6 +34,17 @@ test "a few other clips are found behind a crowd of rivals" {
   expect plan_unheard(slot(200), cars + others).filled == 90
 }
 
+test "a crowd of rivals doesn't hide a clip that fits exactly" {
+  cars = List.filled_by(150, i => clip("car-{i}", 750, groups: ["cars"]))
+  expect names(plan_unheard(slot(6_000), cars + [clip("promo", 6_000)])) == "promo"
+}
+
+test "a crowd's longer clips are found when there are few others to go between them" {
+  ads = List.filled_by(100, i => clip("ad-{i}", if i < 50 { 750 } else { 1_500 }, groups: ["ads"]))
+  idents = List.filled_by(3, i => clip("ident-{i}", 250))
+  expect plan_unheard(slot(6_000), ads + idents).filled == 6_000
+}
+
 test "a break can have every clip that the store holds" {
   offered = List.filled_by(1_000, i => clip("clip-{i}", 2, groups: ["group-{i % 3}"]))
   expect plan_unheard(slot(2_000), offered).filled == 2_000
