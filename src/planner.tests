@@ -205,3 +205,52 @@ test "500 catalogs of twelve ordinary spots have no needless padding or repeats"
     expect planned_outcome(spots, room) == best_outcome(spots, room, none)
   }
 }
+
+// ## A crowd of rivals, against a model
+
+// Lengths are in seconds here, which keeps the model quick.
+const frames_per_second = 50
+
+// Each choice of these clips that fits, as how many it has and their total length.
+fn choices(lengths: [Int], room: Int, most_clips: Int) -> Set<(Int, Int)> {
+  var found = Set.of([(0, 0)])
+  for length in lengths {
+    for (count, total) in found.keys() {
+      if count < most_clips and total + length <= room { found.add((count + 1, total + length)) }
+    }
+  }
+
+  found
+}
+
+// Clips from the crowd can go before, between and after the others.
+fn most_seconds(crowd: [Int], others: [Int], room: Int) -> Int {
+  from_crowd = choices(crowd, room, others.size + 1)
+  var most = 0
+  for (other_count, other_total) in choices(others, room, others.size) {
+    for (count, total) in from_crowd {
+      if count <= other_count + 1 and total + other_total <= room {
+        most = max(most, total + other_total)
+      }
+    }
+  }
+
+  most
+}
+
+test "with hundreds of clips in one group and a few outside it, no lineup is fuller" (seed: u64) {
+  var rng = random.new(seed)
+  crowd = List.filled_by(rng.below(301), _ => (15 << rng.below(2)) + rng.below(3))
+  others = List.filled_by(rng.below(6), _ => 2 + rng.below(if rng.below(2) == 0 { 5 } else { 120 }))
+  room = 30 + rng.below(151)
+
+  var offers = List<Offer>()
+  for index, seconds in crowd + others {
+    groups: Names = if index < crowd.size { ["brand-{index % 7}", "ads"] } else { [] }
+    spot = clip("{index}", seconds * frames_per_second, groups)
+    offers.push(Offer { clip: spot, heard: rng.below(3) })
+  }
+
+  expect plan(slot(room * frames_per_second), offers).filled
+    == most_seconds(crowd, others, room) * frames_per_second
+}
