@@ -77,8 +77,10 @@ On one core, with 320-byte frames every 20 ms, 1,000 listeners stayed within abo
 These are measurements and not bounds. Planning is slowest when rivals keep the clips from filling the break, since the search then uses all its tries. slow/delay.stet repeats the measurement.
 
 ## How a break's clips are chosen
-Fullness comes first. Among the fullest lineups, a listener gets one whose most-heard clip it has heard the fewest times. Both are exact if no clips share a group, or if there are at most six to choose from. Beyond that, the search is limited, so it sometimes pads a few frames that it could have filled, or repeats a clip that it could have spared:
-- The planner makes a few guesses, and then tries adding a clip to a lineup up to 20,000 times.
+Fullness comes first. Among the fullest lineups, a listener gets one whose most-heard clip it has heard the fewest times. Both are exact if no clips share a group, or if there are at most six to choose from. Beyond that, the search is limited, so it may pad frames that it could have filled, or repeat a clip that it could have spared:
+- The planner makes a few guesses. If they leave a gap, it works out the fullest lineup that keeps the largest group's clips apart, and then tries adding a clip to a lineup up to 20,000 times.
+- So fullness is also exact if one group has every clip that's in any group. That holds for 300 such clips, five others and a break of 9,000 frames. With much more, it may only look at the least-heard clips.
+- With several large groups the gap can be large. With 50 or 150 clips in each of two, it was usually a few frames, but about 600 of 6,000 in one catalog out of fifteen. A catalog that's built to defeat it can leave most of a break padded.
 - It then retries up to five times, each with only the clips that have been heard less than its lineup's most-heard one, and stops at the first retry that's less full. Each makes its own guesses, and they share 2,000 more tries.
 - It doesn't retry if even one guess is slow, as with 1,000 clips and a break of over 12,000 frames, 64 clips and the longest break, or a lineup of 450 clips. Its first lineup still starts from the least-heard clips.
 
@@ -97,7 +99,7 @@ The proofs take the server library's word for its store and its connections. The
 
 Only tested:
 - The joins that are left: reading the lines that clients send, that each of the studio's frames reaches the feed, that a listener starts each batch where its last one ended, and that each hold, count and return gets through the backlog in order, and takes effect.
-- That a break gets clips at all, and that the lineup is the fullest, and then the least heard. Drawn catalogs and tallies are compared with a model that tries every lineup.
+- That a break gets clips at all, and that the lineup is the fullest, and then the least heard. Drawn catalogs and tallies are compared with a model that tries every lineup, and large catalogs that are mostly one group with a model of fullness alone.
 - The whole broker. Generated runs store, replace and remove clips, cut breaks short, give one name two connections, and shut down, crash and lose power between steps. A judge checks every frame and every count, and refuses needless padding and needless repeats (judge.tests). Simulations add crashes and disk faults in the middle of a step, and there only the limits and the counts are checked.
 - Slow listeners. One that skips ahead starts again at an entry point, and is told if its show has ended.
 - Shutdowns, and the largest sizes (test/run.stet).

@@ -1,15 +1,18 @@
 // Chooses and orders the clips for one listener's break.
 //
 // If no clips are rivals, `packing` has the answer. With rivals the problem is much harder, so the
-// planner makes a few good guesses, and then searches for a while if those leave a gap. That may
-// pass over clips that the listener has heard less, so it then retries without the most-heard ones.
+// planner makes a few good guesses. If those leave a gap, it packs around the largest group, and
+// then searches for a while. That may pass over clips that the listener has heard less, so it then
+// retries without the most-heard ones.
 import ./clips { Clip, Offer }
 import ./lineup { Lineup, Slot }
 import ./packing
+import ./units { Length, Name }
 
 // Every listener is planned for as the break starts, so planning has to be quick.
 const max_guessing_work = 200_000  // There's always one guess, however much work it takes.
-const max_steps = 20_000           // This is enough to try every order of six clips.
+const max_crowd_work = 500_000
+const max_steps = 20_000  // This is enough to try every order of six clips.
 
 // Each retry has at least one clip fewer, so these are enough to finish the job for six clips.
 const max_retries = 5
@@ -71,8 +74,15 @@ fn count_frames(chosen: [Clip]) -> Int { chosen.sum(clip => Int(clip.label.frame
 fn fill(slot: Slot, candidates: [Clip], packed: [Clip], edit steps_left: Int) -> Lineup {
   claim result.slot == slot
 
-  best = guess(slot, candidates, packed)
-  var search = Search { goal: count_frames(packed), current: Lineup(slot), best, steps_left }
+  var best = guess(slot, candidates, packed), goal = count_frames(packed)
+  if best.filled < goal {
+    (around_crowd, has_tried_all) = pack_around_crowd(slot, candidates)
+    lineup = arrange(slot, around_crowd)
+    if lineup.filled > best.filled { best = lineup }
+    if has_tried_all { goal = count_frames(around_crowd) }
+  }
+
+  var search = Search { goal, current: Lineup(slot), best, steps_left }
   search.extend(candidates)
   steps_left = search.steps_left
   search.best
@@ -80,7 +90,34 @@ fn fill(slot: Slot, candidates: [Clip], packed: [Clip], edit steps_left: Int) ->
 
 // Chooses the clips that would fill the most of the break if none were rivals.
 fn pack(slot: Slot, clips: [Clip]) -> List<Clip> {
-  packing.pack(clips.map(clip => clip.label.frames), slot.length).map(index => clips[index])
+  packing.pack(lengths(clips), slot.length).map(index => clips[index])
+}
+
+fn lengths(clips: [Clip]) -> List<Length> { clips.map(clip => clip.label.frames) }
+
+// Chooses the clips that would fill the most of the break if only the largest group's were rivals.
+// If that's too much work it leaves out the later candidates, and returns false with its choice.
+fn pack_around_crowd(slot: Slot, candidates: [Clip]) -> (List<Clip>, Bool) {
+  group = largest_group(candidates) else panic("a guess only falls short if there are rivals")
+  var crowd = candidates.filter(clip => clip.label.groups.has(group))
+  var others = candidates.filter(clip => not clip.label.groups.has(group))
+  while packing.work_with_rivals(lengths(others), slot.length, lengths(crowd)) > max_crowd_work {
+    edit longer = if crowd.size > others.size { crowd } else { others }
+    longer.truncate(longer.size / 2)
+  }
+
+  pool = others + crowd
+  chosen = packing.pack(lengths(others), slot.length, rivals: lengths(crowd))
+  (chosen.map(index => pool[index]), pool.size == candidates.size)
+}
+
+fn largest_group(clips: [Clip]) -> Name? {
+  var sizes = Map<Name, Int>()
+  for clip in clips {
+    for group in clip.label.groups { sizes.increment(group) }
+  }
+
+  sizes.entry_list().max_by(entry => entry.value)?.key
 }
 
 // Arranges the packed clips. If too many of them are rivals, it sets aside the shortest of those
