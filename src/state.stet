@@ -49,6 +49,8 @@ pub State is saved_state.Stored {
 
 // Adds a clip, or replaces the one that has its name. Returns false if there's no room for it.
 pub fn State.put_clip(edit self, clip: Clip) -> Bool {
+  claim identical(@tallies, old @tallies) and identical(@totals, old @totals)
+
   if @clips.size() >= max_clips and not @clips.has(clip.label.name) { return false }
   @clips.put(clip.label.name, clip)
   true
@@ -56,6 +58,8 @@ pub fn State.put_clip(edit self, clip: Clip) -> Bool {
 
 // Returns false if there's no such clip.
 pub fn State.remove_clip(edit self, name: Name) -> Bool {
+  claim identical(@tallies, old @tallies) and identical(@totals, old @totals)
+
   if not @clips.has(name) { return false }
   @clips.remove(name)
   true
