@@ -1,7 +1,11 @@
 # Notes
 
 ## Open questions
-None.
+- **Should a listener wait for an entry point after a break?** It never got the break's own frames, so a plain `FRAME` after one may not decode, and that's likeliest after `RESUME`. Today that frame is sent, and it's up to the studio to make it an `ENTRY`. The broker could pad until the next entry point, but listeners would miss some of the show.
+- **Should a crash use up a break's clips for good?** Today it does, for the whole audience, and nothing gives those holds back. So a clip with a limit of 1 may never reach them. Holding each clip only as its turn comes would strand fewer, but would need a save in the middle of each break.
+- **May old listeners be forgotten?** Anyone can give a new name, and plays are kept for good, in memory. With 96 MB, 170,000 names with eight plays each filled it. Every break is then padding, and no clip can be stored, until the broker is given more memory. Forgetting a name would reset its limits, and the alternative is to keep the plays on disk.
+- **Is the planner good enough for several large groups, or for dozens of groups on a clip?** The first can leave needless padding, and the second can be slow enough that breaks are padded (README.md has the figures). Planning once for all listeners with the same region and history would leave time for a longer search. A lower limit on groups would settle the second.
+- **Should a clip that's free always be found?** A break that follows a cut one at once may go without the clips that were cut, and a fifth connection with one name may get padding. Both are rules below. Curing them would make that listener's audio wait for more saves.
 
 ## Rules that must always hold
 1. I never drift behind the show: a break's clips and padding take exactly as many frames as the break.

@@ -32,7 +32,7 @@ It sends `LISTEN name region`, gets `OK`, and then only reads. It stays connecte
 | `FRAME number size` + audio | Any other frame of the show |
 | `CLIP number size name 2/50` + audio | A frame of a clip, here the second of 50 |
 | `PAD number size` + audio | A frame of padding |
-| `SKIP` | It fell about 1,000 frames behind, and goes on from the next entry point. If it missed the end of a show, `END` comes next. |
+| `SKIP` | It fell about 1,000 frames behind, on top of what the network had buffered, and goes on from the next entry point. If it missed the end of a show, `END` comes next. |
 | `END` | The show is over. |
 
 ### The studio
@@ -72,9 +72,11 @@ On one core, with 320-byte frames every 20 ms, 1,000 listeners stayed within abo
 |-|-|
 | No groups, or two groups and exactly those lengths | Up to about 50 ms |
 | Each in one of two groups, and up to 40 frames off | Allow 200 ms. 56 such catalogs took 20 to 140 ms in one test, and another test measured 100 to 180 ms. |
-| The same, but each of the two groups is replaced by 32 | Up to 2 seconds, and at that point some listeners get only padding |
+| The same, but each of the two groups is replaced by 32 | Up to 2 seconds, and at that point up to half the listeners get only padding |
 
-These are measurements and not bounds. Planning is slowest when rivals keep the clips from filling the break, since the search then uses all its tries. slow/delay.stet repeats the measurement.
+Larger catalogs cost more. With 1,000 such clips in a few groups, it took 0.2 to 0.7 seconds. With 1,000 short clips and the longest break, it took over 2 seconds, and most listeners got only padding. If those clips also have 32 groups each, one listener's plan stops the whole broker for over 3 seconds.
+
+These are measurements and not bounds. Planning is slowest when rivals keep the clips from filling the break, since the search then uses all its tries. slow/delay.stet repeats the table's.
 
 ## How a break's clips are chosen
 Fullness comes first. Among the fullest lineups, a listener gets one whose most-heard clip it has heard the fewest times. Both are exact if no clips share a group, or if there are at most six to choose from. Beyond that, the search is limited, so it may pad frames that it could have filled, or repeat a clip that it could have spared:
