@@ -87,3 +87,17 @@ test "the store refuses a hold that's over the limit, and the loss of a play" {
     _ = state.tallies.update(("ann", "van"), tally => { _ = tally.hold(HoldId(2), 9) })
   })
 }
+
+// ## Running a batch again
+
+test "a batch that gives back part of its own break can be run twice" {
+  var state = State {}
+  for name in ["tea", "wine"] { expect state.put_clip(clip(Name(name), 1, limit: 9)) }
+  tea = booking("ann", "tea", 1)
+  wine = booking("ann", "wine", 2)
+  for _ in 0..2 { state.run_jobs([:hold([tea, wine]), :give_back(tea)]) }
+  expect left_for(state, "ann") == "tea:0 wine:1" and state.is_holding([wine])
+
+  state.run_jobs([:give_back(wine)])
+  expect left_for(state, "ann") == "tea:0 wine:0"
+}
