@@ -1,3 +1,5 @@
+import random
+import ./backlog
 import ./samples { clip }
 import ./tally { HoldId }
 
@@ -100,4 +102,78 @@ test "a batch that gives back part of its own break can be run twice" {
 
   state.run_jobs([:give_back(wine)])
   expect left_for(state, "ann") == "tea:0 wine:0"
+}
+
+const listeners: List<Name> = ["ann", "bo"]
+const clip_names: List<Name> = ["bank", "tea", "van", "wine"]
+
+// Adds jobs to a real backlog as listeners' connections do, and saves them as the bookkeeper does.
+type Office {
+  state: State = State(),
+  jobs: backlog.Jobs = backlog.new(),
+  unsettled: List<(Booking, Int)> = [],  // Each has the ticket of its break's job.
+  counted: List<Booking> = [],
+  last_id: Int = 0,
+}
+
+fn Office.book(edit self, listener: Name, names: [Name]) {
+  @last_id += names.size
+  bookings = List.filled_by(names.size, i => booking(listener, names[i], @last_id - i))
+  ticket = @jobs.add(:hold(bookings))
+  @unsettled += bookings.map(each => (copy each, ticket))
+}
+
+// A clip can be given back at any time, but it's only played once its hold has been seen saved.
+fn Office.settle(edit self, index: Size, wants_to_play: Bool) {
+  (settled, ticket) = @unsettled.remove(index)
+  if wants_to_play and @jobs.has_saved(ticket) and @state.is_holding([settled]) {
+    @counted.push(settled)
+    _ = @jobs.add(:count(settled))
+  } else {
+    _ = @jobs.add(:give_back(settled))
+  }
+}
+
+fn books(state: State) -> (List<Tally>, List<Size>) {
+  tallies = listeners.flat_map(listener => clip_names.map(name => state.tally(listener, name)))
+  (tallies, clip_names.map(name => state.total_played(name)))
+}
+
+// A batch that isn't confirmed stays in the backlog, and is run again with any jobs that came
+// since.
+fn Office.save(edit self, max_bookings: Size, is_confirmed: Bool) {
+  batch = @jobs.oldest(max_bookings)
+  @state.run_jobs(batch)
+  var again = copy @state
+  again.run_jobs(batch)
+  expect books(again) == books(@state)
+
+  if is_confirmed { @jobs.mark_saved(batch.size) } else { @jobs.mark_failed() }
+}
+
+test "any batch can be run again, and in the end no hold is left and no play is lost" (seed: u64) {
+  var rng = random.new(seed), office = Office {}
+  for _ in 0..200 {
+    name = clip_names[rng.below(clip_names.size)]
+    match rng.below(20) {
+      0..=4 => office.book(listeners[rng.below(2)], clip_names.filter(_ => rng.below(2) == 0))
+      5..=14 => if office.unsettled.size > 0 {
+        office.settle(rng.below(office.unsettled.size), wants_to_play: rng.below(8) == 0)
+      }
+      15..=16 => office.save(1 + rng.below(30), is_confirmed: rng.below(3) > 0)
+      17..=18 => expect office.state.put_clip(clip(name, 1, limit: 1 + rng.below(4)))
+      else => _ = office.state.remove_clip(name)
+    }
+  }
+
+  while office.unsettled.size > 0 { office.settle(0, wants_to_play: false) }
+  while not office.jobs.is_empty() { office.save(30, is_confirmed: true) }
+  for listener in listeners {
+    for name in clip_names {
+      tally = office.state.tally(listener, name)
+      expect tally.holds.is_empty()
+      expect tally.played
+        == office.counted.count(each => each.listener == listener and each.clip == name)
+    }
+  }
 }
