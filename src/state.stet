@@ -105,6 +105,8 @@ spec fn State.played(self, key: (Name, Name)) -> Int { @tallies.row(key)?.played
 
 spec fn State.total(self, clip: Name) -> Int { @totals.row(clip)?.played else 0 }
 
+// Runs a batch from the backlog. A save that's reported as failed may have taken effect, so this
+// has to be safe to repeat.
 pub fn State.run_jobs(edit self, jobs: [Job]) {
   claim follows_rules(old self, self)
 
@@ -129,17 +131,26 @@ pub fn State.run_jobs(edit self, jobs: [Job]) {
     }
   }
 
+  var settled = Set<Booking>()
   for job in jobs {
     match job {
-      :hold(bookings) => @hold(bookings)
-      :give_back(booking) => @settle(booking, was_played: false)
-      :count(booking) => @settle(booking, was_played: true)
+      :hold(_) => {}
+      :give_back(booking) | :count(booking) => {
+        @settle(booking, was_played: job is :count(_))
+        settled.add(booking)
+      }
     }
+  }
+
+  // Holds come last, or a second run would find room for one that the first had refused. A booking
+  // that the batch also settles is never held, since nothing would show that it had been.
+  for job in jobs {
+    if job is :hold(bookings) { @hold(bookings.filter(booking => not settled.has(booking))) }
   }
 }
 
 // Holds all of one break's bookings. It holds none if a clip has been removed or its limit is used
-// up, or if they're already held, so it's safe to repeat.
+// up, or if any of them is already held.
 fn State.hold(edit self, bookings: [Booking]) {
   claim follows_rules(old self, self)
   claim every key: (Name, Name) { @played(key) == (old self).played(key) }
@@ -148,9 +159,7 @@ fn State.hold(edit self, bookings: [Booking]) {
     if (old self).has_hold(booking) { @has_hold(booking) }
   }
 
-  if @is_holding(bookings) or not bookings.all(booking => @held_tally(booking) is not none) {
-    return
-  }
+  if bookings.any(booking => @is_held(booking) or @held_tally(booking) is none) { return }
 
   for booking in bookings {
     if @held_tally(booking) is some(tally) { @tallies.put((booking.listener, booking.clip), tally) }
@@ -171,7 +180,11 @@ pub spec fn State.has_hold(self, booking: Booking) -> Bool {
 pub fn State.is_holding(self, bookings: [Booking]) -> Bool {
   claim result == every booking in bookings { @has_hold(booking) }
 
-  bookings.all(booking => @tally(booking.listener, booking.clip).holds.has(booking.id))
+  bookings.all(booking => @is_held(booking))
+}
+
+fn State.is_held(self, booking: Booking) -> Bool {
+  @tally(booking.listener, booking.clip).holds.has(booking.id)
 }
 
 // Does nothing if the booking isn't held, so it's safe to repeat.

@@ -104,6 +104,17 @@ test "a batch that gives back part of its own break can be run twice" {
   expect left_for(state, "ann") == "tea:0 wine:0"
 }
 
+test "a hold isn't refused in one run of a batch and made in the next" {
+  var state = with_clips()
+  first = booking("ann", "van", 1)
+  second = booking("ann", "van", 2)
+  state.run_jobs([:hold([first])])
+  for _ in 0..2 {
+    state.run_jobs([:hold([second]), :give_back(first)])
+    expect state.tally("ann", "van").holds == [second.id]
+  }
+}
+
 const listeners: List<Name> = ["ann", "bo"]
 const clip_names: List<Name> = ["bank", "tea", "van", "wine"]
 
