@@ -94,13 +94,14 @@ Proved:
 - **Your own region.** A listener's breaks are planned for the name and the region that were read from its first line, and it's sent no frame of a clip that's only for other regions (main.stet, audience.stet).
 - **Limits.** A listener is sent no frame of a clip until a play of that clip has been seen on hold on disk, in its name. Before a clip's last frame is sent, one such hold is kept, so that it won't be given back (audience.stet, bookkeeper.stet). A hold stays in the store until that very hold is counted or given back. No change to the store takes a listener's plays and holds of a clip above its limit, or forgets a play, and the store also checks those two on every change (state.stet).
 - **Whole clips.** The player only puts out a clip's last frame right after all its others, in order (player.stet). A count is only sent to the store once a write that ends with that frame has succeeded. It's sent once, for that clip and that listener (audience.stet). In the store, it adds at most one to that listener's plays and to the clip's total, and nothing else in the backlog adds to either (state.stet).
+- **A batch can be run again.** Running a batch of holds, counts and returns twice in a row leaves the store as running it once does. That's for a store that has no booking on hold twice, and no batch puts one on hold twice (state.stet).
 - **The bytes** of each `ENTRY`, `FRAME`, `CLIP`, `PAD` and `END` are as in the table above, and a clip's frame has that part of the clip's audio (protocol.stet).
 - **Only the studio publishes.** Going on the air, adding frames and changing clips all need a token that was accepted (main.stet).
 
 The proofs take the server library's word for its store and its connections. They also assume that two holds never draw the same 62-bit id, and they don't cover a task that's canceled, as in a shutdown.
 
 Only tested:
-- The joins that are left: reading the lines that clients send, that each of the studio's frames reaches the feed, that a listener starts each batch where its last one ended, and that each hold, count and return gets through the backlog in order, and takes effect.
+- The joins that are left: reading the lines that clients send, that each of the studio's frames reaches the feed, that a listener starts each batch where its last one ended, and that each hold, count and return gets through the backlog in order, and takes effect. That includes a batch that's run again with more jobs, or after a clip has changed.
 - That a break gets clips at all, and that the lineup is the fullest, and then the least heard. Drawn catalogs and tallies are compared with a model that tries every lineup, and large catalogs that are mostly one group with a model of fullness alone.
 - The whole broker. Generated runs store, replace and remove clips, cut breaks short, give one name two connections, and shut down, crash and lose power between steps. A judge checks every frame and every count, and refuses needless padding and needless repeats (judge.tests). Simulations add crashes and disk faults in the middle of a step, and there only the limits and the counts are checked.
 - Slow listeners. One that skips ahead starts again at an entry point, and is told if its show has ended.

@@ -105,6 +105,45 @@ spec fn State.played(self, key: (Name, Name)) -> Int { @tallies.row(key)?.played
 
 spec fn State.total(self, clip: Name) -> Int { @totals.row(clip)?.played else 0 }
 
+spec fn State.has_distinct_holds(self) -> Bool {
+  every booking: Booking { @times_held(booking) <= 1 }
+}
+
+spec fn State.times_held(self, booking: Booking) -> Int {
+  tally = @tallies.row((booking.listener, booking.clip)) else return 0
+  tally.holds.count(id => id == booking.id)
+}
+
+spec fn settles(jobs: [Job], booking: Booking) -> Bool {
+  jobs.has(:give_back(booking)) or jobs.has(:count(booking))
+}
+
+spec fn State.can_hold(self, booking: Booking) -> Bool {
+  not @has_hold(booking)
+    and @clips.row(booking.clip) is some(clip)
+    and used_in(@tallies.row((booking.listener, booking.clip))) < clip.label.limit
+}
+
+// Whether there's nothing to hold of these bookings, or one of them can't be held.
+spec fn State.refuses(self, bookings: [Booking]) -> Bool {
+  bookings.size == 0 or any booking in bookings { not @can_hold(booking) }
+}
+
+// Whether a batch has nothing left to do.
+spec fn State.has_run(self, jobs: [Job]) -> Bool {
+  @has_settled(jobs) and every job in jobs { @refuses(left_to_hold(job, jobs)) }
+}
+
+spec fn State.has_settled(self, jobs: [Job]) -> Bool {
+  every booking: Booking {
+    if settles(jobs, booking) { not @has_hold(booking) }
+  }
+}
+
+spec fn left_to_hold(job: Job, jobs: [Job]) -> [Booking] {
+  if job is :hold(bookings) { bookings.filter(booking => not settles(jobs, booking)) } else { [] }
+}
+
 // Runs a batch from the backlog. A save that's reported as failed may have taken effect, so this
 // has to be safe to repeat.
 pub fn State.run_jobs(edit self, jobs: [Job]) {
@@ -131,8 +170,19 @@ pub fn State.run_jobs(edit self, jobs: [Job]) {
     }
   }
 
+  // One run leaves a batch nothing to do, so a second run changes nothing.
+  claim if (old self).has_distinct_holds() { @has_distinct_holds() and @has_run(jobs) }
+  claim if (old self).has_run(jobs) { identical(self, old self) }
+
   var settled = Set<Booking>()
-  for job in jobs {
+  for at, job in jobs {
+    invariant every booking: Booking { settled.has(booking) == settles(jobs[..at], booking) }
+    invariant if (old self).has_distinct_holds() {
+      @has_distinct_holds() and @has_settled(jobs[..at])
+    }
+
+    invariant if (old self).has_settled(jobs) { identical(self, old self) }
+
     match job {
       :hold(_) => {}
       :give_back(booking) | :count(booking) => {
@@ -144,8 +194,15 @@ pub fn State.run_jobs(edit self, jobs: [Job]) {
 
   // Holds come last, or a second run would find room for one that the first had refused. A booking
   // that the batch also settles is never held, since nothing would show that it had been.
-  for job in jobs {
-    if job is :hold(bookings) { @hold(bookings.filter(booking => not settled.has(booking))) }
+  for at, job in jobs {
+    invariant if (old self).has_distinct_holds() { @has_distinct_holds() and @has_settled(jobs) }
+    invariant every i in 0..at { @refuses(left_to_hold(jobs[i], jobs)) }
+    invariant if (old self).has_run(jobs) { identical(self, old self) }
+
+    :hold(bookings) = job else continue
+    left = bookings.filter(booking => not settled.has(booking))
+    prove left == left_to_hold(job, jobs)
+    @hold(left)
   }
 }
 
@@ -159,7 +216,15 @@ fn State.hold(edit self, bookings: [Booking]) {
     if (old self).has_hold(booking) { @has_hold(booking) }
   }
 
-  if bookings.any(booking => @is_held(booking) or @held_tally(booking) is none) { return }
+  claim @refuses(bookings)
+  claim if (old self).refuses(bookings) { identical(self, old self) }
+  claim if (old self).has_distinct_holds() { @has_distinct_holds() }
+  claim every booking: Booking {
+    (if @can_hold(booking) { (old self).can_hold(booking) })
+      and (if @has_hold(booking) { (old self).has_hold(booking) or bookings.has(booking) })
+  }
+
+  if bookings.any(booking => @held_tally(booking) is none) { return }
 
   for booking in bookings {
     if @held_tally(booking) is some(tally) { @tallies.put((booking.listener, booking.clip), tally) }
@@ -168,6 +233,7 @@ fn State.hold(edit self, bookings: [Booking]) {
 
 // Returns what the tally would be with this booking held, or none if it can't be.
 fn State.held_tally(self, booking: Booking) -> Tally? {
+  if @is_held(booking) { return none }
   clip = try @clips.get(booking.clip)
   var tally = @tally(booking.listener, booking.clip)
   if tally.hold(booking.id, clip.label.limit) { tally } else { none }
@@ -205,6 +271,12 @@ fn State.settle(edit self, booking: Booking, was_played: Bool) {
 
   claim every other: Booking {
     if other != booking and (old self).has_hold(other) { @has_hold(other) }
+  }
+
+  claim if not (old self).has_hold(booking) { identical(self, old self) }
+  claim every other: Booking {
+    @times_held(other)
+      == max((old self).times_held(other) - if other == booking { 1 } else { 0 }, 0)
   }
 
   key = (booking.listener, booking.clip)

@@ -42,6 +42,10 @@ pub fn Tally.settle(edit self, id: HoldId, was_played: Bool) -> Bool {
   claim @played == old @played + if result and was_played { 1 } else { 0 }
   claim @holds.size == old @holds.size - if result { 1 } else { 0 }
   claim every other in old @holds { other == id or @holds.has(other) }
+  claim every other: HoldId {
+    @holds.count(each => each == other)
+      == (old @holds).count(each => each == other) - if result and other == id { 1 } else { 0 }
+  }
 
   index = @holds.find(id) else return false
   _ = @holds.remove(index)
