@@ -2,6 +2,7 @@
 // simulation, so only the built broker can show that.
 import exec
 import net
+import random
 import settings
 import server/listener { Connection }
 
@@ -118,7 +119,68 @@ fn longest_break(edit show: Show) {
   show.check_break("1,000 clips with 32 groups each", 100_000, max_delay)
 }
 
+// ## Drawn catalogs, of which no thirteen clips fit
+
+// The slowest of these take about a second.
+const max_drawn_delay = 4s
+
+// Each clip is in `each` groups in a row, out of `of`.
+data Grouping { each: Size, of: Size }
+
+const groupings = [
+  Grouping { each: 0, of: 1 },
+  Grouping { each: 1, of: 2 },
+  Grouping { each: 1, of: 100 },
+  Grouping { each: 32, of: 48 },
+  Grouping { each: 32, of: 80 },
+  Grouping { each: 32, of: 4_000 },
+]
+
+// The names are as long as they can be, and only differ at the end.
+fn draw_groups(edit rng: random.Rng, grouping: Grouping) -> Text {
+  if grouping.each == 0 { return "-" }
+  first = rng.below(grouping.of)
+  List.filled_by(grouping.each, i => ((first + i) % grouping.of).zero_pad(64)).join(",")
+}
+
+fn draw_regions(edit rng: random.Rng) -> Text {
+  List.filled_by(32, _ => "region-{rng.below(1_000)}").join(",")
+}
+
+// Plays go by name, so one-frame clips give each listener its own history of the later ones.
+fn make_history(edit show: Show, edit rng: random.Rng) {
+  for n in 0..300 { show.store("c{n}", 1, "-", draw_regions(edit rng)) }
+  for _ in 0..12 {
+    _ = show.publish()
+    show.studio.request("BREAK 3\n")
+    for _ in 0..3 { _ = show.publish() }
+  }
+
+  for n in 0..300 { show.desk.request("REMOVE c{n}\n") }
+}
+
+// The clips' lengths are even and the break's is odd, so no search ends early with an exact fit.
+fn drawn_catalogs(edit show: Show) {
+  var rng = random.new(1)
+  make_history(edit show, edit rng)
+  for (clips, length) in [(12, 5_999), (300, 8_999), (1_000, 25), (1_000, 99_999)] {
+    for grouping in groupings {
+      shortest = length / 26 + 1
+      spread = 1 + rng.below(3)
+      for n in 0..clips {
+        frames = 2 * (shortest + rng.below(spread * shortest))
+        regions = if n % 4 == 3 { draw_regions(edit rng) } else { "*" }
+        show.store("c{n}", frames, draw_groups(edit rng, grouping), regions)
+      }
+
+      title = "{clips} clips in {grouping.each} of {grouping.of} groups, for {length} frames"
+      show.check_break(title, length, max_drawn_delay)
+    }
+  }
+}
+
 fn main() {
+  with_show("drawn", 1_000, drawn_catalogs)
   with_show("twelve-spots", 1_000, twelve_spots)
   with_show("longest-break", 1, longest_break)
 }
