@@ -6,6 +6,7 @@ import server/saved_state
 import ./backlog { Backlog }
 import ./lineup { Lineup, Slot }
 import ./planner
+import ./rivalry { Rivalries, RivalryCache }
 import ./state { database, State }
 import ./tally { Booking, HoldId }
 import ./units { Name }
@@ -61,7 +62,7 @@ pub fn book_break(listener: Name, slot: Slot) -> (Lineup, List<Hold>) {
   var wait_left = backlog.max_wait  // For all the plans together.
   for _ in 0..max_plans {
     if wait_left <= 0s or Backlog.is_stalled() or not config.has_memory_for_growth() { break }
-    lineup = planner.plan(slot, database.state().clips_left_for(listener))
+    lineup = plan_break(listener, slot)
     if lineup.clips.is_empty() { break }
 
     bookings = lineup.clips.map(clip => Booking {
@@ -81,6 +82,13 @@ pub fn book_break(listener: Name, slot: Slot) -> (Lineup, List<Hold>) {
   }
 
   (Lineup(slot), [])
+}
+
+fn plan_break(listener: Name, slot: Slot) -> Lineup {
+  state = database.state()
+  rivalries = RivalryCache.get(state.clips_version()) else Frozen.of(Rivalries(state.all_clips()))
+  RivalryCache.put(state.clips_version(), rivalries)
+  planner.plan(slot, state.clips_left_for(listener), rivalries)
 }
 
 // Whether the store has given out a State that holds this booking. It only gives out what's synced.

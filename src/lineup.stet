@@ -37,7 +37,7 @@ pub fn Slot.suits(self, label: Label) -> Bool {
 pub fn Lineup.new(slot: Slot) -> Lineup { Lineup { slot } }
 
 // Whether a clip may be adjacent to the last one.
-pub fn Lineup.can_follow(self, clip: Clip) -> Bool {
+fn Lineup.can_follow(self, clip: Clip) -> Bool {
   last = @clips.last() else return true
   not last.label.is_rival_of(clip.label)
 }
@@ -54,13 +54,4 @@ pub fn Lineup.add(edit self, clip: Clip) -> Bool {
   @clips.push(clip)
   @filled += clip.label.frames
   true
-}
-
-pub fn Lineup.remove_last(edit self) {
-  require @clips.size > 0
-  claim @slot == old @slot
-  claim @clips == (old @clips)[..old @clips.size - 1]
-
-  last = @clips.remove(@clips.size - 1)
-  @filled -= last.label.frames
 }

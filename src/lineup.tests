@@ -6,9 +6,6 @@ test "clips can fill a break exactly, but not run over it" {
   expect not lineup.add(clip("van", 3))
   expect lineup.add(clip("bank", 2))
   expect names(lineup) == "tea bank" and lineup.filled == 5
-
-  lineup.remove_last()
-  expect names(lineup) == "tea" and lineup.filled == 3
 }
 
 test "a clip has to suit the region and the show's frames" {

@@ -15,6 +15,7 @@ import ./backlog { Backlog }
 import ./bookkeeper
 import ./feed { Feed }
 import ./protocol
+import ./rivalry { RivalryCache }
 import ./seats { Seats }
 import ./state { database, State }
 import ./studio
@@ -87,6 +88,7 @@ fn main() {
   with saved_state.Store = database.open(),
       Feed = feed.new(),
       Backlog = backlog.new(),
+      RivalryCache = rivalry.new_cache(),
       Seats = seats.new(min(room, options.max_listeners else room)) {
     database.upkeep().run(() => serve(options.listen, tokens))
   }

@@ -1,11 +1,16 @@
 import random
+import ./clips { Clip }
 import ./samples { clip, names, slot }
 import ./state { State }
 import ./tally { Booking, HoldId }
 import ./units { Names }
 
+fn plan_offers(room: Slot, offers: [Offer]) -> Lineup {
+  plan(room, offers, Rivalries(offers.map(offer => offer.clip)))
+}
+
 fn plan_unheard(room: Slot, offered: [Clip]) -> Lineup {
-  plan(room, offered.map(each => Offer { clip: each, heard: 0 }))
+  plan_offers(room, offered.map(each => Offer { clip: each, heard: 0 }))
 }
 
 test "it finds an exact fit where the first clip would leave a gap" {
@@ -62,12 +67,12 @@ test "it goes on retrying while that spares a repeat, even in the longest break"
   ]
 
   offers = List.filled_by(6, i => Offer { clip: least_heard_first[i], heard: i })
-  expect names(plan(slot(12 * scale), offers)) is "b c" | "c b"
+  expect names(plan_offers(slot(12 * scale), offers)) is "b c" | "c b"
 }
 
 test "with no rivals, the least-heard clips are found in the largest catalog and break" {
   offers = List.filled_by(1_000, i => Offer { clip: clip("{i}", 200), heard: 1_000 - i })
-  planned = plan(slot(100_000), offers)
+  planned = plan_offers(slot(100_000), offers)
   expect planned.filled == 100_000
   expect planned.clips.all(each => each.label.name.to_int() is some(i) and i >= 500)
 }
@@ -78,11 +83,11 @@ test "a repeat is spared behind a crowd of rivals, but never by padding" {
   unheard = (cars + others).map(each => Offer { clip: each, heard: 0 })
   offers = [Offer { clip: clip("tea", 10), heard: 1 }] + unheard
 
-  spared = plan(slot(60), offers)
+  spared = plan_offers(slot(60), offers)
   expect spared.filled == 60 and not names(spared).contains("tea")
 
   // The others can only keep five of the cars' clips apart, so the retry runs out of steps.
-  expect plan(slot(110), offers).filled == 110
+  expect plan_offers(slot(110), offers).filled == 110
 }
 
 // ## Against a plain model
@@ -159,7 +164,7 @@ fn planned_outcome(spots: [Spot], room: Room) -> Outcome {
     }
   }
 
-  planned = plan(slot(room), stored.clips_left_for("ann"))
+  planned = plan(slot(room), stored.clips_left_for("ann"), Rivalries(stored.all_clips()))
   times = planned.clips.map(each => stored.tally("ann", each.label.name).used())
   Outcome { frames: planned.filled, most_heard: times.max() else 0 }
 }
@@ -251,6 +256,6 @@ test "with hundreds of clips in one group and a few outside it, no lineup is ful
     offers.push(Offer { clip: spot, heard: rng.below(3) })
   }
 
-  expect plan(slot(room * frames_per_second), offers).filled
+  expect plan_offers(slot(room * frames_per_second), offers).filled
     == most_seconds(crowd, others, room) * frames_per_second
 }

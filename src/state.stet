@@ -12,7 +12,7 @@ data Total { played: Size }
 // Tallies go by the clip's name, and stay when it's replaced or removed. Otherwise, storing a clip
 // again would let everyone hear it again.
 pub type State {
-  clips: store.Table<Name, Clip> = store.Table(max_rows: max_clips),
+  clips: store.Table<Name, Clip> = store.Table(max_rows: max_clips, max_history: 1),
   tallies: store.Table<(Name, Name), Tally> = store.Table(),  // By listener, and then by clip.
   totals: store.Table<Name, Total> = store.Table(),           // By clip, for all listeners.
 }
@@ -67,6 +67,9 @@ pub fn State.remove_clip(edit self, name: Name) -> Bool {
 
 // In the order of their names.
 pub fn State.all_clips(self) -> List<Clip> { @clips.all().values() }
+
+// This changes whenever the clips do. The table only counts its edits because it has a history.
+pub fn State.clips_version(self) -> Int { @clips.watch_position() }
 
 // ## Plays
 
