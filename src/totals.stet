@@ -1,0 +1,117 @@
+// The totals that some lengths can add up to, and how each was first reached. They're kept in
+// layers, whose meaning is up to the caller. Most of the planner's time is spent here.
+import ./units { Length }
+
+// Takes the totals in the layer `from`, and adds the length that has this index, if there is one.
+pub data Move { from: Size, index: Size? = none, length: Size = 0 }
+
+// Bit n + 64 of `reached` is set once the layer has the total n, so that a shift can always read
+// the word below. The bits for totals that don't fit start out set, so they're never new.
+type Layer { reached: List<u64>, first_move: List<u32>, lowest: Int, highest: Int = 0 }
+
+pub type Totals {
+  room: Length,
+  layers: List<Layer>,
+  moves: List<Move> = [],
+  fresh: List<u64>,  // Scratch space for `extend`.
+}
+
+fn word_of(total: Int) -> Int { total / 64 + 1 }
+
+// Layer 0 starts with the total 0, and the others with nothing.
+pub fn Totals.new(room: Length, layers: Size) -> Totals {
+  var reached = List.filled(word_of(room) + 1, u64(0))
+  reached[word_of(room)] = ~u64(1) <<% (room % 64)
+  var totals = Totals {
+    room,
+    layers: List.filled_by(layers, _ => Layer {
+      reached,
+      first_move: List.filled(room + 1, u32(0)),
+      lowest: room + 1,
+    }),
+    fresh: reached,
+  }
+
+  totals.layers[0].add(word_of(0), bits: 1, move_id: 0)
+  totals
+}
+
+// This is 0 for an empty layer.
+pub fn Totals.highest(self, layer: Size) -> Int { @layers[layer].highest }
+
+// Adds the totals that a move makes to the layer `to`. Returns whether any were new there.
+pub fn Totals.extend(edit self, to: Size, move: Move) -> ignorable Bool {
+  source = @layers[move.from]
+  if source.lowest + move.length > @room { return false }
+
+  first = word_of(source.lowest + move.length)
+  end = word_of(min(source.highest + move.length, @room)) + 1
+  shifted = source.reached[first - move.length / 64 - 1..end - move.length / 64]
+  edit fresh = @fresh[first..end]
+  if not find_fresh(shifted, move.length % 64, @layers[to].reached[first..end], edit fresh) {
+    return false
+  }
+
+  var at = 0
+  while find_nonzero(fresh[at..]) is some(skipped) {
+    at += skipped + 1
+    @layers[to].add(first + at - 1, fresh[at - 1], u32(@moves.size))
+  }
+
+  @moves.push(move)
+  true
+}
+
+// Returns the indexes of the lengths that make a layer's highest total, in the order of their
+// moves.
+pub fn Totals.trace(self, last_layer: Size) -> List<Size> {
+  var chosen = List<Size>(), layer = last_layer, total = @highest(last_layer)
+
+  // allow(may-not-terminate): each total was first reached from one that was there before it.
+  while total > 0 {
+    move = @moves[Int(@layers[layer].first_move[total])]
+    if move.index is some(index) { chosen.push(index) }
+    total -= move.length
+    layer = move.from
+  }
+
+  chosen.reversed()
+}
+
+fn Layer.add(edit self, word: Int, bits: u64, move_id: u32) {
+  base = 64 * (word - 1)
+  @reached[word] |= bits
+  @lowest = min(@lowest, base + bits.trailing_zeros())
+  @highest = max(@highest, base + 63 - bits.leading_zeros())
+
+  var left = bits
+  while left != 0 {
+    @first_move[base + left.trailing_zeros()] = move_id
+    left &= left - 1
+  }
+}
+
+type Shift = Int where 0 <= it < 64
+
+// Shifts `source` up, drops its first word, and writes the bits that `known` lacks to `fresh`.
+// Returns whether there were any.
+simd fn find_fresh(source: [u64], shift: Shift, known: [u64], edit fresh: [u64]) -> Bool {
+  require source.size == fresh.size + 1, known.size == fresh.size
+
+  var found: u64 = 0
+  for i in 0..fresh.size {
+    bits = ((source[i + 1] <<% shift) | ((source[i] >> 1) >> (63 - shift))) & ~known[i]
+    fresh[i] = bits
+    found |= bits
+  }
+
+  found != 0
+}
+
+simd fn find_nonzero(words: [u64]) -> Int? {
+  for i, word in words {
+    if word != 0 { return i }
+  }
+
+  none
+}
