@@ -17,6 +17,7 @@
 7. Only the studio can publish, or change the clips.
 8. Within the planner's limit (README.md), I never get a lineup when an equally full one has only clips that I've heard less often than its most-heard clip.
 9. I'm never given more padding to spare me a repeat.
+10. With up to 1,000 listeners, slow planning never costs me all my clips, so long as no thirteen clips fit in the break.
 
 ## Other rules
 - A repeat limit never resets. It spans breaks, shows, connections and restarts.
@@ -31,7 +32,7 @@
 - A break that ends early cuts its clip off at once. `RESUME` outside a break does nothing.
 - A break's clips are held on disk as it starts. Those that aren't finished are given back, at the show's next frame or when the show or the connection ends. They count as held until that's saved, so a break that follows at once may go without them.
 - After a crash, the clips that were on hold stay held for good. So does a clip if the write of its last frame fails. A held clip uses up the limit, but doesn't count as played.
-- If a listener's holds can't be saved within two seconds, for all its plans together, or memory is short, its break is all padding. Its audio waits for that time, and then catches up.
+- If a listener's holds can't be saved within two seconds, for all its plans together, or memory is short, its break is all padding. The time that the broker spends planning lineups of up to twelve clips, for anyone, isn't part of those two seconds. Its audio waits for both, and then catches up.
 - Plays go by the clip's name, and are kept for good. Removing or replacing a clip doesn't reset them, so use a new name to start again.
 - A clip that's removed or replaced during a break still plays in that break.
 - A clip gets `ERR full` unless it leaves memory for the tallies, and for the store to write out the largest clip. So a 16 MiB clip needs a limit of about 170 MB. A removed clip's memory isn't free until the store has finished any compaction that it's in.

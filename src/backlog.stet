@@ -8,12 +8,11 @@ must only panic explicitly
 import tasks
 import ./tally { Job }
 
-// The backlog is stalled once a job has waited this long, whether for the disk or for the
-// processor.
+// The backlog is stalled once a job has waited this long, by the backlog's own clock.
 pub const max_wait = 2s
 
 pub const job_added = tasks.Notify.new()
-pub const save_ended = tasks.Notify.new()
+const save_ended = tasks.Notify.new()
 
 pub shared port Backlog = Jobs {
   add,
@@ -23,6 +22,8 @@ pub shared port Backlog = Jobs {
   mark_failed,
   has_saved,
   is_stalled,
+  now,
+  excuse,
 }
 
 type Waiting { job: Job, since: MonotonicTime }
@@ -31,13 +32,14 @@ pub type Jobs {
   waiting: Deque<Waiting> = Deque(),
   saved: Size = 0,  // How many jobs came before those.
   has_last_save_failed: Bool = false,
+  excused: Duration = 0s,
 }
 
 pub fn new() -> Jobs { Jobs {} }
 
 // Returns a ticket for `has_saved`.
 pub fn Jobs.add(edit self, take job: Job) -> Int {
-  @waiting.push_back(Waiting { job, since: Clock.monotonic() })
+  @waiting.push_back(Waiting { job, since: @now() })
   job_added.wake_all()
   @saved + @waiting.size
 }
@@ -75,5 +77,22 @@ pub fn Jobs.has_saved(self, ticket: Int) -> Bool { @saved >= ticket }
 
 pub fn Jobs.is_stalled(self) -> Bool {
   oldest = @waiting.first() else return false
-  @has_last_save_failed or Clock.monotonic() - oldest.since >= max_wait
+  @has_last_save_failed or @now() - oldest.since >= max_wait
+}
+
+// The backlog's clock, which leaves out the time that's been excused.
+pub fn Jobs.now(self) -> MonotonicTime { Clock.monotonic() - @excused }
+
+// Takes time that has just passed off every job's wait, because no job could be saved in it.
+pub fn Jobs.excuse(edit self, time: Duration) { @excused += time }
+
+// Waits until a job is saved, the backlog is stalled or its clock reaches the deadline.
+pub fn wait_for(ticket: Int, deadline: MonotonicTime) {
+  // A wait may time out early by that clock, if time was excused meanwhile.
+  while Backlog.now() < deadline and not tasks.is_canceled() {
+    timeout = deadline - Backlog.now()
+    if save_ended.wait_until(timeout, () => Backlog.has_saved(ticket) or Backlog.is_stalled()) {
+      return
+    }
+  }
 }

@@ -21,3 +21,34 @@ test "the backlog is stalled while its oldest job is late" {
   jobs.mark_saved(1)
   expect jobs.has_saved(first) and not jobs.has_saved(second) and not jobs.is_stalled()
 }
+
+// Waits for a job while listeners are planned for. Returns how long it waited, and if it was saved.
+fn wait_through(planning: Duration, saving: Duration) -> (Duration, Bool) {
+  with Backlog = new() {
+    started = Clock.monotonic()
+    ticket = Backlog.add(:hold([booking()]))
+    (outcome, _) = tasks.all(
+      () => {
+        wait_for(ticket, Backlog.now() + max_wait)
+        (Clock.monotonic() - started, Backlog.has_saved(ticket))
+      },
+      () => {
+        for _ in 0..1_000 {
+          _ = tasks.sleep(planning / 1_000)
+          Backlog.excuse(planning / 1_000)
+        }
+
+        _ = tasks.sleep(saving)
+        Backlog.mark_saved(1)
+      },
+    )
+
+    outcome
+  }
+}
+
+test "however long an audience takes to plan, the disk still gets its two seconds" {
+  planning = each(0s, 1s, 3s, 60s)
+  expect wait_through(planning, saving: 1900ms) == (planning + 1900ms, true)
+  expect wait_through(planning, saving: 2100ms) == (planning + 2s, false)
+}

@@ -14,6 +14,10 @@ import ./units { Name }
 // A plan is made again if another connection with the listener's name took one of its clips first.
 const max_plans = 4
 
+// Nothing is saved until the whole audience has been planned for, and that wait mustn't cost anyone
+// its clips. Longer lineups aren't excused, since they could hold up the show for much longer.
+const max_excused_clips = 12
+
 const max_batch_size = 5_000  // In bookings, each of which edits a row.
 const retry_delay = 1s
 const max_finish_time = 10s
@@ -59,9 +63,12 @@ pub fn book_break(listener: Name, slot: Slot) -> (Lineup, List<Hold>) {
       and was_seen_on_disk(booking)
   }
 
-  var wait_left = backlog.max_wait  // For all the plans together.
+  deadline = Backlog.now() + backlog.max_wait  // For all the plans together.
   for _ in 0..max_plans {
-    if wait_left <= 0s or Backlog.is_stalled() or not config.has_memory_for_growth() { break }
+    if Backlog.now() >= deadline or Backlog.is_stalled() or not config.has_memory_for_growth() {
+      break
+    }
+
     lineup = plan_break(listener, slot)
     if lineup.clips.is_empty() { break }
 
@@ -76,19 +83,20 @@ pub fn book_break(listener: Name, slot: Slot) -> (Lineup, List<Hold>) {
     prove every i in 0..bookings.size { bookings[i].listener == listener }
     prove every i in 0..bookings.size { bookings[i].clip == lineup.clips[i].label.name }
     prove every i in 0..holds.size { holds[i].booking == bookings[i] }
-    started = Clock.monotonic()
-    if save_holds(bookings, wait_left) { return (lineup, holds) }
-    wait_left -= Clock.monotonic() - started
+    if save_holds(bookings, deadline) { return (lineup, holds) }
   }
 
   (Lineup(slot), [])
 }
 
 fn plan_break(listener: Name, slot: Slot) -> Lineup {
+  started = Clock.monotonic()
   state = database.state()
   rivalries = RivalryCache.get(state.clips_version()) else Frozen.of(Rivalries(state.all_clips()))
   RivalryCache.put(state.clips_version(), rivalries)
-  planner.plan(slot, state.clips_left_for(listener), rivalries)
+  lineup = planner.plan(slot, state.clips_left_for(listener), rivalries)
+  if lineup.clips.size <= max_excused_clips { Backlog.excuse(Clock.monotonic() - started) }
+  lineup
 }
 
 // Whether the store has given out a State that holds this booking. It only gives out what's synced.
@@ -97,17 +105,14 @@ pub spec fn was_seen_on_disk(booking: Booking) -> Bool {
 }
 
 // Returns whether all of them are held on disk.
-fn save_holds(bookings: List<Booking>, timeout: Duration) -> Bool {
+fn save_holds(bookings: List<Booking>, deadline: MonotonicTime) -> Bool {
   claim before Backlog.add(job) { job == :hold(bookings) }
   claim if result {
     every booking in bookings { was_seen_on_disk(booking) }
   }
 
   ticket = Backlog.add(:hold(bookings))
-  _ = backlog.save_ended.wait_until(
-    timeout,
-    () => Backlog.has_saved(ticket) or Backlog.is_stalled(),
-  )
+  backlog.wait_for(ticket, deadline)
 
   // While the job is in the backlog it may be run again, which could hold a clip that's settled.
   Backlog.has_saved(ticket) and database.state().is_holding(bookings)
