@@ -517,6 +517,66 @@ test "a repeat is spared among more than six clips" {
   })
 }
 
+// ## Two large groups
+
+// Stores thirty bank spots of 15 seconds and thirty car spots of 30. All but the first two of the
+// cars are for `later_car_regions`.
+fn add_banks_and_cars(later_car_regions: Str) {
+  for number in 1..=30 {
+    add_spot("bank{number.zero_pad(2)}", 750, groups: "banks")
+    regions = if number <= 2 { "*" } else { later_car_regions }
+    add_spot("car{number.zero_pad(2)}", 1_500, regions, groups: "cars")
+  }
+}
+
+// The names of a listener's clips, in order, and its frames of padding.
+data Heard { clips: List<Text> = [], padding: Int = 0 }
+
+fn Heard.kinds(self) -> Text { @clips.map(name => name[..name.size - 2]).join(" ") }
+
+// Publishes an entry point with this number and a break of two minutes, in rounds that nobody has
+// to skip.
+fn hear_long_break(number: Int, listeners: [Text]) -> List<Heard> {
+  cue(entry(number) + "BREAK 6000\n")
+  var all = listeners.map(_ => Heard {})
+  for done in 0..6_000 by 500 {
+    publish(frames(number + done + 1, number + done + 500))
+    for index, listener in listeners {
+      for line in receive(listener).lines() {
+        match line.words().list() {
+          ["CLIP", _, _, name, place] if place.starts_with("1/") => all[index].clips.push(name)
+          ["PAD", ..] => all[index].padding += 1
+          else => {}
+        }
+      }
+    }
+  }
+
+  all
+}
+
+test "two large groups fill a break, and then fill the next with other clips" {
+  with_ann_listening(() => {
+    add_banks_and_cars(later_car_regions: "*")
+    first = hear_long_break(0, ["ann"])[0]
+    expect first.kinds() == "car bank car bank car" and first.padding == 0
+
+    second = hear_long_break(6_001, ["ann"])[0]
+    expect second.padding == 0 and not second.clips.any(name => first.clips.has(name))
+  })
+}
+
+test "each region's break is as full as its own clips can make it" {
+  with_ann_listening(() => {
+    listen("bo", "fr")
+    add_banks_and_cars(later_car_regions: "fr")
+    [ann, bo] = hear_long_break(0, ["ann", "bo"]) else panic("there are two listeners")
+    expect ann.kinds() == "bank car bank car bank" and ann.padding == 750
+    expect ann.clips.has("car01") and ann.clips.has("car02")
+    expect bo.padding == 0
+  })
+}
+
 // ## Counting plays
 
 // Asks on a connection of its own, since the studio's may be on the air.

@@ -90,6 +90,35 @@ test "a repeat is spared behind a crowd of rivals, but never by padding" {
   expect plan_offers(slot(110), offers).filled == 110
 }
 
+// ## Several large groups
+
+fn spots(kind: Str, count: Size, frames: Length) -> List<Clip> {
+  List.filled_by(count, i => clip("{kind}{(i + 1).zero_pad(2)}", frames, groups: ["{kind}s"]))
+}
+
+fn spots_of(kind: Str, lengths: [Length]) -> List<Clip> {
+  lengths.map(frames => clip("{kind}{frames}", frames, groups: ["{kind}s"]))
+}
+
+fn kinds(planned: Lineup) -> Text {
+  planned.clips.map(each => "{each.label.groups[0]}").join(" ")
+}
+
+test "two groups of twelve spots are fitted to within a frame" {
+  banks = spots_of("bank", [726, 740, 757, 779, 785, 787])
+  cars = spots_of("car", [1_461, 1_468, 1_520, 1_534, 1_537, 1_540])
+  planned = plan_unheard(slot(6_000), banks + cars)
+  expect kinds(planned) == "cars banks cars banks cars" and planned.filled == 5_999
+  expect names(planned).words().list().sorted()
+    == ["bank757", "bank779", "car1461", "car1468", "car1534"]
+}
+
+test "three groups of a hundred spots fill a break" {
+  offered = spots("bank", 100, 750) + spots("car", 100, 1_500) + spots("drink", 100, 3_100)
+  planned = plan_unheard(slot(6_000), offered)
+  expect kinds(planned) == "cars banks cars banks cars" and planned.filled == 6_000
+}
+
 // ## Against a plain model
 
 type Short = Int where 1 <= it <= 6
