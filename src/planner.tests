@@ -3,7 +3,7 @@ import ./clips { Clip }
 import ./samples { clip, names, slot }
 import ./state { State }
 import ./tally { Booking, HoldId }
-import ./units { Names }
+import ./units { Length, Names }
 
 fn plan_offers(room: Slot, offers: [Offer]) -> Lineup {
   plan(room, offers, Rivalries(offers.map(offer => offer.clip)))
@@ -287,4 +287,82 @@ test "with hundreds of clips in one group and a few outside it, no lineup is ful
 
   expect plan_offers(slot(room * frames_per_second), offers).filled
     == most_seconds(crowd, others, room) * frames_per_second
+}
+
+// ## Any number of groups, against a model
+
+// A clip that's in one group or none.
+data Entry { frames: Length, group: Int?, heard: Int }
+
+// Clips can be put in order unless one group has two more of them than all the rest. So this keeps
+// each choice as how many clips it has, the most from one group, and their total length.
+fn fullest(entries: [Entry], room: Int) -> Int {
+  var found = Set.of([(0, 0, 0)])
+  for group in Set.of(entries.map(entry => entry.group)) {
+    members = entries.filter(entry => entry.group == group).map(entry => Int(entry.frames))
+    earlier = found.keys()
+    for (count, total) in choices(members, room, members.size) {
+      rivals = if group is none { 0 } else { count }
+      for (so_far, most, frames) in earlier {
+        if frames + total <= room {
+          found.add((so_far + count, max(most, rivals), frames + total))
+        }
+      }
+    }
+  }
+
+  found.keys().filter(((count, most, _)) => most <= count - most + 1).map(choice => choice.2).max()
+    else panic("the empty choice is always there")
+}
+
+// Checks that no lineup is fuller than the plan, or as full and less heard.
+fn check_against_model(entries: [Entry], room: Length) {
+  offers = List.filled_by(entries.size, i => {
+    groups: Names = if entries[i].group is some(group) { ["group-{group}"] } else { [] }
+    Offer { clip: clip("{i}", entries[i].frames, groups), heard: entries[i].heard }
+  })
+
+  planned = plan_offers(slot(room), offers)
+  expect planned.filled == fullest(entries, room)
+
+  chosen = offers.filter(offer => planned.clips.any(each => each.label == offer.clip.label))
+  most = chosen.map(offer => offer.heard).max() else return
+  expect fullest(entries.filter(entry => entry.heard < most), room) < planned.filled
+}
+
+// No thirteen of these fit.
+fn draw_length(edit rng: random.Rng, room: Length) -> Length {
+  shortest = room / 13 + 1
+  shortest + rng.below(shortest << rng.below(3))
+}
+
+// The first groups are the likeliest, so that there's often too little to go between their clips.
+fn draw_group(edit rng: random.Rng, group_count: Int) -> Int? {
+  if rng.below(40) == 0 { none } else { rng.below(1 + rng.below(1 + rng.below(group_count))) }
+}
+
+test "with a dozen clips of any length in a few groups, no lineup is better" (seed: u64) {
+  var rng = random.new(seed)
+  room: Length = 1 + rng.below(9_000)
+  entries = List.filled_by(7 + rng.below(7), _ => Entry {
+    frames: draw_length(edit rng, room),
+    group: draw_group(edit rng, 5),
+    heard: rng.below(13),
+  })
+
+  check_against_model(entries, room)
+}
+
+// The clips have few lengths between them, and each group two, which keeps the model quick.
+test "with up to 300 clips in any number of groups, no lineup is better" (seed: u64) {
+  var rng = random.new(seed)
+  room: Length = if rng.below(4) == 0 { 9_000 } else { 1 + rng.below(9_000) }
+  palette = List.filled_by(4, _ => draw_length(edit rng, room))
+  group_count = 2 << rng.below(6)
+  entries = List.filled_by(if rng.below(4) == 0 { 300 } else { rng.below(300) }, _ => {
+    group = draw_group(edit rng, group_count)
+    Entry { frames: palette[((group else 2) + rng.below(2)) % 4], group, heard: rng.below(8) }
+  })
+
+  check_against_model(entries, room)
 }
