@@ -18,6 +18,7 @@
 8. Within the planner's limit (README.md), I never get a lineup when an equally full one has only clips that I've heard less often than its most-heard clip.
 9. I'm never given more padding to spare me a repeat.
 10. With up to 1,000 listeners, slow planning never costs me all my clips, so long as no thirteen clips fit in the break.
+11. Within the planner's limit (README.md), I never get padding that another lineup would have filled.
 
 ## Other rules
 - A repeat limit never resets. It spans breaks, shows, connections and restarts.

@@ -4,46 +4,91 @@ import ./units { Length }
 
 // Returns the indexes, in order, of the lengths with the largest total that fits in `room`. Of the
 // ways to reach that total, it takes the one that goes least far down the list.
-//
-// `rivals` are more lengths, whose indexes follow on. No two of them may be adjacent, so it takes
-// at most one more of them than of the others.
-pub fn pack(others: [Length], room: Length, rivals: [Length] = []) -> List<Size> {
-  lengths = others + rivals
-  if lengths.sum() <= room and rivals.size <= others.size + 1 {
-    return List.filled_by(lengths.size, index => index)
-  }
+pub fn pack(lengths: [Length], room: Length) -> List<Size> {
+  if lengths.sum() <= room { return List.filled_by(lengths.size, index => index) }
 
-  // Layer n has the totals that leave places for at least n more rivals. An empty break has one.
-  top = most_rivals(others, room, rivals)
-  var totals = Totals(room, layers: top + 1)
-  if top > 0 { totals.extend(1, Move { from: 0 }) }
+  var totals = Totals(room, layers: 1)
   for index, length in lengths {
     if totals.highest(0) == room { break }
-
-    // Each layer is read before it's changed, so no length is used twice.
-    if index < others.size {
-      for places in reverse 0..=top {
-        totals.extend(places, Move { from: max(places - 1, 0), index, length })
-      }
-    } else {
-      for places in 0..top {
-        totals.extend(places, Move { from: places + 1, index, length })
-      }
-    }
+    totals.extend(0, Move { from: 0, index, length })
   }
 
   totals.trace(0)
 }
 
-// No choice that fits can have more rivals than this.
-fn most_rivals(others: [Length], room: Length, rivals: [Length]) -> Size {
-  shortest = rivals.min() else return 0
-  min(min(rivals.size, others.size + 1), room / shortest)
+// Like `pack`, but its choice can be put in an order that has no two of a group side by side. The
+// indexes count through the groups, and then through the loners, which are in no group.
+//
+// There's such an order just if the chosen lengths can be paired off, with at most one left over,
+// so that no pair is from one group. So this goes through the groups in turn, and each length that
+// it takes either pairs with one that's waiting, or waits itself.
+pub fn pack_apart(groups: [List<Length>], loners: [Length], room: Length) -> List<Size> {
+  top = most_waiting(groups, loners, room)
+  var totals = Totals(room, layers: 2 * (top + 1)), index: Size = 0
+  totals.extend(any_layer(0), Move { from: pairing_layer(0) })
+  for group in groups + loners.map(length => List.filled(1, length)) {
+    for length in group {
+      if totals.highest(fullest_layer(totals)) == room { break }
+
+      // Each layer is read before it's changed, so no length is used twice.
+      for n in reverse 0..top {
+        totals.extend(any_layer(n + 1), Move { from: any_layer(n), index, length })
+      }
+
+      for n in 0..top {
+        if totals.extend(pairing_layer(n), Move { from: pairing_layer(n + 1), index, length }) {
+          totals.extend(any_layer(n), Move { from: pairing_layer(n) })
+        }
+      }
+
+      index += 1
+    }
+
+    if totals.highest(fullest_layer(totals)) == room { break }
+    for n in 1..=top { totals.extend(pairing_layer(n), Move { from: any_layer(n) }) }
+  }
+
+  totals.trace(fullest_layer(totals))
 }
 
-// Roughly the most steps that `pack` takes for `count` lengths, if none are rivals.
-pub fn work(count: Size, room: Length) -> Int { room + count * (room / 64 + 1) }
+// These two have totals that leave n lengths waiting. In the first, they're all from earlier
+// groups.
+fn pairing_layer(n: Size) -> Size { 2 * n }
 
-pub fn work_with_rivals(others: [Length], room: Length, rivals: [Length]) -> Int {
-  (most_rivals(others, room, rivals) + 1) * work(others.size + rivals.size, room)
+fn any_layer(n: Size) -> Size { 2 * n + 1 }
+
+// A choice may end with one length still waiting.
+fn fullest_layer(totals: Totals) -> Size {
+  any_layer(if totals.highest(any_layer(1)) > totals.highest(any_layer(0)) { 1 } else { 0 })
+}
+
+// Any choice can be paired off with no more than this many lengths waiting at once. The first half
+// can pair with the second, and a loner only has to wait if nothing else is waiting.
+fn most_waiting(groups: [List<Length>], loners: [Length], room: Length) -> Size {
+  grouped = groups.join([])
+  outside_largest = grouped.size + loners.size - (groups.map(group => group.size).max() else 0)
+  half = min((most_that_fit(grouped + loners, room) + 1) / 2, outside_largest + 1)
+  max(min(half, most_that_fit(grouped, room)), 1)
+}
+
+fn most_that_fit(take lengths: List<Length>, room: Length) -> Size {
+  lengths.sort_by_int(length => length)
+  var total = 0
+  for count, length in lengths {
+    total += length
+    if total > room { return count }
+  }
+
+  lengths.size
+}
+
+// However short the break, each length takes about this many steps.
+const min_steps = 32
+
+// Roughly the most steps that `pack` takes for `count` lengths.
+pub fn work(count: Size, room: Length) -> Int { room + count * max(room / 64 + 1, min_steps) }
+
+pub fn work_apart(groups: [List<Length>], loners: [Length], room: Length) -> Int {
+  count = groups.sum(group => group.size) + loners.size
+  (most_waiting(groups, loners, room) + 1) * work(count, room)
 }

@@ -4,8 +4,9 @@ expect pack([4, 3, 2], 5) == [1, 2]        // Taking the first that fits would l
 expect pack([2, 3, 5, 1], 5) == [0, 1]     // Earlier lengths win a tie.
 expect pack([64, 128, 64], 192) == [0, 1]  // These are shifts by whole words.
 expect pack([100_000, 99_999, 1], 100_000) == [0]
-expect pack([], 9, rivals: [2, 3, 4]) == [2]
-expect pack([1], 9, rivals: [2, 3, 4]) == [0, 2, 3]
+expect pack_apart([[2, 3, 4]], [], 9) == [2]
+expect pack_apart([[2, 3, 4]], [1], 9) == [1, 2, 3]
+expect pack_apart([[1], [1], [1, 1, 1, 1]], [], 9).size == 5
 
 type Short = Int where 1 <= it <= 150
 type Few = List<Short> where it.size <= 10
@@ -27,25 +28,35 @@ test "it agrees with trying every subset" (few: Few, room: Room) {
 }
 
 type Handful = List<Short> where it.size <= 5
+type Groups = List<Handful> where it.size <= 4 and it.sum(group => group.size) <= 8
 
-test "with rivals, it's as full as any subset that can keep them apart" (
-  others: Handful,
-  rivals: Handful,
+test "with groups, it's as full as any subset that can keep them apart" (
+  groups: Groups,
+  loners: Handful,
   room: Room,
 ) {
-  lengths = others + rivals
+  lengths = groups.flat_map(group => copy group) + loners
+  var group_ids = List<Int>()
+  for id, group in groups { group_ids.grow_by(group.size, id) }
+
   var best_total = 0
   for mask in 0..(1 << lengths.size) {
     subset = List.filled_by(lengths.size, i => Size(i)).filter(i => ((mask >> i) & 1) == 1)
     total = subset.sum(i => Int(lengths[i]))
-    if total <= room and can_part(subset, others.size) { best_total = max(best_total, total) }
+    if best_total < total <= room and can_part(subset, group_ids) { best_total = total }
   }
 
-  chosen = pack(others.map(length => Length(length)), room, rivals.map(length => Length(length)))
+  chosen = pack_apart(groups.map(group => to_lengths(group)), to_lengths(loners), room)
   expect chosen.sum(i => Int(lengths[i])) == best_total
-  expect can_part(chosen, others.size) and Set.of(chosen).size == chosen.size
+  expect can_part(chosen, group_ids) and Set.of(chosen).size == chosen.size
 }
 
-fn can_part(subset: [Size], first_rival: Size) -> Bool {
-  subset.count(i => i >= first_rival) <= subset.count(i => i < first_rival) + 1
+fn to_lengths(shorts: [Short]) -> List<Length> { shorts.map(length => Length(length)) }
+
+// The loners come last, and have no group's id.
+fn can_part(subset: [Size], group_ids: [Int]) -> Bool {
+  group_ids.all(id => {
+    rivals = subset.count(i => group_ids.get(i) == id)
+    rivals <= subset.size - rivals + 1
+  })
 }

@@ -1,8 +1,9 @@
 // Chooses and orders the clips for one listener's break.
 //
 // If no clips are rivals, `packing` has the answer. With rivals the problem is much harder, so the
-// planner makes a few good guesses. If those leave a gap, it packs around the largest group, and
-// then searches for a while. That may pass over clips that the listener has heard less, so it then
+// planner makes a few good guesses. If those leave a gap, it packs again with each group's
+// clips kept apart, which is exact if no clip is in two groups, and failing that it searches for a
+// while. That may pass over clips that the listener has heard less, so it then
 // retries without the most-heard ones.
 import ./clips { Offer }
 import ./draft { Candidate, Draft }
@@ -13,7 +14,9 @@ import ./units { Length }
 
 // Every listener is planned for as the break starts, so planning has to be quick.
 const max_guessing_work = 200_000  // There's always one guess, however much work it takes.
-const max_crowd_work = 500_000
+
+// This is enough for 300 clips, if only twelve fit in 9,000 frames.
+const max_packing_work = 500_000
 const max_steps = 20_000  // This is enough to try every order of six clips.
 
 // Each retry has at least one clip fewer, so these are enough to finish the job for six clips.
@@ -82,10 +85,10 @@ fn count_frames(chosen: [Candidate]) -> Int { chosen.sum(candidate => Int(candid
 fn fill(room: Length, pool: [Candidate], packed: [Candidate], edit steps_left: Int) -> Draft {
   var best = guess(room, pool, packed), goal = count_frames(packed)
   if best.filled < goal {
-    (around_crowd, has_tried_all) = pack_around_crowd(room, pool)
-    arranged = arrange(room, around_crowd)
+    (apart, has_tried_all) = pack_apart(room, pool)
+    arranged = arrange(room, apart)
     if arranged.filled > best.filled { best = arranged }
-    if has_tried_all { goal = count_frames(around_crowd) }
+    if has_tried_all { goal = count_frames(apart) }
   }
 
   var search = Search { goal, current: Draft(room), best, steps_left }
@@ -101,23 +104,35 @@ fn pack(room: Length, pool: [Candidate]) -> List<Candidate> {
 
 fn lengths(pool: [Candidate]) -> List<Length> { pool.map(candidate => candidate.frames) }
 
-// Chooses the clips that would fill the most of the break if only the largest group's were rivals.
+// Chooses the clips that would fill the most of the break if each were only in its largest group.
 // If that's too much work it leaves out the later candidates, and returns false with its choice.
-fn pack_around_crowd(room: Length, pool: [Candidate]) -> (List<Candidate>, Bool) {
-  group = largest_group(pool) else panic("a guess only falls short if there are rivals")
-  var crowd = pool.filter(candidate => candidate.standing.groups.has(group))
-  var others = pool.filter(candidate => not candidate.standing.groups.has(group))
-  while packing.work_with_rivals(lengths(others), room, lengths(crowd)) > max_crowd_work {
-    edit longer = if crowd.size > others.size { crowd } else { others }
-    longer.truncate(longer.size / 2)
+fn pack_apart(room: Length, pool: [Candidate]) -> (List<Candidate>, Bool) {
+  var (groups, loners) = split_into_groups(pool)
+  while packing.work_apart(groups.map(lengths), lengths(loners), room) > max_packing_work {
+    limit = max(max(groups.size, loners.size), groups.map(group => group.size).max() else 0) / 2
+    groups.truncate(limit)
+    loners.truncate(limit)
+    for edit group in groups { group.truncate(limit) }
   }
 
-  tried = others + crowd
-  chosen = packing.pack(lengths(others), room, rivals: lengths(crowd))
+  tried = groups.join([]) + loners
+  chosen = packing.pack_apart(groups.map(lengths), lengths(loners), room)
   (chosen.map(index => tried[index]), tried.size == pool.size)
 }
 
-fn largest_group(pool: [Candidate]) -> Size? { group_sizes(pool).find_max_by(size => size) }
+// Puts each candidate in its largest group. Returns the groups, and the candidates that have none.
+fn split_into_groups(pool: [Candidate]) -> (List<List<Candidate>>, List<Candidate>) {
+  sizes = group_sizes(pool)
+  var groups = Map<Size, List<Candidate>>(), loners = List<Candidate>()
+  for candidate in pool {
+    match candidate.standing.groups.max_by(group => (sizes[group], group)) {
+      some(largest) => groups.get_or_insert(largest, []).push(candidate)
+      none => loners.push(candidate)
+    }
+  }
+
+  (groups.values(), loners)
+}
 
 // How many of the candidates each group has, by its id.
 fn group_sizes(pool: [Candidate]) -> List<Int> {
