@@ -10,7 +10,7 @@ pub fn pack(lengths: [Length], room: Length) -> List<Size> {
   var totals = Totals(room, layers: 1)
   for index, length in lengths {
     if totals.highest(0) == room { break }
-    totals.extend(0, Move { from: 0, index, length })
+    totals.extend(Move { from: 0, to: 0, index, length })
   }
 
   totals.trace(0)
@@ -25,19 +25,19 @@ pub fn pack(lengths: [Length], room: Length) -> List<Size> {
 pub fn pack_apart(groups: [List<Length>], loners: [Length], room: Length) -> List<Size> {
   top = most_waiting(groups, loners, room)
   var totals = Totals(room, layers: 2 * (top + 1)), index: Size = 0
-  totals.extend(any_layer(0), Move { from: pairing_layer(0) })
+  totals.extend(Move { from: pairing_layer(0), to: any_layer(0) })
   for group in groups + loners.map(length => List.filled(1, length)) {
     for length in group {
       if totals.highest(fullest_layer(totals)) == room { break }
 
       // Each layer is read before it's changed, so no length is used twice.
       for n in reverse 0..top {
-        totals.extend(any_layer(n + 1), Move { from: any_layer(n), index, length })
+        totals.extend(Move { from: any_layer(n), to: any_layer(n + 1), index, length })
       }
 
       for n in 0..top {
-        if totals.extend(pairing_layer(n), Move { from: pairing_layer(n + 1), index, length }) {
-          totals.extend(any_layer(n), Move { from: pairing_layer(n) })
+        if totals.extend(Move { from: pairing_layer(n + 1), to: pairing_layer(n), index, length }) {
+          totals.extend(Move { from: pairing_layer(n), to: any_layer(n) })
         }
       }
 
@@ -45,7 +45,9 @@ pub fn pack_apart(groups: [List<Length>], loners: [Length], room: Length) -> Lis
     }
 
     if totals.highest(fullest_layer(totals)) == room { break }
-    for n in 1..=top { totals.extend(pairing_layer(n), Move { from: any_layer(n) }) }
+    for n in 1..=top {
+      totals.extend(Move { from: any_layer(n), to: pairing_layer(n) })
+    }
   }
 
   totals.trace(fullest_layer(totals))

@@ -2,18 +2,22 @@
 // layers, whose meaning is up to the caller. Most of the planner's time is spent here.
 import ./units { Length }
 
-// Takes the totals in the layer `from`, and adds the length that has this index, if there is one.
-pub data Move { from: Size, index: Size? = none, length: Size = 0 }
+// Takes the totals in one layer to another, and adds the length with this index, if there is one.
+pub data Move { from: Size, to: Size, index: Size? = none, length: Size = 0 }
 
 // Bit n + 64 of `reached` is set once the layer has the total n, so that a shift can always read
 // the word below. The bits for totals that don't fit start out set, so they're never new.
-type Layer { reached: List<u64>, first_move: List<u32>, lowest: Int, highest: Int = 0 }
+type Layer { reached: List<u64>, lowest: Int, highest: Int = 0 }
+
+// The totals that a move was the first to reach, in one word of its layer.
+type Gain { move_id: u32, word: u32, bits: u64 }
 
 pub type Totals {
   room: Length,
   layers: List<Layer>,
   moves: List<Move> = [],
-  fresh: List<u64>,  // Scratch space for `extend`.
+  gains: List<Gain> = [],  // The oldest come first.
+  fresh: List<u64>,        // Scratch space for `extend`.
 }
 
 fn word_of(total: Int) -> Int { total / 64 + 1 }
@@ -24,23 +28,19 @@ pub fn Totals.new(room: Length, layers: Size) -> Totals {
   reached[word_of(room)] = ~u64(1) <<% (room % 64)
   var totals = Totals {
     room,
-    layers: List.filled_by(layers, _ => Layer {
-      reached,
-      first_move: List.filled(room + 1, u32(0)),
-      lowest: room + 1,
-    }),
+    layers: List.filled(layers, Layer { reached, lowest: room + 1 }),
     fresh: reached,
   }
 
-  totals.layers[0].add(word_of(0), bits: 1, move_id: 0)
+  totals.layers[0].add(word_of(0), bits: 1)
   totals
 }
 
 // This is 0 for an empty layer.
 pub fn Totals.highest(self, layer: Size) -> Int { @layers[layer].highest }
 
-// Adds the totals that a move makes to the layer `to`. Returns whether any were new there.
-pub fn Totals.extend(edit self, to: Size, move: Move) -> ignorable Bool {
+// Adds the totals that a move makes. Returns whether any were new to their layer.
+pub fn Totals.extend(edit self, move: Move) -> ignorable Bool {
   source = @layers[move.from]
   if source.lowest + move.length > @room { return false }
 
@@ -48,14 +48,17 @@ pub fn Totals.extend(edit self, to: Size, move: Move) -> ignorable Bool {
   end = word_of(min(source.highest + move.length, @room)) + 1
   shifted = source.reached[first - move.length / 64 - 1..end - move.length / 64]
   edit fresh = @fresh[first..end]
-  if not find_fresh(shifted, move.length % 64, @layers[to].reached[first..end], edit fresh) {
+  if not find_fresh(shifted, move.length % 64, @layers[move.to].reached[first..end], edit fresh) {
     return false
   }
 
+  edit target = @layers[move.to]
   var at = 0
-  while find_nonzero(fresh[at..]) is some(skipped) {
-    at += skipped + 1
-    @layers[to].add(first + at - 1, fresh[at - 1], u32(@moves.size))
+  while at < fresh.size {
+    if fresh[at] == 0 { at += find_nonzero(fresh[at..]) else break }
+    target.add(first + at, fresh[at])
+    @gains.push(Gain { move_id: u32(@moves.size), word: u32(first + at), bits: fresh[at] })
+    at += 1
   }
 
   @moves.push(move)
@@ -66,10 +69,11 @@ pub fn Totals.extend(edit self, to: Size, move: Move) -> ignorable Bool {
 // moves.
 pub fn Totals.trace(self, last_layer: Size) -> List<Size> {
   var chosen = List<Size>(), layer = last_layer, total = @highest(last_layer)
+  for gain in reverse @gains {
+    if Int(gain.word) != word_of(total) or ((gain.bits >> (total % 64)) & 1) == 0 { continue }
+    move = @moves[Int(gain.move_id)]
+    if move.to != layer { continue }
 
-  // allow(may-not-terminate): each total was first reached from one that was there before it.
-  while total > 0 {
-    move = @moves[Int(@layers[layer].first_move[total])]
     if move.index is some(index) { chosen.push(index) }
     total -= move.length
     layer = move.from
@@ -78,17 +82,11 @@ pub fn Totals.trace(self, last_layer: Size) -> List<Size> {
   chosen.reversed()
 }
 
-fn Layer.add(edit self, word: Int, bits: u64, move_id: u32) {
+fn Layer.add(edit self, word: Int, bits: u64) {
   base = 64 * (word - 1)
   @reached[word] |= bits
   @lowest = min(@lowest, base + bits.trailing_zeros())
   @highest = max(@highest, base + 63 - bits.leading_zeros())
-
-  var left = bits
-  while left != 0 {
-    @first_move[base + left.trailing_zeros()] = move_id
-    left &= left - 1
-  }
 }
 
 type Shift = Int where 0 <= it < 64
