@@ -1,10 +1,9 @@
 // Chooses and orders the clips for one listener's break.
 //
-// If no clips are rivals, `packing` has the answer. With rivals the problem is much harder, so the
-// planner makes a few good guesses. If those leave a gap, it packs again with each group's
-// clips kept apart, which is exact if no clip is in two groups, and failing that it searches for a
-// while. That may pass over clips that the listener has heard less, so it then
-// retries without the most-heard ones.
+// If no clips are rivals, `packing` has the answer. With rivals, the planner first makes a few
+// quick guesses. If those leave a gap, it packs with each group's clips kept apart, which is exact
+// if no clip is in two groups, and then searches for a while. All that may pass over clips that the
+// listener has heard less, so it then retries without the most-heard ones.
 import ./clips { Offer }
 import ./draft { Candidate, Draft }
 import ./lineup { Lineup, Slot }
@@ -14,14 +13,9 @@ import ./units { Length }
 
 // Every listener is planned for as the break starts, so planning has to be quick.
 const max_guessing_work = 200_000  // There's always one guess, however much work it takes.
-
-// This is enough for 300 clips, if only twelve fit in 9,000 frames.
-const max_packing_work = 500_000
-const max_steps = 20_000  // This is enough to try every order of six clips.
-
-// Each retry has at least one clip fewer, so these are enough to finish the job for six clips.
-const max_retries = 5
-const max_retry_steps = 2_000  // For all the retries together.
+const max_packing_work = 500_000   // This is enough for 300 clips, if twelve fit in 9,000 frames.
+const max_steps = 20_000           // This is enough to try every order of six clips.
+const max_retry_steps = 2_000      // For all the retries together.
 
 // Returns the fullest lineup that it can find, and of those, one whose most-heard clip has been
 // heard least. Between clips that have been heard equally, it tries the earlier ones first.
@@ -47,37 +41,46 @@ fn choose(room: Length, pool: [Candidate]) -> Draft {
   var steps_left = max_steps
   first = fill(room, pool, packed, edit steps_left)
 
-  // Planning that's this slow is close to making breaks late, and those are all padding.
+  // Retries that are this slow would make the break late.
   if work_to_guess(room, pool, packed) > max_guessing_work { return first }
 
   // Packing ignores rivals and goes least far down the pool, so no lineup can do better than it.
-  is_best = first.filled == count_frames(packed) and most_heard(first.picks) == most_heard(packed)
-  if is_best { first } else { spare_repeats(first, pool) }
+  at_least = if first.filled == count_frames(packed) { most_heard(packed) } else { 0 }
+  spare_repeats(first, pool, at_least)
 }
 
-// Fills the break again with only the clips that have been heard less than the lineup's most-heard
-// one, for as long as they fill it as well.
-fn spare_repeats(first: Draft, pool: [Candidate]) -> Draft {
+// Looks for a lineup that's as full, and whose most-heard clip has been heard less, though no fewer
+// than `at_least` times. It's a binary search among the clips' counts, so it retries ten times at
+// most.
+fn spare_repeats(first: Draft, pool: [Candidate], at_least: Int) -> Draft {
   // A listener is never given more padding to spare it a repeat.
   claim result.filled >= first.filled
 
-  var best = copy first, steps_left = max_retry_steps
-  for _ in 0..max_retries {
-    most = most_heard(best.picks) else break
-    less_heard = pool[..pool.partition_point(candidate => candidate.heard < most)]
+  var best = copy first, steps_left = max_retry_steps, lowest = at_least
+  loop {
+    most = most_heard(best.picks)
+    var counts =
+      pool.filter_map(each => if lowest <= each.heard < most { each.heard } else { none })
+    counts.dedup()
+    cutoff = counts.get(counts.size / 2) else break
+    less_heard = pool[..pool.partition_point(candidate => candidate.heard <= cutoff)]
     packed = pack(first.room, less_heard)
-    if count_frames(packed) < best.filled { break }
+    if count_frames(packed) >= best.filled {
+      retry = fill(first.room, less_heard, packed, edit steps_left)
+      if retry.filled >= best.filled {
+        best = retry
+        continue
+      }
+    }
 
-    retry = fill(first.room, less_heard, packed, edit steps_left)
-    if retry.filled < best.filled { break }
-    best = retry
+    lowest = cutoff + 1
   }
 
   best
 }
 
-// How often the listener has heard the most-heard of these clips, or none if there are none.
-fn most_heard(chosen: [Candidate]) -> Int? { chosen.map(candidate => candidate.heard).max() }
+// How often the listener has heard the most-heard of these clips, or 0 if there are none.
+fn most_heard(chosen: [Candidate]) -> Int { chosen.map(candidate => candidate.heard).max() else 0 }
 
 fn count_frames(chosen: [Candidate]) -> Int { chosen.sum(candidate => Int(candidate.frames)) }
 

@@ -359,9 +359,10 @@ test "with up to 300 clips in any number of groups, no lineup is better" (seed: 
   room: Length = if rng.below(4) == 0 { 9_000 } else { 1 + rng.below(9_000) }
   palette = List.filled_by(4, _ => draw_length(edit rng, room))
   group_count = 2 << rng.below(6)
+  counts = 1 << rng.below(10)
   entries = List.filled_by(if rng.below(4) == 0 { 300 } else { rng.below(300) }, _ => {
     group = draw_group(edit rng, group_count)
-    Entry { frames: palette[((group else 2) + rng.below(2)) % 4], group, heard: rng.below(8) }
+    Entry { frames: palette[((group else 2) + rng.below(2)) % 4], group, heard: rng.below(counts) }
   })
 
   check_against_model(entries, room)
