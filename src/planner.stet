@@ -23,36 +23,39 @@ pub fn plan(slot: Slot, offers: [Offer], rivalries: Rivalries) -> Lineup {
   claim result.slot == slot
 
   var pool = List<Candidate>()
-  for offer in offers {
+  for offer_index, offer in offers {
     label = offer.clip.label
     if slot.suits(label) {
-      standing = rivalries.of(label.name)
-      pool.push(Candidate { clip: offer.clip, standing, frames: label.frames, heard: offer.heard })
+      id = rivalries.id_of(label.name)
+      pool.push(Candidate { id, offer_index, frames: label.frames, heard: offer.heard })
     }
   }
 
   pool.sort_by_int(candidate => candidate.heard)
-  choose(slot.length, pool).to_lineup(slot)
+  planner = Planner { room: slot.length, rivalries }
+  planner.choose(pool).to_lineup(slot, offers)
 }
 
-// Here and below, the least-heard candidates come first.
-fn choose(room: Length, pool: [Candidate]) -> Draft {
-  packed = pack(room, pool)
+// Each pool that its methods are given has the least-heard candidates first.
+type Planner { room: Length, rivalries: read Rivalries }
+
+fn Planner.choose(self, pool: [Candidate]) -> Draft {
+  packed = @pack(pool)
   var steps_left = max_steps
-  first = fill(room, pool, packed, edit steps_left)
+  first = @fill(pool, packed, edit steps_left)
 
   // Retries that are this slow would make the break late.
-  if work_to_guess(room, pool, packed) > max_guessing_work { return first }
+  if @work_to_guess(pool, packed) > max_guessing_work { return first }
 
   // Packing ignores rivals and goes least far down the pool, so no lineup can do better than it.
   at_least = if first.filled == count_frames(packed) { most_heard(packed) } else { 0 }
-  spare_repeats(first, pool, at_least)
+  @spare_repeats(first, pool, at_least)
 }
 
 // Looks for a lineup that's as full, and whose most-heard clip has been heard less, though no fewer
 // than `at_least` times. It's a binary search among the clips' counts, so it retries ten times at
 // most.
-fn spare_repeats(first: Draft, pool: [Candidate], at_least: Int) -> Draft {
+fn Planner.spare_repeats(self, first: Draft, pool: [Candidate], at_least: Int) -> Draft {
   // A listener is never given more padding to spare it a repeat.
   claim result.filled >= first.filled
 
@@ -64,9 +67,9 @@ fn spare_repeats(first: Draft, pool: [Candidate], at_least: Int) -> Draft {
     counts.dedup()
     cutoff = counts.get(counts.size / 2) else break
     less_heard = pool[..pool.partition_point(candidate => candidate.heard <= cutoff)]
-    packed = pack(first.room, less_heard)
+    packed = @pack(less_heard)
     if count_frames(packed) >= best.filled {
-      retry = fill(first.room, less_heard, packed, edit steps_left)
+      retry = @fill(less_heard, packed, edit steps_left)
       if retry.filled >= best.filled {
         best = retry
         continue
@@ -85,33 +88,33 @@ fn most_heard(chosen: [Candidate]) -> Int { chosen.map(candidate => candidate.he
 fn count_frames(chosen: [Candidate]) -> Int { chosen.sum(candidate => Int(candidate.frames)) }
 
 // Returns the fullest lineup that it can find. `packed` is what `pack` chose from the pool.
-fn fill(room: Length, pool: [Candidate], packed: [Candidate], edit steps_left: Int) -> Draft {
-  var best = guess(room, pool, packed), goal = count_frames(packed)
+fn Planner.fill(self, pool: [Candidate], packed: [Candidate], edit steps_left: Int) -> Draft {
+  var best = @guess(pool, packed), goal = count_frames(packed)
   if best.filled < goal {
-    (apart, has_tried_all) = pack_apart(room, pool)
-    arranged = arrange(room, apart)
+    (apart, has_tried_all) = @pack_apart(pool)
+    arranged = @arrange(apart)
     if arranged.filled > best.filled { best = arranged }
     if has_tried_all { goal = count_frames(apart) }
   }
 
-  var search = Search { goal, current: Draft(room), best, steps_left }
-  search.extend(pool)
+  var search = Search { goal, current: Draft(@room), best, steps_left }
+  search.extend(pool, @rivalries)
   steps_left = search.steps_left
   search.best
 }
 
 // Chooses the clips that would fill the most of the break if none were rivals.
-fn pack(room: Length, pool: [Candidate]) -> List<Candidate> {
-  packing.pack(lengths(pool), room).map(index => pool[index])
+fn Planner.pack(self, pool: [Candidate]) -> List<Candidate> {
+  packing.pack(lengths(pool), @room).map(index => pool[index])
 }
 
 fn lengths(pool: [Candidate]) -> List<Length> { pool.map(candidate => candidate.frames) }
 
 // Chooses the clips that would fill the most of the break if each were only in its largest group.
 // If that's too much work it leaves out the later candidates, and returns false with its choice.
-fn pack_apart(room: Length, pool: [Candidate]) -> (List<Candidate>, Bool) {
-  var (groups, loners) = split_into_groups(pool)
-  while packing.work_apart(groups.map(lengths), lengths(loners), room) > max_packing_work {
+fn Planner.pack_apart(self, pool: [Candidate]) -> (List<Candidate>, Bool) {
+  var (groups, loners) = @split_into_groups(pool)
+  while packing.work_apart(groups.map(lengths), lengths(loners), @room) > max_packing_work {
     limit = max(max(groups.size, loners.size), groups.map(group => group.size).max() else 0) / 2
     groups.truncate(limit)
     loners.truncate(limit)
@@ -119,16 +122,16 @@ fn pack_apart(room: Length, pool: [Candidate]) -> (List<Candidate>, Bool) {
   }
 
   tried = groups.join([]) + loners
-  chosen = packing.pack_apart(groups.map(lengths), lengths(loners), room)
+  chosen = packing.pack_apart(groups.map(lengths), lengths(loners), @room)
   (chosen.map(index => tried[index]), tried.size == pool.size)
 }
 
 // Puts each candidate in its largest group. Returns the groups, and the candidates that have none.
-fn split_into_groups(pool: [Candidate]) -> (List<List<Candidate>>, List<Candidate>) {
-  sizes = group_sizes(pool)
+fn Planner.split_into_groups(self, pool: [Candidate]) -> (List<List<Candidate>>, List<Candidate>) {
+  sizes = @group_sizes(pool)
   var groups = Map<Size, List<Candidate>>(), loners = List<Candidate>()
   for candidate in pool {
-    match candidate.standing.groups.max_by(group => (sizes[group], group)) {
+    match @rivalries.groups_of(candidate.id).max_by(group => (sizes[group], group)) {
       some(largest) => groups.get_or_insert(largest, []).push(candidate)
       none => loners.push(candidate)
     }
@@ -138,10 +141,10 @@ fn split_into_groups(pool: [Candidate]) -> (List<List<Candidate>>, List<Candidat
 }
 
 // How many of the candidates each group has, by its id.
-fn group_sizes(pool: [Candidate]) -> List<Int> {
+fn Planner.group_sizes(self, pool: [Candidate]) -> List<Int> {
   var sizes = List<Int>()
   for candidate in pool {
-    for group in candidate.standing.groups {
+    for group in @rivalries.groups_of(candidate.id) {
       sizes.grow_to(group + 1, 0)
       sizes[group] += 1
     }
@@ -152,49 +155,50 @@ fn group_sizes(pool: [Candidate]) -> List<Int> {
 
 // Arranges the packed clips. If too many of them are rivals, it sets aside the shortest of those
 // with the most rivals, and packs again.
-fn guess(room: Length, pool: [Candidate], take packed: List<Candidate>) -> Draft {
-  var left = copy pool, best = Draft(room), work = 0
+fn Planner.guess(self, pool: [Candidate], take packed: List<Candidate>) -> Draft {
+  var left = copy pool, best = Draft(@room), work = 0
   loop {
-    var draft = arrange(room, packed)
+    var draft = @arrange(packed)
     has_all = draft.picks.size == packed.size
-    for candidate in pool { _ = draft.add(candidate) }
+    for candidate in pool { _ = draft.add(candidate, @rivalries) }
     if draft.filled > best.filled { best = draft }
-    work += work_to_guess(room, left, packed)
-    if has_all or best.filled == room or work > max_guessing_work { return best }
+    work += @work_to_guess(left, packed)
+    if has_all or best.filled == @room or work > max_guessing_work { return best }
 
-    worst = packed.max_by(candidate => (count_rivals(candidate, packed), -candidate.frames))
+    worst = packed.max_by(candidate => (@count_rivals(candidate, packed), -candidate.frames))
       else panic("a clip was left out, so there is one")
-    left.retain(candidate => candidate.standing.id != worst.standing.id)
-    packed = pack(room, left)
+    left.retain(candidate => candidate.id != worst.id)
+    packed = @pack(left)
   }
 }
 
 // Roughly the steps that it takes to pack the pool, and to arrange the clips that were packed.
-fn work_to_guess(room: Length, pool: [Candidate], packed: [Candidate]) -> Int {
-  packing.work(pool.size, room) + packed.size * packed.size
+fn Planner.work_to_guess(self, pool: [Candidate], packed: [Candidate]) -> Int {
+  packing.work(pool.size, @room) + packed.size * packed.size
 }
 
 type Unplaced { candidate: Candidate, rivals: Int }
 
 // Lines up as many of the clips as it can. Each turn goes to the clip that has the most rivals
 // left, because those are the hardest to place later.
-fn arrange(room: Length, chosen: [Candidate]) -> Draft {
+fn Planner.arrange(self, chosen: [Candidate]) -> Draft {
   var left =
-    chosen.map(candidate => Unplaced { candidate, rivals: count_rivals(candidate, chosen) })
-  var draft = Draft(room)
-  while left.find_max_by(next => (draft.can_follow(next.candidate), next.rivals)) is some(index) {
+    chosen.map(candidate => Unplaced { candidate, rivals: @count_rivals(candidate, chosen) })
+  var draft = Draft(@room)
+  while left.find_max_by(next => (draft.can_follow(next.candidate, @rivalries), next.rivals))
+      is some(index) {
     placed = left.remove(index).candidate
-    if not draft.add(placed) { break }
+    if not draft.add(placed, @rivalries) { break }
     for edit other in left {
-      if placed.is_rival_of(other.candidate) { other.rivals -= 1 }
+      if @rivalries.are_rivals(placed.id, other.candidate.id) { other.rivals -= 1 }
     }
   }
 
   draft
 }
 
-fn count_rivals(candidate: Candidate, among: [Candidate]) -> Int {
-  among.count(other => candidate.is_rival_of(other))
+fn Planner.count_rivals(self, candidate: Candidate, among: [Candidate]) -> Int {
+  among.count(other => @rivalries.are_rivals(candidate.id, other.id))
 }
 
 type Search {
@@ -206,13 +210,13 @@ type Search {
 
 // Tries each way to go on from the current lineup, depth first.
 // allow(may-not-terminate): each call uses up a step, and adds a clip that isn't in the lineup.
-fn Search.extend(edit self, pool: [Candidate]) {
+fn Search.extend(edit self, pool: [Candidate], rivalries: Rivalries) {
   if @current.filled > @best.filled { @best = @current }
   for candidate in pool {
     if @best.filled == @goal or @steps_left == 0 { return }
     @steps_left -= 1
-    if @current.add(candidate) {
-      @extend(pool)
+    if @current.add(candidate, rivalries) {
+      @extend(pool, rivalries)
       @current.remove_last()
     }
   }

@@ -4,43 +4,38 @@ import bitset { BitSet }
 import ./clips { Clip }
 import ./units { Name }
 
-// How one clip stands to the rest of the catalog. The ids of clips, and of groups, count up from 0.
-pub data Standing {
-  id: Size,
-  groups: List<Size> = [],  // Only those that it shares with another clip.
-  rivals: BitSet = BitSet(),
-}
-
-pub type Rivalries { standings: Map<Name, Frozen<Standing>> }
+// A clip's id is its position in the catalog. Groups' ids also count up from 0.
+pub type Rivalries { ids: Map<Name, Size>, groups: List<List<Size>>, rivals: List<BitSet> }
 
 pub fn Rivalries.new(catalog: [Clip]) -> Rivalries {
-  var members = Map<Name, BitSet>()
+  var ids = Map<Name, Size>(), members = Map<Name, BitSet>()
   for id, clip in catalog {
+    ids[clip.label.name] = id
     for group in clip.label.groups { members.get_or_insert(group, BitSet()).add(id) }
   }
 
-  // Groups that have the same members are as good as one.
-  var standings = List.filled_by(catalog.size, id => Standing { id }), seen = Set<List<u64>>()
+  var groups = List.filled(catalog.size, List<Size>()), rivals = List.filled(catalog.size, BitSet())
+  var seen = Set<List<u64>>()
   for _, group in members {
     if group.count() == 1 or not seen.add(copy group.key()) { continue }
     for id in group.iter() {
-      standings[id].groups.push(seen.size - 1)
-      standings[id].rivals.add_all(group)
-      standings[id].rivals.remove(id)
+      groups[id].push(seen.size - 1)
+      rivals[id].add_all(group)
+      rivals[id].remove(id)
     }
   }
 
-  Rivalries {
-    standings: Map.of(
-      standings,
-      standing => (copy catalog[standing.id].label.name, Frozen.of(standing)),
-    ),
-  }
+  Rivalries { ids, groups, rivals }
 }
 
-pub fn Rivalries.of(self, name: Name) -> Frozen<Standing> {
-  @standings.get(name) else panic("clips are only offered from the catalog that this was made for")
+pub fn Rivalries.id_of(self, name: Name) -> Size {
+  @ids.get(name) else panic("clips are only offered from the catalog that this was made for")
 }
+
+// The groups that a clip shares with another. Groups that have the same members count as one.
+pub fn Rivalries.groups_of(self, id: Size) -> [Size] { @groups[id] }
+
+pub fn Rivalries.are_rivals(self, a: Size, b: Size) -> Bool { @rivals[a].has(b) }
 
 // Keeps the catalog's rivalries until its clips change, so that all listeners share them.
 pub shared port RivalryCache = Cache { get, put }

@@ -10,10 +10,11 @@ test "clips are rivals just if they share a group" (drawn: List<Groups>) {
   rivalries = Rivalries(catalog)
   for i, first in catalog {
     for j, second in catalog {
-      (a, b) = (rivalries.of(first.label.name), rivalries.of(second.label.name))
+      (a, b) = (rivalries.id_of(first.label.name), rivalries.id_of(second.label.name))
       are_rivals = i != j and drawn[i].any(group => drawn[j].has(group))
-      expect a.rivals.has(b.id) == are_rivals
-      expect i == j or a.groups.any(group => b.groups.has(group)) == are_rivals
+      expect rivalries.are_rivals(a, b) == are_rivals
+      share_a_group = rivalries.groups_of(a).any(group => rivalries.groups_of(b).has(group))
+      expect i == j or share_a_group == are_rivals
     }
   }
 }
