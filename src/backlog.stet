@@ -11,12 +11,17 @@ import ./tally { Job }
 // The backlog is stalled once a job has waited this long, by the backlog's own clock.
 pub const max_wait = 2s
 
+// Listeners don't plan while this many bookings are waiting. A whole audience's huge lineups could
+// otherwise run out of memory as they're saved, or all be saved too late.
+const max_waiting_bookings = 15_000
+
 pub const job_added = tasks.Notify.new()
 const save_ended = tasks.Notify.new()
 
 pub shared port Backlog = Jobs {
   add,
   is_empty,
+  has_room,
   oldest,
   mark_saved,
   mark_failed,
@@ -30,7 +35,8 @@ type Waiting { job: Job, since: MonotonicTime }
 
 pub type Jobs {
   waiting: Deque<Waiting> = Deque(),
-  saved: Size = 0,  // How many jobs came before those.
+  saved: Size = 0,    // How many jobs came before those.
+  bookings: Int = 0,  // In the jobs that are waiting.
   has_last_save_failed: Bool = false,
   excused: Duration = 0s,
 }
@@ -39,19 +45,26 @@ pub fn new() -> Jobs { Jobs {} }
 
 // Returns a ticket for `has_saved`.
 pub fn Jobs.add(edit self, take job: Job) -> Int {
+  @bookings += count_bookings(job)
   @waiting.push_back(Waiting { job, since: @now() })
   job_added.wake_all()
   @saved + @waiting.size
 }
 
+fn count_bookings(job: Job) -> Size {
+  if job is :hold(bookings) { bookings.size } else { 1 }
+}
+
 pub fn Jobs.is_empty(self) -> Bool { @waiting.is_empty() }
+
+pub fn Jobs.has_room(self) -> Bool { @bookings < max_waiting_bookings }
 
 // Returns the oldest jobs, and stops once they have `max_bookings` bookings between them.
 pub fn Jobs.oldest(self, max_bookings: Size) -> List<Job> {
   var oldest = List<Job>(), room = Int(max_bookings)
   for waiting in @waiting {
     if room <= 0 { break }
-    room -= if waiting.job is :hold(bookings) { bookings.size } else { 1 }
+    room -= count_bookings(waiting.job)
     oldest.push(waiting.job)
   }
 
@@ -61,7 +74,9 @@ pub fn Jobs.oldest(self, max_bookings: Size) -> List<Job> {
 // Removes the oldest `count` jobs.
 pub fn Jobs.mark_saved(edit self, count: Size) {
   for _ in 0..count {
-    if @waiting.pop_front() is not none { @saved += 1 }
+    done = @waiting.pop_front() else break
+    @bookings -= count_bookings(done.job)
+    @saved += 1
   }
 
   @has_last_save_failed = false
@@ -86,12 +101,11 @@ pub fn Jobs.now(self) -> MonotonicTime { Clock.monotonic() - @excused }
 // Takes time that has just passed off every job's wait, because no job could be saved in it.
 pub fn Jobs.excuse(edit self, time: Duration) { @excused += time }
 
-// Waits until a job is saved, the backlog is stalled or its clock reaches the deadline.
-pub fn wait_for(ticket: Int, deadline: MonotonicTime) {
+// Waits until `test` holds, the backlog is stalled or its clock reaches the deadline.
+pub fn wait_until(deadline: MonotonicTime, test: nonblocking fn() -> Bool) {
   // A wait may time out early by that clock, if time was excused meanwhile.
   while Backlog.now() < deadline and not tasks.is_canceled() {
-    timeout = deadline - Backlog.now()
-    if save_ended.wait_until(timeout, () => Backlog.has_saved(ticket) or Backlog.is_stalled()) {
+    if save_ended.wait_until(deadline - Backlog.now(), () => test() or Backlog.is_stalled()) {
       return
     }
   }

@@ -8,6 +8,16 @@ test "a batch is limited by its bookings, but always has a job" {
   expect [1, 2, 3, 9].map(limit => jobs.oldest(Size(limit)).size) == [1, 1, 2, 3]
 }
 
+test "the backlog has room again once enough of its bookings are saved" {
+  var jobs = new()
+  _ = jobs.add(:hold(List.filled(max_waiting_bookings - 1, booking())))
+  expect jobs.has_room()
+  _ = jobs.add(:count(booking()))
+  expect not jobs.has_room()
+  jobs.mark_saved(1)
+  expect jobs.has_room()
+}
+
 test "the backlog is stalled while its oldest job is late" {
   var jobs = new()
   first = jobs.add(:count(booking()))
@@ -29,7 +39,7 @@ fn wait_through(planning: Duration, saving: Duration) -> (Duration, Bool) {
     ticket = Backlog.add(:hold([booking()]))
     (outcome, _) = tasks.all(
       () => {
-        wait_for(ticket, Backlog.now() + max_wait)
+        wait_until(Backlog.now() + max_wait, () => Backlog.has_saved(ticket))
         (Clock.monotonic() - started, Backlog.has_saved(ticket))
       },
       () => {

@@ -65,6 +65,7 @@ pub fn book_break(listener: Name, slot: Slot) -> (Lineup, List<Hold>) {
 
   deadline = Backlog.now() + backlog.max_wait  // For all the plans together.
   for _ in 0..max_plans {
+    backlog.wait_until(deadline, () => Backlog.has_room())
     if Backlog.now() >= deadline or Backlog.is_stalled() or not config.has_memory_for_growth() {
       break
     }
@@ -112,7 +113,7 @@ fn save_holds(bookings: List<Booking>, deadline: MonotonicTime) -> Bool {
   }
 
   ticket = Backlog.add(:hold(bookings))
-  backlog.wait_for(ticket, deadline)
+  backlog.wait_until(deadline, () => Backlog.has_saved(ticket))
 
   // While the job is in the backlog it may be run again, which could hold a clip that's settled.
   Backlog.has_saved(ticket) and database.state().is_holding(bookings)
