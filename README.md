@@ -70,26 +70,46 @@ On one core, with 320-byte frames every 20 ms, 1,000 listeners stayed within abo
 
 | The clips | Delay as the break starts |
 |-|-|
-| No groups, or two groups and exactly those lengths | Up to about 50 ms |
-| Each in one of two groups, and up to 40 frames off | Allow 200 ms. 56 such catalogs took 20 to 140 ms in one test, and another test measured 100 to 180 ms. |
-| The same, but each of the two groups is replaced by 32 | Up to 2 seconds, and at that point up to half the listeners get only padding |
+| No groups, or two groups and exactly those lengths | Up to about 40 ms |
+| Each in one of two groups, and up to 40 frames off | Up to about 80 ms |
+| The same, but each of the two groups is replaced by 32 | Up to about 60 ms |
 
-Larger catalogs cost more. With 1,000 such clips in a few groups, it took 0.2 to 0.7 seconds. With 1,000 short clips and the longest break, it took over 2 seconds, and most listeners got only padding. If those clips also have 32 groups each, one listener's plan stops the whole broker for over 3 seconds.
+Larger catalogs cost more. These are also for 1,000 listeners, but with frames of one byte:
 
-These are measurements and not bounds. Planning is slowest when rivals keep the clips from filling the break, since the search then uses all its tries. slow/delay.stet repeats the table's.
+| The clips | Delay as the break starts |
+|-|-|
+| 1,000 such clips in a few groups | About 0.1 s |
+| 300 clips in one group each, and a break of 9,000 frames that can't be filled exactly | Up to 0.3 s |
+| 1,000 clips with up to 32 groups each, of which no thirteen fit, in any break | Up to 0.7 s |
+| 400 short clips, of which about 310 fit in the longest break | 1 s |
+| 1,000 short clips that nearly all fit in the longest break | Just over 2 s, and 40 to 60% of the listeners get only padding |
+
+The last two need 160 to 200 MB, and with a limit of 128 MB some listeners were disconnected. For one listener, the last takes under 10 ms, even with 32 groups on each clip.
+
+These are measurements and not bounds. Planning is slowest when rivals keep the clips from filling the break. It can take up to five times as long for a listener whose clips have been heard hundreds of different numbers of times. If no thirteen clips fit, slow planning or a slow processor only makes a break late, and never turns it into padding. slow/delay.stet repeats the first table, and test/planning.stet tries large catalogs.
 
 ## How a break's clips are chosen
-Fullness comes first. Among the fullest lineups, a listener gets one whose most-heard clip it has heard the fewest times. Both are exact if no clips share a group, or if there are at most six to choose from. Beyond that, the search is limited, so it may pad frames that it could have filled, or repeat a clip that it could have spared:
-- The planner makes a few guesses. If they leave a gap, it works out the fullest lineup that keeps the largest group's clips apart, and then tries adding a clip to a lineup up to 20,000 times.
-- So fullness is also exact if one group has every clip that's in any group. That holds for 300 such clips, five others and a break of 9,000 frames. With much more, it may only look at the least-heard clips.
-- With several large groups the gap can be large. With 50 or 150 clips in each of two, it was usually a few frames, but about 600 of 6,000 in one catalog out of fifteen. A catalog that's built to defeat it can leave most of a break padded.
-- It then retries up to five times, each with only the clips that have been heard less than its lineup's most-heard one, and stops at the first retry that's less full. Each makes its own guesses, and they share 2,000 more tries.
+Fullness comes first. Among the fullest lineups, a listener gets one whose most-heard clip it has heard the fewest times. Both are exact if any of these is true of the clips that it may hear in the break:
+- None share a group.
+- There are at most six.
+- Each is in one group or none, there are at most 300, no thirteen of them fit together, and the break has at most 9,000 frames.
+
+Fullness is also exact if one group has every clip that's in any group, for up to 300 such clips, five others and a break of 9,000 frames. The search isn't cut short in any of these cases, however many listeners there are.
+
+Beyond that it's limited, so it may pad frames that it could have filled, or repeat a clip that it could have spared:
+- The planner makes a few guesses. If they leave a gap, it works out the fullest choice that keeps each group's clips apart, and then tries adding a clip to a lineup up to 20,000 times.
+- That choice only takes account of each clip's largest group. With groups that overlap, some of its clips may have to be left out.
+- With more clips, more that fit or a longer break, that choice may be made from just the least-heard clips of each group. In the longest break, that can be only a handful.
+- It then retries up to ten times, each with only some of the clips that have been heard less than its lineup's most-heard one, and keeps a retry that's as full. Each makes its own guesses, and they share 2,000 more tries.
 - It doesn't retry if even one guess is slow, as with 1,000 clips and a break of over 12,000 frames, 64 clips and the longest break, or a lineup of 450 clips. Its first lineup still starts from the least-heard clips.
+
+## Memory for names
+A listener's name is never forgotten, and its plays are kept in memory. With eight plays each, a name took about 250 to 600 bytes: 400,000 names filled 96 MB in one test, and 170,000 in another. Once memory runs out, every break is padding and a new clip gets `ERR full`, until the broker is given more. The show itself goes on.
 
 ## What's proved, and what's tested
 Proved:
 - **A break's clips** fit in it, suit the region and the frame size that they were planned for, never put two of a group side by side, and have no clip twice (lineup.stet).
-- **Retries add no padding.** Retrying to spare a repeat never gives a lineup that's less full than the one that it began with (planner.stet).
+- **Retries add no padding.** Retrying to spare a repeat never gives a lineup that's less full than the one that it began with (planner.stet). That the listener's lineup is as full as the planner's draft is checked on every call (draft.stet).
 - **No drift.** For each frame that a listener's player is given, from its first entry point on, it puts out one with the same number. It puts out no audio before that. In a break, the clips come first, in order, and can't need more frames than the break has, and the rest is padding (player.stet, show.stet). Within each batch that a listener takes from the feed, its player gets every event once and in order, with a lineup that was planned for that break's length and frame size (audience.stet).
 - **Your own region.** A listener's breaks are planned for the name and the region that were read from its first line, and it's sent no frame of a clip that's only for other regions (main.stet, audience.stet).
 - **Limits.** A listener is sent no frame of a clip until a play of that clip has been seen on hold on disk, in its name. Before a clip's last frame is sent, one such hold is kept, so that it won't be given back (audience.stet, bookkeeper.stet). A hold stays in the store until that very hold is counted or given back. No change to the store takes a listener's plays and holds of a clip above its limit, or forgets a play, and the store also checks those two on every change (state.stet).
@@ -102,7 +122,8 @@ The proofs take the server library's word for its store and its connections. The
 
 Only tested:
 - The joins that are left: reading the lines that clients send, that each of the studio's frames reaches the feed, that a listener starts each batch where its last one ended, and that each hold, count and return gets through the backlog in order, and takes effect. That includes a batch that's run again with more jobs, or after a clip has changed.
-- That a break gets clips at all, and that the lineup is the fullest, and then the least heard. Drawn catalogs and tallies are compared with a model that tries every lineup, and large catalogs that are mostly one group with a model of fullness alone.
+- That a break gets clips at all, and that the lineup is the fullest, and then the least heard. Drawn catalogs and tallies are compared with a model that tries every lineup, catalogs of up to 300 clips in one group each with a model that counts each group's clips, and large catalogs that are mostly one group with a model of fullness alone.
+- That slow planning doesn't cost a listener its clips. 1,000 listeners with their own regions and histories are given drawn catalogs (test/planning.stet).
 - The whole broker. Generated runs store, replace and remove clips, cut breaks short, give one name two connections, and shut down, crash and lose power between steps. A judge checks every frame and every count, and refuses needless padding and needless repeats (judge.tests). Simulations add crashes and disk faults in the middle of a step, and there only the limits and the counts are checked.
 - Slow listeners. One that skips ahead starts again at an entry point, and is told if its show has ended.
 - Shutdowns, and the largest sizes (test/run.stet).
@@ -110,4 +131,4 @@ Only tested:
 "Sent" means that the operating system accepted the bytes. Listeners don't acknowledge what they've heard.
 
 ## The code
-A frame goes from studio.stet through show.stet to feed.stet, and each listener's audience.stet takes it through player.stet. At a break, bookkeeper.stet asks planner.stet for a lineup, and saves its holds through backlog.stet. tally.stet explains why plays are held.
+A frame goes from studio.stet through show.stet to feed.stet, and each listener's audience.stet takes it through player.stet. At a break, bookkeeper.stet asks planner.stet for a lineup, and saves its holds through backlog.stet. The planner tries out drafts (draft.stet), with the rivals from rivalry.stet and the sums from packing.stet and totals.stet. tally.stet explains why plays are held.

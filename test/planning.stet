@@ -121,7 +121,7 @@ fn longest_break(edit show: Show) {
 
 // ## Drawn catalogs, of which no thirteen clips fit
 
-// The slowest of these take about a second.
+// The slowest of these take under a second.
 const max_drawn_delay = 4s
 
 // Each clip is in `each` groups in a row, out of `of`.
