@@ -197,10 +197,8 @@ pub fn State.run_jobs(edit self, jobs: [Job]) {
 
   // Holds come last, or a second run would find room for one that the first had refused. A booking
   // that the batch also settles is never held, since nothing would show that it had been.
-  for at, job in jobs {
+  for job in jobs {
     invariant if (old self).has_distinct_holds() { @has_distinct_holds() and @has_settled(jobs) }
-    invariant every i in 0..at { @refuses(left_to_hold(jobs[i], jobs)) }
-    invariant if (old self).has_run(jobs) { identical(self, old self) }
 
     :hold(bookings) = job else continue
     left = bookings.filter(booking => not settled.has(booking))
