@@ -45,10 +45,14 @@ pub fn new() -> Jobs { Jobs {} }
 
 // Returns a ticket for `has_saved`.
 pub fn Jobs.add(edit self, take job: Job) -> Int {
-  @bookings += count_bookings(job)
+  @add_to_bookings(count_bookings(job))
   @waiting.push_back(Waiting { job, since: @now() })
   job_added.wake_all()
   @saved + @waiting.size
+}
+
+fn Jobs.add_to_bookings(edit self, change: Int) {
+  @bookings = @bookings.checked_add(change) else panic("it only counts bookings that are in memory")
 }
 
 fn count_bookings(job: Job) -> Size {
@@ -75,7 +79,7 @@ pub fn Jobs.oldest(self, max_bookings: Size) -> List<Job> {
 pub fn Jobs.mark_saved(edit self, count: Size) {
   for _ in 0..count {
     done = @waiting.pop_front() else break
-    @bookings -= count_bookings(done.job)
+    @add_to_bookings(-count_bookings(done.job))
     @saved += 1
   }
 
