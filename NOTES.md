@@ -10,12 +10,15 @@ None.
 4. I only hear clips that are meant for my region.
 5. I never hear two clips in a row that mustn't be adjacent.
 6. My audio starts at a clean entry point.
-7. Only the studio can publish, or change the clips.
-8. Within the planner's limit (README.md), I never get a lineup when an equally full one has only clips that I've heard less often than its most-heard clip.
-9. I'm never given more padding to spare me a repeat.
+7. Only the studio can publish, or change the clips or the orders.
+8. Within the planner's limit (README.md), I never get a lineup when an equally full one with the same ordered clips has only house clips that I've heard less often than its most-heard house clip.
+9. Among lineups with the same ordered clips, I'm never given more padding to spare me a repeat.
 10. With up to 1,000 listeners, slow planning never costs me all my clips, so long as no thirteen clips fit in the break.
-11. Within the planner's limit (README.md), I never get padding that another lineup would have filled.
+11. Within the planner's limit (README.md), I never get padding that another lineup with the same ordered clips would have filled.
 12. I never lose a play because a save was made twice: running a batch again leaves the same holds and plays as running it once.
+13. No clip is given out beyond its order's total, even if everyone starts a break at once or the broker crashes.
+14. I never hear an ordered clip more often in one show than its order allows, even if I connect twice.
+15. Within the planner's limit (README.md), a house clip never takes a place that an ordered clip could have had.
 
 ## Other rules
 - A repeat limit never resets. It spans breaks, shows, connections and restarts, and names are never forgotten.
@@ -24,15 +27,17 @@ None.
 - Equal length means equal bytes. Every frame of a show has the same size, so a codec with a variable rate has to pad its frames.
 - A newcomer waits for the next entry point of the show itself. One that arrives in a break hears none of that break.
 - The frame after a break is sent as it came. It's up to the studio to make it an entry point, also after `RESUME`.
-- A break is filled as fully as the planner can manage. Among the fullest lineups, the listener gets one whose most-heard clip has been heard the fewest times. Held plays count as heard, and a tie that remains may go either way.
-- Two connections with one name that start a break together are planned from the same counts, so they may get the same clips.
-- A break is planned again if one of its clips is used up or removed before it can be held. After four plans it's all padding, so a fifth connection with one name may miss a clip that's free.
+- A break gets its ordered clips first, and is then filled as fully as the planner can manage. Among the fullest lineups, the listener gets one whose most-heard house clip has been heard the fewest times. Held plays count as heard, and a tie that remains may go either way.
+- With no orders, two connections with one name that start a break together are planned from the same counts, so they may get the same clips. With any order, each listener is planned as if the holds of those before it were already saved.
+- A break is planned again if one of its clips is used up or removed before it can be held. After four plans it's all padding, so with no orders a fifth connection with one name may miss a clip that's free.
 - Padding comes after the clips, and is never used to separate two that share a group.
 - A break that ends early cuts its clip off at once. `RESUME` outside a break does nothing.
-- A break's clips are held on disk as it starts. Those that aren't finished are given back, at the show's next frame or when the show or the connection ends. They count as held until that's saved, so a break right after a cut one may miss a clip that's free.
-- After a crash, the clips that were on hold stay held for good. So does a clip if the write of its last frame fails. A held clip uses up the limit, but doesn't count as played.
+- A break's clips are held on disk as it starts. Those that aren't finished are given back, at the show's next frame or when the show or the connection ends. They count as held until that's saved, so a break right after a cut one may miss a clip that's free, under its limit or its order's total.
+- After a crash, the clips that were on hold stay held for good. So does a clip if the write of its last frame fails. A held clip uses up the limit and its order's total, but doesn't count as played.
 - If a listener's holds can't be saved within two seconds, for all its plans together, or memory is short, its break is all padding. The time that the broker spends planning lineups of up to twelve clips, for anyone, isn't part of those two seconds. Its audio waits for both, and then catches up.
 - Plays go by the clip's name, and are kept for good. Removing or replacing a clip doesn't reset them, so use a new name to start again.
+- An order's total is for all time, so canceling an order and placing it again doesn't reset it. Its last plays go to whichever listeners are planned first.
+- A listener that's behind gets the orders as they are when it reaches the break. Its plays count toward the show that the break was in, even if the next has begun.
 - A clip that's removed or replaced during a break still plays in that break.
 - A clip gets `ERR full` unless it leaves memory for the tallies, and for the store to write out the largest clip. So a 16 MiB clip needs a limit of about 170 MB. A removed clip's memory isn't free until the store has finished any compaction that it's in.
 - One show is on the air at a time. It ends if the studio is silent for 15 seconds, sends a frame out of order or sends a line that isn't understood. Off the air, a connection may be silent for a minute.
