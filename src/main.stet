@@ -22,7 +22,7 @@ import ./studio
 import ./talk
 
 // The studio's commands are only read on a connection that has given a valid token, and nothing
-// else can go on the air or change the clips.
+// else can go on the air or change the clips or the orders.
 claim before studio.serve(_) inside talk.handle_connection {
   auth_throttle.verify_token_text returned :valid(_)
 }
@@ -31,6 +31,8 @@ claim never uses Feed.go_on_air except [studio.serve]
 claim never uses Feed.add except [studio.serve]
 claim never uses State.put_clip except [studio.serve]
 claim never uses State.remove_clip except [studio.serve]
+claim never uses State.put_order except [studio.serve]
+claim never uses State.cancel_order except [studio.serve]
 
 // Only `audience.serve` writes audio, and it's given the name and the region that the listener
 // gave.

@@ -842,6 +842,70 @@ test "a power cut may stop one of a name's connections from reading a clip that 
   check_shared_limits(() => simulate(replay: cut, () => publish_to_devices()))
 }
 
+// ## Orders
+
+// Makes an order during the show.
+fn order(words: Str) { expect send("desk", "ORDER {words}\n") == "OK\n" }
+
+fn list_orders() -> Text { send("desk", "ORDERS\n") }
+
+test "orders can be listed, replaced and canceled, and survive a power failure" {
+  with_broker(() => {
+    expect send("studio", "ORDERS\nORDER van 1 1 1\nORDER tea 5 2 3\n") == "OK 0\nOK\nOK\n"
+    expect send("studio", "ORDER tea 1000000000 1000000000 9\nORDER ale 0 1 1\n") == "OK\nOK\n"
+    expect send("studio", "CANCEL van\nCANCEL van\n") == "OK\nERR missing\n"
+
+    power_loss()
+    start([])
+    sign_in("desk")
+    expect list_orders() == "OK 2\nale 0 1 1 0 0\ntea 1000000000 1000000000 9 0 0\n"
+  })
+}
+
+test "a bad order closes the connection" {
+  with_broker(() => {
+    words = each(
+      "tea 5 0 1",
+      "tea 5 1 10",
+      "tea 5 1 0",
+      "tea -1 1 1",
+      "tea 1000000001 1 1",
+      "tea 5 1000000001 1",
+      "tea 5 1",
+      "tea 5 1 1 1",
+      "Tea 5 1 1",
+    )
+    expect send_last("studio", "ORDER {words}\n") == "ERR syntax\n"
+  })
+}
+
+test "only the studio can use the orders, and not on a connection that's on the air" {
+  with_ann_listening(() => {
+    command = each("ORDER tea 1 1 1\n", "CANCEL tea\n", "ORDERS\n")
+    expect send_last(each("stranger", "ann", "studio"), command) == "ERR syntax\n"
+    expect list_orders() == "OK 0\n"
+  })
+}
+
+test "the studio is told if a change to the orders wasn't saved" {
+  with_ann_listening(() => {
+    order("tea 1 1 1")
+    set_disk_fault(:full)
+    expect send("desk", each("ORDER tea 2 2 2\n", "CANCEL tea\n")) == "ERR not_saved\n"
+    expect list_orders() == "OK 1\ntea 1 1 1 0 0\n"
+  })
+}
+
+test "an order shows its clip's plays and holds, with those from before it" {
+  with_break_half_done(() => {
+    sign_in("desk")
+    for name in ["bank", "tea"] { order("{name} 5 1 1") }
+    expect list_orders() == "OK 2\nbank 5 1 1 1 0\ntea 5 1 1 0 1\n"
+    cue("RESUME\n" + entry(3))
+    expect list_orders() == "OK 2\nbank 5 1 1 1 0\ntea 5 1 1 0 0\n"
+  })
+}
+
 // ## Slow listeners
 
 // Publishes frames of 1 KB, and returns how many of them Bo gets, reading as they come.

@@ -1,5 +1,6 @@
 // The lines that clients and the broker send. README.md describes the protocol.
 import ./clips { Label }
+import ./orders { Order, Plays, Rank }
 import ./player { Output }
 import ./units { FrameNumber, FrameSize, Length, Limit, Name, Names }
 
@@ -15,6 +16,9 @@ pub type Command =
   | put_clip(Label)
   | remove_clip(Name)
   | list_clips
+  | put_order(clip: Name, order: Order)
+  | cancel_order(clip: Name)
+  | list_orders
   | total_plays(clip: Name)
   | listener_plays(clip: Name, listener: Name)
   | start_show(FrameSize)
@@ -42,6 +46,13 @@ pub fn parse_command(line: [u8]) -> Command? {
     })
     ["REMOVE", name] => :remove_clip(try Name.of(name))
     ["CLIPS"] => :list_clips
+    ["ORDER", clip, total, per_show, rank] => :put_order(try Name.of(clip), Order {
+      total: try Plays.of(try total.parse_digits(10)),
+      per_show: try Limit.of(try per_show.parse_digits(10)),
+      rank: try Rank.of(try rank.parse_digits(10)),
+    })
+    ["CANCEL", clip] => :cancel_order(try Name.of(clip))
+    ["ORDERS"] => :list_orders
     ["PLAYS", clip] => :total_plays(try Name.of(clip))
     ["PLAYS", clip, listener] => :listener_plays(try Name.of(clip), try Name.of(listener))
     ["START", frame_size] => :start_show(try FrameSize.of(try frame_size.parse_digits(10)))
@@ -79,6 +90,11 @@ pub fn format_label(label: Label) -> Text {
 
 fn format_names(names: Names, empty: Str) -> Text {
   if names.is_empty() { empty } else { names.join(",") }
+}
+
+// Writes an order as the ORDER command takes it.
+pub fn format_order(clip: Name, order: Order) -> Text {
+  "{clip} {order.total} {order.per_show} {order.rank}"
 }
 
 // The bytes that README.md promises a listener.

@@ -2,12 +2,15 @@
 import server/saved_state
 import server/store
 import ./clips { Clip, Offer }
+import ./orders { Order }
 import ./tally { Booking, Job, Tally }
 import ./units { Name }
 
 const max_clips = 1_000
+const max_orders = 1_000
 
-data Total { played: Size }
+// The sum of a clip's tallies.
+pub data Total { played: Size, held: Size = 0 }
 
 // Tallies go by the clip's name, and stay when it's replaced or removed. Otherwise, storing a clip
 // again would let everyone hear it again.
@@ -15,6 +18,7 @@ pub type State {
   clips: store.Table<Name, Clip> = store.Table(max_rows: max_clips, max_history: 1),
   tallies: store.Table<(Name, Name), Tally> = store.Table(),  // By listener, and then by clip.
   totals: store.Table<Name, Total> = store.Table(),           // By clip, for all listeners.
+  orders: store.Table<Name, Order> = store.Table(max_rows: max_orders),
 }
 
 pub State is store.Tables
@@ -71,13 +75,54 @@ pub fn State.all_clips(self) -> List<Clip> { @clips.all().values() }
 // This changes whenever the clips do. The table only counts its edits because it has a history.
 pub fn State.clips_version(self) -> Int { @clips.watch_position() }
 
+// ## Orders
+
+// Makes or replaces a clip's order. Returns false if there's no room for it.
+pub fn State.put_order(edit self, clip: Name, order: Order) -> Bool {
+  claim identical(@tallies, old @tallies)
+  claim every name: Name { @played_by_all(name) == (old self).played_by_all(name) }
+
+  if @orders.size() >= max_orders and not @orders.has(clip) { return false }
+  if not @has_orders() { @recount_holds() }
+  @orders.put(clip, order)
+  true
+}
+
+// Data from before there were orders may have holds that a crash left, which its totals lack. Only
+// orders need that count, so it's put right as the first one is made.
+fn State.recount_holds(edit self) {
+  var counts = Map<Name, Size>()
+  for row in @tallies.all() {
+    held = row.value().holds.size
+    if held > 0 { counts.get_or_insert(row.key().1, 0) += held }
+  }
+
+  for clip, held in counts { @totals.put(clip, Total { ..@total(clip), held }) }
+}
+
+// Returns false if the clip has no order.
+pub fn State.cancel_order(edit self, clip: Name) -> Bool {
+  claim identical(@tallies, old @tallies) and identical(@totals, old @totals)
+
+  if not @orders.has(clip) { return false }
+  @orders.remove(clip)
+  true
+}
+
+pub fn State.has_orders(self) -> Bool { @orders.size() > 0 }
+
+// In the order of their clips' names.
+pub fn State.all_orders(self) -> List<(Name, Order)> { @orders.all().to_list() }
+
 // ## Plays
 
 pub fn State.tally(self, listener: Name, clip: Name) -> Tally {
   @tallies.get((listener, clip)) else Tally()
 }
 
-pub fn State.total_played(self, clip: Name) -> Size { @totals.get(clip)?.played else 0 }
+pub fn State.total(self, clip: Name) -> Total { @totals.get(clip) else Total { played: 0 } }
+
+pub fn State.total_played(self, clip: Name) -> Size { @total(clip).played }
 
 // Returns the clips that a listener may still hear, in the order of their names.
 pub fn State.clips_left_for(self, listener: Name) -> List<Offer> {
@@ -106,7 +151,7 @@ spec fn used_in(row: Tally?) -> Int {
 
 spec fn State.played(self, key: (Name, Name)) -> Int { @tallies.row(key)?.played else 0 }
 
-spec fn State.total(self, clip: Name) -> Int { @totals.row(clip)?.played else 0 }
+spec fn State.played_by_all(self, clip: Name) -> Int { @totals.row(clip)?.played else 0 }
 
 spec fn State.has_distinct_holds(self) -> Bool {
   every booking: Booking { @times_held(booking) <= 1 }
@@ -160,8 +205,9 @@ pub fn State.run_jobs(edit self, jobs: [Job]) {
   }
 
   claim every name: Name {
-    @total(name)
-      <= (old self).total(name) + jobs.count(job => job is :count(booking) and booking.clip == name)
+    @played_by_all(name)
+      <= (old self).played_by_all(name)
+        + jobs.count(job => job is :count(booking) and booking.clip == name)
   }
 
   // A hold stays until a job settles that very booking.
@@ -212,7 +258,7 @@ pub fn State.run_jobs(edit self, jobs: [Job]) {
 fn State.hold(edit self, bookings: [Booking]) {
   claim follows_rules(old self, self)
   claim every key: (Name, Name) { @played(key) == (old self).played(key) }
-  claim identical(@totals, old @totals)
+  claim every name: Name { @played_by_all(name) == (old self).played_by_all(name) }
   claim every booking: Booking {
     if (old self).has_hold(booking) { @has_hold(booking) }
   }
@@ -228,15 +274,18 @@ fn State.hold(edit self, bookings: [Booking]) {
   if bookings.any(booking => @held_tally(booking) is none) { return }
 
   for booking in bookings {
-    if @held_tally(booking) is some(tally) { @tallies.put((booking.listener, booking.clip), tally) }
+    tally = @held_tally(booking) else continue
+    @tallies.put((booking.listener, booking.clip), tally)
+    total = @total(booking.clip)
+    @totals.put(booking.clip, Total { ..total, held: total.held + 1 })
   }
 }
 
 // Returns what the tally would be with this booking held, or none if it can't be.
 fn State.held_tally(self, booking: Booking) -> Tally? {
-  if @is_held(booking) { return none }
   clip = try @clips.get(booking.clip)
   var tally = @tally(booking.listener, booking.clip)
+  if tally.holds.has(booking.id) { return none }
   if tally.hold(booking.id, clip.label.limit) { tally } else { none }
 }
 
@@ -267,7 +316,8 @@ fn State.settle(edit self, booking: Booking, was_played: Bool) {
   }
 
   claim every name: Name {
-    @total(name) == (old self).total(name) + if name == booking.clip { added } else { 0 }
+    @played_by_all(name)
+      == (old self).played_by_all(name) + if name == booking.clip { added } else { 0 }
   }
 
   claim every other: Booking {
@@ -284,7 +334,7 @@ fn State.settle(edit self, booking: Booking, was_played: Bool) {
   var tally = @tallies.get(key) else return
   if not tally.settle(booking.id, was_played) { return }
   if tally.used() == 0 { @tallies.remove(key) } else { @tallies.put(key, tally) }
-  if was_played {
-    @totals.put(booking.clip, Total { played: @total_played(booking.clip) + 1 })
-  }
+  total = @total(booking.clip)
+  played = total.played + if was_played { 1 } else { 0 }
+  @totals.put(booking.clip, Total { played, held: total.held - 1 })
 }

@@ -70,6 +70,35 @@ test "a full store can still replace a clip" {
   expect state.put_clip(clip("clip-0", 2))
 }
 
+fn order_of(total: Int) -> Order { Order { total, per_show: 9, rank: 1 } }
+
+test "a full book of orders can still replace one" {
+  var state = State {}
+  for i in 0..max_orders { expect state.put_order("clip-{i}", order_of(1)) }
+  expect not state.put_order("another", order_of(1))
+  expect state.put_order("clip-0", order_of(2))
+  expect state.cancel_order("clip-1") and state.put_order("another", order_of(1))
+}
+
+test "holds that a crash left before there were orders are counted by the first order" {
+  var state = with_clips()
+  for id, listener in ["ann", "ann", "bo", "cy"] {
+    state.hold([booking(Name(listener), "tea", id)])
+  }
+
+  state.hold([booking("bo", "van", 9)])
+  state.settle(booking("cy", "tea", 3), was_played: true)
+
+  // This is all that was saved in those days.
+  state.totals.clear()
+  state.totals.put("tea", Total { played: 1 })
+
+  state.hold([booking("di", "tea", 4)])
+  expect state.put_order("jam", order_of(5))
+  expect state.total("tea") == Total { played: 1, held: 4 }
+  expect state.total("van") == Total { played: 0, held: 1 }
+}
+
 // Returns whether the rules allow this edit, once Ann has heard the van's clip.
 fn is_allowed(make_edit: fn(edit State)) -> Bool {
   var before = with_clips()
@@ -145,9 +174,9 @@ fn Office.settle(edit self, index: Size, wants_to_play: Bool) {
   }
 }
 
-fn books(state: State) -> (List<Tally>, List<Size>) {
+fn books(state: State) -> (List<Tally>, List<Total>) {
   tallies = listeners.flat_map(listener => clip_names.map(name => state.tally(listener, name)))
-  (tallies, clip_names.map(name => state.total_played(name)))
+  (tallies, clip_names.map(name => state.total(name)))
 }
 
 // A batch that isn't confirmed stays in the backlog, and is run again with any jobs that came
@@ -158,6 +187,11 @@ fn Office.save(edit self, max_bookings: Size, is_confirmed: Bool) {
   var again = copy @state
   again.run_jobs(batch)
   expect books(again) == books(@state)
+  for name in clip_names {
+    tallies = listeners.map(listener => @state.tally(listener, name))
+    expect @state.total(name).played == tallies.sum(tally => tally.played)
+    expect @state.total(name).held == tallies.sum(tally => tally.holds.size)
+  }
 
   if is_confirmed { @jobs.mark_saved(batch.size) } else { @jobs.mark_failed() }
 }

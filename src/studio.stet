@@ -53,6 +53,11 @@ fn run_command(edit connection: Connection) -> Text {
       lines = database.state().all_clips().map(clip => "\n{protocol.format_label(clip.label)}")
       "OK {lines.size}{lines.join("")}"
     }
+    :put_order(clip, order) =>
+      save(state => if state.put_order(clip, order) { "OK" } else { "ERR full" })
+    :cancel_order(clip) =>
+      save(state => if state.cancel_order(clip) { "OK" } else { "ERR missing" })
+    :list_orders => list_orders(database.state())
     :total_plays(clip) => "OK {database.state().total_played(clip)}"
     :listener_plays(clip, listener) => {
       tally = database.state().tally(listener, clip)
@@ -60,6 +65,15 @@ fn run_command(edit connection: Connection) -> Text {
     }
     :start_show(frame_size) => run_show(edit connection, frame_size)
   }
+}
+
+fn list_orders(state: State) -> Text {
+  lines = state.all_orders().map(((clip, order)) => {
+    total = state.total(clip)
+    "\n{protocol.format_order(clip, order)} {total.played} {total.held}"
+  })
+
+  "OK {lines.size}{lines.join("")}"
 }
 
 fn has_memory_for(label: Label) -> Bool {
@@ -71,7 +85,7 @@ fn has_memory_for(label: Label) -> Bool {
 // Returns the reply that `make_change` gave, once its edits are on disk.
 fn save(make_change: pure fn(edit State) -> Text uses nothing) -> Text {
   database.change(rules.no_caller(), (state, _) => make_change(edit state)) catch e {
-    Log.line("can't save a change to the clips: {e}")
+    Log.line("can't save a change to the clips or the orders: {e}")
     if e.had_no_effect() { "ERR not_saved" } else { "ERR maybe_saved" }
   }
 }
