@@ -6,7 +6,9 @@
 must only panic explicitly
 
 import tasks
-import ./tally { Job }
+import ./state { State }
+import ./tally { Booking, Job }
+import ./units { Name }
 
 // The backlog is stalled once a job has waited this long, by the backlog's own clock.
 pub const max_wait = 2s
@@ -23,6 +25,10 @@ pub shared port Backlog = Jobs {
   is_empty,
   has_room,
   oldest,
+  holds_for,
+  count_holds,
+  mark_saving,
+  state_before_save,
   mark_saved,
   mark_failed,
   has_saved,
@@ -35,8 +41,10 @@ type Waiting { job: Job, since: MonotonicTime }
 
 pub type Jobs {
   waiting: Deque<Waiting> = Deque(),
-  saved: Size = 0,    // How many jobs came before those.
-  bookings: Int = 0,  // In the jobs that are waiting.
+  saved: Size = 0,                // How many jobs came before those.
+  bookings: Int = 0,              // In the jobs that are waiting.
+  holds: Map<Name, Int> = Map(),  // How many of those bookings are to be held, by clip.
+  state_before_save: Frozen<State>? = none,
   has_last_save_failed: Bool = false,
   excused: Duration = 0s,
 }
@@ -45,14 +53,26 @@ pub fn new() -> Jobs { Jobs {} }
 
 // Returns a ticket for `has_saved`.
 pub fn Jobs.add(edit self, take job: Job) -> Int {
-  @add_to_bookings(count_bookings(job))
+  @add_to_counts(job, sign: 1)
   @waiting.push_back(Waiting { job, since: @now() })
   job_added.wake_all()
   @saved + @waiting.size
 }
 
-fn Jobs.add_to_bookings(edit self, change: Int) {
-  @bookings = @bookings.checked_add(change) else panic("it only counts bookings that are in memory")
+type Sign = Int where -1 <= it <= 1
+
+fn Jobs.add_to_counts(edit self, job: Job, sign: Sign) {
+  add_to(edit @bookings, sign * count_bookings(job))
+  :hold(bookings) = job else return
+  for booking in bookings {
+    edit count = @holds.get_or_insert(booking.clip, 0)
+    add_to(edit count, sign)
+    if count == 0 { @holds.swap_remove(booking.clip) }
+  }
+}
+
+fn add_to(edit count: Int, change: Int) {
+  count = count.checked_add(change) else panic("it only counts bookings that are in memory")
 }
 
 fn count_bookings(job: Job) -> Size {
@@ -75,19 +95,42 @@ pub fn Jobs.oldest(self, max_bookings: Size) -> List<Job> {
   oldest
 }
 
+// The bookings that are waiting to be held for a listener.
+pub fn Jobs.holds_for(self, listener: Name) -> List<Booking> {
+  var found = List<Booking>()
+  for waiting in @waiting {
+    if waiting.job is :hold(bookings) and bookings.first()?.listener == listener {
+      found.extend(bookings)
+    }
+  }
+
+  found
+}
+
+// How many of a clip's bookings are waiting to be held, for all listeners.
+pub fn Jobs.count_holds(self, clip: Name) -> Int { @holds.get(clip) else 0 }
+
+// The store may show a batch a moment before it's marked as saved here. So during a save, this
+// keeps a State that has none of the jobs that are waiting, and with which none is counted twice.
+pub fn Jobs.mark_saving(edit self, take before: Frozen<State>) { @state_before_save = before }
+
+pub fn Jobs.state_before_save(self) -> Frozen<State>? { @state_before_save }
+
 // Removes the oldest `count` jobs.
 pub fn Jobs.mark_saved(edit self, count: Size) {
   for _ in 0..count {
     done = @waiting.pop_front() else break
-    @add_to_bookings(-count_bookings(done.job))
+    @add_to_counts(done.job, sign: -1)
     @saved += 1
   }
 
+  @state_before_save = none
   @has_last_save_failed = false
   save_ended.wake_all()
 }
 
 pub fn Jobs.mark_failed(edit self) {
+  @state_before_save = none
   @has_last_save_failed = true
   save_ended.wake_all()
 }

@@ -18,6 +18,20 @@ test "the backlog has room again once enough of its bookings are saved" {
   expect jobs.has_room()
 }
 
+test "the backlog knows which holds are waiting, until they're saved" {
+  var jobs = new()
+  van = Booking { ..booking(), clip: "van" }
+  for_bo = Booking { ..booking(), listener: "bo" }
+  _ = jobs.add(:hold([booking(), van]))
+  _ = jobs.add(:hold([for_bo]))
+  _ = jobs.add(:count(booking()))
+  expect jobs.count_holds("tea") == 2 and jobs.holds_for("ann") == [booking(), van]
+
+  jobs.mark_saved(1)
+  expect jobs.count_holds("tea") == 1 and jobs.count_holds("van") == 0
+  expect jobs.holds_for("ann") == [] and jobs.holds_for("bo") == [for_bo]
+}
+
 test "the backlog is stalled while its oldest job is late" {
   var jobs = new()
   first = jobs.add(:count(booking()))

@@ -4,6 +4,7 @@ import server/config
 import server/rules
 import server/saved_state
 import ./backlog { Backlog }
+import ./clips { Offer }
 import ./lineup { Lineup, Slot }
 import ./planner
 import ./rivalry { Rivalries, RivalryCache }
@@ -95,9 +96,26 @@ fn plan_break(listener: Name, slot: Slot) -> Lineup {
   state = database.state()
   rivalries = RivalryCache.get(state.clips_version()) else Frozen.of(Rivalries(state.all_clips()))
   RivalryCache.put(state.clips_version(), rivalries)
-  lineup = planner.plan(slot, state.clips_left_for(listener), rivalries)
+  lineup = planner.plan(slot, offers_for(state, listener), rivalries)
   if lineup.clips.size <= max_excused_clips { Backlog.excuse(Clock.monotonic() - started) }
   lineup
+}
+
+// With orders, the holds in the backlog count as made. Otherwise the whole audience would be
+// planned for an order's last play, or a plan that's going to be refused might keep it from
+// everyone else.
+fn offers_for(state: Frozen<State>, listener: Name) -> List<Offer> {
+  if not state.has_orders() { return state.clips_left_for(listener) }
+
+  saved = Backlog.state_before_save() else state
+  var offers = state.clips_left_for(listener, waiting: Backlog.holds_for(listener))
+  offers.retain(offer => {
+    name = offer.clip.label.name
+    order = state.order(name) else return true
+    saved.total(name).used() + Backlog.count_holds(name) < order.total
+  })
+
+  offers
 }
 
 // Whether the store has given out a State that holds this booking. It only gives out what's synced.
@@ -139,6 +157,7 @@ pub fn finish_saving() {
 // Returns false if the batch may not have been saved. It's safe to try again.
 fn save_batch() -> Bool {
   batch = Backlog.oldest(max_batch_size)
+  Backlog.mark_saving(database.state())
   database.change(rules.no_caller(), (state, tx) => {
     tx.allow_when_full()  // `book_break` stops adding to the tallies before memory runs short.
     state.run_jobs(batch)

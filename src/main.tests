@@ -906,6 +906,101 @@ test "an order shows its clip's plays and holds, with those from before it" {
   })
 }
 
+// ## An order's total
+
+// Publishes an entry point with this number and a break, and returns what Ann hears in it.
+fn next_break(edit number: Int, length: Int = 5) -> Text {
+  run_break(number, length)
+  number += length + 1
+  spots_heard("ann")
+}
+
+const silence = "pad pad pad pad pad"
+
+test "a finished order's clip doesn't play until the order is canceled or raised" {
+  with_ann_listening(() => {
+    var number = 0
+    add_spot("tea", 5)
+    expect next_break(edit number) == "tea"
+    order("tea 1 9 1")
+    order("jam 5 1 2")
+    expect list_orders() == "OK 2\njam 5 1 2 0 0\ntea 1 9 1 1 0\n"
+    expect next_break(edit number) == silence
+
+    expect send("desk", "REMOVE tea\n") == "OK\n"
+    add_spot("tea", 5)
+    expect next_break(edit number) == silence
+
+    expect send("desk", "CANCEL tea\n") == "OK\n"
+    expect next_break(edit number) == "tea"
+    expect send("desk", "CANCEL tea\n") == "ERR missing\n"
+
+    order("tea 3 9 1")
+    expect next_break(edit number) == "tea" and next_break(edit number) == silence
+  })
+}
+
+// Connects listeners with these names, and returns their connections.
+fn gather(names: [Text]) -> List<Text> {
+  devices = List.filled_by(names.size, i => "device-{i}")
+  for i, device in devices { expect send(device, "LISTEN {names[i]} uk\n") == "OK\n" }
+  devices
+}
+
+test "however many orders run out in a break, all their plays go out and nobody is padded" {
+  with_seats(9, () => {
+    for name in ["a", "b", "c", "d", "e", "f"] {
+      store(name, 1)
+      cue("ORDER {name} 1 1 1\n")
+    }
+
+    store("promo", 1)
+    devices = gather(List.filled_by(9, i => "fan-{i}"))
+    start_show()
+    simulate(only: [], () => run_break(1, 1))
+    expect devices.map(spots_heard).sorted().join(" ") == "a b c d e f promo promo promo"
+  })
+}
+
+test "a name's second connection doesn't keep a play that it can't have from someone else" {
+  with_broker(() => {
+    store("tea", 1, limit: 1)
+    cue("ORDER tea 2 9 1\n")
+    devices = gather(["ann", "ann", "bo"])
+    start_show()
+    simulate(only: [], () => run_break(1, 1))
+    heard = devices.map(spots_heard)
+    expect heard[..2].sorted() == ["pad", "tea"] and heard[2] == "tea"
+  })
+}
+
+test "a play that's given back is free for a later break" {
+  with_ann_listening(() => {
+    add_spot("tea", 5)
+    order("tea 1 9 1")
+    cue(entry(0) + "BREAK 5\n" + frames(1, 2))
+    cue("RESUME\n" + entry(3))
+    expect hear("ann") == "s0 xx xx s3"
+
+    var number = 4
+    expect next_break(edit number) == "tea" and next_break(edit number) == silence
+  })
+}
+
+test "a break that's planned as an order is lowered keeps to the new total" {
+  with_ann_listening(() => {
+    for name in ["ale", "promo"] { add_spot(name, 2) }
+    order("ale 9 9 1")
+
+    // The change is still on its way to the disk as the break is planned.
+    set_disk_fault(:slow(800ms))
+    expect send("desk", "ORDER ale 0 9 1\n") == ""
+    run_break(0, 2)
+    wait(5s)
+    expect spots_heard("ann") == "promo" and plays("ale ann") == "0 0"
+  })
+}
+
 // ## Slow listeners
 
 // Publishes frames of 1 KB, and returns how many of them Bo gets, reading as they come.

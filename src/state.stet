@@ -12,6 +12,8 @@ const max_orders = 1_000
 // The sum of a clip's tallies.
 pub data Total { played: Size, held: Size = 0 }
 
+pub fn Total.used(self) -> Int { @played + @held }
+
 // Tallies go by the clip's name, and stay when it's replaced or removed. Otherwise, storing a clip
 // again would let everyone hear it again.
 pub type State {
@@ -46,6 +48,15 @@ pub State is saved_state.Stored {
     )
     kept_plays_stay = tx.keeps_rule("a play is never forgotten", plays_stay)
     proved require kept_plays_stay
+
+    within_totals = after.totals.all_changes(before.totals, (name, earlier, later) => {
+      used = later?.used() else 0
+      used <= (earlier?.used() else 0) or used <= (before.orders.get(name)?.total else used)
+    })
+
+    kept_within_totals =
+      tx.keeps_rule("no clip is given out beyond its order's total", within_totals)
+    proved require kept_within_totals
   }
 }
 
@@ -109,6 +120,8 @@ pub fn State.cancel_order(edit self, clip: Name) -> Bool {
   true
 }
 
+pub fn State.order(self, clip: Name) -> Order? { @orders.get(clip) }
+
 pub fn State.has_orders(self) -> Bool { @orders.size() > 0 }
 
 // In the order of their clips' names.
@@ -124,10 +137,14 @@ pub fn State.total(self, clip: Name) -> Total { @totals.get(clip) else Total { p
 
 pub fn State.total_played(self, clip: Name) -> Size { @total(clip).played }
 
-// Returns the clips that a listener may still hear, in the order of their names.
-pub fn State.clips_left_for(self, listener: Name) -> List<Offer> {
+// Returns the clips that a listener may still hear, in the order of their names. `waiting` has
+// bookings of that listener's that count as held, whether or not they're saved yet.
+pub fn State.clips_left_for(self, listener: Name, waiting: [Booking] = []) -> List<Offer> {
   var used = Map<Name, Int>()
   for row in @tallies.all().under(listener) { used[row.key().1] = row.value().used() }
+  for booking in waiting {
+    if not @is_held(booking) { used.increment(booking.clip) }
+  }
 
   var left = @all_clips().map(clip => Offer { clip, heard: used.get(clip.label.name) else 0 })
   left.retain(offer => offer.heard < offer.clip.label.limit)
@@ -136,6 +153,17 @@ pub fn State.clips_left_for(self, listener: Name) -> List<Offer> {
 
 // The rules above, in the form that a loop's proof needs.
 spec fn follows_rules(before: State, after: State) -> Bool {
+  keeps_limits(before, after) and keeps_totals(before, after)
+}
+
+spec fn keeps_totals(before: State, after: State) -> Bool {
+  identical(after.orders, before.orders) and every name: Name {
+    after.given_out(name) <= before.given_out(name)
+      or if before.orders.row(name) is some(order) { after.given_out(name) <= order.total }
+  }
+}
+
+spec fn keeps_limits(before: State, after: State) -> Bool {
   identical(after.clips, before.clips) and every key: (Name, Name) {
     spec earlier = before.tallies.row(key)
     spec later = after.tallies.row(key)
@@ -152,6 +180,10 @@ spec fn used_in(row: Tally?) -> Int {
 spec fn State.played(self, key: (Name, Name)) -> Int { @tallies.row(key)?.played else 0 }
 
 spec fn State.played_by_all(self, clip: Name) -> Int { @totals.row(clip)?.played else 0 }
+
+spec fn State.given_out(self, clip: Name) -> Int {
+  if @totals.row(clip) is some(total) { total.played + total.held } else { 0 }
+}
 
 spec fn State.has_distinct_holds(self) -> Bool {
   every booking: Booking { @times_held(booking) <= 1 }
@@ -170,6 +202,7 @@ spec fn State.can_hold(self, booking: Booking) -> Bool {
   not @has_hold(booking)
     and @clips.row(booking.clip) is some(clip)
     and used_in(@tallies.row((booking.listener, booking.clip))) < clip.label.limit
+    and if @orders.row(booking.clip) is some(order) { @given_out(booking.clip) < order.total }
 }
 
 // Whether there's nothing to hold of these bookings, or one of them can't be held.
@@ -253,8 +286,8 @@ pub fn State.run_jobs(edit self, jobs: [Job]) {
   }
 }
 
-// Holds all of one break's bookings. It holds none if a clip has been removed or its limit is used
-// up, or if any of them is already held.
+// Holds all of one break's bookings. It holds none if a clip has been removed, if its limit or its
+// order is used up, or if any of them is already held.
 fn State.hold(edit self, bookings: [Booking]) {
   claim follows_rules(old self, self)
   claim every key: (Name, Name) { @played(key) == (old self).played(key) }
@@ -284,6 +317,10 @@ fn State.hold(edit self, bookings: [Booking]) {
 // Returns what the tally would be with this booking held, or none if it can't be.
 fn State.held_tally(self, booking: Booking) -> Tally? {
   clip = try @clips.get(booking.clip)
+  if @order(booking.clip) is some(order) and @total(booking.clip).used() >= order.total {
+    return none
+  }
+
   var tally = @tally(booking.listener, booking.clip)
   if tally.holds.has(booking.id) { return none }
   if tally.hold(booking.id, clip.label.limit) { tally } else { none }

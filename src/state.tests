@@ -80,6 +80,29 @@ test "a full book of orders can still replace one" {
   expect state.cancel_order("clip-1") and state.put_order("another", order_of(1))
 }
 
+test "a break's clips are only held while their orders have plays left" {
+  var state = with_clips()
+  state.hold([booking("ann", "tea", 1)])
+  state.settle(booking("ann", "tea", 1), was_played: true)
+  expect state.put_order("tea", order_of(2))
+  state.hold([booking("bo", "tea", 2)])
+
+  third = [booking("cy", "van", 3), booking("cy", "tea", 4)]
+  state.hold(third)
+  expect left_for(state, "cy") == "tea:0 van:0"
+
+  state.settle(booking("bo", "tea", 2), was_played: false)
+  state.hold(third)
+  expect state.is_holding(third)
+}
+
+test "a booking that's waiting counts once, whether or not it's been saved" {
+  var state = with_clips()
+  waiting = [booking("ann", "tea", 1), booking("ann", "van", 2)]
+  if each(true, false) { state.hold(waiting) }
+  expect state.clips_left_for("ann", waiting).map(offer => offer.heard) == [1]
+}
+
 test "holds that a crash left before there were orders are counted by the first order" {
   var state = with_clips()
   for id, listener in ["ann", "ann", "bo", "cy"] {
@@ -99,9 +122,10 @@ test "holds that a crash left before there were orders are counted by the first 
   expect state.total("van") == Total { played: 0, held: 1 }
 }
 
-// Returns whether the rules allow this edit, once Ann has heard the van's clip.
+// Returns whether the rules allow this edit, once Ann has had one of the van's two plays.
 fn is_allowed(make_edit: fn(edit State)) -> Bool {
   var before = with_clips()
+  expect before.put_order("van", order_of(2))
   before.hold([booking("ann", "van", 1)])
   before.settle(booking("ann", "van", 1), was_played: true)
 
@@ -117,6 +141,11 @@ test "the store refuses a hold that's over the limit, and the loss of a play" {
   expect not is_allowed(state => {
     _ = state.tallies.update(("ann", "van"), tally => { _ = tally.hold(HoldId(2), 9) })
   })
+}
+
+test "the store refuses a play beyond an order's total, but lets the total be lowered" {
+  expect not is_allowed(state => state.totals.put("van", Total { played: 1, held: 2 }))
+  expect is_allowed(state => { _ = state.put_order("van", order_of(0)) })
 }
 
 // ## Running a batch again
@@ -200,14 +229,16 @@ test "any batch can be run again, and in the end no hold is left and no play is 
   var rng = random.new(seed), office = Office {}
   for _ in 0..200 {
     name = clip_names[rng.below(clip_names.size)]
-    match rng.below(20) {
+    match rng.below(23) {
       0..=4 => office.book(listeners[rng.below(2)], clip_names.filter(_ => rng.below(2) == 0))
       5..=14 => if office.unsettled.size > 0 {
         office.settle(rng.below(office.unsettled.size), wants_to_play: rng.below(8) == 0)
       }
       15..=16 => office.save(1 + rng.below(30), is_confirmed: rng.below(3) > 0)
       17..=18 => expect office.state.put_clip(clip(name, 1, limit: 1 + rng.below(4)))
-      else => _ = office.state.remove_clip(name)
+      19 => _ = office.state.remove_clip(name)
+      20..=21 => expect office.state.put_order(name, order_of(rng.below(6)))
+      else => _ = office.state.cancel_order(name)
     }
   }
 
