@@ -49,7 +49,10 @@ spec fn is_meant_for(region: Name, clip: Clip) -> Bool {
 
 pub fn serve(edit connection: Connection, name: Name, region: Name) {
   // Its breaks are planned for its own name and region, and it gets no other region's clips.
-  claim before bookkeeper.book_break(listener, slot) { listener == name and slot.region == region }
+  claim before bookkeeper.book_break(listener, _, slot) {
+    listener == name and slot.region == region
+  }
+
   claim before protocol.write_output(_, output) {
     if output is :clip_frame(_, clip, _) { is_meant_for(region, clip) }
   }
@@ -57,7 +60,7 @@ pub fn serve(edit connection: Connection, name: Name, region: Name) {
   // It gets no frame of a clip until a play of that clip is held on disk in its name.
   claim before protocol.write_output(_, output) {
     if output is :clip_frame(_, clip, _) {
-      any bookkeeper.book_break(_, _) returned booked {
+      any bookkeeper.book_break(_, _, _) returned booked {
         any hold in booked.1 {
           is_play_of(hold.booking, name, clip) and bookkeeper.was_seen_on_disk(hold.booking)
         }
@@ -135,12 +138,16 @@ fn Session.handle(edit self, edit connection: Connection, event: Event) {
 
   // The player's clips are booked for this very break, whenever the listener will hear it.
   claim before Player.start_break(_, lineup) {
-    event is :break_start(length, frame_size)
+    event is :break_start(length, frame_size, _)
       and lineup.slot.length == length
       and lineup.slot.frame_size == frame_size
   }
 
-  claim if succeeds and event is :break_start(_, _) and old @player.has_entered {
+  claim before bookkeeper.book_break(_, booked_for, _) {
+    event is :break_start(_, _, show) and booked_for == show
+  }
+
+  claim if succeeds and event is :break_start(_, _, _) and old @player.has_entered {
     Player.start_break called
   }
 
@@ -176,9 +183,10 @@ fn Session.handle(edit self, edit connection: Connection, event: Event) {
       }
   }
 
-  if event is :break_start(length, frame_size) and @player.has_entered {
+  if event is :break_start(length, frame_size, show) and @player.has_entered {
     @flush(edit connection)
-    (lineup, holds) = bookkeeper.book_break(@name, Slot { length, frame_size, region: @region })
+    (lineup, holds) =
+      bookkeeper.book_break(@name, show, Slot { length, frame_size, region: @region })
     @player.start_break(lineup)
     @holds = holds
   }

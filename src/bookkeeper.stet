@@ -8,9 +8,10 @@ import ./clips { Offer }
 import ./lineup { Lineup, Slot }
 import ./planner
 import ./rivalry { Rivalries, RivalryCache }
+import ./show_tallies { ShowTallies }
 import ./state { database, State }
 import ./tally { Booking, HoldId }
-import ./units { Name }
+import ./units { Name, ShowId }
 
 // A plan is made again if another connection with the listener's name took one of its clips first.
 const max_plans = 4
@@ -24,11 +25,13 @@ const retry_delay = 1s
 const max_finish_time = 10s
 
 // A play that's held on disk. However this is dropped, the play is given back.
-pub unique type Hold { pub readonly booking: Booking } cleanup give_back(booking)
+pub unique type Hold { pub readonly booking: Booking, show: ShowId }
+  cleanup give_back(booking, show)
 
-fn give_back(booking: Booking) {
+fn give_back(booking: Booking, show: ShowId) {
   claim before Backlog.add(job) { job == :give_back(booking) }
 
+  ShowTallies.give_back(show, booking)
   _ = Backlog.add(:give_back(booking))
 }
 
@@ -39,6 +42,7 @@ pub fn Hold.keep(take self) -> Booking {
   claim if succeeds { give_back never returned _ }
 
   booking = copy @booking
+  ShowTallies.keep(@show, booking.id)
   @cancel_cleanup()
   booking
 }
@@ -52,7 +56,7 @@ pub fn count_as_played(take booking: Booking) {
 
 // Plans a listener's break. Returns the lineup, and a hold for each of its clips, in order. If
 // holds can't be saved in time, the lineup is empty, since the listener's audio waits meanwhile.
-pub fn book_break(listener: Name, slot: Slot) -> (Lineup, List<Hold>) {
+pub fn book_break(listener: Name, show: ShowId, slot: Slot) -> (Lineup, List<Hold>) {
   claim result.0.slot == slot and result.1.size == result.0.clips.size
   claim if result.0.clips.size > 0 { last save_holds returned true }
 
@@ -71,7 +75,7 @@ pub fn book_break(listener: Name, slot: Slot) -> (Lineup, List<Hold>) {
       break
     }
 
-    lineup = plan_break(listener, slot)
+    lineup = plan_break(listener, show, slot)
     if lineup.clips.is_empty() { break }
 
     bookings = lineup.clips.map(clip => Booking {
@@ -81,22 +85,23 @@ pub fn book_break(listener: Name, slot: Slot) -> (Lineup, List<Hold>) {
     })
 
     // These come first, so that whatever is saved after this task gives up is given back.
-    holds = bookings.map(booking => Hold { booking })
+    holds = bookings.map(booking => Hold { booking, show })
     prove every i in 0..bookings.size { bookings[i].listener == listener }
     prove every i in 0..bookings.size { bookings[i].clip == lineup.clips[i].label.name }
     prove every i in 0..holds.size { holds[i].booking == bookings[i] }
+    if not hold_in_show(show, bookings) { break }
     if save_holds(bookings, deadline) { return (lineup, holds) }
   }
 
   (Lineup(slot), [])
 }
 
-fn plan_break(listener: Name, slot: Slot) -> Lineup {
+fn plan_break(listener: Name, show: ShowId, slot: Slot) -> Lineup {
   started = Clock.monotonic()
   state = database.state()
   rivalries = RivalryCache.get(state.clips_version()) else Frozen.of(Rivalries(state.all_clips()))
   RivalryCache.put(state.clips_version(), rivalries)
-  lineup = planner.plan(slot, offers_for(state, listener), rivalries)
+  lineup = planner.plan(slot, offers_for(state, listener, show), rivalries)
   if lineup.clips.size <= max_excused_clips { Backlog.excuse(Clock.monotonic() - started) }
   lineup
 }
@@ -104,7 +109,7 @@ fn plan_break(listener: Name, slot: Slot) -> Lineup {
 // With orders, the holds in the backlog count as made. Otherwise the whole audience would be
 // planned for an order's last play, or a plan that's going to be refused might keep it from
 // everyone else.
-fn offers_for(state: Frozen<State>, listener: Name) -> List<Offer> {
+fn offers_for(state: Frozen<State>, listener: Name, show: ShowId) -> List<Offer> {
   if not state.has_orders() { return state.clips_left_for(listener) }
 
   saved = Backlog.state_before_save() else state
@@ -113,9 +118,20 @@ fn offers_for(state: Frozen<State>, listener: Name) -> List<Offer> {
     name = offer.clip.label.name
     order = state.order(name) else return true
     saved.total(name).used() + Backlog.count_holds(name) < order.total
+      and ShowTallies.used(show, listener, name) < order.per_show
   })
 
   offers
+}
+
+// Returns false if the show is forgotten, or an order doesn't allow one of these again in it.
+fn hold_in_show(show: ShowId, bookings: [Booking]) -> Bool {
+  state = database.state()
+  for booking in bookings {
+    if not ShowTallies.hold(show, booking, state.order(booking.clip)?.per_show) { return false }
+  }
+
+  true
 }
 
 // Whether the store has given out a State that holds this booking. It only gives out what's synced.

@@ -6,6 +6,7 @@ must only panic explicitly
 
 import tasks
 import ./show { Event }
+import ./units { ShowId }
 
 pub const max_events = 1_000  // That's 20 seconds of 20 ms frames.
 pub const event_added = tasks.Notify.new()
@@ -18,18 +19,20 @@ pub shared port Feed = Events {
   end_position,
   get,
   has_show_ended_since,
+  oldest_show,
 }
 
 pub type Events {
   events: Deque<Frozen<Event>> = Deque(),
   dropped: Size = 0,  // How many events came before those.
   shows_started: Size = 0,
+  shows_dropped: Size = 0,  // How many ended in the events that were dropped.
   is_on_air: Bool = false,
   last_show_end: Int? = none,  // Its position, which is remembered after the event is dropped.
 }
 
 // The right to publish. However its connection ends, the listeners are told that the show is over.
-pub unique type OnAir { show_id: Size } cleanup Feed.go_off_air(show_id)
+pub unique type OnAir { pub readonly show_id: ShowId } cleanup Feed.go_off_air(show_id)
 
 pub fn new() -> Events { Events {} }
 
@@ -44,7 +47,7 @@ pub fn Events.go_on_air(edit self) -> OnAir? {
 }
 
 // A cleanup may run twice, and the second run mustn't end someone else's show.
-pub fn Events.go_off_air(edit self, show_id: Size) {
+pub fn Events.go_off_air(edit self, show_id: ShowId) {
   if not @is_on_air or show_id != @shows_started { return }
   @is_on_air = false
   @last_show_end = @end_position()
@@ -59,7 +62,7 @@ pub fn Events.add(edit self, take event: Frozen<Event>) {
   }
 
   if @events.size >= max_events {
-    _ = @events.pop_front()
+    if @events.pop_front()?.value is some(:end) { @shows_dropped += 1 }
     @dropped += 1
   }
 
@@ -77,6 +80,9 @@ pub fn Events.end_position(self) -> Int { @dropped + @events.size }
 pub fn Events.has_show_ended_since(self, position: Int) -> Bool {
   @last_show_end is some(end) and end >= position
 }
+
+// A listener that's still in an earlier show than this one skips ahead, and hears no more of it.
+pub fn Events.oldest_show(self) -> ShowId { @shows_dropped + 1 }
 
 pub fn Events.get(self, position: Int) -> Frozen<Event>? {
   claim (result is not none) == (@dropped <= position < @dropped + @events.size)

@@ -17,6 +17,7 @@ import ./feed { Feed }
 import ./protocol
 import ./rivalry { RivalryCache }
 import ./seats { Seats }
+import ./show_tallies { ShowTallies }
 import ./state { database, State }
 import ./studio
 import ./talk
@@ -60,6 +61,9 @@ claim never uses Backlog.add except [
 claim never uses State.run_jobs except [bookkeeper.save_batch]
 claim never uses State.settle except [State.run_jobs]
 
+// A listener's count for a show only goes down when a clip is given back.
+claim never uses ShowTallies.give_back except [bookkeeper.give_back]
+
 // Listeners leave this many connections free for the studio.
 const studio_connections = 16
 
@@ -90,6 +94,7 @@ fn main() {
   with saved_state.Store = database.open(),
       Feed = feed.new(),
       Backlog = backlog.new(),
+      ShowTallies = show_tallies.new(),
       RivalryCache = rivalry.new_cache(),
       Seats = seats.new(min(room, options.max_listeners else room)) {
     database.upkeep().run(() => serve(options.listen, tokens))

@@ -1001,6 +1001,86 @@ test "a break that's planned as an order is lowered keeps to the new total" {
   })
 }
 
+// ## Each show
+
+fn next_show() {
+  cue("END\n")
+  start_show()
+}
+
+test "plays from before an order count in their own show, and not in the next" {
+  with_tea_heard(() => {
+    var number = 3
+    order("tea 100 2 1")
+    expect next_break(edit number, 2) == "tea" and next_break(edit number, 2) == "pad pad"
+    next_show()
+    expect next_break(edit number, 2) == "tea" and next_break(edit number, 2) == "tea"
+    expect next_break(edit number, 2) == "pad pad"
+  })
+}
+
+test "connections that share a name share its plays for the show" {
+  with_seats(6, () => {
+    for name in ["ale", "promo"] { store(name, 1, limit: 9) }
+    cue("ORDER ale 100 2 1\n")
+    devices = gather(List.filled(6, Text("ann")))
+    start_show()
+    simulate(only: [], () => {
+      run_break(1, 1)
+      run_break(3, 1)
+    })
+
+    heard = devices.map(spots_heard).join(" ")
+    expect heard.count("ale") == 2 and heard.count("promo") == 9
+  })
+}
+
+test "a listener that's still in the last show keeps to each show's own count" {
+  with_broker(() => {
+    audio = "x".repeat(1023) + "\n"
+    cue("CLIP tea 1 1024 9 * -\n{audio}")
+    cue("ORDER tea 100 2 1\n")
+    for device in ["ann", "bo"] { expect send(device, "LISTEN ann uk\n") == "OK\n" }
+    cue("START 1024\n{audio}")
+    publish("ENTRY 0\n{audio}")
+    expect receive("bo") == "ENTRY 0 1024\n{audio}"
+
+    // Ann's first connection stops reading, and her second goes on into the next show.
+    expect publish_large(1, 100) == 100
+    breaks =
+      List.filled_by(3, i => "BREAK 1\nFRAME {101 + 2 * i}\n{audio}ENTRY {102 + 2 * i}\n{audio}")
+    in_first_show = each(1, 3)
+    for text in breaks[..in_first_show] { cue(text) }
+    expect receive("bo").count("tea 1/1") == min(in_first_show, 2)
+
+    cue("END\n")
+    cue("START 1024\n{audio}ENTRY 100\n{audio}")
+    cue(breaks[0])
+    expect receive("bo").count("tea 1/1") == 1
+
+    (first_show, second_show) = receive("ann").cut_text("END\n")
+    expect first_show.count("tea 1/1") == 2 - min(in_first_show, 2)
+    expect second_show?.count("tea 1/1") == 1
+  })
+}
+
+test "a long show remembers its plays, after the last show is forgotten" {
+  with_tea_heard(() => {
+    var number = 0
+    order("tea 100 1 1")
+    next_show()
+    expect next_break(edit number, 2) == "tea"
+    for _ in 0..3 {
+      publish(frames(number, number + feed.max_events / 2 - 1))
+      number += feed.max_events / 2
+      expect next_break(edit number, 2) == "pad pad"
+    }
+
+    order("tea 100 2 1")
+    expect next_break(edit number, 2) == "tea"
+  })
+}
+
 // ## Slow listeners
 
 // Publishes frames of 1 KB, and returns how many of them Bo gets, reading as they come.

@@ -51,7 +51,7 @@ pub fn Player.play(edit self, event: Event) -> Output? {
   // ends.
   claim @has_entered == match event {
     :show_frame(frame) => old @has_entered or frame.is_entry
-    :break_start(_, _) | :break_frame(_, _) => old @has_entered
+    :break_start(_, _, _) | :break_frame(_, _) => old @has_entered
     :end => false
   }
 
@@ -70,7 +70,7 @@ pub fn Player.play(edit self, event: Event) -> Output? {
         result is some(:padding(sent, _)) and sent == number and @clip_frames_left() == 0
       }
     }
-    :break_start(_, _) => result is none
+    :break_start(_, _, _) => result is none
     :end => result is some(:end)
   }
 
@@ -101,7 +101,7 @@ pub fn Player.play(edit self, event: Event) -> Output? {
       @leave_clips()
       :show_frame(frame)
     }
-    :break_start(_, _) => none
+    :break_start(_, _, _) => none
     :break_frame(number, padding) => {
       if not @has_entered { return none }
       if not @upcoming.is_empty() { return @next_clip_frame(number) }

@@ -4,7 +4,7 @@ import ./units { Length }
 
 // A show and one listener. Its clips are "a", of two frames, and "b", of three.
 type Rig {
-  show: Show = Show(1, [0]),
+  show: Show = Show(id: 1, frame_size: 1, padding: [0]),
   player: Player = Player(),
   next_number: Size = 0,
   heard: List<Text> = [],

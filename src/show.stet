@@ -3,7 +3,7 @@
 //
 // The studio goes on sending frames during a break, and each is replaced by one frame of a clip or
 // of padding. So the studio is the only clock, and there's nothing to drift from.
-import ./units { FrameNumber, FrameSize, Length }
+import ./units { FrameNumber, FrameSize, Length, ShowId }
 
 // A decoder can start at an entry point, with none of the frames that came before it.
 pub data Frame { number: FrameNumber, is_entry: Bool, audio: List<u8> }
@@ -13,11 +13,12 @@ pub type Padding = Frozen<List<u8>>
 
 pub type Event =
   | show_frame(Frame)
-  | break_start(length: Length, frame_size: FrameSize)
+  | break_start(length: Length, frame_size: FrameSize, show: ShowId)
   | break_frame(number: FrameNumber, padding: Padding)
   | end
 
 pub type Show {
+  id: ShowId,
   pub readonly frame_size: FrameSize,
   padding: Padding,
   last_number: FrameNumber? = none,
@@ -30,10 +31,10 @@ pub type Show {
 
 pub data OutOfOrder {}
 
-pub fn Show.new(frame_size: FrameSize, take padding: List<u8>) -> Show {
+pub fn Show.new(id: ShowId, frame_size: FrameSize, take padding: List<u8>) -> Show {
   require padding.size == frame_size
 
-  Show { frame_size, padding: Frozen.of(padding) }
+  Show { id, frame_size, padding: Frozen.of(padding) }
 }
 
 pub fn Show.add_frame(edit self, take frame: Frame) -> Event fails OutOfOrder {
@@ -70,7 +71,7 @@ pub fn Show.add_frame(edit self, take frame: Frame) -> Event fails OutOfOrder {
 pub fn Show.start_break(edit self, length: Length) -> Event? {
   claim (result is not none) == old @is_after_show_frame
   claim if result is some(event) {
-    event == :break_start(length, @frame_size) and @break_frames_left == length
+    event == :break_start(length, @frame_size, @id) and @break_frames_left == length
   }
 
   claim if result is none { identical(self, old self) }
@@ -78,7 +79,7 @@ pub fn Show.start_break(edit self, length: Length) -> Event? {
   if not @is_after_show_frame { return none }
   @is_after_show_frame = false
   @break_frames_left = length
-  :break_start(length, @frame_size)
+  :break_start(length, @frame_size, @id)
 }
 
 // Ends the break early. The studio may ask just too late, so it's no mistake if there's no break.

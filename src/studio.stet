@@ -7,6 +7,7 @@ import ./clips { Label, Recording }
 import ./feed { Feed }
 import ./protocol
 import ./show { Frame, Show }
+import ./show_tallies { ShowTallies }
 import ./state { database, State }
 import ./units { FrameSize }
 
@@ -92,8 +93,9 @@ fn save(make_change: pure fn(edit State) -> Text uses nothing) -> Text {
 
 // Publishes a show until it ends, and returns the last reply.
 fn run_show(edit connection: Connection, frame_size: FrameSize) -> Text {
-  var show = Show(frame_size, padding: connection.read_exact(frame_size))
+  padding = connection.read_exact(frame_size)
   on_air = Feed.go_on_air() else return "ERR on_air"
+  var show = Show(on_air.show_id, frame_size, padding)
   off_air_timeout = replace(edit connection.idle_timeout, on_air_timeout)
   connection.send("OK\n")
   loop {
@@ -106,6 +108,7 @@ fn run_show(edit connection: Connection, frame_size: FrameSize) -> Text {
         if number % frames_per_turn == 0 { _ = tasks.yield_now() }
       }
       :start_break(length) => if show.start_break(length) is some(event) {
+        ShowTallies.forget_before(Feed.oldest_show())
         if not config.has_memory_for_growth() {
           Log.line("memory is short, so this break is padded")
         }

@@ -12,6 +12,7 @@ pub type FrameSize = Int where 1 <= it <= max_frame_size  // In bytes.
 pub type Length = Int where 1 <= it <= max_frames         // Of a clip or a break, in frames.
 pub type Limit = Int where 1 <= it <= 1_000_000_000       // How often one listener may hear a clip.
 pub type FrameNumber = Int where 0 <= it
+pub type ShowId = Size  // Each process counts its shows from 1.
 
 fn is_name(text: Str) -> Bool {
   1 <= text.size <= 64
