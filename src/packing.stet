@@ -1,4 +1,5 @@
 // Chooses lengths that add up to as much of a break as possible, which is the subset-sum problem.
+import bitset { BitSet }
 import ./totals { Move, Totals }
 import ./units { Length }
 
@@ -17,40 +18,60 @@ pub fn pack(lengths: [Length], room: Length) -> List<Size> {
 }
 
 // Like `pack`, but its choice can be put in an order that has no two of a group side by side. The
-// indexes count through the groups, and then through the loners, which are in no group.
+// indexes count through the groups, and then through the loners, which are in no group. The choice
+// has all the `required` indexes, or is empty if none can.
 //
 // There's such an order just if the chosen lengths can be paired off, with at most one left over,
 // so that no pair is from one group. So this goes through the groups in turn, and each length that
 // it takes either pairs with one that's waiting, or waits itself.
-pub fn pack_apart(groups: [List<Length>], loners: [Length], room: Length) -> List<Size> {
+pub fn pack_apart(
+  groups: [List<Length>],
+  loners: [Length],
+  room: Length,
+  required: BitSet = BitSet(),
+) -> List<Size> {
   top = most_waiting(groups, loners, room)
+  last_required = required.last() else -1
   var totals = Totals(room, layers: 2 * (top + 1)), index: Size = 0
   totals.extend(Move { from: pairing_layer(0), to: any_layer(0) })
   for group in groups + loners.map(length => List.filled(1, length)) {
     for length in group {
-      if totals.highest(fullest_layer(totals)) == room { break }
+      if index > last_required and totals.highest(fullest_layer(totals)) == room { break }
 
-      // Each layer is read before it's changed, so no length is used twice.
-      for n in reverse 0..top {
-        totals.extend(Move { from: any_layer(n), to: any_layer(n + 1), index, length })
-      }
-
-      for n in 0..top {
-        if totals.extend(Move { from: pairing_layer(n + 1), to: pairing_layer(n), index, length }) {
-          totals.extend(Move { from: pairing_layer(n), to: any_layer(n) })
-        }
-      }
-
+      add_length(edit totals, top, index, length, is_required: required.has(index))
       index += 1
     }
 
-    if totals.highest(fullest_layer(totals)) == room { break }
+    if index > last_required and totals.highest(fullest_layer(totals)) == room { break }
     for n in 1..=top {
       totals.extend(Move { from: any_layer(n), to: pairing_layer(n) })
     }
   }
 
   totals.trace(fullest_layer(totals))
+}
+
+// Each layer is read before it's changed, so no length is used twice. If the length is required,
+// the totals that lack it are dropped.
+fn add_length(edit totals: Totals, top: Size, index: Size, length: Length, is_required: Bool) {
+  for n in reverse 0..=top {
+    if is_required { totals.clear(any_layer(n)) }
+    if n > 0 {
+      totals.extend(Move { from: any_layer(n - 1), to: any_layer(n), index, length })
+    }
+  }
+
+  for n in 0..=top {
+    if is_required { totals.clear(pairing_layer(n)) }
+    if n < top and totals.extend(Move {
+      from: pairing_layer(n + 1),
+      to: pairing_layer(n),
+      index,
+      length,
+    }) {
+      totals.extend(Move { from: pairing_layer(n), to: any_layer(n) })
+    }
+  }
 }
 
 // These two have totals that leave n lengths waiting. In the first, they're all from earlier

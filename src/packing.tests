@@ -1,3 +1,5 @@
+import random
+
 expect pack([], 5) == []
 expect pack([6, 7], 5) == []
 expect pack([4, 3, 2], 5) == [1, 2]        // Taking the first that fits would leave a gap.
@@ -7,6 +9,8 @@ expect pack([100_000, 99_999, 1], 100_000) == [0]
 expect pack_apart([[2, 3, 4]], [], 9) == [2]
 expect pack_apart([[2, 3, 4]], [1], 9) == [1, 2, 3]
 expect pack_apart([[1], [1], [1, 1, 1, 1]], [], 9).size == 5
+expect pack_apart([[2, 3, 4]], [1], 9, required: BitSet.of([0])) == [0, 2, 3]
+expect pack_apart([[2, 3]], [5], 9, required: BitSet.of([0, 1])) == []
 
 type Short = Int where 1 <= it <= 150
 type Few = List<Short> where it.size <= 10
@@ -35,6 +39,22 @@ test "with groups, it's as full as any subset that can keep them apart" (
   loners: Handful,
   room: Room,
 ) {
+  check_apart(groups, loners, room, required: [])
+}
+
+test "with required lengths, it's as full as any such subset that has them" (
+  groups: Groups,
+  loners: Handful,
+  room: Room,
+  seed: u64,
+) {
+  var rng = random.new(seed)
+  count = groups.sum(group => group.size) + loners.size
+  required = List.filled_by(count, i => Size(i)).filter(_ => rng.below(3) == 0)
+  check_apart(groups, loners, room, required)
+}
+
+fn check_apart(groups: Groups, loners: Handful, room: Room, required: [Size]) {
   lengths = groups.flat_map(group => copy group) + loners
   var group_ids = List<Int>()
   for id, group in groups { group_ids.grow_by(group.size, id) }
@@ -43,12 +63,22 @@ test "with groups, it's as full as any subset that can keep them apart" (
   for mask in 0..(1 << lengths.size) {
     subset = List.filled_by(lengths.size, i => Size(i)).filter(i => ((mask >> i) & 1) == 1)
     total = subset.sum(i => Int(lengths[i]))
-    if best_total < total <= room and can_part(subset, group_ids) { best_total = total }
+    if best_total < total <= room
+        and can_part(subset, group_ids)
+        and required.all(i => subset.has(i)) {
+      best_total = total
+    }
   }
 
-  chosen = pack_apart(groups.map(group => to_lengths(group)), to_lengths(loners), room)
+  chosen = pack_apart(
+    groups.map(group => to_lengths(group)),
+    to_lengths(loners),
+    room,
+    BitSet.of(required),
+  )
   expect chosen.sum(i => Int(lengths[i])) == best_total
   expect can_part(chosen, group_ids) and Set.of(chosen).size == chosen.size
+  expect chosen.is_empty() or required.all(i => chosen.has(i))
 }
 
 fn to_lengths(shorts: [Short]) -> List<Length> { shorts.map(length => Length(length)) }

@@ -24,17 +24,14 @@ fn word_of(total: Int) -> Int { total / 64 + 1 }
 
 // Layer 0 starts with the total 0, and the others with nothing.
 pub fn Totals.new(room: Length, layers: Size) -> Totals {
-  var reached = List.filled(word_of(room) + 1, u64(0))
-  reached[word_of(room)] = ~u64(1) <<% (room % 64)
-  var totals = Totals {
-    room,
-    layers: List.filled(layers, Layer { reached, lowest: room + 1 }),
-    fresh: reached,
-  }
-
+  empty = Layer(room)
+  var totals = Totals { room, layers: List.filled(layers, empty), fresh: empty.reached }
   totals.layers[0].add(word_of(0), bits: 1)
   totals
 }
+
+// Empties a layer. The totals that it has already passed on can still be traced.
+pub fn Totals.clear(edit self, layer: Size) { @layers[layer] = Layer(@room) }
 
 // This is 0 for an empty layer.
 pub fn Totals.highest(self, layer: Size) -> Int { @layers[layer].highest }
@@ -80,6 +77,12 @@ pub fn Totals.trace(self, last_layer: Size) -> List<Size> {
   }
 
   chosen.reversed()
+}
+
+fn Layer.new(room: Length) -> Layer {
+  var reached = List.filled(word_of(room) + 1, u64(0))
+  reached[word_of(room)] = ~u64(1) <<% (room % 64)
+  Layer { reached, lowest: room + 1 }
 }
 
 fn Layer.add(edit self, word: Int, bits: u64) {
