@@ -113,13 +113,17 @@ fn offers_for(state: Frozen<State>, listener: Name, show: ShowId) -> List<Offer>
   if not state.has_orders() { return state.clips_left_for(listener) }
 
   saved = Backlog.state_before_save() else state
-  var offers = state.clips_left_for(listener, waiting: Backlog.holds_for(listener))
-  offers.retain(offer => {
+  var offers = List<Offer>()
+  for offer in take state.clips_left_for(listener, waiting: Backlog.holds_for(listener)) {
     name = offer.clip.label.name
-    order = state.order(name) else return true
-    saved.total(name).used() + Backlog.count_holds(name) < order.total
-      and ShowTallies.used(show, listener, name) < order.per_show
-  })
+    order = state.order(name)
+    if order is some(sold) {
+      if saved.total(name).used() + Backlog.count_holds(name) >= sold.total { continue }
+      if ShowTallies.used(show, listener, name) >= sold.per_show { continue }
+    }
+
+    offers.push(Offer { ..offer, rank: order?.rank })
+  }
 
   offers
 }

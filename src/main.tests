@@ -1081,6 +1081,96 @@ test "a long show remembers its plays, after the last show is forgotten" {
   })
 }
 
+// ## Ordered clips come first
+
+test "an order puts its clip in the break, at the cost of some padding" {
+  with_ann_listening(() => {
+    var number = 0
+    for (name, length) in [("filler", 10), ("promo", 3), ("tea", 6)] { add_spot(name, length) }
+    expect next_break(edit number, 10) == "filler"
+    order("tea 100 9 1")
+    expect next_break(edit number, 10) == "pad promo tea"
+    expect list_orders() == "OK 1\ntea 100 9 1 1 0\n"
+  })
+}
+
+test "ordered clips go by rank, then the least heard, and then by name" {
+  with_ann_listening(() => {
+    var number = 0
+    for name in ["ale", "jam", "tea"] { add_spot(name, 5) }
+    for words in ["ale 100 9 2", "jam 100 9 2", "tea 100 9 1"] { order(words) }
+    for expected in ["ale tea", "jam tea", "ale tea"] {
+      expect next_break(edit number, 10) == expected
+    }
+  })
+}
+
+test "two ordered rivals both play if another clip can go between them" {
+  with_ann_listening(() => {
+    for name in ["car1", "car2"] {
+      add_spot(name, 4, groups: "cars")
+      order("{name} 100 9 1")
+    }
+
+    add_spot("promo", 6)
+    add_spot("sting", 1)
+    run_break(0, 10)
+    heard = receive("ann")
+    expect heard.contains("CLIP 5 3 sting 1/1") and heard.ends_with("PAD 10 3\n..\n")
+    expect heard.contains("car1 4/4") and heard.contains("car2 4/4")
+
+    var number = 11
+    expect next_break(edit number, 8) == "car1 pad pad pad sting"
+  })
+}
+
+test "an order's plays for a show span connections, and leave out a clip that's cut off" {
+  with_broker(() => {
+    store("promo", 5, limit: 9)
+    store("tea", 5, limit: 2)
+    cue("ORDER tea 100 1 1\n")
+    listen("ann")
+    start_show()
+    cue(entry(0) + "BREAK 5\n" + frames(1, 2))
+    cue("RESUME\n" + entry(3))
+    expect hear("ann") == "s0 t1 t2 s3"
+
+    var number = 4
+    expect next_break(edit number) == "tea"
+    close("ann")
+    listen("ann")
+    expect next_break(edit number) == "promo"
+
+    next_show()
+    expect next_break(edit number) == "tea" and next_break(edit number) == "promo"
+    next_show()
+    expect next_break(edit number) == "promo"
+  })
+}
+
+test "holds that a crash left use up an order's total" {
+  with_broker(() => {
+    for name in ["promo", "tea"] { store(name, 5, limit: 9) }
+    cue("ORDER tea 3 9 1\n")
+    for name in ["ann", "bo"] { listen(name) }
+    start_show()
+    cue(entry(0) + "BREAK 5\n" + frames(1, 2))
+    expect ["ann", "bo"].map(hear) == ["s0 t1 t2", "s0 t1 t2"]
+
+    if each(true, false) { kill() } else { power_loss() }
+    start([])
+    sign_in("desk")
+    expect list_orders() == "OK 1\ntea 3 9 1 0 2\n"
+
+    reconnect()
+    close("bo")
+    listen("bo")
+    run_break(0, 5)
+    expect ["ann", "bo"].map(spots_heard).sorted() == ["promo", "tea"]
+    expect list_orders() == "OK 1\ntea 3 9 1 1 2\n"
+  })
+}
+
 // ## Slow listeners
 
 // Publishes frames of 1 KB, and returns how many of them Bo gets, reading as they come.

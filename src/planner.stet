@@ -1,9 +1,14 @@
 // Chooses and orders the clips for one listener's break.
 //
+// The ordered clips are taken first (priority.stet), and the rest of this fills in around them.
+//
 // If no clips are rivals, `packing` has the answer. With rivals, the planner first makes a few
 // quick guesses. If those leave a gap, it packs with each group's clips kept apart, which is exact
 // if no clip is in two groups, and then searches for a while. All that may pass over clips that the
 // listener has heard less, so it then retries without the most-heard ones.
+part priority
+
+import bitset { BitSet }
 import ./clips { Offer }
 import ./draft { Candidate, Draft }
 import ./lineup { Lineup, Slot }
@@ -17,32 +22,50 @@ const max_packing_work = 500_000   // This is enough for 300 clips, if twelve fi
 const max_steps = 20_000           // This is enough to try every order of six clips.
 const max_retry_steps = 2_000      // For all the retries together.
 
-// Returns the fullest lineup that it can find, and of those, one whose most-heard clip has been
-// heard least. Between clips that have been heard equally, it tries the earlier ones first.
+// Takes the ordered clips by rank, and then the least heard. With those, it returns the fullest
+// lineup that it can find, and of those, one whose most-heard house clip has been heard least.
+// Between clips that have been heard equally, it tries the earlier ones first.
 pub fn plan(slot: Slot, offers: [Offer], rivalries: Rivalries) -> Lineup {
   claim result.slot == slot
 
-  var pool = List<Candidate>()
+  var ordered = List<Candidate>(), house = List<Candidate>()
   for offer_index, offer in offers {
     label = offer.clip.label
     if slot.suits(label) {
       id = rivalries.id_of(label.name)
-      pool.push(Candidate { id, offer_index, frames: label.frames, heard: offer.heard })
+      edit kind = if offer.rank is none { house } else { ordered }
+      kind.push(Candidate { id, offer_index, frames: label.frames, heard: offer.heard })
     }
   }
 
-  pool.sort_by_int(candidate => candidate.heard)
-  planner = Planner { room: slot.length, rivalries }
-  planner.choose(pool).to_lineup(slot, offers)
+  house.sort_by_int(candidate => candidate.heard)
+  planner = Planner { room: slot.length, rivalries, required: [] }
+  if ordered.is_empty() {
+    return planner.choose(house, Draft(slot.length)).to_lineup(slot, offers)
+  }
+
+  ordered.sort_by(candidate => (offers[candidate.offer_index].rank else 0, candidate.heard))
+  for edit candidate in ordered { candidate.heard = 0 }  // Only house clips' repeats are spared.
+  (taken, example) = planner.take_ordered(ordered, house)
+  room_left = slot.length - count_frames(taken)
+  house.retain(candidate => candidate.frames <= room_left)
+  planner.requiring(taken).choose(house, example).to_lineup(slot, offers)
 }
 
-// Each pool that its methods are given has the least-heard candidates first.
-type Planner { room: Length, rivalries: read Rivalries }
+// Each pool that its methods are given has house clips, with the least heard first. Every lineup
+// has to have the required clips too.
+type Planner { room: Length, rivalries: read Rivalries, required: [Candidate] }
 
-fn Planner.choose(self, pool: [Candidate]) -> Draft {
+fn Planner.requiring(self, required: [Candidate]) -> Planner { Planner { ..self, required } }
+
+fn Planner.new_draft(self) -> Draft { Draft(@room, @required) }
+
+// `example` has the required clips, in case no better lineup is found.
+fn Planner.choose(self, pool: [Candidate], example: Draft) -> Draft {
   packed = @pack(pool)
   var steps_left = max_steps
-  first = @fill(pool, packed, edit steps_left)
+  var first = @fill(pool, packed, edit steps_left)
+  if example.beats(first) { first = example }
 
   // Retries that are this slow would make the break late.
   if @work_to_guess(pool, packed) > max_guessing_work { return first }
@@ -93,19 +116,21 @@ fn Planner.fill(self, pool: [Candidate], packed: [Candidate], edit steps_left: I
   if best.filled < goal {
     (apart, has_tried_all) = @pack_apart(pool)
     arranged = @arrange(apart)
-    if arranged.filled > best.filled { best = arranged }
+    if arranged.beats(best) { best = arranged }
     if has_tried_all { goal = count_frames(apart) }
   }
 
-  var search = Search { goal, current: Draft(@room), best, steps_left }
-  search.extend(pool, @rivalries)
+  var search = Search { goal, current: @new_draft(), best, steps_left }
+  search.extend(@required + pool, @rivalries)
   steps_left = search.steps_left
   search.best
 }
 
-// Chooses the clips that would fill the most of the break if none were rivals.
+// Chooses the clips that would fill the most of the break if none were rivals. The required ones
+// come first.
 fn Planner.pack(self, pool: [Candidate]) -> List<Candidate> {
-  packing.pack(lengths(pool), @room).map(index => pool[index])
+  room_left = Length.of(@room - count_frames(@required)) else return @required
+  @required + packing.pack(lengths(pool), room_left).map(index => pool[index])
 }
 
 fn lengths(pool: [Candidate]) -> List<Length> { pool.map(candidate => candidate.frames) }
@@ -113,7 +138,7 @@ fn lengths(pool: [Candidate]) -> List<Length> { pool.map(candidate => candidate.
 // Chooses the clips that would fill the most of the break if each were only in its largest group.
 // If that's too much work it leaves out the later candidates, and returns false with its choice.
 fn Planner.pack_apart(self, pool: [Candidate]) -> (List<Candidate>, Bool) {
-  var (groups, loners) = @split_into_groups(pool)
+  var (groups, loners) = @split_into_groups(@required + pool)
   while packing.work_apart(groups.map(lengths), lengths(loners), @room) > max_packing_work {
     limit = max(max(groups.size, loners.size), groups.map(group => group.size).max() else 0) / 2
     groups.truncate(limit)
@@ -122,8 +147,14 @@ fn Planner.pack_apart(self, pool: [Candidate]) -> (List<Candidate>, Bool) {
   }
 
   tried = groups.join([]) + loners
-  chosen = packing.pack_apart(groups.map(lengths), lengths(loners), @room)
-  (chosen.map(index => tried[index]), tried.size == pool.size)
+  empty = @new_draft()
+  var required = BitSet()
+  for index, candidate in tried {
+    if empty.requires(candidate) { required.add(index) }
+  }
+
+  chosen = packing.pack_apart(groups.map(lengths), lengths(loners), @room, required)
+  (chosen.map(index => tried[index]), tried.size == @required.size + pool.size)
 }
 
 // Puts each candidate in its largest group. Returns the groups, and the candidates that have none.
@@ -153,20 +184,21 @@ fn Planner.group_sizes(self, pool: [Candidate]) -> List<Int> {
   sizes
 }
 
-// Arranges the packed clips. If too many of them are rivals, it sets aside the shortest of those
-// with the most rivals, and packs again.
+// Arranges the packed clips. If too many of them are rivals, it sets aside the shortest of the
+// house clips with the most rivals, and packs again.
 fn Planner.guess(self, pool: [Candidate], take packed: List<Candidate>) -> Draft {
-  var left = copy pool, best = Draft(@room), work = 0
+  var left = copy pool, best = @new_draft(), work = 0
   loop {
     var draft = @arrange(packed)
     has_all = draft.picks.size == packed.size
     for candidate in pool { _ = draft.add(candidate, @rivalries) }
-    if draft.filled > best.filled { best = draft }
+    if draft.beats(best) { best = draft }
     work += @work_to_guess(left, packed)
     if has_all or best.filled == @room or work > max_guessing_work { return best }
 
-    worst = packed.max_by(candidate => (@count_rivals(candidate, packed), -candidate.frames))
-      else panic("a clip was left out, so there is one")
+    house = packed[@required.size..]
+    worst = house.max_by(candidate => (@count_rivals(candidate, packed), -candidate.frames))
+      else return best
     left.retain(candidate => candidate.id != worst.id)
     packed = @pack(left)
   }
@@ -184,7 +216,7 @@ type Unplaced { candidate: Candidate, rivals: Int }
 fn Planner.arrange(self, chosen: [Candidate]) -> Draft {
   var left =
     chosen.map(candidate => Unplaced { candidate, rivals: @count_rivals(candidate, chosen) })
-  var draft = Draft(@room)
+  var draft = @new_draft()
   while left.find_max_by(next => (draft.can_follow(next.candidate, @rivalries), next.rivals))
       is some(index) {
     placed = left.remove(index).candidate
@@ -202,7 +234,7 @@ fn Planner.count_rivals(self, candidate: Candidate, among: [Candidate]) -> Int {
 }
 
 type Search {
-  goal: Int,  // No lineup can fill more frames than this.
+  goal: Int,  // It stops once a lineup fills this many frames.
   current: Draft,
   best: Draft,
   steps_left: Int,
@@ -211,9 +243,9 @@ type Search {
 // Tries each way to go on from the current lineup, depth first.
 // allow(may-not-terminate): each call uses up a step, and adds a clip that isn't in the lineup.
 fn Search.extend(edit self, pool: [Candidate], rivalries: Rivalries) {
-  if @current.filled > @best.filled { @best = @current }
+  if @current.beats(@best) { @best = @current }
   for candidate in pool {
-    if @best.filled == @goal or @steps_left == 0 { return }
+    if @best.filled >= @goal or @steps_left == 0 { return }
     @steps_left -= 1
     if @current.add(candidate, rivalries) {
       @extend(pool, rivalries)

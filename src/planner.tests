@@ -1,6 +1,7 @@
 import random
 import ./clips { Clip }
 import ./samples { clip, names, slot }
+import ./orders { Rank }
 import ./state { State }
 import ./tally { Booking, HoldId }
 import ./units { Length, Names }
@@ -366,4 +367,31 @@ test "with up to 300 clips in any number of groups, no lineup is better" (seed: 
   })
 
   check_against_model(entries, room)
+}
+
+// ## Ordered clips
+
+fn unheard(spot: Clip, rank: Rank? = none) -> Offer { Offer { clip: spot, heard: 0, rank } }
+
+test "an ordered clip comes first, even if that costs padding" {
+  offers = [unheard(clip("filler", 10)), unheard(clip("promo", 3)), unheard(clip("tea", 6), 9)]
+  expect names(plan_offers(slot(10), offers)) is "tea promo" | "promo tea"
+}
+
+test "an ordered clip can go between two that outrank it, and a house clip only if none can" {
+  cars = spots("car", 2, 4).map(each => unheard(each, 1))
+  sting = unheard(clip("sting", 1))
+  expect names(plan_offers(slot(10), cars + [sting, unheard(clip("tea", 2), 2)])).contains(" tea ")
+  expect names(plan_offers(slot(10), cars + [sting, unheard(clip("tea", 3), 2)]))
+    .contains(" sting ")
+}
+
+test "a break can have every clip that the store holds, with an order for each" {
+  overlaps = each(true, false)
+  offers = List.filled_by(1_000, i => {
+    groups: Names = if overlaps { ["half-{i / 500}", "brand-{i / 10}"] } else { ["half-{i / 500}"] }
+    unheard(clip("clip-{i}", 2, groups), 1)
+  })
+
+  expect plan_offers(slot(2_000), offers).filled == 2_000
 }

@@ -1,0 +1,175 @@
+// Decides which of the ordered clips a break takes. Each is taken if some lineup could have it
+// along with those before it.
+//
+// If no clip is in two groups, counting each group's clips settles that. Otherwise it only rules
+// clips out, and the rest are taken once a lineup has been found for them.
+part of planner
+
+// Each is for all of a break's ordered clips together. Five searches are enough for six clips.
+const max_fitting_work = 100_000
+const max_fitting_steps = 3 * max_steps
+
+// Returns the ordered clips that are taken, and a lineup that has them.
+fn Planner.take_ordered(
+  self,
+  ordered: [Candidate],
+  house: [Candidate],
+) -> (List<Candidate>, Draft) {
+  var spares = ordered + house
+  spares.sort_by_int(candidate => candidate.frames)
+  has_overlaps = spares.any(candidate => @rivalries.groups_of(candidate.id).size > 1)
+
+  var census = Census(@split_into_groups(spares).0, @room), taken = List<Candidate>()
+  var fitter = Fitter { planner: self, spares, example: Draft(@room) }
+  for next in ordered {
+    if census.has_room_for(next, spares) and (not has_overlaps or fitter.fit(taken, next)) {
+      census.add(next)
+      taken.push(next)
+    }
+  }
+
+  example = if has_overlaps { fitter.example } else { fitter.line_up(taken) }
+  var draft = Draft(@room, required: taken)
+  for pick in example.picks + house { _ = draft.add(pick, @rivalries) }
+  (taken, draft)
+}
+
+// ## Counting
+
+// Counts the clips that are taken, as if each were only in its largest group.
+type Census {
+  room_left: Int,
+  group_of: Map<Size, Size>,  // By a clip's id.
+  counts: List<Int>,          // By group.
+  commonest: Size? = none,    // The group that has the most.
+  taken: BitSet = BitSet(),
+  taken_count: Int = 0,
+  outsiders: Map<Size, List<Candidate>> = Map(),  // The spares that aren't in a group, once needed.
+}
+
+fn Census.new(groups: [List<Candidate>], room: Length) -> Census {
+  var group_of = Map<Size, Size>()
+  for group, members in groups {
+    for member in members { group_of[member.id] = group }
+  }
+
+  Census { room_left: room, group_of, counts: List.filled(groups.size, 0) }
+}
+
+// Which group would have the most clips if this one were taken, and how many.
+fn Census.commonest_with(self, next: Candidate) -> (Size, Int)? {
+  so_far = @commonest.map(group => (group, @counts[group]))
+  group = @group_of.get(next.id) else return so_far
+  if @counts[group] >= (so_far?.1 else 0) { (group, @counts[group] + 1) } else { so_far }
+}
+
+// A group's clips need one fewer others to go between them, and the shortest spares will do best.
+fn Census.has_room_for(edit self, next: Candidate, spares: [Candidate]) -> Bool {
+  var room_left = @room_left - next.frames
+  if room_left < 0 { return false }
+
+  (group, count) = @commonest_with(next) else return true
+  others = @taken_count + 1 - count
+  var needed = count - 1 - others
+  if needed <= 0 { return true }
+
+  for spare in @outsiders.get_or_insert_by(
+    group,
+    () => spares.filter(each => @group_of.get(each.id) != group),
+  ) {
+    if spare.id == next.id or @taken.has(spare.id) { continue }
+    room_left -= spare.frames
+    needed -= 1
+    if room_left < 0 or needed == 0 { return room_left >= 0 }
+  }
+
+  false
+}
+
+fn Census.add(edit self, next: Candidate) {
+  @commonest = @commonest_with(next)?.0
+  if @group_of.get(next.id) is some(group) { @counts[group] += 1 }
+  @room_left -= next.frames
+  @taken.add(next.id)
+  @taken_count += 1
+}
+
+// ## Finding a lineup
+
+type Fitter {
+  planner: read Planner,
+  spares: [Candidate],  // All the clips, with the shortest first.
+  example: Draft,       // It has all the clips that are taken.
+  work_left: Int = max_fitting_work,
+  steps_left: Int = max_fitting_steps,
+}
+
+// Looks for an example that has one more clip, and returns whether it found one.
+fn Fitter.fit(edit self, taken: [Candidate], next: Candidate) -> Bool {
+  rivalries = @planner.rivalries
+  if @example.has(next)
+      or @example.add(next, rivalries)
+      or (@work_left > 0
+        and add_after_spare(edit @example, next, @spares, rivalries, edit @work_left)) {
+    @work_left += @spares.size  // A long lineup mustn't run out of work just for its length.
+    return true
+  }
+
+  if @work_left > taken.size * taken.size and @keep_if_whole(@line_up(taken + [next])) {
+    return true
+  }
+
+  @steps_left > 0 and @keep_if_whole(@search(taken + [next]))
+}
+
+fn Fitter.keep_if_whole(edit self, take draft: Draft) -> Bool {
+  if not draft.is_whole() { return false }
+  @example = draft
+  true
+}
+
+// Arranges the clips, and adds those that are left over with spares between them.
+fn Fitter.line_up(edit self, required: [Candidate]) -> Draft {
+  var draft = @planner.requiring(required).arrange(required)
+  @work_left -= required.size * required.size
+  for next in required {
+    if not draft.has(next)
+        and not draft.add(next, @planner.rivalries)
+        and not add_after_spare(edit draft, next, @spares, @planner.rivalries, edit @work_left) {
+      break
+    }
+  }
+
+  draft
+}
+
+// Tries every lineup for a while, and stops at the first that has all these clips.
+fn Fitter.search(edit self, required: [Candidate]) -> Draft {
+  empty = Draft(@planner.room, required)
+  steps = min(@steps_left, max_steps)
+  var search = Search { goal: 1, current: empty, best: empty, steps_left: steps }
+  search.extend(required + @spares.filter(spare => not empty.requires(spare)), @planner.rivalries)
+  @steps_left -= steps - search.steps_left
+  search.best
+}
+
+// Adds the first of the spares that a clip can follow, and then that clip. Returns false, and
+// leaves the draft as it was, if there's none.
+fn add_after_spare(
+  edit draft: Draft,
+  next: Candidate,
+  spares: [Candidate],
+  rivalries: Rivalries,
+  edit work_left: Int,
+) -> Bool {
+  for spare in spares {
+    if draft.filled + spare.frames + next.frames > draft.room { break }
+    work_left -= 1
+    if spare.id == next.id or rivalries.are_rivals(spare.id, next.id) { continue }
+    if not draft.add(spare, rivalries) { continue }
+    if draft.add(next, rivalries) { return true }
+    draft.remove_last()
+  }
+
+  false
+}
