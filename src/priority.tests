@@ -1,0 +1,223 @@
+// Compares plans with a model that lists every choice of clips that can be put in order.
+import random
+import ./orders { Rank }
+import ./samples { clip, slot }
+import ./units { Names }
+
+// `groups` has a bit for each group that the clip is in.
+data Item { frames: Length, groups: Int, heard: Int, rank: Rank? }
+
+// A choice has a bit for each of its items.
+fn members(choice: Int, items: [Item]) -> List<Item> {
+  List.filled_by(items.size, i => i).filter(i => (choice >> i) % 2 == 1).map(i => items[i])
+}
+
+fn all_choices(items: [Item], room: Int) -> List<Int> {
+  // Each has a choice, its frames and the groups of its last clip.
+  var lineups = Set.of([(0, 0, 0)]), done = 0
+  while done < lineups.size {
+    (choice, frames, last_groups) = copy lineups.key_at(done)
+    for i, item in items {
+      if (choice >> i) % 2 == 0
+          and frames + item.frames <= room
+          and (last_groups & item.groups) == 0 {
+        lineups.add((choice | (1 << i), frames + item.frames, item.groups))
+      }
+    }
+
+    done += 1
+  }
+
+  Set.of(lineups.map(lineup => lineup.0)).keys()
+}
+
+// Less is better: first the padding, and then how often the most-heard house clip has been heard.
+fn demerits(chosen: [Item], room: Int) -> (Int, Int) {
+  most = chosen.filter(item => item.rank is none).map(item => item.heard).max() else 0
+  (room - chosen.sum(item => Int(item.frames)), most)
+}
+
+// The positions of the ordered items, in the order in which they get their turn.
+fn turns(items: [Item]) -> List<Int> {
+  positions = List.filled_by(items.size, i => i).filter(i => items[i].rank is not none)
+  positions.sorted_by(i => (items[i].rank else 0, items[i].heard, i))
+}
+
+// Returns the positions of the items that the planner chooses.
+fn plan_items(items: [Item], room: Length) -> List<Int> {
+  offers = List.filled_by(items.size, i => {
+    var groups: Names = []
+    for bit in 0..60 {
+      if (items[i].groups >> bit) % 2 == 1 { groups.push("group-{bit}") }
+    }
+
+    Offer { clip: clip("{i}", items[i].frames, groups), heard: items[i].heard, rank: items[i].rank }
+  })
+
+  planned = plan(slot(room), offers, Rivalries(offers.map(offer => offer.clip)))
+  planned.clips.filter_map(each => each.label.name.to_int())
+}
+
+fn check_every_choice(items: [Item], room: Length) {
+  var fair = all_choices(items, room)
+  for i in turns(items) {
+    if fair.any(choice => (choice >> i) % 2 == 1) { fair.retain(choice => (choice >> i) % 2 == 1) }
+  }
+
+  planned = plan_items(items, room).sum(i => 1 << i)
+  expect fair.has(planned)
+  expect demerits(members(planned, items), room)
+    == fair.map(choice => demerits(members(choice, items), room)).min()
+}
+
+fn draw_rank(edit rng: random.Rng, percent: Int) -> Rank? {
+  if rng.below(100) < percent { Rank(1 + rng.below(3)) } else { none }
+}
+
+// `percent` is the chance of being in each of four groups.
+fn draw_items(edit rng: random.Rng, count: Size, percent: Int) -> List<Item> {
+  ordered_percent = 20 + rng.below(81)
+  List.filled_by(count, _ => Item {
+    frames: 1 + rng.below(6),
+    groups: [1, 2, 4, 8].filter(_ => rng.below(100) < percent).sum(),
+    heard: rng.below(4),
+    rank: draw_rank(edit rng, ordered_percent),
+  })
+}
+
+test "with up to six clips in any groups, the right ones are taken and the rest is the best" (
+  seed: u64,
+) {
+  var rng = random.new(seed)
+  for _ in 0..20 {
+    items = draw_items(edit rng, count: 3 + rng.below(4), percent: 20 + rng.below(30))
+    check_every_choice(items, room: 1 + rng.below(24))
+  }
+}
+
+test "with no rivals, the right clips are taken and the rest is the best" (seed: u64) {
+  var rng = random.new(seed)
+  items = draw_items(edit rng, count: rng.below(12), percent: 0)
+  check_every_choice(items, room: 1 + rng.below(24))
+}
+
+// The first groups are the likeliest, so that there's often too little to go between their clips.
+fn draw_one_group(edit rng: random.Rng, group_count: Int) -> Int {
+  if rng.below(10) == 0 { 0 } else { 1 << rng.below(1 + rng.below(1 + rng.below(group_count))) }
+}
+
+// No thirteen of these fit.
+fn draw_frames(edit rng: random.Rng, room: Length) -> Length {
+  shortest = room / 13 + 1
+  shortest + rng.below(shortest << rng.below(3))
+}
+
+test "with a dozen clips in one group each, the right ones are taken and the rest is the best" (
+  seed: u64,
+) {
+  var rng = random.new(seed)
+  room: Length = 1 + rng.below(9_000)
+  ordered_percent = 10 + rng.below(60)
+  items = List.filled_by(7 + rng.below(6), _ => Item {
+    frames: draw_frames(edit rng, room),
+    groups: draw_one_group(edit rng, 5),
+    heard: rng.below(13),
+    rank: draw_rank(edit rng, ordered_percent),
+  })
+
+  check_every_choice(items, room)
+}
+
+// The search is limited here, so this is a fixed sample and not a promise.
+test "300 catalogs of twelve spots in overlapping groups are planned as well as they can be" {
+  var rng = random.new(1)
+  for _ in 0..300 {
+    items = draw_items(edit rng, count: 12, percent: 25)
+    check_every_choice(items, room: 4 + rng.below(7))
+  }
+}
+
+// ## Up to 300 clips, in one group or none
+
+// The most frames in a lineup that has all the required items and any of the others, or none if
+// there's no such lineup. Clips can be put in order unless one group has two more than all the
+// rest.
+fn most_filled(required: [Item], others: [Item], room: Int) -> Int? {
+  if required.sum(item => Int(item.frames)) > room { return none }
+
+  // Each has a choice's clips, the most from one earlier group, those from this one, and its
+  // frames.
+  var found = Set.of([(0, 0, 0, 0)])
+  for group in Set.of((required + others).map(item => item.groups)) {
+    for at, item in required + others {
+      if item.groups != group { continue }
+      earlier = found.keys()
+      if at < required.size { found.clear() }
+      for (count, most, here, frames) in earlier {
+        if frames + item.frames <= room {
+          found.add((count + 1, most, if group == 0 { 0 } else { here + 1 }, frames + item.frames))
+        }
+      }
+    }
+
+    found = Set.of(found.map(((count, most, here, frames)) => (count, max(most, here), 0, frames)))
+  }
+
+  found.keys().filter(((count, most, _, _)) => most <= count - most + 1).map(each => each.3).max()
+}
+
+// The clips have few lengths between them, and each group two, which keeps the model quick.
+test "with up to 300 clips, the right ones are taken and the rest is the best" (seed: u64) {
+  var rng = random.new(seed)
+  room: Length = if rng.below(4) == 0 { 9_000 } else { 1 + rng.below(9_000) }
+  palette = List.filled_by(3, _ => draw_frames(edit rng, room))
+  group_count = 1 + rng.below(2 << rng.below(5))
+  counts = 1 << rng.below(10)
+  ordered_percent = 1 + rng.below(1 << rng.below(7))
+  items = List.filled_by(if rng.below(4) == 0 { 300 } else { rng.below(300) }, _ => {
+    groups = draw_one_group(edit rng, group_count)
+    frames = palette[(groups + rng.below(2)) % 3]
+    Item { frames, groups, heard: rng.below(counts), rank: draw_rank(edit rng, ordered_percent) }
+  })
+
+  positions = List.filled_by(items.size, i => i)
+  var taken = List<Int>()
+  for next in turns(items) {
+    wanted = taken + [next]
+    others = positions.filter(i => not wanted.has(i)).map(i => items[i])
+    if most_filled(wanted.map(i => items[i]), others, room) is not none { taken = wanted }
+  }
+
+  planned = plan_items(items, room)
+  expect planned.filter(i => items[i].rank is not none).sorted() == taken.sorted()
+
+  required = taken.map(i => items[i])
+  house = items.filter(item => item.rank is none)
+  (padding, most) = demerits(planned.map(i => items[i]), room)
+  expect most_filled(required, house, room) == room - padding
+  if most > 0 {
+    expect most_filled(required, house.filter(item => item.heard < most), room) != room - padding
+  }
+}
+
+test "with hundreds of clips in one group and a few outside it, no lineup with those taken is fuller" (
+  seed: u64,
+) {
+  var rng = random.new(seed)
+  room: Length = 1 + rng.below(9_000)
+  palette = List.filled_by(4, _ => draw_frames(edit rng, room))
+  others = rng.below(6)
+  items = List.filled_by(others + rng.below(301), i => Item {
+    frames: if i < others { 1 + rng.below(1 + room / 4) } else { palette[rng.below(4)] },
+    groups: if i < others { 0 } else { 1 | (2 << rng.below(7)) },
+    heard: rng.below(3),
+    rank: draw_rank(edit rng, percent: 2),
+  })
+
+  // The smaller groups are inside the large one, so they change nothing.
+  plain = items.map(item => Item { ..item, groups: item.groups % 2 })
+  planned = plan_items(items, room).map(i => plain[i])
+  taken = planned.filter(item => item.rank is not none)
+  expect most_filled(taken, plain.filter(item => item.rank is none), room)
+    == planned.sum(item => Int(item.frames))
+}
