@@ -13,6 +13,16 @@ fn Advert.plays_in(self, region: Str) -> Bool { @region == "*" or @region == reg
 
 fn Advert.may_follow(self, last: Advert?) -> Bool { @group == "-" or last?.group != @group }
 
+// An order, as a break finds it. If it `runs_out` in that break, any listener may have to do
+// without.
+pub data Deal {
+  clip: Text,
+  per_show: Int,
+  rank: Int,
+  is_finished: Bool = false,
+  runs_out: Bool = false,
+}
+
 // ## Fair lineups
 
 // The adverts of one lineup, in any order.
@@ -28,14 +38,21 @@ fn has_an_order(left: [Advert], last: Advert?) -> Bool {
   left.is_empty()
 }
 
-// Less is better: first the padding, and then how often the most-heard advert has been heard.
-fn demerits(choice: Choice, length: Int, used: [Text]) -> (Int, Int) {
-  most_heard = choice.map(advert => used.count(name => name == advert.name)).max() else 0
+// Less is better: first the padding, and then how often the most-heard house advert has been heard.
+fn demerits(choice: Choice, length: Int, used: [Text], deals: [Deal]) -> (Int, Int) {
+  house = choice.filter(advert => not deals.any(deal => deal.clip == advert.name))
+  most_heard = house.map(advert => used.count(name => name == advert.name)).max() else 0
   (length - choice.sum(advert => advert.length), most_heard)
 }
 
 // `used` has an advert's name once for each time that it's been played or is held.
-fn fair_choices(catalog: [Advert], region: Str, length: Int, used: [Text]) -> List<Choice> {
+fn fair_choices(
+  catalog: [Advert],
+  region: Str,
+  length: Int,
+  used: [Text],
+  deals: [Deal] = [],
+) -> List<Choice> {
   var choices: List<Choice> = [[]]
   for advert in catalog {
     if advert.plays_in(region) and used.count(name => name == advert.name) < advert.limit {
@@ -43,9 +60,18 @@ fn fair_choices(catalog: [Advert], region: Str, length: Int, used: [Text]) -> Li
     }
   }
 
-  choices.retain(choice => demerits(choice, length, used).0 >= 0 and has_an_order(choice, none))
-  best = choices.map(choice => demerits(choice, length, used)).min()
-  choices.filter(choice => demerits(choice, length, used) == best)
+  choices.retain(
+    choice => demerits(choice, length, used, deals).0 >= 0 and has_an_order(choice, none)
+  )
+  for deal in deals.sorted_by(
+    each => (each.rank, used.count(name => name == each.clip), each.clip[..])
+  ) {
+    with_it = choices.filter(choice => choice.any(advert => advert.name == deal.clip))
+    if not with_it.is_empty() { choices = with_it }
+  }
+
+  best = choices.map(choice => demerits(choice, length, used, deals)).min()
+  choices.filter(choice => demerits(choice, length, used, deals) == best)
 }
 
 // ## One listener
@@ -68,6 +94,7 @@ pub type Judge {
   pub readonly name: Text,
   devices: List<Device> = [Device {}, Device {}],
   played: List<Text> = [],
+  played_in_show: List<Text> = [],
   stranded: List<Text> = [],          // Held for good, by a crash.
   guesses: List<Guess> = [[[], []]],  // One of these has to be right.
 }
@@ -79,6 +106,10 @@ pub fn Judge.join(edit self, device: Size, region: Str) {
   @devices[device] = Device { region }
   @give_back(device)
 }
+
+pub fn Judge.end_show(edit self, device: Size) { @join(device, copy @devices[device].region) }
+
+pub fn Judge.start_show(edit self) { @played_in_show.clear() }
 
 pub fn Judge.give_back(edit self, device: Size) {
   for edit guess in @guesses { guess[device].clear() }
@@ -92,15 +123,19 @@ pub fn Judge.crash(edit self) {
 
 // Both devices may be planned from the same counts, or either may be planned after the other's
 // clips are held. Together they have to keep within the limits.
-pub fn Judge.start_break(edit self, catalog: [Advert], length: Int) {
+pub fn Judge.start_break(edit self, catalog: [Advert], deals: [Deal], length: Int) {
   var guesses = List<Guess>()
   for first in 0..2 {
     second = 1 - first
-    for early in @choices(first, catalog, length, held: []) {
-      for late in @choices(second, catalog, length, held: [])
-          + @choices(second, catalog, length, held: early) {
+    for early in @choices(first, catalog, deals, length, held: []) {
+      for late in @choices(second, catalog, deals, length, held: [])
+          + @choices(second, catalog, deals, length, held: early) {
         used = @used(held: early + late)
-        if late.all(advert => used.count(name => name == advert.name) <= advert.limit) {
+        if late.all(advert => used.count(name => name == advert.name) <= advert.limit)
+            and deals.all(
+              deal => @used_in_show(deal.clip, early + late)
+                <= max(deal.per_show, @used_in_show(deal.clip, []))
+            ) {
           guesses.push_unique(if first == 0 { [early, late] } else { [late, early] })
         }
       }
@@ -110,9 +145,31 @@ pub fn Judge.start_break(edit self, catalog: [Advert], length: Int) {
   @guesses = guesses
 }
 
-fn Judge.choices(self, device: Int, catalog: [Advert], length: Int, held: Choice) -> List<Choice> {
+fn Judge.choices(
+  self,
+  device: Int,
+  catalog: [Advert],
+  deals: [Deal],
+  length: Int,
+  held: Choice,
+) -> List<Choice> {
   if not @devices[device].has_entered { return [[]] }
-  fair_choices(catalog, @devices[device].region, length, @used(held))
+
+  var catalogs: List<List<Advert>> = [copy catalog]
+  for deal in deals {
+    without = catalogs.map(each => each.filter(advert => advert.name != deal.clip))
+    if deal.is_finished or @used_in_show(deal.clip, held) >= deal.per_show {
+      catalogs = without
+    } else if deal.runs_out {
+      catalogs += without
+    }
+  }
+
+  catalogs.flat_map(each => fair_choices(each, @devices[device].region, length, @used(held), deals))
+}
+
+fn Judge.used_in_show(self, clip: Str, held: Choice) -> Int {
+  @played_in_show.count(name => name == clip) + held.count(advert => advert.name == clip)
 }
 
 fn Judge.used(self, held: Choice) -> List<Text> {
@@ -160,11 +217,17 @@ fn Judge.check_clip_frame(
   if place < advert.length { return }
 
   @played.push(advert.name)
+  @played_in_show.push(advert.name)
   expect @times_played(advert.name) <= advert.limit
   for edit guess in @guesses { guess[device].retain(held => held.name != advert.name) }
 }
 
 pub fn Judge.times_played(self, clip: Str) -> Int { @played.count(name => name == clip) }
+
+// Call this when the guesses agree about what's on hold, as they do between breaks.
+pub fn Judge.times_held(self, clip: Str) -> Int {
+  @used(held: @guesses[0][0] + @guesses[0][1]).count(name => name == clip) - @times_played(clip)
+}
 
 // Checks the broker's reply to `PLAYS clip listener`.
 pub fn Judge.check_books(edit self, clip: Str, reply: Str) {
@@ -183,8 +246,8 @@ const tea = Advert { name: "tea", length: 2, limit: 2, region: "*", group: "-" }
 const cab = Advert { name: "cab", length: 1, limit: 2, region: "uk", group: "cars" }
 const van = Advert { name: "van", length: 1, limit: 2, region: "*", group: "cars" }
 
-fn fair_names(region: Str, length: Int, used: [Text]) -> Text {
-  choices = fair_choices([tea, cab, van], region, length, used)
+fn fair_names(region: Str, length: Int, used: [Text], deals: [Deal] = []) -> Text {
+  choices = fair_choices([tea, cab, van], region, length, used, deals)
   choices.map(choice => choice.map(advert => advert.name).join(" ")).join(", ")
 }
 
@@ -194,4 +257,11 @@ test "the fair lineups are the fullest, and then the least heard" {
   expect fair_names("uk", 3, ["cab"]) == "tea van"
   expect fair_names("fr", 3, ["van"]) == "tea van"
   expect fair_names("uk", 4, ["tea", "tea"]) == "cab, van"
+}
+
+test "the fair lineups have the ordered adverts that come first" {
+  deals = [Deal { clip: "van", per_show: 1, rank: 1 }, Deal { clip: "cab", per_show: 1, rank: 1 }]
+  expect fair_names("uk", 2, [], deals) == "cab"
+  expect fair_names("uk", 3, ["cab"], deals) == "tea van"
+  expect fair_names("uk", 4, [], deals) == "tea cab van"
 }

@@ -5,7 +5,7 @@ import server/scenarios {
   checkpoint, close, kill, power_loss, send_sigterm, set_disk_fault, start, wait, write_bytes,
   write_bytes_until,
 }
-import ./judge { Advert, Beat, Judge }
+import ./judge { Advert, Beat, Deal, Judge }
 
 with scenarios
 
@@ -1081,6 +1081,33 @@ test "a long show remembers its plays, after the last show is forgotten" {
   })
 }
 
+// Ann's two connections and Bo all want the clip, in a break with faults and then in a new show.
+test "whatever fails, a clip keeps to its order" {
+  with_broker(() => {
+    store("tea", 2, limit: 9)
+    cue("ORDER tea 3 1 1\n")
+    devices = gather(["ann", "ann", "bo"])
+    start_show()
+    var heard = simulate(() => publish_break(2, devices))
+    for index, device in devices {
+      heard[index].text += write_bytes_until(device, "", 10s, _ => false).bytes().utf8_lossy()
+      close(device)
+    }
+
+    expect (heard[0].text + heard[1].text).count("tea 2/2") <= 1
+
+    reconnect()
+    listen("bo")
+    run_break(1, 2)
+    times_heard =
+      (heard.map(got => got.text) + ["ann", "bo"].map(receive)).sum(text => text.count("tea 2/2"))
+    sign_in("desk")
+    [.., played, held] =
+      list_orders().words().filter_map(word => word.to_int()) else panic("there's an order")
+    expect times_heard <= played + held <= 3
+  })
+}
+
 // ## Ordered clips come first
 
 test "an order puts its clip in the break, at the cost of some padding" {
@@ -1324,6 +1351,8 @@ table Group | word: Str {
 
 data Upload { spot: Spot, length: Few, limit: Few, area: Area, group: Group }
 
+data Sale { spot: Spot, total: FewOrNone, per_show: Few, rank: Few }
+
 type Action =
   | show_frames(Few)
   | entry_point
@@ -1332,6 +1361,9 @@ type Action =
   | resume
   | store(Upload)
   | remove(Spot)
+  | sell(Sale)
+  | cancel(Spot)
+  | next_show
   | rejoin(Who, Region)
   | restart(Stop)
 
@@ -1348,6 +1380,7 @@ const first_uploads: List<Action> = [
 type Run {
   judges: List<Judge> = [Judge("ann"), Judge("bo")],
   catalog: List<Advert> = [],
+  sales: List<Sale> = [],  // By name.
   uploads: Int = 0,
   number: Int = 0,
   break_left: Int = 0,
@@ -1366,7 +1399,12 @@ fn Run.connect(edit self) {
     @join(who, if who is :bo { :fr } else { :uk })
   }
 
+  @start_show()
+}
+
+fn Run.start_show(edit self) {
   start_show()
+  for edit judge in @judges { judge.start_show() }
   @break_left = 0
   @may_break = false
 }
@@ -1391,7 +1429,24 @@ fn Run.start_break(edit self, length: Int) {
 
   @break_left = length
   @may_break = false
-  for edit judge in @judges { judge.start_break(@catalog, length) }
+  deals = @sales.map(sale => @to_deal(sale))
+  for edit judge in @judges { judge.start_break(@catalog, deals, length) }
+}
+
+// Call this once a break's clips are held, to learn whether they've used up the order.
+fn Run.to_deal(self, sale: Sale) -> Deal {
+  clip = sale.spot.name
+  replies = send("desk", "PLAYS {clip} ann\nPLAYS {clip} bo\n")
+  now = replies.words().filter_map(word => word.to_int()).sum()
+  before = @judges.sum(judge => judge.times_played(clip) + judge.times_held(clip))
+  expect now <= max(sale.total, before)
+  Deal {
+    clip,
+    per_show: sale.per_show,
+    rank: sale.rank,
+    is_finished: before >= sale.total,
+    runs_out: now == sale.total,
+  }
 }
 
 fn Run.store(edit self, upload: Upload) {
@@ -1437,6 +1492,26 @@ fn Run.act(edit self, action: Action) {
         == if is_stored { "OK\n" } else { "ERR missing\n" }
       @catalog.retain(advert => advert.name != spot.name)
     }
+    :sell(sale) => {
+      order("{sale.spot.name} {sale.total} {sale.per_show} {sale.rank}")
+      @sales.retain(other => other.spot != sale.spot)
+      @sales.push(sale)
+      @sales.sort_by(each => each.spot.name)
+    }
+    :cancel(spot) => {
+      is_sold = @sales.any(sale => sale.spot == spot)
+      expect send("desk", "CANCEL {spot.name}\n") == if is_sold { "OK\n" } else { "ERR missing\n" }
+      @sales.retain(sale => sale.spot != spot)
+    }
+    :next_show => {
+      cue("END\n")
+      for who in Who.all {
+        expect receive(who.name) == "END\n"
+        @judges[who.judge].end_show(who.device)
+      }
+
+      @start_show()
+    }
     :rejoin(who, region) => {
       close(who.name)
       @join(who, region)
@@ -1476,6 +1551,14 @@ fn Run.check_books(edit self) {
     for edit judge in @judges { judge.check_books(spot.name, replies.remove(0)) }
     expect replies.remove(0) == "OK {@judges.sum(judge => judge.times_played(spot.name))}"
   }
+
+  lines = @sales.map(sale => {
+    played = @judges.sum(judge => judge.times_played(sale.spot.name))
+    held = @judges.sum(judge => judge.times_held(sale.spot.name))
+    "{sale.spot.name} {sale.total} {sale.per_show} {sale.rank} {played} {held}\n"
+  })
+
+  expect list_orders() == "OK {lines.size}\n{lines.join("")}"
 }
 
 fn judge_run(actions: [Action]) {
@@ -1524,4 +1607,22 @@ test "the rules hold through many breaks, from any catalog" (seed: u64) {
   var rng = random.new(seed)
   uploads = Spot.all.map(spot => draw_upload(edit rng, spot))
   judge_run(uploads + List.filled_by(30, _ => draw_action(edit rng)))
+}
+
+fn draw_sale(edit rng: random.Rng) -> Action {
+  spot = Spot.all[rng.below(6)]
+  :sell(Sale { spot, total: rng.below(7), per_show: 1 + rng.below(2), rank: 1 + rng.below(2) })
+}
+
+test "the rules hold through many breaks, as orders come and go" (seed: u64) {
+  var rng = random.new(seed)
+  uploads = Spot.all.map(spot => draw_upload(edit rng, spot))
+  actions = List.filled_by(36, i => match if i < 3 { 0 } else { rng.below(12) } {
+    0..=1 => draw_sale(edit rng)
+    2 => Action.cancel(Spot.all[rng.below(6)])
+    3 => Action.next_show
+    else => draw_action(edit rng)
+  })
+
+  judge_run(uploads + actions)
 }
