@@ -42,7 +42,7 @@ pub fn Hold.keep(take self) -> Booking {
   claim if succeeds { give_back never returned _ }
 
   booking = copy @booking
-  ShowTallies.keep(@show, booking.id)
+  ShowTallies.keep(@show, booking)
   @cancel_cleanup()
   booking
 }

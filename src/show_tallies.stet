@@ -19,9 +19,12 @@ pub type Shows { shows: Map<ShowId, Tallies> = Map(), oldest: ShowId = 0 }
 // A show may have very many of these counts, so they go by a clip's id and not its name.
 type Tallies {
   clip_ids: Map<Name, u32> = Map(),
-  counts: SortedMap<Name, Map<u32, u32>> = SortedMap(),  // By listener.
-  holds: Set<HoldId> = Set(),                            // Those that may still be given back.
+  kept: SortedMap<Name, List<Count>> = SortedMap(),  // By listener.
+  holds: Map<Name, List<Held>> = Map(),              // By listener.
 }
+
+data Count { clip: u32, times: u32 }
+data Held { clip: u32, id: HoldId }
 
 pub fn new() -> Shows { Shows {} }
 
@@ -41,13 +44,13 @@ pub fn Shows.hold(edit self, show: ShowId, booking: Booking, per_show: Limit?) -
 }
 
 // The booking stays counted for the rest of the show.
-pub fn Shows.keep(edit self, show: ShowId, id: HoldId) {
-  if edit @shows.get(show) is some(tallies) { tallies.holds.swap_remove(id) }
+pub fn Shows.keep(edit self, show: ShowId, booking: Booking) {
+  if edit @shows.get(show) is some(tallies) { tallies.keep(booking) }
 }
 
 // Does nothing if the booking isn't on hold, so it's safe to repeat.
 pub fn Shows.give_back(edit self, show: ShowId, booking: Booking) {
-  if edit @shows.get(show) is some(tallies) { tallies.give_back(booking) }
+  if edit @shows.get(show) is some(tallies) { _ = tallies.release(booking) }
 }
 
 pub fn Shows.forget_before(edit self, oldest: ShowId) {
@@ -55,26 +58,34 @@ pub fn Shows.forget_before(edit self, oldest: ShowId) {
   @shows.retain((show, _) => show >= oldest)
 }
 
-fn Tallies.used(self, listener: Name, clip: Name) -> u32 {
-  id = @clip_ids.get(clip) else return 0
-  counts = @counts.get(listener) else return 0
-  counts.get(id) else 0
+fn Tallies.used(self, listener: Name, name: Name) -> Int {
+  clip = @clip_ids.get(name) else return 0
+  held = @holds.get(listener)?.count(each => each.clip == clip) else 0
+  kept = @kept.get(listener)?.first_where(each => each.clip == clip)?.times else 0
+  held + kept
 }
 
 fn Tallies.hold(edit self, booking: Booking) {
-  @add(booking, 1)
-  @holds.add(booking.id)
-}
-
-fn Tallies.give_back(edit self, booking: Booking) {
-  if @holds.swap_remove(booking.id) { @add(booking, -1) }
-}
-
-type Step = Int where -1 <= it <= 1
-
-fn Tallies.add(edit self, booking: Booking, step: Step) {
   next_id = u32.of(@clip_ids.size) else panic("each clip's name is in memory")
-  id = copy @clip_ids.get_or_insert(booking.clip, next_id)
-  edit count = @counts.get_or_insert(booking.listener, Map()).get_or_insert(id, 0)
-  count = u32.of(Int(count) + step) else panic("a count is of plays that the clip's limit allowed")
+  clip = copy @clip_ids.get_or_insert(booking.clip, next_id)
+  @holds.get_or_insert(booking.listener, []).push(Held { clip, id: booking.id })
+}
+
+fn Tallies.keep(edit self, booking: Booking) {
+  clip = @release(booking) else return
+  edit counts = @kept.get_or_insert(booking.listener, [])
+  if edit counts.first_where(each => each.clip == clip) is some(count) {
+    count.times = count.times.checked_add(1) else panic("no limit allows that many plays")
+  } else {
+    counts.push(Count { clip, times: 1 })
+  }
+}
+
+// Takes a booking off hold, and returns its clip's id. Returns none if it wasn't on hold.
+fn Tallies.release(edit self, booking: Booking) -> u32? {
+  clip = copy try @clip_ids.get(booking.clip)
+  edit holds = try @holds.get(booking.listener)
+  _ = holds.remove(try holds.find(Held { clip, id: booking.id }))
+  if holds.is_empty() { @holds.swap_remove(booking.listener) }
+  clip
 }

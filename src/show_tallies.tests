@@ -12,7 +12,7 @@ test "each listener has its own count of each clip in each show" {
 test "a hold is given back just once, and not after it's kept" {
   var shows = new()
   for id in 1..=3 { expect shows.hold(1, tea("ann", id), per_show: 3) }
-  shows.keep(1, HoldId(1))
+  shows.keep(1, tea("ann", 1))
   for id in [1, 2, 2, 4] { shows.give_back(1, tea("ann", id)) }
   expect shows.used(1, "ann", "tea") == 2
 }
