@@ -1,4 +1,5 @@
-// Checks that planning for a whole audience doesn't cost anyone its clips. Work takes no time in a
+// Checks that planning for a whole audience doesn't cost anyone its clips, and that it delivers
+// what was ordered. Work takes no time in a
 // simulation, so only the built broker can show that.
 import exec
 import net
@@ -26,11 +27,11 @@ fn Client.request(edit self, text: Str) {
   if reply != "OK" { panic("{text.first_bytes(40)}: got {reply}") }
 }
 
-// Reads a frame of one byte, and returns whether it's a clip's.
-fn Client.hear(edit self) -> Bool {
-  line = @connection.read_line(256)
+// Reads a frame of one byte, and returns its clip's name, or "" if it isn't a clip's.
+fn Client.hear(edit self) -> Text {
+  line = @connection.read_line(256).utf8_lossy()
   _ = @connection.read_exact(1)
-  line.starts_with("CLIP")
+  if line.words().list() is ["CLIP", _, _, name, _] { name } else { "" }
 }
 
 // A show that's on the air. Listener n is in the region `region-n`.
@@ -40,32 +41,36 @@ fn Show.store(edit self, name: Str, frames: Size, groups: Str, regions: Str = "*
   @desk.request("CLIP {name} {frames} 1 9 {regions} {groups}\n{"c".repeat(frames)}")
 }
 
-// Publishes a frame, and returns how many listeners got a clip's in its place.
-fn Show.publish(edit self) -> Int {
+// Publishes a frame, and returns what each listener hears.
+fn Show.publish(edit self) -> List<Text> {
   @studio.connection.send("ENTRY {@number}\ns")
   @studio.connection.flush()
   @number += 1
 
-  var with_clips = 0
-  for edit member in @audience {
-    if member.hear() { with_clips += 1 }
-  }
-
-  with_clips
+  var heard = List<Text>()
+  for edit member in @audience { heard.push(member.hear()) }
+  heard
 }
 
 // Checks that everyone's break begins with a clip, and in time, and then ends it.
 fn Show.check_break(edit self, title: Str, length: Int, time_limit: Duration) {
+  _ = @start_break(title, length, time_limit)
+  @studio.request("RESUME\n")
+}
+
+// Returns each listener's first clip.
+fn Show.start_break(edit self, title: Str, length: Int, time_limit: Duration) -> List<Text> {
   _ = @publish()
   start = Clock.monotonic()
   @studio.request("BREAK {length}\n")
-  padded = @audience.size - @publish()
+  heard = @publish()
+  padded = heard.count(name => name.is_empty())
   delay = Clock.monotonic() - start
   report = "{title}: {delay.ms()} ms, and {padded} got only padding"
   if padded > 0 or delay > time_limit { panic("{report}") }
 
   Console.print(report)
-  @studio.request("RESUME\n")
+  heard
 }
 
 // Runs a show on an empty broker, whose data is in `folder`.
@@ -119,6 +124,49 @@ fn longest_break(edit show: Show) {
   show.check_break("1,000 clips with 32 groups each", 100_000, max_delay)
 }
 
+// ## Orders
+
+fn check(what: Str, is_true: Bool) {
+  if not is_true { panic("it isn't true that {what}") }
+}
+
+fn Show.play_short_break(edit self, title: Str) -> List<Text> {
+  heard = @start_break(title, 5, max_delay)
+  for _ in 1..5 { _ = @publish() }
+  heard
+}
+
+fn one_order(edit show: Show) {
+  for name in ["promo", "tea"] { show.store(name, 5, "-") }
+  show.desk.request("ORDER tea 300 1 1\n")
+  first = show.play_short_break("an order for 300 plays")
+  check("300 get the order's clip", first.count(name => name == "tea") == 300)
+
+  second = show.play_short_break("a finished order")
+  check("all get the promo", second.all(name => name == "promo"))
+  show.desk.connection.send("ORDERS\n")
+  lines = List.filled_by(2, _ => show.desk.connection.read_line(256).utf8_lossy())
+  check("300 have been played", lines == ["OK 1", "tea 300 1 1 300 0"])
+
+  show.desk.request("ORDER tea 2000 1 1\n")
+  for index, name in show.play_short_break("a raised order") {
+    check("just the others get the clip", (name == "tea") == (first[index] != "tea"))
+  }
+}
+
+fn fifty_orders(edit show: Show) {
+  names = List.filled_by(50, n => "s{(n + 1).zero_pad(2)}")
+  show.store("promo", 750, "-")
+  for name in names {
+    show.store(name, 750, "-")
+    show.desk.request("ORDER {name} 15 1 1\n")
+  }
+
+  heard = show.start_break("fifty orders that run out", 750, max_delay)
+  check("each goes to 15", names.all(name => heard.count(each => each == name) == 15))
+  check("250 get the promo", heard.count(each => each == "promo") == 250)
+}
+
 // ## Drawn catalogs, of which no thirteen clips fit
 
 // The slowest of these take under a second.
@@ -159,11 +207,30 @@ fn make_history(edit show: Show, edit rng: random.Rng) {
   for n in 0..300 { show.desk.request("REMOVE c{n}\n") }
 }
 
-// The clips' lengths are even and the break's is odd, so no search ends early with an exact fit.
 fn drawn_catalogs(edit show: Show) {
   var rng = random.new(1)
   make_history(edit show, edit rng)
-  for (clips, length) in [(12, 5_999), (300, 8_999), (1_000, 25), (1_000, 99_999)] {
+  check_catalogs(edit show, edit rng, [(12, 5_999), (300, 8_999), (1_000, 25), (1_000, 99_999)])
+}
+
+// There are as many orders as there can be. Every other one is for a clip, and some of those run
+// out.
+fn ordered_catalogs(edit show: Show) {
+  var rng = random.new(2)
+  make_history(edit show, edit rng)
+  for n in 0..1_000 {
+    total = if n % 5 == 0 { 500 } else { 1_000_000_000 }
+    show.desk.request("ORDER c{2 * n} {total} 9 {1 + rng.below(9)}\n")
+  }
+
+  show.desk.connection.send("ORDER another 1 1 1\n")
+  check("another order is refused", show.desk.connection.read_line(256) == "ERR full".bytes)
+  check_catalogs(edit show, edit rng, [(300, 8_999), (1_000, 99_999)])
+}
+
+// The clips' lengths are even and the break's is odd, so no search ends early with an exact fit.
+fn check_catalogs(edit show: Show, edit rng: random.Rng, sizes: [(Int, Int)]) {
+  for (clips, length) in sizes {
     for grouping in groupings {
       shortest = length / 26 + 1
       spread = 1 + rng.below(3)
@@ -181,6 +248,9 @@ fn drawn_catalogs(edit show: Show) {
 
 fn main() {
   with_show("drawn", 1_000, drawn_catalogs)
+  with_show("ordered", 1_000, ordered_catalogs)
+  with_show("one-order", 1_000, one_order)
+  with_show("fifty-orders", 1_000, fifty_orders)
   with_show("twelve-spots", 1_000, twelve_spots)
   with_show("longest-break", 1, longest_break)
 }
