@@ -169,8 +169,9 @@ fn fifty_orders(edit show: Show) {
 
 // ## Drawn catalogs, of which no thirteen clips fit
 
-// The slowest of these take under a second.
+// The slowest of these take under a second, or under two with orders.
 const max_drawn_delay = 4s
+const max_ordered_delay = 8s
 
 // Each clip is in `each` groups in a row, out of `of`.
 data Grouping { each: Size, of: Size }
@@ -210,7 +211,12 @@ fn make_history(edit show: Show, edit rng: random.Rng) {
 fn drawn_catalogs(edit show: Show) {
   var rng = random.new(1)
   make_history(edit show, edit rng)
-  check_catalogs(edit show, edit rng, [(12, 5_999), (300, 8_999), (1_000, 25), (1_000, 99_999)])
+  check_catalogs(
+    edit show,
+    edit rng,
+    [(12, 5_999), (300, 8_999), (1_000, 25), (1_000, 99_999)],
+    max_drawn_delay,
+  )
 }
 
 // There are as many orders as there can be. Every other one is for a clip, and some of those run
@@ -225,11 +231,16 @@ fn ordered_catalogs(edit show: Show) {
 
   show.desk.connection.send("ORDER another 1 1 1\n")
   check("another order is refused", show.desk.connection.read_line(256) == "ERR full".bytes)
-  check_catalogs(edit show, edit rng, [(300, 8_999), (1_000, 99_999)])
+  check_catalogs(edit show, edit rng, [(300, 8_999), (1_000, 99_999)], max_ordered_delay)
 }
 
 // The clips' lengths are even and the break's is odd, so no search ends early with an exact fit.
-fn check_catalogs(edit show: Show, edit rng: random.Rng, sizes: [(Int, Int)]) {
+fn check_catalogs(
+  edit show: Show,
+  edit rng: random.Rng,
+  sizes: [(Int, Int)],
+  time_limit: Duration,
+) {
   for (clips, length) in sizes {
     for grouping in groupings {
       shortest = length / 26 + 1
@@ -241,7 +252,7 @@ fn check_catalogs(edit show: Show, edit rng: random.Rng, sizes: [(Int, Int)]) {
       }
 
       title = "{clips} clips in {grouping.each} of {grouping.of} groups, for {length} frames"
-      show.check_break(title, length, max_drawn_delay)
+      show.check_break(title, length, time_limit)
     }
   }
 }
