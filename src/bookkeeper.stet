@@ -30,6 +30,7 @@ pub unique type Hold { pub readonly booking: Booking, show: ShowId }
 
 fn give_back(booking: Booking, show: ShowId) {
   claim before Backlog.add(job) { job == :give_back(booking) }
+  claim before ShowTallies.give_back(from, given) { from == show and given == booking }
 
   ShowTallies.give_back(show, booking)
   _ = Backlog.add(:give_back(booking))
@@ -59,6 +60,11 @@ pub fn count_as_played(take booking: Booking) {
 pub fn book_break(listener: Name, show: ShowId, slot: Slot) -> (Lineup, List<Hold>) {
   claim result.0.slot == slot and result.1.size == result.0.clips.size
   claim if result.0.clips.size > 0 { last save_holds returned true }
+
+  // Whatever is saved has first been counted in this show, within its order.
+  claim before save_holds(saved, _) {
+    last hold_in_show(counted_in, counted) returned true and counted_in == show and counted == saved
+  }
 
   // Each clip has a hold in this listener's name, and that hold was seen on disk.
   claim every i in 0..result.1.size {
@@ -130,6 +136,15 @@ fn offers_for(state: Frozen<State>, listener: Name, show: ShowId) -> List<Offer>
 
 // Returns false if the show is forgotten, or an order doesn't allow one of these again in it.
 fn hold_in_show(show: ShowId, bookings: [Booking]) -> Bool {
+  claim if result {
+    every booking in bookings { ShowTallies.hold(show, booking, _) returned true }
+  }
+
+  claim before ShowTallies.hold(_, booking, per_show) {
+    last saved_state.Database<State>.state(_) returned synced
+      and per_show == synced.order(booking.clip)?.per_show
+  }
+
   state = database.state()
   for booking in bookings {
     if not ShowTallies.hold(show, booking, state.order(booking.clip)?.per_show) { return false }

@@ -82,7 +82,7 @@ pub fn Events.has_show_ended_since(self, position: Int) -> Bool {
 }
 
 // A listener that's still in an earlier show than this one skips ahead, and hears no more of it.
-pub fn Events.oldest_show(self) -> ShowId { @shows_dropped + 1 }
+pub fn Events.oldest_show(self) -> Int { @shows_dropped + 1 }
 
 pub fn Events.get(self, position: Int) -> Frozen<Event>? {
   claim (result is not none) == (@dropped <= position < @dropped + @events.size)

@@ -14,7 +14,7 @@ import ./units { Limit, Name, ShowId }
 
 pub shared port ShowTallies = Shows { used, hold, keep, give_back, forget_before }
 
-pub type Shows { shows: Map<ShowId, Tallies> = Map(), oldest: ShowId = 0 }
+pub type Shows { shows: Map<ShowId, Tallies> = Map(), oldest: Int = 0 }
 
 // A show may have very many of these counts, so they go by a clip's id and not its name.
 type Tallies {
@@ -22,6 +22,22 @@ type Tallies {
   kept: SortedMap<Name, List<Count>> = SortedMap(),  // By listener.
   holds: Map<Name, List<Held>> = Map(),              // By listener.
 }
+  claim @kept.is_valid()
+
+  // No two clips have one id.
+  claim every name, id in @clip_ids {
+    id < @clip_ids.size and every other, other_id in @clip_ids { other == name or other_id != id }
+  }
+
+  // Nothing is counted under an id that a new clip could get.
+  claim every listener: Name {
+    (if @holds.get(listener) is some(holds) {
+      every held in holds { held.clip < @clip_ids.size }
+    })
+      and if @kept.get(listener) is some(counts) {
+        every count in counts { count.clip < @clip_ids.size }
+      }
+  }
 
 data Count { clip: u32, times: u32 }
 data Held { clip: u32, id: HoldId }
@@ -32,8 +48,22 @@ pub fn Shows.used(self, show: ShowId, listener: Name, clip: Name) -> Int {
   @shows.get(show)?.used(listener, clip) else 0
 }
 
+// Whether this booking's count in this show has changed by so much, and no other count has.
+spec fn Shows.differs_by(self, before: Shows, show: ShowId, booking: Booking, change: Int) -> Bool {
+  every key: (ShowId, Name, Name) {
+    @used(key.0, key.1, key.2)
+      == before.used(key.0, key.1, key.2)
+        + if key == (show, booking.listener, booking.clip) { change } else { 0 }
+  }
+}
+
 // Returns false, and counts nothing, if `per_show` is used up or the show is forgotten.
 pub fn Shows.hold(edit self, show: ShowId, booking: Booking, per_show: Limit?) -> Bool {
+  spec before = (old self).used(show, booking.listener, booking.clip)
+  claim result == (show >= @oldest and if per_show is some(limit) { before < limit })
+  claim @oldest == old @oldest
+  claim @differs_by(old self, show, booking, if result { 1 } else { 0 })
+
   if show < @oldest { return false }
   if per_show is some(limit) and @used(show, booking.listener, booking.clip) >= limit {
     return false
@@ -45,15 +75,27 @@ pub fn Shows.hold(edit self, show: ShowId, booking: Booking, per_show: Limit?) -
 
 // The booking stays counted for the rest of the show.
 pub fn Shows.keep(edit self, show: ShowId, booking: Booking) {
+  claim @oldest == old @oldest and @differs_by(old self, show, booking, 0)
+
   if edit @shows.get(show) is some(tallies) { tallies.keep(booking) }
 }
 
 // Does nothing if the booking isn't on hold, so it's safe to repeat.
 pub fn Shows.give_back(edit self, show: ShowId, booking: Booking) {
+  spec was_held = (old self).shows.get(show)?.is_holding(booking) == true
+  claim @oldest == old @oldest
+  claim @differs_by(old self, show, booking, if was_held { -1 } else { 0 })
+
   if edit @shows.get(show) is some(tallies) { _ = tallies.release(booking) }
 }
 
-pub fn Shows.forget_before(edit self, oldest: ShowId) {
+pub fn Shows.forget_before(edit self, oldest: Int) {
+  // No count is lost that a later hold could depend on.
+  claim @oldest >= old @oldest
+  claim every show: ShowId {
+    if show >= @oldest { identical(@shows.get(show), (old self).shows.get(show)) }
+  }
+
   @oldest = max(@oldest, oldest)
   @shows.retain((show, _) => show >= oldest)
 }
@@ -61,28 +103,65 @@ pub fn Shows.forget_before(edit self, oldest: ShowId) {
 fn Tallies.used(self, listener: Name, name: Name) -> Int {
   clip = @clip_ids.get(name) else return 0
   held = @holds.get(listener)?.count(each => each.clip == clip) else 0
-  kept = @kept.get(listener)?.first_where(each => each.clip == clip)?.times else 0
-  held + kept
+  counts = @kept.get(listener) else return held
+  held + times_kept(counts, clip)
+}
+
+spec fn Tallies.differs_by(self, before: Tallies, booking: Booking, change: Int) -> Bool {
+  every key: (Name, Name) {
+    @used(key.0, key.1)
+      == before.used(key.0, key.1)
+        + if key == (booking.listener, booking.clip) { change } else { 0 }
+  }
+}
+
+spec fn Tallies.is_holding(self, booking: Booking) -> Bool {
+  @clip_ids.get(booking.clip) is some(clip)
+    and @holds.get(booking.listener) is some(holds)
+    and holds.has(Held { clip, id: booking.id })
 }
 
 fn Tallies.hold(edit self, booking: Booking) {
+  claim @differs_by(old self, booking, 1)
+
   next_id = u32.of(@clip_ids.size) else panic("each clip's name is in memory")
   clip = copy @clip_ids.get_or_insert(booking.clip, next_id)
   @holds.get_or_insert(booking.listener, []).push(Held { clip, id: booking.id })
 }
 
 fn Tallies.keep(edit self, booking: Booking) {
+  claim @differs_by(old self, booking, 0)
+
   clip = @release(booking) else return
-  edit counts = @kept.get_or_insert(booking.listener, [])
-  if edit counts.first_where(each => each.clip == clip) is some(count) {
-    count.times = count.times.checked_add(1) else panic("no limit allows that many plays")
-  } else {
-    counts.push(Count { clip, times: 1 })
+  add_play(edit @kept.get_or_insert(booking.listener, []), clip)
+}
+
+fn times_kept(counts: [Count], clip: u32) -> u32 {
+  index = counts.find_where(each => each.clip == clip) else return 0
+  counts[index].times
+}
+
+fn add_play(edit counts: List<Count>, clip: u32) {
+  claim every other: u32 {
+    times_kept(counts, other) == times_kept(old counts, other) + if other == clip { 1 } else { 0 }
   }
+
+  claim every i in 0..counts.size {
+    counts[i].clip == if i < (old counts).size { (old counts)[i].clip } else { clip }
+  }
+
+  index =
+    counts.find_where(each => each.clip == clip) else return counts.push(Count { clip, times: 1 })
+  counts[index].times =
+    counts[index].times.checked_add(1) else panic("no limit allows that many plays")
 }
 
 // Takes a booking off hold, and returns its clip's id. Returns none if it wasn't on hold.
 fn Tallies.release(edit self, booking: Booking) -> u32? {
+  claim identical(@clip_ids, old @clip_ids) and identical(@kept, old @kept)
+  claim result == if (old self).is_holding(booking) { @clip_ids.get(booking.clip) } else { none }
+  claim @differs_by(old self, booking, if result is none { 0 } else { -1 })
+
   clip = copy try @clip_ids.get(booking.clip)
   edit holds = try @holds.get(booking.listener)
   _ = holds.remove(try holds.find(Held { clip, id: booking.id }))

@@ -306,12 +306,24 @@ fn State.hold(edit self, bookings: [Booking]) {
 
   if bookings.any(booking => @held_tally(booking) is none) { return }
 
-  for booking in bookings {
-    tally = @held_tally(booking) else continue
-    @tallies.put((booking.listener, booking.clip), tally)
-    total = @total(booking.clip)
-    @totals.put(booking.clip, Total { ..total, held: total.held + 1 })
+  for booking in bookings { @hold_one(booking) }
+}
+
+fn State.hold_one(edit self, booking: Booking) {
+  // A booking is held whenever it may be, and then adds one to its clip's total and to no other.
+  spec added = if (old self).can_hold(booking) { 1 } else { 0 }
+  claim every other: Booking {
+    @times_held(other) == (old self).times_held(other) + if other == booking { added } else { 0 }
   }
+
+  claim every name: Name {
+    @given_out(name) == (old self).given_out(name) + if name == booking.clip { added } else { 0 }
+  }
+
+  tally = @held_tally(booking) else return
+  @tallies.put((booking.listener, booking.clip), tally)
+  total = @total(booking.clip)
+  @totals.put(booking.clip, Total { ..total, held: total.held + 1 })
 }
 
 // Returns what the tally would be with this booking held, or none if it can't be.
@@ -355,6 +367,12 @@ fn State.settle(edit self, booking: Booking, was_played: Bool) {
   claim every name: Name {
     @played_by_all(name)
       == (old self).played_by_all(name) + if name == booking.clip { added } else { 0 }
+  }
+
+  // Only a held play that's given back is free for its order again.
+  spec freed = if not was_played and (old self).has_hold(booking) { 1 } else { 0 }
+  claim every name: Name {
+    @given_out(name) == (old self).given_out(name) - if name == booking.clip { freed } else { 0 }
   }
 
   claim every other: Booking {
