@@ -166,6 +166,19 @@ fn most_filled(required: [Item], others: [Item], room: Int) -> Int? {
   found.keys().filter(((count, most, _, _)) => most <= count - most + 1).map(each => each.3).max()
 }
 
+// The positions of the ordered items that a break should have.
+fn to_be_taken(items: [Item], room: Int) -> List<Int> {
+  positions = List.filled_by(items.size, i => i)
+  var taken = List<Int>()
+  for next in turns(items) {
+    wanted = taken + [next]
+    others = positions.filter(i => not wanted.has(i)).map(i => items[i])
+    if most_filled(wanted.map(i => items[i]), others, room) is not none { taken = wanted }
+  }
+
+  taken
+}
+
 // The clips have few lengths between them, and each group two, which keeps the model quick.
 test "with up to 300 clips, the right ones are taken and the rest is the best" (seed: u64) {
   var rng = random.new(seed)
@@ -180,14 +193,7 @@ test "with up to 300 clips, the right ones are taken and the rest is the best" (
     Item { frames, groups, heard: rng.below(counts), rank: draw_rank(edit rng, ordered_percent) }
   })
 
-  positions = List.filled_by(items.size, i => i)
-  var taken = List<Int>()
-  for next in turns(items) {
-    wanted = taken + [next]
-    others = positions.filter(i => not wanted.has(i)).map(i => items[i])
-    if most_filled(wanted.map(i => items[i]), others, room) is not none { taken = wanted }
-  }
-
+  taken = to_be_taken(items, room)
   planned = plan_items(items, room)
   expect planned.filter(i => items[i].rank is not none).sorted() == taken.sorted()
 
@@ -198,6 +204,28 @@ test "with up to 300 clips, the right ones are taken and the rest is the best" (
   if most > 0 {
     expect most_filled(required, house.filter(item => item.heard < most), room) != room - padding
   }
+}
+
+test "with clips in one group each, the right ones are taken however many fit" (seed: u64) {
+  var rng = random.new(seed)
+  room: Length = 13 + rng.below(30)
+  items = List.filled_by(13 + rng.below(12), _ => Item {
+    frames: 1 + rng.below(3),
+    groups: draw_one_group(edit rng, 4),
+    heard: rng.below(3),
+    rank: draw_rank(edit rng, percent: 70),
+  })
+
+  expect plan_items(items, room).filter(i => items[i].rank is not none).sorted()
+    == to_be_taken(items, room).sorted()
+}
+
+// Beyond the exact limits, a break that has room for the first ordered clip still always has it.
+test "in any catalog, the first ordered clip is taken" (seed: u64) {
+  var rng = random.new(seed)
+  items = draw_items(edit rng, count: rng.below(2 << rng.below(9)), percent: rng.below(80))
+  first = turns(items).first() else return
+  expect plan_items(items, room: 6 + rng.below(2 << rng.below(11))).has(first)
 }
 
 test "with hundreds of clips in one group and a few outside it, no lineup with those taken is fuller" (
