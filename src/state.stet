@@ -243,6 +243,13 @@ pub fn State.run_jobs(edit self, jobs: [Job]) {
         + jobs.count(job => job is :count(booking) and booking.clip == name)
   }
 
+  // Only a job that gives a clip back frees one of its order's plays.
+  claim every name: Name {
+    @given_out(name)
+      >= (old self).given_out(name)
+        - jobs.count(job => job is :give_back(booking) and booking.clip == name)
+  }
+
   // A hold stays until a job settles that very booking.
   claim every booking: Booking {
     if (old self).has_hold(booking)
@@ -292,6 +299,7 @@ fn State.hold(edit self, bookings: [Booking]) {
   claim follows_rules(old self, self)
   claim every key: (Name, Name) { @played(key) == (old self).played(key) }
   claim every name: Name { @played_by_all(name) == (old self).played_by_all(name) }
+  claim every name: Name { @given_out(name) >= (old self).given_out(name) }
   claim every booking: Booking {
     if (old self).has_hold(booking) { @has_hold(booking) }
   }
