@@ -1,5 +1,5 @@
 # Live show with local breaks
-A live audio broker. A studio publishes a show over TCP, and the broker copies it to every listener. In a break, each listener gets its own stored clips, chosen by its region, by how often it has heard them and by which mustn't be adjacent. Padding fills what's left.
+A live audio broker. A studio publishes a show over TCP, and the broker copies it to every listener. In a break, each listener gets its own stored clips, chosen by its region, by how often it has heard them and by which mustn't be adjacent. Padding fills what's left. A sponsor's clip can have an order, which puts it first until it has had the plays that were sold.
 
 The studio goes on sending frames during a break, and the broker replaces each with one frame of a clip or of padding. So every listener comes back to the show on the same frame.
 
@@ -7,7 +7,7 @@ The studio goes on sending frames during a break, and the broker replaces each w
     stet build
     STUDIO_TOKENS=host:change-this-secret tmp/main --listen 127.0.0.1:9000
 
-`STUDIO_TOKENS` is a list of `name:token` pairs, with commas between them. Clips and plays are saved in the folder that `DATA` names, or in ./data. `--max-listeners N` limits the audience. Nothing is encrypted, so a studio on another machine should use a tunnel.
+`STUDIO_TOKENS` is a list of `name:token` pairs, with commas between them. Clips, orders and plays are saved in the folder that `DATA` names, or in ./data. `--max-listeners N` limits the audience. Nothing is encrypted, so a studio on another machine should use a tunnel.
 
 Audio is opaque to the broker, so you can try it in bash with frames that are three bytes of text:
 
@@ -36,13 +36,16 @@ It sends `LISTEN name region`, gets `OK`, and then only reads. It stays connecte
 | `END` | The show is over. |
 
 ### The studio
-It sends `STUDIO token`, and gets `OK`. Every command but a frame gets `OK …` or `ERR word`. To change clips or count plays during a show, use a second connection.
+It sends `STUDIO token`, and gets `OK`. Every command but a frame gets `OK …` or `ERR word`. To change clips or orders, or count plays, during a show, use a second connection.
 
 | Off the air | Meaning |
 |-|-|
 | `CLIP name frames size limit regions groups` + audio | Stores or replaces a clip of `frames` frames, each of `size` bytes. One listener may hear it `limit` times. `regions` is like `uk,ie`, or `*` for all. `groups` is like `cars,loud`, or `-` for none. Clips that share a group are never adjacent. |
 | `REMOVE name` | Removes a clip. |
 | `CLIPS` | Replies `OK n`, and a line for each clip. |
+| `ORDER clip total per_show rank` | Makes or replaces a clip's order (below). `total` is 0 to 1,000,000,000, `per_show` 1 to 1,000,000,000, and `rank` 1 to 9. |
+| `CANCEL clip` | Deletes a clip's order. |
+| `ORDERS` | Replies `OK n`, and a line for each order, by name: `clip total per_show rank played held`. The last two are for all listeners together. |
 | `PLAYS clip` | Replies `OK played`, for all listeners together. |
 | `PLAYS clip listener` | Replies `OK played held`. Held plays are in a break now, or were never confirmed (NOTES.md). |
 | `START size` + one frame of padding | Goes on the air, with frames of `size` bytes. Only clips with that size will play. |
@@ -57,13 +60,20 @@ It sends `STUDIO token`, and gets `OK`. Every command but a frame gets `OK …` 
 ### Errors
 | `ERR` | Meaning |
 |-|-|
-| `missing`, `full` | There's no such clip, or no room for another. |
+| `missing`, `full` | There's no such clip or order, or no room for another. |
 | `not_saved`, `maybe_saved` | The disk failed. It's safe to try again. |
 | `on_air` | Another show is on the air. |
 | `too_soon` | A break has to come right after a frame of the show. This one is ignored. |
 | `syntax`, `too_large`, `out_of_order`, `denied`, `try_later`, `busy`, `idle`, `stopping` | These also close the connection. |
 
-A frame is at most 16 KiB, a clip or a break 100,000 frames, and a clip 16 MiB. There may be 1,000 clips, each with up to 32 regions and 32 groups.
+A frame is at most 16 KiB, a clip or a break 100,000 frames, and a clip 16 MiB. There may be 1,000 clips, each with up to 32 regions and 32 groups, and 1,000 orders.
+
+## Orders
+An order goes by the clip's name, so it may come before the clip, and stays when that's replaced or removed. A change applies to breaks that start after its `OK`, and clips that are already held still play. A clip with no order is a house clip.
+
+- **The total.** An ordered clip is only given out while its plays and holds, for everyone together, are below `total`. That includes those from before the order, and holds that a crash left. If more listeners would get it than it has plays left, all those plays go out, and each of the others gets the lineup that it would have without that clip. It then doesn't play at all until the total is raised, a play is given back or the order is canceled.
+- **Each show.** A listener gets it at most `per_show` times in one show, on all its connections together. Holds count, as do plays earlier in that show from before the order. A clip that's cut off doesn't. Each `START` begins afresh.
+- The clip's own limit, regions, groups and frame size still apply.
 
 ## How far listeners fall behind
 On one core, with 320-byte frames every 20 ms, 1,000 listeners stayed within about 50 ms of the studio, and 5,000 within a second. The start of a break can take longer, since every listener is planned for then, and they catch up afterward. These figures are for 1,000 listeners, a break of 6,000 frames, and twelve clips of about 750, 1,500 or 3,000 frames:
@@ -81,30 +91,35 @@ Larger catalogs cost more. These are also for 1,000 listeners, but with frames o
 | 1,000 such clips in a few groups | About 0.1 s |
 | 300 clips in one group each, and a break of 9,000 frames that can't be filled exactly | Up to 0.3 s |
 | 1,000 clips with up to 32 groups each, of which no thirteen fit, in any break | Up to 0.7 s |
+| The same, with orders for up to all of them | Up to 1.7 s |
+| 50 clips whose orders all run out in the break | About 30 ms |
 | 400 short clips, of which about 310 fit in the longest break | 1 s |
 | 1,000 short clips that nearly all fit in the longest break | Just over 2 s, and 40 to 60% of the listeners get only padding |
 
-The last two need 160 to 200 MB, and with a limit of 128 MB some listeners were disconnected. For one listener, the last takes under 10 ms, even with 32 groups on each clip.
+The last two need about 200 MB, and with a limit of 180 MB some listeners were disconnected. For one listener, the last takes under 10 ms, even with 32 groups on each clip.
 
 These are measurements and not bounds. Planning is slowest when rivals keep the clips from filling the break. It can take up to five times as long for a listener whose clips have been heard hundreds of different numbers of times. If no thirteen clips fit, slow planning or a slow processor only makes a break late, and never turns it into padding. slow/delay.stet repeats the first table, and test/planning.stet tries large catalogs.
 
 ## How a break's clips are chosen
-Fullness comes first. Among the fullest lineups, a listener gets one whose most-heard clip it has heard the fewest times. Both are exact if any of these is true of the clips that it may hear in the break:
+Ordered clips come first. The planner goes through those that the listener may hear: lowest rank first, then least heard, then by name. Each is taken if some lineup could have it along with those already taken, with other clips between rivals where needed. So an order may cost padding.
+
+Among the lineups that have all the taken clips, a listener gets the fullest, and then one whose most-heard house clip it has heard the fewest times. The choice of ordered clips, fullness and repeats are all exact if any of these is true of the clips that it may hear in the break:
 - None share a group.
 - There are at most six.
 - Each is in one group or none, there are at most 300, no thirteen of them fit together, and the break has at most 9,000 frames.
 
-Fullness is also exact if one group has every clip that's in any group, for up to 300 such clips, five others and a break of 9,000 frames. The search isn't cut short in any of these cases, however many listeners there are.
+The choice of ordered clips is also exact if no clip is in two groups, however many there are. Fullness is also exact if one group has every clip that's in any group, for up to 300 such clips, five others and a break of 9,000 frames. The search isn't cut short in any of these cases, however many listeners there are.
 
-Beyond that it's limited, so it may pad frames that it could have filled, or repeat a clip that it could have spared:
-- The planner makes a few guesses. If they leave a gap, it works out the fullest choice that keeps each group's clips apart, and then tries adding a clip to a lineup up to 20,000 times.
+Beyond that it's limited, so it may pass over an ordered clip that it could have taken, pad frames that it could have filled, or repeat a clip that it could have spared:
+- With groups that overlap, an ordered clip is only taken once a lineup is found for it. The planner tries it at the end of the last one that it found, then with one clip before it, then rearranges them all, and then tries adding a clip to a lineup up to 20,000 times. A break's ordered clips share 60,000 such tries, and about 100,000 steps for the two ways before that. After those, a clip is only taken if it can go straight on the end.
+- For the rest of the break, it makes a few guesses. If they leave a gap, it works out the fullest choice that keeps each group's clips apart, and then tries adding a clip to a lineup up to 20,000 times.
 - That choice only takes account of each clip's largest group. With groups that overlap, some of its clips may have to be left out.
 - With more clips, more that fit or a longer break, that choice may be made from just the least-heard clips of each group. In the longest break, that can be only a handful.
 - It then retries up to ten times, each with only some of the clips that have been heard less than its lineup's most-heard one, and keeps a retry that's as full. Each makes its own guesses, and they share 2,000 more tries.
 - It doesn't retry if even one guess is slow, as with 1,000 clips and a break of over 12,000 frames, 64 clips and the longest break, or a lineup of 450 clips. Its first lineup still starts from the least-heard clips.
 
 ## Memory for names
-A listener's name is never forgotten, and its plays are kept in memory. With eight plays each, a name took about 250 to 600 bytes: 400,000 names filled 96 MB in one test, and 170,000 in another. Once memory runs out, every break is padding and a new clip gets `ERR full`, until the broker is given more. The show itself goes on.
+A listener's name is never forgotten, and its plays are kept in memory. With eight plays each, a name took about 250 to 600 bytes: 400,000 names filled 96 MB in one test, and 170,000 in another. Each show also counts its own plays, for orders, which takes about 150 bytes more for each such name: if they're all in one show, 200,000 fill the memory that 380,000 otherwise would. A show's counts are freed at the first break that's 1,000 frames after its end. An order that's made when there are none goes through all the tallies, which holds up a show for about 15 ms with 150,000 names. Once memory runs out, every break is padding and a new clip gets `ERR full`, until the broker is given more. The show itself goes on.
 
 ## What's proved, and what's tested
 Proved:
@@ -113,22 +128,26 @@ Proved:
 - **No drift.** For each frame that a listener's player is given, from its first entry point on, it puts out one with the same number. It puts out no audio before that. In a break, the clips come first, in order, and can't need more frames than the break has, and the rest is padding (player.stet, show.stet). Within each batch that a listener takes from the feed, its player gets every event once and in order, with a lineup that was planned for that break's length and frame size (audience.stet).
 - **Your own region.** A listener's breaks are planned for the name and the region that were read from its first line, and it's sent no frame of a clip that's only for other regions (main.stet, audience.stet).
 - **Limits.** A listener is sent no frame of a clip until a play of that clip has been seen on hold on disk, in its name. Before a clip's last frame is sent, one such hold is kept, so that it won't be given back (audience.stet, bookkeeper.stet). A hold stays in the store until that very hold is counted or given back. No change to the store takes a listener's plays and holds of a clip above its limit, or forgets a play, and the store also checks those two on every change (state.stet).
+- **An order's total.** No change to the store takes an ordered clip's count of plays and holds above its total, and the store also checks that on every change. Each hold adds one to that count. Of the jobs in the backlog, only one that gives a hold back takes one off (state.stet).
+- **An order's plays for a show.** A break's holds aren't saved until each has been counted for its listener and for that break's show, and that's refused once the count has reached the order's `per_show`. While a show can take holds, its counts only go down when a hold that's still open is given back (audience.stet, bookkeeper.stet, show_tallies.stet).
 - **Whole clips.** The player only puts out a clip's last frame right after all its others, in order (player.stet). A count is only sent to the store once a write that ends with that frame has succeeded. It's sent once, for that clip and that listener (audience.stet). In the store, it adds at most one to that listener's plays and to the clip's total, and nothing else in the backlog adds to either (state.stet).
 - **A batch can be run again.** Running a batch of holds, counts and returns twice in a row leaves the store as running it once does. That's for a store that has no booking on hold twice, and no batch puts one on hold twice (state.stet).
 - **The bytes** of each `ENTRY`, `FRAME`, `CLIP`, `PAD` and `END` are as in the table above, and a clip's frame has that part of the clip's audio (protocol.stet).
-- **Only the studio publishes.** Going on the air, adding frames and changing clips all need a token that was accepted (main.stet).
+- **Only the studio publishes.** Going on the air, adding frames and changing clips or orders all need a token that was accepted (main.stet).
 
 The proofs take the server library's word for its store and its connections. They also assume that two holds never draw the same 62-bit id, and they don't cover a task that's canceled, as in a shutdown.
 
 Only tested:
 - The joins that are left: reading the lines that clients send, that each of the studio's frames reaches the feed, that a listener starts each batch where its last one ended, and that each hold, count and return gets through the backlog in order, and takes effect. That includes a batch that's run again with more jobs, or after a clip has changed.
 - That a break gets clips at all, and that the lineup is the fullest, and then the least heard. Drawn catalogs and tallies are compared with a model that tries every lineup, catalogs of up to 300 clips in one group each with a model that counts each group's clips, and large catalogs that are mostly one group with a model of fullness alone.
-- That slow planning doesn't cost a listener its clips. 1,000 listeners with their own regions and histories are given drawn catalogs (test/planning.stet).
-- The whole broker. Generated runs store, replace and remove clips, cut breaks short, give one name two connections, and shut down, crash and lose power between steps. A judge checks every frame and every count, and refuses needless padding and needless repeats (judge.tests). Simulations add crashes and disk faults in the middle of a step, and there only the limits and the counts are checked.
+- That the right ordered clips are taken, and that the rest of the break is the fullest and least heard around them. Drawn catalogs are compared with models (priority.tests). That a lineup has all the clips that were taken is checked on every call (draft.stet).
+- That all of an order's last plays go out, that each show has its own id, and that holds in data from before there were orders are counted when the first order is made.
+- That slow planning doesn't cost a listener its clips. 1,000 listeners with their own regions and histories are given drawn catalogs, with orders and without (test/planning.stet).
+- The whole broker. Generated runs store, replace and remove clips and orders, start new shows, cut breaks short, give one name two connections, and shut down, crash and lose power between steps. A judge checks every frame and every count, and refuses needless padding, needless repeats and a missing ordered clip (judge.tests). Simulations add crashes and disk faults in the middle of a step, and there only the limits, the orders' limits and the counts are checked.
 - Slow listeners. One that skips ahead starts again at an entry point, and is told if its show has ended.
 - Shutdowns, and the largest sizes (test/run.stet).
 
 "Sent" means that the operating system accepted the bytes. Listeners don't acknowledge what they've heard.
 
 ## The code
-A frame goes from studio.stet through show.stet to feed.stet, and each listener's audience.stet takes it through player.stet. At a break, bookkeeper.stet asks planner.stet for a lineup, and saves its holds through backlog.stet. The planner tries out drafts (draft.stet), with the rivals from rivalry.stet and the sums from packing.stet and totals.stet. tally.stet explains why plays are held.
+A frame goes from studio.stet through show.stet to feed.stet, and each listener's audience.stet takes it through player.stet. At a break, bookkeeper.stet asks planner.stet for a lineup, and saves its holds through backlog.stet. show_tallies.stet counts each show's plays. The planner takes the ordered clips first (priority.stet), and tries out drafts (draft.stet), with the rivals from rivalry.stet and the sums from packing.stet and totals.stet. tally.stet explains why plays are held.
