@@ -19,9 +19,7 @@ pub fn Label.size(self) -> Size { @frames * @frame_size }
 
 pub fn Label.plays_in(self, region: Name) -> Bool { @regions.is_empty() or @regions.has(region) }
 
-pub fn Label.is_rival_of(self, other: Label) -> Bool {
-  @groups.any(group => other.groups.has(group))
-}
+pub fn Label.is_in_any(self, groups: Names) -> Bool { @groups.any(group => groups.has(group)) }
 
 pub data Recording { label: Label, audio: List<u8> }
   where audio.size == label.frames * label.frame_size

@@ -1,10 +1,11 @@
 // The clips that one listener gets in one break. No Lineup can break the rules below, whatever code
 // chooses its clips.
 import ./clips { Clip, Label }
+import ./earlier { Earlier }
 import ./units { FrameSize, Length, Name }
 
-// A break, as one listener has it.
-pub data Slot { length: Length, frame_size: FrameSize, region: Name }
+// A break, or the frames that were added to one, as one listener has it.
+pub data Slot { length: Length, frame_size: FrameSize, region: Name, earlier: Earlier = Earlier {} }
 
 pub type Lineup {
   pub readonly slot: Slot,
@@ -25,21 +26,29 @@ pub type Lineup {
     every group in @clips[i - 1].label.groups { not @clips[i].label.groups.has(group) }
   }
 
+  claim if @clips.first() is some(first) {
+    every group in @slot.earlier.last_groups { not first.label.groups.has(group) }
+  }
+
   // No clip comes twice.
+  claim every clip in @clips { not @slot.earlier.names.has(clip.label.name) }
   claim every i in 0..@clips.size {
     every j in 0..i { @clips[j].label.name != @clips[i].label.name }
   }
 
 pub fn Slot.suits(self, label: Label) -> Bool {
-  label.frames <= @length and label.frame_size == @frame_size and label.plays_in(@region)
+  label.frames <= @length
+    and label.frame_size == @frame_size
+    and label.plays_in(@region)
+    and not @earlier.names.has(label.name)
 }
 
 pub fn Lineup.new(slot: Slot) -> Lineup { Lineup { slot } }
 
 // Whether a clip may be adjacent to the last one.
 fn Lineup.can_follow(self, clip: Clip) -> Bool {
-  last = @clips.last() else return true
-  not last.label.is_rival_of(clip.label)
+  last = @clips.last() else return not clip.label.is_in_any(@slot.earlier.last_groups)
+  not last.label.is_in_any(clip.label.groups)
 }
 
 // Adds a clip at the end. Returns false, and changes nothing, if it may not go there.

@@ -1,4 +1,4 @@
-import ./samples { clip, names, slot }
+import ./samples { clip, names, slot, slot_after }
 
 test "clips can fill a break exactly, but not run over it" {
   var lineup = Lineup(slot(5))
@@ -24,4 +24,13 @@ test "rivals need another clip between them, and no clip comes twice" {
   expect lineup.add(clip("tea", 1, groups: ["drinks"]))
   expect lineup.add(clip("taxi", 1, groups: ["cars"]))
   expect not lineup.add(clip("tea", 1))
+}
+
+test "added frames can't repeat an earlier clip, or start with a rival of the last" {
+  played = [clip("tea", 1, groups: ["drinks"]), clip("van", 1, groups: ["loud", "cars"])]
+  var lineup = Lineup(slot_after(played, 9))
+  expect not lineup.add(clip("tea", 2))
+  expect not lineup.add(clip("taxi", 1, groups: ["cars"]))
+  expect lineup.add(clip("wine", 1, groups: ["drinks"]))
+  expect lineup.add(clip("taxi", 1, groups: ["cars"]))
 }

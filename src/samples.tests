@@ -1,5 +1,6 @@
 // Clips for tests. Their frames are one byte each, and count up from 0.
 import ./clips { Clip, Label, Recording }
+import ./earlier { Earlier }
 import ./lineup { Lineup, Slot }
 import ./units { Length, Limit, Name, Names }
 
@@ -15,5 +16,12 @@ pub fn clip(
 }
 
 pub fn slot(length: Length) -> Slot { Slot { length, frame_size: 1, region: "uk" } }
+
+// Frames that were added to a break, in which these clips have played.
+pub fn slot_after(played: [Clip], length: Length) -> Slot {
+  var earlier = Earlier {}
+  for each in played { earlier.add(each.label) }
+  Slot { ..slot(length), earlier }
+}
 
 pub fn names(lineup: Lineup) -> Text { lineup.clips.map(each => "{each.label.name}").join(" ") }
