@@ -11,24 +11,42 @@ expect pack_apart([[2, 3, 4]], [1], 9) == [1, 2, 3]
 expect pack_apart([[1], [1], [1, 1, 1, 1]], [], 9).size == 5
 expect pack_apart([[2, 3, 4]], [1], 9, required: BitSet.of([0])) == [0, 2, 3]
 expect pack_apart([[2, 3]], [5], 9, required: BitSet.of([0, 1])) == []
+expect pack([2, 3], 5, barred: BitSet.of([0, 1])) == []
+expect pack([2, 3, 1], 5, barred: BitSet.of([0, 1])) == [1, 2]
+expect pack_apart([], [], 9, barred: [[2], [3]]) == []
+expect pack_apart([], [1], 9, barred: [[2, 3]]) == [0, 2]
+expect pack_apart([], [1, 1], 9, barred: [[2]]) == [0, 1, 2]
 
 type Short = Int where 1 <= it <= 150
 type Few = List<Short> where it.size <= 10
 type Room = Int where 1 <= it <= 600
 
 test "it agrees with trying every subset" (few: Few, room: Room) {
+  check_pack(few, room, barred: [])
+}
+
+test "with barred lengths, it agrees with trying every subset that has another" (
+  few: Few,
+  room: Room,
+  seed: u64,
+) {
+  var rng = random.new(seed)
+  check_pack(few, room, List.filled_by(few.size, i => Size(i)).filter(_ => rng.below(3) > 0))
+}
+
+fn check_pack(few: Few, room: Room, barred: [Size]) {
   // Counting upward tries the subsets that go least far down the list first.
   var best = List<Size>(), best_total = 0
   for mask in 0..(1 << few.size) {
     subset = List.filled_by(few.size, i => Size(i)).filter(i => ((mask >> i) & 1) == 1)
     total = subset.sum(i => Int(few[i]))
-    if best_total < total <= room {
+    if best_total < total <= room and subset.any(i => not barred.has(i)) {
       best = subset
       best_total = total
     }
   }
 
-  expect pack(few.map(length => Length(length)), room) == best
+  expect pack(few.map(length => Length(length)), room, BitSet.of(barred)) == best
 }
 
 type Handful = List<Short> where it.size <= 5
@@ -54,17 +72,40 @@ test "with required lengths, it's as full as any such subset that has them" (
   check_apart(groups, loners, room, required)
 }
 
-fn check_apart(groups: Groups, loners: Handful, room: Room, required: [Size]) {
-  lengths = groups.flat_map(group => copy group) + loners
-  var group_ids = List<Int>()
-  for id, group in groups { group_ids.grow_by(group.size, id) }
+test "with barred groups, it's as full as any such subset that can start with another length" (
+  groups: Groups,
+  loners: Handful,
+  room: Room,
+  seed: u64,
+) {
+  var rng = random.new(seed)
+  count = groups.sum(group => group.size) + loners.size
+  required = List.filled_by(count, i => Size(i)).filter(_ => rng.below(6) == 0)
+  free = rng.below(groups.size + 1)
+  check_apart(groups[..free], loners, room, required, barred: groups[free..])
+}
+
+fn check_apart(
+  groups: [Handful],
+  loners: Handful,
+  room: Room,
+  required: [Size],
+  barred: [Handful] = [],
+) {
+  var lengths = List<Short>(), group_ids = List<Int>()
+  for id, group in groups + loners.map(length => Handful([length])) + barred {
+    lengths.extend(group)
+    group_ids.grow_by(group.size, id)
+  }
+
+  first_barred = groups.size + loners.size
 
   var best_total = 0
   for mask in 0..(1 << lengths.size) {
     subset = List.filled_by(lengths.size, i => Size(i)).filter(i => ((mask >> i) & 1) == 1)
     total = subset.sum(i => Int(lengths[i]))
     if best_total < total <= room
-        and can_part(subset, group_ids)
+        and can_part(subset, group_ids, first_barred)
         and required.all(i => subset.has(i)) {
       best_total = total
     }
@@ -75,18 +116,21 @@ fn check_apart(groups: Groups, loners: Handful, room: Room, required: [Size]) {
     to_lengths(loners),
     room,
     BitSet.of(required),
+    barred.map(group => to_lengths(group)),
   )
   expect chosen.sum(i => Int(lengths[i])) == best_total
-  expect can_part(chosen, group_ids) and Set.of(chosen).size == chosen.size
+  expect can_part(chosen, group_ids, first_barred) and Set.of(chosen).size == chosen.size
   expect chosen.is_empty() or required.all(i => chosen.has(i))
 }
 
 fn to_lengths(shorts: [Short]) -> List<Length> { shorts.map(length => Length(length)) }
 
-// The loners come last, and have no group's id.
-fn can_part(subset: [Size], group_ids: [Int]) -> Bool {
+// Each loner has a group of its own. A group that can't come first has one place fewer.
+fn can_part(subset: [Size], group_ids: [Int], first_barred: Int) -> Bool {
+  if subset.all(i => group_ids[i] >= first_barred) { return subset.is_empty() }
+
   group_ids.all(id => {
     rivals = subset.count(i => group_ids.get(i) == id)
-    rivals <= subset.size - rivals + 1
+    rivals <= subset.size - rivals + if id < first_barred { 1 } else { 0 }
   })
 }

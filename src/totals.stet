@@ -33,6 +33,9 @@ pub fn Totals.new(room: Length, layers: Size) -> Totals {
 // Empties a layer. The totals that it has already passed on can still be traced.
 pub fn Totals.clear(edit self, layer: Size) { @layers[layer] = Layer(@room) }
 
+// Takes the total 0 out of a layer.
+pub fn Totals.drop_zero(edit self, layer: Size) { @layers[layer].reached[word_of(0)] &= ~u64(1) }
+
 // This is 0 for an empty layer.
 pub fn Totals.highest(self, layer: Size) -> Int { @layers[layer].highest }
 
