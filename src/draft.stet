@@ -8,7 +8,13 @@ import ./units { Length }
 
 // A clip that suits the break, by its id in `Rivalries`, and how often the listener has heard it.
 // It doesn't hold the clip, since copying a Frozen takes longer than most of a plan's steps.
-pub data Candidate { id: Size, offer_index: Size, frames: Length, heard: Int }
+pub data Candidate {
+  id: Size,
+  offer_index: Size,
+  frames: Length,
+  heard: Int,
+  may_come_first: Bool,  // In added frames, a rival of the break's last clip may not.
+}
 
 pub type Draft {
   pub readonly room: Length,
@@ -36,7 +42,7 @@ pub fn Draft.beats(self, other: Draft) -> Bool { @filled > other.filled and @is_
 
 // Whether a clip may be adjacent to the last one.
 pub fn Draft.can_follow(self, next: Candidate, rivalries: Rivalries) -> Bool {
-  last = @picks.last() else return true
+  last = @picks.last() else return next.may_come_first
   not rivalries.are_rivals(last.id, next.id)
 }
 

@@ -1,4 +1,4 @@
-// Chooses and orders the clips for one listener's break.
+// Chooses and orders the clips for one listener's break, or for the frames that were added to it.
 //
 // The ordered clips are taken first (priority.stet), and the rest of this fills in around them.
 //
@@ -28,13 +28,20 @@ const max_retry_steps = 2_000      // For all the retries together.
 pub fn plan(slot: Slot, offers: [Offer], rivalries: Rivalries) -> Lineup {
   claim result.slot == slot
 
+  barred = rivalries.members_of(slot.earlier.last_groups)
   var ordered = List<Candidate>(), house = List<Candidate>()
   for offer_index, offer in offers {
     label = offer.clip.label
     if slot.suits(label) {
       id = rivalries.id_of(label.name)
       edit kind = if offer.rank is none { house } else { ordered }
-      kind.push(Candidate { id, offer_index, frames: label.frames, heard: offer.heard })
+      kind.push(Candidate {
+        id,
+        offer_index,
+        frames: label.frames,
+        heard: offer.heard,
+        may_come_first: not barred.has(id),
+      })
     }
   }
 
@@ -126,12 +133,21 @@ fn Planner.fill(self, pool: [Candidate], packed: [Candidate], edit steps_left: I
   search.best
 }
 
-// Chooses the clips that would fill the most of the break if none were rivals. The required ones
-// come first.
+// Chooses the clips that would fill the most of the break if none were rivals of each other. The
+// required ones come first.
 fn Planner.pack(self, pool: [Candidate]) -> List<Candidate> {
   room_left = Length.of(@room - count_frames(@required)) else return @required
-  @required + packing.pack(lengths(pool), room_left).map(index => pool[index])
+  var barred = BitSet()
+  if not can_start(@required) {
+    for index, candidate in pool {
+      if not candidate.may_come_first { barred.add(index) }
+    }
+  }
+
+  @required + packing.pack(lengths(pool), room_left, barred).map(index => pool[index])
 }
+
+fn can_start(chosen: [Candidate]) -> Bool { chosen.any(candidate => candidate.may_come_first) }
 
 fn lengths(pool: [Candidate]) -> List<Length> { pool.map(candidate => candidate.frames) }
 
@@ -139,22 +155,47 @@ fn lengths(pool: [Candidate]) -> List<Length> { pool.map(candidate => candidate.
 // If that's too much work it leaves out the later candidates, and returns false with its choice.
 fn Planner.pack_apart(self, pool: [Candidate]) -> (List<Candidate>, Bool) {
   var (groups, loners) = @split_into_groups(@required + pool)
-  while packing.work_apart(groups.map(lengths), lengths(loners), @room) > max_packing_work {
-    limit = max(max(groups.size, loners.size), groups.map(group => group.size).max() else 0) / 2
-    groups.truncate(limit)
+  var barred = take_barred(edit groups, edit loners)
+  while packing.work_apart(groups.map(lengths), lengths(loners), @room, barred.map(lengths))
+      > max_packing_work {
+    limit = max(max(extent(groups), extent(barred)), loners.size) / 2
+    cut_down(edit groups, limit)
+    cut_down(edit barred, limit)
     loners.truncate(limit)
-    for edit group in groups { group.truncate(limit) }
   }
 
-  tried = groups.join([]) + loners
+  tried = groups.join([]) + loners + barred.join([])
   empty = @new_draft()
   var required = BitSet()
   for index, candidate in tried {
     if empty.requires(candidate) { required.add(index) }
   }
 
-  chosen = packing.pack_apart(groups.map(lengths), lengths(loners), @room, required)
+  chosen =
+    packing.pack_apart(groups.map(lengths), lengths(loners), @room, required, barred.map(lengths))
   (chosen.map(index => tried[index]), tried.size == @required.size + pool.size)
+}
+
+// Takes out the groups that have no clip that may come first. A loner that may not is one too.
+fn take_barred(
+  edit groups: List<List<Candidate>>,
+  edit loners: List<Candidate>,
+) -> List<List<Candidate>> {
+  barred = groups.filter(group => not can_start(group))
+    + loners.filter(loner => not loner.may_come_first).map(loner => List.filled(1, loner))
+  groups.retain(group => can_start(group))
+  loners.retain(loner => loner.may_come_first)
+  barred
+}
+
+// The least limit at which `cut_down` would leave nothing out.
+fn extent(groups: [List<Candidate>]) -> Size {
+  max(groups.size, groups.map(group => group.size).max() else 0)
+}
+
+fn cut_down(edit groups: List<List<Candidate>>, limit: Size) {
+  groups.truncate(limit)
+  for edit group in groups { group.truncate(limit) }
 }
 
 // Puts each candidate in its largest group. Returns the groups, and the candidates that have none.

@@ -1,10 +1,10 @@
 import random
 import ./clips { Clip }
-import ./samples { clip, names, slot }
+import ./samples { clip, names, slot, slot_after }
 import ./orders { Rank }
 import ./state { State }
 import ./tally { Booking, HoldId }
-import ./units { Length, Names }
+import ./units { Length, Name, Names }
 
 fn plan_offers(room: Slot, offers: [Offer]) -> Lineup {
   plan(room, offers, Rivalries(offers.map(offer => offer.clip)))
@@ -367,6 +367,35 @@ test "with up to 300 clips in any number of groups, no lineup is better" (seed: 
   })
 
   check_against_model(entries, room)
+}
+
+// ## Added frames
+
+test "added frames leave out the clips that have played, even if they've been replaced" {
+  added = slot_after([clip("tea", 5), clip("jam", 1)], 4)
+  expect names(plan_unheard(added, [clip("tea", 4), clip("jam", 1), clip("van", 2)])) == "van"
+}
+
+test "a rival of the last clip needs another before it, though that clip has been removed" {
+  added = slot_after([clip("cab", 1, groups: ["cars"])], 4)
+  van = clip("van", 3, groups: ["cars"])
+  expect names(plan_unheard(added, [van])) == ""
+  expect names(plan_unheard(added, [van, clip("tea", 2)])) == "tea"
+  expect names(plan_unheard(added, [van, clip("tea", 2), clip("yam", 1)])) == "yam van"
+}
+
+test "with no other rivals, the one clip that may come first is found in a large catalog" {
+  groups = Names(List.filled_by(32, i => Name("group-{i}")))
+  rivals = groups.map(group => clip(group, 3_000, groups: [group]))
+  long = List.filled_by(967, i => clip("long-{i}", 95_000))
+  added = slot_after([clip("last", 1, groups)], 96_000)
+  expect plan_unheard(added, rivals + long + [clip("opener", 48_000)]).filled == 96_000
+}
+
+test "a crowd that can't come first doesn't hide the few clips that can, however many fit" {
+  cars = List.filled_by(990, i => clip("car-{i}", 100, groups: ["cars"]))
+  others = List.filled_by(4, i => clip("other-{i}", 100))
+  expect plan_unheard(slot_after(cars[..1], 99_999), cars + others).filled == 800
 }
 
 // ## Ordered clips

@@ -1,10 +1,12 @@
 // Compares plans with a model that lists every choice of clips that can be put in order.
 import random
+import ./clips { Clip }
 import ./orders { Rank }
-import ./samples { clip, slot }
+import ./samples { clip, slot_after }
 import ./units { Names }
 
-// `groups` has a bit for each group that the clip is in.
+// `groups` has a bit for each group that the clip is in. So does `follows`, below, for the clip
+// that played last before some added frames.
 data Item { frames: Length, groups: Int, heard: Int, rank: Rank? }
 
 // A choice has a bit for each of its items.
@@ -12,9 +14,9 @@ fn members(choice: Int, items: [Item]) -> List<Item> {
   List.filled_by(items.size, i => i).filter(i => (choice >> i) % 2 == 1).map(i => items[i])
 }
 
-fn all_choices(items: [Item], room: Int) -> List<Int> {
+fn all_choices(items: [Item], room: Int, follows: Int) -> List<Int> {
   // Each has a choice, its frames and the groups of its last clip.
-  var lineups = Set.of([(0, 0, 0)]), done = 0
+  var lineups = Set.of([(0, 0, follows)]), done = 0
   while done < lineups.size {
     (choice, frames, last_groups) = copy lineups.key_at(done)
     for i, item in items {
@@ -43,28 +45,34 @@ fn turns(items: [Item]) -> List<Int> {
   positions.sorted_by(i => (items[i].rank else 0, items[i].heard, i))
 }
 
-// Returns the positions of the items that the planner chooses.
-fn plan_items(items: [Item], room: Length) -> List<Int> {
-  offers = List.filled_by(items.size, i => {
-    var groups: Names = []
-    for bit in 0..60 {
-      if (items[i].groups >> bit) % 2 == 1 { groups.push("group-{bit}") }
-    }
+fn group_names(bits: Int) -> Names {
+  var groups: Names = []
+  for bit in 0..60 {
+    if (bits >> bit) % 2 == 1 { groups.push("group-{bit}") }
+  }
 
+  groups
+}
+
+// Returns the positions of the items that the planner chooses.
+fn plan_items(items: [Item], room: Length, follows: Int = 0) -> List<Int> {
+  offers = List.filled_by(items.size, i => {
+    groups = group_names(items[i].groups)
     Offer { clip: clip("{i}", items[i].frames, groups), heard: items[i].heard, rank: items[i].rank }
   })
 
-  planned = plan(slot(room), offers, Rivalries(offers.map(offer => offer.clip)))
+  played: List<Clip> = if follows == 0 { [] } else { [clip("last", 1, group_names(follows))] }
+  planned = plan(slot_after(played, room), offers, Rivalries(offers.map(offer => offer.clip)))
   planned.clips.filter_map(each => each.label.name.to_int())
 }
 
-fn check_every_choice(items: [Item], room: Length) {
-  var fair = all_choices(items, room)
+fn check_every_choice(items: [Item], room: Length, follows: Int = 0) {
+  var fair = all_choices(items, room, follows)
   for i in turns(items) {
     if fair.any(choice => (choice >> i) % 2 == 1) { fair.retain(choice => (choice >> i) % 2 == 1) }
   }
 
-  planned = plan_items(items, room).sum(i => 1 << i)
+  planned = plan_items(items, room, follows).sum(i => 1 << i)
   expect fair.has(planned)
   expect demerits(members(planned, items), room)
     == fair.map(choice => demerits(members(choice, items), room)).min()
@@ -117,15 +125,17 @@ test "with a dozen clips in one group each, the right ones are taken and the res
 ) {
   var rng = random.new(seed)
   room: Length = 1 + rng.below(9_000)
+  check_every_choice(draw_dozen(edit rng, room), room)
+}
+
+fn draw_dozen(edit rng: random.Rng, room: Length) -> List<Item> {
   ordered_percent = 10 + rng.below(60)
-  items = List.filled_by(7 + rng.below(6), _ => Item {
+  List.filled_by(7 + rng.below(6), _ => Item {
     frames: draw_frames(edit rng, room),
     groups: draw_one_group(edit rng, 5),
     heard: rng.below(13),
     rank: draw_rank(edit rng, ordered_percent),
   })
-
-  check_every_choice(items, room)
 }
 
 // The search is limited here, so this is a fixed sample and not a promise.
@@ -135,6 +145,37 @@ test "300 catalogs of twelve spots in overlapping groups are planned as well as 
     items = draw_items(edit rng, count: 12, percent: 25)
     check_every_choice(items, room: 4 + rng.below(7))
   }
+}
+
+// ## Added frames
+
+// The last clip is in any of the first five groups, and so often in several.
+fn draw_follows(edit rng: random.Rng) -> Int { 1 + rng.below(1 << (1 + rng.below(5))) % 31 }
+
+fn as_house(items: [Item]) -> List<Item> { items.map(item => Item { ..item, rank: none }) }
+
+test "in added frames, up to six clips in any groups are planned as well as they can be" (
+  seed: u64,
+) {
+  var rng = random.new(seed)
+  for _ in 0..20 {
+    items = draw_items(edit rng, count: 1 + rng.below(6), percent: 10 + rng.below(40))
+    check_every_choice(as_house(items), room: 1 + rng.below(24), follows: draw_follows(edit rng))
+  }
+}
+
+test "in added frames, so are a dozen clips that are only rivals of the last one" (seed: u64) {
+  var rng = random.new(seed)
+  var items = draw_items(edit rng, count: rng.below(12), percent: 0)
+  for i, edit item in items { item.groups = 1 << i }
+  follows = rng.below(1 << 12) | rng.below(1 << 12)
+  check_every_choice(as_house(items), room: 1 + rng.below(16), follows)
+}
+
+test "in added frames, so are a dozen clips in one group each" (seed: u64) {
+  var rng = random.new(seed)
+  room: Length = 1 + rng.below(9_000)
+  check_every_choice(as_house(draw_dozen(edit rng, room)), room, follows: draw_follows(edit rng))
 }
 
 // ## Up to 300 clips, in one group or none

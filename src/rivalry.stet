@@ -5,7 +5,12 @@ import ./clips { Clip }
 import ./units { Name }
 
 // A clip's id is its position in the catalog. Groups' ids also count up from 0.
-pub type Rivalries { ids: Map<Name, Size>, groups: List<List<Size>>, rivals: List<BitSet> }
+pub type Rivalries {
+  ids: Map<Name, Size>,
+  members: Map<Name, BitSet>,  // By a group's name.
+  groups: List<List<Size>>,
+  rivals: List<BitSet>,
+}
 
 pub fn Rivalries.new(catalog: [Clip]) -> Rivalries {
   var ids = Map<Name, Size>(), members = Map<Name, BitSet>()
@@ -25,7 +30,7 @@ pub fn Rivalries.new(catalog: [Clip]) -> Rivalries {
     }
   }
 
-  Rivalries { ids, groups, rivals }
+  Rivalries { ids, members, groups, rivals }
 }
 
 pub fn Rivalries.id_of(self, name: Name) -> Size {
@@ -36,6 +41,16 @@ pub fn Rivalries.id_of(self, name: Name) -> Size {
 pub fn Rivalries.groups_of(self, id: Size) -> [Size] { @groups[id] }
 
 pub fn Rivalries.are_rivals(self, a: Size, b: Size) -> Bool { @rivals[a].has(b) }
+
+// The ids of the clips that are in any of these groups.
+pub fn Rivalries.members_of(self, groups: [Name]) -> BitSet {
+  var found = BitSet()
+  for group in groups {
+    if @members.get(group) is some(ids) { found.add_all(ids) }
+  }
+
+  found
+}
 
 // Keeps the catalog's rivalries until its clips change, so that all listeners share them.
 pub shared port RivalryCache = Cache { get, put }
