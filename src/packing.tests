@@ -22,7 +22,7 @@ type Few = List<Short> where it.size <= 10
 type Room = Int where 1 <= it <= 600
 
 test "it agrees with trying every subset" (few: Few, room: Room) {
-  check_pack(few, room, barred: [])
+  expect pack(to_lengths(few), room) == best_subset(few, room, barred: [])
 }
 
 test "with barred lengths, it agrees with trying every subset that has another" (
@@ -31,10 +31,22 @@ test "with barred lengths, it agrees with trying every subset that has another" 
   seed: u64,
 ) {
   var rng = random.new(seed)
-  check_pack(few, room, List.filled_by(few.size, i => Size(i)).filter(_ => rng.below(3) > 0))
+  check_barred(few, room, List.filled_by(few.size, i => Size(i)).filter(_ => rng.below(3) > 0))
 }
 
-fn check_pack(few: Few, room: Room, barred: [Size]) {
+test "a tie between choices that end at the same length may go either way" {
+  check_barred([1, 6, 1, 1, 1, 1, 2], room: 6, barred: [0, 1, 2, 3, 4])
+}
+
+fn check_barred(few: Few, room: Room, barred: [Size]) {
+  chosen = pack(to_lengths(few), room, BitSet.of(barred))
+  best = best_subset(few, room, barred)
+  expect chosen.sum(i => Int(few[i])) == best.sum(i => Int(few[i])) and chosen.last() == best.last()
+  expect chosen.is_sorted() and Set.of(chosen).size == chosen.size
+  expect chosen.is_empty() or chosen.any(i => not barred.has(i))
+}
+
+fn best_subset(few: Few, room: Room, barred: [Size]) -> List<Size> {
   // Counting upward tries the subsets that go least far down the list first.
   var best = List<Size>(), best_total = 0
   for mask in 0..(1 << few.size) {
@@ -46,7 +58,7 @@ fn check_pack(few: Few, room: Room, barred: [Size]) {
     }
   }
 
-  expect pack(few.map(length => Length(length)), room, BitSet.of(barred)) == best
+  best
 }
 
 type Handful = List<Short> where it.size <= 5
