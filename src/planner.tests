@@ -415,6 +415,25 @@ test "an ordered clip can go between two that outrank it, and a house clip only 
     .contains(" sting ")
 }
 
+test "an ordered rival of the last clip is taken if another clip can go before it" {
+  played = [clip("cab", 1, groups: ["cars"])]
+  offers = [
+    unheard(clip("van", 3, groups: ["cars"]), 1),
+    unheard(clip("tea", 2)),
+    unheard(clip("yam", 4)),
+  ]
+  expect names(plan_offers(slot_after(played, 6), offers)) == "tea van"
+  expect names(plan_offers(slot_after(played, 4), offers)) == "yam"
+}
+
+test "ordered clips are kept apart if just one of their group is a rival of the last clip" {
+  played = [clip("siren", 1, groups: ["loud"])]
+  cars = [clip("cab", 1, groups: ["cars"]), clip("van", 1, groups: ["cars", "loud"])]
+  offers = [unheard(cars[0], 2), unheard(cars[1], 1), unheard(clip("tea", 2))]
+  expect names(plan_offers(slot_after(played, 2), offers)) == "cab"
+  expect names(plan_offers(slot_after(played, 4), offers)) == "cab tea van"
+}
+
 test "a break can have every clip that the store holds, with an order for each" {
   overlaps = each(true, false)
   offers = List.filled_by(1_000, i => {

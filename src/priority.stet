@@ -17,10 +17,13 @@ fn Planner.take_ordered(
 ) -> (List<Candidate>, Draft) {
   var spares = ordered + house
   spares.sort_by_int(candidate => candidate.frames)
+  groups = @split_into_groups(spares).0
   has_overlaps = spares.any(candidate => @rivalries.groups_of(candidate.id).size > 1)
+    or groups.any(is_partly_barred)
 
-  var census = Census(@split_into_groups(spares).0, @room), taken = List<Candidate>()
-  var fitter = Fitter { planner: self, spares, example: Draft(@room) }
+  opener = copy spares.first_where(candidate => candidate.may_come_first)
+  var census = Census(groups, @room, opener), taken = List<Candidate>()
+  var fitter = Fitter { planner: self, spares, opener, example: Draft(@room) }
   for next in ordered {
     if census.has_room_for(next, spares) and (not has_overlaps or fitter.fit(taken, next)) {
       census.add(next)
@@ -34,26 +37,35 @@ fn Planner.take_ordered(
   (taken, draft)
 }
 
+// Whether some of a group's clips share another group with the break's last clip, and some don't.
+fn is_partly_barred(group: List<Candidate>) -> Bool {
+  can_start(group) and group.any(member => not member.may_come_first)
+}
+
 // ## Counting
 
 // Counts the clips that are taken, as if each were only in its largest group.
 type Census {
   room_left: Int,
-  group_of: Map<Size, Size>,  // By a clip's id.
-  counts: List<Int>,          // By group.
-  commonest: Size? = none,    // The group that has the most.
+  group_of: Map<Size, Size>,       // By a clip's id.
+  counts: List<Int>,               // By group.
+  is_barred: List<Bool>,           // By group. None of such a group's clips may come first.
+  opener: Candidate?,              // The shortest clip that may come first.
+  has_taken_opener: Bool = false,  // Whether any clip that's taken may.
+  commonest: Size? = none,         // The group that has the most.
   taken: BitSet = BitSet(),
   taken_count: Int = 0,
   outsiders: Map<Size, List<Candidate>> = Map(),  // The spares that aren't in a group, once needed.
 }
 
-fn Census.new(groups: [List<Candidate>], room: Length) -> Census {
+fn Census.new(groups: [List<Candidate>], room: Length, opener: Candidate?) -> Census {
   var group_of = Map<Size, Size>()
   for group, members in groups {
     for member in members { group_of[member.id] = group }
   }
 
-  Census { room_left: room, group_of, counts: List.filled(groups.size, 0) }
+  is_barred = groups.map(members => not can_start(members))
+  Census { room_left: room, group_of, counts: List.filled(groups.size, 0), is_barred, opener }
 }
 
 // Which group would have the most clips if this one were taken, and how many.
@@ -63,21 +75,26 @@ fn Census.commonest_with(self, next: Candidate) -> (Size, Int)? {
   if @counts[group] >= (so_far?.1 else 0) { (group, @counts[group] + 1) } else { so_far }
 }
 
-// A group's clips need one fewer others to go between them, and the shortest spares will do best.
+// A group's clips need one fewer others to go between them, and one more before them if they're
+// barred. The shortest spares will do best.
 fn Census.has_room_for(edit self, next: Candidate, spares: [Candidate]) -> Bool {
-  var room_left = @room_left - next.frames
+  needs_opener = not @has_taken_opener and not next.may_come_first
+  if needs_opener and @opener is none { return false }
+
+  opener = if needs_opener { @opener } else { none }
+  var room_left = @room_left - next.frames - (opener?.frames else 0)
   if room_left < 0 { return false }
 
   (group, count) = @commonest_with(next) else return true
-  others = @taken_count + 1 - count
-  var needed = count - 1 - others
+  others = @taken_count + 1 - count + if needs_opener { 1 } else { 0 }
+  var needed = count - 1 - others + if @is_barred[group] { 1 } else { 0 }
   if needed <= 0 { return true }
 
   for spare in @outsiders.get_or_insert_by(
     group,
     () => spares.filter(each => @group_of.get(each.id) != group),
   ) {
-    if spare.id == next.id or @taken.has(spare.id) { continue }
+    if spare.id == next.id or spare.id == opener?.id or @taken.has(spare.id) { continue }
     room_left -= spare.frames
     needed -= 1
     if room_left < 0 or needed == 0 { return room_left >= 0 }
@@ -92,6 +109,7 @@ fn Census.add(edit self, next: Candidate) {
   @room_left -= next.frames
   @taken.add(next.id)
   @taken_count += 1
+  if next.may_come_first { @has_taken_opener = true }
 }
 
 // ## Finding a lineup
@@ -99,6 +117,7 @@ fn Census.add(edit self, next: Candidate) {
 type Fitter {
   planner: read Planner,
   spares: [Candidate],  // All the clips, with the shortest first.
+  opener: Candidate?,   // The first of those that may come first.
   example: Draft,       // It has all the clips that are taken.
   work_left: Int = max_fitting_work,
   steps_left: Int = max_fitting_steps,
@@ -130,7 +149,10 @@ fn Fitter.keep_if_whole(edit self, take draft: Draft) -> Bool {
 
 // Arranges the clips, and adds those that are left over with spares between them.
 fn Fitter.line_up(edit self, required: [Candidate]) -> Draft {
-  var draft = @planner.requiring(required).arrange(required)
+  var chosen = copy required
+  if not can_start(required) and @opener is some(opener) { chosen.push(opener) }
+
+  var draft = @planner.requiring(required).arrange(chosen)
   @work_left -= required.size * required.size
   for next in required {
     if not draft.has(next)

@@ -152,7 +152,11 @@ test "300 catalogs of twelve spots in overlapping groups are planned as well as 
 // The last clip is in any of the first five groups, and so often in several.
 fn draw_follows(edit rng: random.Rng) -> Int { 1 + rng.below(1 << (1 + rng.below(5))) % 31 }
 
-fn as_house(items: [Item]) -> List<Item> { items.map(item => Item { ..item, rank: none }) }
+// Checks the items as they are, and then with no orders.
+fn check_added_frames(items: [Item], room: Length, follows: Int) {
+  check_every_choice(items, room, follows)
+  check_every_choice(items.map(item => Item { ..item, rank: none }), room, follows)
+}
 
 test "in added frames, up to six clips in any groups are planned as well as they can be" (
   seed: u64,
@@ -160,7 +164,7 @@ test "in added frames, up to six clips in any groups are planned as well as they
   var rng = random.new(seed)
   for _ in 0..20 {
     items = draw_items(edit rng, count: 1 + rng.below(6), percent: 10 + rng.below(40))
-    check_every_choice(as_house(items), room: 1 + rng.below(24), follows: draw_follows(edit rng))
+    check_added_frames(items, room: 1 + rng.below(24), follows: draw_follows(edit rng))
   }
 }
 
@@ -169,52 +173,56 @@ test "in added frames, so are a dozen clips that are only rivals of the last one
   var items = draw_items(edit rng, count: rng.below(12), percent: 0)
   for i, edit item in items { item.groups = 1 << i }
   follows = rng.below(1 << 12) | rng.below(1 << 12)
-  check_every_choice(as_house(items), room: 1 + rng.below(16), follows)
+  check_added_frames(items, room: 1 + rng.below(16), follows)
 }
 
 test "in added frames, so are a dozen clips in one group each" (seed: u64) {
   var rng = random.new(seed)
   room: Length = 1 + rng.below(9_000)
-  check_every_choice(as_house(draw_dozen(edit rng, room)), room, follows: draw_follows(edit rng))
+  check_added_frames(draw_dozen(edit rng, room), room, follows: draw_follows(edit rng))
 }
 
 // ## Up to 300 clips, in one group or none
 
 // The most frames in a lineup that has all the required items and any of the others, or none if
-// there's no such lineup. Clips can be put in order unless one group has two more than all the
-// rest.
-fn most_filled(required: [Item], others: [Item], room: Int) -> Int? {
+// there's no such lineup. A group's n clips need 2n - 1 places in a lineup, or 2n if the last clip
+// is in that group, and some clip has to be outside all such groups.
+fn most_filled(required: [Item], others: [Item], room: Int, follows: Int = 0) -> Int? {
   if required.sum(item => Int(item.frames)) > room { return none }
 
-  // Each has a choice's clips, the most from one earlier group, those from this one, and its
-  // frames.
+  // Each has a choice's clips, the most places that one earlier group needs, the clips from this
+  // group, and its frames. The last clip's groups come last.
   var found = Set.of([(0, 0, 0, 0)])
-  for group in Set.of((required + others).map(item => item.groups)) {
+  groups = Set.of((required + others).map(item => item.groups)).keys()
+  for group in groups.sorted_by(each => (each & follows) != 0) {
+    is_barred = (group & follows) != 0
     for at, item in required + others {
       if item.groups != group { continue }
       earlier = found.keys()
       if at < required.size { found.clear() }
       for (count, most, here, frames) in earlier {
-        if frames + item.frames <= room {
+        if frames + item.frames <= room and (count > 0 or not is_barred) {
           found.add((count + 1, most, if group == 0 { 0 } else { here + 1 }, frames + item.frames))
         }
       }
     }
 
-    found = Set.of(found.map(((count, most, here, frames)) => (count, max(most, here), 0, frames)))
+    found = Set.of(found.map(((count, most, here, frames)) => {
+      (count, max(most, if is_barred { 2 * here } else { 2 * here - 1 }), 0, frames)
+    }))
   }
 
-  found.keys().filter(((count, most, _, _)) => most <= count - most + 1).map(each => each.3).max()
+  found.keys().filter(((count, most, _, _)) => most <= count).map(each => each.3).max()
 }
 
 // The positions of the ordered items that a break should have.
-fn to_be_taken(items: [Item], room: Int) -> List<Int> {
+fn to_be_taken(items: [Item], room: Int, follows: Int) -> List<Int> {
   positions = List.filled_by(items.size, i => i)
   var taken = List<Int>()
   for next in turns(items) {
     wanted = taken + [next]
     others = positions.filter(i => not wanted.has(i)).map(i => items[i])
-    if most_filled(wanted.map(i => items[i]), others, room) is not none { taken = wanted }
+    if most_filled(wanted.map(i => items[i]), others, room, follows) is not none { taken = wanted }
   }
 
   taken
@@ -234,16 +242,22 @@ test "with up to 300 clips, the right ones are taken and the rest is the best" (
     Item { frames, groups, heard: rng.below(counts), rank: draw_rank(edit rng, ordered_percent) }
   })
 
-  taken = to_be_taken(items, room)
-  planned = plan_items(items, room)
+  check_by_counting(items, room, follows: 0)
+  check_by_counting(items, room, follows: draw_follows(edit rng))
+}
+
+fn check_by_counting(items: [Item], room: Length, follows: Int) {
+  taken = to_be_taken(items, room, follows)
+  planned = plan_items(items, room, follows)
   expect planned.filter(i => items[i].rank is not none).sorted() == taken.sorted()
 
   required = taken.map(i => items[i])
   house = items.filter(item => item.rank is none)
   (padding, most) = demerits(planned.map(i => items[i]), room)
-  expect most_filled(required, house, room) == room - padding
+  expect most_filled(required, house, room, follows) == room - padding
   if most > 0 {
-    expect most_filled(required, house.filter(item => item.heard < most), room) != room - padding
+    expect most_filled(required, house.filter(item => item.heard < most), room, follows)
+      != room - padding
   }
 }
 
@@ -257,8 +271,10 @@ test "with clips in one group each, the right ones are taken however many fit" (
     rank: draw_rank(edit rng, percent: 70),
   })
 
-  expect plan_items(items, room).filter(i => items[i].rank is not none).sorted()
-    == to_be_taken(items, room).sorted()
+  for follows in [0, draw_follows(edit rng)] {
+    expect plan_items(items, room, follows).filter(i => items[i].rank is not none).sorted()
+      == to_be_taken(items, room, follows).sorted()
+  }
 }
 
 // Beyond the exact limits, a break that has room for the first ordered clip still always has it.
@@ -267,6 +283,16 @@ test "in any catalog, the first ordered clip is taken" (seed: u64) {
   items = draw_items(edit rng, count: rng.below(2 << rng.below(9)), percent: rng.below(80))
   first = turns(items).first() else return
   expect plan_items(items, room: 6 + rng.below(2 << rng.below(11))).has(first)
+}
+
+// The planner panics if it takes clips that it can't line up.
+test "in any catalog, added frames take the first ordered clip if that may come first" (seed: u64) {
+  var rng = random.new(seed)
+  items = draw_items(edit rng, count: rng.below(2 << rng.below(7)), percent: rng.below(60))
+  follows = draw_follows(edit rng)
+  planned = plan_items(items, room: 6 + rng.below(2 << rng.below(8)), follows)
+  first = turns(items).first() else return
+  expect planned.has(first) or (items[first].groups & follows) != 0
 }
 
 test "with hundreds of clips in one group and a few outside it, no lineup with those taken is fuller" (
@@ -285,8 +311,10 @@ test "with hundreds of clips in one group and a few outside it, no lineup with t
 
   // The smaller groups are inside the large one, so they change nothing.
   plain = items.map(item => Item { ..item, groups: item.groups % 2 })
-  planned = plan_items(items, room).map(i => plain[i])
-  taken = planned.filter(item => item.rank is not none)
-  expect most_filled(taken, plain.filter(item => item.rank is none), room)
-    == planned.sum(item => Int(item.frames))
+  for follows in [0, 1 | 2] {
+    planned = plan_items(items, room, follows).map(i => plain[i])
+    taken = planned.filter(item => item.rank is not none)
+    expect most_filled(taken, plain.filter(item => item.rank is none), room, follows)
+      == planned.sum(item => Int(item.frames))
+  }
 }
