@@ -136,19 +136,19 @@ fn Session.handle(edit self, edit connection: Connection, event: Event) {
     Player.play returned none or protocol.write_output returned _
   }
 
-  // The player's clips are booked for this very break, whenever the listener will hear it.
-  claim before Player.start_break(_, lineup) {
-    event is :break_start(length, frame_size, _)
-      and lineup.slot.length == length
-      and lineup.slot.frame_size == frame_size
+  // The player's clips are booked for this very stretch, whenever the listener will hear it.
+  claim before Player.start_stretch(_, lineup) {
+    event.new_stretch() is some(stretch)
+      and lineup.slot.length == stretch.length
+      and lineup.slot.frame_size == stretch.frame_size
   }
 
   claim before bookkeeper.book_break(_, booked_for, _) {
-    event is :break_start(_, _, show) and booked_for == show
+    event.new_stretch() is some(stretch) and booked_for == stretch.show
   }
 
-  claim if succeeds and event is :break_start(_, _, _) and old @player.has_entered {
-    Player.start_break called
+  claim if succeeds and event.new_stretch() is not none and old @player.has_entered {
+    Player.start_stretch called
   }
 
   // A clip's last frame isn't sent until a hold for that clip is kept for good. So each time that
@@ -183,11 +183,17 @@ fn Session.handle(edit self, edit connection: Connection, event: Event) {
       }
   }
 
-  if event is :break_start(length, frame_size, show) and @player.has_entered {
+  if event.new_stretch() is some(stretch) and @player.has_entered {
     @flush(edit connection)
-    (lineup, holds) =
-      bookkeeper.book_break(@name, show, Slot { length, frame_size, region: @region })
-    @player.start_break(lineup)
+    slot = Slot {
+      length: stretch.length,
+      frame_size: stretch.frame_size,
+      region: @region,
+      earlier: @player.earlier,
+    }
+
+    (lineup, holds) = bookkeeper.book_break(@name, stretch.show, slot)
+    @player.start_stretch(lineup)
     @holds = holds
   }
 

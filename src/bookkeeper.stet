@@ -55,8 +55,9 @@ pub fn count_as_played(take booking: Booking) {
   _ = Backlog.add(:count(booking))
 }
 
-// Plans a listener's break. Returns the lineup, and a hold for each of its clips, in order. If
-// holds can't be saved in time, the lineup is empty, since the listener's audio waits meanwhile.
+// Plans a listener's break, or frames that were added to it. Returns the lineup, and a hold for
+// each of its clips, in order. If holds can't be saved in time, the lineup is empty, since the
+// listener's audio waits meanwhile.
 pub fn book_break(listener: Name, show: ShowId, slot: Slot) -> (Lineup, List<Hold>) {
   claim result.0.slot == slot and result.1.size == result.0.clips.size
   claim if result.0.clips.size > 0 { last save_holds returned true }

@@ -1198,6 +1198,116 @@ test "holds that a crash left use up an order's total" {
   })
 }
 
+// ## Extending a break
+
+// Ann listens to a show that has just sent `ENTRY 0`, and these clips are stored.
+fn with_clips(clips: [(Text, Int)], scenario: fn()) {
+  with_broker(() => {
+    for (name, length) in clips { store(name, length, limit: 9) }
+    listen("ann")
+    sign_in("desk")
+    start_show()
+    publish(entry(0))
+    expect hear("ann") == "s0"
+    scenario()
+  })
+}
+
+// Sends frames and several markers at once, which the broker should accept.
+fn cues(parts: [Text]) {
+  expect send("studio", parts.join(""))
+    == "OK\n".repeat(parts.count(text => not text.contains("\ns")))
+}
+
+test "added frames get more clips and padding, and a newcomer hears none of them" {
+  with_clips([("jam", 3), ("tea", 5)], () => {
+    cues(["BREAK 5\n", frames(1, 2)])
+    listen("bo")
+    cues(["EXTEND 4\n", frames(3, 9), entry(10)])
+    heard = receive("ann")
+    expect heard.starts_with("CLIP 1 3 tea 1/5\nt1\n")
+    expect heard.ends_with(
+      "CLIP 5 3 tea 5/5\nt5\nCLIP 6 3 jam 1/3\nj1\nCLIP 7 3 jam 2/3\nj2\nCLIP 8 3 jam 3/3\nj3\n"
+        + "PAD 9 3\n..\nENTRY 10 3\ns0\n"
+    )
+    expect receive("bo") == "ENTRY 10 3\ns0\n"
+    expect plays("jam ann") == "1 0" and plays("jam bo") == "0 0"
+  })
+}
+
+test "a break can be extended after its last frame, and again, and no clip comes twice" {
+  with_clips([("jam", 3), ("tea", 4)], () => {
+    cues([
+      "BREAK 5\n",
+      frames(1, 5),
+      "EXTEND 3\n",
+      frames(6, 8),
+      "EXTEND 4\n",
+      frames(9, 12),
+      entry(13),
+    ])
+    expect hear("ann") == "t1 t2 t3 t4 .. j1 j2 j3 .. .. .. .. s3"
+  })
+}
+
+test "extensions add up until the first added frame comes" {
+  with_clips([("promo", 2), ("tea", 6)], () => {
+    cues(["BREAK 2\n", "EXTEND 3\n", frames(1, 1), "EXTEND 3\n", frames(2, 8), entry(9)])
+    expect hear("ann") == "p1 p2 t1 t2 t3 t4 t5 t6 s9"
+  })
+}
+
+test "resuming ends the whole break, with all that was added" {
+  with_clips([("jam", 3), ("tea", 5)], () => {
+    cues(["BREAK 5\n", "EXTEND 3\n", frames(1, 7), "RESUME\n", entry(8)])
+    expect hear("ann") == "t1 t2 t3 t4 t5 j1 j2 s8"
+    expect plays("tea ann") == "1 0" and plays("jam ann") == "0 0"
+
+    cues(["BREAK 5\n", "EXTEND 3\n", frames(9, 10), "RESUME\n", frames(11, 17)])
+    expect hear("ann") == "t1 t2 s1 s2 s3 s4 s5 s6 s7"
+    expect plays("tea ann") == "1 0" and plays("jam ann") == "0 0"
+  })
+}
+
+test "added frames get the orders as they are when the first of them comes" {
+  with_broker(() => {
+    for (name, length) in [("jam", 4), ("promo", 5), ("tea", 3)] { store(name, length, limit: 9) }
+    for name in ["ann", "bo"] { listen(name) }
+    sign_in("desk")
+    start_show()
+    cues([entry(0), "BREAK 5\n", frames(1, 1), "EXTEND 4\n"])
+    order("tea 1 1 1")
+    simulate(only: [], () => publish(frames(2, 9)))
+    expect ["ann", "bo"].map(hear).sorted()
+      == ["s0 p1 p2 p3 p4 p5 j1 j2 j3 j4", "s0 p1 p2 p3 p4 p5 t1 t2 t3 .."]
+    expect list_orders() == "OK 1\ntea 1 1 1 1 0\n"
+  })
+}
+
+test "an extension is refused with no break, or if the break would be too long" {
+  with_clips([], () => {
+    expect send("studio", "EXTEND 5\n") == "ERR no_break\n"
+    cues(["BREAK 1\n", frames(1, 2)])
+    expect hear("ann") == ".. s2"
+    expect send("studio", "EXTEND 5\n") == "ERR no_break\n"
+
+    cues(["BREAK 99999\n", frames(3, 3), "EXTEND 1\n"])
+    expect send("studio", "EXTEND 1\nBREAK 5\n") == "ERR too_long\nERR too_soon\n"
+    expect send("studio", "RESUME\nEXTEND 5\n") == "OK\nERR no_break\n"
+    expect send_last("studio", "EXTEND 0\n") == "ERR syntax\n"
+    expect receive("ann") == "PAD 3 3\n..\nEND\n"
+  })
+}
+
+test "a bad extension closes the connection, as does any that's off the air" {
+  with_clips([], () => {
+    cue("BREAK 5\n")
+    expect send_last(each("desk", "ann", "stranger"), "EXTEND 1\n") == "ERR syntax\n"
+    expect send_last("studio", "EXTEND{each("", " 100001", " -1", " x", " 1 1")}\n")
+      == "ERR syntax\n"
+  })
+}
+
 // ## Slow listeners
 
 // Publishes frames of 1 KB, and returns how many of them Bo gets, reading as they come.

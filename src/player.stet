@@ -1,5 +1,6 @@
 // Decides what one listener is sent for each event. Nothing here waits.
 import ./clips { Clip }
+import ./earlier { Earlier }
 import ./lineup { Lineup }
 import ./show { Event, Frame }
 import ./units { FrameNumber, Name }
@@ -15,8 +16,9 @@ pub type Sent = of_clip(name: Name, index: Int) | other
 
 pub type Player {
   pub readonly has_entered: Bool = false,
-  pub readonly upcoming: List<Clip> = [],  // The clip that's playing, and the rest of the break's.
-  offset: Size = 0,                        // How many frames of the first of those have been sent.
+  pub readonly upcoming: List<Clip> = [],  // The clip that's playing, and the rest of its lineup.
+  offset: Size = 0,  // How many frames of the first of those have been sent.
+  pub readonly earlier: Earlier = Earlier {},  // The clips that it has finished in this break.
   history: ProofOnly<List<Sent>> = proof_only([]),
 }
   claim if @upcoming.size == 0 { @offset == 0 } else { @offset < @upcoming[0].label.frames }
@@ -37,8 +39,8 @@ pub fn Player.new() -> Player {
   Player {}
 }
 
-// Gives the player its clips for the break that's starting.
-pub fn Player.start_break(edit self, lineup: Lineup) {
+// Gives the player its clips for the stretch of a break that's starting.
+pub fn Player.start_stretch(edit self, lineup: Lineup) {
   claim @upcoming == lineup.clips and @clip_frames_left() <= lineup.slot.length
   claim @has_entered == old @has_entered
 
@@ -51,7 +53,7 @@ pub fn Player.play(edit self, event: Event) -> Output? {
   // ends.
   claim @has_entered == match event {
     :show_frame(frame) => old @has_entered or frame.is_entry
-    :break_start(_, _, _) | :break_frame(_, _) => old @has_entered
+    :break_start(_) | :break_frame(_, _, _) => old @has_entered
     :end => false
   }
 
@@ -60,7 +62,7 @@ pub fn Player.play(edit self, event: Event) -> Output? {
   // **No drift.** From then on, it's sent one frame for each of the studio's, with the same number.
   claim match event {
     :show_frame(frame) => if @has_entered { result is some(:show_frame(sent)) and sent == frame }
-    :break_frame(number, _) => if @has_entered {
+    :break_frame(number, _, _) => if @has_entered {
       if old @clip_frames_left() > 0 {
         result is some(:clip_frame(sent, clip, _))
           and sent == number
@@ -70,7 +72,7 @@ pub fn Player.play(edit self, event: Event) -> Output? {
         result is some(:padding(sent, _)) and sent == number and @clip_frames_left() == 0
       }
     }
-    :break_start(_, _, _) => result is none
+    :break_start(_) => result is none
     :end => result is some(:end)
   }
 
@@ -98,11 +100,11 @@ pub fn Player.play(edit self, event: Event) -> Output? {
     :show_frame(frame) => {
       if not @has_entered and not frame.is_entry { return none }
       @has_entered = true
-      @leave_clips()
+      @leave_break()
       :show_frame(frame)
     }
-    :break_start(_, _, _) => none
-    :break_frame(number, padding) => {
+    :break_start(_) => none
+    :break_frame(number, padding, _) => {
       if not @has_entered { return none }
       if not @upcoming.is_empty() { return @next_clip_frame(number) }
       @leave_clips()
@@ -110,7 +112,7 @@ pub fn Player.play(edit self, event: Event) -> Output? {
     }
     :end => {
       @has_entered = false
-      @leave_clips()
+      @leave_break()
       :end
     }
   }
@@ -124,6 +126,7 @@ fn Player.next_clip_frame(edit self, number: FrameNumber) -> Output {
   @history = proof_only(@history + [:of_clip(clip.label.name, index)])
   @offset += 1
   if @offset == clip.label.frames {
+    @earlier.add(clip.label)
     _ = @upcoming.remove(0)
     @offset = 0
   }
@@ -136,4 +139,9 @@ fn Player.leave_clips(edit self) {
   @upcoming.clear()
   @offset = 0
   @history = proof_only(@history + [:other])
+}
+
+fn Player.leave_break(edit self) {
+  @leave_clips()
+  @earlier = Earlier {}
 }

@@ -32,7 +32,7 @@ fn Rig.start_break(edit self, length: Length) {
   var lineup = Lineup(slot(length))
   for each in [clip("a", 2), clip("b", 3)] { _ = lineup.add(each) }
 
-  @player.start_break(lineup)
+  @player.start_stretch(lineup)
   @hear(event)
 }
 

@@ -24,7 +24,12 @@ pub type Command =
   | start_show(FrameSize)
 
 // What the studio may send while it's on the air.
-pub type Cue = frame(number: FrameNumber, is_entry: Bool) | start_break(Length) | resume | end_show
+pub type Cue =
+  | frame(number: FrameNumber, is_entry: Bool)
+  | start_break(Length)
+  | extend_break(Length)
+  | resume
+  | end_show
 
 pub fn parse_greeting(line: [u8]) -> Greeting? {
   match (try line.utf8()).words().list() {
@@ -65,6 +70,7 @@ pub fn parse_cue(line: [u8]) -> Cue? {
     ["FRAME", number] => :frame(try FrameNumber.of(try number.parse_digits(10)), false)
     ["ENTRY", number] => :frame(try FrameNumber.of(try number.parse_digits(10)), true)
     ["BREAK", length] => :start_break(try Length.of(try length.parse_digits(10)))
+    ["EXTEND", frames] => :extend_break(try Length.of(try frames.parse_digits(10)))
     ["RESUME"] => :resume
     ["END"] => :end_show
     else => none

@@ -4,9 +4,9 @@ import server/config
 import server/listener { Connection }
 import server/rules
 import ./clips { Label, Recording }
-import ./feed { Feed }
+import ./feed { Feed, OnAir }
 import ./protocol
-import ./show { Frame, Show }
+import ./show { Event, Frame, Show }
 import ./show_tallies { ShowTallies }
 import ./state { database, State }
 import ./units { FrameSize }
@@ -104,19 +104,19 @@ fn run_show(edit connection: Connection, frame_size: FrameSize) -> Text {
     match protocol.parse_cue(line) else fail Mistake.syntax {
       :frame(number, is_entry) => {
         frame = Frame { number, is_entry, audio: connection.read_exact(show.frame_size) }
-        on_air.publish(show.add_frame(frame) catch _ { fail Mistake.out_of_order })
+        publish(on_air, show.add_frame(frame) catch _ { fail Mistake.out_of_order })
         if number % frames_per_turn == 0 { _ = tasks.yield_now() }
       }
       :start_break(length) => if show.start_break(length) is some(event) {
         ShowTallies.forget_before(Feed.oldest_show())
-        if not config.has_memory_for_growth() {
-          Log.line("memory is short, so this break is padded")
-        }
-
-        on_air.publish(event)
+        publish(on_air, event)
         connection.send("OK\n")
       } else {
         connection.send("ERR too_soon\n")
+      }
+      :extend_break(frames) => match show.extend_break(frames) {
+        none => connection.send("OK\n")
+        some(refusal) => connection.send("ERR {refusal.name}\n")
       }
       :resume => {
         show.resume()
@@ -128,4 +128,12 @@ fn run_show(edit connection: Connection, frame_size: FrameSize) -> Text {
       }
     }
   }
+}
+
+fn publish(on_air: OnAir, take event: Event) {
+  if event.new_stretch() is not none and not config.has_memory_for_growth() {
+    Log.line("memory is short, so this break is padded")
+  }
+
+  on_air.publish(event)
 }
