@@ -45,23 +45,27 @@ fn demerits(choice: Choice, length: Int, used: [Text], deals: [Deal]) -> (Int, I
   (length - choice.sum(advert => advert.length), most_heard)
 }
 
-// `used` has an advert's name once for each time that it's been played or is held.
+// `used` has an advert's name once for each time that it's been played or is held. `earlier` has
+// those that have played in this break.
 fn fair_choices(
   catalog: [Advert],
   region: Str,
   length: Int,
   used: [Text],
   deals: [Deal] = [],
+  earlier: [Advert] = [],
 ) -> List<Choice> {
   var choices: List<Choice> = [[]]
   for advert in catalog {
+    if earlier.any(played => played.name == advert.name) { continue }
     if advert.plays_in(region) and used.count(name => name == advert.name) < advert.limit {
       choices += choices.map(choice => choice + [advert])
     }
   }
 
   choices.retain(
-    choice => demerits(choice, length, used, deals).0 >= 0 and has_an_order(choice, none)
+    choice => demerits(choice, length, used, deals).0 >= 0
+      and has_an_order(choice, copy earlier.last())
   )
   for deal in deals.sorted_by(
     each => (each.rank, used.count(name => name == each.clip), each.clip[..])
@@ -76,7 +80,8 @@ fn fair_choices(
 
 // ## One listener
 
-// One of the studio's frames. `break_left` counts this frame, and is 0 outside a break.
+// One of the studio's frames. `break_left` is 0 outside a break. It counts this frame, but not
+// added frames that have yet to start.
 pub data Beat { number: Int, is_entry: Bool, break_left: Int }
 
 // One of a listener's connections.
@@ -84,6 +89,7 @@ type Device {
   region: Text = "",
   has_entered: Bool = false,
   previous: (Advert, Int)? = none,  // The last frame, if it was a clip's, and its place from 1.
+  in_break: List<Advert> = [],      // Those that it has started since the show's last frame.
 }
 
 // What each device may have on hold.
@@ -122,7 +128,7 @@ pub fn Judge.crash(edit self) {
 }
 
 // Both devices may be planned from the same counts, or either may be planned after the other's
-// clips are held. Together they have to keep within the limits.
+// clips are held. Together they have to keep within the limits. Call this for added frames too.
 pub fn Judge.start_break(edit self, catalog: [Advert], deals: [Deal], length: Int) {
   var guesses = List<Guess>()
   for first in 0..2 {
@@ -165,7 +171,8 @@ fn Judge.choices(
     }
   }
 
-  catalogs.flat_map(each => fair_choices(each, @devices[device].region, length, @used(held), deals))
+  Device { region, in_break, .. } = @devices[device]
+  catalogs.flat_map(each => fair_choices(each, region, length, @used(held), deals, in_break))
 }
 
 fn Judge.used_in_show(self, clip: Str, held: Choice) -> Int {
@@ -185,6 +192,7 @@ pub fn Judge.check_frame(edit self, device: Size, received: Str, beat: Beat) {
     kind = if beat.is_entry { "ENTRY" } else { "FRAME" }
     expect received == "{kind} {beat.number} 3\ns{beat.number % 10}\n"
     @give_back(device)
+    @devices[device].in_break.clear()
   } else if previous is some((advert, place)) and place < advert.length {
     @check_clip_frame(device, received, beat, advert, place + 1)
   } else if received.words().list() is ["CLIP", _, _, name, ..] {
@@ -192,7 +200,11 @@ pub fn Judge.check_frame(edit self, device: Size, received: Str, beat: Beat) {
     fitting = @guesses.first() else panic("no fair lineup goes on with {received}")
     advert = copy fitting[device].filter(advert => advert.name == name)[0]
     expect advert.length <= beat.break_left
-    expect advert.plays_in(@devices[device].region) and advert.may_follow(previous?.0)
+    expect advert.plays_in(@devices[device].region)
+    edit in_break = @devices[device].in_break
+    expect advert.may_follow(copy in_break.last())
+      and not in_break.any(played => played.name == name)
+    in_break.push(advert)
     @check_clip_frame(device, received, beat, advert, 1)
   } else {
     expect received == "PAD {beat.number} 3\n..\n"
@@ -246,8 +258,14 @@ const tea = Advert { name: "tea", length: 2, limit: 2, region: "*", group: "-" }
 const cab = Advert { name: "cab", length: 1, limit: 2, region: "uk", group: "cars" }
 const van = Advert { name: "van", length: 1, limit: 2, region: "*", group: "cars" }
 
-fn fair_names(region: Str, length: Int, used: [Text], deals: [Deal] = []) -> Text {
-  choices = fair_choices([tea, cab, van], region, length, used, deals)
+fn fair_names(
+  region: Str,
+  length: Int,
+  used: [Text],
+  deals: [Deal] = [],
+  earlier: [Advert] = [],
+) -> Text {
+  choices = fair_choices([tea, cab, van], region, length, used, deals, earlier)
   choices.map(choice => choice.map(advert => advert.name).join(" ")).join(", ")
 }
 
@@ -264,4 +282,10 @@ test "the fair lineups have the ordered adverts that come first" {
   expect fair_names("uk", 2, [], deals) == "cab"
   expect fair_names("uk", 3, ["cab"], deals) == "tea van"
   expect fair_names("uk", 4, [], deals) == "tea cab van"
+}
+
+test "the fair lineups for added frames have no earlier advert, and may follow the last" {
+  expect fair_names("uk", 1, [], earlier: [cab]) == ""
+  expect fair_names("uk", 4, [], earlier: [cab]) == "tea van"
+  expect fair_names("uk", 4, [], earlier: [cab, tea]) == "van"
 }

@@ -1468,6 +1468,7 @@ type Action =
   | entry_point
   | start_break(length: Few, frames: FewOrNone)
   | whole_break(Few)
+  | extend(length: Few, frames: FewOrNone)
   | resume
   | store(Upload)
   | remove(Spot)
@@ -1494,7 +1495,9 @@ type Run {
   uploads: Int = 0,
   number: Int = 0,
   break_left: Int = 0,
+  added: Int = 0,
   may_break: Bool = false,
+  may_extend: Bool = false,
 }
 
 fn Run.join(edit self, who: Who, region: Region) {
@@ -1515,13 +1518,21 @@ fn Run.connect(edit self) {
 fn Run.start_show(edit self) {
   start_show()
   for edit judge in @judges { judge.start_show() }
-  @break_left = 0
+  @end_break()
   @may_break = false
+}
+
+fn Run.end_break(edit self) {
+  @break_left = 0
+  @added = 0
+  @may_extend = false
 }
 
 fn Run.publish(edit self, count: Int, is_entry: Bool = false) {
   for _ in 0..count {
     publish(if is_entry { entry(@number) } else { frames(@number, @number) })
+    if @break_left == 0 and @added > 0 { @start_lineups(replace(edit @added, 0)) }
+
     beat = Beat { number: @number, is_entry, break_left: @break_left }
     for who in Who.all {
       @judges[who.judge].check_frame(who.device, receive(who.name), beat)
@@ -1529,7 +1540,7 @@ fn Run.publish(edit self, count: Int, is_entry: Bool = false) {
 
     @number += 1
     @may_break = @break_left == 0
-    if @break_left > 0 { @break_left -= 1 }
+    if @break_left > 0 { @break_left -= 1 } else { @end_break() }
   }
 }
 
@@ -1537,8 +1548,18 @@ fn Run.start_break(edit self, length: Int) {
   expect send("studio", "BREAK {length}\n") == if @may_break { "OK\n" } else { "ERR too_soon\n" }
   if not @may_break { return }
 
-  @break_left = length
   @may_break = false
+  @may_extend = true
+  @start_lineups(length)
+}
+
+fn Run.extend(edit self, length: Int) {
+  expect send("studio", "EXTEND {length}\n") == if @may_extend { "OK\n" } else { "ERR no_break\n" }
+  if @may_extend { @added += length }
+}
+
+fn Run.start_lineups(edit self, length: Int) {
+  @break_left = length
   deals = @sales.map(sale => @to_deal(sale))
   for edit judge in @judges { judge.start_break(@catalog, deals, length) }
 }
@@ -1591,9 +1612,13 @@ fn Run.act(edit self, action: Action) {
       @start_break(length)
       @publish(length)
     }
+    :extend(length, count) => {
+      @extend(length)
+      @publish(count)
+    }
     :resume => {
       cue("RESUME\n")
-      @break_left = 0
+      @end_break()
     }
     :store(upload) => @store(upload)
     :remove(spot) => {
@@ -1732,6 +1757,23 @@ test "the rules hold through many breaks, as orders come and go" (seed: u64) {
     2 => Action.cancel(Spot.all[rng.below(6)])
     3 => Action.next_show
     else => draw_action(edit rng)
+  })
+
+  judge_run(uploads + actions)
+}
+
+test "the rules hold as breaks are extended again and again" (seed: u64) {
+  var rng = random.new(seed)
+  uploads = Spot.all.map(spot => draw_upload(edit rng, spot))
+  actions = List.filled_by(36, _ => {
+    length: Few = 1 + rng.below(4)
+    match rng.below(12) {
+      0..=1 => Action.whole_break(length)
+      2..=6 => Action.extend(length, frames: length)
+      7..=8 => Action.extend(length, frames: rng.below(3))
+      9 => draw_sale(edit rng)
+      else => draw_action(edit rng)
+    }
   })
 
   judge_run(uploads + actions)
