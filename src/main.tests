@@ -746,8 +746,12 @@ fn Reception.may_have_lost_end(self, clip: Str, length: Int) -> Bool {
 // Publishes a break of up to three frames, and returns what each device gets meanwhile. They read
 // each frame as it comes, since a reset discards what was sent but hasn't been read.
 fn publish_break(length: Int, devices: [Text]) -> List<Reception> {
+  publish_after(entry(1) + "BREAK {length}\n", devices)
+}
+
+fn publish_after(marker: Str, devices: [Text]) -> List<Reception> {
   var heard = devices.map(_ => Reception {})
-  for published, text in [entry(1) + "BREAK {length}\n", frames(2, 2), frames(3, 3), frames(4, 4)] {
+  for published, text in [Text(marker), frames(2, 2), frames(3, 3), frames(4, 4)] {
     (_, replies) = tasks.all(
       () => send("studio", text),
       () => tasks.map(devices, device => write_bytes(device, "", 500ms)),
@@ -1305,6 +1309,100 @@ test "a bad extension closes the connection, as does any that's off the air" {
     expect send_last(each("desk", "ann", "stranger"), "EXTEND 1\n") == "ERR syntax\n"
     expect send_last("studio", "EXTEND{each("", " 100001", " -1", " x", " 1 1")}\n")
       == "ERR syntax\n"
+  })
+}
+
+test "padding doesn't part a rival from the last clip before the added frames, but a clip does" {
+  with_ann_listening(() => {
+    add_cab_and_van()
+    length = each(2, 3)
+    run_break(0, length)
+    expect spots_heard("ann").starts_with("cab")
+
+    // The van's clip is still a rival of what Ann heard.
+    expect send("desk", each("REMOVE cab\n", "CLIP cab 2 3 9 * -\nxx\nxx\n")) == "OK\n"
+    cues(["EXTEND 2\n", frames(length + 1, length + 2)])
+    expect spots_heard("ann") == "pad pad"
+
+    add_spot("tea", 1)
+    cues(["EXTEND 3\n", frames(length + 3, length + 5)])
+    heard = receive("ann")
+    expect heard.starts_with("CLIP {length + 3} 3 tea 1/1\n") and heard.ends_with("van 2/2\nxx\n")
+  })
+}
+
+test "added frames hold nothing until the first of them comes, and only whole clips count" {
+  with_clips([("jam", 2), ("tea", 3)], () => {
+    cues(["BREAK 3\n", "EXTEND 2\n", frames(1, 3)])
+    expect plays("jam ann") == "0 0"
+    publish(frames(4, 4))
+    expect hear("ann") == "t1 t2 t3 j1" and plays("jam ann") == "0 1"
+
+    match each(Interruption.all) {
+      :resume => cue("RESUME\n" + entry(5))
+      :end => cue("END\n")
+      :studio_leaves => close("studio")
+      :listener_leaves => close("ann")
+      :shutdown => {
+        send_sigterm()
+        start([])
+      }
+    }
+
+    wait(100ms)
+    expect plays("tea ann") == "1 0" and plays("jam ann") == "0 0"
+  })
+}
+
+test "if the disk fails, added frames are padded, and later ones still get the clip" {
+  with_clips([("jam", 2), ("tea", 3)], () => {
+    cues(["BREAK 3\n", frames(1, 3), "EXTEND 2\n"])
+    set_disk_fault(if each(true, false) { :full } else { :slow(5s) })
+    publish(frames(4, 5))
+    wait(2s)
+    expect hear("ann") == "t1 t2 t3 .. .."
+
+    set_disk_fault(:ok)
+    wait(10s)
+    cues(["EXTEND 2\n", frames(6, 7), entry(8)])
+    expect hear("ann") == "j1 j2 s8" and plays("jam ann") == "1 0"
+  })
+}
+
+test "whatever fails in added frames, the limit holds and only whole clips count" {
+  check_limit_and_count(() => {
+    cues([entry(0), "BREAK 1\n", frames(1, 1)])
+    simulate(() => publish_after("EXTEND 2\n", ["ann"])[0])
+  })
+}
+
+test "a break that's extended at every frame keeps a listener that's behind in step" {
+  with_clips([("jam", 1), ("tea", 1)], () => {
+    set_disk_fault(:slow(500ms))
+    count = feed.max_events - 10
+    var parts: List<Text> = ["BREAK 1\n", frames(1, 1)]
+    for number in 2..=count { parts += ["EXTEND 1\n", frames(number, number)] }
+    cues(parts + [entry(count + 1)])
+    wait(5s)
+    expect hear("ann") == "j1 t1 {".. ".repeat(count - 2)}s{(count + 1) % 10}"
+  })
+}
+
+test "a listener that skips ahead in a break hears none of its added frames" {
+  with_broker(() => {
+    audio = "x".repeat(1023) + "\n"
+    for name in ["ann", "bo"] { listen(name) }
+    sign_in("desk")
+    cue("START 1024\n{audio}")
+    cue("ENTRY 0\n{audio}BREAK 1200\n")
+    expect receive("bo") == "ENTRY 0 1024\n{audio}"
+    for round in 0..12 { expect publish_large(1 + 100 * round, 100) == 100 }
+    expect receive("ann").ends_with("SKIP\n")
+
+    expect send("desk", "CLIP tea 1 1024 9 * -\n{audio}") == "OK\n"
+    cue("EXTEND 1\nFRAME 1201\n{audio}ENTRY 1202\n{audio}")
+    expect receive("ann") == "ENTRY 1202 1024\n{audio}"
+    expect plays("tea ann") == "0 0" and plays("tea bo") == "1 0"
   })
 }
 
