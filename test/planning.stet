@@ -61,8 +61,12 @@ fn Show.check_break(edit self, title: Str, length: Int, time_limit: Duration) {
 // Returns each listener's first clip.
 fn Show.start_break(edit self, title: Str, length: Int, time_limit: Duration) -> List<Text> {
   _ = @publish()
+  @time_cue(title, "BREAK {length}\n", time_limit)
+}
+
+fn Show.time_cue(edit self, title: Str, cue: Str, time_limit: Duration) -> List<Text> {
   start = Clock.monotonic()
-  @studio.request("BREAK {length}\n")
+  @studio.request(cue)
   heard = @publish()
   padded = heard.count(name => name.is_empty())
   delay = Clock.monotonic() - start
@@ -234,7 +238,29 @@ fn ordered_catalogs(edit show: Show) {
   check_catalogs(edit show, edit rng, [(300, 8_999), (1_000, 99_999)], max_ordered_delay)
 }
 
-// The clips' lengths are even and the break's is odd, so no search ends early with an exact fit.
+// Each break starts with a clip of one frame, which has rivals among those for the added frames.
+fn extended_catalogs(edit show: Show) {
+  var rng = random.new(3)
+  make_history(edit show, edit rng)
+  for (clips, length, orders) in [(300, 8_999, 0), (999, 99_999, 500)] {
+    for n in 0..orders {
+      show.desk.request("ORDER c{2 * n} 1000000000 9 {1 + rng.below(9)}\n")
+    }
+
+    for index, grouping in groupings {
+      title = store_catalog(edit show, edit rng, clips, length, grouping)
+      first = "first-{clips}-{index}"
+      show.store(first, 1, draw_groups(edit rng, Grouping { ..grouping, each: 1 }))
+      _ = show.start_break("the frame before", 1, max_ordered_delay)
+      show.desk.request("REMOVE {first}\n")
+
+      time_limit = if orders == 0 { max_drawn_delay } else { max_ordered_delay }
+      _ = show.time_cue("{title} that are added", "EXTEND {length}\n", time_limit)
+      show.studio.request("RESUME\n")
+    }
+  }
+}
+
 fn check_catalogs(
   edit show: Show,
   edit rng: random.Rng,
@@ -243,23 +269,36 @@ fn check_catalogs(
 ) {
   for (clips, length) in sizes {
     for grouping in groupings {
-      shortest = length / 26 + 1
-      spread = 1 + rng.below(3)
-      for n in 0..clips {
-        frames = 2 * (shortest + rng.below(spread * shortest))
-        regions = if n % 4 == 3 { draw_regions(edit rng) } else { "*" }
-        show.store("c{n}", frames, draw_groups(edit rng, grouping), regions)
-      }
-
-      title = "{clips} clips in {grouping.each} of {grouping.of} groups, for {length} frames"
+      title = store_catalog(edit show, edit rng, clips, length, grouping)
       show.check_break(title, length, time_limit)
     }
   }
 }
 
+// The clips' lengths are even and the break's is odd, so no search ends early with an exact fit.
+// Returns the catalog's title.
+fn store_catalog(
+  edit show: Show,
+  edit rng: random.Rng,
+  clips: Int,
+  length: Int,
+  grouping: Grouping,
+) -> Text {
+  shortest = length / 26 + 1
+  spread = 1 + rng.below(3)
+  for n in 0..clips {
+    frames = 2 * (shortest + rng.below(spread * shortest))
+    regions = if n % 4 == 3 { draw_regions(edit rng) } else { "*" }
+    show.store("c{n}", frames, draw_groups(edit rng, grouping), regions)
+  }
+
+  "{clips} clips in {grouping.each} of {grouping.of} groups, for {length} frames"
+}
+
 fn main() {
   with_show("drawn", 1_000, drawn_catalogs)
   with_show("ordered", 1_000, ordered_catalogs)
+  with_show("extended", 1_000, extended_catalogs)
   with_show("one-order", 1_000, one_order)
   with_show("fifty-orders", 1_000, fifty_orders)
   with_show("twelve-spots", 1_000, twelve_spots)

@@ -41,8 +41,15 @@ fn Listener.hear(edit self, number: Int, frame_size: Size) {
   @sources.increment(Char(@connection.read_exact(frame_size)[0]))
 }
 
-// A show of one entry point, one break and another entry point.
-data Episode { region: Str, frame_size: Size, break_length: Size, listeners: Size }
+// A show of one entry point, one break and another entry point. The studio asks for the break's
+// frames `step` at a time, or else all at once.
+data Episode {
+  region: Str,
+  frame_size: Size,
+  break_length: Size,
+  listeners: Size,
+  step: Size? = none,
+}
 
 // Publishes an episode, and checks that each listener gets `expected`.
 fn broadcast(port: net.Port, edit studio: Connection, episode: Episode, expected: Str) {
@@ -56,10 +63,14 @@ fn broadcast(port: net.Port, edit studio: Connection, episode: Episode, expected
   request(edit studio, "START {episode.frame_size}\n{".".repeat(episode.frame_size)}")
   audio = "s".repeat(episode.frame_size)
   frame_count = episode.break_length + 2
+  step = episode.step else episode.break_length
   for first in 0..frame_count by frames_per_round {
     end = min(first + frames_per_round, frame_count)
     for number in first..end {
-      if number == 1 { request(edit studio, "BREAK {episode.break_length}\n") }
+      if 1 <= number <= episode.break_length and (number - 1) % step == 0 {
+        request(edit studio, "{if number == 1 { "BREAK" } else { "EXTEND" }} {step}\n")
+      }
+
       studio.send("ENTRY {number}\n{audio}")
     }
 
@@ -99,6 +110,20 @@ fn most_clips_and_longest_break(port: net.Port, edit studio: Connection) {
   request(edit studio, "CLIP another 1 1 1 * -\na", "ERR full")
   episode = Episode { region: "de", frame_size: 1, break_length: 100_000, listeners: 3 }
   broadcast(port, edit studio, episode, "2s 100000c")
+}
+
+// The longest break again, a frame at a time and then in two halves. No clip plays twice, though
+// its limit would allow that.
+fn extended_breaks(port: net.Port, edit studio: Connection) {
+  episode = Episode { region: "de", frame_size: 1, break_length: 100_000, listeners: 3 }
+  for index in 0..20 { request(edit studio, "CLIP c{index} 1 1 9 de -\nc") }
+  broadcast(port, edit studio, Episode { ..episode, step: 1 }, "2s 20c 99980.")
+
+  for index in 0..1_000 {
+    request(edit studio, "CLIP c{index} 90 1 9 de g{index % 5}\n{"c".repeat(90)}")
+  }
+
+  broadcast(port, edit studio, Episode { ..episode, step: 50_000 }, "2s 90000c 10000.")
 }
 
 // Replaces small clips with large ones until one is refused. Breaks should still get their clips.
@@ -186,6 +211,7 @@ fn main() {
     clips_fill_memory(port, edit studio)
   })
 
+  with_studio(port, "extended", studio => extended_breaks(port, edit studio))
   with_studio(port, "large-then-small", studio => fill_memory(edit studio, 1024, 64))
   with_studio(port, "small-then-middling", studio => fill_memory(edit studio, 64, 700))
   with_studio(port, "all-large", studio => fill_memory(edit studio, 1024, 1024))
