@@ -24,6 +24,16 @@ pub type Player {
   claim if @upcoming.size == 0 { @offset == 0 } else { @offset < @upcoming[0].label.frames }
   claim if @offset > 0 { ends_with_frames(@history, @upcoming[0].label.name, @offset) }
 
+  // What's to come has no clip twice and no rivals side by side, counting those that it has
+  // finished.
+  claim every i in 0..@upcoming.size {
+    spec label = @upcoming[i].label
+    spec groups_before = if i == 0 { @earlier.last_groups } else { @upcoming[i - 1].label.groups }
+    not @earlier.names.has(label.name)
+      and (every j in 0..i { @upcoming[j].label.name != label.name })
+      and every group in groups_before { not label.groups.has(group) }
+  }
+
 // Whether the latest outputs were a clip's first `count` frames, in order.
 spec fn ends_with_frames(history: [Sent], name: Name, count: Int) -> Bool {
   count <= history.size and every i in 0..count {
@@ -41,6 +51,8 @@ pub fn Player.new() -> Player {
 
 // Gives the player its clips for the stretch of a break that's starting.
 pub fn Player.start_stretch(edit self, lineup: Lineup) {
+  proved require lineup.slot.earlier == @earlier
+  claim identical(@earlier, old @earlier)
   claim @upcoming == lineup.clips and @clip_frames_left() <= lineup.slot.length
   claim @has_entered == old @has_entered
 
@@ -94,6 +106,23 @@ pub fn Player.play(edit self, event: Event) -> Output? {
         == if index + 1 == clip.label.frames { (old @upcoming)[1..] } else { old @upcoming }
     some(_) => @upcoming.size == 0
     none => @upcoming == old @upcoming
+  }
+
+  // **No repeats or rivals.** It remembers each clip that it finishes until the break is over. It
+  // plays none of those again, and no rival of the last of them.
+  claim match result {
+    some(:clip_frame(_, clip, index)) if index + 1 == clip.label.frames => @earlier.last_groups
+        == clip.label.groups
+      and every name: Name {
+        @earlier.names.has(name) == (name == clip.label.name or (old @earlier).names.has(name))
+      }
+    some(:show_frame(_)) | some(:end) => @earlier == Earlier {}
+    else => identical(@earlier, old @earlier)
+  }
+
+  claim if result is some(:clip_frame(_, clip, _)) {
+    not (old @earlier).names.has(clip.label.name)
+      and every group in (old @earlier).last_groups { not clip.label.groups.has(group) }
   }
 
   match event {
