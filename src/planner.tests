@@ -434,6 +434,15 @@ test "ordered clips are kept apart if just one of their group is a rival of the 
   expect names(plan_offers(slot_after(played, 4), offers)) == "cab tea van"
 }
 
+test "the groups of clips that have played don't keep the last of 900 ordered clips out" {
+  played = [clip("tea", 1, groups: ["drinks"]), clip("cab", 1, groups: ["cars"])]
+  offers = [unheard(clip("tea-van", 1, groups: ["cars", "drinks"]), 1), unheard(clip("sting", 1))]
+    + List.filled_by(899, i => unheard(clip("clip-{i}", 2), 2))
+  rivalries = Rivalries(played + offers.map(offer => offer.clip))
+  planned = plan(slot_after(played, 1_799), offers, rivalries)
+  expect planned.clips.size == 900 and not names(planned).contains("sting")
+}
+
 test "a break can have every clip that the store holds, with an order for each" {
   overlaps = each(true, false)
   offers = List.filled_by(1_000, i => {
