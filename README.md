@@ -54,7 +54,8 @@ It sends `STUDIO token`, and gets `OK`. Every command but a frame gets `OK …` 
 |-|-|
 | `ENTRY number` + audio, `FRAME number` + audio | The next frame. Numbers start anywhere, and go up by one. |
 | `BREAK frames` | The next `frames` frames are a break. Listeners won't hear them, so the frame after them should be an `ENTRY`. |
-| `RESUME` | Ends the break now. |
+| `EXTEND frames` | Adds `frames` frames to the end of the break (below). |
+| `RESUME` | Ends the break now, with all that was added. |
 | `END` | Ends the show, as closing the connection does. |
 
 ### Errors
@@ -64,12 +65,18 @@ It sends `STUDIO token`, and gets `OK`. Every command but a frame gets `OK …` 
 | `not_saved`, `maybe_saved` | The disk failed. It's safe to try again. |
 | `on_air` | Another show is on the air. |
 | `too_soon` | A break has to come right after a frame of the show. This one is ignored. |
+| `no_break`, `too_long` | There's no break to extend, or it would have over 100,000 frames in all. Nothing is changed. |
 | `syntax`, `too_large`, `out_of_order`, `denied`, `try_later`, `busy`, `idle`, `stopping` | These also close the connection. |
 
 A frame is at most 16 KiB, a clip or a break 100,000 frames, and a clip 16 MiB. There may be 1,000 clips, each with up to 32 regions and 32 groups, and 1,000 orders.
 
+## Extending a break
+`EXTEND` may come at any time after a `BREAK`, even after the break's last frame, until the show's next frame or `RESUME`. What was already planned plays out, with its padding, and the added frames follow. Each listener gets a new lineup for them as the first one comes, from the clips and orders as they are then. Several `EXTEND`s before that frame add up.
+
+That lineup is chosen as a break's is, with two more rules. It has no clip that the connection has already had in this break. And its first clip can't share a group with the last of those, even if padding came between them.
+
 ## Orders
-An order goes by the clip's name, so it may come before the clip, and stays when that's replaced or removed. A change applies to breaks that start after its `OK`, and clips that are already held still play. A clip with no order is a house clip.
+An order goes by the clip's name, so it may come before the clip, and stays when that's replaced or removed. A change applies to breaks and added frames that start after its `OK`, and clips that are already held still play. A clip with no order is a house clip.
 
 - **The total.** An ordered clip is only given out while its plays and holds, for everyone together, are below `total`. That includes those from before the order, and holds that a crash left. If more listeners would get it than it has plays left, all those plays go out, and each of the others gets the lineup that it would have without that clip. It then doesn't play at all until the total is raised, a play is given back or the order is canceled.
 - **Each show.** A listener gets it at most `per_show` times in one show, on all its connections together. Holds count, as do plays earlier in that show from before the order. A clip that's cut off doesn't. Each `START` begins afresh.
@@ -96,7 +103,9 @@ Larger catalogs cost more. These are also for 1,000 listeners, but with frames o
 | 400 short clips, of which about 310 fit in the longest break | 1 s |
 | 1,000 short clips that nearly all fit in the longest break | Just over 2 s, and 40 to 60% of the listeners get only padding |
 
-The last two need about 200 MB, and with a limit of 180 MB some listeners were disconnected. For one listener, the last takes under 10 ms, even with 32 groups on each clip.
+The last two need about 200 MB, and with a limit of 180 MB some listeners were disconnected. Remembering which clips have played, in case the break is extended, takes about 20 MB more for 310 clips each. For one listener, the last takes about 10 ms, even with 32 groups on each clip.
+
+Each time that added frames start, everyone is planned for again, with a delay like that of a new break. So a few long extensions cost less than many short ones. Planning is slower if many clips are rivals of the last one: 300 clips in two groups then took up to 1 s, for 9,000 added frames.
 
 These are measurements and not bounds. Planning is slowest when rivals keep the clips from filling the break. It can take up to five times as long for a listener whose clips have been heard hundreds of different numbers of times. If no thirteen clips fit, slow planning or a slow processor only makes a break late, and never turns it into padding. slow/delay.stet repeats the first table, and test/planning.stet tries large catalogs.
 
@@ -109,6 +118,8 @@ Among the lineups that have all the taken clips, a listener gets the fullest, an
 - Each is in one group or none, there are at most 300, no thirteen of them fit together, and the break has at most 9,000 frames.
 
 The choice of ordered clips is also exact if no clip is in two groups, however many there are. Fullness is also exact if one group has every clip that's in any group, for up to 300 such clips, five others and a break of 9,000 frames. The search isn't cut short in any of these cases, however many listeners there are.
+
+All that goes for added frames too, taken by themselves, whatever groups the last clip was in. The one exception is the case of one group that has every clip, where the last clip has to be in that group or in none.
 
 Beyond that it's limited, so it may pass over an ordered clip that it could have taken, pad frames that it could have filled, or repeat a clip that it could have spared:
 - With groups that overlap, an ordered clip is only taken once a lineup is found for it. The planner tries it at the end of the last one that it found, then with one clip before it, then rearranges them all, and then tries adding a clip to a lineup up to 20,000 times. A break's ordered clips share 60,000 such tries, and about 100,000 steps for the two ways before that. After those, a clip is only taken if it can go straight on the end.
@@ -124,8 +135,10 @@ A listener's name is never forgotten, and its plays are kept in memory. With eig
 ## What's proved, and what's tested
 Proved:
 - **A break's clips** fit in it, suit the region and the frame size that they were planned for, never put two of a group side by side, and have no clip twice (lineup.stet).
+- **Across an extended break,** a listener's player puts out no frame of a clip that it has already finished in that break, or of one that shares a group with the last that it finished. It only forgets those at a frame of the show or at its end (player.stet). A listener that skips ahead gets a new player.
+- **Extending.** An extension is refused just if there's no break to extend or it would have over 100,000 frames, and then changes nothing. Otherwise the break replaces exactly that many more frames. Those start a new lineup only once the last one's frames are over, along with all the others that were added by then (show.stet).
 - **Retries add no padding.** Retrying to spare a repeat never gives a lineup that's less full than the one that it began with (planner.stet). That the listener's lineup is as full as the planner's draft is checked on every call (draft.stet).
-- **No drift.** For each frame that a listener's player is given, from its first entry point on, it puts out one with the same number. It puts out no audio before that. In a break, the clips come first, in order, and can't need more frames than the break has, and the rest is padding (player.stet, show.stet). Within each batch that a listener takes from the feed, its player gets every event once and in order, with a lineup that was planned for that break's length and frame size (audience.stet).
+- **No drift.** For each frame that a listener's player is given, from its first entry point on, it puts out one with the same number. It puts out no audio before that. In a break, the clips come first, in order, and can't need more frames than the break has, and the rest is padding (player.stet, show.stet). Within each batch that a listener takes from the feed, its player gets every event once and in order, with a lineup that was planned for the length and frame size of that break, or of its added frames (audience.stet).
 - **Your own region.** A listener's breaks are planned for the name and the region that were read from its first line, and it's sent no frame of a clip that's only for other regions (main.stet, audience.stet).
 - **Limits.** A listener is sent no frame of a clip until a play of that clip has been seen on hold on disk, in its name. Before a clip's last frame is sent, one such hold is kept, so that it won't be given back (audience.stet, bookkeeper.stet). A hold stays in the store until that very hold is counted or given back. No change to the store takes a listener's plays and holds of a clip above its limit, or forgets a play, and the store also checks those two on every change (state.stet).
 - **An order's total.** No change to the store takes an ordered clip's count of plays and holds above its total, and the store also checks that on every change. Each hold adds one to that count. Of the jobs in the backlog, only one that gives a hold back takes one off (state.stet).
@@ -139,15 +152,15 @@ The proofs take the server library's word for its store and its connections. The
 
 Only tested:
 - The joins that are left: reading the lines that clients send, that each of the studio's frames reaches the feed, that a listener starts each batch where its last one ended, and that each hold, count and return gets through the backlog in order, and takes effect. That includes a batch that's run again with more jobs, or after a clip has changed.
-- That a break gets clips at all, and that the lineup is the fullest, and then the least heard. Drawn catalogs and tallies are compared with a model that tries every lineup, catalogs of up to 300 clips in one group each with a model that counts each group's clips, and large catalogs that are mostly one group with a model of fullness alone.
+- That a break gets clips at all, and that the lineup is the fullest, and then the least heard. Drawn catalogs and tallies are compared with a model that tries every lineup, catalogs of up to 300 clips in one group each with a model that counts each group's clips, and large catalogs that are mostly one group with a model of fullness alone. So are added frames (priority.tests).
 - That the right ordered clips are taken, and that the rest of the break is the fullest and least heard around them. Drawn catalogs are compared with models (priority.tests). That a lineup has all the clips that were taken is checked on every call (draft.stet).
 - That all of an order's last plays go out, that each show has its own id, and that holds in data from before there were orders are counted when the first order is made.
-- That slow planning doesn't cost a listener its clips. 1,000 listeners with their own regions and histories are given drawn catalogs, with orders and without (test/planning.stet).
-- The whole broker. Generated runs store, replace and remove clips and orders, start new shows, cut breaks short, give one name two connections, and shut down, crash and lose power between steps. A judge checks every frame and every count, and refuses needless padding, needless repeats and a missing ordered clip (judge.tests). Simulations add crashes and disk faults in the middle of a step, and there only the limits, the orders' limits and the counts are checked.
+- That slow planning doesn't cost a listener its clips. 1,000 listeners with their own regions and histories are given drawn catalogs, with orders and without, and for added frames (test/planning.stet).
+- The whole broker. Generated runs store, replace and remove clips and orders, start new shows, extend breaks and cut them short, give one name two connections, and shut down, crash and lose power between steps. A judge checks every frame and every count, and refuses needless padding, needless repeats and a missing ordered clip (judge.tests). Simulations add crashes and disk faults in the middle of a step, and there only the limits, the orders' limits and the counts are checked.
 - Slow listeners. One that skips ahead starts again at an entry point, and is told if its show has ended.
 - Shutdowns, and the largest sizes (test/run.stet).
 
 "Sent" means that the operating system accepted the bytes. Listeners don't acknowledge what they've heard.
 
 ## The code
-A frame goes from studio.stet through show.stet to feed.stet, and each listener's audience.stet takes it through player.stet. At a break, bookkeeper.stet asks planner.stet for a lineup, and saves its holds through backlog.stet. show_tallies.stet counts each show's plays. The planner takes the ordered clips first (priority.stet), and tries out drafts (draft.stet), with the rivals from rivalry.stet and the sums from packing.stet and totals.stet. tally.stet explains why plays are held.
+A frame goes from studio.stet through show.stet to feed.stet, and each listener's audience.stet takes it through player.stet. At a break, and again for frames that are added to it, bookkeeper.stet asks planner.stet for a lineup, and saves its holds through backlog.stet. earlier.stet has what a listener has had so far in the break. show_tallies.stet counts each show's plays. The planner takes the ordered clips first (priority.stet), and tries out drafts (draft.stet), with the rivals from rivalry.stet and the sums from packing.stet and totals.stet. tally.stet explains why plays are held.

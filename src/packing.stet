@@ -31,8 +31,8 @@ pub fn pack(lengths: [Length], room: Length, barred: BitSet = BitSet()) -> List<
 //
 // There's such an order just if the chosen lengths can be paired off, with at most one left over,
 // so that no pair is from one group. So this goes through the groups in turn, and each length that
-// it takes either pairs with one that's waiting, or waits itself. One that's left over may
-// have to come first, so it can't be barred.
+// it takes either pairs with one that's waiting, or waits itself. One that's left over may have to
+// come first, so it can't be barred.
 pub fn pack_apart(
   groups: [List<Length>],
   loners: [Length],
