@@ -135,7 +135,7 @@ A listener's name is never forgotten, and its plays are kept in memory. With eig
 ## What's proved, and what's tested
 Proved:
 - **A break's clips** fit in it, suit the region and the frame size that they were planned for, never put two of a group side by side, and have no clip twice (lineup.stet).
-- **Across an extended break,** a listener's player puts out no frame of a clip that it has already finished in that break, or of one that shares a group with the last that it finished. It only forgets those at a frame of the show or at its end (player.stet). A listener that skips ahead gets a new player.
+- **Across an extended break,** a listener's player puts out no frame of a clip that it has already finished in that break, or of one that shares a group with the last that it finished. It only forgets those at a frame of the show, or when the show ends (player.stet). A listener that skips ahead gets a new player.
 - **Extending.** An extension is refused just if there's no break to extend or it would have over 100,000 frames, and then changes nothing. Otherwise the break replaces exactly that many more frames. Those start a new lineup only once the last one's frames are over, along with all the others that were added by then (show.stet).
 - **Retries add no padding.** Retrying to spare a repeat never gives a lineup that's less full than the one that it began with (planner.stet). That the listener's lineup is as full as the planner's draft is checked on every call (draft.stet).
 - **No drift.** For each frame that a listener's player is given, from its first entry point on, it puts out one with the same number. It puts out no audio before that. In a break, the clips come first, in order, and can't need more frames than the break has, and the rest is padding (player.stet, show.stet). Within each batch that a listener takes from the feed, its player gets every event once and in order, with a lineup that was planned for the length and frame size of that break, or of its added frames (audience.stet).
