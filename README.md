@@ -133,29 +133,37 @@ Beyond that it's limited, so it may pass over an ordered clip that it could have
 A listener's name is never forgotten, and its plays are kept in memory. With eight plays each, a name took about 250 to 600 bytes: 400,000 names filled 96 MB in one test, and 170,000 in another. Each show also counts its own plays, for orders, which takes about 150 bytes more for each such name: if they're all in one show, 200,000 fill the memory that 380,000 otherwise would. A show's counts are freed at the first break that's 1,000 frames after its end. An order that's made when there are none goes through all the tallies, which holds up a show for about 15 ms with 150,000 names. Once memory runs out, every break is padding and a new clip gets `ERR full`, until the broker is given more. The show itself goes on.
 
 ## What's proved, and what's tested
+A *lineup* is one listener's clips for a break, or for added frames. Each clip gets a *hold*: a play that's set aside on disk before the clip starts. The hold is counted as a play if the clip finishes, and is given back if it's cut off.
+
 Proved:
-- **A break's clips** fit in it, suit the region and the frame size that they were planned for, never put two of a group side by side, and have no clip twice (lineup.stet).
-- **Across an extended break,** a listener's player puts out no frame of a clip that it has already finished in that break, or of one that shares a group with the last that it finished. It only forgets those at a frame of the show, or when the show ends (player.stet). A listener that skips ahead gets a new player.
-- **Extending.** An extension is refused just if there's no break to extend or it would have over 100,000 frames, and then changes nothing. Otherwise the break replaces exactly that many more frames. Those start a new lineup only once the last one's frames are over, along with all the others that were added by then (show.stet).
-- **Retries add no padding.** Retrying to spare a repeat never gives a lineup that's less full than the one that it began with (planner.stet). That the listener's lineup is as full as the planner's draft is checked on every call (draft.stet).
-- **No drift.** For each frame that a listener's player is given, from its first entry point on, it puts out one with the same number. It puts out no audio before that. In a break, the clips come first, in order, and can't need more frames than the break has, and the rest is padding (player.stet, show.stet). Within each batch that a listener takes from the feed, its player gets every event once and in order, with a lineup that was planned for the length and frame size of that break, or of its added frames (audience.stet).
-- **Your own region.** A listener's breaks are planned for the name and the region that were read from its first line, and it's sent no frame of a clip that's only for other regions (main.stet, audience.stet).
-- **Limits.** A listener is sent no frame of a clip until a play of that clip has been seen on hold on disk, in its name. Before a clip's last frame is sent, one such hold is kept, so that it won't be given back (audience.stet, bookkeeper.stet). A hold stays in the store until that very hold is counted or given back. No change to the store takes a listener's plays and holds of a clip above its limit, or forgets a play, and the store also checks those two on every change (state.stet).
-- **An order's total.** No change to the store takes an ordered clip's count of plays and holds above its total, and the store also checks that on every change. Each hold adds one to that count. Of the jobs in the backlog, only one that gives a hold back takes one off (state.stet).
-- **An order's plays for a show.** A break's holds aren't saved until each has been counted for its listener and for that break's show, and that's refused once the count has reached the order's `per_show`. While a show can take holds, its counts only go down when a hold that's still open is given back (audience.stet, bookkeeper.stet, show_tallies.stet).
-- **Whole clips.** The player only puts out a clip's last frame right after all its others, in order (player.stet). A count is only sent to the store once a write that ends with that frame has succeeded. It's sent once, for that clip and that listener (audience.stet). In the store, it adds at most one to that listener's plays and to the clip's total, and nothing else in the backlog adds to either (state.stet).
-- **A batch can be run again.** Running a batch of holds, counts and returns twice in a row leaves the store as running it once does. That's for a store that has no booking on hold twice, and no batch puts one on hold twice (state.stet).
-- **The bytes** of each `ENTRY`, `FRAME`, `CLIP`, `PAD` and `END` are as in the table above, and a clip's frame has that part of the clip's audio (protocol.stet).
+- **The clips fit.** A lineup is no longer than its break, has the show's frame size, has no clip twice, and never puts two of a group side by side (lineup.stet).
+- **Extending.** An extension is refused if, and only if, there's no break to extend or it would have over 100,000 frames, and then nothing changes. Otherwise the break grows by exactly that many frames. They get their lineup once the frames before them are over, together with any others that were added by then (show.stet).
+- **No repeats or rivals in an extended break.** However long a break gets, a connection gets no clip that it has already finished in it, and none that shares a group with the last one that it finished (player.stet).
+- **No drift.** A listener gets no audio before an entry point. From there until the show ends or it skips ahead, each of the studio's frames that reaches it becomes exactly one frame, with the same number. In a break, its clips come first, in order, and the rest is padding (player.stet, show.stet, audience.stet).
+- **Your own region.** A listener's breaks are planned for the name and the region that it gave, and it's sent no frame of a clip that's only for other regions (main.stet, audience.stet).
+- **Nobody hears a clip more often than its limit.** This is proved in parts. No frame of a clip is sent until a hold for it has been saved in that listener's name, and each whole play takes a hold of its own (audience.stet, bookkeeper.stet). A hold stays until it's counted or given back. A listener's plays and holds are never raised above the limit, and no play is forgotten (state.stet).
+- **An order's total.** An ordered clip's count of plays and holds is never raised above its total. Each hold adds one to that count, and playing the clip doesn't lower it (state.stet). That the count stays right when an order is made or replaced is only tested.
+- **An order's plays for a show.** Each hold is first counted for its listener and its show, and is refused once that count has reached `per_show`. During the show, the count only goes down when a hold is given back (audience.stet, bookkeeper.stet, show_tallies.stet).
+- **Only whole clips count.** A clip's last frame only comes right after all its others, in order (player.stet). The clip is only counted once that last frame has been sent, and then just once, for that listener (audience.stet). Nothing else adds a play (state.stet).
+- **Saving twice does no harm.** If the very same holds, counts and returns are saved twice in a row, as after a disk error, the second save changes nothing (state.stet).
+- **Sparing a repeat adds no padding.** When the planner tries again with clips that have been heard less, it never ends up with a lineup that's less full (planner.stet).
+- **The bytes** of each `ENTRY`, `FRAME`, `CLIP`, `PAD` and `END` are laid out as in the table above, and a clip's frame has that part of the clip's audio (protocol.stet).
 - **Only the studio publishes.** Going on the air, adding frames and changing clips or orders all need a token that was accepted (main.stet).
 
-The proofs take the server library's word for its store and its connections. They also assume that two holds never draw the same 62-bit id, and they don't cover a task that's canceled, as in a shutdown.
+The proofs take the server library's word for its store and its connections. They also assume that two holds never draw the same 62-bit id, and they don't cover work that's canceled, as in a shutdown.
+
+Checked on every call: that a listener's lineup is as full as the one that the planner chose, and has all the ordered clips that it took (draft.stet). The store also checks each change for the limits, the orders' totals and forgotten plays (state.stet).
 
 Only tested:
-- The joins that are left: reading the lines that clients send, that each of the studio's frames reaches the feed, that a listener starts each batch where its last one ended, and that each hold, count and return gets through the backlog in order, and takes effect. That includes a batch that's run again with more jobs, or after a clip has changed.
+- **That the proved parts are joined up.** The rules above also depend on these:
+  - Clients' lines are read correctly, and the studio's commands and cues are carried out as it gave them. Padding is the frame that came with `START`.
+  - Each of the studio's frames reaches each listener that keeps up, and is sent to it once. So it's only tested that a counted clip's earlier frames were really sent.
+  - A hold isn't given back while its clip is still to play. The limits, the orders' totals and `per_show` all need that.
+  - Every hold, count and return is saved, in order. That includes a save that's tried again with more in it, or after a clip has changed.
 - That a break gets clips at all, and that the lineup is the fullest, and then the least heard. Drawn catalogs and tallies are compared with a model that tries every lineup, catalogs of up to 300 clips in one group each with a model that counts each group's clips, and large catalogs that are mostly one group with a model of fullness alone. So are added frames (priority.tests).
-- That the right ordered clips are taken, and that the rest of the break is the fullest and least heard around them. Drawn catalogs are compared with models (priority.tests). That a lineup has all the clips that were taken is checked on every call (draft.stet).
+- That the right ordered clips are taken, and that the rest of the break is the fullest and least heard around them. Drawn catalogs are compared with models (priority.tests).
 - That all of an order's last plays go out, that each show has its own id, and that holds in data from before there were orders are counted when the first order is made.
-- That slow planning doesn't cost a listener its clips. 1,000 listeners with their own regions and histories are given drawn catalogs, with orders and without, and for added frames (test/planning.stet).
+- That slow planning doesn't cost a listener its clips. 1,000 listeners with their own regions and histories are given drawn catalogs, with orders and without, and for added frames (test/planning.stet). Those tests don't try a busy processor or very short frames, where it can (REVIEWS.md).
 - The whole broker. Generated runs store, replace and remove clips and orders, start new shows, extend breaks and cut them short, give one name two connections, and shut down, crash and lose power between steps. A judge checks every frame and every count, and refuses needless padding, needless repeats and a missing ordered clip (judge.tests). Simulations add crashes and disk faults in the middle of a step, and there only the limits, the orders' limits and the counts are checked.
 - Slow listeners. One that skips ahead starts again at an entry point, and is told if its show has ended.
 - Shutdowns, and the largest sizes (test/run.stet).
