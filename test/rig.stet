@@ -1,0 +1,70 @@
+// Starts the built broker for a script, and talks to it.
+import exec
+import io
+import net
+import settings
+import server/listener { Connection }
+
+const log_path: Path = "broker.log"
+
+pub fn check(what: Str, actual: Str, expected: Str) {
+  if actual != expected { panic("{what}: got {actual}, but expected {expected}") }
+}
+
+pub type Client { socket: net.Conn, pub connection: Connection }
+
+pub fn connect() -> Client {
+  socket = net.connect("127.0.0.1", port())
+  Client { connection: listener.wrap_outgoing(socket.id(), 60s), socket }
+}
+
+pub fn sign_in() -> Client {
+  var studio = connect()
+  studio.request("STUDIO 0123456789abcdef0123\n")
+  studio
+}
+
+pub fn Client.read_line(edit self) -> Text { @connection.read_line(256).utf8_lossy() }
+
+pub fn Client.ask(edit self, text: Str) -> Text {
+  @connection.send(text)
+  @read_line()
+}
+
+pub fn Client.request(edit self, text: Str, expected: Str = "OK") {
+  check(text.cut('\n').0, @ask(text), expected)
+}
+
+// The command that stores a clip for every region.
+pub fn clip(name: Str, frames: Size, frame_size: Size, limit: Int = 9, groups: Str = "-") -> Text {
+  "CLIP {name} {frames} {frame_size} {limit} * {groups}\n{"c".repeat(frames * frame_size)}"
+}
+
+fn port() -> net.Port { settings.port("PORT") catch _ { none } else panic("PORT isn't set") }
+
+// Runs a broker on a folder's data for as long as `work` takes.
+pub fn with_broker<E>(folder: Setting, memory: Setting? = none, work: fn() fails E) {
+  program = Env.get("PROGRAM") else panic("PROGRAM isn't set")
+  var options = exec.Start {
+    output: :pipe,
+    error: :file(log_path, :truncate),
+    settings: [
+      exec.EnvVar { name: "STUDIO_TOKENS", value: "host:0123456789abcdef0123" },
+      exec.EnvVar { name: "DATA", value: folder },
+    ],
+  }
+
+  if memory is some(value) { options.settings.push(exec.EnvVar { name: "STET_MEMORY", value }) }
+  command = exec.any_program(program, ["--listen", "127.0.0.1:{port()}"])
+  :started(broker) = exec.start(command, options) else panic("the broker didn't start")
+  if Exec.stream(broker, :output)?.next() is none { panic("the broker didn't start") }
+
+  Console.print("{folder}")
+  work()
+  if exec.stop(broker, :term, 30s) is not :exited(0) { panic("the broker didn't stop cleanly") }
+
+  // A task that runs out of memory or time is only logged, and it may be one that no client sees.
+  for line in io.read(log_path).utf8_lossy().lines() {
+    if line.starts_with("task stopped") { panic("the broker logged: {line}") }
+  }
+}
