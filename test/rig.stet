@@ -24,6 +24,15 @@ pub fn sign_in() -> Client {
   studio
 }
 
+// Returns none if the broker is too busy for another listener.
+pub fn listen(name: Str) -> Client? {
+  var member = connect()
+  reply = member.ask("LISTEN {name} uk\n")
+  if reply == "ERR busy" { return none }
+  check("a listener's greeting", reply, "OK")
+  member
+}
+
 pub fn Client.read_line(edit self) -> Text { @connection.read_line(256).utf8_lossy() }
 
 pub fn Client.ask(edit self, text: Str) -> Text {
@@ -33,6 +42,25 @@ pub fn Client.ask(edit self, text: Str) -> Text {
 
 pub fn Client.request(edit self, text: Str, expected: Str = "OK") {
   check(text.cut('\n').0, @ask(text), expected)
+}
+
+// Reads a frame, and returns its line.
+pub fn Client.hear(edit self) -> Text {
+  line = @read_line()
+  [_, _, size, ..] = line.words().list() else panic("a listener got {line}")
+  _ = @connection.read_exact(size.to_int() else panic("a listener got {line}"))
+  line
+}
+
+// Sends these frames together. Each is an entry point.
+pub fn Client.publish(edit self, first: Int, count: Size, frame_size: Size) {
+  audio = "s".repeat(frame_size)
+  @connection.send(List.filled_by(count, i => "ENTRY {first + i}\n{audio}").join(""))
+  @connection.flush()
+}
+
+pub fn Client.start_show(edit self, frame_size: Size) {
+  @request("START {frame_size}\n{".".repeat(frame_size)}")
 }
 
 // The command that stores a clip for every region.

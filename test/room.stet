@@ -1,4 +1,5 @@
 // Checks that a clip's room comes back once the broker no longer has the clip.
+import random
 import tasks
 import ./rig { Client, clip, sign_in, with_broker }
 
@@ -36,7 +37,99 @@ fn replaced_clip(command: Str, times: Size) {
   }
 }
 
+// ## Any history
+
+const frame_size = 16_384
+const break_length = 64
+
+type History { desk: Client, audience: List<Client>, stored: Set<Text> = Set() }
+
+// A refusal is fine here, since the catalog may really be full.
+fn History.store(edit self, name: Str, frames: Size, size: Size, groups: Str = "-") {
+  if @desk.ask(clip(name, frames, size, groups: groups)) == "OK" { @stored.add(name) }
+}
+
+fn History.remove(edit self, name: Str) {
+  expected = if @stored.has(name) { "OK" } else { "ERR missing" }
+  @desk.request("REMOVE {name}\n", expected)
+  @stored.swap_remove(name)
+}
+
+fn History.change_a_clip(edit self, edit rng: random.Rng) {
+  name = "c{rng.below(6)}"
+  if rng.below(3) == 0 { @remove(name) } else { @store(name, 16 + rng.below(48), frame_size) }
+}
+
+// These take their room for their labels, and not their audio.
+fn History.store_many_groups(edit self) {
+  for n in 0..400 {
+    @store("g{n}", 1, 1, List.filled_by(32, i => (32 * n + i).zero_pad(64)).join(","))
+  }
+}
+
+// The clips change as they play, and the break may be cut short.
+fn History.run_show(edit self, edit rng: random.Rng) {
+  var studio = sign_in()
+  studio.start_show(frame_size)
+  frames = 2 + rng.below(break_length + 8)
+  for number in 0..frames {
+    if number == 1 { studio.request("BREAK {break_length}\n") }
+    studio.publish(number, 1, frame_size)
+    for edit member in @audience { _ = member.hear() }
+    if rng.below(8) == 0 { @change_a_clip(edit rng) }
+  }
+
+  @end_show(edit studio)
+}
+
+fn History.end_show(edit self, edit studio: Client) {
+  studio.request("END\n")
+  for edit member in @audience { rig.check("the show's end", member.read_line(), "END") }
+}
+
+// The broker also keeps the latest frames, so this replaces those with tiny ones.
+fn History.empty(edit self) {
+  var studio = sign_in()
+  studio.start_show(1)
+  for first in 0..1_000 by 100 {
+    studio.publish(first, 100, 1)
+    for edit member in @audience {
+      for _ in 0..100 { _ = member.hear() }
+    }
+  }
+
+  @end_show(edit studio)
+  for name in @stored.keys() { @remove(name) }
+}
+
+// However clips have come, played and gone, a broker that has none takes as many as it first did.
+fn drawn_histories() {
+  audience = List.filled_by(3, n => rig.listen("fan-{n}") else panic("there's room for three"))
+  var history = History { desk: sign_in(), audience }, rng = random.new(1)
+
+  var capacity = 0
+  while history.desk.ask(spot("s{capacity}")) == "OK" { capacity += 1 }
+  for n in 0..capacity { history.desk.request("REMOVE s{n}\n") }
+
+  for round in 0..4 {
+    for _ in 0..20 { history.change_a_clip(edit rng) }
+    if round % 2 == 1 { history.store_many_groups() }
+    history.run_show(edit rng)
+    history.empty()
+
+    // One spot's room is left for the tallies, and for the broker's own use.
+    for n in 0..capacity - 1 {
+      if not store_soon(edit history.desk, spot("s{n}")) {
+        panic("{capacity} spots fitted at first, but {n} after round {round}")
+      }
+    }
+
+    for n in 0..capacity - 1 { history.desk.request("REMOVE s{n}\n") }
+  }
+}
+
 fn main() {
+  with_broker("drawn", "64M", drawn_histories)
   with_broker("removed", "256M", removed_clips)
   with_broker("replaced", "256M", () => replaced_clip(largest_clip("e"), 40))
   with_broker("replaced-spot", "64M", () => replaced_clip(spot("e"), 200))
