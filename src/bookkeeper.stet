@@ -106,8 +106,8 @@ pub fn book_break(listener: Name, show: ShowId, slot: Slot) -> (Lineup, List<Hol
 fn plan_break(listener: Name, show: ShowId, slot: Slot) -> Lineup {
   started = Clock.monotonic()
   state = database.state()
-  rivalries = RivalryCache.get(state.clips_version()) else Frozen.of(Rivalries(state.all_clips()))
-  RivalryCache.put(state.clips_version(), rivalries)
+  rivalries = RivalryCache.get(state.clips_version) else Frozen.of(Rivalries(state.all_clips()))
+  RivalryCache.put(state.clips_version, rivalries)
   lineup = planner.plan(slot, offers_for(state, listener, show), rivalries)
   if lineup.clips.size <= max_excused_clips { Backlog.excuse(Clock.monotonic() - started) }
   lineup

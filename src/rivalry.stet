@@ -53,7 +53,7 @@ pub fn Rivalries.members_of(self, groups: [Name]) -> BitSet {
 }
 
 // Keeps the catalog's rivalries until its clips change, so that all listeners share them.
-pub shared port RivalryCache = Cache { get, put }
+pub shared port RivalryCache = Cache { get, put, clear }
 
 pub type Cache { latest: (Int, Frozen<Rivalries>)? = none }
 
@@ -66,3 +66,5 @@ pub fn Cache.get(self, version: Int) -> Frozen<Rivalries>? {
 pub fn Cache.put(edit self, version: Int, take rivalries: Frozen<Rivalries>) {
   @latest = (version, rivalries)
 }
+
+pub fn Cache.clear(edit self) { @latest = none }

@@ -17,10 +17,11 @@ pub fn Total.used(self) -> Int { @played + @held }
 // Tallies go by the clip's name, and stay when it's replaced or removed. Otherwise, storing a clip
 // again would let everyone hear it again.
 pub type State {
-  clips: store.Table<Name, Clip> = store.Table(max_rows: max_clips, max_history: 1),
+  clips: store.Table<Name, Clip> = store.Table(max_rows: max_clips),
   tallies: store.Table<(Name, Name), Tally> = store.Table(),  // By listener, and then by clip.
   totals: store.Table<Name, Total> = store.Table(),           // By clip, for all listeners.
   orders: store.Table<Name, Order> = store.Table(max_rows: max_orders),
+  pub readonly clips_version: Size = 0,  // This goes up whenever the clips change.
 }
 
 pub State is store.Tables
@@ -68,6 +69,7 @@ pub fn State.put_clip(edit self, clip: Clip) -> Bool {
 
   if @clips.size() >= max_clips and not @clips.has(clip.label.name) { return false }
   @clips.put(clip.label.name, clip)
+  @clips_version += 1
   true
 }
 
@@ -77,14 +79,12 @@ pub fn State.remove_clip(edit self, name: Name) -> Bool {
 
   if not @clips.has(name) { return false }
   @clips.remove(name)
+  @clips_version += 1
   true
 }
 
 // In the order of their names.
 pub fn State.all_clips(self) -> List<Clip> { @clips.all().values() }
-
-// This changes whenever the clips do. The table only counts its edits because it has a history.
-pub fn State.clips_version(self) -> Int { @clips.watch_position() }
 
 // ## Orders
 

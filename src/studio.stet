@@ -6,6 +6,7 @@ import server/rules
 import ./clips { Label, Recording }
 import ./feed { Feed, OnAir }
 import ./protocol
+import ./rivalry { RivalryCache }
 import ./show { Event, Frame, Show }
 import ./show_tallies { ShowTallies }
 import ./state { database, State }
@@ -47,9 +48,10 @@ fn run_command(edit connection: Connection) -> Text {
       audio = connection.read_exact(label.size())
       if not has_memory_for(label) { return "ERR full" }
       clip = Frozen.of(Recording { label, audio })
-      save(state => if state.put_clip(clip) { "OK" } else { "ERR full" })
+      save_clips(state => if state.put_clip(clip) { "OK" } else { "ERR full" })
     }
-    :remove_clip(name) => save(state => if state.remove_clip(name) { "OK" } else { "ERR missing" })
+    :remove_clip(name) =>
+      save_clips(state => if state.remove_clip(name) { "OK" } else { "ERR missing" })
     :list_clips => {
       lines = database.state().all_clips().map(clip => "\n{protocol.format_label(clip.label)}")
       "OK {lines.size}{lines.join("")}"
@@ -89,6 +91,13 @@ fn save(make_change: pure fn(edit State) -> Text uses nothing) -> Text {
     Log.line("can't save a change to the clips or the orders: {e}")
     if e.had_no_effect() { "ERR not_saved" } else { "ERR maybe_saved" }
   }
+}
+
+// What's cached about the old clips takes room too, and the next break may be a long way off.
+fn save_clips(make_change: pure fn(edit State) -> Text uses nothing) -> Text {
+  reply = save(make_change)
+  RivalryCache.clear()
+  reply
 }
 
 // Publishes a show until it ends, and returns the last reply.

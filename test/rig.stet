@@ -68,7 +68,9 @@ pub fn clip(name: Str, frames: Size, frame_size: Size, limit: Int = 9, groups: S
   "CLIP {name} {frames} {frame_size} {limit} * {groups}\n{"c".repeat(frames * frame_size)}"
 }
 
-fn port() -> net.Port { settings.port("PORT") catch _ { none } else panic("PORT isn't set") }
+fn port() -> net.Port {
+  settings.port("PORT") catch _ { none } else panic("PORT isn't set")
+}
 
 // Runs a broker on a folder's data for as long as `work` takes.
 pub fn with_broker<E>(folder: Setting, memory: Setting? = none, work: fn() fails E) {
@@ -82,7 +84,10 @@ pub fn with_broker<E>(folder: Setting, memory: Setting? = none, work: fn() fails
     ],
   }
 
-  if memory is some(value) { options.settings.push(exec.EnvVar { name: "STET_MEMORY", value }) }
+  if memory is some(value) {
+    options.settings.push(exec.EnvVar { name: "STET_MEMORY", value })
+  }
+
   command = exec.any_program(program, ["--listen", "127.0.0.1:{port()}"])
   :started(broker) = exec.start(command, options) else panic("the broker didn't start")
   if Exec.stream(broker, :output)?.next() is none { panic("the broker didn't start") }

@@ -42,6 +42,10 @@ fn replaced_clip(command: Str, times: Size) {
 const frame_size = 16_384
 const break_length = 64
 
+// In spots. The feed, the listeners and partly used pages take up to about 1.7 MB more than at
+// first, however many clips or rounds there have been.
+const slack = 4
+
 type History { desk: Client, audience: List<Client>, stored: Set<Text> = Set() }
 
 // A refusal is fine here, since the catalog may really be full.
@@ -62,7 +66,7 @@ fn History.change_a_clip(edit self, edit rng: random.Rng) {
 
 // These take their room for their labels, and not their audio.
 fn History.store_many_groups(edit self) {
-  for n in 0..400 {
+  for n in 0..990 {
     @store("g{n}", 1, 1, List.filled_by(32, i => (32 * n + i).zero_pad(64)).join(","))
   }
 }
@@ -117,14 +121,13 @@ fn drawn_histories() {
     history.run_show(edit rng)
     history.empty()
 
-    // One spot's room is left for the tallies, and for the broker's own use.
-    for n in 0..capacity - 1 {
+    for n in 0..capacity - slack {
       if not store_soon(edit history.desk, spot("s{n}")) {
         panic("{capacity} spots fitted at first, but {n} after round {round}")
       }
     }
 
-    for n in 0..capacity - 1 { history.desk.request("REMOVE s{n}\n") }
+    for n in 0..capacity - slack { history.desk.request("REMOVE s{n}\n") }
   }
 }
 
