@@ -1,4 +1,5 @@
 // These tests run the real main on a simulated network, disk and clock.
+import net
 import random
 import tasks
 import server/scenarios {
@@ -225,6 +226,45 @@ test "a silent studio loses the air, but a listener may wait for as long as it l
     start_show("other")
     expect send("other", entry(1)) == ""
     expect receive("ann") == "END\nENTRY 1 3\ns1\n"
+  })
+}
+
+// A studio may stop anywhere in this.
+const studio_script = "ENTRY 1\ns1\nBREAK 2\nEXTEND 1\nFRAME 2\ns2\nRESUME\nFRAME 3\ns3\n"
+
+// Sends text from a studio that never reads its replies.
+fn send_unheard(link: net.Conn, text: Str) {
+  _ = tasks.limit_waits(100ms, () => Net.write(link, text))
+}
+
+// With enough unread replies, the network takes no more of them.
+test "wherever the studio stops, and whatever it hasn't read, its show ends after 15 seconds" {
+  sent = each(0..=studio_script.size)
+  unread_replies = each(0, 25_000)
+  with_broker(() => {
+    listen("ann")
+    link = net.connect("127.0.0.1", scenarios.port)
+    send_unheard(link, "STUDIO {token}\nSTART 3\n..\n")
+    send_unheard(link, "RESUME\n".repeat(unread_replies) + studio_script[..sent])
+    wait(14s)
+    expect not receive("ann").contains("END")
+    wait(1s)
+    expect receive("ann") == "END\n"
+    start_show()
+  })
+}
+
+test "wherever the studio pauses for under 15 seconds, and however often, its show goes on" {
+  step = each(1, 2, 5, 11)
+  with_broker(() => {
+    listen("ann")
+    start_show()
+    for at in 0..studio_script.size by step {
+      wait(14s)
+      expect not send("studio", studio_script[at..].first_bytes(step)).contains("ERR")
+    }
+
+    expect hear("ann") == "s1 .. s3"
   })
 }
 

@@ -20,6 +20,10 @@ CASES = [
     (ON_AIR, b"BREAK 500\n"),
     (ON_AIR + b"BREAK 500\n", b"EXTEND 5\n"),
     (ON_AIR + b"BREAK 500\n", b"RESUME\n"),
+    (ON_AIR, b"BREAK 5\nFRA"),
+    (ON_AIR, b"RESUME\nFRAME 1\ns"),
+    (ON_AIR, b"EXTEND 5\nFRAME 1\ns1\n"),
+    (b"", b"START 3\n..\n"),
 ]
 
 
