@@ -45,6 +45,6 @@ None.
 - A clip that's removed or replaced during a break still plays in that break, if it's already held.
 - A clip gets `ERR full` unless it leaves memory for the tallies, and for the store to write out the largest clip. So a 16 MiB clip needs a limit of about 170 MB.
 - A clip's room comes back within five seconds of its removal or replacement, or of the end of any break that's still playing it. A break ends for each listener when it gets to the show's next frame or its end, so one that has stopped reading keeps its clips until it's disconnected.
-- One show is on the air at a time. It ends if the studio is silent for 15 seconds, sends a frame out of order or sends a line that isn't understood. Off the air, a connection may be silent for a minute.
+- One show is on the air at a time. It ends if the studio is silent for 15 seconds, whether or not its replies are getting through. It also ends if the studio leaves a reply with no room in the network for that long, sends a frame out of order or sends a line that isn't understood. Off the air, a connection may be silent for a minute.
 - A listener is disconnected if it sends anything after its first line, closes its sending side, or reads nothing for a minute.
 - Listeners leave 16 connections free for the studio.

@@ -268,6 +268,28 @@ test "wherever the studio pauses for under 15 seconds, and however often, its sh
   })
 }
 
+test "a studio that keeps sending isn't taken for silent if the broker is held up" {
+  sent = each(0..studio_script.size)
+  with_broker(() => {
+    listen("ann")
+    start_show()
+    _ = send("studio", studio_script[..sent])
+    scenarios.main_host().pause(18s)
+    _ = send("studio", studio_script[sent..])
+    wait(20s)
+    expect hear("ann") == "s1 .. s3"
+  })
+}
+
+test "on the air, a reply doesn't wait for the next message, and a long line is refused" {
+  with_broker(() => {
+    start_show()
+    cue("RESUME\nFRA")
+    cue("ME 1\ns1\nRESUME\nFRAME 2\ns")
+    expect send_last("studio", "2\n" + "x".repeat(10_000)) == "ERR syntax\n"
+  })
+}
+
 test "a shutdown doesn't wait for the studio or the listeners" {
   with_broker(() => {
     listen("ann")

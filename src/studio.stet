@@ -12,8 +12,10 @@ import ./show_tallies { ShowTallies }
 import ./state { database, State }
 import ./units { FrameSize }
 
-// A studio that goes silent loses the air after this long, so that it can connect again.
+// A studio that goes silent loses the air after this long, so that it can connect again. It
+// has to be less than the connection's `idle_timeout`, or it's stretched as that is.
 const on_air_timeout = 15s
+const never_woken = tasks.Notify.new()
 
 // A studio that sends a burst lets the listeners read the feed after this many frames.
 const frames_per_turn = 64
@@ -105,13 +107,18 @@ fn run_show(edit connection: Connection, frame_size: FrameSize) -> Text {
   padding = connection.read_exact(frame_size)
   on_air = Feed.go_on_air() else return "ERR on_air"
   var show = Show(on_air.show_id, frame_size, padding)
-  off_air_timeout = replace(edit connection.idle_timeout, on_air_timeout)
+  off_air_timeout = replace(edit connection.write_timeout, on_air_timeout)
   connection.send("OK\n")
   loop {
     connection.mark_idle()
+    wait_on_air(
+      edit connection,
+      input => input.has('\n') or input.size > protocol.max_line_size + 1,
+    )
     line = connection.read_line(protocol.max_line_size)
     match protocol.parse_cue(line) else fail Mistake.syntax {
       :frame(number, is_entry) => {
+        wait_on_air(edit connection, input => input.size >= show.frame_size)
         frame = Frame { number, is_entry, audio: connection.read_exact(show.frame_size) }
         publish(on_air, show.add_frame(frame) catch _ { fail Mistake.out_of_order })
         if number % frames_per_turn == 0 { _ = tasks.yield_now() }
@@ -132,9 +139,22 @@ fn run_show(edit connection: Connection, frame_size: FrameSize) -> Text {
         connection.send("OK\n")
       }
       :end_show => {
-        connection.idle_timeout = off_air_timeout
+        connection.write_timeout = off_air_timeout
         return "OK"
       }
+    }
+  }
+}
+
+// Waits until enough has arrived that the next read needn't wait. A read's own timeout doesn't run
+// while a reply is still on its way, as one always is once the link has died.
+fn wait_on_air(edit connection: Connection, is_enough: fn([u8]) -> Bool) {
+  while not is_enough(connection.buffered()) {
+    woken_by = connection.wait_for_more_input_or(never_woken, on_air_timeout, () => false)
+
+    // If the broker was held up, the time may have run out with input waiting.
+    if woken_by is :timed_out and Net.peek(connection.socket) is :quiet {
+      fail listener.EndReason.idle
     }
   }
 }
