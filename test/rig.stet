@@ -3,6 +3,7 @@ import exec
 import io
 import net
 import settings
+import tasks
 import server/listener { Connection }
 
 const log_path: Path = "broker.log"
@@ -33,6 +34,8 @@ pub fn listen(name: Str) -> Client? {
   member
 }
 
+pub fn must_listen(name: Str) -> Client { listen(name) else panic("{name} was turned away") }
+
 pub fn Client.read_line(edit self) -> Text { @connection.read_line(256).utf8_lossy() }
 
 pub fn Client.ask(edit self, text: Str) -> Text {
@@ -52,15 +55,39 @@ pub fn Client.hear(edit self) -> Text {
   line
 }
 
-// Sends these frames together. Each is an entry point.
-pub fn Client.publish(edit self, first: Int, count: Size, frame_size: Size) {
-  audio = "s".repeat(frame_size)
-  @connection.send(List.filled_by(count, i => "ENTRY {first + i}\n{audio}").join(""))
-  @connection.flush()
+// A studio that's on the air. Its frames are numbered from 0, and each is an entry point.
+pub type Show { pub studio: Client, pub readonly frame_size: Size, pub readonly sent: Size = 0 }
+
+pub fn Show.new(frame_size: Size) -> Show {
+  var studio = sign_in()
+  studio.request("START {frame_size}\n{".".repeat(frame_size)}")
+  Show { studio, frame_size }
 }
 
-pub fn Client.start_show(edit self, frame_size: Size) {
-  @request("START {frame_size}\n{".".repeat(frame_size)}")
+// Sends this many frames together.
+pub fn Show.publish(edit self, count: Size) {
+  audio = "s".repeat(@frame_size)
+  @studio.connection.send(List.filled_by(count, i => "ENTRY {@sent + i}\n{audio}").join(""))
+  @studio.connection.flush()
+  @sent += count
+}
+
+// Sends a frame every 20 ms for as long as `work` takes.
+pub fn Show.go_on_during<R>(edit self, work: fn() -> R fails listener.EndReason) -> R {
+  tasks.cancel_when_with(edit self, work, show => {
+    var due = Clock.monotonic()
+    while tasks.sleep(due - Clock.monotonic()) is :woke {
+      as_cleanup(() => show.publish(1)) catch e { panic("the studio was cut off: {e}") }
+      due += 20ms
+    }
+  })
+}
+
+// Reads each listener's next frame, and returns their lines.
+pub fn hear_all(edit audience: [Client]) -> List<Text> {
+  var lines = List<Text>()
+  for edit member in audience { lines.push(member.hear()) }
+  lines
 }
 
 // The command that stores a clip for every region.
@@ -73,11 +100,12 @@ fn port() -> net.Port {
 }
 
 // Runs a broker on a folder's data for as long as `work` takes.
-pub fn with_broker<E>(folder: Setting, memory: Setting? = none, work: fn() fails E) {
+pub fn with_broker<E>(folder: Setting, memory: Setting? = none, cpus: List<Int>? = none, work: fn() fails E) {
   program = Env.get("PROGRAM") else panic("PROGRAM isn't set")
   var options = exec.Start {
     output: :pipe,
     error: :file(log_path, :truncate),
+    cpus,
     settings: [
       exec.EnvVar { name: "STUDIO_TOKENS", value: "host:0123456789abcdef0123" },
       exec.EnvVar { name: "DATA", value: folder },

@@ -1,7 +1,7 @@
 // Checks that a clip's room comes back once the broker no longer has the clip.
 import random
 import tasks
-import ./rig { Client, clip, sign_in, with_broker }
+import ./rig { Client, Show, clip, sign_in, with_broker }
 
 const max_wait = 5s
 
@@ -73,17 +73,16 @@ fn History.store_many_groups(edit self) {
 
 // The clips change as they play, and the break may be cut short.
 fn History.run_show(edit self, edit rng: random.Rng) {
-  var studio = sign_in()
-  studio.start_show(frame_size)
+  var show = Show(frame_size)
   frames = 2 + rng.below(break_length + 8)
   for number in 0..frames {
-    if number == 1 { studio.request("BREAK {break_length}\n") }
-    studio.publish(number, 1, frame_size)
-    for edit member in @audience { _ = member.hear() }
+    if number == 1 { show.studio.request("BREAK {break_length}\n") }
+    show.publish(1)
+    _ = rig.hear_all(edit @audience)
     if rng.below(8) == 0 { @change_a_clip(edit rng) }
   }
 
-  @end_show(edit studio)
+  @end_show(edit show.studio)
 }
 
 fn History.end_show(edit self, edit studio: Client) {
@@ -93,22 +92,19 @@ fn History.end_show(edit self, edit studio: Client) {
 
 // The broker also keeps the latest frames, so this replaces those with tiny ones.
 fn History.empty(edit self) {
-  var studio = sign_in()
-  studio.start_show(1)
-  for first in 0..1_000 by 100 {
-    studio.publish(first, 100, 1)
-    for edit member in @audience {
-      for _ in 0..100 { _ = member.hear() }
-    }
+  var show = Show(1)
+  for _ in 0..10 {
+    show.publish(100)
+    for _ in 0..100 { _ = rig.hear_all(edit @audience) }
   }
 
-  @end_show(edit studio)
+  @end_show(edit show.studio)
   for name in @stored.keys() { @remove(name) }
 }
 
 // However clips have come, played and gone, a broker that has none takes as many as it first did.
 fn drawn_histories() {
-  audience = List.filled_by(3, n => rig.listen("fan-{n}") else panic("there's room for three"))
+  audience = List.filled_by(3, n => rig.must_listen("fan-{n}"))
   var history = History { desk: sign_in(), audience }, rng = random.new(1)
 
   var capacity = 0
