@@ -794,6 +794,38 @@ test "however slow the disk and however often it's planned, a break starts withi
   })
 }
 
+// Starts a break of this many one-frame clips, and keeps the broker from running for a while, as a
+// busy processor does. Returns whether Ann gets them.
+fn gets_clips(count: Int, sync_time: Duration, held_up: Duration, times: Int) -> Bool {
+  for n in 0..count { add_spot("c{n}", 1) }
+  set_disk_fault(:slow(sync_time))
+  cue(entry(0) + "BREAK {count}\n" + frames(1, 1))
+  for _ in 0..times {
+    scenarios.main_host().pause(held_up)
+    wait(held_up + 3ms)
+  }
+
+  wait(3s)
+  heard = hear("ann")
+  expect heard is "s0 xx" | "s0 .."
+  heard == "s0 xx"
+}
+
+test "however long the broker is held up, only a slow disk costs a short lineup its clips" {
+  (held_up, times) = each((0s, 0), (3s, 1), (12s, 1), (700ms, 8), (100ms, 40))
+  sync_time = each(300ms, 1s, 1900ms, 30s)
+  count = each(1, 12)
+  with_ann_listening(() => {
+    expect gets_clips(count, sync_time, held_up, times) == (sync_time < 2s)
+  })
+}
+
+test "a disk that takes just over two seconds pads the break" {
+  with_ann_listening(() => {
+    expect not gets_clips(1, sync_time: 2100ms, held_up: 0s, times: 0)
+  })
+}
+
 // What a connection got. If it was reset, `reset_after` is how many of the break's frames the
 // studio had published by then.
 data Reception { text: Text = "", reset_after: Int? = none }

@@ -100,7 +100,12 @@ fn port() -> net.Port {
 }
 
 // Runs a broker on a folder's data for as long as `work` takes.
-pub fn with_broker<E>(folder: Setting, memory: Setting? = none, cpus: List<Int>? = none, work: fn() fails E) {
+pub fn with_broker<E>(
+  folder: Setting,
+  memory: Setting? = none,
+  cpus: List<Int>? = none,
+  work: fn() fails E,
+) {
   program = Env.get("PROGRAM") else panic("PROGRAM isn't set")
   var options = exec.Start {
     output: :pipe,
