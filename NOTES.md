@@ -13,7 +13,7 @@ None.
 7. Only the studio can publish, or change the clips or the orders.
 8. Within the planner's limit (README.md), I never get a lineup when an equally full one with the same ordered clips has only house clips that I've heard less often than its most-heard house clip.
 9. Among lineups with the same ordered clips, I'm never given more padding to spare me a repeat.
-10. With up to 1,000 listeners, slow planning never costs me all my clips, so long as no thirteen clips fit in the break.
+10. With up to 1,000 listeners, slow planning or a busy processor never costs me all my clips, so long as no thirteen clips fit in the break. The one exception is that I get `SKIP` if I fall about 1,000 frames behind, even if planning was the cause.
 11. Within the planner's limit (README.md), I never get padding that another lineup with the same ordered clips would have filled.
 12. I never lose a play because a save was made twice: running a batch again leaves the same holds and plays as running it once.
 13. No clip is given out beyond its order's total, even if everyone starts a break at once or the broker crashes.
@@ -38,7 +38,7 @@ None.
 - A break that ends early cuts its clip off at once. `RESUME` outside a break does nothing.
 - A break's clips are held on disk as it starts. Those that aren't finished are given back, at the show's next frame or when the show or the connection ends. They count as held until that's saved, so a break right after a cut one may miss a clip that's free, under its limit or its order's total.
 - After a crash, the clips that were on hold stay held for good. So does a clip if the write of its last frame fails. A held clip uses up the limit and its order's total, but doesn't count as played.
-- If a listener's holds can't be saved within two seconds, for all its plans together, or memory is short, its break is all padding. The time that the broker spends planning lineups of up to twelve clips, for anyone, isn't part of those two seconds. Its audio waits for both, and then catches up.
+- If a listener's holds can't be saved within two seconds, for all its plans together, or memory is short, its break is all padding. Time that the broker is busy, or is kept from running, isn't part of those two seconds. But while anyone's lineup of over twelve clips is waiting to be saved, all the time counts, except for planning shorter lineups. Its audio waits for both, and then catches up.
 - Plays go by the clip's name, and are kept for good. Removing or replacing a clip doesn't reset them, so use a new name to start again.
 - An order's total is for all time, so canceling an order and placing it again doesn't reset it. Its last plays go to whichever listeners are planned first.
 - A listener that's behind gets the orders as they are when it reaches the break, or its added frames. Its plays count toward the show that the break was in, even if the next has begun.

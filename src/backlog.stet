@@ -13,6 +13,15 @@ import ./units { Name }
 // The backlog is stalled once a job has waited this long, by the backlog's own clock.
 pub const max_wait = 2s
 
+// That clock is for timing the disk, so it leaves out the time that the broker is busy, or is kept
+// from running. It ticks often, and it stops whenever the next tick is overdue.
+const tick_time = 10ms
+const max_tick_time = 2 * tick_time
+
+// It doesn't stop while a longer lineup than this is waiting, since an audience of those could hold
+// up the show for much longer.
+pub const max_short_lineup = 12
+
 // Listeners don't plan while this many bookings are waiting. A whole audience's huge lineups could
 // otherwise run out of memory as they're saved, or all be saved too late.
 const max_waiting_bookings = 15_000
@@ -34,6 +43,7 @@ pub shared port Backlog = Jobs {
   has_saved,
   is_stalled,
   now,
+  tick,
   excuse,
 }
 
@@ -44,12 +54,14 @@ pub type Jobs {
   saved: Size = 0,                // How many jobs came before those.
   bookings: Int = 0,              // In the jobs that are waiting.
   holds: Map<Name, Int> = Map(),  // How many of those bookings are to be held, by clip.
+  long_lineups: Int = 0,
   state_before_save: Frozen<State>? = none,
   has_last_save_failed: Bool = false,
-  excused: Duration = 0s,
+  excused: Duration = 0s,  // How far its clock is behind the real one, until it stops.
+  stops_at: MonotonicTime,
 }
 
-pub fn new() -> Jobs { Jobs {} }
+pub fn new() -> Jobs { Jobs { stops_at: Clock.monotonic() } }
 
 // Returns a ticket for `has_saved`.
 pub fn Jobs.add(edit self, take job: Job) -> Int {
@@ -64,6 +76,11 @@ type Sign = Int where -1 <= it <= 1
 fn Jobs.add_to_counts(edit self, job: Job, sign: Sign) {
   add_to(edit @bookings, sign * count_bookings(job))
   :hold(bookings) = job else return
+  if bookings.size > max_short_lineup {
+    @tick()  // So that the clock doesn't jump.
+    add_to(edit @long_lineups, sign)
+  }
+
   for booking in bookings {
     edit count = @holds.get_or_insert(booking.clip, 0)
     add_to(edit count, sign)
@@ -142,18 +159,36 @@ pub fn Jobs.is_stalled(self) -> Bool {
   @has_last_save_failed or @now() - oldest.since >= max_wait
 }
 
-// The backlog's clock, which leaves out the time that's been excused.
-pub fn Jobs.now(self) -> MonotonicTime { Clock.monotonic() - @excused }
+// The backlog's clock.
+pub fn Jobs.now(self) -> MonotonicTime {
+  time = Clock.monotonic() - @excused
+  if @long_lineups > 0 { time } else { min(time, @stops_at) }
+}
+
+// Lets the clock run on from where it is.
+pub fn Jobs.tick(edit self) {
+  now = @now()
+  @excused = Clock.monotonic() - now
+  @stops_at = now + max_tick_time
+}
 
 // Takes time that has just passed off every job's wait, because no job could be saved in it.
 pub fn Jobs.excuse(edit self, time: Duration) { @excused += time }
 
 // Waits until `test` holds, the backlog is stalled or its clock reaches the deadline.
 pub fn wait_until(deadline: MonotonicTime, test: nonblocking fn() -> Bool) {
-  // A wait may time out early by that clock, if time was excused meanwhile.
+  // A wait may time out early by that clock, if it was stopped meanwhile.
   while Backlog.now() < deadline and not tasks.is_canceled() {
     if save_ended.wait_until(deadline - Backlog.now(), () => test() or Backlog.is_stalled()) {
       return
     }
+  }
+}
+
+// Runs the backlog's clock whenever jobs are waiting, until it's canceled.
+pub fn keep_time() {
+  while job_added.wait_until(forever, () => not Backlog.is_empty()) {
+    Backlog.tick()
+    if tasks.sleep(tick_time) is not :woke { return }
   }
 }

@@ -16,10 +16,6 @@ import ./units { Name, ShowId }
 // A plan is made again if another connection with the listener's name took one of its clips first.
 const max_plans = 4
 
-// Nothing is saved until the whole audience has been planned for, and that wait mustn't cost anyone
-// its clips. Longer lineups aren't excused, since they could hold up the show for much longer.
-const max_excused_clips = 12
-
 const max_batch_size = 5_000  // In bookings, each of which edits a row.
 const retry_delay = 1s
 const max_finish_time = 10s
@@ -109,7 +105,9 @@ fn plan_break(listener: Name, show: ShowId, slot: Slot) -> Lineup {
   rivalries = RivalryCache.get(state.clips_version) else Frozen.of(Rivalries(state.all_clips()))
   RivalryCache.put(state.clips_version, rivalries)
   lineup = planner.plan(slot, offers_for(state, listener, show), rivalries)
-  if lineup.clips.size <= max_excused_clips { Backlog.excuse(Clock.monotonic() - started) }
+
+  // This isn't the disk's time, even if someone else's long lineup keeps the clock running.
+  if lineup.clips.size <= backlog.max_short_lineup { Backlog.excuse(Clock.monotonic() - started) }
   lineup
 }
 

@@ -80,7 +80,7 @@ fn serve(address: net.Address, tokens: config.Tokens) {
     port => Console.line("listening on {address.line_with_port(port)}"),
     connection => talk.handle_connection(edit connection, tokens),
     talk.send_goodbye,
-    background: bookkeeper.keep_saving,
+    background: () => { _ = tasks.all(bookkeeper.keep_saving, backlog.keep_time) },
   )
   if not has_listened { tasks.quit(1) }
   bookkeeper.finish_saving()

@@ -805,7 +805,7 @@ fn gets_clips(count: Int, sync_time: Duration, held_up: Duration, times: Int) ->
     wait(held_up + 3ms)
   }
 
-  wait(3s)
+  wait(2200ms)
   heard = hear("ann")
   expect heard is "s0 xx" | "s0 .."
   heard == "s0 xx"

@@ -179,7 +179,7 @@ const clip_names: List<Name> = ["bank", "tea", "van", "wine"]
 // Adds jobs to a real backlog as listeners' connections do, and saves them as the bookkeeper does.
 type Office {
   state: State = State(),
-  jobs: backlog.Jobs = backlog.new(),
+  jobs: backlog.Jobs,
   unsettled: List<(Booking, Int)> = [],  // Each has the ticket of its break's job.
   counted: List<Booking> = [],
   last_id: Int = 0,
@@ -226,7 +226,7 @@ fn Office.save(edit self, max_bookings: Size, is_confirmed: Bool) {
 }
 
 test "any batch can be run again, and in the end no hold is left and no play is lost" (seed: u64) {
-  var rng = random.new(seed), office = Office {}
+  var rng = random.new(seed), office = Office { jobs: backlog.new() }
   for _ in 0..200 {
     name = clip_names[rng.below(clip_names.size)]
     match rng.below(23) {
