@@ -95,6 +95,9 @@ pub fn clip(name: Str, frames: Size, frame_size: Size, limit: Int = 9, groups: S
   "CLIP {name} {frames} {frame_size} {limit} * {groups}\n{"c".repeat(frames * frame_size)}"
 }
 
+// A clip of 30 seconds.
+pub fn spot(name: Str) -> Text { clip(name, 1_500, 320) }
+
 fn port() -> net.Port {
   settings.port("PORT") catch _ { none } else panic("PORT isn't set")
 }

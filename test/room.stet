@@ -1,11 +1,9 @@
 // Checks that a clip's room comes back once the broker no longer has the clip.
 import random
 import tasks
-import ./rig { Client, Show, clip, sign_in, with_broker }
+import ./rig { Client, Show, clip, sign_in, spot, with_broker }
 
 const max_wait = 5s
-
-fn spot(name: Str) -> Text { clip(name, 1_500, 320) }
 
 fn largest_clip(name: Str) -> Text { clip(name, 1_024, 16_384) }
 
