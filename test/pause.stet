@@ -1,6 +1,6 @@
 // Checks that a full broker gets through a pause from the studio, and the late frames after it.
 import tasks
-import ./rig { Client, Show, check, spot, with_broker }
+import ./rig { Client, Show, check, clip, spot, with_broker }
 
 // Stores clips until one is refused.
 fn fill_catalog(command: fn(Int) -> Text) {
@@ -20,7 +20,7 @@ fn gather(most: Size, prefix: Str = "fan") -> List<Client> {
     audience.push(rig.listen("{prefix}-{audience.size}") else break)
   }
 
-  Console.print("  {audience.size} listeners")
+  if audience.size < most { Console.print("  {audience.size} listeners") }
   audience
 }
 
@@ -79,7 +79,69 @@ fn two_hundred_spots() {
   }
 }
 
+// ## However it's filled
+
+type Filler = spots | small_clips | listeners | names
+
+// Each break holds many clips for many new names, and they're all played. It ends once a break is
+// all padding.
+fn fill_with_names() {
+  var desk = rig.sign_in()
+  for n in 0..100 { desk.request(clip("{n}".pad_end(64, 'x'), 1, 1)) }
+  for round in 0..100 {
+    var audience = gather(100, prefix: round.zero_pad(60)), show = Show(1), has_clips = false
+    show.publish(1)
+    show.studio.request("BREAK 100\n")
+    show.publish(100)
+    for _ in 0..101 {
+      if rig.hear_all(edit audience).any(line => line.starts_with("CLIP")) { has_clips = true }
+    }
+
+    show.studio.request("END\n")
+    if not has_clips { return }
+  }
+
+  panic("a million tallies were stored")
+}
+
+// This is the most that a show can ask for. Its frames are the largest, and so many come at once,
+// in a break, that they fill the feed and leave everyone partway through a write.
+fn get_through_worst(fillers: [Filler]) {
+  var audience = List<Client>()
+  for filler in fillers {
+    match filler {
+      :spots => fill_catalog(n => spot("c{n}"))
+      :small_clips => fill_catalog(n => clip("c{n}", 1, 16_384))
+      :listeners => audience = gather(Size.largest())
+      :names => fill_with_names()
+    }
+  }
+
+  if audience.size < 100 { panic("only {audience.size} listeners were accepted") }
+
+  var show = Show(16_384)
+  show.publish(1)
+  _ = rig.hear_all(edit audience)
+  show.studio.request("BREAK 9000\n")
+  show.publish(1)
+  _ = rig.hear_all(edit audience)
+  show.publish(1_500)
+  show.studio.request("RESUME\n")
+
+  // They weren't reading, so they have to skip. But they all stay, and get the next frame.
+  for edit member in audience {
+    while member.hear() != "SKIP" {}
+  }
+
+  show.publish(1)
+  for line in rig.hear_all(edit audience) { check("the next frame", line, "ENTRY 1502 16384") }
+}
+
 fn main() {
+  with_broker("spots", "128M", work: () => get_through_worst([:spots, :listeners]))
+  with_broker("audience", "128M", work: () => get_through_worst([:listeners, :spots]))
+  with_broker("long-lineups", "128M", work: () => get_through_worst([:small_clips, :listeners]))
+  with_broker("names", "64M", work: () => get_through_worst([:names, :listeners]))
   with_broker("clips-first", "256M", work: clips_first)
   with_broker("listeners-first", "256M", work: listeners_first)
   with_broker("two-hundred-spots", "256M", work: two_hundred_spots)

@@ -47,9 +47,10 @@ pub fn Client.request(edit self, text: Str, expected: Str = "OK") {
   check(text.cut('\n').0, @ask(text), expected)
 }
 
-// Reads a frame, and returns its line.
+// Reads a frame or a SKIP, and returns its line.
 pub fn Client.hear(edit self) -> Text {
   line = @read_line()
+  if line == "SKIP" { return line }
   [_, _, size, ..] = line.words().list() else panic("a listener got {line}")
   _ = @connection.read_exact(size.to_int() else panic("a listener got {line}"))
   line
