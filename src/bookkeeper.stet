@@ -4,10 +4,9 @@ import server/config
 import server/rules
 import server/saved_state
 import ./backlog { Backlog }
-import ./clips { Offer }
+import ./catalog { Catalog, CatalogCache, Offer }
 import ./lineup { Lineup, Slot }
 import ./planner
-import ./rivalry { Rivalries, RivalryCache }
 import ./show_tallies { ShowTallies }
 import ./state { database, State }
 import ./tally { Booking, HoldId }
@@ -102,9 +101,9 @@ pub fn book_break(listener: Name, show: ShowId, slot: Slot) -> (Lineup, List<Hol
 fn plan_break(listener: Name, show: ShowId, slot: Slot) -> Lineup {
   started = Clock.monotonic()
   state = database.state()
-  rivalries = RivalryCache.get(state.clips_version) else Frozen.of(Rivalries(state.all_clips()))
-  RivalryCache.put(state.clips_version, rivalries)
-  lineup = planner.plan(slot, offers_for(state, listener, show), rivalries)
+  stored = CatalogCache.get(state.clips_version) else Frozen.of(Catalog(state.all_clips()))
+  CatalogCache.put(state.clips_version, stored)
+  lineup = planner.plan(slot, offers_for(state, stored, listener, show), stored)
 
   // This isn't the disk's time, even if someone else's long lineup keeps the clock running.
   if lineup.clips.size <= backlog.max_short_lineup { Backlog.excuse(Clock.monotonic() - started) }
@@ -114,13 +113,13 @@ fn plan_break(listener: Name, show: ShowId, slot: Slot) -> Lineup {
 // With orders, the holds in the backlog count as made. Otherwise the whole audience would be
 // planned for an order's last play, or a plan that's going to be refused might keep it from
 // everyone else.
-fn offers_for(state: Frozen<State>, listener: Name, show: ShowId) -> List<Offer> {
-  if not state.has_orders() { return state.clips_left_for(listener) }
+fn offers_for(state: Frozen<State>, stored: Catalog, listener: Name, show: ShowId) -> List<Offer> {
+  if not state.has_orders() { return stored.offers(state.used_by(listener)) }
 
   saved = Backlog.state_before_save() else state
   var offers = List<Offer>()
-  for offer in take state.clips_left_for(listener, waiting: Backlog.holds_for(listener)) {
-    name = offer.clip.label.name
+  for offer in stored.offers(state.used_by(listener, waiting: Backlog.holds_for(listener))) {
+    name = stored.clips[offer.id].label.name
     order = state.order(name)
     if order is some(sold) {
       if saved.total(name).used() + Backlog.count_holds(name) >= sold.total { continue }

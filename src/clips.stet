@@ -1,5 +1,4 @@
 // A stored clip, and the rules for where it may play.
-import ./orders { Rank }
 import ./units { FrameSize, Length, Limit, Name, Names }
 
 pub const max_clip_size = 16 << 20
@@ -34,7 +33,3 @@ pub fn Recording.frame(self, index: Size) -> [u8] {
 
 // The store and every listener share one copy of a clip.
 pub type Clip = Frozen<Recording>
-
-// A clip that one listener may still hear, and how often it has heard it. Held plays count. A house
-// clip has no rank.
-pub data Offer { clip: Clip, heard: Int, rank: Rank? = none }

@@ -1,12 +1,12 @@
 // A lineup that the planner is still trying out. It's much quicker to change than a Lineup, which
 // checks every rule by name.
 import bitset { BitSet }
-import ./clips { Offer }
+import ./clips { Clip }
 import ./lineup { Lineup, Slot }
 import ./rivalry { Rivalries }
 import ./units { Length }
 
-// A clip that suits the break, by its id in `Rivalries`, and how often the listener has heard it.
+// A clip that suits the break, by its id in the catalog, and how often the listener has heard it.
 // It doesn't hold the clip, since copying a Frozen takes longer than most of a plan's steps.
 pub data Candidate {
   id: Size,
@@ -65,14 +65,14 @@ pub fn Draft.remove_last(edit self) {
   if @requires(last) { @owed += last.frames }
 }
 
-pub fn Draft.to_lineup(self, slot: Slot, offers: [Offer]) -> Lineup {
+pub fn Draft.to_lineup(self, slot: Slot, clips: [Clip]) -> Lineup {
   claim result.slot == slot and result.filled == @filled
 
   if not @is_whole() { panic("a lineup has all the ordered clips that were taken") }
 
   var lineup = Lineup(slot)
   for pick in @picks {
-    if not lineup.add(offers[pick.offer_index].clip) { panic("a draft keeps a lineup's rules") }
+    if not lineup.add(clips[pick.id]) { panic("a draft keeps a lineup's rules") }
   }
 
   if lineup.filled != @filled { panic("a candidate is as long as its clip") }

@@ -13,9 +13,9 @@ import server/saved_state
 import ./audience
 import ./backlog { Backlog }
 import ./bookkeeper
+import ./catalog { CatalogCache }
 import ./feed { Feed }
 import ./protocol
-import ./rivalry { RivalryCache }
 import ./seats { Seats }
 import ./show_tallies { ShowTallies }
 import ./state { database, State }
@@ -95,7 +95,7 @@ fn main() {
       Feed = feed.new(),
       Backlog = backlog.new(),
       ShowTallies = show_tallies.new(),
-      RivalryCache = rivalry.new_cache(),
+      CatalogCache = catalog.new_cache(),
       Seats = seats.new(min(room, options.max_listeners else room)) {
     database.upkeep().run(() => serve(options.listen, tokens))
   }

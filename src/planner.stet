@@ -9,7 +9,7 @@
 part priority
 
 import bitset { BitSet }
-import ./clips { Offer }
+import ./catalog { Catalog, Offer }
 import ./draft { Candidate, Draft }
 import ./lineup { Lineup, Slot }
 import ./packing
@@ -25,22 +25,22 @@ const max_retry_steps = 2_000      // For all the retries together.
 // Takes the ordered clips by rank, and then the least heard. With those, it returns the fullest
 // lineup that it can find, and of those, one whose most-heard house clip has been heard least.
 // Between clips that have been heard equally, it tries the earlier ones first.
-pub fn plan(slot: Slot, offers: [Offer], rivalries: Rivalries) -> Lineup {
+pub fn plan(slot: Slot, offers: [Offer], catalog: Catalog) -> Lineup {
   claim result.slot == slot
 
+  rivalries = catalog.rivalries
   barred = rivalries.members_of(slot.earlier.last_groups)
   var ordered = List<Candidate>(), house = List<Candidate>()
   for offer_index, offer in offers {
-    label = offer.clip.label
+    label = catalog.clips[offer.id].label
     if slot.suits(label) {
-      id = rivalries.id_of(label.name)
       edit kind = if offer.rank is none { house } else { ordered }
       kind.push(Candidate {
-        id,
+        id: offer.id,
         offer_index,
         frames: label.frames,
         heard: offer.heard,
-        may_come_first: not barred.has(id),
+        may_come_first: not barred.has(offer.id),
       })
     }
   }
@@ -48,7 +48,7 @@ pub fn plan(slot: Slot, offers: [Offer], rivalries: Rivalries) -> Lineup {
   house.sort_by_int(candidate => candidate.heard)
   planner = Planner { room: slot.length, rivalries, required: [] }
   if ordered.is_empty() {
-    return planner.choose(house, Draft(slot.length)).to_lineup(slot, offers)
+    return planner.choose(house, Draft(slot.length)).to_lineup(slot, catalog.clips)
   }
 
   ordered.sort_by(candidate => (offers[candidate.offer_index].rank else 0, candidate.heard))
@@ -56,7 +56,7 @@ pub fn plan(slot: Slot, offers: [Offer], rivalries: Rivalries) -> Lineup {
   (taken, example) = planner.take_ordered(ordered, house)
   room_left = slot.length - count_frames(taken)
   house.retain(candidate => candidate.frames <= room_left)
-  planner.requiring(taken).choose(house, example).to_lineup(slot, offers)
+  planner.requiring(taken).choose(house, example).to_lineup(slot, catalog.clips)
 }
 
 // Each pool that its methods are given has house clips, with the least heard first. Every lineup

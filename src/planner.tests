@@ -1,17 +1,13 @@
 import random
 import ./clips { Clip }
-import ./samples { clip, names, slot, slot_after }
+import ./samples { Choice, clip, names, plan_offers, slot, slot_after }
 import ./orders { Rank }
 import ./state { State }
 import ./tally { Booking, HoldId }
 import ./units { Length, Name, Names }
 
-fn plan_offers(room: Slot, offers: [Offer]) -> Lineup {
-  plan(room, offers, Rivalries(offers.map(offer => offer.clip)))
-}
-
 fn plan_unheard(room: Slot, offered: [Clip]) -> Lineup {
-  plan_offers(room, offered.map(each => Offer { clip: each, heard: 0 }))
+  plan_offers(room, offered.map(each => Choice { clip: each, heard: 0 }))
 }
 
 test "it finds an exact fit where the first clip would leave a gap" {
@@ -67,12 +63,12 @@ test "it goes on retrying while that spares a repeat, even in the longest break"
     clip("f", 2 * scale),
   ]
 
-  offers = List.filled_by(6, i => Offer { clip: least_heard_first[i], heard: i })
+  offers = List.filled_by(6, i => Choice { clip: least_heard_first[i], heard: i })
   expect names(plan_offers(slot(12 * scale), offers)) is "b c" | "c b"
 }
 
 test "with no rivals, the least-heard clips are found in the largest catalog and break" {
-  offers = List.filled_by(1_000, i => Offer { clip: clip("{i}", 200), heard: 1_000 - i })
+  offers = List.filled_by(1_000, i => Choice { clip: clip("{i}", 200), heard: 1_000 - i })
   planned = plan_offers(slot(100_000), offers)
   expect planned.filled == 100_000
   expect planned.clips.all(each => each.label.name.to_int() is some(i) and i >= 500)
@@ -81,8 +77,8 @@ test "with no rivals, the least-heard clips are found in the largest catalog and
 test "a repeat is spared behind a crowd of rivals, but never by padding" {
   cars = List.filled_by(60, i => clip("car-{i}", 10, groups: ["cars"]))
   others = List.filled_by(4, i => clip("other-{i}", 10))
-  unheard = (cars + others).map(each => Offer { clip: each, heard: 0 })
-  offers = [Offer { clip: clip("tea", 10), heard: 1 }] + unheard
+  unheard = (cars + others).map(each => Choice { clip: each, heard: 0 })
+  offers = [Choice { clip: clip("tea", 10), heard: 1 }] + unheard
 
   spared = plan_offers(slot(60), offers)
   expect spared.filled == 60 and not names(spared).contains("tea")
@@ -194,7 +190,8 @@ fn planned_outcome(spots: [Spot], room: Room) -> Outcome {
     }
   }
 
-  planned = plan(slot(room), stored.clips_left_for("ann"), Rivalries(stored.all_clips()))
+  all = Catalog(stored.all_clips())
+  planned = plan(slot(room), all.offers(stored.used_by("ann")), all)
   times = planned.clips.map(each => stored.tally("ann", each.label.name).used())
   Outcome { frames: planned.filled, most_heard: times.max() else 0 }
 }
@@ -279,11 +276,11 @@ test "with hundreds of clips in one group and a few outside it, no lineup is ful
   others = List.filled_by(rng.below(6), _ => 2 + rng.below(if rng.below(2) == 0 { 5 } else { 120 }))
   room = 30 + rng.below(151)
 
-  var offers = List<Offer>()
+  var offers = List<Choice>()
   for index, seconds in crowd + others {
     groups: Names = if index < crowd.size { ["brand-{index % 7}", "ads"] } else { [] }
     spot = clip("{index}", seconds * frames_per_second, groups)
-    offers.push(Offer { clip: spot, heard: rng.below(3) })
+    offers.push(Choice { clip: spot, heard: rng.below(3) })
   }
 
   expect plan_offers(slot(room * frames_per_second), offers).filled
@@ -320,7 +317,7 @@ fn fullest(entries: [Entry], room: Int) -> Int {
 fn check_against_model(entries: [Entry], room: Length) {
   offers = List.filled_by(entries.size, i => {
     groups: Names = if entries[i].group is some(group) { ["group-{group}"] } else { [] }
-    Offer { clip: clip("{i}", entries[i].frames, groups), heard: entries[i].heard }
+    Choice { clip: clip("{i}", entries[i].frames, groups), heard: entries[i].heard }
   })
 
   planned = plan_offers(slot(room), offers)
@@ -400,7 +397,7 @@ test "a crowd that can't come first doesn't hide the few clips that can, however
 
 // ## Ordered clips
 
-fn unheard(spot: Clip, rank: Rank? = none) -> Offer { Offer { clip: spot, heard: 0, rank } }
+fn unheard(spot: Clip, rank: Rank? = none) -> Choice { Choice { clip: spot, heard: 0, rank } }
 
 test "an ordered clip comes first, even if that costs padding" {
   offers = [unheard(clip("filler", 10)), unheard(clip("promo", 3)), unheard(clip("tea", 6), 9)]
@@ -438,8 +435,7 @@ test "the groups of clips that have played don't keep the last of 900 ordered cl
   played = [clip("tea", 1, groups: ["drinks"]), clip("cab", 1, groups: ["cars"])]
   offers = [unheard(clip("tea-van", 1, groups: ["cars", "drinks"]), 1), unheard(clip("sting", 1))]
     + List.filled_by(899, i => unheard(clip("clip-{i}", 2), 2))
-  rivalries = Rivalries(played + offers.map(offer => offer.clip))
-  planned = plan(slot_after(played, 1_799), offers, rivalries)
+  planned = plan_offers(slot_after(played, 1_799), offers, others: played)
   expect planned.clips.size == 900 and not names(planned).contains("sting")
 }
 

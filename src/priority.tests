@@ -2,7 +2,7 @@
 import random
 import ./clips { Clip }
 import ./orders { Rank }
-import ./samples { clip, slot_after }
+import ./samples { Choice, clip, plan_offers, slot_after }
 import ./units { Names }
 
 // `groups` has a bit for each group that the clip is in. So does `follows`, below, for the clip
@@ -58,11 +58,15 @@ fn group_names(bits: Int) -> Names {
 fn plan_items(items: [Item], room: Length, follows: Int = 0) -> List<Int> {
   offers = List.filled_by(items.size, i => {
     groups = group_names(items[i].groups)
-    Offer { clip: clip("{i}", items[i].frames, groups), heard: items[i].heard, rank: items[i].rank }
+    Choice {
+      clip: clip("{i}", items[i].frames, groups),
+      heard: items[i].heard,
+      rank: items[i].rank,
+    }
   })
 
   played: List<Clip> = if follows == 0 { [] } else { [clip("last", 1, group_names(follows))] }
-  planned = plan(slot_after(played, room), offers, Rivalries(offers.map(offer => offer.clip)))
+  planned = plan_offers(slot_after(played, room), offers)
   planned.clips.filter_map(each => each.label.name.to_int())
 }
 

@@ -6,16 +6,14 @@ import ./units { Name }
 
 // A clip's id is its position in the catalog. Groups' ids also count up from 0.
 pub type Rivalries {
-  ids: Map<Name, Size>,
   members: Map<Name, BitSet>,  // By a group's name.
   groups: List<List<Size>>,
   rivals: List<BitSet>,
 }
 
 pub fn Rivalries.new(catalog: [Clip]) -> Rivalries {
-  var ids = Map<Name, Size>(), members = Map<Name, BitSet>()
+  var members = Map<Name, BitSet>()
   for id, clip in catalog {
-    ids[clip.label.name] = id
     for group in clip.label.groups { members.get_or_insert(group, BitSet()).add(id) }
   }
 
@@ -30,11 +28,7 @@ pub fn Rivalries.new(catalog: [Clip]) -> Rivalries {
     }
   }
 
-  Rivalries { ids, members, groups, rivals }
-}
-
-pub fn Rivalries.id_of(self, name: Name) -> Size {
-  @ids.get(name) else panic("clips are only offered from the catalog that this was made for")
+  Rivalries { members, groups, rivals }
 }
 
 // The groups that a clip shares with another. Groups that have the same members count as one.
@@ -51,20 +45,3 @@ pub fn Rivalries.members_of(self, groups: [Name]) -> BitSet {
 
   found
 }
-
-// Keeps the catalog's rivalries until its clips change, so that all listeners share them.
-pub shared port RivalryCache = Cache { get, put, clear }
-
-pub type Cache { latest: (Int, Frozen<Rivalries>)? = none }
-
-pub fn new_cache() -> Cache { Cache {} }
-
-pub fn Cache.get(self, version: Int) -> Frozen<Rivalries>? {
-  if @latest is some((made_for, rivalries)) and made_for == version { rivalries } else { none }
-}
-
-pub fn Cache.put(edit self, version: Int, take rivalries: Frozen<Rivalries>) {
-  @latest = (version, rivalries)
-}
-
-pub fn Cache.clear(edit self) { @latest = none }

@@ -8,12 +8,11 @@ test "clips are rivals just if they share a group" (drawn: List<Groups>) {
   catalog =
     List.filled_by(drawn.size, i => clip("{i}", 1, Names(drawn[i].map(group => Name(group.name)))))
   rivalries = Rivalries(catalog)
-  for i, first in catalog {
-    for j, second in catalog {
-      (a, b) = (rivalries.id_of(first.label.name), rivalries.id_of(second.label.name))
+  for i in 0..catalog.size {
+    for j in 0..catalog.size {
       are_rivals = i != j and drawn[i].any(group => drawn[j].has(group))
-      expect rivalries.are_rivals(a, b) == are_rivals
-      share_a_group = rivalries.groups_of(a).any(group => rivalries.groups_of(b).has(group))
+      expect rivalries.are_rivals(i, j) == are_rivals
+      share_a_group = rivalries.groups_of(i).any(group => rivalries.groups_of(j).has(group))
       expect i == j or share_a_group == are_rivals
     }
   }

@@ -1,7 +1,7 @@
 // The stored data, and the rules that every change to it has to follow.
 import server/saved_state
 import server/store
-import ./clips { Clip, Offer }
+import ./clips { Clip }
 import ./orders { Order }
 import ./tally { Booking, Job, Tally }
 import ./units { Name }
@@ -137,18 +137,16 @@ pub fn State.total(self, clip: Name) -> Total { @totals.get(clip) else Total { p
 
 pub fn State.total_played(self, clip: Name) -> Size { @total(clip).played }
 
-// Returns the clips that a listener may still hear, in the order of their names. `waiting` has
-// bookings of that listener's that count as held, whether or not they're saved yet.
-pub fn State.clips_left_for(self, listener: Name, waiting: [Booking] = []) -> List<Offer> {
+// How often a listener has had each clip, with those that are held. `waiting` has bookings of that
+// listener's that count as held, whether or not they're saved yet.
+pub fn State.used_by(self, listener: Name, waiting: [Booking] = []) -> Map<Name, Int> {
   var used = Map<Name, Int>()
   for row in @tallies.all().under(listener) { used[row.key().1] = row.value().used() }
   for booking in waiting {
     if not @is_held(booking) { used.increment(booking.clip) }
   }
 
-  var left = @all_clips().map(clip => Offer { clip, heard: used.get(clip.label.name) else 0 })
-  left.retain(offer => offer.heard < offer.clip.label.limit)
-  left
+  used
 }
 
 // The rules above, in the form that a loop's proof needs.

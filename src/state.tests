@@ -1,5 +1,6 @@
 import random
 import ./backlog
+import ./catalog { Catalog }
 import ./samples { clip }
 import ./tally { HoldId }
 
@@ -14,7 +15,10 @@ fn booking(listener: Name, name: Name, id: Int) -> Booking {
 }
 
 fn left_for(state: State, listener: Name) -> Text {
-  state.clips_left_for(listener).map(each => "{each.clip.label.name}:{each.heard}").join(" ")
+  all = Catalog(state.all_clips())
+  all.offers(state.used_by(listener))
+    .map(each => "{all.clips[each.id].label.name}:{each.heard}")
+    .join(" ")
 }
 
 test "holds use up a listener's limit, and nobody else's" {
@@ -100,7 +104,7 @@ test "a booking that's waiting counts once, whether or not it's been saved" {
   var state = with_clips()
   waiting = [booking("ann", "tea", 1), booking("ann", "van", 2)]
   if each(true, false) { state.hold(waiting) }
-  expect state.clips_left_for("ann", waiting).map(offer => offer.heard) == [1]
+  expect state.used_by("ann", waiting).values() == [1, 1]
 }
 
 test "holds that a crash left before there were orders are counted by the first order" {

@@ -3,10 +3,10 @@ import tasks
 import server/config
 import server/listener { Connection }
 import server/rules
+import ./catalog { CatalogCache }
 import ./clips { Label, Recording }
 import ./feed { Feed, OnAir }
 import ./protocol
-import ./rivalry { RivalryCache }
 import ./show { Event, Frame, Show }
 import ./show_tallies { ShowTallies }
 import ./state { database, State }
@@ -95,10 +95,10 @@ fn save(make_change: pure fn(edit State) -> Text uses nothing) -> Text {
   }
 }
 
-// What's cached about the old clips takes room too, and the next break may be a long way off.
+// The cache would otherwise keep the old clips until the next break.
 fn save_clips(make_change: pure fn(edit State) -> Text uses nothing) -> Text {
   reply = save(make_change)
-  RivalryCache.clear()
+  CatalogCache.clear()
   reply
 }
 
