@@ -21,6 +21,7 @@ None.
 15. Within the planner's limit (README.md), a house clip never takes a place that an ordered clip could have had.
 16. No clip plays twice on my connection in one break, however long it gets.
 17. The broker never refuses a clip for good because of clips that it no longer has.
+18. A pause of under 15 seconds from the studio never ends the show, or disconnects me while I keep reading, however full the broker is.
 
 ## Other rules
 - A repeat limit never resets. It spans breaks, shows, connections and restarts, and names are never forgotten.
@@ -43,7 +44,8 @@ None.
 - An order's total is for all time, so canceling an order and placing it again doesn't reset it. Its last plays go to whichever listeners are planned first.
 - A listener that's behind gets the orders as they are when it reaches the break, or its added frames. Its plays count toward the show that the break was in, even if the next has begun.
 - A clip that's removed or replaced during a break still plays in that break, if it's already held.
-- A clip gets `ERR full` unless it leaves memory for the tallies, and for the store to write out the largest clip. So a 16 MiB clip needs a limit of about 170 MB.
+- A clip gets `ERR full` unless it leaves memory for a full audience, for the tallies, and for the store to write out the largest clip. So a 16 MiB clip needs a limit of about 180 MB.
+- Memory is short once more holds would leave too little for a burst of the largest frames, to the listeners that are there or to a quarter of a full audience, whichever is more. A new listener gets `ERR busy` if there's too little for one more.
 - A clip's room comes back within five seconds of its removal or replacement, or of the end of any break that's still playing it. A break ends for each listener when it gets to the show's next frame or its end, so one that has stopped reading keeps its clips until it's disconnected.
 - One show is on the air at a time. It ends if the studio is silent for 15 seconds, whether or not its replies are getting through. It also ends if the studio leaves a reply with no room in the network for that long, sends a frame out of order or sends a line that isn't understood. Off the air, a connection may be silent for a minute.
 - A listener is disconnected if it sends anything after its first line, closes its sending side, or reads nothing for a minute.

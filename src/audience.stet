@@ -4,15 +4,13 @@ import ./bookkeeper { Hold }
 import ./clips { Clip }
 import ./feed { Feed }
 import ./lineup { Slot }
+import ./memory
 import ./player { Output, Player }
 import ./protocol
 import ./seats { Seats }
 import ./show { Event }
 import ./tally { Booking }
 import ./units { Name }
-
-// A listener that has several frames to catch up on gets about this many bytes in each write.
-const batch_size = 32 << 10
 
 type Session {
   name: Name,
@@ -70,6 +68,7 @@ pub fn serve(edit connection: Connection, name: Name, region: Name) {
 
   claim before Hold.keep(hold) { bookkeeper.was_seen_on_disk(hold.booking) }
 
+  if not memory.has_room_for_listener() { return connection.send("ERR busy\n") }
   _seat = Seats.take_seat() else return connection.send("ERR busy\n")
   var session = Session { name, region, position: Feed.end_position() }
   connection.send("OK\n")
@@ -102,7 +101,7 @@ fn Session.catch_up(edit self, edit connection: Connection) {
 
   claim if succeeds { @position == old @position + Session.handle.calls.size }
 
-  while @unsent.size < batch_size and Feed.get(@position) is some(event) {
+  while @unsent.size < memory.batch_size and Feed.get(@position) is some(event) {
     invariant @is_booked()
 
     @position += 1
@@ -225,5 +224,5 @@ fn Session.flush(edit self, edit connection: Connection) {
 
   connection.send(@unsent)
   connection.flush()
-  @unsent.clear()
+  @unsent = []  // Clearing it would keep its memory.
 }

@@ -1,11 +1,11 @@
 // Holds a listener's clips on disk before they're sent, and saves how each one ended.
 import tasks
-import server/config
 import server/rules
 import server/saved_state
 import ./backlog { Backlog }
 import ./catalog { Catalog, CatalogCache, Offer }
 import ./lineup { Lineup, Slot }
+import ./memory
 import ./planner
 import ./show_tallies { ShowTallies }
 import ./state { database, State }
@@ -73,7 +73,7 @@ pub fn book_break(listener: Name, show: ShowId, slot: Slot) -> (Lineup, List<Hol
   deadline = Backlog.now() + backlog.max_wait  // For all the plans together.
   for _ in 0..max_plans {
     backlog.wait_until(deadline, () => Backlog.has_room())
-    if Backlog.now() >= deadline or Backlog.is_stalled() or not config.has_memory_for_growth() {
+    if Backlog.now() >= deadline or Backlog.is_stalled() or not memory.has_room_for_holds() {
       break
     }
 

@@ -6,7 +6,7 @@ must only panic explicitly
 
 import tasks
 import ./show { Event }
-import ./units { ShowId }
+import ./units { max_frame_size, ShowId }
 
 pub const max_events = 1_000  // That's 20 seconds of 20 ms frames.
 pub const event_added = tasks.Notify.new()
@@ -20,11 +20,15 @@ pub shared port Feed = Events {
   get,
   has_show_ended_since,
   oldest_show,
+  frame_size,
+  room_to_grow,
 }
 
 pub type Events {
   events: Deque<Frozen<Event>> = Deque(),
-  dropped: Size = 0,  // How many events came before those.
+  dropped: Size = 0,    // How many events came before those.
+  audio_size: Int = 0,  // Of the events that are here, in bytes.
+  latest_frame_size: Size = 0,
   shows_started: Size = 0,
   shows_dropped: Size = 0,  // How many ended in the events that were dropped.
   is_on_air: Bool = false,
@@ -62,12 +66,33 @@ pub fn Events.add(edit self, take event: Frozen<Event>) {
   }
 
   if @events.size >= max_events {
-    if @events.pop_front()?.value is some(:end) { @shows_dropped += 1 }
+    match @events.pop_front()?.value {
+      some(:end) => @shows_dropped += 1
+      some(:show_frame(frame)) => @count_audio(-frame.audio.size)
+      else => {}
+    }
+
     @dropped += 1
+  }
+
+  if event is :show_frame(frame) {
+    @count_audio(frame.audio.size)
+    @latest_frame_size = frame.audio.size
   }
 
   @events.push_back(event)
   event_added.wake_all()
+}
+
+fn Events.count_audio(edit self, change: Int) {
+  @audio_size = @audio_size.checked_add(change) else panic("it only counts audio that's in memory")
+}
+
+pub fn Events.frame_size(self) -> Size { @latest_frame_size }
+
+// How many more bytes of audio it would hold if it were full of the largest frames.
+pub fn Events.room_to_grow(self) -> Int {
+  (max_events * max_frame_size).checked_sub(@audio_size) else panic("a size isn't negative")
 }
 
 // The position of the oldest event that's still here.

@@ -1,11 +1,11 @@
 // Serves a studio that has signed in.
 import tasks
-import server/config
 import server/listener { Connection }
 import server/rules
 import ./catalog { CatalogCache }
 import ./clips { Label, Recording }
 import ./feed { Feed, OnAir }
+import ./memory
 import ./protocol
 import ./show { Event, Frame, Show }
 import ./show_tallies { ShowTallies }
@@ -19,13 +19,6 @@ const never_woken = tasks.Notify.new()
 
 // A studio that sends a burst lets the listeners read the feed after this many frames.
 const frames_per_turn = 64
-
-// Breaks are padded once memory is too short for new tallies, so clips have to leave some for them.
-const memory_for_tallies = 32 << 20
-
-// The store needs about this many times a clip's size to write it out, which it does when the clip
-// is saved and again whenever the log is compacted.
-const copies_to_write = 4
 
 // A mistake that closes the connection. Audio may follow it, which mustn't be read as commands.
 type Mistake = syntax | too_large | out_of_order
@@ -83,8 +76,7 @@ fn list_orders(state: State) -> Text {
 
 fn has_memory_for(label: Label) -> Bool {
   largest_stored = database.state().all_clips().map(clip => clip.label.size()).max() else 0
-  memory_to_write = copies_to_write * max(label.size(), largest_stored)
-  config.has_memory_for_growth(label.size() + memory_to_write + memory_for_tallies)
+  memory.has_room_for_clip(label.size(), largest_stored)
 }
 
 // Returns the reply that `make_change` gave, once its edits are on disk.
@@ -160,7 +152,7 @@ fn wait_on_air(edit connection: Connection, is_enough: fn([u8]) -> Bool) {
 }
 
 fn publish(on_air: OnAir, take event: Event) {
-  if event.new_stretch() is not none and not config.has_memory_for_growth() {
+  if event.new_stretch() is not none and not memory.has_room_for_holds() {
     Log.line("memory is short, so this break is padded")
   }
 

@@ -3,8 +3,8 @@ import tasks
 import ./rig { Client, Show, check, clip, spot, with_broker }
 
 // Stores clips until one is refused.
-fn fill_catalog(command: fn(Int) -> Text) {
-  var desk = rig.sign_in(), count = 0
+fn fill_catalog(edit desk: Client, command: fn(Int) -> Text) {
+  var count = 0
   loop {
     reply = desk.ask(command(count))
     if reply == "ERR full" { return Console.print("  {count} clips") }
@@ -23,6 +23,8 @@ fn gather(most: Size, prefix: Str = "fan") -> List<Client> {
   if audience.size < most { Console.print("  {audience.size} listeners") }
   audience
 }
+
+fn full_audience() -> List<Client> { List.filled_by(2_000, n => rig.must_listen("fan-{n}")) }
 
 // Sends frames together, and checks that everyone gets each with the line that `header` gives.
 fn broadcast(
@@ -53,15 +55,16 @@ fn get_through(edit show: Show, edit audience: [Client], pause: Duration, late_f
 }
 
 fn clips_first() {
-  fill_catalog(n => spot("c{n}"))
-  var audience = gather(2_000), show = Show(320)
+  var desk = rig.sign_in()
+  fill_catalog(edit desk, n => spot("c{n}"))
+  var audience = full_audience(), show = Show(320)
   get_through(edit show, edit audience, 3s, late_frames: 150)
 }
 
 // These are the late frames of a pause of 14 seconds. main.tests waits that long.
 fn listeners_first() {
-  var audience = gather(2_000)
-  fill_catalog(n => spot("c{n}"))
+  var audience = full_audience(), desk = rig.sign_in()
+  fill_catalog(edit desk, n => spot("c{n}"))
   var show = Show(320)
   get_through(edit show, edit audience, 0s, late_frames: 700)
 }
@@ -69,7 +72,7 @@ fn listeners_first() {
 fn two_hundred_spots() {
   var desk = rig.sign_in()
   for n in 0..200 { desk.request(spot("c{n}")) }
-  var audience = List.filled_by(2_000, n => rig.must_listen("fan-{n}")), show = Show(320)
+  var audience = full_audience(), show = Show(320)
   get_through(edit show, edit audience, 0s, late_frames: 150)
 
   show.studio.request("BREAK 1500\n")
@@ -85,8 +88,7 @@ type Filler = spots | small_clips | listeners | names
 
 // Each break holds many clips for many new names, and they're all played. It ends once a break is
 // all padding.
-fn fill_with_names() {
-  var desk = rig.sign_in()
+fn fill_with_names(edit desk: Client) {
   for n in 0..100 { desk.request(clip("{n}".pad_end(64, 'x'), 1, 1)) }
   for round in 0..100 {
     var audience = gather(100, prefix: round.zero_pad(60)), show = Show(1), has_clips = false
@@ -107,13 +109,16 @@ fn fill_with_names() {
 // This is the most that a show can ask for. Its frames are the largest, and so many come at once,
 // in a break, that they fill the feed and leave everyone partway through a write.
 fn get_through_worst(fillers: [Filler]) {
-  var audience = List<Client>()
+  var audience = List<Client>(), desk = rig.sign_in()
   for filler in fillers {
     match filler {
-      :spots => fill_catalog(n => spot("c{n}"))
-      :small_clips => fill_catalog(n => clip("c{n}", 1, 16_384))
+      :spots => fill_catalog(edit desk, n => spot("c{n}"))
+      :small_clips => fill_catalog(edit desk, n => clip("c{n}", 1, 16_384))
       :listeners => audience = gather(Size.largest())
-      :names => fill_with_names()
+      :names => {
+        fill_with_names(edit desk)
+        _ = tasks.sleep(3s)  // The runtime takes a moment to free what those connections used.
+      }
     }
   }
 

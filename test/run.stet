@@ -130,7 +130,7 @@ fn extended_breaks(port: net.Port, edit studio: Connection) {
 fn clips_fill_memory(port: net.Port, edit studio: Connection) {
   audio = "m".repeat(4 << 20)
   for index in 0..100 {
-    studio.send("CLIP c{index} 256 16384 1 it -\n{audio}")
+    studio.send("CLIP c{index} 256 16384 9 it -\n{audio}")
     reply = read_line(edit studio)
     if reply == "ERR full" {
       episode = Episode { region: "it", frame_size: 16_384, break_length: 256, listeners: 3 }
