@@ -51,7 +51,43 @@ fn check_guests(clips: Size, limit: Int, served: Int, held: Int) {
   started.resume(edit desk, "guest")
 }
 
+// ## Against different names
+
+// Each of the clips has 750 frames, and the first `orders` of them have an order.
+data Catalog { clips: Size, limit: Int, orders: Size }
+
+// How long it takes to start a break, and then to give its holds back.
+fn time_break(catalog: Catalog, names: [Text]) -> Duration {
+  var desk = rig.sign_in()
+  for i in 0..catalog.clips { desk.request(clip("c{i}", 750, 320, catalog.limit)) }
+  for i in 0..catalog.orders { desk.request("ORDER c{i} 1000000000 1000000000 1\n") }
+
+  var started = start_break(names, 6_000)
+  if not started.heard[guests].starts_with("CLIP 1 ") { panic("Ann got no clip") }
+  resumed = Clock.monotonic()
+  started.resume(edit desk, names[guests - 1])
+  started.delay + (Clock.monotonic() - resumed)
+}
+
+// Whatever the catalog, sharing a name costs little. The margin is for a busy machine.
+fn compare_names(catalog: Catalog, apart_in: Setting, shared_in: Setting) {
+  var apart = 0s, shared = 0s
+  with_broker(
+    apart_in,
+    work: () => apart = time_break(catalog, List.filled_by(guests, n => "guest-{n}")),
+  )
+  with_broker(
+    shared_in,
+    work: () => shared = time_break(catalog, List.filled(guests, Text("guest"))),
+  )
+  if shared > apart * 2 + 2s { panic("one name took {shared}, and different names {apart}") }
+}
+
 fn main() {
+  compare_names(Catalog { clips: 8, limit: 10_000, orders: 8 }, "ordered", "ordered-shared")
+  compare_names(Catalog { clips: 300, limit: 10_000, orders: 300 }, "many", "many-shared")
+  compare_names(Catalog { clips: 8, limit: 10_000, orders: 0 }, "house", "house-shared")
+  compare_names(Catalog { clips: 300, limit: 100, orders: 0 }, "scarce", "scarce-shared")
   with_broker("high-limit", work: () => check_guests(8, limit: 10_000, served: 5_000, held: 5_000))
   with_broker("low-limit", work: () => check_guests(8, limit: 100, served: 100, held: 100))
   with_broker("many-clips", work: () => check_guests(300, limit: 100, served: 3_750, held: 100))
