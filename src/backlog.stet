@@ -7,7 +7,7 @@ must only panic explicitly
 
 import tasks
 import ./state { State }
-import ./tally { Booking, Job }
+import ./tally { Job }
 import ./units { Name }
 
 // The backlog is stalled once a job has waited this long, by the backlog's own clock.
@@ -47,13 +47,17 @@ pub shared port Backlog = Jobs {
   excuse,
 }
 
+// By a clip's name. None of them is 0.
+pub type ClipCounts = Map<Name, Int>
+
 type Waiting { job: Job, since: MonotonicTime }
 
 pub type Jobs {
   waiting: Deque<Waiting> = Deque(),
-  saved: Size = 0,                // How many jobs came before those.
-  bookings: Int = 0,              // In the jobs that are waiting.
-  holds: Map<Name, Int> = Map(),  // How many of those bookings are to be held, by clip.
+  saved: Size = 0,            // How many jobs came before those.
+  bookings: Int = 0,          // In the jobs that are waiting.
+  holds: ClipCounts = Map(),  // How many of those bookings are to be held.
+  holds_by_listener: Map<Name, ClipCounts> = Map(),
   long_lineups: Int = 0,
   state_before_save: Frozen<State>? = none,
   has_last_save_failed: Bool = false,
@@ -82,10 +86,17 @@ fn Jobs.add_to_counts(edit self, job: Job, sign: Sign) {
   }
 
   for booking in bookings {
-    edit count = @holds.get_or_insert(booking.clip, 0)
-    add_to(edit count, sign)
-    if count == 0 { @holds.swap_remove(booking.clip) }
+    add_to_clip(edit @holds, booking.clip, sign)
+    edit own = @holds_by_listener.get_or_insert_by(booking.listener, () => Map())
+    add_to_clip(edit own, booking.clip, sign)
+    if own.is_empty() { @holds_by_listener.swap_remove(booking.listener) }
   }
+}
+
+fn add_to_clip(edit counts: ClipCounts, clip: Name, sign: Sign) {
+  edit count = counts.get_or_insert(clip, 0)
+  add_to(edit count, sign)
+  if count == 0 { counts.swap_remove(clip) }
 }
 
 fn add_to(edit count: Int, change: Int) {
@@ -112,16 +123,9 @@ pub fn Jobs.oldest(self, max_bookings: Size) -> List<Job> {
   oldest
 }
 
-// The bookings that are waiting to be held for a listener.
-pub fn Jobs.holds_for(self, listener: Name) -> List<Booking> {
-  var found = List<Booking>()
-  for waiting in @waiting {
-    if waiting.job is :hold(bookings) and bookings.first()?.listener == listener {
-      found.extend(bookings)
-    }
-  }
-
-  found
+// How many of a listener's bookings are waiting to be held.
+pub fn Jobs.holds_for(self, listener: Name) -> ClipCounts {
+  @holds_by_listener.get(listener) else Map()
 }
 
 // How many of a clip's bookings are waiting to be held, for all listeners.

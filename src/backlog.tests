@@ -25,11 +25,12 @@ test "the backlog knows which holds are waiting, until they're saved" {
   _ = jobs.add(:hold([booking(), van]))
   _ = jobs.add(:hold([for_bo]))
   _ = jobs.add(:count(booking()))
-  expect jobs.count_holds("tea") == 2 and jobs.holds_for("ann") == [booking(), van]
+  expect jobs.count_holds("tea") == 2
+    and jobs.holds_for("ann") == Map.of_pairs([("tea", 1), ("van", 1)])
 
   jobs.mark_saved(1)
   expect jobs.count_holds("tea") == 1 and jobs.count_holds("van") == 0
-  expect jobs.holds_for("ann") == [] and jobs.holds_for("bo") == [for_bo]
+  expect jobs.holds_for("ann").is_empty() and jobs.holds_for("bo") == Map.of_pairs([("tea", 1)])
 }
 
 // Lets time pass as it does for a broker with nothing to do.

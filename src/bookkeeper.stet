@@ -117,8 +117,11 @@ fn offers_for(state: Frozen<State>, stored: Catalog, listener: Name, show: ShowI
   if not state.has_orders() { return stored.offers(state.used_by(listener)) }
 
   saved = Backlog.state_before_save() else state
+  var used = saved.used_by(listener)
+  for clip, waiting in Backlog.holds_for(listener) { used.get_or_insert(clip, 0) += waiting }
+
   var offers = List<Offer>()
-  for offer in stored.offers(state.used_by(listener, waiting: Backlog.holds_for(listener))) {
+  for offer in stored.offers(used) {
     name = stored.clips[offer.id].label.name
     order = state.order(name)
     if order is some(sold) {

@@ -137,15 +137,10 @@ pub fn State.total(self, clip: Name) -> Total { @totals.get(clip) else Total { p
 
 pub fn State.total_played(self, clip: Name) -> Size { @total(clip).played }
 
-// How often a listener has had each clip, with those that are held. `waiting` has bookings of that
-// listener's that count as held, whether or not they're saved yet.
-pub fn State.used_by(self, listener: Name, waiting: [Booking] = []) -> Map<Name, Int> {
+// How often a listener has had each clip, with those that are held.
+pub fn State.used_by(self, listener: Name) -> Map<Name, Int> {
   var used = Map<Name, Int>()
-  for row in @tallies.all().under(listener) { used[row.key().1] = row.value().used() }
-  for booking in waiting {
-    if not @is_held(booking) { used.increment(booking.clip) }
-  }
-
+  for row in @tallies.all().under(listener) { used[row.key().1] = row.read(tally => tally.used()) }
   used
 }
 

@@ -100,13 +100,6 @@ test "a break's clips are only held while their orders have plays left" {
   expect state.is_holding(third)
 }
 
-test "a booking that's waiting counts once, whether or not it's been saved" {
-  var state = with_clips()
-  waiting = [booking("ann", "tea", 1), booking("ann", "van", 2)]
-  if each(true, false) { state.hold(waiting) }
-  expect state.used_by("ann", waiting).values() == [1, 1]
-}
-
 test "holds that a crash left before there were orders are counted by the first order" {
   var state = with_clips()
   for id, listener in ["ann", "ann", "bo", "cy"] {
