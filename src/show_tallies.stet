@@ -19,10 +19,10 @@ pub type Shows { shows: Map<ShowId, Tallies> = Map(), oldest: Int = 0 }
 // A show may have very many of these counts, so they go by a clip's id and not its name.
 type Tallies {
   clip_ids: Map<Name, u32> = Map(),
-  kept: SortedMap<Name, List<Count>> = SortedMap(),  // By listener.
-  holds: Map<Name, List<Held>> = Map(),              // By listener.
+  counts: SortedMap<Name, List<Count>> = SortedMap(),  // By listener. Holds are included.
+  holds: Map<Name, Set<Held>> = Map(),  // By listener. A name may have thousands of connections.
 }
-  claim @kept.is_valid()
+  claim @counts.is_valid()
 
   // No two clips have one id.
   claim every name, id in @clip_ids {
@@ -31,12 +31,9 @@ type Tallies {
 
   // Nothing is counted under an id that a new clip could get.
   claim every listener: Name {
-    (if @holds.get(listener) is some(holds) {
-      every held in holds { held.clip < @clip_ids.size }
-    })
-      and if @kept.get(listener) is some(counts) {
-        every count in counts { count.clip < @clip_ids.size }
-      }
+    if @counts.get(listener) is some(counts) {
+      every count in counts { count.clip < @clip_ids.size }
+    }
   }
 
 data Count { clip: u32, times: u32 }
@@ -77,7 +74,7 @@ pub fn Shows.hold(edit self, show: ShowId, booking: Booking, per_show: Limit?) -
 pub fn Shows.keep(edit self, show: ShowId, booking: Booking) {
   claim @oldest == old @oldest and @differs_by(old self, show, booking, 0)
 
-  if edit @shows.get(show) is some(tallies) { tallies.keep(booking) }
+  if edit @shows.get(show) is some(tallies) { _ = tallies.release(booking) }
 }
 
 // Does nothing if the booking isn't on hold, so it's safe to repeat.
@@ -86,7 +83,7 @@ pub fn Shows.give_back(edit self, show: ShowId, booking: Booking) {
   claim @oldest == old @oldest
   claim @differs_by(old self, show, booking, if was_held { -1 } else { 0 })
 
-  if edit @shows.get(show) is some(tallies) { _ = tallies.release(booking) }
+  if edit @shows.get(show) is some(tallies) { tallies.give_back(booking) }
 }
 
 pub fn Shows.forget_before(edit self, oldest: Int) {
@@ -102,9 +99,8 @@ pub fn Shows.forget_before(edit self, oldest: Int) {
 
 fn Tallies.used(self, listener: Name, name: Name) -> Int {
   clip = @clip_ids.get(name) else return 0
-  held = @holds.get(listener)?.count(each => each.clip == clip) else 0
-  counts = @kept.get(listener) else return held
-  held + times_kept(counts, clip)
+  counts = @counts.get(listener) else return 0
+  times_used(counts, clip)
 }
 
 spec fn Tallies.differs_by(self, before: Tallies, booking: Booking, change: Int) -> Bool {
@@ -126,45 +122,50 @@ fn Tallies.hold(edit self, booking: Booking) {
 
   next_id = u32.of(@clip_ids.size) else panic("each clip's name is in memory")
   clip = copy @clip_ids.get_or_insert(booking.clip, next_id)
-  @holds.get_or_insert(booking.listener, []).push(Held { clip, id: booking.id })
+  @holds.get_or_insert_by(booking.listener, () => Set()).add(Held { clip, id: booking.id })
+  add_to_count(edit @counts.get_or_insert(booking.listener, []), clip, 1)
 }
 
-fn Tallies.keep(edit self, booking: Booking) {
-  claim @differs_by(old self, booking, 0)
+fn Tallies.give_back(edit self, booking: Booking) {
+  claim @differs_by(old self, booking, if (old self).is_holding(booking) { -1 } else { 0 })
 
   clip = @release(booking) else return
-  add_play(edit @kept.get_or_insert(booking.listener, []), clip)
+  add_to_count(edit @counts.get_or_insert(booking.listener, []), clip, -1)
 }
 
-fn times_kept(counts: [Count], clip: u32) -> u32 {
+fn times_used(counts: [Count], clip: u32) -> u32 {
   index = counts.find_where(each => each.clip == clip) else return 0
   counts[index].times
 }
 
-fn add_play(edit counts: List<Count>, clip: u32) {
+type Change = Int where -1 <= it <= 1
+
+fn add_to_count(edit counts: List<Count>, clip: u32, change: Change) {
   claim every other: u32 {
-    times_kept(counts, other) == times_kept(old counts, other) + if other == clip { 1 } else { 0 }
+    times_used(counts, other)
+      == times_used(old counts, other) + if other == clip { change } else { 0 }
   }
 
   claim every i in 0..counts.size {
     counts[i].clip == if i < (old counts).size { (old counts)[i].clip } else { clip }
   }
 
+  times = u32.of(Int(times_used(counts, clip)) + change)
+    else panic("each hold was counted, and no limit allows that many plays")
   index =
-    counts.find_where(each => each.clip == clip) else return counts.push(Count { clip, times: 1 })
-  counts[index].times =
-    counts[index].times.checked_add(1) else panic("no limit allows that many plays")
+    counts.find_where(each => each.clip == clip) else return counts.push(Count { clip, times })
+  counts[index].times = times
 }
 
 // Takes a booking off hold, and returns its clip's id. Returns none if it wasn't on hold.
 fn Tallies.release(edit self, booking: Booking) -> u32? {
-  claim identical(@clip_ids, old @clip_ids) and identical(@kept, old @kept)
+  claim identical(@clip_ids, old @clip_ids) and identical(@counts, old @counts)
   claim result == if (old self).is_holding(booking) { @clip_ids.get(booking.clip) } else { none }
-  claim @differs_by(old self, booking, if result is none { 0 } else { -1 })
+  claim @differs_by(old self, booking, 0)
 
   clip = copy try @clip_ids.get(booking.clip)
   edit holds = try @holds.get(booking.listener)
-  _ = holds.remove(try holds.find(Held { clip, id: booking.id }))
+  if not holds.swap_remove(Held { clip, id: booking.id }) { return none }
   if holds.is_empty() { @holds.swap_remove(booking.listener) }
   clip
 }
