@@ -22,6 +22,7 @@ None.
 16. No clip plays twice on my connection in one break, however long it gets.
 17. The broker never refuses a clip for good because of clips that it no longer has.
 18. A pause of under 15 seconds from the studio never ends the show, or disconnects me while I keep reading, however full the broker is.
+19. My break starts about as soon when other listeners share a name as when they don't.
 
 ## Other rules
 - A repeat limit never resets. It spans breaks, shows, connections and restarts, and names are never forgotten.
@@ -32,7 +33,7 @@ None.
 - The frame after a break is sent as it came. It's up to the studio to make it an entry point, also after `RESUME`.
 - A break gets its ordered clips first, and is then filled as fully as the planner can manage. Among the fullest lineups, the listener gets one whose most-heard house clip has been heard the fewest times. Held plays count as heard, and a tie that remains may go either way.
 - With no orders, two connections with one name that start a break together are planned from the same counts, so they may get the same clips. With any order, each listener is planned as if the holds of those before it were already saved.
-- A break is planned again if one of its clips is used up or removed before it can be held. After four plans it's all padding, so with no orders a fifth connection with one name may miss a clip that's free.
+- A break is planned again if one of its clips is used up or removed before it can be held. After four plans it's all padding, so with no orders a fifth connection with one name may miss a clip that's free. In a large audience, those plans wait for everyone's first.
 - Padding comes after the clips, and is never used to separate two that share a group. So the first clip in a break's added frames can't share a group with the last one before it, even if padding came between them.
 - The frames that `EXTEND` adds get a lineup of their own, which is chosen and held as the first of them comes. What these notes say of a break's lineup, holds and padding goes for each such lineup. An earlier one is never changed, so its padding stays.
 - For added frames, a clip that has played in the break goes by its name, and by the groups that it had as it played, even if it has since been replaced or removed. Each connection remembers its own, so two with one name may both get a clip in one break, as they may without `EXTEND`.

@@ -109,7 +109,11 @@ fn count_bookings(job: Job) -> Size {
 
 pub fn Jobs.is_empty(self) -> Bool { @waiting.is_empty() }
 
-pub fn Jobs.has_room(self) -> Bool { @bookings < max_waiting_bookings }
+// A retry needs more room, so it comes after everyone's first plan. Otherwise a name's connections
+// could keep others waiting while they lose clips to each other.
+pub fn Jobs.has_room(self, is_retry: Bool) -> Bool {
+  @bookings < if is_retry { max_waiting_bookings / 3 } else { max_waiting_bookings }
+}
 
 // Returns the oldest jobs, and stops once they have `max_bookings` bookings between them.
 pub fn Jobs.oldest(self, max_bookings: Size) -> List<Job> {

@@ -11,11 +11,19 @@ test "a batch is limited by its bookings, but always has a job" {
 test "the backlog has room again once enough of its bookings are saved" {
   var jobs = new()
   _ = jobs.add(:hold(List.filled(max_waiting_bookings - 1, booking())))
-  expect jobs.has_room()
+  expect jobs.has_room(is_retry: false)
   _ = jobs.add(:count(booking()))
-  expect not jobs.has_room()
+  expect not jobs.has_room(is_retry: false)
   jobs.mark_saved(1)
-  expect jobs.has_room()
+  expect jobs.has_room(is_retry: false)
+}
+
+test "a plan that's made again waits for more room than a first one" {
+  var jobs = new()
+  _ = jobs.add(:hold(List.filled(max_waiting_bookings / 2, booking())))
+  expect jobs.has_room(is_retry: false) and not jobs.has_room(is_retry: true)
+  jobs.mark_saved(1)
+  expect jobs.has_room(is_retry: true)
 }
 
 test "the backlog knows which holds are waiting, until they're saved" {

@@ -71,8 +71,8 @@ pub fn book_break(listener: Name, show: ShowId, slot: Slot) -> (Lineup, List<Hol
   }
 
   deadline = Backlog.now() + backlog.max_wait  // For all the plans together.
-  for _ in 0..max_plans {
-    backlog.wait_until(deadline, () => Backlog.has_room())
+  for plans in 0..max_plans {
+    backlog.wait_until(deadline, () => Backlog.has_room(is_retry: plans > 0))
     if Backlog.now() >= deadline or Backlog.is_stalled() or not memory.has_room_for_holds() {
       break
     }
