@@ -17,7 +17,8 @@ fn start_busy_loop() -> exec.Child {
   child
 }
 
-fn break_beside(loops: Size) {
+// With two regions in turn, no listener can reuse the plan of the one before it.
+fn break_beside(loops: Size, regions: [Text]) {
   var desk = rig.sign_in()
   for i in 0..1_000 {
     desk.request(clip("c{i}", 700 + 2 * i, 1, groups: groups[i % 3]))
@@ -25,7 +26,8 @@ fn break_beside(loops: Size) {
 
   for i in 0..500 { desk.request("ORDER c{i} 1000000000 9 1\n") }
 
-  var audience = List.filled_by(1_000, n => rig.must_listen("fan-{n}")), show = Show(1)
+  var audience = List.filled_by(1_000, n => rig.must_listen("fan-{n}", regions[n % regions.size]))
+  var show = Show(1)
   show.publish(1)
   _ = rig.hear_all(edit audience)
 
@@ -38,6 +40,7 @@ fn break_beside(loops: Size) {
 }
 
 fn main() {
-  rig.with_broker("seven-loops", cpus: core, () => break_beside(7))
-  rig.with_broker("two-loops", cpus: core, () => break_beside(2))
+  rig.with_broker("seven-loops", cpus: core, () => break_beside(7, ["uk"]))
+  rig.with_broker("two-loops", cpus: core, () => break_beside(2, ["uk"]))
+  rig.with_broker("two-regions", cpus: core, () => break_beside(4, ["uk", "fr"]))
 }

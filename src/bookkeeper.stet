@@ -3,7 +3,7 @@ import tasks
 import server/rules
 import server/saved_state
 import ./backlog { Backlog }
-import ./catalog { Catalog, CatalogCache, Offer }
+import ./catalog { Catalog, CatalogCache, Offer, Plan }
 import ./lineup { Lineup, Slot }
 import ./memory
 import ./planner
@@ -103,10 +103,33 @@ fn plan_break(listener: Name, show: ShowId, slot: Slot) -> Lineup {
   state = database.state()
   stored = CatalogCache.get(state.clips_version) else Frozen.of(Catalog(state.all_clips()))
   CatalogCache.put(state.clips_version, stored)
-  lineup = planner.plan(slot, offers_for(state, stored, listener, show), stored)
+  lineup =
+    plan_or_reuse(slot, offers_for(state, stored, listener, show), stored, state.clips_version)
 
   // This isn't the disk's time, even if someone else's long lineup keeps the clock running.
   if lineup.clips.size <= backlog.max_short_lineup { Backlog.excuse(Clock.monotonic() - started) }
+  lineup
+}
+
+// Listeners often have the same region and history, and the planner would give them the same
+// lineup.
+fn plan_or_reuse(
+  slot: Slot,
+  take offers: List<Offer>,
+  stored: Catalog,
+  clips_version: Int,
+) -> Lineup {
+  claim result.slot == slot
+
+  if CatalogCache.last_plan() is some(last)
+      and last.clips_version == clips_version
+      and last.lineup.slot == slot
+      and last.offers == offers {
+    return last.lineup
+  }
+
+  lineup = planner.plan(slot, offers, stored)
+  CatalogCache.put_plan(Frozen.of(Plan { clips_version, offers, lineup: copy lineup }))
   lineup
 }
 

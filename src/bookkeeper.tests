@@ -1,5 +1,5 @@
 import ./orders { Order }
-import ./samples { clip }
+import ./samples { clip, names, slot, slot_after }
 import ./tally { Job }
 
 type Stage = waiting | being_saved | on_disk | confirmed
@@ -22,4 +22,29 @@ test "a booking counts once, however far its save has got"
 
   offers = offers_for(Frozen.of(copy state), Catalog(state.all_clips()), "ann", show: 1)
   expect offers == [Offer { id: 0, heard: 1, rank: 1 }]
+}
+
+// Each differs from the first in one thing that a plan depends on.
+type Request = plain | longer | other_region | after_tea | tea_heard | van_ordered | tea_replaced
+
+test "a plan is only reused if the planner would make it again"
+    with CatalogCache = catalog.new_cache() {
+  for request in [each(Request.all), each(Request.all)] {
+    tea = clip("tea", if request is :tea_replaced { 1 } else { 2 }, regions: ["uk"], limit: 9)
+    stored = Catalog([tea, clip("van", 2)])
+    room = match request {
+      :longer => slot(4)
+      :other_region => Slot { ..slot(2), region: "fr" }
+      :after_tea => slot_after([tea], 2)
+      else => slot(2)
+    }
+
+    offers: List<Offer> = [
+      Offer { id: 0, heard: if request is :tea_heard { 1 } else { 0 } },
+      Offer { id: 1, heard: 0, rank: if request is :van_ordered { 1 } else { none } },
+    ]
+
+    planned = plan_or_reuse(room, offers, stored, if request is :tea_replaced { 2 } else { 1 })
+    expect names(planned) == names(planner.plan(room, offers, stored))
+  }
 }

@@ -2,6 +2,7 @@
 // only copies those that it picks. The runtime records each Frozen that a task copies, so copying
 // them all would cost every listener about 50 bytes for each clip in the catalog.
 import ./clips { Clip }
+import ./lineup { Lineup }
 import ./orders { Rank }
 import ./rivalry { Rivalries }
 import ./units { Name }
@@ -28,10 +29,13 @@ pub fn Catalog.offers(self, used: Map<Name, Int>) -> List<Offer> {
   left
 }
 
-// Keeps the catalog until the clips change.
-pub shared port CatalogCache = Cache { get, put, clear }
+// The lineup that the planner made from some offers.
+pub data Plan { clips_version: Int, offers: List<Offer>, lineup: Lineup }
 
-pub type Cache { latest: (Int, Frozen<Catalog>)? = none }
+// Keeps the catalog, and the last plan that was made from it, until the clips change.
+pub shared port CatalogCache = Cache { get, put, last_plan, put_plan, clear }
+
+pub type Cache { latest: (Int, Frozen<Catalog>)? = none, plan: Frozen<Plan>? = none }
 
 pub fn new_cache() -> Cache { Cache {} }
 
@@ -43,4 +47,11 @@ pub fn Cache.put(edit self, version: Int, take catalog: Frozen<Catalog>) {
   @latest = (version, catalog)
 }
 
-pub fn Cache.clear(edit self) { @latest = none }
+pub fn Cache.last_plan(self) -> Frozen<Plan>? { @plan }
+
+pub fn Cache.put_plan(edit self, take plan: Frozen<Plan>) { @plan = plan }
+
+pub fn Cache.clear(edit self) {
+  @latest = none
+  @plan = none
+}

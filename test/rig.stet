@@ -26,15 +26,17 @@ pub fn sign_in() -> Client {
 }
 
 // Returns none if the broker is too busy for another listener.
-pub fn listen(name: Str) -> Client? {
+pub fn listen(name: Str, region: Str = "uk") -> Client? {
   var member = connect()
-  reply = member.ask("LISTEN {name} uk\n")
+  reply = member.ask("LISTEN {name} {region}\n")
   if reply == "ERR busy" { return none }
   check("a listener's greeting", reply, "OK")
   member
 }
 
-pub fn must_listen(name: Str) -> Client { listen(name) else panic("{name} was turned away") }
+pub fn must_listen(name: Str, region: Str = "uk") -> Client {
+  listen(name, region) else panic("{name} was turned away")
+}
 
 pub fn Client.read_line(edit self) -> Text { @connection.read_line(256).utf8_lossy() }
 
