@@ -101,7 +101,8 @@ fn Session.catch_up(edit self, edit connection: Connection) {
 
   claim if succeeds { @position == old @position + Session.handle.calls.size }
 
-  while @unsent.size < memory.batch_size and Feed.get(@position) is some(event) {
+  batch_size = memory.batch_size()
+  while @unsent.size < batch_size and Feed.get(@position) is some(event) {
     invariant @is_booked()
 
     @position += 1

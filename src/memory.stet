@@ -9,8 +9,8 @@ import ./feed { Feed }
 import ./seats { Seats }
 import ./units { max_frame_size }
 
-// A listener that has several frames to catch up on gets about this many bytes in each write.
-pub const batch_size = 4 << 10
+const small_batch = 4 << 10
+const large_batch = 32 << 10
 
 // These were measured, for a listener that's waiting. The runtime counts the first as long-lived.
 const connection_size = 8 << 10
@@ -42,6 +42,16 @@ pub fn has_room_for_holds() -> Bool {
   config.has_memory_for_growth() and has_room(0, listeners: Seats.capacity() / 4)
 }
 
+// A listener that has several frames to catch up on gets about this many bytes in each write. Large
+// writes are quicker, but no room is kept for them.
+pub fn batch_size() -> Size {
+  if has_room(Seats.count_taken() * 2 * large_batch, listeners: 0) {
+    large_batch
+  } else {
+    small_batch
+  }
+}
+
 // Whether the show would have all that it may need with `bytes` more in use, and with at least this
 // many listeners.
 fn has_room(bytes: Int, listeners: Int) -> Bool {
@@ -65,5 +75,5 @@ fn has_room(bytes: Int, listeners: Int) -> Bool {
 
 fn share_of_limit(shares: Int) -> Int { (runtime.read(:memory_limit) else 0) / shares }
 
-// The memory for one write. Its buffer grows by doubling, and a frame is never split.
-fn write_size(frame_size: Size) -> Int { 2 * batch_size + frame_size }
+// The memory for one small write. Its buffer grows by doubling, and a frame is never split.
+fn write_size(frame_size: Size) -> Int { 2 * small_batch + frame_size }
