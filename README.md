@@ -103,11 +103,13 @@ Larger catalogs cost more. These are also for 1,000 listeners, but with frames o
 | 400 short clips, of which about 310 fit in the longest break | 1 s |
 | 1,000 short clips that nearly all fit in the longest break | Just over 2 s, and 40 to 60% of the listeners get only padding |
 
-The last two need about 200 MB, and with a limit of 180 MB some listeners were disconnected. Remembering which clips have played, in case the break is extended, takes about 20 MB more for 310 clips each. For one listener, the last takes about 10 ms, even with 32 groups on each clip.
+The last two need about 220 MB, and with less, more listeners get only padding. Remembering which clips have played, in case the break is extended, takes about 20 MB more for 310 clips each. For one listener, the last takes about 10 ms, even with 32 groups on each clip.
+
+Listeners that share a name take about as long as those that don't. With any order, 5,000 connections with one name started a break in about a second, or two with 300 ordered clips. With no orders, they may each be planned four times, which took up to five seconds, but others don't wait for that.
 
 Each time that added frames start, everyone is planned for again, with a delay like that of a new break. So a few long extensions cost less than many short ones. Planning is slower if many clips are rivals of the last one: 300 clips in two groups then took up to 1 s, for 9,000 added frames.
 
-These are measurements and not bounds. Planning is slowest when rivals keep the clips from filling the break. It can take up to five times as long for a listener whose clips have been heard hundreds of different numbers of times. If no thirteen clips fit, slow planning or a slow processor only makes a break late, and never turns it into padding. slow/delay.stet repeats the first table, and test/planning.stet tries large catalogs.
+These are measurements and not bounds. Planning is slowest when rivals keep the clips from filling the break. It can take up to five times as long for a listener whose clips have been heard hundreds of different numbers of times. If no thirteen clips fit, slow planning or a busy processor only makes a break late, and never turns it into padding. The one exception is that a listener that falls about 1,000 frames behind gets `SKIP`, even if planning was the cause. An audience that's too much for the core is late too: 14,000 listeners waited up to 14 seconds. slow/delay.stet repeats the first table, test/planning.stet tries large catalogs, and slow/busy.stet a busy processor.
 
 ## How a break's clips are chosen
 Ordered clips come first. The planner goes through those that the listener may hear: lowest rank first, then least heard, then by name. Each is taken if some lineup could have it along with those already taken, with other clips between rivals where needed. So an order may cost padding.
@@ -129,8 +131,22 @@ Beyond that it's limited, so it may pass over an ordered clip that it could have
 - It then retries up to ten times, each with only some of the clips that have been heard less than its lineup's most-heard one, and keeps a retry that's as full. Each makes its own guesses, and they share 2,000 more tries.
 - It doesn't retry if even one guess is slow, as with 1,000 clips and a break of over 12,000 frames, 64 clips and the longest break, or a lineup of 450 clips. Its first lineup still starts from the least-heard clips.
 
-## Memory for names
-A listener's name is never forgotten, and its plays are kept in memory. With eight plays each, a name took about 250 to 600 bytes: 400,000 names filled 96 MB in one test, and 170,000 in another. Each show also counts its own plays, for orders, which takes about 150 bytes more for each such name: if they're all in one show, 200,000 fill the memory that 380,000 otherwise would. A show's counts are freed at the first break that's 1,000 frames after its end. An order that's made when there are none goes through all the tallies, which holds up a show for about 15 ms with 150,000 names. Once memory runs out, every break is padding and a new clip gets `ERR full`, until the broker is given more. The show itself goes on.
+## Memory
+`STET_MEMORY` sets the broker's limit, which is otherwise the container's or the machine's. The broker always keeps room for the late frames after a pause from the studio: 16 MB for the latest frames, and about 40 KB for each listener. Clips have to leave that room for a full audience, so it doesn't matter which come first. A spot here is 1,500 frames of 320 bytes.
+
+| `STET_MEMORY` | Listeners, before `ERR busy` | Spots beside them, before `ERR full` |
+|-|-|-|
+| 64M | 496 | 20 |
+| 128M | 1,008 | About 95 |
+| 256M | 2,032 | About 220 |
+| 512M | 4,080 | About 475 |
+
+A smaller `--max-listeners` leaves more for clips, up to 287 spots with 256M. Large clips also need room to be written out, so 256M takes three of 16 MiB. If the saved data is already more than the table allows, it still opens, and fewer listeners get in: about 1,400 beside 287 spots. With frames of several KB, a full broker may pad some of a full audience's breaks.
+
+A clip's room comes back within five seconds of its removal or replacement, or of the end of any break that's still playing it. An upload that's refused in that time can be tried again.
+
+### Names
+A listener's name is never forgotten, and its plays are kept in memory. With eight plays each, a name took about 250 to 600 bytes: 400,000 names filled 96 MB in one test, and 170,000 in another. Each show also counts its own plays, for orders, which takes about 150 bytes more for each name that was given a clip: if they're all in one show, 200,000 fill the memory that 380,000 otherwise would. A show's counts are freed at the first break that's 1,000 frames after its end. An order that's made when there are none goes through all the tallies, which holds up a show for about 15 ms with 150,000 names. Once memory runs out, every break is padding and a new clip gets `ERR full`, until the broker is given more. The show itself goes on, but there may only be room for about a fifth of a full audience.
 
 ## What's proved, and what's tested
 A *lineup* is one listener's clips for a break, or for added frames. Each clip gets a *hold*: a play that's set aside on disk before the clip starts. The hold is counted as a play if the clip finishes, and is given back if it's cut off.
@@ -163,7 +179,10 @@ Only tested:
 - That a break gets clips at all, and that the lineup is the fullest, and then the least heard. Drawn catalogs and tallies are compared with a model that tries every lineup, catalogs of up to 300 clips in one group each with a model that counts each group's clips, and large catalogs that are mostly one group with a model of fullness alone. So are added frames (priority.tests).
 - That the right ordered clips are taken, and that the rest of the break is the fullest and least heard around them. Drawn catalogs are compared with models (priority.tests).
 - That all of an order's last plays go out, that each show has its own id, and that holds in data from before there were orders are counted when the first order is made.
-- That slow planning doesn't cost a listener its clips. 1,000 listeners with their own regions and histories are given drawn catalogs, with orders and without, and for added frames (test/planning.stet). Those tests don't try a busy processor or very short frames, where it can (REVIEWS.md).
+- That slow planning doesn't cost a listener its clips. 1,000 listeners with their own regions and histories are given drawn catalogs, with orders and without, and for added frames (test/planning.stet). A simulated broker is also held up as its break starts, and slow/busy.stet shares a real one's core.
+- That a full broker gets through a pause from the studio, whether clips, listeners, long lineups or names have filled it (test/pause.stet), and that removed clips give their room back (test/room.stet). The sizes that it allows for were measured.
+- That sharing a name doesn't hold up a break (test/one_name.stet).
+- That a show ends after 15 seconds of silence and no sooner, even if the studio's link is dead (test/dead_link.py).
 - The whole broker. Generated runs store, replace and remove clips and orders, start new shows, extend breaks and cut them short, give one name two connections, and shut down, crash and lose power between steps. A judge checks every frame and every count, and refuses needless padding, needless repeats and a missing ordered clip (judge.tests). Simulations add crashes and disk faults in the middle of a step, and there only the limits, the orders' limits and the counts are checked.
 - Slow listeners. One that skips ahead starts again at an entry point, and is told if its show has ended.
 - Shutdowns, and the largest sizes (test/run.stet).
@@ -171,4 +190,4 @@ Only tested:
 "Sent" means that the operating system accepted the bytes. Listeners don't acknowledge what they've heard.
 
 ## The code
-A frame goes from studio.stet through show.stet to feed.stet, and each listener's audience.stet takes it through player.stet. At a break, and again for frames that are added to it, bookkeeper.stet asks planner.stet for a lineup, and saves its holds through backlog.stet. earlier.stet has what a listener has had so far in the break. show_tallies.stet counts each show's plays. The planner takes the ordered clips first (priority.stet), and tries out drafts (draft.stet), with the rivals from rivalry.stet and the sums from packing.stet and totals.stet. tally.stet explains why plays are held.
+A frame goes from studio.stet through show.stet to feed.stet, and each listener's audience.stet takes it through player.stet. At a break, and again for frames that are added to it, bookkeeper.stet asks planner.stet for a lineup from catalog.stet's clips, and saves its holds through backlog.stet, which also times the disk. earlier.stet has what a listener has had so far in the break. show_tallies.stet counts each show's plays. The planner takes the ordered clips first (priority.stet), and tries out drafts (draft.stet), with the rivals from rivalry.stet and the sums from packing.stet and totals.stet. tally.stet explains why plays are held, and memory.stet decides what there's room for.
