@@ -174,6 +174,16 @@ test "a frame that's out of order ends the show" {
   })
 }
 
+test "a show can't go on past the largest frame number" {
+  with_broker(() => {
+    listen("ann")
+    cue("START 1\n.")
+    sent = "ENTRY 9223372036854775806\naFRAME 9223372036854775807\nbFRAME 0\nc"
+    expect send_last("studio", sent) == "ERR out_of_order\n"
+    expect receive("ann") == "ENTRY 9223372036854775806 1\naFRAME 9223372036854775807 1\nbEND\n"
+  })
+}
+
 test "a listener can't publish" {
   with_broker(() => {
     for name in ["ann", "bo"] { listen(name) }
@@ -211,6 +221,35 @@ test "when two studios start at once, only one goes on the air" {
     replies =
       simulate(only: [], () => tasks.map(["studio", "other"], name => send(name, "START 3\n..\n")))
     expect replies.sorted() == ["ERR on_air\n", "OK\n"]
+  })
+}
+
+test "each token signs in, and a studio that's refused the air can go on and try again" {
+  with_broker(() => {
+    send_sigterm()
+    start(["STUDIO_TOKENS=host:{token},producer:fedcba9876543210fedc"])
+    sign_in("host")
+    expect send("producer", "STUDIO fedcba9876543210fedc\n") == "OK\n"
+
+    expect send("host", "START 1\n.") == "OK\n"
+    expect send("producer", "START 3\n...") == "ERR on_air\n"
+    expect send("producer", "CLIPS\n") == "OK 0\n"
+    expect send("host", "END\n") == "OK\n"
+    expect send("producer", "START 3\n...") == "OK\n"
+  })
+}
+
+test "off the air, a studio may be silent for a minute, and a listener for longer" {
+  with_broker(() => {
+    listen("ann")
+    wait(58s)
+    expect receive("studio") == ""
+    wait(2s)
+    expect send_last("studio", "") == "ERR idle\n"
+
+    wait(5s)
+    reply = write_bytes("ann", "", 500ms)
+    expect reply.bytes().is_empty() and not reply.is_closed()
   })
 }
 
@@ -470,6 +509,44 @@ test "a clip that's removed or replaced during a break plays to its end" {
   })
 }
 
+test "each show gets the clips that have its own frame size" {
+  with_broker(() => {
+    cue("CLIP tea 2 1 9 * -\nab")
+    cue("CLIP wide 2 2 9 * -\nwwxx")
+    cue("ORDER wide 5 1 1\n")
+    listen("ann")
+    cue("START 1\n.")
+    cue("ENTRY 0\nsBREAK 2\nFRAME 1\nsFRAME 2\ns")
+    cue("END\n")
+    expect receive("ann") == "ENTRY 0 1\nsCLIP 1 1 tea 1/2\naCLIP 2 1 tea 2/2\nbEND\n"
+
+    cue("START 2\n..")
+    cue("ENTRY 0\nssBREAK 2\nFRAME 1\nssFRAME 2\nss")
+    cue("END\n")
+    expect receive("ann") == "ENTRY 0 2\nssCLIP 1 2 wide 1/2\nwwCLIP 2 2 wide 2/2\nxxEND\n"
+    expect send("studio", "ORDERS\n") == "OK 1\nwide 5 1 1 1 0\n"
+  })
+}
+
+// Bo's region and history are what Ann's were, so only the audio tells his plan from hers.
+test "a clip that's stored again with the same label plays its new audio" {
+  with_broker(() => {
+    cue("CLIP tea 2 1 9 * -\nab")
+    listen("ann")
+    cue("START 1\n.")
+    cue("ENTRY 0\nsBREAK 2\nFRAME 1\nsFRAME 2\ns")
+    expect receive("ann") == "ENTRY 0 1\nsCLIP 1 1 tea 1/2\naCLIP 2 1 tea 2/2\nb"
+    close("ann")
+
+    sign_in("desk")
+    expect send("desk", "CLIP tea 2 1 9 * -\nxy") == "OK\n"
+    listen("bo")
+    cue("ENTRY 3\nsBREAK 2\nFRAME 4\nsFRAME 5\ns")
+    expect receive("bo") == "ENTRY 3 1\nsCLIP 4 1 tea 1/2\nxCLIP 5 1 tea 2/2\ny"
+    expect plays("tea") == "2"
+  })
+}
+
 // ## Sparing listeners a repeat
 
 // Ann listens to a show that has just started.
@@ -707,6 +784,28 @@ test "however a break is cut short, only its finished clips count" {
     reconnect()
     run_break(1, 4)
     expect hear("ann") == "s1 t1 t2 v1 .."
+  })
+}
+
+test "a listener that closes its sending side gives up its holds and its seat" {
+  with_seats(1, () => {
+    cue("CLIP tea 2 1 9 * -\nab")
+    ann = net.connect("127.0.0.1", scenarios.port)
+    expect Net.write(ann, "LISTEN ann uk\n") is :sent
+    wait(100ms)
+    cue("START 1\n.")
+    cue("ENTRY 0\nsBREAK 2\nFRAME 1\ns")
+    var heard = List<u8>()
+    expect tasks.limit_waits(1s, () => Net.read(ann, edit heard, 1_000)) is :ok(_)
+    expect heard.utf8_lossy() == "OK\nENTRY 0 1\nsCLIP 1 1 tea 1/2\na"
+    expect plays("tea ann") == "0 1"
+    expect send_last("early", "LISTEN bo uk\n") == "ERR busy\n"
+
+    Net.shutdown(ann)
+    expect tasks.limit_waits(1s, () => Net.read(ann, edit heard, 1_000)) is :closed
+    wait(100ms)
+    expect plays("tea ann") == "0 0"
+    listen("bo")
   })
 }
 
@@ -1082,6 +1181,22 @@ test "a play that's given back is free for a later break" {
 
     var number = 4
     expect next_break(edit number) == "tea" and next_break(edit number) == silence
+  })
+}
+
+test "a break that comes before a listener's first entry point takes none of an order's plays" {
+  with_broker(() => {
+    cue("CLIP tea 2 1 9 * -\nab")
+    cue("ORDER tea 1 1 1\n")
+    listen("ann")
+    sign_in("desk")
+    cue("START 1\n.")
+    cue("FRAME 0\nsBREAK 2\nENTRY 1\ns")
+    expect receive("ann") == "" and list_orders() == "OK 1\ntea 1 1 1 0 0\n"
+
+    cue("FRAME 2\nsENTRY 3\nsBREAK 2\nFRAME 4\nsFRAME 5\ns")
+    expect receive("ann") == "ENTRY 3 1\nsCLIP 4 1 tea 1/2\naCLIP 5 1 tea 2/2\nb"
+    expect list_orders() == "OK 1\ntea 1 1 1 1 0\n"
   })
 }
 
