@@ -1,4 +1,5 @@
-// Starts the built broker for a script, and talks to it.
+// Starts the built broker for a script, and talks to it. A script starts in an empty folder, with
+// the program in PROGRAM and a free port in PORT.
 import exec
 import io
 import net
@@ -6,6 +7,7 @@ import settings
 import tasks
 import server/listener { Connection }
 
+const token: Literal = "0123456789abcdef0123"
 const log_path: Path = "broker.log"
 
 pub fn check(what: Str, actual: Str, expected: Str) {
@@ -21,7 +23,7 @@ pub fn connect() -> Client {
 
 pub fn sign_in() -> Client {
   var studio = connect()
-  studio.request("STUDIO 0123456789abcdef0123\n")
+  studio.request("STUDIO {token}\n")
   studio
 }
 
@@ -49,13 +51,25 @@ pub fn Client.request(edit self, text: Str, expected: Str = "OK") {
   check(text.cut('\n').0, @ask(text), expected)
 }
 
+// `clip` is the name of the clip that the frame is from, if it's from one.
+pub data Frame { number: Int, clip: Text?, audio: List<u8> }
+
+// Reads a frame, and panics at anything else.
+pub fn Client.read_frame(edit self) -> Frame { @read_frame_after(@read_line()) }
+
 // Reads a frame or a SKIP, and returns its line.
 pub fn Client.hear(edit self) -> Text {
   line = @read_line()
-  if line == "SKIP" { return line }
-  [_, _, size, ..] = line.words().list() else panic("a listener got {line}")
-  _ = @connection.read_exact(size.to_int() else panic("a listener got {line}"))
+  if line != "SKIP" { _ = @read_frame_after(line) }
   line
+}
+
+fn Client.read_frame_after(edit self, line: Str) -> Frame {
+  words = line.words().list()
+  (some(number), some(size)) =
+    (words.get(1)?.to_int(), words.get(2)?.to_int()) else panic("a listener got {line}")
+  clip: Text? = if words is ["CLIP", _, _, name, _] { name } else { none }
+  Frame { number, clip, audio: @connection.read_exact(size) }
 }
 
 // A studio that's on the air. Its frames are numbered from 0, and each is an entry point.
@@ -93,9 +107,18 @@ pub fn hear_all(edit audience: [Client]) -> List<Text> {
   lines
 }
 
-// The command that stores a clip for every region.
-pub fn clip(name: Str, frames: Size, frame_size: Size, limit: Int = 9, groups: Str = "-") -> Text {
-  "CLIP {name} {frames} {frame_size} {limit} * {groups}\n{"c".repeat(frames * frame_size)}"
+// The command that stores a clip. Each byte of its audio is `letter`.
+pub fn clip(
+  name: Str,
+  frames: Size,
+  frame_size: Size,
+  limit: Int = 9,
+  regions: Str = "*",
+  groups: Str = "-",
+  letter: Str = "c",
+) -> Text {
+  audio = letter.repeat(frames * frame_size)
+  "CLIP {name} {frames} {frame_size} {limit} {regions} {groups}\n{audio}"
 }
 
 // A clip of 30 seconds.
@@ -118,7 +141,7 @@ pub fn with_broker<E>(
     error: :file(log_path, :truncate),
     cpus,
     settings: [
-      exec.EnvVar { name: "STUDIO_TOKENS", value: "host:0123456789abcdef0123" },
+      exec.EnvVar { name: "STUDIO_TOKENS", value: "host:{token}" },
       exec.EnvVar { name: "DATA", value: folder },
     ],
   }
