@@ -124,16 +124,20 @@ pub fn clip(
 // A clip of 30 seconds.
 pub fn spot(name: Str) -> Text { clip(name, 1_500, 320) }
 
+// As many groups as a clip may have.
+pub fn many_groups(prefix: Str) -> Text { List.filled_by(32, i => "{prefix}{i + 1}").join(",") }
+
 fn port() -> net.Port {
   settings.port("PORT") catch _ { none } else panic("PORT isn't set")
 }
 
-// Runs a broker on a folder's data for as long as `work` takes.
-pub fn with_broker<E>(
+// Runs a broker on a folder's data for as long as `work` takes. Any clients that `work` returns are
+// still connected when the broker is told to stop.
+pub fn with_broker<R, E>(
   folder: Setting,
   memory: Setting? = none,
   cpus: List<Int>? = none,
-  work: fn() fails E,
+  work: fn() -> R fails E,
 ) {
   program = Env.get("PROGRAM") else panic("PROGRAM isn't set")
   var options = exec.Start {
@@ -155,7 +159,7 @@ pub fn with_broker<E>(
   if Exec.stream(broker, :output)?.next() is none { panic("the broker didn't start") }
 
   Console.print("{folder}")
-  work()
+  _still_connected = work()
   if exec.stop(broker, :term, 30s) is not :exited(0) { panic("the broker didn't stop cleanly") }
 
   // A task that runs out of memory or time is only logged, and it may be one that no client sees.

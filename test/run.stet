@@ -130,6 +130,7 @@ fn with_studio<E>(folder: Setting, work: fn(edit Client) fails E) {
   rig.with_broker(folder, "256M", () => {
     var studio = rig.sign_in()
     work(edit studio)
+    studio
   })
 }
 
