@@ -6,27 +6,16 @@
 must only panic explicitly
 
 import tasks
+import ./disk_clock { Deadline, DiskClock }
 import ./state { State }
 import ./tally { Job }
 import ./units { Name }
-
-// The backlog is stalled once a job has waited this long, by the backlog's own clock.
-pub const max_wait = 2s
-
-// That clock is for timing the disk, so it leaves out the time that the broker is busy, or is kept
-// from running. It ticks often, and it stops whenever the next tick is overdue.
-const tick_time = 10ms
-const max_tick_time = 2 * tick_time
-
-// It doesn't stop while a longer lineup than this is waiting, since an audience of those could hold
-// up the show for much longer.
-pub const max_short_lineup = 12
 
 // Listeners don't plan while this many bookings are waiting. A whole audience's huge lineups could
 // otherwise run out of memory as they're saved, or all be saved too late.
 const max_waiting_bookings = 15_000
 
-pub const job_added = tasks.Notify.new()
+const job_added = tasks.Notify.new()
 const save_ended = tasks.Notify.new()
 
 pub shared port Backlog = Jobs {
@@ -42,15 +31,12 @@ pub shared port Backlog = Jobs {
   mark_failed,
   has_saved,
   is_stalled,
-  now,
-  tick,
-  excuse,
 }
 
 // By a clip's name. None of them is 0.
 pub type ClipCounts = Map<Name, Int>
 
-type Waiting { job: Job, since: MonotonicTime }
+type Waiting { job: Job, deadline: Deadline }
 
 pub type Jobs {
   waiting: Deque<Waiting> = Deque(),
@@ -58,19 +44,17 @@ pub type Jobs {
   bookings: Int = 0,          // In the jobs that are waiting.
   holds: ClipCounts = Map(),  // How many of those bookings are to be held.
   holds_by_listener: Map<Name, ClipCounts> = Map(),
-  long_lineups: Int = 0,
   state_before_save: Frozen<State>? = none,
   has_last_save_failed: Bool = false,
-  excused: Duration = 0s,  // How far its clock is behind the real one, until it stops.
-  stops_at: MonotonicTime,
 }
 
-pub fn new() -> Jobs { Jobs { stops_at: Clock.monotonic() } }
+pub fn new() -> Jobs { Jobs {} }
 
 // Returns a ticket for `has_saved`.
 pub fn Jobs.add(edit self, take job: Job) -> Int {
   @add_to_counts(job, sign: 1)
-  @waiting.push_back(Waiting { job, since: @now() })
+  if job is :hold(bookings) { DiskClock.add_waiting_lineup(bookings.size) }
+  @waiting.push_back(Waiting { job, deadline: DiskClock.new_deadline() })
   job_added.wake_all()
   @saved + @waiting.size
 }
@@ -80,11 +64,6 @@ type Sign = Int where -1 <= it <= 1
 fn Jobs.add_to_counts(edit self, job: Job, sign: Sign) {
   add_to(edit @bookings, sign * count_bookings(job))
   :hold(bookings) = job else return
-  if bookings.size > max_short_lineup {
-    @tick()  // So that the clock doesn't jump.
-    add_to(edit @long_lineups, sign)
-  }
-
   for booking in bookings {
     add_to_clip(edit @holds, booking.clip, sign)
     edit own = @holds_by_listener.get_or_insert_by(booking.listener, () => Map())
@@ -146,6 +125,7 @@ pub fn Jobs.mark_saved(edit self, count: Size) {
   for _ in 0..count {
     done = @waiting.pop_front() else break
     @add_to_counts(done.job, sign: -1)
+    if done.job is :hold(bookings) { DiskClock.remove_waiting_lineup(bookings.size) }
     @saved += 1
   }
 
@@ -162,41 +142,20 @@ pub fn Jobs.mark_failed(edit self) {
 
 pub fn Jobs.has_saved(self, ticket: Int) -> Bool { @saved >= ticket }
 
+// Whether the disk is failing, or is late with the oldest job.
 pub fn Jobs.is_stalled(self) -> Bool {
   oldest = @waiting.first() else return false
-  @has_last_save_failed or @now() - oldest.since >= max_wait
+  @has_last_save_failed or DiskClock.has_passed(oldest.deadline)
 }
 
-// The backlog's clock.
-pub fn Jobs.now(self) -> MonotonicTime {
-  time = Clock.monotonic() - @excused
-  if @long_lineups > 0 { time } else { min(time, @stops_at) }
-}
+// Waits until there's a job to save. Returns false if it's canceled first.
+pub fn wait_for_job() -> Bool { job_added.wait_until(forever, () => not Backlog.is_empty()) }
 
-// Lets the clock run on from where it is.
-pub fn Jobs.tick(edit self) {
-  now = @now()
-  @excused = Clock.monotonic() - now
-  @stops_at = now + max_tick_time
-}
-
-// Takes time that has just passed off every job's wait, because no job could be saved in it.
-pub fn Jobs.excuse(edit self, time: Duration) { @excused += time }
-
-// Waits until `test` holds, the backlog is stalled or its clock reaches the deadline.
-pub fn wait_until(deadline: MonotonicTime, test: nonblocking fn() -> Bool) {
-  // A wait may time out early by that clock, if it was stopped meanwhile.
-  while Backlog.now() < deadline and not tasks.is_canceled() {
-    if save_ended.wait_until(deadline - Backlog.now(), () => test() or Backlog.is_stalled()) {
-      return
-    }
-  }
-}
-
-// Runs the backlog's clock whenever jobs are waiting, until it's canceled.
-pub fn keep_time() {
-  while job_added.wait_until(forever, () => not Backlog.is_empty()) {
-    Backlog.tick()
-    if tasks.sleep(tick_time) is not :woke { return }
+// Waits until `test` holds, the backlog is stalled or the deadline has passed.
+pub fn wait_until(deadline: Deadline, test: nonblocking fn() -> Bool) {
+  // A wait times out early if the disk's clock stopped meanwhile.
+  while not DiskClock.has_passed(deadline) and not tasks.is_canceled() {
+    time_left = DiskClock.time_until(deadline)
+    if save_ended.wait_until(time_left, () => test() or Backlog.is_stalled()) { return }
   }
 }

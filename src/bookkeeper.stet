@@ -4,6 +4,7 @@ import server/rules
 import server/saved_state
 import ./backlog { Backlog }
 import ./catalog { Catalog, CatalogCache, Offer, Plan }
+import ./disk_clock { Deadline, DiskClock }
 import ./lineup { Lineup, Slot }
 import ./memory
 import ./planner
@@ -70,10 +71,10 @@ pub fn book_break(listener: Name, show: ShowId, slot: Slot) -> (Lineup, List<Hol
       and was_seen_on_disk(booking)
   }
 
-  deadline = Backlog.now() + backlog.max_wait  // For all the plans together.
+  deadline = DiskClock.new_deadline()  // For all the plans together.
   for plans in 0..max_plans {
     backlog.wait_until(deadline, () => Backlog.has_room(is_retry: plans > 0))
-    if Backlog.now() >= deadline or Backlog.is_stalled() or not memory.has_room_for_holds() {
+    if DiskClock.has_passed(deadline) or Backlog.is_stalled() or not memory.has_room_for_holds() {
       break
     }
 
@@ -105,9 +106,7 @@ fn plan_break(listener: Name, show: ShowId, slot: Slot) -> Lineup {
   CatalogCache.put(state.clips_version, stored)
   lineup =
     plan_or_reuse(slot, offers_for(state, stored, listener, show), stored, state.clips_version)
-
-  // This isn't the disk's time, even if someone else's long lineup keeps the clock running.
-  if lineup.clips.size <= backlog.max_short_lineup { Backlog.excuse(Clock.monotonic() - started) }
+  DiskClock.leave_out_planning(lineup.clips.size, Clock.monotonic() - started)
   lineup
 }
 
@@ -183,7 +182,7 @@ pub spec fn was_seen_on_disk(booking: Booking) -> Bool {
 }
 
 // Returns whether all of them are held on disk.
-fn save_holds(bookings: List<Booking>, deadline: MonotonicTime) -> Bool {
+fn save_holds(bookings: List<Booking>, deadline: Deadline) -> Bool {
   claim before Backlog.add(job) { job == :hold(bookings) }
   claim if result {
     every booking in bookings { was_seen_on_disk(booking) }
@@ -198,7 +197,7 @@ fn save_holds(bookings: List<Booking>, deadline: MonotonicTime) -> Bool {
 
 // Saves jobs as they come, until it's canceled.
 pub fn keep_saving() {
-  while backlog.job_added.wait_until(forever, () => not Backlog.is_empty()) {
+  while backlog.wait_for_job() {
     if tasks.is_canceled() { return }
     if not save_batch() and tasks.sleep(retry_delay) is not :woke { return }
   }

@@ -5,7 +5,7 @@ import ./tally { Job }
 type Stage = waiting | being_saved | on_disk | confirmed
 
 test "a booking counts once, however far its save has got"
-    with Backlog = backlog.new(), ShowTallies = show_tallies.new() {
+    with DiskClock = disk_clock.new(), Backlog = backlog.new(), ShowTallies = show_tallies.new() {
   var state = State()
   expect state.put_clip(clip("tea", 1, limit: 2)) and state.put_clip(clip("van", 1, limit: 1))
   expect state.put_order("tea", Order { total: 2, per_show: 9, rank: 1 })

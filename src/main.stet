@@ -14,6 +14,7 @@ import ./audience
 import ./backlog { Backlog }
 import ./bookkeeper
 import ./catalog { CatalogCache }
+import ./disk_clock { DiskClock }
 import ./feed { Feed }
 import ./protocol
 import ./seats { Seats }
@@ -80,7 +81,9 @@ fn serve(address: net.Address, tokens: config.Tokens) {
     port => Console.line("listening on {address.line_with_port(port)}"),
     connection => talk.handle_connection(edit connection, tokens),
     talk.send_goodbye,
-    background: () => { _ = tasks.all(bookkeeper.keep_saving, backlog.keep_time) },
+    background: () => {
+      _ = tasks.all(bookkeeper.keep_saving, () => disk_clock.keep_time(backlog.wait_for_job))
+    },
   )
   if not has_listened { tasks.quit(1) }
   bookkeeper.finish_saving()
@@ -93,6 +96,7 @@ fn main() {
   room = talk.options.effective_max_connections() - studio_connections
   with saved_state.Store = database.open(),
       Feed = feed.new(),
+      DiskClock = disk_clock.new(),
       Backlog = backlog.new(),
       ShowTallies = show_tallies.new(),
       CatalogCache = catalog.new_cache(),

@@ -1,6 +1,7 @@
 import random
 import ./backlog
 import ./catalog { Catalog }
+import ./disk_clock { DiskClock }
 import ./samples { clip }
 import ./tally { HoldId }
 
@@ -222,7 +223,8 @@ fn Office.save(edit self, max_bookings: Size, is_confirmed: Bool) {
   if is_confirmed { @jobs.mark_saved(batch.size) } else { @jobs.mark_failed() }
 }
 
-test "any batch can be run again, and in the end no hold is left and no play is lost" (seed: u64) {
+test "any batch can be run again, and in the end no hold is left and no play is lost" (seed: u64)
+    with DiskClock = disk_clock.new() {
   var rng = random.new(seed), office = Office { jobs: backlog.new() }
   for _ in 0..200 {
     name = clip_names[rng.below(clip_names.size)]
