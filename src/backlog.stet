@@ -10,6 +10,7 @@ import ./disk_clock { Deadline, DiskClock }
 import ./state { State }
 import ./tally { Job }
 import ./units { Name }
+import ./waiting_holds { ClipCounts, WaitingHolds }
 
 // Listeners don't plan while this many bookings are waiting. A whole audience's huge lineups could
 // otherwise run out of memory as they're saved, or all be saved too late.
@@ -33,17 +34,13 @@ pub shared port Backlog = Jobs {
   is_stalled,
 }
 
-// By a clip's name. None of them is 0.
-pub type ClipCounts = Map<Name, Int>
-
 type Waiting { job: Job, deadline: Deadline }
 
 pub type Jobs {
   waiting: Deque<Waiting> = Deque(),
-  saved: Size = 0,            // How many jobs came before those.
-  bookings: Int = 0,          // In the jobs that are waiting.
-  holds: ClipCounts = Map(),  // How many of those bookings are to be held.
-  holds_by_listener: Map<Name, ClipCounts> = Map(),
+  saved: Size = 0,    // How many jobs came before those.
+  bookings: Int = 0,  // In the jobs that are waiting.
+  holds: WaitingHolds = WaitingHolds(),
   state_before_save: Frozen<State>? = none,
   has_last_save_failed: Bool = false,
 }
@@ -52,34 +49,19 @@ pub fn new() -> Jobs { Jobs {} }
 
 // Returns a ticket for `has_saved`.
 pub fn Jobs.add(edit self, take job: Job) -> Int {
-  @add_to_counts(job, sign: 1)
-  if job is :hold(bookings) { DiskClock.add_waiting_lineup(bookings.size) }
+  @add_to_bookings(count_bookings(job))
+  if job is :hold(bookings) {
+    @holds.add(bookings)
+    DiskClock.add_waiting_lineup(bookings.size)
+  }
+
   @waiting.push_back(Waiting { job, deadline: DiskClock.new_deadline() })
   job_added.wake_all()
   @saved + @waiting.size
 }
 
-type Sign = Int where -1 <= it <= 1
-
-fn Jobs.add_to_counts(edit self, job: Job, sign: Sign) {
-  add_to(edit @bookings, sign * count_bookings(job))
-  :hold(bookings) = job else return
-  for booking in bookings {
-    add_to_clip(edit @holds, booking.clip, sign)
-    edit own = @holds_by_listener.get_or_insert_by(booking.listener, () => Map())
-    add_to_clip(edit own, booking.clip, sign)
-    if own.is_empty() { @holds_by_listener.swap_remove(booking.listener) }
-  }
-}
-
-fn add_to_clip(edit counts: ClipCounts, clip: Name, sign: Sign) {
-  edit count = counts.get_or_insert(clip, 0)
-  add_to(edit count, sign)
-  if count == 0 { counts.swap_remove(clip) }
-}
-
-fn add_to(edit count: Int, change: Int) {
-  count = count.checked_add(change) else panic("it only counts bookings that are in memory")
+fn Jobs.add_to_bookings(edit self, change: Int) {
+  @bookings = @bookings.checked_add(change) else panic("it only counts bookings that are in memory")
 }
 
 fn count_bookings(job: Job) -> Size {
@@ -107,12 +89,10 @@ pub fn Jobs.oldest(self, max_bookings: Size) -> List<Job> {
 }
 
 // How many of a listener's bookings are waiting to be held.
-pub fn Jobs.holds_for(self, listener: Name) -> ClipCounts {
-  @holds_by_listener.get(listener) else Map()
-}
+pub fn Jobs.holds_for(self, listener: Name) -> ClipCounts { @holds.of_listener(listener) }
 
 // How many of a clip's bookings are waiting to be held, for all listeners.
-pub fn Jobs.count_holds(self, clip: Name) -> Int { @holds.get(clip) else 0 }
+pub fn Jobs.count_holds(self, clip: Name) -> Int { @holds.of_clip(clip) }
 
 // The store may show a batch a moment before it's marked as saved here. So during a save, this
 // keeps a State that has none of the jobs that are waiting, and with which none is counted twice.
@@ -124,8 +104,12 @@ pub fn Jobs.state_before_save(self) -> Frozen<State>? { @state_before_save }
 pub fn Jobs.mark_saved(edit self, count: Size) {
   for _ in 0..count {
     done = @waiting.pop_front() else break
-    @add_to_counts(done.job, sign: -1)
-    if done.job is :hold(bookings) { DiskClock.remove_waiting_lineup(bookings.size) }
+    @add_to_bookings(-count_bookings(done.job))
+    if done.job is :hold(bookings) {
+      @holds.remove(bookings)
+      DiskClock.remove_waiting_lineup(bookings.size)
+    }
+
     @saved += 1
   }
 
