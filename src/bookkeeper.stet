@@ -3,11 +3,10 @@ import tasks
 import server/rules
 import server/saved_state
 import ./backlog { Backlog }
-import ./catalog { Catalog, CatalogCache, Offer, Plan }
 import ./disk_clock { Deadline, DiskClock }
 import ./lineup { Lineup, Slot }
 import ./memory
-import ./planner
+import ./plans { plan_stretch }
 import ./show_tallies { ShowTallies }
 import ./state { database, State }
 import ./tally { Booking, HoldId }
@@ -72,13 +71,13 @@ pub fn book_break(listener: Name, show: ShowId, slot: Slot) -> (Lineup, List<Hol
   }
 
   deadline = DiskClock.new_deadline()  // For all the plans together.
-  for plans in 0..max_plans {
-    backlog.wait_until(deadline, () => Backlog.has_room(is_retry: plans > 0))
+  for attempt in 0..max_plans {
+    backlog.wait_until(deadline, () => Backlog.has_room(is_retry: attempt > 0))
     if DiskClock.has_passed(deadline) or Backlog.is_stalled() or not memory.has_room_for_holds() {
       break
     }
 
-    lineup = plan_break(listener, show, slot)
+    lineup = plan_stretch(listener, show, slot)
     if lineup.clips.is_empty() { break }
 
     bookings = lineup.clips.map(clip => Booking {
@@ -97,64 +96,6 @@ pub fn book_break(listener: Name, show: ShowId, slot: Slot) -> (Lineup, List<Hol
   }
 
   (Lineup(slot), [])
-}
-
-fn plan_break(listener: Name, show: ShowId, slot: Slot) -> Lineup {
-  started = Clock.monotonic()
-  state = database.state()
-  stored = CatalogCache.get(state.clips_version) else Frozen.of(Catalog(state.all_clips()))
-  CatalogCache.put(state.clips_version, stored)
-  lineup =
-    plan_or_reuse(slot, offers_for(state, stored, listener, show), stored, state.clips_version)
-  DiskClock.leave_out_planning(lineup.clips.size, Clock.monotonic() - started)
-  lineup
-}
-
-// Listeners often have the same region and history, and the planner would give them the same
-// lineup.
-fn plan_or_reuse(
-  slot: Slot,
-  take offers: List<Offer>,
-  stored: Catalog,
-  clips_version: Int,
-) -> Lineup {
-  claim result.slot == slot
-
-  if CatalogCache.last_plan() is some(last)
-      and last.clips_version == clips_version
-      and last.lineup.slot == slot
-      and last.offers == offers {
-    return last.lineup
-  }
-
-  lineup = planner.plan(slot, offers, stored)
-  CatalogCache.put_plan(Frozen.of(Plan { clips_version, offers, lineup: copy lineup }))
-  lineup
-}
-
-// With orders, the holds in the backlog count as made. Otherwise the whole audience would be
-// planned for an order's last play, or a plan that's going to be refused might keep it from
-// everyone else.
-fn offers_for(state: Frozen<State>, stored: Catalog, listener: Name, show: ShowId) -> List<Offer> {
-  if not state.has_orders() { return stored.offers(state.used_by(listener)) }
-
-  saved = Backlog.state_before_save() else state
-  var used = saved.used_by(listener)
-  for clip, waiting in Backlog.holds_for(listener) { used.get_or_insert(clip, 0) += waiting }
-
-  var offers = List<Offer>()
-  for offer in stored.offers(used) {
-    name = stored.clips[offer.id].label.name
-    order = state.order(name)
-    if order is some(sold) {
-      if saved.total(name).used() + Backlog.count_holds(name) >= sold.total { continue }
-      if ShowTallies.used(show, listener, name) >= sold.per_show { continue }
-    }
-
-    offers.push(Offer { ..offer, rank: order?.rank })
-  }
-
-  offers
 }
 
 // Returns false if the show is forgotten, or an order doesn't allow one of these again in it.

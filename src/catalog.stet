@@ -2,7 +2,6 @@
 // only copies those that it picks. The runtime records each Frozen that a task copies, so copying
 // them all would cost every listener about 50 bytes for each clip in the catalog.
 import ./clips { Clip }
-import ./lineup { Lineup }
 import ./orders { Rank }
 import ./rivalry { Rivalries }
 import ./units { Name }
@@ -27,31 +26,4 @@ pub fn Catalog.offers(self, used: Map<Name, Int>) -> List<Offer> {
   }
 
   left
-}
-
-// The lineup that the planner made from some offers.
-pub data Plan { clips_version: Int, offers: List<Offer>, lineup: Lineup }
-
-// Keeps the catalog, and the last plan that was made from it, until the clips change.
-pub shared port CatalogCache = Cache { get, put, last_plan, put_plan, clear }
-
-pub type Cache { latest: (Int, Frozen<Catalog>)? = none, plan: Frozen<Plan>? = none }
-
-pub fn new_cache() -> Cache { Cache {} }
-
-pub fn Cache.get(self, version: Int) -> Frozen<Catalog>? {
-  if @latest is some((made_for, catalog)) and made_for == version { catalog } else { none }
-}
-
-pub fn Cache.put(edit self, version: Int, take catalog: Frozen<Catalog>) {
-  @latest = (version, catalog)
-}
-
-pub fn Cache.last_plan(self) -> Frozen<Plan>? { @plan }
-
-pub fn Cache.put_plan(edit self, take plan: Frozen<Plan>) { @plan = plan }
-
-pub fn Cache.clear(edit self) {
-  @latest = none
-  @plan = none
 }

@@ -13,9 +13,9 @@ import server/saved_state
 import ./audience
 import ./backlog { Backlog }
 import ./bookkeeper
-import ./catalog { CatalogCache }
 import ./disk_clock { DiskClock }
 import ./feed { Feed }
+import ./plans { PlanCache }
 import ./protocol
 import ./seats { Seats }
 import ./show_tallies { ShowTallies }
@@ -99,7 +99,7 @@ fn main() {
       DiskClock = disk_clock.new(),
       Backlog = backlog.new(),
       ShowTallies = show_tallies.new(),
-      CatalogCache = catalog.new_cache(),
+      PlanCache = plans.new_cache(),
       Seats = seats.new(min(room, options.max_listeners else room)) {
     database.upkeep().run(() => serve(options.listen, tokens))
   }

@@ -2,10 +2,10 @@
 import tasks
 import server/listener { Connection }
 import server/rules
-import ./catalog { CatalogCache }
 import ./clips { Label, Recording }
 import ./feed { Feed, OnAir }
 import ./memory
+import ./plans
 import ./protocol
 import ./show { Event, Frame, Show }
 import ./show_tallies { ShowTallies }
@@ -87,10 +87,9 @@ fn save(make_change: pure fn(edit State) -> Text uses nothing) -> Text {
   }
 }
 
-// The cache would otherwise keep the old clips until the next break.
 fn save_clips(make_change: pure fn(edit State) -> Text uses nothing) -> Text {
   reply = save(make_change)
-  CatalogCache.clear()
+  plans.release_old_clips()
   reply
 }
 
