@@ -47,7 +47,7 @@ spec fn is_meant_for(region: Name, clip: Clip) -> Bool {
 
 pub fn serve(edit connection: Connection, name: Name, region: Name) {
   // Its breaks are planned for its own name and region, and it gets no other region's clips.
-  claim before bookkeeper.book_break(listener, _, slot) {
+  claim before bookkeeper.book_stretch(listener, _, slot) {
     listener == name and slot.region == region
   }
 
@@ -58,7 +58,7 @@ pub fn serve(edit connection: Connection, name: Name, region: Name) {
   // It gets no frame of a clip until a play of that clip is held on disk in its name.
   claim before protocol.write_output(_, output) {
     if output is :clip_frame(_, clip, _) {
-      any bookkeeper.book_break(_, _, _) returned booked {
+      any bookkeeper.book_stretch(_, _, _) returned booked {
         any hold in booked.1 {
           is_play_of(hold.booking, name, clip) and bookkeeper.was_seen_on_disk(hold.booking)
         }
@@ -143,7 +143,7 @@ fn Session.handle(edit self, edit connection: Connection, event: Event) {
       and lineup.slot.frame_size == stretch.frame_size
   }
 
-  claim before bookkeeper.book_break(_, booked_for, _) {
+  claim before bookkeeper.book_stretch(_, booked_for, _) {
     event.new_stretch() is some(stretch) and booked_for == stretch.show
   }
 
@@ -192,7 +192,7 @@ fn Session.handle(edit self, edit connection: Connection, event: Event) {
       earlier: @player.earlier,
     }
 
-    (lineup, holds) = bookkeeper.book_break(@name, stretch.show, slot)
+    (lineup, holds) = bookkeeper.book_stretch(@name, stretch.show, slot)
     @player.start_stretch(lineup)
     @holds = holds
   }

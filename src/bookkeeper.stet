@@ -50,10 +50,9 @@ pub fn count_as_played(take booking: Booking) {
   _ = Backlog.add(:count(booking))
 }
 
-// Plans a listener's break, or frames that were added to it. Returns the lineup, and a hold for
-// each of its clips, in order. If holds can't be saved in time, the lineup is empty, since the
-// listener's audio waits meanwhile.
-pub fn book_break(listener: Name, show: ShowId, slot: Slot) -> (Lineup, List<Hold>) {
+// Returns a listener's lineup for a stretch of a break, and a hold for each of its clips, in order.
+// If holds can't be saved in time, the lineup is empty, since the listener's audio waits meanwhile.
+pub fn book_stretch(listener: Name, show: ShowId, slot: Slot) -> (Lineup, List<Hold>) {
   claim result.0.slot == slot and result.1.size == result.0.clips.size
   claim if result.0.clips.size > 0 { last save_holds returned true }
 
@@ -158,7 +157,7 @@ fn save_batch() -> Bool {
   batch = Backlog.oldest(max_batch_size)
   Backlog.mark_saving(database.state())
   database.change(rules.no_caller(), (state, tx) => {
-    tx.allow_when_full()  // `book_break` stops adding to the tallies before memory runs short.
+    tx.allow_when_full()  // `book_stretch` stops adding to the tallies before memory runs short.
     state.run_jobs(batch)
   }) catch e {
     if not tasks.is_canceled() { Log.line("can't save plays, so breaks are padded: {e}") }

@@ -1,18 +1,18 @@
-// The clips that one listener gets in one break. No Lineup can break the rules below, whatever code
-// chooses its clips.
+// The clips that one listener gets in one stretch of a break. No Lineup can break the rules below,
+// whatever code chooses its clips.
 import ./clips { Clip, Label }
 import ./earlier { Earlier }
 import ./units { FrameSize, Length, Name }
 
-// A break, or the frames that were added to one, as one listener has it.
+// A stretch (show.stet), as one listener has it.
 pub data Slot { length: Length, frame_size: FrameSize, region: Name, earlier: Earlier = Earlier {} }
 
 pub type Lineup {
   pub readonly slot: Slot,
   pub readonly clips: List<Clip> = [],
-  pub readonly filled: Size = 0,  // In frames. The rest of the break is padding.
+  pub readonly filled: Size = 0,  // In frames. The rest of the slot is padding.
 }
-  // The clips fit in the break.
+  // The clips fit in the slot.
   claim @filled == @clips.sum(clip => clip.label.frames) and @filled <= @slot.length
 
   // Each is meant for the listener's region, and has frames like the show's.

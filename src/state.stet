@@ -286,7 +286,7 @@ pub fn State.run_jobs(edit self, jobs: [Job]) {
   }
 }
 
-// Holds all of one break's bookings. It holds none if a clip has been removed, if its limit or its
+// Holds all of one lineup's bookings. It holds none if a clip has been removed, if its limit or its
 // order is used up, or if any of them is already held.
 fn State.hold(edit self, bookings: [Booking]) {
   claim follows_rules(old self, self)

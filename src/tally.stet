@@ -13,7 +13,7 @@ pub type HoldId = distinct Int
 // One play of a clip that's set aside for a listener.
 pub data Booking { listener: Name, clip: Name, id: HoldId }
 
-// A change to the tallies. A break's bookings are held together, and settled one by one.
+// A change to the tallies. A lineup's bookings are held together, and settled one by one.
 pub type Job = hold(List<Booking>) | give_back(Booking) | count(Booking)
 
 pub type Tally { pub readonly played: Size = 0, pub readonly holds: List<HoldId> = [] }
