@@ -8,13 +8,12 @@ import ./units { Length }
 
 // A clip that suits the break, by its id in the catalog, and how often the listener has heard it.
 // It doesn't hold the clip, since copying a Frozen takes longer than most of a plan's steps.
-pub data Candidate {
-  id: Size,
-  offer_index: Size,
-  frames: Length,
-  heard: Int,
-  may_come_first: Bool,  // In added frames, a rival of the break's last clip may not.
-}
+//
+// An opener is a clip that may come first. They all are, except that in added frames a rival of the
+// break's last clip isn't.
+pub data Candidate { id: Size, offer_index: Size, frames: Length, heard: Int, is_opener: Bool }
+
+pub fn has_opener(clips: [Candidate]) -> Bool { clips.any(candidate => candidate.is_opener) }
 
 pub type Draft {
   pub readonly room: Length,
@@ -42,7 +41,7 @@ pub fn Draft.beats(self, other: Draft) -> Bool { @filled > other.filled and @is_
 
 // Whether a clip may be adjacent to the last one.
 pub fn Draft.can_follow(self, next: Candidate, rivalries: Rivalries) -> Bool {
-  last = @picks.last() else return next.may_come_first
+  last = @picks.last() else return next.is_opener
   not rivalries.are_rivals(last.id, next.id)
 }
 

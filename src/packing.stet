@@ -1,62 +1,66 @@
-// Chooses lengths that add up to as much of a break as possible, which is the subset-sum problem.
+// Chooses clips whose lengths add up to as much of a break as possible, which is the subset-sum
+// problem.
 import bitset { BitSet }
+import ./draft { has_opener, Candidate }
+import ./grouping { Grouping }
 import ./totals { Move, Totals }
 import ./units { Length }
 
-// Returns the indexes, in order, of the lengths with the largest total that fits in `room`. Of the
-// ways to reach that total, it takes the one that goes least far down the list. The `barred`
-// indexes may not come first, so they're only chosen along with another.
-pub fn pack(lengths: [Length], room: Length, barred: BitSet = BitSet()) -> List<Size> {
-  if barred.count() == lengths.size { return [] }
-  if lengths.sum() <= room { return List.filled_by(lengths.size, index => index) }
+// Returns the clips, in order, with the largest total that fits in `room`. Of the ways to reach
+// that total, it takes the one that goes least far down the pool. With `needs_opener`, a choice has
+// an opener or else is empty.
+pub fn pack(pool: [Candidate], room: Length, needs_opener: Bool) -> List<Candidate> {
+  if needs_opener and not has_opener(pool) { return [] }
+  if pool.sum(clip => Int(clip.frames)) <= room { return pool }
 
-  // If any are barred, layer 0 has the totals of those alone, and layer 1 has the rest.
-  allowed: Size = if barred.is_empty() { 0 } else { 1 }
+  // If a choice could lack the opener that it needs, layer 0 has those that do, and layer 1 the
+  // rest.
+  allowed: Size = if needs_opener and pool.any(clip => not clip.is_opener) { 1 } else { 0 }
   var totals = Totals(room, layers: allowed + 1)
-  for index, length in lengths {
+  for index, clip in pool {
     if totals.highest(allowed) == room { break }
+    length = clip.frames
     totals.extend(Move { from: allowed, to: allowed, index, length })
     if allowed == 1 {
-      totals.extend(Move { from: 0, to: if barred.has(index) { 0 } else { 1 }, index, length })
+      totals.extend(Move { from: 0, to: if clip.is_opener { 1 } else { 0 }, index, length })
     }
   }
 
-  totals.trace(allowed)
+  totals.trace(allowed).map(index => pool[index])
 }
 
-// Like `pack`, but its choice can be put in an order that has no two of a group side by side. The
-// indexes count through the groups, then the loners, which are in no group, and then the `barred`
-// groups, whose lengths may not come first. The choice has all the `required` indexes, or is empty
-// if none can.
+// Like `pack`, but its choice can be put in an order that has no two of a group side by side, and
+// that starts in a group with an opener. The choice has all the `required` clips that are in the
+// grouping, or is empty if none can.
 //
-// There's such an order just if the chosen lengths can be paired off, with at most one left over,
-// so that no pair is from one group. So this goes through the groups in turn, and each length that
-// it takes either pairs with one that's waiting, or waits itself. One that's left over may have to
-// come first, so it can't be barred.
-pub fn pack_apart(
-  groups: [List<Length>],
-  loners: [Length],
-  room: Length,
-  required: BitSet = BitSet(),
-  barred: [List<Length>] = [],
-) -> List<Size> {
-  top = most_waiting(groups, loners, barred, room)
-  last_required = required.last() else -1
+// There's such an order just if the chosen clips can be paired off, with at most one left over, so
+// that no pair is from one group. So this goes through the groups in turn, and each clip that it
+// takes either pairs with one that's waiting, or waits itself. One that's left over may have to
+// come first, so the groups without an opener go last, when that one has been chosen.
+pub fn pack_apart(grouping: Grouping, room: Length, required: [Candidate] = []) -> List<Candidate> {
+  groups = grouping.with_opener
+    + grouping.lone_openers.map(loner => List.filled(1, loner))
+    + grouping.without_opener
+  clips = groups.join([])
+  required_ids = BitSet.of(required.map(clip => clip.id))
+  last_required = clips.find_last_where(clip => required_ids.has(clip.id)) else -1
+
+  top = most_waiting(grouping, room)
   var totals = Totals(room, layers: 2 * (top + 1)), index: Size = 0
   totals.extend(Move { from: pairing_layer(0), to: any_layer(0) })
   var may_leave_one = true
-  for at, group in groups + loners.map(length => List.filled(1, length)) + barred {
-    if at == groups.size + loners.size {
+  for at, group in groups {
+    if at == groups.size - grouping.without_opener.size {
       choose_first(edit totals, top)
       may_leave_one = false
     }
 
-    for length in group {
+    for clip in group {
       if index > last_required and totals.highest(fullest_layer(totals, may_leave_one)) == room {
         break
       }
 
-      add_length(edit totals, top, index, length, is_required: required.has(index))
+      add_length(edit totals, top, index, clip.frames, is_required: required_ids.has(clip.id))
       index += 1
     }
 
@@ -69,7 +73,7 @@ pub fn pack_apart(
     }
   }
 
-  totals.trace(fullest_layer(totals, may_leave_one))
+  totals.trace(fullest_layer(totals, may_leave_one)).map(chosen => clips[chosen])
 }
 
 // Each layer is read before it's changed, so no length is used twice. If the length is required,
@@ -95,8 +99,8 @@ fn add_length(edit totals: Totals, top: Size, index: Size, length: Length, is_re
   }
 }
 
-// Only barred groups are left. So a choice has to have a length by now, and if one is to be left
-// over, it's one of those that are waiting.
+// Only groups without an opener are left. So a choice has to have a length by now, and if one is to
+// be left over, it's one of those that are waiting.
 fn choose_first(edit totals: Totals, top: Size) {
   for layer in [pairing_layer(0), any_layer(0)] { totals.drop_zero(layer) }
   for n in 0..top {
@@ -118,20 +122,19 @@ fn fullest_layer(totals: Totals, may_leave_one: Bool) -> Size {
 }
 
 // Any choice can be paired off with no more than this many lengths waiting at once. The first half
-// can pair with the second, and a loner only has to wait if nothing else is waiting, or for a
-// barred length.
-fn most_waiting(
-  groups: [List<Length>],
-  loners: [Length],
-  barred: [List<Length>],
-  room: Length,
-) -> Size {
-  grouped = groups.join([]) + barred.join([])
-  largest = (groups.map(group => group.size) + barred.map(group => group.size)).max() else 0
-  outside_largest = grouped.size + loners.size - largest
-  half = min((most_that_fit(grouped + loners, room) + 1) / 2, outside_largest + 1)
-  max(min(half, most_that_fit(grouped, room) + if barred.is_empty() { 0 } else { 1 }), 1)
+// can pair with the second, and a loner only has to wait if nothing else is waiting, or for a group
+// without an opener.
+fn most_waiting(grouping: Grouping, room: Length) -> Size {
+  Grouping { with_opener, lone_openers, without_opener } = grouping
+  groups = with_opener.map(lengths_of) + without_opener.map(lengths_of)
+  grouped = groups.join([])
+  largest = groups.map(group => group.size).max() else 0
+  outside_largest = grouping.size() - largest
+  half = min((most_that_fit(grouped + lengths_of(lone_openers), room) + 1) / 2, outside_largest + 1)
+  max(min(half, most_that_fit(grouped, room) + if without_opener.is_empty() { 0 } else { 1 }), 1)
 }
+
+fn lengths_of(clips: [Candidate]) -> List<Length> { clips.map(clip => clip.frames) }
 
 fn most_that_fit(take lengths: List<Length>, room: Length) -> Size {
   lengths.sort_by_int(length => length)
@@ -150,12 +153,6 @@ const min_steps = 32
 // Roughly the most steps that `pack` takes for `count` lengths.
 pub fn work(count: Size, room: Length) -> Int { room + count * max(room / 64 + 1, min_steps) }
 
-pub fn work_apart(
-  groups: [List<Length>],
-  loners: [Length],
-  room: Length,
-  barred: [List<Length>] = [],
-) -> Int {
-  count = groups.sum(group => group.size) + loners.size + barred.sum(group => group.size)
-  (most_waiting(groups, loners, barred, room) + 1) * work(count, room)
+pub fn work_apart(grouping: Grouping, room: Length) -> Int {
+  (most_waiting(grouping, room) + 1) * work(grouping.size(), room)
 }

@@ -10,7 +10,8 @@ part priority
 
 import bitset { BitSet }
 import ./catalog { Catalog, Offer }
-import ./draft { Candidate, Draft }
+import ./draft { has_opener, Candidate, Draft }
+import ./grouping { Group, Grouping }
 import ./lineup { Lineup, Slot }
 import ./packing
 import ./rivalry { Rivalries }
@@ -29,7 +30,7 @@ pub fn plan(slot: Slot, offers: [Offer], catalog: Catalog) -> Lineup {
   claim result.slot == slot
 
   rivalries = catalog.rivalries
-  barred = rivalries.members_of(slot.earlier.last_groups)
+  rivals_of_last = rivalries.members_of(slot.earlier.last_groups)
   var ordered = List<Candidate>(), house = List<Candidate>()
   for offer_index, offer in offers {
     label = catalog.clips[offer.id].label
@@ -40,7 +41,7 @@ pub fn plan(slot: Slot, offers: [Offer], catalog: Catalog) -> Lineup {
         offer_index,
         frames: label.frames,
         heard: offer.heard,
-        may_come_first: not barred.has(offer.id),
+        is_opener: not rivals_of_last.has(offer.id),
       })
     }
   }
@@ -137,71 +138,24 @@ fn Planner.fill(self, pool: [Candidate], packed: [Candidate], edit steps_left: I
 // required ones come first.
 fn Planner.pack(self, pool: [Candidate]) -> List<Candidate> {
   room_left = Length.of(@room - count_frames(@required)) else return @required
-  var barred = BitSet()
-  if not can_start(@required) {
-    for index, candidate in pool {
-      if not candidate.may_come_first { barred.add(index) }
-    }
-  }
-
-  @required + packing.pack(lengths(pool), room_left, barred).map(index => pool[index])
+  @required + packing.pack(pool, room_left, needs_opener: not has_opener(@required))
 }
-
-fn can_start(chosen: [Candidate]) -> Bool { chosen.any(candidate => candidate.may_come_first) }
-
-fn lengths(pool: [Candidate]) -> List<Length> { pool.map(candidate => candidate.frames) }
 
 // Chooses the clips that would fill the most of the break if each were only in its largest group.
 // If that's too much work it leaves out the later candidates, and returns false with its choice.
 fn Planner.pack_apart(self, pool: [Candidate]) -> (List<Candidate>, Bool) {
-  var (groups, loners) = @split_into_groups(@required + pool)
-  var barred = take_barred(edit groups, edit loners)
-  while packing.work_apart(groups.map(lengths), lengths(loners), @room, barred.map(lengths))
-      > max_packing_work {
-    limit = max(max(extent(groups), extent(barred)), loners.size) / 2
-    cut_down(edit groups, limit)
-    cut_down(edit barred, limit)
-    loners.truncate(limit)
-  }
+  (groups, loners) = @split_into_groups(@required + pool)
+  var grouping = Grouping(groups, loners)
+  while packing.work_apart(grouping, @room) > max_packing_work { grouping.halve() }
 
-  tried = groups.join([]) + loners + barred.join([])
-  empty = @new_draft()
-  var required = BitSet()
-  for index, candidate in tried {
-    if empty.requires(candidate) { required.add(index) }
-  }
-
-  chosen =
-    packing.pack_apart(groups.map(lengths), lengths(loners), @room, required, barred.map(lengths))
-  (chosen.map(index => tried[index]), tried.size == @required.size + pool.size)
-}
-
-// Takes out the groups that have no clip that may come first. A loner that may not is one too.
-fn take_barred(
-  edit groups: List<List<Candidate>>,
-  edit loners: List<Candidate>,
-) -> List<List<Candidate>> {
-  barred = groups.filter(group => not can_start(group))
-    + loners.filter(loner => not loner.may_come_first).map(loner => List.filled(1, loner))
-  groups.retain(group => can_start(group))
-  loners.retain(loner => loner.may_come_first)
-  barred
-}
-
-// The least limit at which `cut_down` would leave nothing out.
-fn extent(groups: [List<Candidate>]) -> Size {
-  max(groups.size, groups.map(group => group.size).max() else 0)
-}
-
-fn cut_down(edit groups: List<List<Candidate>>, limit: Size) {
-  groups.truncate(limit)
-  for edit group in groups { group.truncate(limit) }
+  has_tried_all = grouping.size() == @required.size + pool.size
+  (packing.pack_apart(grouping, @room, @required), has_tried_all)
 }
 
 // Puts each candidate in its largest group. Returns the groups, and the candidates that have none.
-fn Planner.split_into_groups(self, pool: [Candidate]) -> (List<List<Candidate>>, List<Candidate>) {
+fn Planner.split_into_groups(self, pool: [Candidate]) -> (List<Group>, List<Candidate>) {
   sizes = @group_sizes(pool)
-  var groups = Map<Size, List<Candidate>>(), loners = List<Candidate>()
+  var groups = Map<Size, Group>(), loners = List<Candidate>()
   for candidate in pool {
     match @rivalries.groups_of(candidate.id).max_by(group => (sizes[group], group)) {
       some(largest) => groups.get_or_insert(largest, []).push(candidate)

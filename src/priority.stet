@@ -1,8 +1,9 @@
 // Decides which of the ordered clips a break takes. Each is taken if some lineup could have it
 // along with those before it.
 //
-// If no clip is in two groups, counting each group's clips settles that. Otherwise it only rules
-// clips out, and the rest are taken once a lineup has been found for them.
+// Counting each group's clips settles that, so long as no clip is in two groups, and each group's
+// clips are all openers or none are. Otherwise it only rules clips out, and the rest are taken once
+// a lineup has been found for them.
 part of planner
 
 // Each is for all of a break's ordered clips together. Five searches are enough for six clips.
@@ -18,28 +19,31 @@ fn Planner.take_ordered(
   var spares = ordered + house
   spares.sort_by_int(candidate => candidate.frames)
   groups = @split_into_groups(spares).0
-  has_overlaps = spares.any(candidate => @rivalries.groups_of(candidate.id).size > 1)
-    or groups.any(is_partly_barred)
+  is_census_exact = not @has_overlaps(spares) and not groups.any(has_only_some_openers)
 
-  opener = copy spares.first_where(candidate => candidate.may_come_first)
-  var census = Census(groups, @room, opener), taken = List<Candidate>()
-  var fitter = Fitter { planner: self, spares, opener, example: Draft(@room) }
+  shortest_opener = copy spares.first_where(candidate => candidate.is_opener)
+  var census = Census(groups, @room, shortest_opener), taken = List<Candidate>()
+  var fitter = Fitter { planner: self, spares, shortest_opener, example: Draft(@room) }
   for next in ordered {
-    if census.has_room_for(next, spares) and (not has_overlaps or fitter.fit(taken, next)) {
+    if census.has_room_for(next, spares) and (is_census_exact or fitter.fit(taken, next)) {
       census.add(next)
       taken.push(next)
     }
   }
 
-  example = if has_overlaps { fitter.example } else { fitter.line_up(taken) }
+  example = if is_census_exact { fitter.line_up(taken) } else { fitter.example }
   var draft = Draft(@room, required: taken)
   for pick in example.picks + house { _ = draft.add(pick, @rivalries) }
   (taken, draft)
 }
 
-// Whether some of a group's clips share another group with the break's last clip, and some don't.
-fn is_partly_barred(group: List<Candidate>) -> Bool {
-  can_start(group) and group.any(member => not member.may_come_first)
+fn Planner.has_overlaps(self, clips: [Candidate]) -> Bool {
+  clips.any(candidate => @rivalries.groups_of(candidate.id).size > 1)
+}
+
+// This happens when some of a group's clips share another group with the break's last clip.
+fn has_only_some_openers(group: Group) -> Bool {
+  has_opener(group) and group.any(member => not member.is_opener)
 }
 
 // ## Counting
@@ -47,25 +51,31 @@ fn is_partly_barred(group: List<Candidate>) -> Bool {
 // Counts the clips that are taken, as if each were only in its largest group.
 type Census {
   room_left: Int,
-  group_of: Map<Size, Size>,       // By a clip's id.
-  counts: List<Int>,               // By group.
-  is_barred: List<Bool>,           // By group. None of such a group's clips may come first.
-  opener: Candidate?,              // The shortest clip that may come first.
-  has_taken_opener: Bool = false,  // Whether any clip that's taken may.
-  commonest: Size? = none,         // The group that has the most.
+  group_of: Map<Size, Size>,  // By a clip's id.
+  counts: List<Int>,          // By group.
+  lacks_opener: List<Bool>,   // By group.
+  shortest_opener: Candidate?,
+  has_taken_opener: Bool = false,
+  commonest: Size? = none,  // The group that has the most.
   taken: BitSet = BitSet(),
   taken_count: Int = 0,
   outsiders: Map<Size, List<Candidate>> = Map(),  // The spares that aren't in a group, once needed.
 }
 
-fn Census.new(groups: [List<Candidate>], room: Length, opener: Candidate?) -> Census {
+fn Census.new(groups: [Group], room: Length, shortest_opener: Candidate?) -> Census {
   var group_of = Map<Size, Size>()
   for group, members in groups {
     for member in members { group_of[member.id] = group }
   }
 
-  is_barred = groups.map(members => not can_start(members))
-  Census { room_left: room, group_of, counts: List.filled(groups.size, 0), is_barred, opener }
+  lacks_opener = groups.map(members => not has_opener(members))
+  Census {
+    room_left: room,
+    group_of,
+    counts: List.filled(groups.size, 0),
+    lacks_opener,
+    shortest_opener,
+  }
 }
 
 // Which group would have the most clips if this one were taken, and how many.
@@ -75,19 +85,19 @@ fn Census.commonest_with(self, next: Candidate) -> (Size, Int)? {
   if @counts[group] >= (so_far?.1 else 0) { (group, @counts[group] + 1) } else { so_far }
 }
 
-// A group's clips need one fewer others to go between them, and one more before them if they're
-// barred. The shortest spares will do best.
+// A group's clips need one fewer others to go between them, and one more before them if none is
+// an opener. The shortest spares will do best.
 fn Census.has_room_for(edit self, next: Candidate, spares: [Candidate]) -> Bool {
-  needs_opener = not @has_taken_opener and not next.may_come_first
-  if needs_opener and @opener is none { return false }
+  needs_opener = not @has_taken_opener and not next.is_opener
+  if needs_opener and @shortest_opener is none { return false }
 
-  opener = if needs_opener { @opener } else { none }
+  opener = if needs_opener { @shortest_opener } else { none }
   var room_left = @room_left - next.frames - (opener?.frames else 0)
   if room_left < 0 { return false }
 
   (group, count) = @commonest_with(next) else return true
   others = @taken_count + 1 - count + if needs_opener { 1 } else { 0 }
-  var needed = count - 1 - others + if @is_barred[group] { 1 } else { 0 }
+  var needed = count - 1 - others + if @lacks_opener[group] { 1 } else { 0 }
   if needed <= 0 { return true }
 
   for spare in @outsiders.get_or_insert_by(
@@ -109,7 +119,7 @@ fn Census.add(edit self, next: Candidate) {
   @room_left -= next.frames
   @taken.add(next.id)
   @taken_count += 1
-  if next.may_come_first { @has_taken_opener = true }
+  if next.is_opener { @has_taken_opener = true }
 }
 
 // ## Finding a lineup
@@ -117,8 +127,8 @@ fn Census.add(edit self, next: Candidate) {
 type Fitter {
   planner: read Planner,
   spares: [Candidate],  // All the clips, with the shortest first.
-  opener: Candidate?,   // The first of those that may come first.
-  example: Draft,       // It has all the clips that are taken.
+  shortest_opener: Candidate?,
+  example: Draft,  // It has all the clips that are taken.
   work_left: Int = max_fitting_work,
   steps_left: Int = max_fitting_steps,
 }
@@ -150,7 +160,7 @@ fn Fitter.keep_if_whole(edit self, take draft: Draft) -> Bool {
 // Arranges the clips, and adds those that are left over with spares between them.
 fn Fitter.line_up(edit self, required: [Candidate]) -> Draft {
   var chosen = copy required
-  if not can_start(required) and @opener is some(opener) { chosen.push(opener) }
+  if not has_opener(required) and @shortest_opener is some(opener) { chosen.push(opener) }
 
   var draft = @planner.requiring(required).arrange(chosen)
   @work_left -= required.size * required.size
