@@ -11,7 +11,7 @@ import ./units { Length }
 //
 // An opener is a clip that may come first. They all are, except that in added frames a rival of the
 // break's last clip isn't.
-pub data Candidate { id: Size, offer_index: Size, frames: Length, heard: Int, is_opener: Bool }
+pub data Candidate { id: Size, frames: Length, heard: Int, is_opener: Bool }
 
 pub fn has_opener(clips: [Candidate]) -> Bool { clips.any(candidate => candidate.is_opener) }
 

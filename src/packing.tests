@@ -2,7 +2,7 @@ import random
 import ./grouping { Group }
 
 fn candidate(id: Size, frames: Length, is_opener: Bool) -> Candidate {
-  Candidate { id, offer_index: id, frames, heard: 0, is_opener }
+  Candidate { id, frames, heard: 0, is_opener }
 }
 
 // Returns the indexes of the lengths that are chosen.

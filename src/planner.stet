@@ -13,6 +13,7 @@ import ./catalog { Catalog, Offer }
 import ./draft { has_opener, Candidate, Draft }
 import ./grouping { Group, Grouping }
 import ./lineup { Lineup, Slot }
+import ./orders { Rank }
 import ./packing
 import ./rivalry { Rivalries }
 import ./units { Length }
@@ -31,29 +32,26 @@ pub fn plan(slot: Slot, offers: [Offer], catalog: Catalog) -> Lineup {
 
   rivalries = catalog.rivalries
   rivals_of_last = rivalries.members_of(slot.earlier.last_groups)
-  var ordered = List<Candidate>(), house = List<Candidate>()
-  for offer_index, offer in offers {
+  var ranked = List<(Rank, Candidate)>(), house = List<Candidate>()
+  for offer in offers {
     label = catalog.clips[offer.id].label
-    if slot.suits(label) {
-      edit kind = if offer.rank is none { house } else { ordered }
-      kind.push(Candidate {
-        id: offer.id,
-        offer_index,
-        frames: label.frames,
-        heard: offer.heard,
-        is_opener: not rivals_of_last.has(offer.id),
-      })
-    }
+    if not slot.suits(label) { continue }
+
+    is_opener = not rivals_of_last.has(offer.id)
+    candidate = Candidate { id: offer.id, frames: label.frames, heard: offer.heard, is_opener }
+    if offer.rank is some(rank) { ranked.push((rank, candidate)) } else { house.push(candidate) }
   }
 
   house.sort_by_int(candidate => candidate.heard)
   planner = Planner { room: slot.length, rivalries, required: [] }
-  if ordered.is_empty() {
+  if ranked.is_empty() {
     return planner.choose(house, Draft(slot.length)).to_lineup(slot, catalog.clips)
   }
 
-  ordered.sort_by(candidate => (offers[candidate.offer_index].rank else 0, candidate.heard))
-  for edit candidate in ordered { candidate.heard = 0 }  // Only house clips' repeats are spared.
+  // Only house clips' repeats are spared, so once the ordered clips are sorted they count as
+  // unheard.
+  ranked.sort_by(((rank, candidate)) => (rank, candidate.heard))
+  ordered = ranked.map(((_, candidate)) => Candidate { ..candidate, heard: 0 })
   (taken, example) = planner.take_ordered(ordered, house)
   room_left = slot.length - count_frames(taken)
   house.retain(candidate => candidate.frames <= room_left)

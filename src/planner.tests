@@ -1,7 +1,6 @@
 import random
 import ./clips { Clip }
 import ./samples { Choice, clip, names, plan_offers, slot, slot_after }
-import ./orders { Rank }
 import ./state { State }
 import ./tally { Booking, HoldId }
 import ./units { Length, Name, Names }

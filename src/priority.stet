@@ -179,6 +179,8 @@ fn Fitter.line_up(edit self, required: [Candidate]) -> Draft {
 fn Fitter.search(edit self, required: [Candidate]) -> Draft {
   empty = Draft(@planner.room, required)
   steps = min(@steps_left, max_steps)
+
+  // A search only keeps a draft that has all the required clips, so any that isn't empty will do.
   var search = Search { goal: 1, current: empty, best: empty, steps_left: steps }
   search.extend(required + @spares.filter(spare => not empty.requires(spare)), @planner.rivalries)
   @steps_left -= steps - search.steps_left

@@ -1,7 +1,6 @@
 // Compares plans with a model that lists every choice of clips that can be put in order.
 import random
 import ./clips { Clip }
-import ./orders { Rank }
 import ./samples { Choice, clip, plan_offers, slot_after }
 import ./units { Names }
 
