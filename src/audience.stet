@@ -88,7 +88,7 @@ pub fn serve(edit connection: Connection, name: Name, region: Name) {
   }
 }
 
-// Sends the listener the events that it hasn't had yet, or a batch of them.
+// Sends the listener the events that it hasn't had yet, or as many as make one write.
 fn Session.catch_up(edit self, edit connection: Connection) {
   proved require @is_booked()
 
@@ -101,8 +101,8 @@ fn Session.catch_up(edit self, edit connection: Connection) {
 
   claim if succeeds { @position == old @position + Session.handle.calls.size }
 
-  batch_size = memory.batch_size()
-  while @unsent.size < batch_size and Feed.get(@position) is some(event) {
+  write_size = memory.write_size()
+  while @unsent.size < write_size and Feed.get(@position) is some(event) {
     invariant @is_booked()
 
     @position += 1
