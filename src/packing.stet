@@ -3,11 +3,11 @@
 import bitset { BitSet }
 import ./draft { has_opener, Candidate }
 import ./grouping { Grouping }
-import ./totals { Move, Totals }
+import ./sums { Move, Sums }
 import ./units { Length }
 
-// Returns the clips, in order, with the largest total that fits in `room`. Of the ways to reach
-// that total, it takes the one that goes least far down the pool. With `needs_opener`, a choice has
+// Returns the clips, in order, with the largest sum that fits in `room`. Of the ways to reach
+// that sum, it takes the one that goes least far down the pool. With `needs_opener`, a choice has
 // an opener or else is empty.
 pub fn pack(pool: [Candidate], room: Length, needs_opener: Bool) -> List<Candidate> {
   if needs_opener and not has_opener(pool) { return [] }
@@ -16,17 +16,17 @@ pub fn pack(pool: [Candidate], room: Length, needs_opener: Bool) -> List<Candida
   // If a choice could lack the opener that it needs, layer 0 has those that do, and layer 1 the
   // rest.
   allowed: Size = if needs_opener and pool.any(clip => not clip.is_opener) { 1 } else { 0 }
-  var totals = Totals(room, layers: allowed + 1)
+  var sums = Sums(room, layers: allowed + 1)
   for index, clip in pool {
-    if totals.highest(allowed) == room { break }
+    if sums.highest(allowed) == room { break }
     length = clip.frames
-    totals.extend(Move { from: allowed, to: allowed, index, length })
+    sums.extend(Move { from: allowed, to: allowed, index, length })
     if allowed == 1 {
-      totals.extend(Move { from: 0, to: if clip.is_opener { 1 } else { 0 }, index, length })
+      sums.extend(Move { from: 0, to: if clip.is_opener { 1 } else { 0 }, index, length })
     }
   }
 
-  totals.trace(allowed).map(index => pool[index])
+  sums.trace(allowed).map(index => pool[index])
 }
 
 // Like `pack`, but its choice can be put in an order that has no two of a group side by side, and
@@ -46,79 +46,73 @@ pub fn pack_apart(grouping: Grouping, room: Length, required: [Candidate] = []) 
   last_required = clips.find_last_where(clip => required_ids.has(clip.id)) else -1
 
   top = most_waiting(grouping, room)
-  var totals = Totals(room, layers: 2 * (top + 1)), index: Size = 0
-  totals.extend(Move { from: pairing_layer(0), to: any_layer(0) })
+  var sums = Sums(room, layers: 2 * (top + 1)), index: Size = 0
+  sums.extend(Move { from: pairing_layer(0), to: any_layer(0) })
   var may_leave_one = true
   for at, group in groups {
     if at == groups.size - grouping.without_opener.size {
-      choose_first(edit totals, top)
+      choose_first(edit sums, top)
       may_leave_one = false
     }
 
     for clip in group {
-      if index > last_required and totals.highest(fullest_layer(totals, may_leave_one)) == room {
+      if index > last_required and sums.highest(fullest_layer(sums, may_leave_one)) == room {
         break
       }
 
-      add_length(edit totals, top, index, clip.frames, is_required: required_ids.has(clip.id))
+      add_length(edit sums, top, index, clip.frames, is_required: required_ids.has(clip.id))
       index += 1
     }
 
-    if index > last_required and totals.highest(fullest_layer(totals, may_leave_one)) == room {
-      break
-    }
+    if index > last_required and sums.highest(fullest_layer(sums, may_leave_one)) == room { break }
 
     for n in 1..=top {
-      totals.extend(Move { from: any_layer(n), to: pairing_layer(n) })
+      sums.extend(Move { from: any_layer(n), to: pairing_layer(n) })
     }
   }
 
-  totals.trace(fullest_layer(totals, may_leave_one)).map(chosen => clips[chosen])
+  sums.trace(fullest_layer(sums, may_leave_one)).map(chosen => clips[chosen])
 }
 
 // Each layer is read before it's changed, so no length is used twice. If the length is required,
-// the totals that lack it are dropped.
-fn add_length(edit totals: Totals, top: Size, index: Size, length: Length, is_required: Bool) {
+// the sums that lack it are dropped.
+fn add_length(edit sums: Sums, top: Size, index: Size, length: Length, is_required: Bool) {
   for n in reverse 0..=top {
-    if is_required { totals.clear(any_layer(n)) }
+    if is_required { sums.clear(any_layer(n)) }
     if n > 0 {
-      totals.extend(Move { from: any_layer(n - 1), to: any_layer(n), index, length })
+      sums.extend(Move { from: any_layer(n - 1), to: any_layer(n), index, length })
     }
   }
 
   for n in 0..=top {
-    if is_required { totals.clear(pairing_layer(n)) }
-    if n < top and totals.extend(Move {
-      from: pairing_layer(n + 1),
-      to: pairing_layer(n),
-      index,
-      length,
-    }) {
-      totals.extend(Move { from: pairing_layer(n), to: any_layer(n) })
+    if is_required { sums.clear(pairing_layer(n)) }
+    if n < top
+        and sums.extend(Move { from: pairing_layer(n + 1), to: pairing_layer(n), index, length }) {
+      sums.extend(Move { from: pairing_layer(n), to: any_layer(n) })
     }
   }
 }
 
 // Only groups without an opener are left. So a choice has to have a length by now, and if one is to
 // be left over, it's one of those that are waiting.
-fn choose_first(edit totals: Totals, top: Size) {
-  for layer in [pairing_layer(0), any_layer(0)] { totals.drop_zero(layer) }
+fn choose_first(edit sums: Sums, top: Size) {
+  for layer in [pairing_layer(0), any_layer(0)] { sums.drop_zero(layer) }
   for n in 0..top {
-    totals.extend(Move { from: pairing_layer(n + 1), to: pairing_layer(n) })
-    totals.extend(Move { from: pairing_layer(n), to: any_layer(n) })
+    sums.extend(Move { from: pairing_layer(n + 1), to: pairing_layer(n) })
+    sums.extend(Move { from: pairing_layer(n), to: any_layer(n) })
   }
 }
 
-// These two have totals that leave n lengths waiting. In the first, they're all from earlier
+// These two have sums that leave n lengths waiting. In the first, they're all from earlier
 // groups.
 fn pairing_layer(n: Size) -> Size { 2 * n }
 
 fn any_layer(n: Size) -> Size { 2 * n + 1 }
 
 // With `may_leave_one`, a choice may end with one length still waiting.
-fn fullest_layer(totals: Totals, may_leave_one: Bool) -> Size {
+fn fullest_layer(sums: Sums, may_leave_one: Bool) -> Size {
   if not may_leave_one { return any_layer(0) }
-  any_layer(if totals.highest(any_layer(1)) > totals.highest(any_layer(0)) { 1 } else { 0 })
+  any_layer(if sums.highest(any_layer(1)) > sums.highest(any_layer(0)) { 1 } else { 0 })
 }
 
 // Any choice can be paired off with no more than this many lengths waiting at once. The first half
@@ -138,10 +132,10 @@ fn lengths_of(clips: [Candidate]) -> List<Length> { clips.map(clip => clip.frame
 
 fn most_that_fit(take lengths: List<Length>, room: Length) -> Size {
   lengths.sort_by_int(length => length)
-  var total = 0
+  var sum = 0
   for count, length in lengths {
-    total += length
-    if total > room { return count }
+    sum += length
+    if sum > room { return count }
   }
 
   lengths.size

@@ -1,18 +1,18 @@
-// The totals that some lengths can add up to, and how each was first reached. They're kept in
+// The sums that some lengths can add up to, and how each was first reached. They're kept in
 // layers, whose meaning is up to the caller. Most of the planner's time is spent here.
 import ./units { Length }
 
-// Takes the totals in one layer to another, and adds the length with this index, if there is one.
+// Takes the sums in one layer to another, and adds the length with this index, if there is one.
 pub data Move { from: Size, to: Size, index: Size? = none, length: Size = 0 }
 
-// Bit n + 64 of `reached` is set once the layer has the total n, so that a shift can always read
-// the word below. The bits for totals that don't fit start out set, so they're never new.
+// Bit n + 64 of `reached` is set once the layer has the sum n, so that a shift can always read
+// the word below. The bits for sums that don't fit start out set, so they're never new.
 type Layer { reached: List<u64>, lowest: Int, highest: Int = 0 }
 
-// The totals that a move was the first to reach, in one word of its layer.
+// The sums that a move was the first to reach, in one word of its layer.
 type Gain { move_id: u32, word: u32, bits: u64 }
 
-pub type Totals {
+pub type Sums {
   room: Length,
   layers: List<Layer>,
   moves: List<Move> = [],
@@ -20,27 +20,27 @@ pub type Totals {
   fresh: List<u64>,        // Scratch space for `extend`.
 }
 
-fn word_of(total: Int) -> Int { total / 64 + 1 }
+fn word_of(sum: Int) -> Int { sum / 64 + 1 }
 
-// Layer 0 starts with the total 0, and the others with nothing.
-pub fn Totals.new(room: Length, layers: Size) -> Totals {
+// Layer 0 starts with the sum 0, and the others with nothing.
+pub fn Sums.new(room: Length, layers: Size) -> Sums {
   empty = Layer(room)
-  var totals = Totals { room, layers: List.filled(layers, empty), fresh: empty.reached }
-  totals.layers[0].add(word_of(0), bits: 1)
-  totals
+  var sums = Sums { room, layers: List.filled(layers, empty), fresh: empty.reached }
+  sums.layers[0].add(word_of(0), bits: 1)
+  sums
 }
 
-// Empties a layer. The totals that it has already passed on can still be traced.
-pub fn Totals.clear(edit self, layer: Size) { @layers[layer] = Layer(@room) }
+// Empties a layer. The sums that it has already passed on can still be traced.
+pub fn Sums.clear(edit self, layer: Size) { @layers[layer] = Layer(@room) }
 
-// Takes the total 0 out of a layer.
-pub fn Totals.drop_zero(edit self, layer: Size) { @layers[layer].reached[word_of(0)] &= ~u64(1) }
+// Takes the sum 0 out of a layer.
+pub fn Sums.drop_zero(edit self, layer: Size) { @layers[layer].reached[word_of(0)] &= ~u64(1) }
 
 // This is 0 for an empty layer.
-pub fn Totals.highest(self, layer: Size) -> Int { @layers[layer].highest }
+pub fn Sums.highest(self, layer: Size) -> Int { @layers[layer].highest }
 
-// Adds the totals that a move makes. Returns whether any were new to their layer.
-pub fn Totals.extend(edit self, move: Move) -> ignorable Bool {
+// Adds the sums that a move makes. Returns whether any were new to their layer.
+pub fn Sums.extend(edit self, move: Move) -> ignorable Bool {
   source = @layers[move.from]
   if source.lowest + move.length > @room { return false }
 
@@ -65,17 +65,17 @@ pub fn Totals.extend(edit self, move: Move) -> ignorable Bool {
   true
 }
 
-// Returns the indexes of the lengths that make a layer's highest total, in the order of their
+// Returns the indexes of the lengths that make a layer's highest sum, in the order of their
 // moves.
-pub fn Totals.trace(self, last_layer: Size) -> List<Size> {
-  var chosen = List<Size>(), layer = last_layer, total = @highest(last_layer)
+pub fn Sums.trace(self, last_layer: Size) -> List<Size> {
+  var chosen = List<Size>(), layer = last_layer, sum = @highest(last_layer)
   for gain in reverse @gains {
-    if Int(gain.word) != word_of(total) or ((gain.bits >> (total % 64)) & 1) == 0 { continue }
+    if Int(gain.word) != word_of(sum) or ((gain.bits >> (sum % 64)) & 1) == 0 { continue }
     move = @moves[Int(gain.move_id)]
     if move.to != layer { continue }
 
     if move.index is some(index) { chosen.push(index) }
-    total -= move.length
+    sum -= move.length
     layer = move.from
   }
 
