@@ -1,6 +1,9 @@
 import random
 import ./clips { Clip }
 import ./samples { Choice, clip, names, plan_offers, slot, slot_after }
+import ./sketches {
+  draw_frames, draw_groups, draw_one_group, group, plan_sketches, planned_frames, Sketch,
+}
 import ./state { State }
 import ./tally { Booking, HoldId }
 import ./units { Length, Name, Names }
@@ -117,58 +120,17 @@ test "three groups of a hundred spots fill a break" {
 
 // ## Against a plain model
 
-type Short = Int where 1 <= it <= 6
-type Room = Int where 1 <= it <= 24
-data Sketch { frames: Short, is_car: Bool, is_bank: Bool, is_loud: Bool, is_abroad: Bool }
-type Sketches = List<Sketch> where it.size <= 6
-
-fn clashes(a: Sketch, b: Sketch) -> Bool {
-  (a.is_car and b.is_car) or (a.is_bank and b.is_bank) or (a.is_loud and b.is_loud)
-}
-
-// Tries every order of every choice of clips.
-fn most_frames(left: [Sketch], room: Int, previous: Sketch?) -> Int {
-  var most = 0
-  for index, next in left {
-    if next.is_abroad or next.frames > room { continue }
-    if previous is some(last) and clashes(last, next) { continue }
-    rest = left[..index] + left[index + 1..]
-    most = max(most, next.frames + most_frames(rest, room - next.frames, next))
-  }
-
-  most
-}
-
-fn to_clip(index: Int, sketch: Sketch) -> Clip {
-  var groups: Names = []
-  if sketch.is_car { groups.push("cars") }
-  if sketch.is_bank { groups.push("banks") }
-  if sketch.is_loud { groups.push("loud") }
-  regions: Names = if sketch.is_abroad { ["fr"] } else { [] }
-  clip("{index}", sketch.frames, groups, regions, limit: 9)
-}
-
-test "with up to six clips, no lineup leaves less padding" (sketches: Sketches, room: Room) {
-  offered = List.filled_by(sketches.size, i => to_clip(i, sketches[i]))
-  expect plan_unheard(slot(room), offered).filled == most_frames(sketches, room, none)
-}
-
-// ## Repeats, from the tallies to the lineup
-
-// A clip, and how often Ann has had it.
-data Spot { sketch: Sketch, played: Int, held: Int }
-
 data Outcome { frames: Int, most_heard: Int }
 
 // Tries every order of every choice of clips. The most frames win, and then the least repetition.
-fn best_outcome(left: [Spot], room: Int, previous: Sketch?) -> Outcome {
+fn best_outcome(left: [Sketch], room: Int, previous: Sketch?) -> Outcome {
   var best = Outcome { frames: 0, most_heard: 0 }
   for index, next in left {
-    if next.sketch.is_abroad or next.sketch.frames > room { continue }
-    if previous is some(last) and clashes(last, next.sketch) { continue }
-    rest = best_outcome(left[..index] + left[index + 1..], room - next.sketch.frames, next.sketch)
-    frames = next.sketch.frames + rest.frames
-    most_heard = max(next.played + next.held, rest.most_heard)
+    if next.is_abroad or next.frames > room { continue }
+    if previous is some(last) and (last.groups & next.groups) != 0 { continue }
+    rest = best_outcome(left[..index] + left[index + 1..], room - next.frames, next)
+    frames = next.frames + rest.frames
+    most_heard = max(next.heard, rest.most_heard)
     if frames > best.frames or (frames == best.frames and most_heard < best.most_heard) {
       best = Outcome { frames, most_heard }
     }
@@ -177,15 +139,27 @@ fn best_outcome(left: [Spot], room: Int, previous: Sketch?) -> Outcome {
   best
 }
 
+type Short = Int where 1 <= it <= 6
+type Room = Int where 1 <= it <= 24
+type ThreeGroups = u64 where it < 8
+type UpToSix = List<(Short, ThreeGroups, Bool)> where it.size <= 6
+
+test "with up to six clips, no lineup leaves less padding" (drawn: UpToSix, room: Room) {
+  spots = drawn.map(((frames, groups, is_abroad)) => Sketch { frames, groups, is_abroad })
+  expect planned_frames(spots, room) == best_outcome(spots, room, none).frames
+}
+
+// ## Repeats, from the tallies to the lineup
+
 // Stores the clips and Ann's tallies, and plans her break from what's stored.
-fn planned_outcome(spots: [Spot], room: Room) -> Outcome {
+fn planned_outcome(spots: [Sketch], room: Room) -> Outcome {
   var stored = State()
   for index, spot in spots {
-    expect stored.put_clip(to_clip(index, spot.sketch))
-    for time in 0..(spot.played + spot.held) {
+    expect stored.put_clip(spot.to_clip(index))
+    for time in 0..spot.heard {
       booking = Booking { listener: "ann", clip: "{index}", id: HoldId(time) }
       stored.run_jobs([:hold([booking])])
-      if time < spot.played { stored.run_jobs([:count(booking)]) }
+      if time < spot.heard - spot.held { stored.run_jobs([:count(booking)]) }
     }
   }
 
@@ -195,18 +169,15 @@ fn planned_outcome(spots: [Spot], room: Room) -> Outcome {
   Outcome { frames: planned.filled, most_heard: times.max() else 0 }
 }
 
-// `rival_percent` is the chance of being in each of the three groups.
-fn draw_spots(edit rng: random.Rng, count: Size, rival_percent: Int) -> List<Spot> {
-  List.filled_by(count, _ => Spot {
-    sketch: Sketch {
-      frames: 1 + rng.below(6),
-      is_car: rng.below(100) < rival_percent,
-      is_bank: rng.below(100) < rival_percent,
-      is_loud: rng.below(100) < rival_percent,
-      is_abroad: rng.below(10) == 0,
-    },
-    played: rng.below(6),
-    held: rng.below(2),
+// `rival_percent` is the chance of being in each of three groups.
+fn draw_spots(edit rng: random.Rng, count: Size, rival_percent: Int) -> List<Sketch> {
+  List.filled_by(count, _ => {
+    frames: Length = 1 + rng.below(6)
+    groups = draw_groups(edit rng, 3, rival_percent)
+    is_abroad = rng.below(10) == 0
+    played = rng.below(6)
+    held = rng.below(2)
+    Sketch { frames, groups, heard: played + held, held, is_abroad }
   })
 }
 
@@ -275,31 +246,29 @@ test "with hundreds of clips in one group and a few outside it, no lineup is ful
   others = List.filled_by(rng.below(6), _ => 2 + rng.below(if rng.below(2) == 0 { 5 } else { 120 }))
   room = 30 + rng.below(151)
 
-  var offers = List<Choice>()
+  // The crowd also has seven smaller groups inside it.
+  var spots = List<Sketch>()
   for index, seconds in crowd + others {
-    groups: Names = if index < crowd.size { ["brand-{index % 7}", "ads"] } else { [] }
-    spot = clip("{index}", seconds * frames_per_second, groups)
-    offers.push(Choice { clip: spot, heard: rng.below(3) })
+    groups = if index < crowd.size { group(index % 7) | group(7) } else { 0 }
+    spots.push(Sketch { frames: seconds * frames_per_second, groups, heard: rng.below(3) })
   }
 
-  expect plan_offers(slot(room * frames_per_second), offers).filled
+  expect planned_frames(spots, room * frames_per_second)
     == most_seconds(crowd, others, room) * frames_per_second
 }
 
 // ## Any number of groups, against a model
 
-// A clip that's in one group or none.
-data Entry { frames: Length, group: Int?, heard: Int }
-
-// Clips can be put in order unless one group has two more of them than all the rest. So this keeps
-// each choice as how many clips it has, the most from one group, and their total length.
-fn fullest(entries: [Entry], room: Int) -> Int {
+// Each clip has to be in one group or none. They can be put in order unless one group has two more
+// of them than all the rest. So this keeps each choice as how many clips it has, the most from one
+// group, and their total length.
+fn fullest(spots: [Sketch], room: Int) -> Int {
   var found = Set.of([(0, 0, 0)])
-  for group in Set.of(entries.map(entry => entry.group)) {
-    members = entries.filter(entry => entry.group == group).map(entry => Int(entry.frames))
+  for groups in Set.of(spots.map(spot => spot.groups)) {
+    members = spots.filter(spot => spot.groups == groups).map(spot => Int(spot.frames))
     earlier = found.keys()
     for (count, total) in choices(members, room, members.size) {
-      rivals = if group is none { 0 } else { count }
+      rivals = if groups == 0 { 0 } else { count }
       for (so_far, most, frames) in earlier {
         if frames + total <= room {
           found.add((so_far + count, max(most, rivals), frames + total))
@@ -313,56 +282,41 @@ fn fullest(entries: [Entry], room: Int) -> Int {
 }
 
 // Checks that no lineup is fuller than the plan, or as full and less heard.
-fn check_against_model(entries: [Entry], room: Length) {
-  offers = List.filled_by(entries.size, i => {
-    groups: Names = if entries[i].group is some(group) { ["group-{group}"] } else { [] }
-    Choice { clip: clip("{i}", entries[i].frames, groups), heard: entries[i].heard }
-  })
+fn check_against_model(spots: [Sketch], room: Length) {
+  chosen = plan_sketches(spots, room).map(i => spots[i])
+  filled = chosen.sum(spot => Int(spot.frames))
+  expect filled == fullest(spots, room)
 
-  planned = plan_offers(slot(room), offers)
-  expect planned.filled == fullest(entries, room)
-
-  chosen = offers.filter(offer => planned.clips.any(each => each.label == offer.clip.label))
-  most = chosen.map(offer => offer.heard).max() else return
-  expect fullest(entries.filter(entry => entry.heard < most), room) < planned.filled
-}
-
-// No thirteen of these fit.
-fn draw_length(edit rng: random.Rng, room: Length) -> Length {
-  shortest = room / 13 + 1
-  shortest + rng.below(shortest << rng.below(3))
-}
-
-// The first groups are the likeliest, so that there's often too little to go between their clips.
-fn draw_group(edit rng: random.Rng, group_count: Int) -> Int? {
-  if rng.below(40) == 0 { none } else { rng.below(1 + rng.below(1 + rng.below(group_count))) }
+  most = chosen.map(spot => spot.heard).max() else return
+  expect fullest(spots.filter(spot => spot.heard < most), room) < filled
 }
 
 test "with a dozen clips of any length in a few groups, no lineup is better" (seed: u64) {
   var rng = random.new(seed)
   room: Length = 1 + rng.below(9_000)
-  entries = List.filled_by(7 + rng.below(7), _ => Entry {
-    frames: draw_length(edit rng, room),
-    group: draw_group(edit rng, 5),
+  spots = List.filled_by(7 + rng.below(7), _ => Sketch {
+    frames: draw_frames(edit rng, room),
+    groups: draw_one_group(edit rng, 5, loner_odds: 40),
     heard: rng.below(13),
   })
 
-  check_against_model(entries, room)
+  check_against_model(spots, room)
 }
 
 // The clips have few lengths between them, and each group two, which keeps the model quick.
 test "with up to 300 clips in any number of groups, no lineup is better" (seed: u64) {
   var rng = random.new(seed)
   room: Length = if rng.below(4) == 0 { 9_000 } else { 1 + rng.below(9_000) }
-  palette = List.filled_by(4, _ => draw_length(edit rng, room))
+  palette = List.filled_by(4, _ => draw_frames(edit rng, room))
   group_count = 2 << rng.below(6)
   counts = 1 << rng.below(10)
-  entries = List.filled_by(if rng.below(4) == 0 { 300 } else { rng.below(300) }, _ => {
-    group = draw_group(edit rng, group_count)
-    Entry { frames: palette[((group else 2) + rng.below(2)) % 4], group, heard: rng.below(counts) }
+  spots = List.filled_by(if rng.below(4) == 0 { 300 } else { rng.below(300) }, _ => {
+    groups = draw_one_group(edit rng, group_count, loner_odds: 40)
+    first_length = if groups == 0 { 2 } else { groups.trailing_zeros() }
+    Sketch { frames: palette[(first_length + rng.below(2)) % 4], groups, heard: rng.below(counts) }
   })
 
-  check_against_model(entries, room)
+  check_against_model(spots, room)
 }
 
 // ## Added frames
