@@ -1,16 +1,13 @@
+// Tests of house clips. priority.tests has ordered clips, and added_frames.tests has added frames.
 import random
 import ./clips { Clip }
-import ./samples { Choice, clip, names, plan_offers, slot, slot_after }
+import ./samples { Choice, clip, names, plan_offers, plan_unheard, slot }
 import ./sketches {
-  draw_frames, draw_groups, draw_one_group, group, plan_sketches, planned_frames, Sketch,
+  draw_frames, draw_groups, draw_one_group, draw_room, group, plan_sketches, planned_frames, Sketch,
 }
 import ./state { State }
 import ./tally { Booking, HoldId }
-import ./units { Length, Name, Names }
-
-fn plan_unheard(room: Slot, offered: [Clip]) -> Lineup {
-  plan_offers(room, offered.map(each => Choice { clip: each, heard: 0 }))
-}
+import ./units { Length }
 
 test "it finds an exact fit where the first clip would leave a gap" {
   expect names(plan_unheard(slot(5), [clip("a", 4), clip("b", 3), clip("c", 2)])) == "b c"
@@ -306,7 +303,7 @@ test "with a dozen clips of any length in a few groups, no lineup is better" (se
 // The clips have few lengths between them, and each group two, which keeps the model quick.
 test "with up to 300 clips in any number of groups, no lineup is better" (seed: u64) {
   var rng = random.new(seed)
-  room: Length = if rng.below(4) == 0 { 9_000 } else { 1 + rng.below(9_000) }
+  room = draw_room(edit rng)
   palette = List.filled_by(4, _ => draw_frames(edit rng, room))
   group_count = 2 << rng.below(6)
   counts = 1 << rng.below(10)
@@ -317,87 +314,4 @@ test "with up to 300 clips in any number of groups, no lineup is better" (seed: 
   })
 
   check_against_model(spots, room)
-}
-
-// ## Added frames
-
-test "added frames leave out the clips that have played, even if they've been replaced" {
-  added = slot_after([clip("tea", 5), clip("jam", 1)], 4)
-  expect names(plan_unheard(added, [clip("tea", 4), clip("jam", 1), clip("van", 2)])) == "van"
-}
-
-test "a rival of the last clip needs another before it, though that clip has been removed" {
-  added = slot_after([clip("cab", 1, groups: ["cars"])], 4)
-  van = clip("van", 3, groups: ["cars"])
-  expect names(plan_unheard(added, [van])) == ""
-  expect names(plan_unheard(added, [van, clip("tea", 2)])) == "tea"
-  expect names(plan_unheard(added, [van, clip("tea", 2), clip("yam", 1)])) == "yam van"
-}
-
-test "with no other rivals, the one clip that may come first is found in a large catalog" {
-  groups = Names(List.filled_by(32, i => Name("group-{i}")))
-  rivals = groups.map(group => clip(group, 3_000, groups: [group]))
-  long = List.filled_by(967, i => clip("long-{i}", 95_000))
-  added = slot_after([clip("last", 1, groups)], 96_000)
-  expect plan_unheard(added, rivals + long + [clip("opener", 48_000)]).filled == 96_000
-}
-
-test "a crowd that can't come first doesn't hide the few clips that can, however many fit" {
-  cars = List.filled_by(990, i => clip("car-{i}", 100, groups: ["cars"]))
-  others = List.filled_by(4, i => clip("other-{i}", 100))
-  expect plan_unheard(slot_after(cars[..1], 99_999), cars + others).filled == 800
-}
-
-// ## Ordered clips
-
-fn unheard(spot: Clip, rank: Rank? = none) -> Choice { Choice { clip: spot, heard: 0, rank } }
-
-test "an ordered clip comes first, even if that costs padding" {
-  offers = [unheard(clip("filler", 10)), unheard(clip("promo", 3)), unheard(clip("tea", 6), 9)]
-  expect names(plan_offers(slot(10), offers)) is "tea promo" | "promo tea"
-}
-
-test "an ordered clip can go between two that outrank it, and a house clip only if none can" {
-  cars = spots("car", 2, 4).map(each => unheard(each, 1))
-  sting = unheard(clip("sting", 1))
-  expect names(plan_offers(slot(10), cars + [sting, unheard(clip("tea", 2), 2)])).contains(" tea ")
-  expect names(plan_offers(slot(10), cars + [sting, unheard(clip("tea", 3), 2)]))
-    .contains(" sting ")
-}
-
-test "an ordered rival of the last clip is taken if another clip can go before it" {
-  played = [clip("cab", 1, groups: ["cars"])]
-  offers = [
-    unheard(clip("van", 3, groups: ["cars"]), 1),
-    unheard(clip("tea", 2)),
-    unheard(clip("yam", 4)),
-  ]
-  expect names(plan_offers(slot_after(played, 6), offers)) == "tea van"
-  expect names(plan_offers(slot_after(played, 4), offers)) == "yam"
-}
-
-test "ordered clips are kept apart if just one of their group is a rival of the last clip" {
-  played = [clip("siren", 1, groups: ["loud"])]
-  cars = [clip("cab", 1, groups: ["cars"]), clip("van", 1, groups: ["cars", "loud"])]
-  offers = [unheard(cars[0], 2), unheard(cars[1], 1), unheard(clip("tea", 2))]
-  expect names(plan_offers(slot_after(played, 2), offers)) == "cab"
-  expect names(plan_offers(slot_after(played, 4), offers)) == "cab tea van"
-}
-
-test "the groups of clips that have played don't keep the last of 900 ordered clips out" {
-  played = [clip("tea", 1, groups: ["drinks"]), clip("cab", 1, groups: ["cars"])]
-  offers = [unheard(clip("tea-van", 1, groups: ["cars", "drinks"]), 1), unheard(clip("sting", 1))]
-    + List.filled_by(899, i => unheard(clip("clip-{i}", 2), 2))
-  planned = plan_offers(slot_after(played, 1_799), offers, others: played)
-  expect planned.clips.size == 900 and not names(planned).contains("sting")
-}
-
-test "a break can have every clip that the store holds, with an order for each" {
-  overlaps = each(true, false)
-  offers = List.filled_by(1_000, i => {
-    groups: Names = if overlaps { ["half-{i / 500}", "brand-{i / 10}"] } else { ["half-{i / 500}"] }
-    unheard(clip("clip-{i}", 2, groups), 1)
-  })
-
-  expect plan_offers(slot(2_000), offers).filled == 2_000
 }

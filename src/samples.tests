@@ -30,6 +30,8 @@ pub fn slot_after(played: [Clip], length: Length) -> Slot {
 // An offer, with the clip that it's for.
 pub data Choice { clip: Clip, heard: Int, rank: Rank? = none }
 
+pub fn unheard(spot: Clip, rank: Rank? = none) -> Choice { Choice { clip: spot, heard: 0, rank } }
+
 // The catalog also has the `others`, which aren't offered.
 pub fn plan_offers(room: Slot, choices: [Choice], others: [Clip] = []) -> Lineup {
   offers = List.filled_by(choices.size, i => Offer {
@@ -39,6 +41,10 @@ pub fn plan_offers(room: Slot, choices: [Choice], others: [Clip] = []) -> Lineup
   })
 
   planner.plan(room, offers, Catalog(others + choices.map(choice => choice.clip)))
+}
+
+pub fn plan_unheard(room: Slot, offered: [Clip]) -> Lineup {
+  plan_offers(room, offered.map(each => unheard(each)))
 }
 
 pub fn names(lineup: Lineup) -> Text { lineup.clips.map(each => "{each.label.name}").join(" ") }
