@@ -12,7 +12,8 @@ with scenarios
 
 const token = "0123456789abcdef0123"
 
-// Starts the broker, with a studio that has signed in on the connection "studio".
+// Starts the broker, with two connections that have signed in. "studio" is for the show, and "desk"
+// is for the clips and the orders.
 fn with_broker(scenario: fn()) { with_seats(3, scenario) }
 
 fn with_seats(seats: Int, scenario: fn()) {
@@ -26,10 +27,19 @@ fn with_seats(seats: Int, scenario: fn()) {
       "STUDIO_TOKENS=host:{token}",
     ],
     () => {
-      sign_in("studio")
+      for connection in ["studio", "desk"] { sign_in(connection) }
       scenario()
     },
   )
+}
+
+// Ann listens to a show that has just started.
+fn with_ann_listening(scenario: fn()) {
+  with_broker(() => {
+    listen("ann")
+    start_show()
+    scenario()
+  })
 }
 
 // Sends text on the named connection, which stays open, and returns what comes back soon after.
@@ -46,12 +56,25 @@ fn send_last(connection: Str, text: Str) -> Text {
 
 fn sign_in(connection: Str) { expect send(connection, "STUDIO {token}\n") == "OK\n" }
 
+// A restart leaves the old connection dead.
+fn sign_in_again(connection: Str) {
+  close(connection)
+  sign_in(connection)
+}
+
 fn receive(connection: Str) -> Text { send(connection, "") }
 
 // Connects a listener, on a connection that has its name.
 fn listen(name: Str, region: Str = "uk") { expect send(name, "LISTEN {name} {region}\n") == "OK\n" }
 
-// Every frame in these tests is three bytes, and ends with a newline so that it's easy to read.
+// Connects listeners whose names may be the same, and returns their connections.
+fn gather(names: [Text]) -> List<Text> {
+  devices = List.filled_by(names.size, i => "device-{i}")
+  for i, device in devices { expect send(device, "LISTEN {names[i]} uk\n") == "OK\n" }
+  devices
+}
+
+// Most frames in these tests are three bytes, and end with a newline so that they're easy to read.
 fn start_show(studio: Str = "studio") { expect send(studio, "START 3\n..\n") == "OK\n" }
 
 fn entry(number: Int) -> Text { "ENTRY {number}\ns{number % 10}\n" }
@@ -63,19 +86,49 @@ fn frames(first: Int, last: Int) -> Text {
 // Sends frames, which get no reply.
 fn publish(text: Str) { expect send("studio", text) == "" }
 
-// Sends frames and one marker, which the broker should accept.
-fn cue(text: Str) { expect send("studio", text) == "OK\n" }
+// Sends frames and markers together. The broker should accept each of the markers.
+fn cue(text: Str) {
+  markers = ["START ", "BREAK ", "EXTEND ", "RESUME\n", "END\n"].sum(word => text.count(word))
+  expect send("studio", text) == "OK\n".repeat(markers)
+}
 
 // What a listener has been sent since it last looked, without the frames' headers.
 fn hear(connection: Str) -> Text {
   receive(connection).lines().filter(line => not line.contains(" ")).join(" ")
 }
 
-// Stores a clip whose frames are its name's first letter and a number, as in "t1" and "t2".
-fn store(name: Str, length: Int, limit: Int = 1, regions: Str = "*", groups: Str = "-") {
-  audio = List.filled_by(length, i => "{name[..1]}{i + 1}\n").join("")
-  cue("CLIP {name} {length} 3 {limit} {regions} {groups}\n{audio}")
+// The names of the clips that a listener has started, in order, and its frames of padding.
+data Heard { clips: List<Text> = [], padding: Int = 0 }
+
+// Adds what the listener has been sent since it last looked.
+fn Heard.catch_up(edit self, connection: Str) {
+  for line in receive(connection).lines() {
+    match line.words().list() {
+      ["CLIP", _, _, name, place] if place.starts_with("1/") => @clips.push(name)
+      ["PAD", ..] => @padding += 1
+      else => {}
+    }
+  }
 }
+
+// The clips that a listener has been sent since it last looked, sorted, with "pad" for each frame
+// of padding.
+fn spots_heard(connection: Str) -> Text {
+  var heard = Heard {}
+  heard.catch_up(connection)
+  (heard.clips + List.filled(heard.padding, Text("pad"))).sorted().join(" ")
+}
+
+// Sends a command from the desk, which the broker should accept.
+fn request(command: Str) { expect send("desk", command) == "OK\n" }
+
+// Stores a clip whose frames are its name's first letter and a digit, as in "t1" and "t2".
+fn store(name: Str, length: Int, limit: Int = 9, regions: Str = "*", groups: Str = "-") {
+  audio = List.filled_by(length, i => "{name[..1]}{(i + 1) % 10}\n").join("")
+  request("CLIP {name} {length} 3 {limit} {regions} {groups}\n{audio}")
+}
+
+fn order(words: Str) { request("ORDER {words}\n") }
 
 // Publishes an entry point with this number, and then a whole break.
 fn run_break(number: Int, length: Int) {
@@ -391,10 +444,10 @@ test "a break has to follow a frame of the show" {
 
 test "each listener gets its own region's clips, and they all rejoin the show together" {
   with_broker(() => {
-    store("tea", 2, regions: "uk,ie")
-    store("van", 1)
-    store("wine", 3, regions: "fr")
-    cue("CLIP other-format 1 4 1 * -\nxxx\n")
+    store("tea", 2, limit: 1, regions: "uk,ie")
+    store("van", 1, limit: 1)
+    store("wine", 3, limit: 1, regions: "fr")
+    request("CLIP other-format 1 4 1 * -\nxxx\n")
     listen("ann", "uk")
     listen("bo", "fr")
     start_show()
@@ -420,7 +473,7 @@ test "clips take turns, until their limits are used up" {
 
 test "rivals aren't adjacent, even with padding to spare" {
   with_broker(() => {
-    for name in ["taxi", "van"] { store(name, 1, groups: "cars") }
+    for name in ["taxi", "van"] { store(name, 1, limit: 1, groups: "cars") }
     listen("ann")
     start_show()
     run_break(1, 3)
@@ -430,9 +483,9 @@ test "rivals aren't adjacent, even with padding to spare" {
 
 test "a clip that's cut off doesn't use up its limit" {
   with_broker(() => {
-    store("bank", 1)
-    store("tea", 2)
-    store("van", 1)
+    store("bank", 1, limit: 1)
+    store("tea", 2, limit: 1)
+    store("van", 1, limit: 1)
     listen("ann")
     start_show()
     cue(entry(0) + "BREAK 4\n" + frames(1, 2))
@@ -446,8 +499,7 @@ test "a clip that's cut off doesn't use up its limit" {
 test "connections that share a name share its limits" {
   with_broker(() => {
     store("tea", 1, limit: 2)
-    devices = ["phone", "radio", "car"]
-    for device in devices { expect send(device, "LISTEN ann uk\n") == "OK\n" }
+    devices = gather(["ann", "ann", "ann"])
     start_show()
     simulate(only: [], () => run_break(1, 1))
     expect devices.map(hear).sorted() == ["s1 ..", "s1 t1", "s1 t1"]
@@ -456,9 +508,8 @@ test "connections that share a name share its limits" {
 
 test "a connection that loses its clips to its own name four times gets padding" {
   with_seats(5, () => {
-    for name in ["bank", "cab", "tea", "van", "wine"] { store(name, 1) }
-    devices = List.filled_by(5, i => "device-{i}")
-    for device in devices { expect send(device, "LISTEN ann uk\n") == "OK\n" }
+    for name in ["bank", "cab", "tea", "van", "wine"] { store(name, 1, limit: 1) }
+    devices = gather(List.filled(5, Text("ann")))
     start_show()
     set_disk_fault(:slow(100ms))
     run_break(1, 1)
@@ -469,10 +520,10 @@ test "a connection that loses its clips to its own name four times gets padding"
 
 test "a break is planned again if its clip is withdrawn before its hold is saved" {
   with_ann_listening(() => {
-    add_spot("tea", 2)
+    store("tea", 2)
     run_break(0, 2)
     expect spots_heard("ann") == "tea"
-    add_spot("van", 1)
+    store("van", 1)
 
     // The change is still on its way to the disk as the break is planned.
     set_disk_fault(:slow(800ms))
@@ -486,7 +537,7 @@ test "a break is planned again if its clip is withdrawn before its hold is saved
 
 test "a clip that's just been cut off is held until its return is saved" {
   with_broker(() => {
-    store("tea", 2)
+    store("tea", 2, limit: 1)
     listen("ann")
     start_show()
     cue(entry(0) + "BREAK 2\n" + frames(1, 1))
@@ -498,12 +549,11 @@ test "a clip that's just been cut off is held until its return is saved" {
 
 test "a clip that's removed or replaced during a break plays to its end" {
   with_broker(() => {
-    store("tea", 2)
+    store("tea", 2, limit: 1)
     listen("ann")
-    sign_in("desk")
     start_show()
     cue(entry(1) + "BREAK 2\n" + frames(2, 2))
-    expect send("desk", each("REMOVE tea\n", "CLIP tea 1 3 1 * -\nxx\n")) == "OK\n"
+    request(each("REMOVE tea\n", "CLIP tea 1 3 1 * -\nxx\n"))
     publish(frames(3, 3))
     expect hear("ann") == "s1 t1 t2"
   })
@@ -511,9 +561,9 @@ test "a clip that's removed or replaced during a break plays to its end" {
 
 test "each show gets the clips that have its own frame size" {
   with_broker(() => {
-    cue("CLIP tea 2 1 9 * -\nab")
-    cue("CLIP wide 2 2 9 * -\nwwxx")
-    cue("ORDER wide 5 1 1\n")
+    request("CLIP tea 2 1 9 * -\nab")
+    request("CLIP wide 2 2 9 * -\nwwxx")
+    order("wide 5 1 1")
     listen("ann")
     cue("START 1\n.")
     cue("ENTRY 0\nsBREAK 2\nFRAME 1\nsFRAME 2\ns")
@@ -531,15 +581,14 @@ test "each show gets the clips that have its own frame size" {
 // Bo's region and history are what Ann's were, so only the audio tells his plan from hers.
 test "a clip that's stored again with the same label plays its new audio" {
   with_broker(() => {
-    cue("CLIP tea 2 1 9 * -\nab")
+    request("CLIP tea 2 1 9 * -\nab")
     listen("ann")
     cue("START 1\n.")
     cue("ENTRY 0\nsBREAK 2\nFRAME 1\nsFRAME 2\ns")
     expect receive("ann") == "ENTRY 0 1\nsCLIP 1 1 tea 1/2\naCLIP 2 1 tea 2/2\nb"
     close("ann")
 
-    sign_in("desk")
-    expect send("desk", "CLIP tea 2 1 9 * -\nxy") == "OK\n"
+    request("CLIP tea 2 1 9 * -\nxy")
     listen("bo")
     cue("ENTRY 3\nsBREAK 2\nFRAME 4\nsFRAME 5\ns")
     expect receive("bo") == "ENTRY 3 1\nsCLIP 4 1 tea 1/2\nxCLIP 5 1 tea 2/2\ny"
@@ -549,45 +598,14 @@ test "a clip that's stored again with the same label plays its new audio" {
 
 // ## Sparing listeners a repeat
 
-// Ann listens to a show that has just started.
-fn with_ann_listening(scenario: fn()) {
-  with_broker(() => {
-    listen("ann")
-    sign_in("desk")
-    start_show()
-    scenario()
-  })
-}
-
-// Stores a clip during the show, with a limit that these tests don't reach.
-fn add_spot(name: Str, length: Int, regions: Str = "*", groups: Str = "-") {
-  expect send("desk", "CLIP {name} {length} 3 9 {regions} {groups}\n{"xx\n".repeat(length)}")
-    == "OK\n"
-}
-
-fn add_cab_and_van() {
-  for name in ["cab", "van"] { add_spot(name, 2, groups: "cars") }
-}
-
-// The clips that a listener has been sent since it last looked, sorted, with "pad" for each frame
-// of padding.
-fn spots_heard(connection: Str) -> Text {
-  var spots = List<Text>()
-  for line in receive(connection).lines() {
-    match line.words().list() {
-      ["CLIP", _, _, name, place] if place.starts_with("1/") => spots.push(name)
-      ["PAD", ..] => spots.push("pad")
-      else => {}
-    }
-  }
-
-  spots.sorted().join(" ")
+fn store_cab_and_van() {
+  for name in ["cab", "van"] { store(name, 2, groups: "cars") }
 }
 
 // Ann has heard the tea's clip once, and the next frame's number is 3.
 fn with_tea_heard(scenario: fn()) {
   with_ann_listening(() => {
-    add_spot("tea", 2)
+    store("tea", 2)
     run_break(0, 2)
     expect spots_heard("ann") == "tea"
     scenario()
@@ -596,8 +614,8 @@ fn with_tea_heard(scenario: fn()) {
 
 test "a clip isn't repeated if one that's never been heard fits as well" {
   with_tea_heard(() => {
-    add_cab_and_van()
-    add_spot("wine", 4)
+    store_cab_and_van()
+    store("wine", 4)
     run_break(3, 4)
     expect spots_heard("ann") == "wine"
   })
@@ -605,8 +623,8 @@ test "a clip isn't repeated if one that's never been heard fits as well" {
 
 test "a clip is repeated if the new one would leave padding, or is for another region" {
   with_tea_heard(() => {
-    add_cab_and_van()
-    if each(true, false) { add_spot("wine", 3) } else { add_spot("wine", 4, regions: "fr") }
+    store_cab_and_van()
+    if each(true, false) { store("wine", 3) } else { store("wine", 4, regions: "fr") }
     run_break(3, 4)
     expect spots_heard("ann") is "cab tea" | "tea van"
   })
@@ -616,13 +634,13 @@ test "a clip that's been heard once goes before one that's been heard twice" {
   with_tea_heard(() => {
     run_break(3, 2)
     expect spots_heard("ann") == "tea"
-    expect send("desk", "REMOVE tea\n") == "OK\n"
-    add_cab_and_van()
-    add_spot("wine", 4)
+    request("REMOVE tea\n")
+    store_cab_and_van()
+    store("wine", 4)
     run_break(6, 8)
     expect spots_heard("ann") == "cab van wine"
 
-    add_spot("tea", 2)
+    store("tea", 2)
     run_break(15, 4)
     expect spots_heard("ann") == "wine"
   })
@@ -631,14 +649,14 @@ test "a clip that's been heard once goes before one that's been heard twice" {
 test "each listener is spared its own repeats" {
   with_ann_listening(() => {
     listen("bo", "fr")
-    add_spot("tea", 2, regions: "uk")
-    add_spot("wine", 4, regions: "fr")
+    store("tea", 2, regions: "uk")
+    store("wine", 4, regions: "fr")
     run_break(0, 4)
     expect spots_heard("ann") == "pad pad tea" and spots_heard("bo") == "wine"
 
-    add_spot("tea", 2)
-    add_spot("wine", 4)
-    add_cab_and_van()
+    store("tea", 2)
+    store("wine", 4)
+    store_cab_and_van()
     run_break(5, 4)
     expect spots_heard("ann") == "wine"
     expect spots_heard("bo") is "cab tea" | "tea van"
@@ -647,8 +665,8 @@ test "each listener is spared its own repeats" {
 
 test "a repeat is spared among more than six clips" {
   with_tea_heard(() => {
-    for number in 1..=8 { add_spot("car{number}", 2, groups: "cars") }
-    for name in ["wine", "yarn"] { add_spot(name, 4) }
+    for number in 1..=8 { store("car{number}", 2, groups: "cars") }
+    for name in ["wine", "yarn"] { store(name, 4) }
     run_break(3, 8)
     spots = spots_heard("ann")
     expect not spots.contains("tea") and not spots.contains("pad")
@@ -660,16 +678,13 @@ test "a repeat is spared among more than six clips" {
 
 // Stores thirty bank spots of 15 seconds and thirty car spots of 30. All but the first two of the
 // cars are for `later_car_regions`.
-fn add_banks_and_cars(later_car_regions: Str) {
+fn store_banks_and_cars(later_car_regions: Str) {
   for number in 1..=30 {
-    add_spot("bank{number.zero_pad(2)}", 750, groups: "banks")
+    store("bank{number.zero_pad(2)}", 750, groups: "banks")
     regions = if number <= 2 { "*" } else { later_car_regions }
-    add_spot("car{number.zero_pad(2)}", 1_500, regions, groups: "cars")
+    store("car{number.zero_pad(2)}", 1_500, regions: regions, groups: "cars")
   }
 }
-
-// The names of a listener's clips, in order, and its frames of padding.
-data Heard { clips: List<Text> = [], padding: Int = 0 }
 
 fn Heard.kinds(self) -> Text { @clips.map(name => name[..name.size - 2]).join(" ") }
 
@@ -680,15 +695,7 @@ fn hear_long_break(number: Int, listeners: [Text]) -> List<Heard> {
   var all = listeners.map(_ => Heard {})
   for done in 0..6_000 by 500 {
     publish(frames(number + done + 1, number + done + 500))
-    for index, listener in listeners {
-      for line in receive(listener).lines() {
-        match line.words().list() {
-          ["CLIP", _, _, name, place] if place.starts_with("1/") => all[index].clips.push(name)
-          ["PAD", ..] => all[index].padding += 1
-          else => {}
-        }
-      }
-    }
+    for index, listener in listeners { all[index].catch_up(listener) }
   }
 
   all
@@ -696,7 +703,7 @@ fn hear_long_break(number: Int, listeners: [Text]) -> List<Heard> {
 
 test "two large groups fill a break, and then fill the next with other clips" {
   with_ann_listening(() => {
-    add_banks_and_cars(later_car_regions: "*")
+    store_banks_and_cars(later_car_regions: "*")
     first = hear_long_break(0, ["ann"])[0]
     expect first.kinds() == "car bank car bank car" and first.padding == 0
 
@@ -708,7 +715,7 @@ test "two large groups fill a break, and then fill the next with other clips" {
 test "each region's break is as full as its own clips can make it" {
   with_ann_listening(() => {
     listen("bo", "fr")
-    add_banks_and_cars(later_car_regions: "fr")
+    store_banks_and_cars(later_car_regions: "fr")
     [ann, bo] = hear_long_break(0, ["ann", "bo"]) else panic("there are two listeners")
     expect ann.kinds() == "bank car bank car bank" and ann.padding == 750
     expect ann.clips.has("car01") and ann.clips.has("car02")
@@ -741,9 +748,9 @@ fn reconnect() {
 // Ann has heard all of the bank's clip and half of the tea's, with the van's still to come.
 fn with_break_half_done(scenario: fn()) {
   with_broker(() => {
-    store("bank", 1)
-    store("tea", 2)
-    store("van", 1)
+    store("bank", 1, limit: 1)
+    store("tea", 2, limit: 1)
+    store("van", 1, limit: 1)
     listen("ann")
     start_show()
     cue(entry(0) + "BREAK 4\n" + frames(1, 2))
@@ -762,24 +769,28 @@ test "a clip counts once its last frame is sent" {
 
 type Interruption = resume | end | studio_leaves | listener_leaves | shutdown
 
+// Ends Ann's break early, and gives the broker time to notice.
+fn cut_short(how: Interruption, next_frame: Int) {
+  match how {
+    :resume => cue("RESUME\n" + entry(next_frame))
+    :end => cue("END\n")
+    :studio_leaves => close("studio")
+    :listener_leaves => close("ann")
+    :shutdown => {
+      send_sigterm()
+      start([])
+    }
+  }
+
+  wait(100ms)
+}
+
 test "however a break is cut short, only its finished clips count" {
   with_break_half_done(() => {
-    match each(Interruption.all) {
-      :resume => cue("RESUME\n" + entry(3))
-      :end => cue("END\n")
-      :studio_leaves => close("studio")
-      :listener_leaves => {
-        close("ann")
-        wait(100ms)
-        publish(frames(3, 4))
-      }
-      :shutdown => {
-        send_sigterm()
-        start([])
-      }
-    }
+    how = each(Interruption.all)
+    cut_short(how, next_frame: 3)
+    if how is :listener_leaves { publish(frames(3, 4)) }
 
-    wait(100ms)
     expect ["bank", "tea", "van"].map(name => plays("{name} ann")) == ["1 0", "0 0", "0 0"]
     reconnect()
     run_break(1, 4)
@@ -789,7 +800,7 @@ test "however a break is cut short, only its finished clips count" {
 
 test "a listener that closes its sending side gives up its holds and its seat" {
   with_seats(1, () => {
-    cue("CLIP tea 2 1 9 * -\nab")
+    request("CLIP tea 2 1 9 * -\nab")
     ann = net.connect("127.0.0.1", scenarios.port)
     expect Net.write(ann, "LISTEN ann uk\n") is :sent
     wait(100ms)
@@ -846,7 +857,7 @@ test "a shutdown saves the plays that are still waiting for a slow disk" {
 
 test "if the disk is full or slow, the break is padded and the show goes on" {
   with_broker(() => {
-    store("tea", 1)
+    store("tea", 1, limit: 1)
     listen("ann")
     start_show()
     set_disk_fault(if each(true, false) { :full } else { :slow(5s) })
@@ -868,9 +879,8 @@ test "if the disk is full or slow, the break is padded and the show goes on" {
 // Starts a break for several connections with one name, and returns the longest that any of them
 // waits for its first frame. They all want the same clip, so all but one are planned again.
 fn longest_wait(connections: Size, sync_time: Duration) -> Duration {
-  for name in ["bank", "cab", "tea", "van", "wine"] { store(name, 1) }
-  devices = List.filled_by(connections, i => "device-{i}")
-  for device in devices { expect send(device, "LISTEN ann uk\n") == "OK\n" }
+  for name in ["bank", "cab", "tea", "van", "wine"] { store(name, 1, limit: 1) }
+  devices = gather(List.filled(connections, Text("ann")))
   start_show()
   set_disk_fault(:slow(sync_time))
   started = checkpoint().at
@@ -896,7 +906,7 @@ test "however slow the disk and however often it's planned, a break starts withi
 // Starts a break of this many one-frame clips, and keeps the broker from running for a while, as a
 // busy processor does. Returns whether Ann gets them.
 fn gets_clips(count: Int, sync_time: Duration, held_up: Duration, times: Int) -> Bool {
-  for n in 0..count { add_spot("c{n}", 1) }
+  for n in 0..count { store("c{n}", 1) }
   set_disk_fault(:slow(sync_time))
   cue(entry(0) + "BREAK {count}\n" + frames(1, 1))
   for _ in 0..times {
@@ -906,8 +916,8 @@ fn gets_clips(count: Int, sync_time: Duration, held_up: Duration, times: Int) ->
 
   wait(2200ms)
   heard = hear("ann")
-  expect heard is "s0 xx" | "s0 .."
-  heard == "s0 xx"
+  expect heard is "s0 c1" | "s0 .."
+  heard == "s0 c1"
 }
 
 test "however long the broker is held up, only a slow disk costs a short lineup its clips" {
@@ -959,18 +969,31 @@ fn publish_after(marker: Str, devices: [Text]) -> List<Reception> {
   heard
 }
 
+// A broker that was paused sends its frames late.
+fn receive_late(connection: Str) -> Text {
+  write_bytes_until(connection, "", 10s, _ => false).bytes().utf8_lossy()
+}
+
+// Adds whatever else comes for each device, and disconnects it.
+fn hear_out(edit heard: [Reception], devices: [Text]) {
+  for index, device in devices {
+    heard[index].text += receive_late(device)
+    close(device)
+  }
+}
+
 fn publish_tea_break() -> Reception { publish_break(2, ["ann"])[0] }
 
-// Checks the rules around a break that `first_break` publishes with faults.
-fn check_limit_and_count(first_break: fn() -> Reception) {
+// Checks the rules around a break that `first_break` publishes with faults. Returns whether a clip
+// was counted but never read.
+fn check_limit_and_count(first_break: fn() -> Reception) -> ignorable Bool {
+  var has_unread_play = false
   with_broker(() => {
-    store("tea", 2)
+    store("tea", 2, limit: 1)
     listen("ann")
     start_show()
     var first = first_break()
-
-    // A broker that was paused sends its frames late.
-    first.text += write_bytes_until("ann", "", 10s, _ => false).bytes().utf8_lossy()
+    first.text += receive_late("ann")
 
     reconnect()
     run_break(1, 2)
@@ -978,7 +1001,10 @@ fn check_limit_and_count(first_break: fn() -> Reception) {
     expect times_heard <= 1
     may_have_been_sent = times_heard == 1 or first.may_have_lost_end("tea", 2)
     expect plays("tea") == "0" or (plays("tea") == "1" and may_have_been_sent)
+    has_unread_play = plays("tea") == "1" and times_heard == 0
   })
+
+  has_unread_play
 }
 
 // This runs many times, each with a crash, a power loss or a disk fault at a different point.
@@ -986,33 +1012,32 @@ test "whatever fails, the limit holds and only whole clips count" {
   check_limit_and_count(() => simulate(() => publish_tea_break()))
 }
 
+// Any change to a scene's steps can move a replay's faults, so each of these expects the case that
+// it's for. To find that case again, have the test above refuse it, and run that with `--for`.
 test "a clip that's sent late, after the broker was paused, counts once" {
   pause = "random_fault(step, 1), random_fault(step, 6), order(3225557824), dice(537954)"
-  check_limit_and_count(() => simulate(replay: pause, () => publish_tea_break()))
+  check_limit_and_count(() => {
+    in_time = simulate(replay: pause, () => publish_tea_break())
+    expect in_time.text == ""
+    in_time
+  })
 }
 
 test "a clip that's sent just before a power cut counts once, though it's never read" {
-  cut = "random_fault(step, 1), random_fault(step, 3), random_fault(step, 4), random_fault(step, 5), order(3889689824), dice(703987)"
-  check_limit_and_count(() => simulate(replay: cut, () => publish_tea_break()))
+  cut = "random_fault(step, 1), random_fault(step, 3), order(4246051648), dice(524642)"
+  expect check_limit_and_count(() => simulate(replay: cut, () => publish_tea_break()))
 }
 
-const ann_devices: List<Text> = ["ann", "radio"]
-
-fn publish_to_devices() -> List<Reception> { publish_break(3, ann_devices) }
-
-// Checks the rules around a break that `first_break` publishes with faults.
-fn check_shared_limits(first_break: fn() -> List<Reception>) {
+// The same, for two connections with one name.
+fn check_shared_limits(first_break: fn([Text]) -> List<Reception>) -> ignorable Bool {
+  var has_unread_play = false
   with_broker(() => {
     store("bank", 1, limit: 2)
-    store("tea", 2)
-    for device in ann_devices { expect send(device, "LISTEN ann uk\n") == "OK\n" }
+    store("tea", 2, limit: 1)
+    devices = gather(["ann", "ann"])
     start_show()
-    var heard = first_break()
-    for index, device in ann_devices {
-      heard[index].text += write_bytes_until(device, "", 10s, _ => false).bytes().utf8_lossy()
-    }
-
-    close("radio")
+    var heard = first_break(devices)
+    hear_out(edit heard, devices)
     reconnect()
     run_break(1, 3)
     heard.push(Reception { text: receive("ann") })
@@ -1026,23 +1051,23 @@ fn check_shared_limits(first_break: fn() -> List<Reception>) {
       expect times_heard <= played + held <= limit
       expect played <= times_heard + maybe_unread
       expect plays(clip) == "{played}"
+      if played > times_heard { has_unread_play = true }
     }
   })
+
+  has_unread_play
 }
 
 test "whatever fails, two connections with one name keep to its limits between them" {
-  check_shared_limits(() => simulate(() => publish_to_devices()))
+  check_shared_limits(devices => simulate(() => publish_break(3, devices)))
 }
 
 test "a power cut may stop one of a name's connections from reading a clip that counts" {
-  cut = "random_fault(step, 1), random_fault(step, 2), random_fault(step, 3), order(4256277824), dice(795634)"
-  check_shared_limits(() => simulate(replay: cut, () => publish_to_devices()))
+  cut = "random_fault(step, 1), random_fault(step, 2), random_fault(step, 5), random_fault(step, 6), random_fault(step, 9), order(4066293472), dice(211267)"
+  expect check_shared_limits(devices => simulate(replay: cut, () => publish_break(3, devices)))
 }
 
 // ## Orders
-
-// Makes an order during the show.
-fn order(words: Str) { expect send("desk", "ORDER {words}\n") == "OK\n" }
 
 fn list_orders() -> Text { send("desk", "ORDERS\n") }
 
@@ -1054,7 +1079,7 @@ test "orders can be listed, replaced and canceled, and survive a power failure" 
 
     power_loss()
     start([])
-    sign_in("desk")
+    sign_in_again("desk")
     expect list_orders() == "OK 2\nale 0 1 1 0 0\ntea 1000000000 1000000000 9 0 0\n"
   })
 }
@@ -1095,7 +1120,6 @@ test "the studio is told if a change to the orders wasn't saved" {
 
 test "an order shows its clip's plays and holds, with those from before it" {
   with_break_half_done(() => {
-    sign_in("desk")
     for name in ["bank", "tea"] { order("{name} 5 1 1") }
     expect list_orders() == "OK 2\nbank 5 1 1 1 0\ntea 5 1 1 0 1\n"
     cue("RESUME\n" + entry(3))
@@ -1117,18 +1141,18 @@ const silence = "pad pad pad pad pad"
 test "a finished order's clip doesn't play until the order is canceled or raised" {
   with_ann_listening(() => {
     var number = 0
-    add_spot("tea", 5)
+    store("tea", 5)
     expect next_break(edit number) == "tea"
     order("tea 1 9 1")
     order("jam 5 1 2")
     expect list_orders() == "OK 2\njam 5 1 2 0 0\ntea 1 9 1 1 0\n"
     expect next_break(edit number) == silence
 
-    expect send("desk", "REMOVE tea\n") == "OK\n"
-    add_spot("tea", 5)
+    request("REMOVE tea\n")
+    store("tea", 5)
     expect next_break(edit number) == silence
 
-    expect send("desk", "CANCEL tea\n") == "OK\n"
+    request("CANCEL tea\n")
     expect next_break(edit number) == "tea"
     expect send("desk", "CANCEL tea\n") == "ERR missing\n"
 
@@ -1137,21 +1161,14 @@ test "a finished order's clip doesn't play until the order is canceled or raised
   })
 }
 
-// Connects listeners with these names, and returns their connections.
-fn gather(names: [Text]) -> List<Text> {
-  devices = List.filled_by(names.size, i => "device-{i}")
-  for i, device in devices { expect send(device, "LISTEN {names[i]} uk\n") == "OK\n" }
-  devices
-}
-
 test "however many orders run out in a break, all their plays go out and nobody is padded" {
   with_seats(9, () => {
     for name in ["a", "b", "c", "d", "e", "f"] {
-      store(name, 1)
-      cue("ORDER {name} 1 1 1\n")
+      store(name, 1, limit: 1)
+      order("{name} 1 1 1")
     }
 
-    store("promo", 1)
+    store("promo", 1, limit: 1)
     devices = gather(List.filled_by(9, i => "fan-{i}"))
     start_show()
     simulate(only: [], () => run_break(1, 1))
@@ -1162,7 +1179,7 @@ test "however many orders run out in a break, all their plays go out and nobody 
 test "a name's second connection doesn't keep a play that it can't have from someone else" {
   with_broker(() => {
     store("tea", 1, limit: 1)
-    cue("ORDER tea 2 9 1\n")
+    order("tea 2 9 1")
     devices = gather(["ann", "ann", "bo"])
     start_show()
     simulate(only: [], () => run_break(1, 1))
@@ -1173,11 +1190,11 @@ test "a name's second connection doesn't keep a play that it can't have from som
 
 test "a play that's given back is free for a later break" {
   with_ann_listening(() => {
-    add_spot("tea", 5)
+    store("tea", 5)
     order("tea 1 9 1")
     cue(entry(0) + "BREAK 5\n" + frames(1, 2))
     cue("RESUME\n" + entry(3))
-    expect hear("ann") == "s0 xx xx s3"
+    expect hear("ann") == "s0 t1 t2 s3"
 
     var number = 4
     expect next_break(edit number) == "tea" and next_break(edit number) == silence
@@ -1186,10 +1203,9 @@ test "a play that's given back is free for a later break" {
 
 test "a break that comes before a listener's first entry point takes none of an order's plays" {
   with_broker(() => {
-    cue("CLIP tea 2 1 9 * -\nab")
-    cue("ORDER tea 1 1 1\n")
+    request("CLIP tea 2 1 9 * -\nab")
+    order("tea 1 1 1")
     listen("ann")
-    sign_in("desk")
     cue("START 1\n.")
     cue("FRAME 0\nsBREAK 2\nENTRY 1\ns")
     expect receive("ann") == "" and list_orders() == "OK 1\ntea 1 1 1 0 0\n"
@@ -1202,7 +1218,7 @@ test "a break that comes before a listener's first entry point takes none of an 
 
 test "a break that's planned as an order is lowered keeps to the new total" {
   with_ann_listening(() => {
-    for name in ["ale", "promo"] { add_spot(name, 2) }
+    for name in ["ale", "promo"] { store(name, 2) }
     order("ale 9 9 1")
 
     // The change is still on its way to the disk as the break is planned.
@@ -1234,8 +1250,8 @@ test "plays from before an order count in their own show, and not in the next" {
 
 test "connections that share a name share its plays for the show" {
   with_seats(6, () => {
-    for name in ["ale", "promo"] { store(name, 1, limit: 9) }
-    cue("ORDER ale 100 2 1\n")
+    for name in ["ale", "promo"] { store(name, 1) }
+    order("ale 100 2 1")
     devices = gather(List.filled(6, Text("ann")))
     start_show()
     simulate(only: [], () => {
@@ -1251,27 +1267,27 @@ test "connections that share a name share its plays for the show" {
 test "a listener that's still in the last show keeps to each show's own count" {
   with_broker(() => {
     audio = "x".repeat(1023) + "\n"
-    cue("CLIP tea 1 1024 9 * -\n{audio}")
-    cue("ORDER tea 100 2 1\n")
-    for device in ["ann", "bo"] { expect send(device, "LISTEN ann uk\n") == "OK\n" }
+    request("CLIP tea 1 1024 9 * -\n{audio}")
+    order("tea 100 2 1")
+    [slow, quick] = gather(["ann", "ann"]) else panic("there are two connections")
     cue("START 1024\n{audio}")
     publish("ENTRY 0\n{audio}")
-    expect receive("bo") == "ENTRY 0 1024\n{audio}"
+    expect receive(quick) == "ENTRY 0 1024\n{audio}"
 
     // Ann's first connection stops reading, and her second goes on into the next show.
-    expect publish_large(1, 100) == 100
+    expect publish_large(1, 100, quick) == 100
     breaks =
       List.filled_by(3, i => "BREAK 1\nFRAME {101 + 2 * i}\n{audio}ENTRY {102 + 2 * i}\n{audio}")
     in_first_show = each(1, 3)
     for text in breaks[..in_first_show] { cue(text) }
-    expect receive("bo").count("tea 1/1") == min(in_first_show, 2)
+    expect receive(quick).count("tea 1/1") == min(in_first_show, 2)
 
     cue("END\n")
     cue("START 1024\n{audio}ENTRY 100\n{audio}")
     cue(breaks[0])
-    expect receive("bo").count("tea 1/1") == 1
+    expect receive(quick).count("tea 1/1") == 1
 
-    (first_show, second_show) = receive("ann").cut_text("END\n")
+    (first_show, second_show) = receive(slow).cut_text("END\n")
     expect first_show.count("tea 1/1") == 2 - min(in_first_show, 2)
     expect second_show?.count("tea 1/1") == 1
   })
@@ -1297,16 +1313,12 @@ test "a long show remembers its plays, after the last show is forgotten" {
 // Ann's two connections and Bo all want the clip, in a break with faults and then in a new show.
 test "whatever fails, a clip keeps to its order" {
   with_broker(() => {
-    store("tea", 2, limit: 9)
-    cue("ORDER tea 3 1 1\n")
+    store("tea", 2)
+    order("tea 3 1 1")
     devices = gather(["ann", "ann", "bo"])
     start_show()
     var heard = simulate(() => publish_break(2, devices))
-    for index, device in devices {
-      heard[index].text += write_bytes_until(device, "", 10s, _ => false).bytes().utf8_lossy()
-      close(device)
-    }
-
+    hear_out(edit heard, devices)
     expect (heard[0].text + heard[1].text).count("tea 2/2") <= 1
 
     reconnect()
@@ -1314,7 +1326,7 @@ test "whatever fails, a clip keeps to its order" {
     run_break(1, 2)
     times_heard =
       (heard.map(got => got.text) + ["ann", "bo"].map(receive)).sum(text => text.count("tea 2/2"))
-    sign_in("desk")
+    sign_in_again("desk")
     [.., played, held] =
       list_orders().words().filter_map(word => word.to_int()) else panic("there's an order")
     expect times_heard <= played + held <= 3
@@ -1326,7 +1338,7 @@ test "whatever fails, a clip keeps to its order" {
 test "an order puts its clip in the break, at the cost of some padding" {
   with_ann_listening(() => {
     var number = 0
-    for (name, length) in [("filler", 10), ("promo", 3), ("tea", 6)] { add_spot(name, length) }
+    for (name, length) in [("filler", 10), ("promo", 3), ("tea", 6)] { store(name, length) }
     expect next_break(edit number, 10) == "filler"
     order("tea 100 9 1")
     expect next_break(edit number, 10) == "pad promo tea"
@@ -1337,7 +1349,7 @@ test "an order puts its clip in the break, at the cost of some padding" {
 test "ordered clips go by rank, then the least heard, and then by name" {
   with_ann_listening(() => {
     var number = 0
-    for name in ["ale", "jam", "tea"] { add_spot(name, 5) }
+    for name in ["ale", "jam", "tea"] { store(name, 5) }
     for words in ["ale 100 9 2", "jam 100 9 2", "tea 100 9 1"] { order(words) }
     for expected in ["ale tea", "jam tea", "ale tea"] {
       expect next_break(edit number, 10) == expected
@@ -1348,12 +1360,12 @@ test "ordered clips go by rank, then the least heard, and then by name" {
 test "two ordered rivals both play if another clip can go between them" {
   with_ann_listening(() => {
     for name in ["car1", "car2"] {
-      add_spot(name, 4, groups: "cars")
+      store(name, 4, groups: "cars")
       order("{name} 100 9 1")
     }
 
-    add_spot("promo", 6)
-    add_spot("sting", 1)
+    store("promo", 6)
+    store("sting", 1)
     run_break(0, 10)
     heard = receive("ann")
     expect heard.contains("CLIP 5 3 sting 1/1") and heard.ends_with("PAD 10 3\n..\n")
@@ -1366,9 +1378,9 @@ test "two ordered rivals both play if another clip can go between them" {
 
 test "an order's plays for a show span connections, and leave out a clip that's cut off" {
   with_broker(() => {
-    store("promo", 5, limit: 9)
+    store("promo", 5)
     store("tea", 5, limit: 2)
-    cue("ORDER tea 100 1 1\n")
+    order("tea 100 1 1")
     listen("ann")
     start_show()
     cue(entry(0) + "BREAK 5\n" + frames(1, 2))
@@ -1390,8 +1402,8 @@ test "an order's plays for a show span connections, and leave out a clip that's 
 
 test "holds that a crash left use up an order's total" {
   with_broker(() => {
-    for name in ["promo", "tea"] { store(name, 5, limit: 9) }
-    cue("ORDER tea 3 9 1\n")
+    for name in ["promo", "tea"] { store(name, 5) }
+    order("tea 3 9 1")
     for name in ["ann", "bo"] { listen(name) }
     start_show()
     cue(entry(0) + "BREAK 5\n" + frames(1, 2))
@@ -1399,7 +1411,7 @@ test "holds that a crash left use up an order's total" {
 
     if each(true, false) { kill() } else { power_loss() }
     start([])
-    sign_in("desk")
+    sign_in_again("desk")
     expect list_orders() == "OK 1\ntea 3 9 1 0 2\n"
 
     reconnect()
@@ -1413,30 +1425,20 @@ test "holds that a crash left use up an order's total" {
 
 // ## Extending a break
 
-// Ann listens to a show that has just sent `ENTRY 0`, and these clips are stored.
-fn with_clips(clips: [(Text, Int)], scenario: fn()) {
-  with_broker(() => {
-    for (name, length) in clips { store(name, length, limit: 9) }
-    listen("ann")
-    sign_in("desk")
-    start_show()
-    publish(entry(0))
-    expect hear("ann") == "s0"
-    scenario()
-  })
-}
-
-// Sends frames and several markers at once, which the broker should accept.
-fn cues(parts: [Text]) {
-  expect send("studio", parts.join(""))
-    == "OK\n".repeat(parts.count(text => not text.contains("\ns")))
+// Publishes `ENTRY 0`, after which a break may start.
+fn let_ann_enter() {
+  publish(entry(0))
+  expect hear("ann") == "s0"
 }
 
 test "added frames get more clips and padding, and a newcomer hears none of them" {
-  with_clips([("jam", 3), ("tea", 5)], () => {
-    cues(["BREAK 5\n", frames(1, 2)])
+  with_ann_listening(() => {
+    store("jam", 3)
+    store("tea", 5)
+    let_ann_enter()
+    cue("BREAK 5\n" + frames(1, 2))
     listen("bo")
-    cues(["EXTEND 4\n", frames(3, 9), entry(10)])
+    cue("EXTEND 4\n" + frames(3, 9) + entry(10))
     heard = receive("ann")
     expect heard.starts_with("CLIP 1 3 tea 1/5\nt1\n")
     expect heard.ends_with(
@@ -1449,34 +1451,43 @@ test "added frames get more clips and padding, and a newcomer hears none of them
 }
 
 test "a break can be extended after its last frame, and again, and no clip comes twice" {
-  with_clips([("jam", 3), ("tea", 4)], () => {
-    cues([
-      "BREAK 5\n",
-      frames(1, 5),
-      "EXTEND 3\n",
-      frames(6, 8),
-      "EXTEND 4\n",
-      frames(9, 12),
-      entry(13),
-    ])
+  with_ann_listening(() => {
+    store("jam", 3)
+    store("tea", 4)
+    let_ann_enter()
+    cue(
+      "BREAK 5\n"
+        + frames(1, 5)
+        + "EXTEND 3\n"
+        + frames(6, 8)
+        + "EXTEND 4\n"
+        + frames(9, 12)
+        + entry(13)
+    )
     expect hear("ann") == "t1 t2 t3 t4 .. j1 j2 j3 .. .. .. .. s3"
   })
 }
 
 test "extensions add up until the first added frame comes" {
-  with_clips([("promo", 2), ("tea", 6)], () => {
-    cues(["BREAK 2\n", "EXTEND 3\n", frames(1, 1), "EXTEND 3\n", frames(2, 8), entry(9)])
+  with_ann_listening(() => {
+    store("promo", 2)
+    store("tea", 6)
+    let_ann_enter()
+    cue("BREAK 2\n" + "EXTEND 3\n" + frames(1, 1) + "EXTEND 3\n" + frames(2, 8) + entry(9))
     expect hear("ann") == "p1 p2 t1 t2 t3 t4 t5 t6 s9"
   })
 }
 
 test "resuming ends the whole break, with all that was added" {
-  with_clips([("jam", 3), ("tea", 5)], () => {
-    cues(["BREAK 5\n", "EXTEND 3\n", frames(1, 7), "RESUME\n", entry(8)])
+  with_ann_listening(() => {
+    store("jam", 3)
+    store("tea", 5)
+    let_ann_enter()
+    cue("BREAK 5\n" + "EXTEND 3\n" + frames(1, 7) + "RESUME\n" + entry(8))
     expect hear("ann") == "t1 t2 t3 t4 t5 j1 j2 s8"
     expect plays("tea ann") == "1 0" and plays("jam ann") == "0 0"
 
-    cues(["BREAK 5\n", "EXTEND 3\n", frames(9, 10), "RESUME\n", frames(11, 17)])
+    cue("BREAK 5\n" + "EXTEND 3\n" + frames(9, 10) + "RESUME\n" + frames(11, 17))
     expect hear("ann") == "t1 t2 s1 s2 s3 s4 s5 s6 s7"
     expect plays("tea ann") == "1 0" and plays("jam ann") == "0 0"
   })
@@ -1484,11 +1495,10 @@ test "resuming ends the whole break, with all that was added" {
 
 test "added frames get the orders as they are when the first of them comes" {
   with_broker(() => {
-    for (name, length) in [("jam", 4), ("promo", 5), ("tea", 3)] { store(name, length, limit: 9) }
+    for (name, length) in [("jam", 4), ("promo", 5), ("tea", 3)] { store(name, length) }
     for name in ["ann", "bo"] { listen(name) }
-    sign_in("desk")
     start_show()
-    cues([entry(0), "BREAK 5\n", frames(1, 1), "EXTEND 4\n"])
+    cue(entry(0) + "BREAK 5\n" + frames(1, 1) + "EXTEND 4\n")
     order("tea 1 1 1")
     simulate(only: [], () => publish(frames(2, 9)))
     expect ["ann", "bo"].map(hear).sorted()
@@ -1498,13 +1508,14 @@ test "added frames get the orders as they are when the first of them comes" {
 }
 
 test "an extension is refused with no break, or if the break would be too long" {
-  with_clips([], () => {
+  with_ann_listening(() => {
+    let_ann_enter()
     expect send("studio", "EXTEND 5\n") == "ERR no_break\n"
-    cues(["BREAK 1\n", frames(1, 2)])
+    cue("BREAK 1\n" + frames(1, 2))
     expect hear("ann") == ".. s2"
     expect send("studio", "EXTEND 5\n") == "ERR no_break\n"
 
-    cues(["BREAK 99999\n", frames(3, 3), "EXTEND 1\n"])
+    cue("BREAK 99999\n" + frames(3, 3) + "EXTEND 1\n")
     expect send("studio", "EXTEND 1\nBREAK 5\n") == "ERR too_long\nERR too_soon\n"
     expect send("studio", "RESUME\nEXTEND 5\n") == "OK\nERR no_break\n"
     expect send_last("studio", "EXTEND 0\n") == "ERR syntax\n"
@@ -1513,7 +1524,8 @@ test "an extension is refused with no break, or if the break would be too long" 
 }
 
 test "a bad extension closes the connection, as does any that's off the air" {
-  with_clips([], () => {
+  with_ann_listening(() => {
+    let_ann_enter()
     cue("BREAK 5\n")
     expect send_last(each("desk", "ann", "stranger"), "EXTEND 1\n") == "ERR syntax\n"
     expect send_last("studio", "EXTEND{each("", " 100001", " -1", " x", " 1 1")}\n")
@@ -1523,49 +1535,44 @@ test "a bad extension closes the connection, as does any that's off the air" {
 
 test "padding doesn't part a rival from the last clip before the added frames, but a clip does" {
   with_ann_listening(() => {
-    add_cab_and_van()
+    store_cab_and_van()
     length = each(2, 3)
     run_break(0, length)
     expect spots_heard("ann").starts_with("cab")
 
     // The van's clip is still a rival of what Ann heard.
-    expect send("desk", each("REMOVE cab\n", "CLIP cab 2 3 9 * -\nxx\nxx\n")) == "OK\n"
-    cues(["EXTEND 2\n", frames(length + 1, length + 2)])
+    request(each("REMOVE cab\n", "CLIP cab 2 3 9 * -\nxx\nxx\n"))
+    cue("EXTEND 2\n" + frames(length + 1, length + 2))
     expect spots_heard("ann") == "pad pad"
 
-    add_spot("tea", 1)
-    cues(["EXTEND 3\n", frames(length + 3, length + 5)])
+    store("tea", 1)
+    cue("EXTEND 3\n" + frames(length + 3, length + 5))
     heard = receive("ann")
-    expect heard.starts_with("CLIP {length + 3} 3 tea 1/1\n") and heard.ends_with("van 2/2\nxx\n")
+    expect heard.starts_with("CLIP {length + 3} 3 tea 1/1\n") and heard.ends_with("van 2/2\nv2\n")
   })
 }
 
 test "added frames hold nothing until the first of them comes, and only whole clips count" {
-  with_clips([("jam", 2), ("tea", 3)], () => {
-    cues(["BREAK 3\n", "EXTEND 2\n", frames(1, 3)])
+  with_ann_listening(() => {
+    store("jam", 2)
+    store("tea", 3)
+    let_ann_enter()
+    cue("BREAK 3\n" + "EXTEND 2\n" + frames(1, 3))
     expect plays("jam ann") == "0 0"
     publish(frames(4, 4))
     expect hear("ann") == "t1 t2 t3 j1" and plays("jam ann") == "0 1"
 
-    match each(Interruption.all) {
-      :resume => cue("RESUME\n" + entry(5))
-      :end => cue("END\n")
-      :studio_leaves => close("studio")
-      :listener_leaves => close("ann")
-      :shutdown => {
-        send_sigterm()
-        start([])
-      }
-    }
-
-    wait(100ms)
+    cut_short(each(Interruption.all), next_frame: 5)
     expect plays("tea ann") == "1 0" and plays("jam ann") == "0 0"
   })
 }
 
 test "if the disk fails, added frames are padded, and later ones still get the clip" {
-  with_clips([("jam", 2), ("tea", 3)], () => {
-    cues(["BREAK 3\n", frames(1, 3), "EXTEND 2\n"])
+  with_ann_listening(() => {
+    store("jam", 2)
+    store("tea", 3)
+    let_ann_enter()
+    cue("BREAK 3\n" + frames(1, 3) + "EXTEND 2\n")
     set_disk_fault(if each(true, false) { :full } else { :slow(5s) })
     publish(frames(4, 5))
     wait(2s)
@@ -1573,25 +1580,28 @@ test "if the disk fails, added frames are padded, and later ones still get the c
 
     set_disk_fault(:ok)
     wait(10s)
-    cues(["EXTEND 2\n", frames(6, 7), entry(8)])
+    cue("EXTEND 2\n" + frames(6, 7) + entry(8))
     expect hear("ann") == "j1 j2 s8" and plays("jam ann") == "1 0"
   })
 }
 
 test "whatever fails in added frames, the limit holds and only whole clips count" {
   check_limit_and_count(() => {
-    cues([entry(0), "BREAK 1\n", frames(1, 1)])
+    cue(entry(0) + "BREAK 1\n" + frames(1, 1))
     simulate(() => publish_after("EXTEND 2\n", ["ann"])[0])
   })
 }
 
 test "a break that's extended at every frame keeps a listener that's behind in step" {
-  with_clips([("jam", 1), ("tea", 1)], () => {
+  with_ann_listening(() => {
+    store("jam", 1)
+    store("tea", 1)
+    let_ann_enter()
     set_disk_fault(:slow(500ms))
     count = feed.max_events - 10
-    var parts: List<Text> = ["BREAK 1\n", frames(1, 1)]
-    for number in 2..=count { parts += ["EXTEND 1\n", frames(number, number)] }
-    cues(parts + [entry(count + 1)])
+    var text = "BREAK 1\n" + frames(1, 1)
+    for number in 2..=count { text += "EXTEND 1\n" + frames(number, number) }
+    cue(text + entry(count + 1))
     wait(5s)
     expect hear("ann") == "j1 t1 {".. ".repeat(count - 2)}s{(count + 1) % 10}"
   })
@@ -1601,14 +1611,13 @@ test "a listener that skips ahead in a break hears none of its added frames" {
   with_broker(() => {
     audio = "x".repeat(1023) + "\n"
     for name in ["ann", "bo"] { listen(name) }
-    sign_in("desk")
     cue("START 1024\n{audio}")
     cue("ENTRY 0\n{audio}BREAK 1200\n")
     expect receive("bo") == "ENTRY 0 1024\n{audio}"
     for round in 0..12 { expect publish_large(1 + 100 * round, 100) == 100 }
     expect receive("ann").ends_with("SKIP\n")
 
-    expect send("desk", "CLIP tea 1 1024 9 * -\n{audio}") == "OK\n"
+    request("CLIP tea 1 1024 9 * -\n{audio}")
     cue("EXTEND 1\nFRAME 1201\n{audio}ENTRY 1202\n{audio}")
     expect receive("ann") == "ENTRY 1202 1024\n{audio}"
     expect plays("tea ann") == "0 0" and plays("tea bo") == "1 0"
@@ -1617,17 +1626,17 @@ test "a listener that skips ahead in a break hears none of its added frames" {
 
 // ## Slow listeners
 
-// Publishes frames of 1 KB, and returns how many of them Bo gets, reading as they come.
-fn publish_large(first: Int, count: Int) -> Int {
+// Publishes frames of 1 KB, and returns how many of them one listener gets, reading as they come.
+fn publish_large(first: Int, count: Int, reader: Str = "bo") -> Int {
   audio = "x".repeat(1023)
   text = List.filled_by(count, i => "FRAME {first + i}\n{audio}\n").join("")
-  tasks.all(() => publish(text), () => receive("bo")).1.count("{audio}\n")
+  tasks.all(() => publish(text), () => receive(reader)).1.count("{audio}\n")
 }
 
 test "a listener that stops reading delays nobody, and skips ahead to an entry point" {
   with_broker(() => {
     audio = "x".repeat(1023) + "\n"
-    cue("CLIP tea 200 1024 1 * -\n{audio.repeat(200)}")
+    request("CLIP tea 200 1024 1 * -\n{audio.repeat(200)}")
     for name in ["ann", "bo"] { listen(name) }
     cue("START 1024\n{audio}")
     cue("ENTRY 0\n{audio}BREAK 200\n")
@@ -1660,7 +1669,7 @@ test "a listener that skips past the end of the show is still told that it's ove
 test "a clip doesn't count if the write of its last frame fails" {
   with_broker(() => {
     audio = "x".repeat(16_384)
-    cue("CLIP tea 4 16384 1 * -\n{audio.repeat(4)}")
+    request("CLIP tea 4 16384 1 * -\n{audio.repeat(4)}")
     listen("ann")
     cue("START 16384\n{audio}")
     cue("ENTRY 0\n{audio}BREAK 4\n")
@@ -1814,7 +1823,6 @@ fn Run.join(edit self, who: Who, region: Region) {
 }
 
 fn Run.connect(edit self) {
-  sign_in("desk")
   for who in Who.all {
     @join(who, if who is :bo { :fr } else { :uk })
   }
@@ -1899,7 +1907,7 @@ fn Run.store(edit self, upload: Upload) {
 
   label = "{advert.name} {advert.length} 3 {advert.limit} {advert.region} {advert.group}"
   audio = List.filled_by(upload.length, i => advert.frame(i + 1)).join("")
-  expect send("desk", "CLIP {label}\n{audio}") == "OK\n"
+  request("CLIP {label}\n{audio}")
   @uploads += 1
   @catalog.retain(other => other.name != advert.name)
   @catalog.push(advert)
@@ -1970,10 +1978,8 @@ fn Run.act(edit self, action: Action) {
       }
 
       start([])
-      for name in ["studio", "desk"] { close(name) }
+      for name in ["studio", "desk"] { sign_in_again(name) }
       for who in Who.all { close(who.name) }
-
-      sign_in("studio")
       @connect()
     }
   }
