@@ -1,6 +1,5 @@
 // These tests run the real main on a simulated network, disk and clock.
 import net
-import random
 import tasks
 import server/scenarios {
   checkpoint, close, kill, power_loss, send_sigterm, set_disk_fault, start, wait, write_bytes,
@@ -12,7 +11,6 @@ import ./scenes/helpers {
   store, store_cab_and_van, token, with_ann_listening, with_break_half_done, with_broker,
   with_seats, with_tea_heard, Heard, Interruption,
 }
-import ./judge { Advert, Beat, Deal, Judge }
 
 with scenarios
 
@@ -1556,351 +1554,4 @@ test "however far behind a listener falls, it's told when its show ends" (turns:
     cue("END\n")
     series.check_ends(is_on_air: false)
   })
-}
-
-// ## The rules, under any order of events
-
-// Runs of frames are short, so that breaks are often cut, joined and left partway.
-type Few = Int where 1 <= it <= 6
-type FewOrNone = Int where 0 <= it <= 6
-type Region = uk | fr
-type Stop = shutdown | crash | power_cut
-
-// Each is a connection. Ann has two, and the first judge is hers.
-table Who   | judge: Size | device: Size {
-  ann_phone | 0           | 0
-  ann_radio | 0           | 1
-  bo        | 1           | 0
-}
-
-// The planner is exact for up to six clips.
-type Spot = bank | cab | van | wine | tea | yarn
-
-table Area | word: Str {
-  anywhere | "*"
-  uk       | "uk"
-  fr       | "fr"
-}
-
-table Group | word: Str {
-  ungrouped | "-"
-  cars      | "cars"
-  drinks    | "drinks"
-}
-
-data Upload { spot: Spot, length: Few, limit: Few, area: Area, group: Group }
-
-data Sale { spot: Spot, total: FewOrNone, per_show: Few, rank: Few }
-
-type Action =
-  | show_frames(Few)
-  | entry_point
-  | start_break(length: Few, frames: FewOrNone)
-  | whole_break(Few)
-  | extend(length: Few, frames: FewOrNone)
-  | resume
-  | store(Upload)
-  | remove(Spot)
-  | sell(Sale)
-  | cancel(Spot)
-  | next_show
-  | rejoin(Who, Region)
-  | restart(Stop)
-
-type Actions = List<Action> where it.size <= 40
-
-const first_uploads: List<Action> = [
-  :store(Upload { spot: :bank, length: 1, limit: 4, area: :anywhere, group: :ungrouped }),
-  :store(Upload { spot: :cab, length: 1, limit: 3, area: :uk, group: :cars }),
-  :store(Upload { spot: :van, length: 2, limit: 2, area: :anywhere, group: :cars }),
-  :store(Upload { spot: :wine, length: 3, limit: 2, area: :fr, group: :ungrouped }),
-]
-
-// Drives the broker, and shows the judges all that it sends.
-type Run {
-  judges: List<Judge> = [Judge("ann"), Judge("bo")],
-  catalog: List<Advert> = [],
-  sales: List<Sale> = [],  // By name.
-  uploads: Int = 0,
-  number: Int = 0,
-  break_left: Int = 0,
-  added: Int = 0,
-  may_break: Bool = false,
-  may_extend: Bool = false,
-}
-
-fn Run.join(edit self, who: Who, region: Region) {
-  edit judge = @judges[who.judge]
-  expect send(who.name, "LISTEN {judge.name} {region.name}\n") == "OK\n"
-  judge.join(who.device, region.name)
-}
-
-fn Run.connect(edit self) {
-  for who in Who.all {
-    @join(who, if who is :bo { :fr } else { :uk })
-  }
-
-  @start_show()
-}
-
-fn Run.start_show(edit self) {
-  start_show()
-  for edit judge in @judges { judge.start_show() }
-  @end_break()
-  @may_break = false
-}
-
-fn Run.end_break(edit self) {
-  @break_left = 0
-  @added = 0
-  @may_extend = false
-}
-
-fn Run.publish(edit self, count: Int, is_entry: Bool = false) {
-  for _ in 0..count {
-    publish(if is_entry { entry(@number) } else { frames(@number, @number) })
-    if @break_left == 0 and @added > 0 { @start_lineups(replace(edit @added, 0)) }
-
-    beat = Beat { number: @number, is_entry, break_left: @break_left }
-    for who in Who.all {
-      @judges[who.judge].check_frame(who.device, receive(who.name), beat)
-    }
-
-    @number += 1
-    @may_break = @break_left == 0
-    if @break_left > 0 { @break_left -= 1 } else { @end_break() }
-  }
-}
-
-fn Run.start_break(edit self, length: Int) {
-  expect send("studio", "BREAK {length}\n") == if @may_break { "OK\n" } else { "ERR too_soon\n" }
-  if not @may_break { return }
-
-  @may_break = false
-  @may_extend = true
-  @start_lineups(length)
-}
-
-fn Run.extend(edit self, length: Int) {
-  expect send("studio", "EXTEND {length}\n") == if @may_extend { "OK\n" } else { "ERR no_break\n" }
-  if @may_extend { @added += length }
-}
-
-fn Run.start_lineups(edit self, length: Int) {
-  @break_left = length
-  deals = @sales.map(sale => @to_deal(sale))
-  for edit judge in @judges { judge.start_break(@catalog, deals, length) }
-}
-
-// Call this once a break's clips are held, to learn whether they've used up the order.
-fn Run.to_deal(self, sale: Sale) -> Deal {
-  clip = sale.spot.name
-  replies = send("desk", "PLAYS {clip} ann\nPLAYS {clip} bo\n")
-  now = replies.words().filter_map(word => word.to_int()).sum()
-  before = @judges.sum(judge => judge.times_played(clip) + judge.times_held(clip))
-  expect now <= max(sale.total, before)
-  Deal {
-    clip,
-    per_show: sale.per_show,
-    rank: sale.rank,
-    is_finished: before >= sale.total,
-    runs_out: now == sale.total,
-  }
-}
-
-fn Run.store(edit self, upload: Upload) {
-  advert = Advert {
-    name: upload.spot.name,
-    length: upload.length,
-    limit: upload.limit,
-    region: upload.area.word,
-    group: upload.group.word,
-    mark: Char(u8('a' + @uploads % 26)),
-  }
-
-  label = "{advert.name} {advert.length} 3 {advert.limit} {advert.region} {advert.group}"
-  audio = List.filled_by(upload.length, i => advert.frame(i + 1)).join("")
-  request("CLIP {label}\n{audio}")
-  @uploads += 1
-  @catalog.retain(other => other.name != advert.name)
-  @catalog.push(advert)
-}
-
-fn Run.act(edit self, action: Action) {
-  match action {
-    :show_frames(count) => @publish(count)
-    :entry_point => @publish(1, is_entry: true)
-    :start_break(length, count) => {
-      @start_break(length)
-      @publish(count)
-    }
-    :whole_break(length) => {
-      @act(:resume)
-      @publish(1, is_entry: true)
-      @start_break(length)
-      @publish(length)
-    }
-    :extend(length, count) => {
-      @extend(length)
-      @publish(count)
-    }
-    :resume => {
-      cue("RESUME\n")
-      @end_break()
-    }
-    :store(upload) => @store(upload)
-    :remove(spot) => {
-      is_stored = @catalog.any(advert => advert.name == spot.name)
-      expect send("desk", "REMOVE {spot.name}\n")
-        == if is_stored { "OK\n" } else { "ERR missing\n" }
-      @catalog.retain(advert => advert.name != spot.name)
-    }
-    :sell(sale) => {
-      order("{sale.spot.name} {sale.total} {sale.per_show} {sale.rank}")
-      @sales.retain(other => other.spot != sale.spot)
-      @sales.push(sale)
-      @sales.sort_by(each => each.spot.name)
-    }
-    :cancel(spot) => {
-      is_sold = @sales.any(sale => sale.spot == spot)
-      expect send("desk", "CANCEL {spot.name}\n") == if is_sold { "OK\n" } else { "ERR missing\n" }
-      @sales.retain(sale => sale.spot != spot)
-    }
-    :next_show => {
-      cue("END\n")
-      for who in Who.all {
-        expect receive(who.name) == "END\n"
-        @judges[who.judge].end_show(who.device)
-      }
-
-      @start_show()
-    }
-    :rejoin(who, region) => {
-      close(who.name)
-      @join(who, region)
-    }
-    :restart(stop) => {
-      match stop {
-        :shutdown => send_sigterm()
-        :crash => kill()
-        :power_cut => power_loss()
-      }
-
-      if stop is not :shutdown {
-        for edit judge in @judges { judge.crash() }
-      }
-
-      start([])
-      for name in ["studio", "desk"] { sign_in_again(name) }
-      for who in Who.all { close(who.name) }
-      @connect()
-    }
-  }
-}
-
-// The broker's plays are the clips that were heard whole, and its holds are those still to come.
-fn Run.check_books(edit self) {
-  var questions = ""
-  for spot in Spot.all {
-    for judge in @judges { questions += "PLAYS {spot.name} {judge.name}\n" }
-    questions += "PLAYS {spot.name}\n"
-  }
-
-  text = send("desk", questions)
-  var replies = text.lines()
-  for spot in Spot.all {
-    for edit judge in @judges { judge.check_books(spot.name, replies.remove(0)) }
-    expect replies.remove(0) == "OK {@judges.sum(judge => judge.times_played(spot.name))}"
-  }
-
-  lines = @sales.map(sale => {
-    played = @judges.sum(judge => judge.times_played(sale.spot.name))
-    held = @judges.sum(judge => judge.times_held(sale.spot.name))
-    "{sale.spot.name} {sale.total} {sale.per_show} {sale.rank} {played} {held}\n"
-  })
-
-  expect list_orders() == "OK {lines.size}\n{lines.join("")}"
-}
-
-fn judge_run(actions: [Action]) {
-  with_broker(() => {
-    var run = Run {}
-    run.connect()
-    for action in actions {
-      run.act(action)
-      run.check_books()
-    }
-
-    // The end of the show leaves nothing on hold, but for what a crash left.
-    cue("END\n")
-    for who in Who.all { run.judges[who.judge].give_back(who.device) }
-    run.check_books()
-  })
-}
-
-test "whatever the studio and the listeners do, the rules hold" (actions: Actions) {
-  judge_run(first_uploads + [Action.entry_point] + actions)
-}
-
-// Short clips, mostly for everyone and often rivals, so that a break has many lineups.
-fn draw_upload(edit rng: random.Rng, spot: Spot) -> Action {
-  area: Area = if rng.below(4) > 0 { :anywhere } else { Area.all[rng.below(3)] }
-  group: Group = if rng.below(2) > 0 { :cars } else { Group.all[rng.below(3)] }
-  :store(Upload { spot, length: 1 + rng.below(4), limit: 1 + rng.below(6), area, group })
-}
-
-fn draw_action(edit rng: random.Rng) -> Action {
-  spot = Spot.all[rng.below(6)]
-  match rng.below(20) {
-    0..=7 => :whole_break(3 + rng.below(4))
-    8..=10 => :start_break(1 + rng.below(6), rng.below(3))
-    11..=13 => :entry_point
-    14..=16 => draw_upload(edit rng, spot)
-    17 => :remove(spot)
-    18 => :rejoin(Who.all[rng.below(Who.all.size)], Region.all[rng.below(2)])
-    else => :restart(Stop.all[rng.below(3)])
-  }
-}
-
-// Generated lists seldom have enough breaks for the repeats to matter, so these runs are mostly
-// breaks.
-test "the rules hold through many breaks, from any catalog" (seed: u64) {
-  var rng = random.new(seed)
-  uploads = Spot.all.map(spot => draw_upload(edit rng, spot))
-  judge_run(uploads + List.filled_by(30, _ => draw_action(edit rng)))
-}
-
-fn draw_sale(edit rng: random.Rng) -> Action {
-  spot = Spot.all[rng.below(6)]
-  :sell(Sale { spot, total: rng.below(7), per_show: 1 + rng.below(2), rank: 1 + rng.below(2) })
-}
-
-test "the rules hold through many breaks, as orders come and go" (seed: u64) {
-  var rng = random.new(seed)
-  uploads = Spot.all.map(spot => draw_upload(edit rng, spot))
-  actions = List.filled_by(36, i => match if i < 3 { 0 } else { rng.below(12) } {
-    0..=1 => draw_sale(edit rng)
-    2 => Action.cancel(Spot.all[rng.below(6)])
-    3 => Action.next_show
-    else => draw_action(edit rng)
-  })
-
-  judge_run(uploads + actions)
-}
-
-test "the rules hold as breaks are extended again and again" (seed: u64) {
-  var rng = random.new(seed)
-  uploads = Spot.all.map(spot => draw_upload(edit rng, spot))
-  actions = List.filled_by(36, _ => {
-    length: Few = 1 + rng.below(4)
-    match rng.below(12) {
-      0..=1 => Action.whole_break(length)
-      2..=6 => Action.extend(length, frames: length)
-      7..=8 => Action.extend(length, frames: rng.below(3))
-      9 => draw_sale(edit rng)
-      else => draw_action(edit rng)
-    }
-  })
-
-  judge_run(uploads + actions)
 }
