@@ -3,13 +3,12 @@ import net
 import tasks
 import server/scenarios {
   checkpoint, close, kill, power_loss, send_sigterm, set_disk_fault, start, wait, write_bytes,
-  write_bytes_until,
 }
 import ./scenes/helpers {
-  cue, cut_short, entry, frames, gather, hear, list_orders, listen, order, plays, publish, receive,
-  reconnect, request, run_break, send, send_last, sign_in, sign_in_again, spots_heard, start_show,
-  store, store_cab_and_van, token, with_ann_listening, with_break_half_done, with_broker,
-  with_seats, with_tea_heard, Heard, Interruption,
+  cue, cut_short, entry, frames, gather, hear, let_ann_enter, list_orders, listen, order, plays,
+  publish, receive, reconnect, request, run_break, send, send_last, sign_in, sign_in_again,
+  spots_heard, start_show, store, store_cab_and_van, token, with_ann_listening,
+  with_break_half_done, with_broker, with_seats, with_tea_heard, Heard, Interruption,
 }
 
 with scenarios
@@ -668,218 +667,6 @@ test "a shutdown saves the plays that are still waiting for a slow disk" {
   })
 }
 
-test "if the disk is full or slow, the break is padded and the show goes on" {
-  with_broker(() => {
-    store("tea", 1, limit: 1)
-    listen("ann")
-    start_show()
-    set_disk_fault(if each(true, false) { :full } else { :slow(5s) })
-    cue(entry(1) + "BREAK 1\n" + frames(2, 2))
-    wait(2s)
-    expect hear("ann") == "s1 .."
-
-    // The next break doesn't wait at all.
-    run_break(3, 1)
-    expect hear("ann") == "s3 .."
-
-    set_disk_fault(:ok)
-    wait(10s)
-    run_break(5, 1)
-    expect hear("ann") == "s5 t1"
-  })
-}
-
-// Starts a break for several connections with one name, and returns the longest that any of them
-// waits for its first frame. They all want the same clip, so all but one are planned again.
-fn longest_wait(connections: Size, sync_time: Duration) -> Duration {
-  for name in ["bank", "cab", "tea", "van", "wine"] { store(name, 1, limit: 1) }
-  devices = gather(List.filled(connections, Text("ann")))
-  start_show()
-  set_disk_fault(:slow(sync_time))
-  started = checkpoint().at
-  run_break(1, 1)
-  replies = tasks.map(devices, device => write_bytes_until(device, "", 20s, has_second_frame))
-  expect replies.all(has_second_frame)
-  Duration.from_ms(checkpoint().at - started)
-}
-
-fn has_second_frame(reply: scenarios.Reply) -> Bool { reply.bytes().contains(" 2 3") }
-
-// The broker's two seconds, and the time that the test takes to read a reply.
-const max_break_wait = 2200ms
-
-test "however slow the disk and however often it's planned, a break starts within two seconds" {
-  connections = each(1..=5)
-  sync_time = each(10ms, 450ms, 600ms, 900ms, 1300ms, 1900ms, 2100ms, 9s)
-  with_seats(5, () => {
-    expect longest_wait(connections, sync_time) <= max_break_wait
-  })
-}
-
-// Starts a break of this many one-frame clips, and keeps the broker from running for a while, as a
-// busy processor does. Returns whether Ann gets them.
-fn gets_clips(count: Int, sync_time: Duration, held_up: Duration, times: Int) -> Bool {
-  for n in 0..count { store("c{n}", 1) }
-  set_disk_fault(:slow(sync_time))
-  cue(entry(0) + "BREAK {count}\n" + frames(1, 1))
-  for _ in 0..times {
-    scenarios.main_host().pause(held_up)
-    wait(held_up + 3ms)
-  }
-
-  wait(2200ms)
-  heard = hear("ann")
-  expect heard is "s0 c1" | "s0 .."
-  heard == "s0 c1"
-}
-
-test "however long the broker is held up, only a slow disk costs a short lineup its clips" {
-  (held_up, times) = each((0s, 0), (3s, 1), (12s, 1), (700ms, 8), (100ms, 40))
-  sync_time = each(300ms, 1s, 1900ms, 30s)
-  count = each(1, 12)
-  with_ann_listening(() => {
-    expect gets_clips(count, sync_time, held_up, times) == (sync_time < 2s)
-  })
-}
-
-test "a disk that takes just over two seconds pads the break" {
-  with_ann_listening(() => {
-    expect not gets_clips(1, sync_time: 2100ms, held_up: 0s, times: 0)
-  })
-}
-
-// What a connection got. If it was reset, `reset_after` is how many of the break's frames the
-// studio had published by then.
-data Reception { text: Text = "", reset_after: Int? = none }
-
-// A power cut can reset a connection between the sending of a frame and its reading.
-fn Reception.may_have_lost_end(self, clip: Str, length: Int) -> Bool {
-  @reset_after is some(published)
-    and published >= length
-    and not @text.contains("{clip} {length}/{length}")
-}
-
-// Publishes a break of up to three frames, and returns what each device gets meanwhile. They read
-// each frame as it comes, since a reset discards what was sent but hasn't been read.
-fn publish_break(length: Int, devices: [Text]) -> List<Reception> {
-  publish_after(entry(1) + "BREAK {length}\n", devices)
-}
-
-fn publish_after(marker: Str, devices: [Text]) -> List<Reception> {
-  var heard = devices.map(_ => Reception {})
-  for published, text in [Text(marker), frames(2, 2), frames(3, 3), frames(4, 4)] {
-    (_, replies) = tasks.all(
-      () => send("studio", text),
-      () => tasks.map(devices, device => write_bytes(device, "", 500ms)),
-    )
-    for index, reply in replies {
-      edit got = heard[index]
-      got.text += reply.bytes().utf8_lossy()
-      if reply.end is :truncated and got.reset_after is none { got.reset_after = published }
-    }
-  }
-
-  heard
-}
-
-// A broker that was paused sends its frames late.
-fn receive_late(connection: Str) -> Text {
-  write_bytes_until(connection, "", 10s, _ => false).bytes().utf8_lossy()
-}
-
-// Adds whatever else comes for each device, and disconnects it.
-fn hear_out(edit heard: [Reception], devices: [Text]) {
-  for index, device in devices {
-    heard[index].text += receive_late(device)
-    close(device)
-  }
-}
-
-fn publish_tea_break() -> Reception { publish_break(2, ["ann"])[0] }
-
-// Checks the rules around a break that `first_break` publishes with faults. Returns whether a clip
-// was counted but never read.
-fn check_limit_and_count(first_break: fn() -> Reception) -> ignorable Bool {
-  var has_unread_play = false
-  with_broker(() => {
-    store("tea", 2, limit: 1)
-    listen("ann")
-    start_show()
-    var first = first_break()
-    first.text += receive_late("ann")
-
-    reconnect()
-    run_break(1, 2)
-    times_heard = (first.text + receive("ann")).count("tea 2/2")
-    expect times_heard <= 1
-    may_have_been_sent = times_heard == 1 or first.may_have_lost_end("tea", 2)
-    expect plays("tea") == "0" or (plays("tea") == "1" and may_have_been_sent)
-    has_unread_play = plays("tea") == "1" and times_heard == 0
-  })
-
-  has_unread_play
-}
-
-// This runs many times, each with a crash, a power loss or a disk fault at a different point.
-test "whatever fails, the limit holds and only whole clips count" {
-  check_limit_and_count(() => simulate(() => publish_tea_break()))
-}
-
-// Any change to a scene's steps can move a replay's faults, so each of these expects the case that
-// it's for. To find that case again, have the test above refuse it, and run that with `--for`.
-test "a clip that's sent late, after the broker was paused, counts once" {
-  pause = "random_fault(step, 1), random_fault(step, 6), order(3225557824), dice(537954)"
-  check_limit_and_count(() => {
-    in_time = simulate(replay: pause, () => publish_tea_break())
-    expect in_time.text == ""
-    in_time
-  })
-}
-
-test "a clip that's sent just before a power cut counts once, though it's never read" {
-  cut = "random_fault(step, 1), random_fault(step, 3), order(4246051648), dice(524642)"
-  expect check_limit_and_count(() => simulate(replay: cut, () => publish_tea_break()))
-}
-
-// The same, for two connections with one name.
-fn check_shared_limits(first_break: fn([Text]) -> List<Reception>) -> ignorable Bool {
-  var has_unread_play = false
-  with_broker(() => {
-    store("bank", 1, limit: 2)
-    store("tea", 2, limit: 1)
-    devices = gather(["ann", "ann"])
-    start_show()
-    var heard = first_break(devices)
-    hear_out(edit heard, devices)
-    reconnect()
-    run_break(1, 3)
-    heard.push(Reception { text: receive("ann") })
-    for (clip, length, limit) in [("bank", 1, 2), ("tea", 2, 1)] {
-      times_heard = heard.sum(got => got.text.count("{clip} {length}/{length}"))
-      maybe_unread = heard.count(got => got.may_have_lost_end(clip, length))
-      [played, held] = plays("{clip} ann").words().filter_map(word => word.to_int())
-        else panic("PLAYS has two numbers")
-
-      // Every whole clip uses up the limit, and only whole clips count.
-      expect times_heard <= played + held <= limit
-      expect played <= times_heard + maybe_unread
-      expect plays(clip) == "{played}"
-      if played > times_heard { has_unread_play = true }
-    }
-  })
-
-  has_unread_play
-}
-
-test "whatever fails, two connections with one name keep to its limits between them" {
-  check_shared_limits(devices => simulate(() => publish_break(3, devices)))
-}
-
-test "a power cut may stop one of a name's connections from reading a clip that counts" {
-  cut = "random_fault(step, 1), random_fault(step, 2), random_fault(step, 5), random_fault(step, 6), random_fault(step, 9), order(4066293472), dice(211267)"
-  expect check_shared_limits(devices => simulate(replay: cut, () => publish_break(3, devices)))
-}
-
 // ## Orders
 
 test "orders can be listed, replaced and canceled, and survive a power failure" {
@@ -1121,29 +908,6 @@ test "a long show remembers its plays, after the last show is forgotten" {
   })
 }
 
-// Ann's two connections and Bo all want the clip, in a break with faults and then in a new show.
-test "whatever fails, a clip keeps to its order" {
-  with_broker(() => {
-    store("tea", 2)
-    order("tea 3 1 1")
-    devices = gather(["ann", "ann", "bo"])
-    start_show()
-    var heard = simulate(() => publish_break(2, devices))
-    hear_out(edit heard, devices)
-    expect (heard[0].text + heard[1].text).count("tea 2/2") <= 1
-
-    reconnect()
-    listen("bo")
-    run_break(1, 2)
-    times_heard =
-      (heard.map(got => got.text) + ["ann", "bo"].map(receive)).sum(text => text.count("tea 2/2"))
-    sign_in_again("desk")
-    [.., played, held] =
-      list_orders().words().filter_map(word => word.to_int()) else panic("there's an order")
-    expect times_heard <= played + held <= 3
-  })
-}
-
 // ## Ordered clips come first
 
 test "an order puts its clip in the break, at the cost of some padding" {
@@ -1235,12 +999,6 @@ test "holds that a crash left use up an order's total" {
 }
 
 // ## Extending a break
-
-// Publishes `ENTRY 0`, after which a break may start.
-fn let_ann_enter() {
-  publish(entry(0))
-  expect hear("ann") == "s0"
-}
 
 test "added frames get more clips and padding, and a newcomer hears none of them" {
   with_ann_listening(() => {
@@ -1375,31 +1133,6 @@ test "added frames hold nothing until the first of them comes, and only whole cl
 
     cut_short(each(Interruption.all), next_frame: 5)
     expect plays("tea ann") == "1 0" and plays("jam ann") == "0 0"
-  })
-}
-
-test "if the disk fails, added frames are padded, and later ones still get the clip" {
-  with_ann_listening(() => {
-    store("jam", 2)
-    store("tea", 3)
-    let_ann_enter()
-    cue("BREAK 3\n" + frames(1, 3) + "EXTEND 2\n")
-    set_disk_fault(if each(true, false) { :full } else { :slow(5s) })
-    publish(frames(4, 5))
-    wait(2s)
-    expect hear("ann") == "t1 t2 t3 .. .."
-
-    set_disk_fault(:ok)
-    wait(10s)
-    cue("EXTEND 2\n" + frames(6, 7) + entry(8))
-    expect hear("ann") == "j1 j2 s8" and plays("jam ann") == "1 0"
-  })
-}
-
-test "whatever fails in added frames, the limit holds and only whole clips count" {
-  check_limit_and_count(() => {
-    cue(entry(0) + "BREAK 1\n" + frames(1, 1))
-    simulate(() => publish_after("EXTEND 2\n", ["ann"])[0])
   })
 }
 

@@ -2,7 +2,7 @@
 import server/scenarios { close, kill, power_loss, send_sigterm, start }
 import ./helpers {
   cue, entry, frames, list_orders, order, publish, receive, request, send, sign_in_again,
-  start_show, store, with_broker,
+  start_show, with_broker,
 }
 import ./judge { Advert, Beat, Deal, Judge }
 

@@ -130,6 +130,12 @@ pub fn cue(text: Str) {
   expect send("studio", text) == "OK\n".repeat(markers)
 }
 
+// Publishes `ENTRY 0`, after which a break may start.
+pub fn let_ann_enter() {
+  publish(entry(0))
+  expect hear("ann") == "s0"
+}
+
 // Publishes an entry point with this number, and then a whole break.
 pub fn run_break(number: Int, length: Int) {
   cue(entry(number) + "BREAK {length}\n" + frames(number + 1, number + length))
