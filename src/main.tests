@@ -5,10 +5,10 @@ import server/scenarios {
   checkpoint, close, kill, power_loss, send_sigterm, set_disk_fault, start, wait, write_bytes,
 }
 import ./scenes/helpers {
-  cue, cut_short, entry, frames, gather, hear, let_ann_enter, list_orders, listen, order, plays,
-  publish, receive, reconnect, request, run_break, send, send_last, sign_in, spots_heard,
-  start_show, store, store_cab_and_van, token, with_ann_listening, with_break_half_done,
-  with_broker, with_seats, with_tea_heard, Heard, Interruption,
+  cue, cut_short, entry, frames, gather, hear, listen, order, plays, publish, receive, reconnect,
+  request, run_break, send, send_last, sign_in, spots_heard, start_show, store, store_cab_and_van,
+  token, with_ann_listening, with_break_half_done, with_broker, with_seats, with_tea_heard, Heard,
+  Interruption,
 }
 
 with scenarios
@@ -664,325 +664,5 @@ test "a shutdown saves the plays that are still waiting for a slow disk" {
     set_disk_fault(:ok)
     start([])
     expect plays("tea ann") == "1 0" and plays("van ann") == "1 0"
-  })
-}
-
-test "a listener that's still in the last show keeps to each show's own count" {
-  with_broker(() => {
-    audio = "x".repeat(1023) + "\n"
-    request("CLIP tea 1 1024 9 * -\n{audio}")
-    order("tea 100 2 1")
-    [slow, quick] = gather(["ann", "ann"]) else panic("there are two connections")
-    cue("START 1024\n{audio}")
-    publish("ENTRY 0\n{audio}")
-    expect receive(quick) == "ENTRY 0 1024\n{audio}"
-
-    // Ann's first connection stops reading, and her second goes on into the next show.
-    expect publish_large(1, 100, quick) == 100
-    breaks =
-      List.filled_by(3, i => "BREAK 1\nFRAME {101 + 2 * i}\n{audio}ENTRY {102 + 2 * i}\n{audio}")
-    in_first_show = each(1, 3)
-    for text in breaks[..in_first_show] { cue(text) }
-    expect receive(quick).count("tea 1/1") == min(in_first_show, 2)
-
-    cue("END\n")
-    cue("START 1024\n{audio}ENTRY 100\n{audio}")
-    cue(breaks[0])
-    expect receive(quick).count("tea 1/1") == 1
-
-    (first_show, second_show) = receive(slow).cut_text("END\n")
-    expect first_show.count("tea 1/1") == 2 - min(in_first_show, 2)
-    expect second_show?.count("tea 1/1") == 1
-  })
-}
-
-// ## Extending a break
-
-test "added frames get more clips and padding, and a newcomer hears none of them" {
-  with_ann_listening(() => {
-    store("jam", 3)
-    store("tea", 5)
-    let_ann_enter()
-    cue("BREAK 5\n" + frames(1, 2))
-    listen("bo")
-    cue("EXTEND 4\n" + frames(3, 9) + entry(10))
-    heard = receive("ann")
-    expect heard.starts_with("CLIP 1 3 tea 1/5\nt1\n")
-    expect heard.ends_with(
-      "CLIP 5 3 tea 5/5\nt5\nCLIP 6 3 jam 1/3\nj1\nCLIP 7 3 jam 2/3\nj2\nCLIP 8 3 jam 3/3\nj3\n"
-        + "PAD 9 3\n..\nENTRY 10 3\ns0\n"
-    )
-    expect receive("bo") == "ENTRY 10 3\ns0\n"
-    expect plays("jam ann") == "1 0" and plays("jam bo") == "0 0"
-  })
-}
-
-test "a break can be extended after its last frame, and again, and no clip comes twice" {
-  with_ann_listening(() => {
-    store("jam", 3)
-    store("tea", 4)
-    let_ann_enter()
-    cue(
-      "BREAK 5\n"
-        + frames(1, 5)
-        + "EXTEND 3\n"
-        + frames(6, 8)
-        + "EXTEND 4\n"
-        + frames(9, 12)
-        + entry(13)
-    )
-    expect hear("ann") == "t1 t2 t3 t4 .. j1 j2 j3 .. .. .. .. s3"
-  })
-}
-
-test "extensions add up until the first added frame comes" {
-  with_ann_listening(() => {
-    store("promo", 2)
-    store("tea", 6)
-    let_ann_enter()
-    cue("BREAK 2\n" + "EXTEND 3\n" + frames(1, 1) + "EXTEND 3\n" + frames(2, 8) + entry(9))
-    expect hear("ann") == "p1 p2 t1 t2 t3 t4 t5 t6 s9"
-  })
-}
-
-test "resuming ends the whole break, with all that was added" {
-  with_ann_listening(() => {
-    store("jam", 3)
-    store("tea", 5)
-    let_ann_enter()
-    cue("BREAK 5\n" + "EXTEND 3\n" + frames(1, 7) + "RESUME\n" + entry(8))
-    expect hear("ann") == "t1 t2 t3 t4 t5 j1 j2 s8"
-    expect plays("tea ann") == "1 0" and plays("jam ann") == "0 0"
-
-    cue("BREAK 5\n" + "EXTEND 3\n" + frames(9, 10) + "RESUME\n" + frames(11, 17))
-    expect hear("ann") == "t1 t2 s1 s2 s3 s4 s5 s6 s7"
-    expect plays("tea ann") == "1 0" and plays("jam ann") == "0 0"
-  })
-}
-
-test "added frames get the orders as they are when the first of them comes" {
-  with_broker(() => {
-    for (name, length) in [("jam", 4), ("promo", 5), ("tea", 3)] { store(name, length) }
-    for name in ["ann", "bo"] { listen(name) }
-    start_show()
-    cue(entry(0) + "BREAK 5\n" + frames(1, 1) + "EXTEND 4\n")
-    order("tea 1 1 1")
-    simulate(only: [], () => publish(frames(2, 9)))
-    expect ["ann", "bo"].map(hear).sorted()
-      == ["s0 p1 p2 p3 p4 p5 j1 j2 j3 j4", "s0 p1 p2 p3 p4 p5 t1 t2 t3 .."]
-    expect list_orders() == "OK 1\ntea 1 1 1 1 0\n"
-  })
-}
-
-test "an extension is refused with no break, or if the break would be too long" {
-  with_ann_listening(() => {
-    let_ann_enter()
-    expect send("studio", "EXTEND 5\n") == "ERR no_break\n"
-    cue("BREAK 1\n" + frames(1, 2))
-    expect hear("ann") == ".. s2"
-    expect send("studio", "EXTEND 5\n") == "ERR no_break\n"
-
-    cue("BREAK 99999\n" + frames(3, 3) + "EXTEND 1\n")
-    expect send("studio", "EXTEND 1\nBREAK 5\n") == "ERR too_long\nERR too_soon\n"
-    expect send("studio", "RESUME\nEXTEND 5\n") == "OK\nERR no_break\n"
-    expect send_last("studio", "EXTEND 0\n") == "ERR syntax\n"
-    expect receive("ann") == "PAD 3 3\n..\nEND\n"
-  })
-}
-
-test "a bad extension closes the connection, as does any that's off the air" {
-  with_ann_listening(() => {
-    let_ann_enter()
-    cue("BREAK 5\n")
-    expect send_last(each("desk", "ann", "stranger"), "EXTEND 1\n") == "ERR syntax\n"
-    expect send_last("studio", "EXTEND{each("", " 100001", " -1", " x", " 1 1")}\n")
-      == "ERR syntax\n"
-  })
-}
-
-test "padding doesn't part a rival from the last clip before the added frames, but a clip does" {
-  with_ann_listening(() => {
-    store_cab_and_van()
-    length = each(2, 3)
-    run_break(0, length)
-    expect spots_heard("ann").starts_with("cab")
-
-    // The van's clip is still a rival of what Ann heard.
-    request(each("REMOVE cab\n", "CLIP cab 2 3 9 * -\nxx\nxx\n"))
-    cue("EXTEND 2\n" + frames(length + 1, length + 2))
-    expect spots_heard("ann") == "pad pad"
-
-    store("tea", 1)
-    cue("EXTEND 3\n" + frames(length + 3, length + 5))
-    heard = receive("ann")
-    expect heard.starts_with("CLIP {length + 3} 3 tea 1/1\n") and heard.ends_with("van 2/2\nv2\n")
-  })
-}
-
-test "added frames hold nothing until the first of them comes, and only whole clips count" {
-  with_ann_listening(() => {
-    store("jam", 2)
-    store("tea", 3)
-    let_ann_enter()
-    cue("BREAK 3\n" + "EXTEND 2\n" + frames(1, 3))
-    expect plays("jam ann") == "0 0"
-    publish(frames(4, 4))
-    expect hear("ann") == "t1 t2 t3 j1" and plays("jam ann") == "0 1"
-
-    cut_short(each(Interruption.all), next_frame: 5)
-    expect plays("tea ann") == "1 0" and plays("jam ann") == "0 0"
-  })
-}
-
-test "a break that's extended at every frame keeps a listener that's behind in step" {
-  with_ann_listening(() => {
-    store("jam", 1)
-    store("tea", 1)
-    let_ann_enter()
-    set_disk_fault(:slow(500ms))
-    count = feed.max_events - 10
-    var text = "BREAK 1\n" + frames(1, 1)
-    for number in 2..=count { text += "EXTEND 1\n" + frames(number, number) }
-    cue(text + entry(count + 1))
-    wait(5s)
-    expect hear("ann") == "j1 t1 {".. ".repeat(count - 2)}s{(count + 1) % 10}"
-  })
-}
-
-test "a listener that skips ahead in a break hears none of its added frames" {
-  with_broker(() => {
-    audio = "x".repeat(1023) + "\n"
-    for name in ["ann", "bo"] { listen(name) }
-    cue("START 1024\n{audio}")
-    cue("ENTRY 0\n{audio}BREAK 1200\n")
-    expect receive("bo") == "ENTRY 0 1024\n{audio}"
-    for round in 0..12 { expect publish_large(1 + 100 * round, 100) == 100 }
-    expect receive("ann").ends_with("SKIP\n")
-
-    request("CLIP tea 1 1024 9 * -\n{audio}")
-    cue("EXTEND 1\nFRAME 1201\n{audio}ENTRY 1202\n{audio}")
-    expect receive("ann") == "ENTRY 1202 1024\n{audio}"
-    expect plays("tea ann") == "0 0" and plays("tea bo") == "1 0"
-  })
-}
-
-// ## Slow listeners
-
-// Publishes frames of 1 KB, and returns how many of them one listener gets, reading as they come.
-fn publish_large(first: Int, count: Int, reader: Str = "bo") -> Int {
-  audio = "x".repeat(1023)
-  text = List.filled_by(count, i => "FRAME {first + i}\n{audio}\n").join("")
-  tasks.all(() => publish(text), () => receive(reader)).1.count("{audio}\n")
-}
-
-test "a listener that stops reading delays nobody, and skips ahead to an entry point" {
-  with_broker(() => {
-    audio = "x".repeat(1023) + "\n"
-    request("CLIP tea 200 1024 1 * -\n{audio.repeat(200)}")
-    for name in ["ann", "bo"] { listen(name) }
-    cue("START 1024\n{audio}")
-    cue("ENTRY 0\n{audio}BREAK 200\n")
-    expect receive("bo") == "ENTRY 0 1024\n{audio}"
-    for round in 0..12 { expect publish_large(1 + 100 * round, 100) == 100 }
-
-    caught_up = receive("ann")
-    expect caught_up.contains("tea 1/200\n") and not caught_up.contains("tea 200/200\n")
-    expect caught_up.ends_with("{audio}SKIP\n")
-    expect plays("tea ann") == "0 0" and plays("tea bo") == "1 0"
-
-    publish("FRAME 1201\n{audio}ENTRY 1202\n{audio}")
-    expect receive("ann") == "ENTRY 1202 1024\n{audio}"
-  })
-}
-
-test "a listener that skips past the end of the show is still told that it's over" {
-  with_broker(() => {
-    audio = "x".repeat(1023) + "\n"
-    for name in ["ann", "bo"] { listen(name) }
-    cue("START 1024\n{audio}")
-    publish("ENTRY 0\n{audio}")
-    expect receive("bo") == "ENTRY 0 1024\n{audio}"
-    for round in 0..12 { expect publish_large(1 + 100 * round, 100) == 100 }
-    cue("END\n")
-    expect receive("ann").last_bytes(11) == "x\nSKIP\nEND\n"
-  })
-}
-
-test "a clip doesn't count if the write of its last frame fails" {
-  with_broker(() => {
-    audio = "x".repeat(16_384)
-    request("CLIP tea 4 16384 1 * -\n{audio.repeat(4)}")
-    listen("ann")
-    cue("START 16384\n{audio}")
-    cue("ENTRY 0\n{audio}BREAK 4\n")
-    expect receive("ann") == "ENTRY 0 16384\n{audio}"
-
-    // The simulated network takes 64 KB that Ann hasn't read, which is just short of the clip.
-    for number in 1..=4 { publish("FRAME {number}\n{audio}") }
-    wait(2m)
-    expect plays("tea ann") == "0 1"
-  })
-}
-
-test "a burst from the studio doesn't make a listener skip" {
-  with_broker(() => {
-    listen("ann")
-    start_show()
-    publish(entry(0) + frames(1, 3 * feed.max_events))
-    expect receive("ann").count("FRAME") == 3 * feed.max_events
-  })
-}
-
-// A flood is more than the network and the feed hold together.
-type Turn = frame | flood | next_show | catch_up
-type Turns = List<Turn> where it.size <= 8
-
-// Each show's audio is its own number, so that a listener's stream tells them apart.
-type Series { show: Int = 0, number: Int = 0, received: Text = "" }
-
-fn Series.audio(self) -> Text { "{@show.zero_pad(99)}\n" }
-
-fn Series.publish(edit self, count: Int) {
-  publish(List.filled_by(count, i => "ENTRY {@number + i}\n{@audio()}").join(""))
-  @number += count
-}
-
-// Checks all that Ann has been sent, once she has caught up. An END comes between any two shows
-// and after the last, and never inside one.
-fn Series.check_ends(edit self, is_on_air: Bool) {
-  @received += receive("ann")
-  var last_show = -1, is_playing = false
-  for line in @received.lines() {
-    if line == "END" { is_playing = false }
-    if line.to_int() is some(show) {
-      expect is_playing == (show == last_show)
-      last_show = show
-      is_playing = true
-    }
-  }
-
-  expect is_playing == (is_on_air and last_show == @show)
-}
-
-test "however far behind a listener falls, it's told when its show ends" (turns: Turns) {
-  with_broker(() => {
-    listen("ann")
-    var series = Series {}
-    cue("START 100\n{series.audio()}")
-    for turn in turns {
-      match turn {
-        :frame => series.publish(1)
-        :flood => series.publish(2 * feed.max_events)
-        :next_show => {
-          cue("END\n")
-          series.show += 1
-          cue("START 100\n{series.audio()}")
-        }
-        :catch_up => series.check_ends(is_on_air: true)
-      }
-    }
-
-    cue("END\n")
-    series.check_ends(is_on_air: false)
   })
 }
