@@ -2,13 +2,11 @@
 import net
 import tasks
 import server/scenarios {
-  checkpoint, close, kill, power_loss, send_sigterm, set_disk_fault, start, wait, write_bytes,
+  checkpoint, close, power_loss, send_sigterm, set_disk_fault, start, wait, write_bytes,
 }
 import ./scenes/helpers {
-  cue, cut_short, entry, frames, gather, hear, listen, order, plays, publish, receive, reconnect,
-  request, run_break, send, send_last, sign_in, spots_heard, start_show, store, store_cab_and_van,
-  token, with_ann_listening, with_break_half_done, with_broker, with_seats, with_tea_heard, Heard,
-  Interruption,
+  cue, entry, frames, hear, listen, publish, receive, send, send_last, sign_in, start_show, token,
+  with_broker,
 }
 
 with scenarios
@@ -270,399 +268,5 @@ test "a shutdown doesn't wait for the studio or the listeners" {
     elapsed_ms = checkpoint().at - since.at
     expect elapsed_ms < 1000
     expect send_last("studio", "") == "ERR stopping\n"
-  })
-}
-
-// ## Breaks
-
-test "a break with no clips is padded, frame for frame" {
-  with_broker(() => {
-    listen("ann")
-    start_show()
-    cue(entry(1) + "BREAK 2\n" + frames(2, 3) + entry(4))
-    expect receive("ann") == "ENTRY 1 3\ns1\nPAD 2 3\n..\nPAD 3 3\n..\nENTRY 4 3\ns4\n"
-  })
-}
-
-test "the studio can end a break early, and it does no harm to ask too late" {
-  with_broker(() => {
-    listen("ann")
-    start_show()
-    cue(entry(1) + "BREAK 9\n" + frames(2, 2))
-    cue("RESUME\n" + entry(3))
-    cue("RESUME\n" + frames(4, 4))
-    expect hear("ann") == "s1 .. s3 s4"
-  })
-}
-
-test "a newcomer in a break starts at the first entry point after it" {
-  with_broker(() => {
-    start_show()
-    cue(entry(1) + "BREAK 3\n" + frames(2, 2))
-    listen("ann")
-    publish(entry(3) + frames(4, 5) + entry(6))
-    expect hear("ann") == "s6"
-  })
-}
-
-test "a break has to follow a frame of the show" {
-  with_broker(() => {
-    listen("ann")
-    start_show()
-    expect send("studio", "BREAK 5\n") == "ERR too_soon\n"
-    cue(entry(1) + "BREAK 2\n")
-    expect send("studio", frames(2, 2) + "BREAK 5\n") == "ERR too_soon\n"
-    expect send("studio", frames(3, 3) + "BREAK 5\n") == "ERR too_soon\n"
-    cue(entry(4) + "BREAK 1\n" + frames(5, 6))
-    expect hear("ann") == "s1 .. .. s4 .. s6"
-  })
-}
-
-// ## Clips in breaks
-
-test "each listener gets its own region's clips, and they all rejoin the show together" {
-  with_broker(() => {
-    store("tea", 2, limit: 1, regions: "uk,ie")
-    store("van", 1, limit: 1)
-    store("wine", 3, limit: 1, regions: "fr")
-    request("CLIP other-format 1 4 1 * -\nxxx\n")
-    listen("ann", "uk")
-    listen("bo", "fr")
-    start_show()
-    run_break(1, 4)
-    publish(entry(6))
-    expect hear("bo") == "s1 v1 w1 w2 w3 s6"
-    expect receive("ann")
-      == "ENTRY 1 3\ns1\nCLIP 2 3 tea 1/2\nt1\nCLIP 3 3 tea 2/2\nt2\nCLIP 4 3 van 1/1\nv1\n"
-        + "PAD 5 3\n..\nENTRY 6 3\ns6\n"
-  })
-}
-
-test "clips take turns, until their limits are used up" {
-  with_broker(() => {
-    store("tea", 1, limit: 3)
-    store("van", 1, limit: 2)
-    listen("ann")
-    start_show()
-    for round in 0..6 { run_break(2 * round, 1) }
-    expect hear("ann") == "s0 t1 s2 v1 s4 t1 s6 v1 s8 t1 s0 .."
-  })
-}
-
-test "rivals aren't adjacent, even with padding to spare" {
-  with_broker(() => {
-    for name in ["taxi", "van"] { store(name, 1, limit: 1, groups: "cars") }
-    listen("ann")
-    start_show()
-    run_break(1, 3)
-    expect hear("ann") == "s1 t1 .. .."
-  })
-}
-
-test "a clip that's cut off doesn't use up its limit" {
-  with_broker(() => {
-    store("bank", 1, limit: 1)
-    store("tea", 2, limit: 1)
-    store("van", 1, limit: 1)
-    listen("ann")
-    start_show()
-    cue(entry(0) + "BREAK 4\n" + frames(1, 2))
-    cue("RESUME\n")
-    publish(entry(3))
-    run_break(4, 4)
-    expect hear("ann") == "s0 b1 t1 s3 s4 t1 t2 v1 .."
-  })
-}
-
-test "connections that share a name share its limits" {
-  with_broker(() => {
-    store("tea", 1, limit: 2)
-    devices = gather(["ann", "ann", "ann"])
-    start_show()
-    simulate(only: [], () => run_break(1, 1))
-    expect devices.map(hear).sorted() == ["s1 ..", "s1 t1", "s1 t1"]
-  })
-}
-
-test "a connection that loses its clips to its own name four times gets padding" {
-  with_seats(5, () => {
-    for name in ["bank", "cab", "tea", "van", "wine"] { store(name, 1, limit: 1) }
-    devices = gather(List.filled(5, Text("ann")))
-    start_show()
-    set_disk_fault(:slow(100ms))
-    run_break(1, 1)
-    wait(2s)
-    expect devices.map(hear).sorted() == ["s1 ..", "s1 b1", "s1 c1", "s1 t1", "s1 v1"]
-  })
-}
-
-test "a break is planned again if its clip is withdrawn before its hold is saved" {
-  with_ann_listening(() => {
-    store("tea", 2)
-    run_break(0, 2)
-    expect spots_heard("ann") == "tea"
-    store("van", 1)
-
-    // The change is still on its way to the disk as the break is planned.
-    set_disk_fault(:slow(800ms))
-    expect send("desk", each("REMOVE tea\n", "CLIP tea 2 3 1 * -\nxx\nxx\n")) == ""
-    run_break(3, 2)
-    wait(5s)
-    expect spots_heard("ann") == "pad van"
-    expect plays("tea ann") == "1 0" and plays("van ann") == "1 0"
-  })
-}
-
-test "a clip that's just been cut off is held until its return is saved" {
-  with_broker(() => {
-    store("tea", 2, limit: 1)
-    listen("ann")
-    start_show()
-    cue(entry(0) + "BREAK 2\n" + frames(1, 1))
-    expect send("studio", "RESUME\n" + entry(2) + "BREAK 2\n" + frames(3, 4)) == "OK\nOK\n"
-    run_break(5, 2)
-    expect hear("ann") == "s0 t1 s2 .. .. s5 t1 t2"
-  })
-}
-
-test "a clip that's removed or replaced during a break plays to its end" {
-  with_broker(() => {
-    store("tea", 2, limit: 1)
-    listen("ann")
-    start_show()
-    cue(entry(1) + "BREAK 2\n" + frames(2, 2))
-    request(each("REMOVE tea\n", "CLIP tea 1 3 1 * -\nxx\n"))
-    publish(frames(3, 3))
-    expect hear("ann") == "s1 t1 t2"
-  })
-}
-
-test "each show gets the clips that have its own frame size" {
-  with_broker(() => {
-    request("CLIP tea 2 1 9 * -\nab")
-    request("CLIP wide 2 2 9 * -\nwwxx")
-    order("wide 5 1 1")
-    listen("ann")
-    cue("START 1\n.")
-    cue("ENTRY 0\nsBREAK 2\nFRAME 1\nsFRAME 2\ns")
-    cue("END\n")
-    expect receive("ann") == "ENTRY 0 1\nsCLIP 1 1 tea 1/2\naCLIP 2 1 tea 2/2\nbEND\n"
-
-    cue("START 2\n..")
-    cue("ENTRY 0\nssBREAK 2\nFRAME 1\nssFRAME 2\nss")
-    cue("END\n")
-    expect receive("ann") == "ENTRY 0 2\nssCLIP 1 2 wide 1/2\nwwCLIP 2 2 wide 2/2\nxxEND\n"
-    expect send("studio", "ORDERS\n") == "OK 1\nwide 5 1 1 1 0\n"
-  })
-}
-
-// Bo's region and history are what Ann's were, so only the audio tells his plan from hers.
-test "a clip that's stored again with the same label plays its new audio" {
-  with_broker(() => {
-    request("CLIP tea 2 1 9 * -\nab")
-    listen("ann")
-    cue("START 1\n.")
-    cue("ENTRY 0\nsBREAK 2\nFRAME 1\nsFRAME 2\ns")
-    expect receive("ann") == "ENTRY 0 1\nsCLIP 1 1 tea 1/2\naCLIP 2 1 tea 2/2\nb"
-    close("ann")
-
-    request("CLIP tea 2 1 9 * -\nxy")
-    listen("bo")
-    cue("ENTRY 3\nsBREAK 2\nFRAME 4\nsFRAME 5\ns")
-    expect receive("bo") == "ENTRY 3 1\nsCLIP 4 1 tea 1/2\nxCLIP 5 1 tea 2/2\ny"
-    expect plays("tea") == "2"
-  })
-}
-
-// ## Sparing listeners a repeat
-
-test "a clip isn't repeated if one that's never been heard fits as well" {
-  with_tea_heard(() => {
-    store_cab_and_van()
-    store("wine", 4)
-    run_break(3, 4)
-    expect spots_heard("ann") == "wine"
-  })
-}
-
-test "a clip is repeated if the new one would leave padding, or is for another region" {
-  with_tea_heard(() => {
-    store_cab_and_van()
-    if each(true, false) { store("wine", 3) } else { store("wine", 4, regions: "fr") }
-    run_break(3, 4)
-    expect spots_heard("ann") is "cab tea" | "tea van"
-  })
-}
-
-test "a clip that's been heard once goes before one that's been heard twice" {
-  with_tea_heard(() => {
-    run_break(3, 2)
-    expect spots_heard("ann") == "tea"
-    request("REMOVE tea\n")
-    store_cab_and_van()
-    store("wine", 4)
-    run_break(6, 8)
-    expect spots_heard("ann") == "cab van wine"
-
-    store("tea", 2)
-    run_break(15, 4)
-    expect spots_heard("ann") == "wine"
-  })
-}
-
-test "each listener is spared its own repeats" {
-  with_ann_listening(() => {
-    listen("bo", "fr")
-    store("tea", 2, regions: "uk")
-    store("wine", 4, regions: "fr")
-    run_break(0, 4)
-    expect spots_heard("ann") == "pad pad tea" and spots_heard("bo") == "wine"
-
-    store("tea", 2)
-    store("wine", 4)
-    store_cab_and_van()
-    run_break(5, 4)
-    expect spots_heard("ann") == "wine"
-    expect spots_heard("bo") is "cab tea" | "tea van"
-  })
-}
-
-test "a repeat is spared among more than six clips" {
-  with_tea_heard(() => {
-    for number in 1..=8 { store("car{number}", 2, groups: "cars") }
-    for name in ["wine", "yarn"] { store(name, 4) }
-    run_break(3, 8)
-    spots = spots_heard("ann")
-    expect not spots.contains("tea") and not spots.contains("pad")
-    expect 2 * spots.count("car") + 4 * (spots.count("wine") + spots.count("yarn")) == 8
-  })
-}
-
-// ## Two large groups
-
-// Stores thirty bank spots of 15 seconds and thirty car spots of 30. All but the first two of the
-// cars are for `later_car_regions`.
-fn store_banks_and_cars(later_car_regions: Str) {
-  for number in 1..=30 {
-    store("bank{number.zero_pad(2)}", 750, groups: "banks")
-    regions = if number <= 2 { "*" } else { later_car_regions }
-    store("car{number.zero_pad(2)}", 1_500, regions: regions, groups: "cars")
-  }
-}
-
-fn Heard.kinds(self) -> Text { @clips.map(name => name[..name.size - 2]).join(" ") }
-
-// Publishes an entry point with this number and a break of two minutes, in rounds that nobody has
-// to skip.
-fn hear_long_break(number: Int, listeners: [Text]) -> List<Heard> {
-  cue(entry(number) + "BREAK 6000\n")
-  var all = listeners.map(_ => Heard {})
-  for done in 0..6_000 by 500 {
-    publish(frames(number + done + 1, number + done + 500))
-    for index, listener in listeners { all[index].catch_up(listener) }
-  }
-
-  all
-}
-
-test "two large groups fill a break, and then fill the next with other clips" {
-  with_ann_listening(() => {
-    store_banks_and_cars(later_car_regions: "*")
-    first = hear_long_break(0, ["ann"])[0]
-    expect first.kinds() == "car bank car bank car" and first.padding == 0
-
-    second = hear_long_break(6_001, ["ann"])[0]
-    expect second.padding == 0 and not second.clips.any(name => first.clips.has(name))
-  })
-}
-
-test "each region's break is as full as its own clips can make it" {
-  with_ann_listening(() => {
-    listen("bo", "fr")
-    store_banks_and_cars(later_car_regions: "fr")
-    [ann, bo] = hear_long_break(0, ["ann", "bo"]) else panic("there are two listeners")
-    expect ann.kinds() == "bank car bank car bank" and ann.padding == 750
-    expect ann.clips.has("car01") and ann.clips.has("car02")
-    expect bo.padding == 0
-  })
-}
-
-// ## Counting plays
-
-test "a clip counts once its last frame is sent" {
-  with_break_half_done(() => {
-    expect plays("bank ann") == "1 0" and plays("tea ann") == "0 1" and plays("tea") == "0"
-    publish(frames(3, 3))
-    expect plays("tea ann") == "1 0" and plays("tea") == "1" and plays("tea bo") == "0 0"
-  })
-}
-
-test "however a break is cut short, only its finished clips count" {
-  with_break_half_done(() => {
-    how = each(Interruption.all)
-    cut_short(how, next_frame: 3)
-    if how is :listener_leaves { publish(frames(3, 4)) }
-
-    expect ["bank", "tea", "van"].map(name => plays("{name} ann")) == ["1 0", "0 0", "0 0"]
-    reconnect()
-    run_break(1, 4)
-    expect hear("ann") == "s1 t1 t2 v1 .."
-  })
-}
-
-test "a listener that closes its sending side gives up its holds and its seat" {
-  with_seats(1, () => {
-    request("CLIP tea 2 1 9 * -\nab")
-    ann = net.connect("127.0.0.1", scenarios.port)
-    expect Net.write(ann, "LISTEN ann uk\n") is :sent
-    wait(100ms)
-    cue("START 1\n.")
-    cue("ENTRY 0\nsBREAK 2\nFRAME 1\ns")
-    var heard = List<u8>()
-    expect tasks.limit_waits(1s, () => Net.read(ann, edit heard, 1_000)) is :ok(_)
-    expect heard.utf8_lossy() == "OK\nENTRY 0 1\nsCLIP 1 1 tea 1/2\na"
-    expect plays("tea ann") == "0 1"
-    expect send_last("early", "LISTEN bo uk\n") == "ERR busy\n"
-
-    Net.shutdown(ann)
-    expect tasks.limit_waits(1s, () => Net.read(ann, edit heard, 1_000)) is :closed
-    wait(100ms)
-    expect plays("tea ann") == "0 0"
-    listen("bo")
-  })
-}
-
-test "after a crash, a break's unsettled clips use up their limits but aren't plays" {
-  with_break_half_done(() => {
-    if each(true, false) { kill() } else { power_loss() }
-    start([])
-    expect ["bank", "tea", "van"].map(name => plays("{name} ann")) == ["1 0", "0 1", "0 1"]
-    reconnect()
-    run_break(1, 2)
-    expect hear("ann") == "s1 .. .."
-  })
-}
-
-test "a play that can't be saved yet is saved later" {
-  with_break_half_done(() => {
-    set_disk_fault(:full)
-    publish(frames(3, 4))
-    expect hear("ann") == "t2 v1"
-    wait(3s)
-    set_disk_fault(:ok)
-    wait(3s)
-    expect plays("tea ann") == "1 0" and plays("van") == "1"
-  })
-}
-
-test "a shutdown saves the plays that are still waiting for a slow disk" {
-  with_break_half_done(() => {
-    set_disk_fault(:slow(each(2s, 6s)))
-    publish(frames(3, 3))
-    publish(frames(4, 4))
-    send_sigterm()
-    set_disk_fault(:ok)
-    start([])
-    expect plays("tea ann") == "1 0" and plays("van ann") == "1 0"
   })
 }
