@@ -1,63 +1,13 @@
-// These tests run the real main on a simulated network, disk and clock.
+// Connecting, going on the air, and copying the show to its listeners.
 import net
 import tasks
-import server/scenarios {
-  checkpoint, close, power_loss, send_sigterm, set_disk_fault, start, wait, write_bytes,
-}
-import ./scenes/helpers {
+import server/scenarios { checkpoint, close, send_sigterm, start, wait, write_bytes }
+import ./helpers {
   cue, entry, frames, hear, listen, publish, receive, send, send_last, sign_in, start_show, token,
   with_broker,
 }
 
 with scenarios
-
-// ## Clips
-
-test "only the studio can store a clip" {
-  with_broker(() => {
-    upload = "CLIP tea 2 3 1 * -\nt1\nt2\n"
-    expect send_last("guesser", "STUDIO wrong\n{upload}") == "ERR denied\n"
-    expect send_last("stranger", upload) == "ERR syntax\n"
-    expect send("studio", upload) == "OK\n"
-  })
-}
-
-test "a clip with a bad label closes the connection" {
-  with_broker(() => {
-    label =
-      each("Tea 1 3 1 * -", "tea 0 3 1 * -", "tea 1 0 1 * -", "tea 1 3 0 * -", "tea 1 3 1 a,,b -")
-    expect send_last("studio", "CLIP {label}\nt1\n") == "ERR syntax\n"
-  })
-}
-
-test "a clip that's too large is refused before its audio is read" {
-  with_broker(() => {
-    expect send_last("studio", "CLIP tea 1025 16384 1 * -\n") == "ERR too_large\n"
-  })
-}
-
-test "the studio is told if a clip wasn't saved" {
-  with_broker(() => {
-    set_disk_fault(:full)
-    expect send("studio", "CLIP tea 1 3 1 * -\nt1\n") == "ERR not_saved\n"
-  })
-}
-
-test "clips can be listed, replaced and removed, and survive a power failure" {
-  with_broker(() => {
-    expect send("studio", "CLIP tea 1 3 1 * -\nt1\nCLIP van 1 3 1 * -\nv1\n") == "OK\nOK\n"
-    expect send("studio", "CLIP tea 2 3 5 uk,ie drinks\nt1\nt2\n") == "OK\n"
-    expect send("studio", "CLIP bank 1 3 1 * -\nb1\n") == "OK\n"
-    expect send("studio", "REMOVE van\nREMOVE van\n") == "OK\nERR missing\n"
-
-    power_loss()
-    start([])
-    sign_in("later")
-    expect send("later", "CLIPS\n") == "OK 2\nbank 1 3 1 * -\ntea 2 3 5 uk,ie drinks\n"
-  })
-}
-
-// ## The show
 
 test "every listener gets a copy of the show" {
   with_broker(() => {
@@ -168,6 +118,21 @@ test "each token signs in, and a studio that's refused the air can go on and try
   })
 }
 
+test "a shutdown doesn't wait for the studio or the listeners" {
+  with_broker(() => {
+    listen("ann")
+    start_show()
+    since = checkpoint()
+    send_sigterm()
+    expect since.exit_codes() == [0]
+    elapsed_ms = checkpoint().at - since.at
+    expect elapsed_ms < 1000
+    expect send_last("studio", "") == "ERR stopping\n"
+  })
+}
+
+// ## A silent studio
+
 test "off the air, a studio may be silent for a minute, and a listener for longer" {
   with_broker(() => {
     listen("ann")
@@ -255,18 +220,5 @@ test "on the air, a reply doesn't wait for the next message, and a long line is 
     cue("RESUME\nFRA")
     cue("ME 1\ns1\nRESUME\nFRAME 2\ns")
     expect send_last("studio", "2\n" + "x".repeat(10_000)) == "ERR syntax\n"
-  })
-}
-
-test "a shutdown doesn't wait for the studio or the listeners" {
-  with_broker(() => {
-    listen("ann")
-    start_show()
-    since = checkpoint()
-    send_sigterm()
-    expect since.exit_codes() == [0]
-    elapsed_ms = checkpoint().at - since.at
-    expect elapsed_ms < 1000
-    expect send_last("studio", "") == "ERR stopping\n"
   })
 }
