@@ -61,7 +61,7 @@ fn clips_first() {
   get_through(edit show, edit audience, 3s, late_frames: 150)
 }
 
-// These are the late frames of a pause of 14 seconds. main.tests waits that long.
+// These are the late frames of a pause of 14 seconds. The scenes in show.tests wait that long.
 fn listeners_first() {
   var audience = full_audience(), desk = rig.sign_in()
   fill_catalog(edit desk, n => spot("c{n}"))

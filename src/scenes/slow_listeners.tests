@@ -9,16 +9,17 @@ import ./helpers {
 
 with scenarios
 
+// A frame of 1 KB.
+const audio: Text = "x".repeat(1023) + "\n"
+
 // Publishes frames of 1 KB, and returns how many of them one listener gets, reading as they come.
 fn publish_large(first: Int, count: Int, reader: Str = "bo") -> Int {
-  audio = "x".repeat(1023)
-  text = List.filled_by(count, i => "FRAME {first + i}\n{audio}\n").join("")
-  tasks.all(() => publish(text), () => receive(reader)).1.count("{audio}\n")
+  text = List.filled_by(count, i => "FRAME {first + i}\n{audio}").join("")
+  tasks.all(() => publish(text), () => receive(reader)).1.count(audio)
 }
 
 test "a listener that stops reading delays nobody, and skips ahead to an entry point" {
   with_broker(() => {
-    audio = "x".repeat(1023) + "\n"
     request("CLIP tea 200 1024 1 * -\n{audio.repeat(200)}")
     for name in ["ann", "bo"] { listen(name) }
     cue("START 1024\n{audio}")
@@ -38,7 +39,6 @@ test "a listener that stops reading delays nobody, and skips ahead to an entry p
 
 test "a listener that skips ahead in a break hears none of its added frames" {
   with_broker(() => {
-    audio = "x".repeat(1023) + "\n"
     for name in ["ann", "bo"] { listen(name) }
     cue("START 1024\n{audio}")
     cue("ENTRY 0\n{audio}BREAK 1200\n")
@@ -55,7 +55,6 @@ test "a listener that skips ahead in a break hears none of its added frames" {
 
 test "a listener that skips past the end of the show is still told that it's over" {
   with_broker(() => {
-    audio = "x".repeat(1023) + "\n"
     for name in ["ann", "bo"] { listen(name) }
     cue("START 1024\n{audio}")
     publish("ENTRY 0\n{audio}")
@@ -68,7 +67,6 @@ test "a listener that skips past the end of the show is still told that it's ove
 
 test "a listener that's still in the last show keeps to each show's own count" {
   with_broker(() => {
-    audio = "x".repeat(1023) + "\n"
     request("CLIP tea 1 1024 9 * -\n{audio}")
     order("tea 100 2 1")
     [slow, quick] = gather(["ann", "ann"]) else panic("there are two connections")
@@ -97,15 +95,15 @@ test "a listener that's still in the last show keeps to each show's own count" {
 
 test "a clip doesn't count if the write of its last frame fails" {
   with_broker(() => {
-    audio = "x".repeat(16_384)
-    request("CLIP tea 4 16384 1 * -\n{audio.repeat(4)}")
+    largest = "x".repeat(16_384)
+    request("CLIP tea 4 16384 1 * -\n{largest.repeat(4)}")
     listen("ann")
-    cue("START 16384\n{audio}")
-    cue("ENTRY 0\n{audio}BREAK 4\n")
-    expect receive("ann") == "ENTRY 0 16384\n{audio}"
+    cue("START 16384\n{largest}")
+    cue("ENTRY 0\n{largest}BREAK 4\n")
+    expect receive("ann") == "ENTRY 0 16384\n{largest}"
 
     // The simulated network takes 64 KB that Ann hasn't read, which is just short of the clip.
-    for number in 1..=4 { publish("FRAME {number}\n{audio}") }
+    for number in 1..=4 { publish("FRAME {number}\n{largest}") }
     wait(2m)
     expect plays("tea ann") == "0 1"
   })
