@@ -23,17 +23,19 @@ pub fn WaitingHolds.of_listener(self, listener: Name) -> ClipCounts {
 
 pub fn WaitingHolds.of_clip(self, clip: Name) -> Int { @for_all.get(clip) else 0 }
 
-fn WaitingHolds.count(edit self, bookings: [Booking], change: Int) {
+type Sign = Int where -1 <= it <= 1
+
+fn WaitingHolds.count(edit self, bookings: [Booking], sign: Sign) {
   for booking in bookings {
-    count_clip(edit @for_all, booking.clip, change)
+    count_clip(edit @for_all, booking.clip, sign)
     edit own = @by_listener.get_or_insert_by(booking.listener, () => Map())
-    count_clip(edit own, booking.clip, change)
+    count_clip(edit own, booking.clip, sign)
     if own.is_empty() { @by_listener.swap_remove(booking.listener) }
   }
 }
 
-fn count_clip(edit counts: ClipCounts, clip: Name, change: Int) {
+fn count_clip(edit counts: ClipCounts, clip: Name, sign: Sign) {
   edit count = counts.get_or_insert(clip, 0)
-  count = count.checked_add(change) else panic("it only counts bookings that are in memory")
+  count = count.checked_add(sign) else panic("it only counts bookings that are in memory")
   if count == 0 { counts.swap_remove(clip) }
 }
