@@ -1,7 +1,7 @@
 // Counting plays, and giving back the holds of clips that weren't finished.
 import net
 import tasks
-import server/scenarios { kill, power_loss, send_sigterm, set_disk_fault, start, wait }
+import server/scenarios { checkpoint, kill, power_loss, send_sigterm, set_disk_fault, start, wait }
 import ./helpers {
   cue, cut_short, frames, hear, listen, plays, publish, reconnect, request, run_break, send_last,
   with_break_half_done, with_seats, Interruption,
@@ -84,5 +84,19 @@ test "a shutdown saves the plays that are still waiting for a slow disk" {
     set_disk_fault(:ok)
     start([])
     expect plays("tea ann") == "1 0" and plays("van ann") == "1 0"
+  })
+}
+
+test "a shutdown while the disk is failing leaves its plays on hold, and still exits with 0" {
+  with_break_half_done(() => {
+    set_disk_fault(:full)
+    publish(frames(3, 3))
+    since = checkpoint()
+    send_sigterm()
+    expect since.exit_codes() == [0]
+
+    set_disk_fault(:ok)
+    start([])
+    expect ["bank", "tea", "van"].map(name => plays("{name} ann")) == ["1 0", "0 1", "0 1"]
   })
 }
